@@ -1,0 +1,39 @@
+# Notes
+
+## Open questions
+The brief leaves these open. Each says what the app does until the owner decides.
+
+- **How long do delivery and return take?** Two working days each. Weekends don't count, and public holidays do.
+- **When do two meters agree?** When the billing meter is within 2% of the check meter, or within 1 kWh. The app gives that finding, and the clerk decides the credit.
+- **How is a customer tied to an account?** By the email address that the clerk has on file for it. They confirm that address when they join.
+- **May a customer know whether a slot is open?** Yes. They see "a meter is free" or "fully booked" for each of their own periods, and nothing of who has the meters.
+
+## Rules that must always hold
+
+### Who may see and do what
+- A **customer** sees only their own accounts and cases. They request a slot, correct or withdraw their request, and enter readings.
+- The **meter shop** sees the instruments, and the name, address and dates of each loan. It records deliveries, returns and calibrations, and takes instruments in and out of service. It never sees a complaint, an amount or a reading, and can't book.
+- A **clerk** sees every account and case. She keeps the accounts and rounds, moves reading days, books, swaps and closes. She can't record a return or a calibration.
+- An **admin** can do all that a clerk and the shop can, gives out roles, and may load the sample office into an empty one.
+- A **visitor** who hasn't signed in sees nothing.
+
+### Loans
+- No instrument is promised to two homes for the same day, even when clerks book at the same moment. The days for delivery and return count.
+- No instrument is at two homes. One that's late coming back can't be delivered to the next.
+- No instrument is promised for a day past its calibration date.
+- A booking runs from one official reading to the next, with time for delivery and return.
+- A refused change leaves the booking and its hold as they were. A swap moves both loans or neither.
+
+### Money
+- The disputed amount is on hold from the booking until the case is closed or the booking is canceled, and at no other time.
+- Changing a loan's dates or its instrument never changes its hold.
+- Nobody is credited more than was held, or credited twice. A closed case never changes.
+- An account has one open case at most.
+
+## Other rules that a user would notice
+- An instrument suits either single-phase or three-phase homes, and is only offered to those.
+- An instrument that's out of service or overdue isn't offered for any dates.
+- A new booking can't start in the past.
+- Moving a reading day changes no loan by itself. The loans that no longer cover it wait on the clerk's desk, each with its remedies.
+- Once a meter is at the home, its loan can be lengthened, but not given another instrument or canceled.
+- A case is closed with a finding only after the meter has come back, having been in place for both readings.
