@@ -3,6 +3,8 @@
 import server/members
 import server/saved_state
 import server/store
+import ./loan { Loan }
+import ./promises
 import ./records { Instrument }
 import ./roles { Role }
 
@@ -10,10 +12,20 @@ import ./roles { Role }
 pub type UserName = Text
   where not it.is_blank() and it.char_count() <= 100, "Enter a name of up to 100 characters."
 
+// `active` finds the loans that an instrument is still promised to.
+pub data LoanIndexes { active: store.Index<Text> }
+
+pub LoanIndexes is store.Indexes<Text, Loan> {
+  fn add_keys(edit self, _case_id: Text, loan: Loan) {
+    if loan.is_active() { @active.add(loan.instrument) }
+  }
+}
+
 pub type State {
   // By user id. Show these to others, and not email addresses.
   pub names: store.Table<Text, UserName> = store.Table(),
-  pub instruments: store.Table<Text, Instrument> = store.Table(),  // by tag
+  pub instruments: store.Table<Text, Instrument> = store.Table(),                   // by tag
+  pub loans: store.Table<Text, Loan, store.InMemory, LoanIndexes> = store.Table(),  // by case id
 }
 
 pub State is store.Tables
@@ -37,10 +49,10 @@ pub State is saved_state.Stored {
   staff_role = Role.clerk.rank()  // The lowest rank for an export that takes `Staff`.
 
   // This runs after every change, whichever mutation, job or sign-up made it. If a rule is broken,
-  // nothing is saved. To add a rule, copy one of these, and test it in state.tests.
+  // nothing is saved. state.tests breaks each one.
   fn rules(before: State, after: State, edit tx: saved_state.Tx) {
     // A new table won't compile until it's listed here. Give it a rule, or write `name: _`.
-    State { names, instruments } = after
+    State { names, instruments, loans } = after
 
     only_own_name = names.all_changes(before.names, (member_id, _, _) => member_id == tx.user_id)
     tx.guard_rule(
@@ -51,5 +63,35 @@ pub State is saved_state.Stored {
     role = roles.with_rank(tx.role)
     same_stock = instruments.all_changes(before.instruments, (_, _, _) => false)
     tx.guard_rule("only the meter shop changes an instrument", same_stock or role.has(:workshop))
+
+    is_own_job = loans.all_changes(
+      before.loans,
+      (_, old_loan, new_loan) => may_change_loan(role, old_loan, new_loan),
+    )
+    tx.guard_rule("only a clerk books, and only the shop records a trip", is_own_job)
   }
+
+  // These are also tested on the rows that a new release starts with. They read every active loan,
+  // and there are only a few of those for each instrument.
+  fn invariants(_before: State, after: State, edit checks: saved_state.Checks) {
+    checks.guard_rule("no instrument is promised to two homes at once", promises.are_apart(after))
+    checks.guard_rule(
+      "no instrument is lent past its calibration date",
+      promises.are_in_date(after),
+    )
+  }
+}
+
+fn may_change_loan(role: Role, old_loan: Loan?, new_loan: Loan?) -> Bool {
+  if old_loan is some(was) and new_loan is some(next) {
+    if role.has(:workshop) and next == (Loan { ..was, progress: next.progress }) { return true }
+    if was.instrument == next.instrument and was.progress == next.progress {
+      return role.has(:billing)
+    }
+  }
+
+  // Anything else makes, replaces or cancels a booking, which can't involve a meter that's out.
+  role.has(:billing)
+    and old_loan?.progress is not some(:out(_))
+    and (new_loan?.progress else :booked) is :booked
 }

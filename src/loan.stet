@@ -1,0 +1,69 @@
+// One instrument's trip to one home, and whether it covers that home's reading days.
+import time { Date }
+import ../share/days
+import ../share/days { Span }
+
+// In working days.
+const delivery_time = 2
+const return_time = 2
+
+pub type Progress = booked | out(since: Date) | back(stay: Span)
+
+// `period` is a number in the account's round. `span` is the days that the instrument is promised
+// for, which stay as they are if a reading day moves.
+pub data Loan {
+  account: Text,
+  instrument: Text,
+  period: Int,
+  span: Span,
+  progress: Progress = :booked,
+}
+
+// Whether the instrument is still spoken for.
+pub fn Loan.is_active(self) -> Bool { @progress is not :back(_) }
+
+pub fn Loan.is_overdue(self, today: Date) -> Bool { @progress is :out(_) and @span.last < today }
+
+pub fn Loan.delivered(self) -> Date? {
+  match @progress {
+    :booked => none
+    :out(since) => since
+    :back(stay) => stay.first
+  }
+}
+
+// Whether one instrument would have to be in two places to keep both loans.
+pub fn Loan.clashes_with(self, other: Loan) -> Bool {
+  are_both_out = @progress is :out(_) and other.progress is :out(_)
+  are_both_promised = @is_active() and other.is_active() and @span.overlaps(other.span)
+  @instrument == other.instrument and (are_both_out or are_both_promised)
+}
+
+// The days to promise an instrument for, so that it's in place for both readings.
+pub fn days_needed(readings: Span) -> Span {
+  Span {
+    first: days.plus_working(readings.first, -delivery_time),
+    last: days.plus_working(readings.last, return_time),
+  }
+}
+
+// A trip that's still to be made needs its full time. One that has been made goes by its date.
+pub fn Loan.covers_opening(self, readings: Span) -> Bool {
+  if @delivered() is some(day) {
+    day <= readings.first
+  } else {
+    @span.first <= days_needed(readings).first
+  }
+}
+
+pub fn Loan.covers_closing(self, readings: Span) -> Bool {
+  if @progress is :back(stay) {
+    readings.last <= stay.last
+  } else {
+    days_needed(readings).last <= @span.last
+  }
+}
+
+pub fn Loan.covers(self, readings: Span) -> Bool {
+  @covers_opening(readings) and @covers_closing(readings)
+}

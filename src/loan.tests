@@ -1,0 +1,22 @@
+import ../share/days { on, span }
+
+pub fn loan_of(instrument: Str, first: Str, last: Str, progress: Progress = :booked) -> Loan {
+  Loan { account: "100001", instrument, period: 0, span: span(first, last), progress }
+}
+
+// From a Monday's reading to a Thursday's, so both trips cross a weekend.
+expect days_needed(span("03-08", "04-08")) == span("03-04", "04-12")
+
+test "a booking covers its readings only with the full time for delivery and return" {
+  booking = loan_of("CM-101", "03-04", "04-12")
+  expect booking.covers(span("03-08", "04-08")) and booking.covers(span("03-09", "04-07"))
+  expect not booking.covers_opening(span("03-05", "04-08"))
+  expect not booking.covers_closing(span("03-08", "04-09"))
+}
+
+test "a meter that has been delivered or returned goes by the day it was" {
+  delivered = loan_of("CM-101", "03-04", "04-12", :out(on("03-05")))
+  expect delivered.covers(span("03-05", "04-08")) and not delivered.covers(span("03-04", "04-08"))
+  returned = loan_of("CM-101", "03-04", "04-12", :back(span("03-05", "04-08")))
+  expect returned.covers(span("03-08", "04-08")) and not returned.covers(span("03-08", "04-09"))
+}
