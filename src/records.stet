@@ -1,5 +1,4 @@
 // The office's standing records. A form shows the message that follows each `where`.
-import json { Json }
 import time { Date }
 
 pub type Name = Text
@@ -24,6 +23,3 @@ pub data Instrument {
   calibration: Calibration,
   fault: Name? = none,  // why it's out of service
 }
-
-// Whoever may see an instrument may see all of it.
-pub Instrument is Json

@@ -10,7 +10,7 @@ view CatalogScreen() at "/catalog" in Shell {
   <h1>"Catalog"</h1>
   <ul class="list">
     for listing in @listings {
-      <li>"{listing.tag}, calibrated until {days.long(listing.instrument.calibration.due)}"</li>
+      <li>"{listing.tag}, calibrated until {days.long(listing.calibration.due)}"</li>
     }
   </ul>
 }

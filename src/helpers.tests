@@ -1,0 +1,31 @@
+// What the scenes share. Each starts on Monday 1 March 2027.
+import calls { ExportCall }
+import server/scenarios { TestClient }
+import ../share/days { on }
+import ./catalog { Listing }
+import ./records { Supply }
+import ./workshop { NewInstrument }
+
+// Returns what the person is told when their call is refused.
+pub fn refusal<T: Owned>(client: TestClient, call: ExportCall<T>) -> Text {
+  _ = client.send(call) catch error { return copy error.message }
+  "It wasn't refused."
+}
+
+pub fn adding_meter(
+  tag: Str,
+  due: Str = "12-01",
+  supply: Supply = :single_phase,
+) -> ExportCall<()> {
+  Server.workshop.add(NewInstrument {
+    tag,
+    model: "Test meter",
+    supply,
+    done: on("01-04"),
+    due: on(due),
+  })
+}
+
+pub fn listing(staff: TestClient, tag: Str) -> Listing {
+  staff.send(Server.catalog.list()).first_where(it => it.tag == tag) else panic("it isn't listed")
+}

@@ -1,0 +1,46 @@
+import server/scenarios
+import ../share/days { on }
+import ./helpers { adding_meter, listing, refusal }
+import ./main { play }
+import ./people { invited }
+
+with scenarios
+
+test "the shop adds an instrument once, and a clerk can't" {
+  play(() => {
+    (shop, clerk) = (invited("sam", :shop).0, invited("cleo", :clerk).0)
+    expect refusal(clerk, adding_meter("CM-101")) == "Only the meter shop can do that."
+    shop.send(adding_meter("CM-101"))
+    expect refusal(shop, adding_meter("CM-101")) == "CM-101 is already in the catalog."
+  })
+}
+
+test "a calibration needs dates that make sense, and doesn't overwrite a newer one" {
+  play(() => {
+    shop = invited("sam", :shop).0
+    shop.send(adding_meter("CM-101"))
+    seen = Seen.of(listing(shop, "CM-101"))
+    today = on("03-01")
+    expect refusal(shop, Server.workshop.calibrate(seen, on("03-02"), on("12-31")))
+      .contains("hasn't come")
+    expect refusal(shop, Server.workshop.calibrate(seen, today, today)).contains("has to be after")
+    expect refusal(shop, Server.workshop.calibrate(seen, today, days.plus(today, 3650)))
+      .contains("five years")
+
+    shop.send(Server.workshop.calibrate(seen, today, on("12-31")))
+    expect refusal(shop, Server.workshop.calibrate(seen, today, on("10-01")))
+      .contains("changed since")
+    expect listing(shop, "CM-101").calibration.due == on("12-31")
+  })
+}
+
+test "an instrument goes out of service, and comes back" {
+  play(() => {
+    shop = invited("sam", :shop).0
+    shop.send(adding_meter("CM-101"))
+    shop.send(Server.workshop.withdraw(Seen.of(listing(shop, "CM-101")), "Cracked cover"))
+    expect listing(shop, "CM-101").fault == "Cracked cover"
+    shop.send(Server.workshop.restore(Seen.of(listing(shop, "CM-101"))))
+    expect listing(shop, "CM-101").fault is none
+  })
+}
