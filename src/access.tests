@@ -30,6 +30,8 @@ test "only staff can tell what a member's email address is" with scenarios {
   })
 }
 
+const office_files: [Str] = ["catalog", "people", "rounds", "workshop"]
+
 // List what a lower role may use after `except`, so that a route that's added later is refused too.
 const only_for_admins = """
   /_calls/people/* except /_calls/people/list /_calls/people/invite /_calls/people/withdraw
@@ -46,7 +48,7 @@ fn set_up_users(name: Str) -> Customer {
   Customer {
     people: [user],
     staff: [copy admin, copy clerk],  // They may see every user's data.
-    staff_only: ["/_calls/people/*", "/_calls/catalog/*", "/_calls/workshop/*"],
+    staff_only: office_files.map(file => "/_calls/{file}/*"),
     refused: [(signed_out, "/_calls/account/me"), (clerk, only_for_admins)],
     leavers: [(leaver, admin.new_call(Server.people.set_disabled(leaver_id, true)))],
   }

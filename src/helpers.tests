@@ -1,9 +1,10 @@
 // What the scenes share. Each starts on Monday 1 March 2027.
-import calls { ExportCall }
+import calls { ExportCall, Seen }
 import server/scenarios { TestClient }
 import ../share/days { on }
 import ./catalog { Listing }
 import ./records { Supply }
+import ./rounds { ReadingDay }
 import ./workshop { NewInstrument }
 
 // Returns what the person is told when their call is refused.
@@ -28,4 +29,9 @@ pub fn adding_meter(
 
 pub fn listing(staff: TestClient, tag: Str) -> Listing {
   staff.send(Server.catalog.list()).first_where(it => it.tag == tag) else panic("it isn't listed")
+}
+
+// Moves one of the first round's readings.
+pub fn moving(index: Int, from: Str, to: Str) -> ExportCall<()> {
+  Server.rounds.move_reading(Seen.of(ReadingDay { round: 1, index, day: on(from) }), on(to))
 }

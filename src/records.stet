@@ -1,5 +1,6 @@
 // The office's standing records. A form shows the message that follows each `where`.
 import time { Date }
+import ../share/days { Span }
 
 pub type Name = Text
   where not it.is_blank() and it.char_count() <= 100, "Enter up to 100 characters."
@@ -22,4 +23,15 @@ pub data Instrument {
   supply: Supply,
   calibration: Calibration,
   fault: Name? = none,  // why it's out of service
+}
+
+// The homes that are read on the same days. Reading days are moved and added but never removed, so
+// a period keeps its number.
+pub data Round { name: Name, readings: List<Date> }
+  where every i in 1..readings.size { readings[i - 1] < readings[i] }
+
+// Period 0 runs from the first reading to the second.
+pub fn Round.period(self, number: Int) -> Span? {
+  first = try @readings.get(number)
+  Span { first, last: try @readings.get(number + 1) }
 }

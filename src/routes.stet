@@ -6,6 +6,7 @@ import ./account_mail
 import ./catalog
 import ./people
 import ./reset
+import ./rounds
 import ./state { database }
 import ./workshop
 
@@ -22,6 +23,7 @@ pub fn add(edit router: backend.Router) {
   catalog.add_routes(edit router)
   people.add_routes(edit router)
   reset.add_routes(edit router)
+  rounds.add_routes(edit router)
   workshop.add_routes(edit router)
   backend.add_sign_out(edit router, database)
   router.background(() => account_mail.send_codes(database))

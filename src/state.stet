@@ -5,7 +5,7 @@ import server/saved_state
 import server/store
 import ./loan { Loan }
 import ./promises
-import ./records { Instrument }
+import ./records { Instrument, Round }
 import ./roles { Role }
 
 // A form shows the message that follows each `where`.
@@ -24,7 +24,8 @@ pub LoanIndexes is store.Indexes<Text, Loan> {
 pub type State {
   // By user id. Show these to others, and not email addresses.
   pub names: store.Table<Text, UserName> = store.Table(),
-  pub instruments: store.Table<Text, Instrument> = store.Table(),                   // by tag
+  pub instruments: store.Table<Text, Instrument> = store.Table(),  // by tag
+  pub rounds: store.Table<Int, Round> = store.Table(),  // by number, from 1
   pub loans: store.Table<Text, Loan, store.InMemory, LoanIndexes> = store.Table(),  // by case id
 }
 
@@ -52,7 +53,7 @@ pub State is saved_state.Stored {
   // nothing is saved. state.tests breaks each one.
   fn rules(before: State, after: State, edit tx: saved_state.Tx) {
     // A new table won't compile until it's listed here. Give it a rule, or write `name: _`.
-    State { names, instruments, loans } = after
+    State { names, instruments, rounds, loans } = after
 
     only_own_name = names.all_changes(before.names, (member_id, _, _) => member_id == tx.user_id)
     tx.guard_rule(
@@ -63,6 +64,9 @@ pub State is saved_state.Stored {
     role = roles.with_rank(tx.role)
     same_stock = instruments.all_changes(before.instruments, (_, _, _) => false)
     tx.guard_rule("only the meter shop changes an instrument", same_stock or role.has(:workshop))
+
+    same_rounds = rounds.all_changes(before.rounds, (_, _, _) => false)
+    tx.guard_rule("only a clerk changes a round", same_rounds or role.has(:billing))
 
     is_own_job = loans.all_changes(
       before.loans,

@@ -83,3 +83,9 @@ test "a meter that's out can't be forgotten, or exchanged on paper" {
   expect not is_allowed(:admin, db => db.loans.remove("out"))
   expect not allows_loan(:admin, "out", loan_of("CM-102", "05-01", "06-01"))
 }
+
+test "only a clerk changes a round" {
+  round = Round { name: "North", readings: [on("03-08")] }
+  expect is_allowed(:clerk, db => db.rounds.put(2, round))
+  expect not is_allowed(each(:customer, :shop), db => db.rounds.put(2, round))
+}

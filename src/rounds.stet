@@ -1,0 +1,130 @@
+// The reading rounds, and their days.
+import calls { Seen }
+import time { Date }
+import unicode
+import server/backend { Now, ServerZone, User }
+import ../share/days
+import ./access
+import ./office
+import ./records { Name, Round }
+import ./state { State }
+
+pub data Schedule { key number: Int, name: Text, readings: List<Date> }
+
+// One of a round's reading days. `index` counts from the round's first.
+pub data ReadingDay { round: Int, index: Int, day: Date }
+
+export query list(user: User, db: State) -> List<Schedule> {
+  access.permit(user, :billing)
+  db.rounds.all().map(row => Schedule {
+    number: row.key(),
+    name: row.value().name,
+    readings: row.value().readings,
+  })
+}
+
+export mutation add(
+  user: User,
+  edit db: State,
+  now: Now,
+  zone: ServerZone,
+  name: Name,
+  day: Date,
+) -> Int {
+  access.permit(user, :billing)
+  check_is_ahead(day, office.today(now, zone))
+  if db.rounds.all().values().any(round => unicode.name_key(round.name) == unicode.name_key(name)) {
+    fail calls.invalid("There's already a round with that name.", field: "name")
+  }
+
+  number = db.rounds.size() + 1
+  db.rounds.insert(number, Round { name, readings: a_year_from(day) })
+  number
+}
+
+// A reading each month. A later one that would fall on a weekend goes to the Monday.
+pub fn a_year_from(first: Date) -> List<Date> {
+  var readings: List<Date> = [first]
+  for months in 1..=12 {
+    day = first.plus_months(months) else panic("that's off the calendar")
+    readings.push(if days.is_working(day) { day } else { days.plus_working(day, 1) })
+  }
+
+  readings
+}
+
+export mutation add_reading(
+  user: User,
+  edit db: State,
+  now: Now,
+  zone: ServerZone,
+  number: Int,
+  day: Date,
+) {
+  access.permit(user, :billing)
+  round = db.rounds.get(number) else fail calls.not_found()
+  check_is_ahead(day, office.today(now, zone))
+  check_is_in_order(round, round.readings.size, day)
+  db.rounds.put(number, Round { ..round, readings: round.readings + [day] })
+}
+
+export mutation move_reading(
+  user: User,
+  edit db: State,
+  now: Now,
+  zone: ServerZone,
+  seen: Seen<ReadingDay>,
+  day: Date,
+) {
+  access.permit(user, :billing)
+  reading = seen.value
+  round = db.rounds.get(reading.round) else fail calls.not_found()
+  current = round.readings.get(reading.index) else fail calls.not_found()
+  seen.check_unchanged(ReadingDay { ..reading, day: current })
+  db.rounds.put(reading.round, moved(round, reading.index, day, office.today(now, zone)))
+}
+
+// A reader who was kept away by snow or sickness may only be heard from afterward.
+const days_to_report_a_miss = 7
+
+pub fn can_move(reading: Date, today: Date) -> Bool {
+  days.plus(today, -days_to_report_a_miss) <= reading
+}
+
+// Returns the round with one reading moved, or else refuses.
+pub fn moved(round: Round, index: Int, day: Date, today: Date) -> Round {
+  current = round.readings.get(index) else fail calls.not_found()
+  if not can_move(current, today) {
+    fail calls.invalid("That reading was over a week ago, so it can't be moved.")
+  }
+
+  if day == current {
+    fail calls.invalid("The reading is on that day already.", field: "day")
+  }
+
+  check_is_ahead(day, today)
+  check_is_in_order(round, index, day)
+  var readings = copy round.readings
+  readings[index] = day
+  Round { ..round, readings }
+}
+
+fn check_is_ahead(day: Date, today: Date) {
+  if day < today {
+    fail calls.invalid("That day has already passed.", field: "day")
+  }
+
+  if today.months_until(day) >= 36 {
+    fail calls.invalid("Choose a day in the next three years.", field: "day")
+  }
+}
+
+fn check_is_in_order(round: Round, index: Int, day: Date) {
+  if round.readings.get(index - 1) is some(earlier) and day <= earlier {
+    fail calls.invalid("It has to come after the reading on {days.short(earlier)}.", field: "day")
+  }
+
+  if round.readings.get(index + 1) is some(later) and later <= day {
+    fail calls.invalid("It has to come before the reading on {days.short(later)}.", field: "day")
+  }
+}
