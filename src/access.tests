@@ -30,7 +30,10 @@ test "only staff can tell what a member's email address is" with scenarios {
   })
 }
 
-const office_files: [Str] = ["catalog", "people", "rounds", "workshop"]
+const office_only: [Str] = [
+  "catalog/*", "households/add", "households/list", "households/update", "people/*", "rounds/*",
+  "workshop/*",
+]
 
 // List what a lower role may use after `except`, so that a route that's added later is refused too.
 const only_for_admins = """
@@ -48,7 +51,7 @@ fn set_up_users(name: Str) -> Customer {
   Customer {
     people: [user],
     staff: [copy admin, copy clerk],  // They may see every user's data.
-    staff_only: office_files.map(file => "/_calls/{file}/*"),
+    staff_only: office_only.map(route => "/_calls/{route}"),
     refused: [(signed_out, "/_calls/account/me"), (clerk, only_for_admins)],
     leavers: [(leaver, admin.new_call(Server.people.set_disabled(leaver_id, true)))],
   }

@@ -1,8 +1,10 @@
 // What the scenes share. Each starts on Monday 1 March 2027.
 import calls { ExportCall, Seen }
+import email { Email }
 import server/scenarios { TestClient }
 import ../share/days { on }
 import ./catalog { Listing }
+import ./households { Details }
 import ./records { Supply }
 import ./rounds { ReadingDay }
 import ./workshop { NewInstrument }
@@ -34,4 +36,9 @@ pub fn listing(staff: TestClient, tag: Str) -> Listing {
 // Moves one of the first round's readings.
 pub fn moving(index: Int, from: Str, to: Str) -> ExportCall<()> {
   Server.rounds.move_reading(Seen.of(ReadingDay { round: 1, index, day: on(from) }), on(to))
+}
+
+// A single-phase home on the first round.
+pub fn home_of(name: Str) -> Details {
+  Details { holder: name, address: "1 {name} Street", email: Email.read("{name}@example.com") }
 }

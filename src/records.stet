@@ -35,3 +35,10 @@ pub fn Round.period(self, number: Int) -> Span? {
   first = try @readings.get(number)
   Span { first, last: try @readings.get(number + 1) }
 }
+
+// As it's printed on a bill.
+pub type AccountNumber = Text
+  where it.size == 6 and it.bytes.all(c => c.is_digit()), "An account number has six digits."
+
+// Whoever signs in with `email` is this account's customer.
+pub data Account { holder: Name, address: Name, email: Text?, round: Int, supply: Supply }

@@ -5,12 +5,20 @@ import server/saved_state
 import server/store
 import ./loan { Loan }
 import ./promises
-import ./records { Instrument, Round }
+import ./records { Account, Instrument, Round }
 import ./roles { Role }
 
 // A form shows the message that follows each `where`.
 pub type UserName = Text
   where not it.is_blank() and it.char_count() <= 100, "Enter a name of up to 100 characters."
+
+pub data AccountIndexes { email: store.Index<Text> }
+
+pub AccountIndexes is store.Indexes<Text, Account> {
+  fn add_keys(edit self, _number: Text, account: Account) {
+    if account.email is some(address) { @email.add(address) }
+  }
+}
 
 // `active` finds the loans that an instrument is still promised to.
 pub data LoanIndexes { active: store.Index<Text> }
@@ -24,8 +32,10 @@ pub LoanIndexes is store.Indexes<Text, Loan> {
 pub type State {
   // By user id. Show these to others, and not email addresses.
   pub names: store.Table<Text, UserName> = store.Table(),
+  pub emails: store.Table<Text, Text> = store.Table(),  // what each user signs in with, by their id
   pub instruments: store.Table<Text, Instrument> = store.Table(),  // by tag
   pub rounds: store.Table<Int, Round> = store.Table(),  // by number, from 1
+  pub accounts: store.Table<Text, Account, store.InMemory, AccountIndexes> = store.Table(),
   pub loans: store.Table<Text, Loan, store.InMemory, LoanIndexes> = store.Table(),  // by case id
 }
 
@@ -53,11 +63,12 @@ pub State is saved_state.Stored {
   // nothing is saved. state.tests breaks each one.
   fn rules(before: State, after: State, edit tx: saved_state.Tx) {
     // A new table won't compile until it's listed here. Give it a rule, or write `name: _`.
-    State { names, instruments, rounds, loans } = after
+    State { names, emails, instruments, rounds, accounts, loans } = after
 
     only_own_name = names.all_changes(before.names, (member_id, _, _) => member_id == tx.user_id)
+      and emails.all_changes(before.emails, (member_id, _, _) => member_id == tx.user_id)
     tx.guard_rule(
-      "only staff can set someone else's name",
+      "only staff can set someone else's name or email",
       only_own_name or tx.role >= Role.clerk.rank(),
     )
 
@@ -66,7 +77,11 @@ pub State is saved_state.Stored {
     tx.guard_rule("only the meter shop changes an instrument", same_stock or role.has(:workshop))
 
     same_rounds = rounds.all_changes(before.rounds, (_, _, _) => false)
-    tx.guard_rule("only a clerk changes a round", same_rounds or role.has(:billing))
+    same_accounts = accounts.all_changes(before.accounts, (_, _, _) => false)
+    tx.guard_rule(
+      "only a clerk changes a round or an account",
+      (same_rounds and same_accounts) or role.has(:billing),
+    )
 
     is_own_job = loans.all_changes(
       before.loans,
@@ -84,6 +99,10 @@ pub State is saved_state.Stored {
       promises.are_in_date(after),
     )
   }
+}
+
+pub fn State.round_of(self, account: Account) -> Round {
+  @rounds.get(account.round) else panic("a round is never removed")
 }
 
 fn may_change_loan(role: Role, old_loan: Loan?, new_loan: Loan?) -> Bool {

@@ -31,9 +31,10 @@ fn is_allowed_from(before: State, role: Role, make_edit: fn(edit State)) -> Bool
   tx.broken_rule is none
 }
 
-test "only staff can set someone else's name" {
+test "only staff can set someone else's name or email" {
   expect is_allowed(:customer, db => db.names.put("ann", "Ann"))
   expect not is_allowed(each(:customer, :shop), db => db.names.put("bo", "Bo"))
+  expect not is_allowed(each(:customer, :shop), db => db.emails.put("bo", "ann@example.com"))
   expect is_allowed(:clerk, db => db.names.put("bo", "Bo"))
 }
 
@@ -84,8 +85,18 @@ test "a meter that's out can't be forgotten, or exchanged on paper" {
   expect not allows_loan(:admin, "out", loan_of("CM-102", "05-01", "06-01"))
 }
 
-test "only a clerk changes a round" {
+test "only a clerk changes a round or an account" {
   round = Round { name: "North", readings: [on("03-08")] }
   expect is_allowed(:clerk, db => db.rounds.put(2, round))
   expect not is_allowed(each(:customer, :shop), db => db.rounds.put(2, round))
+  account = Account {
+    holder: "Ann",
+    address: "1 High Street",
+    email: none,
+    round: 1,
+    supply: :single_phase,
+  }
+
+  expect is_allowed(:clerk, db => db.accounts.put("100009", account))
+  expect not is_allowed(each(:customer, :shop), db => db.accounts.put("100009", account))
 }
