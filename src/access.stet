@@ -1,8 +1,10 @@
 // Who may see and do what. Queries and mutations ask here, and don't test the user themselves.
 import calls
 import server/backend { User }
+import server/private_rows { Private }
+import ./folder { Folder }
 import ./records { Account }
-import ./roles { Duty }
+import ./roles { Duty, Role }
 import ./state { State }
 
 pub fn has_duty(user: User, duty: Duty) -> Bool { roles.with_rank(user.role).has(duty) }
@@ -30,19 +32,46 @@ pub fn all_accounts(db: State, user: User) -> List<(Text, Account)> {
 }
 
 pub fn own_accounts(db: State, user: User) -> List<(Text, Account)> {
-  address = email_of(db, user) else return []
+  address = db.email_of(user.id) else return []
   db.accounts.all_with_key(it => it.email, address).to_list()
 }
 
 // A stranger can't tell someone else's account from one that doesn't exist.
 pub fn account(db: State, user: User, number: Str) -> Account {
-  if db.accounts.get(number) is some(found) and may_open(db, user, found) { return found }
+  if db.accounts.get(number) is some(found) and may_open(db, user, number) { return found }
   fail calls.not_found()
 }
 
-fn may_open(db: State, user: User, found: Account) -> Bool {
-  has_duty(user, :billing) or (found.email is not none and found.email == email_of(db, user))
+fn may_open(db: State, user: User, number: Str) -> Bool {
+  has_duty(user, :billing) or db.is_customer(user.id, number)
 }
 
-// An account's address is in lower case, but someone may have joined with capitals in theirs.
-fn email_of(db: State, user: User) -> Text? { db.emails.get(user.id).map(it => it.lower_ascii()) }
+// ## Cases
+
+// This is the only way for a query or a mutation to look inside a case or its history.
+pub fn unseal<T>(db: State, user: User, stored: Private<T>) -> read T? {
+  from stored
+
+  claim (result is not none)
+    == (user.role >= Role.clerk.rank()
+      or (db.accounts.row(stored.owner)?.email is some(on_file)
+        and db.emails.row(user.id) is some(signed_in_as)
+        and signed_in_as.lower_ascii() == on_file))
+
+  if not may_open(db, user, stored.owner) { return none }
+  stored.read(private_rows.read_as(stored.owner))
+}
+
+pub fn folder(db: State, user: User, id: Str) -> Folder {
+  stored = db.cases.get(id) else fail calls.not_found()
+  case = unseal(db, user, stored) else fail calls.not_found()
+  found = account(db, user, case.account)
+  Folder {
+    id,
+    revision: db.history.count_under(id),
+    case,
+    round: db.round_of(found),
+    account: found,
+    loan: db.loans.get(id),
+  }
+}

@@ -3,8 +3,11 @@ import calls { ExportCall, Seen }
 import email { Email }
 import server/scenarios { TestClient }
 import ../share/days { on }
+import ../share/figures { Money }
+import ./case { Request }
 import ./catalog { Listing }
 import ./households { Details }
+import ./people { invited }
 import ./records { Supply }
 import ./rounds { ReadingDay }
 import ./workshop { NewInstrument }
@@ -41,4 +44,23 @@ pub fn moving(index: Int, from: Str, to: Str) -> ExportCall<()> {
 // A single-phase home on the first round.
 pub fn home_of(name: Str) -> Details {
   Details { holder: name, address: "1 {name} Street", email: Email.read("{name}@example.com") }
+}
+
+pub data Office { clerk: TestClient, shop: TestClient }
+
+// The one round is read on 8 March, 8 April, 10 May and 8 June. Ann, Bo and Cy live on it, with
+// accounts 100001 to 100003, and there are two meters, CM-101 and CM-102.
+pub fn small_office() -> Office {
+  (clerk, shop) = (invited("cleo", :clerk).0, invited("sam", :shop).0)
+  _ = clerk.send(Server.rounds.add("North", on("03-08")))
+  for i, name in ["ann", "bo", "cy"] {
+    clerk.send(Server.households.add("10000{i + 1}", home_of(name)))
+  }
+
+  for tag in ["CM-101", "CM-102"] { shop.send(adding_meter(tag)) }
+  Office { clerk, shop }
+}
+
+pub fn request_for(period: Int, amount: Money = 120.5) -> Request {
+  Request { amount, complaint: "The bill has doubled.", period }
 }

@@ -49,6 +49,13 @@ export mutation update(user: User, edit db: State, number: Text, change: Edit<De
   access.permit(user, :billing)
   saved = Details(access.account(db, user, number))
   details = change.over(saved)
+
+  // A case's dates and its instrument were chosen for these.
+  if db.open_case(number) is some(id)
+      and (details.round, details.supply) != (saved.round, saved.supply) {
+    fail calls.invalid("The round and the supply can't change while case {id} is open.")
+  }
+
   save(edit db, number, details)
   details
 }

@@ -6,6 +6,7 @@ import ./account_mail
 import ./catalog
 import ./households
 import ./people
+import ./requests
 import ./reset
 import ./rounds
 import ./state { database }
@@ -24,6 +25,7 @@ pub fn add(edit router: backend.Router) {
   catalog.add_routes(edit router)
   households.add_routes(edit router)
   people.add_routes(edit router)
+  requests.add_routes(edit router)
   reset.add_routes(edit router)
   rounds.add_routes(edit router)
   workshop.add_routes(edit router)

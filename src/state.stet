@@ -1,8 +1,10 @@
 // What the server saves, and the rules that it follows. Rows are held in memory, and each change is
 // synced to a log on disk before the reply is sent.
 import server/members
+import server/private_rows { Private }
 import server/saved_state
 import server/store
+import ./case { Case, Event }
 import ./loan { Loan }
 import ./promises
 import ./records { Account, Instrument, Round }
@@ -17,6 +19,15 @@ pub data AccountIndexes { email: store.Index<Text> }
 pub AccountIndexes is store.Indexes<Text, Account> {
   fn add_keys(edit self, _number: Text, account: Account) {
     if account.email is some(address) { @email.add(address) }
+  }
+}
+
+pub data CaseIndexes { account: store.Index<Text>, open: store.Index<Text> }
+
+pub CaseIndexes is store.Indexes<Text, Private<Case>> {
+  fn add_keys(edit self, _id: Text, stored: Private<Case>) {
+    @account.add(stored.owner)
+    if stored.read_for_index(@open).is_open() { @open.add_unique(stored.owner) }
   }
 }
 
@@ -36,6 +47,9 @@ pub type State {
   pub instruments: store.Table<Text, Instrument> = store.Table(),  // by tag
   pub rounds: store.Table<Int, Round> = store.Table(),  // by number, from 1
   pub accounts: store.Table<Text, Account, store.InMemory, AccountIndexes> = store.Table(),
+  // A case and its history are owned by their account's number.
+  pub cases: store.Table<Text, Private<Case>, store.InMemory, CaseIndexes> = store.Table(),
+  pub history: store.Table<(Text, Int), Private<Event>> = store.Table(),  // by case id and line
   pub loans: store.Table<Text, Loan, store.InMemory, LoanIndexes> = store.Table(),  // by case id
 }
 
@@ -63,7 +77,7 @@ pub State is saved_state.Stored {
   // nothing is saved. state.tests breaks each one.
   fn rules(before: State, after: State, edit tx: saved_state.Tx) {
     // A new table won't compile until it's listed here. Give it a rule, or write `name: _`.
-    State { names, emails, instruments, rounds, accounts, loans } = after
+    State { names, emails, instruments, rounds, accounts, cases, history, loans } = after
 
     only_own_name = names.all_changes(before.names, (member_id, _, _) => member_id == tx.user_id)
       and emails.all_changes(before.emails, (member_id, _, _) => member_id == tx.user_id)
@@ -88,6 +102,35 @@ pub State is saved_state.Stored {
       (_, old_loan, new_loan) => may_change_loan(role, old_loan, new_loan),
     )
     tx.guard_rule("only a clerk books, and only the shop records a trip", is_own_job)
+
+    is_own_case = cases.all_changes(
+      before.cases,
+      (_, _, stored) => after.is_customer(tx.user_id, stored?.owner else ""),
+    )
+    tx.guard_rule("only a clerk or its customer changes a case", is_own_case or role.has(:billing))
+
+    is_in_order = cases.all_changes(before.cases, (_, old_row, new_row) => {
+      reader = private_rows.read_as(old_row?.owner else new_row?.owner else "")
+      may_change_case(role, old_row?.read(reader), new_row?.read(reader))
+    })
+
+    tx.guard_rule(
+      "only a clerk holds or settles, and a hold or a closed case is never altered",
+      is_in_order,
+    )
+
+    cases_fit = cases.all_changes(before.cases, (id, _, stored) => {
+      hold_fits(stored?.read(private_rows.read_as(stored?.owner else "")), loans.get(id))
+    })
+
+    loans_fit = loans.all_changes(before.loans, (id, _, loan) => {
+      stored = cases.get(id)
+      hold_fits(stored?.read(private_rows.read_as(stored?.owner else "")), loan)
+    })
+
+    tx.guard_rule("the disputed amount is on hold for the loan", cases_fit and loans_fit)
+
+    tx.guard_rule("history is never rewritten", history.all_old_rows(before.history, _ => false))
   }
 
   // These are also tested on the rows that a new release starts with. They read every active loan,
@@ -103,6 +146,41 @@ pub State is saved_state.Stored {
 
 pub fn State.round_of(self, account: Account) -> Round {
   @rounds.get(account.round) else panic("a round is never removed")
+}
+
+// An account's address is in lower case, but someone may have joined with capitals in theirs.
+pub fn State.email_of(self, user_id: Str) -> Text? {
+  @emails.get(user_id).map(it => it.lower_ascii())
+}
+
+pub fn State.is_customer(self, user_id: Str, number: Str) -> Bool {
+  @accounts.get(number)?.email is some(on_file) and @email_of(user_id) == on_file
+}
+
+// The id of the case that's open on an account.
+pub fn State.open_case(self, number: Str) -> Text? { @cases.find(it => it.open, number)?.0 }
+
+// A case is on hold just while it's open and has a loan, and a closed one keeps no instrument.
+fn hold_fits(case: Case?, loan: Loan?) -> Bool {
+  match case?.stage {
+    none | some(:requested) => loan is none
+    some(:held(_)) => loan is not none
+    some(:settled(_)) => loan?.progress is some(:back(_))
+    some(:dropped(_)) => loan?.progress is none | some(:back(_))
+  }
+}
+
+fn may_change_case(role: Role, old_case: Case?, new_case: Case?) -> Bool {
+  next = new_case else return false
+  match (old_case?.stage, next.stage) {
+    (some(:settled(_)) | some(:dropped(_)), _) => false
+    (none | some(:requested), :requested | :dropped(_)) => true
+    (none | some(:requested), _) => role.has(:billing)
+    (some(:held(since)), stage) => {
+      is_routine = stage == :held(since) or stage is :dropped(_)
+      old_case?.request == next.request and (is_routine or role.has(:billing))
+    }
+  }
 }
 
 fn may_change_loan(role: Role, old_loan: Loan?, new_loan: Loan?) -> Bool {

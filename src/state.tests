@@ -1,6 +1,9 @@
 // These tests break each rule on purpose. The mutations never do, so nothing else would notice if a
 // rule were weakened or removed.
 import ../share/days { on, span }
+import ../share/figures { Money, Reading }
+import ./case { Settlement, Stage }
+import ./helpers { request_for }
 import ./loan { loan_of }
 import ./records { Calibration }
 
@@ -16,7 +19,32 @@ fn sample_state() -> State {
   sample.instruments.insert("CM-102", meter())
   sample.loans.insert("out", loan_of("CM-101", "03-04", "04-12", :out(on("03-04"))))
   sample.loans.insert("booked", loan_of("CM-102", "03-04", "04-12"))
+  for id in ["out", "booked"] { put_case(edit sample, id, :held(on("03-01"))) }
+  put_case(edit sample, "waiting", :requested)
+  put_case(edit sample, "closed", :dropped("Paid."))
+  put_case(edit sample, "back", :held(on("01-04")))
+  sample.loans.insert("back", loan_of("CM-101", "01-06", "02-10", :back(span("01-06", "02-10"))))
+  sample.emails.insert("ann", "ann@example.com")
+  home = Account {
+    holder: "Ann",
+    address: "1 High Street",
+    email: "ann@example.com",
+    round: 1,
+    supply: :single_phase,
+  }
+
+  sample.accounts.insert("back", home)
   sample
+}
+
+// Each case has an account of its own, with the same id. Ann is the customer of "back".
+fn put_case(edit db: State, id: Str, stage: Stage, amount: Money = 100) {
+  db.cases.put(id, Private(id, Case {
+    account: id,
+    opened: on("01-04"),
+    request: request_for(0, amount),
+    stage,
+  }))
 }
 
 // Returns whether the rules let Ann, in this role, make this edit to the sample.
@@ -99,4 +127,48 @@ test "only a clerk changes a round or an account" {
 
   expect is_allowed(:clerk, db => db.accounts.put("100009", account))
   expect not is_allowed(each(:customer, :shop), db => db.accounts.put("100009", account))
+}
+
+test "the disputed amount is on hold for the loan, and at no other time" {
+  expect not is_allowed(:clerk, db => put_case(edit db, "waiting", :held(on("03-01"))))
+  expect not allows_loan(:clerk, "waiting", loan_of("CM-102", "05-01", "06-01"))
+  expect not is_allowed(
+    :clerk,
+    db => put_case(edit db, "booked", each(Stage.requested, :dropped("Paid."))),
+  )
+  expect not is_allowed(:clerk, db => db.loans.remove("booked"))
+  expect is_allowed(:clerk, db => {
+    db.loans.remove("booked")
+    put_case(edit db, "booked", :requested)
+  })
+}
+
+test "a hold or a closed case is never altered" {
+  expect not is_allowed(:admin, db => put_case(edit db, "booked", :held(on("03-01")), amount: 99))
+  expect not is_allowed(:admin, db => put_case(edit db, "closed", :requested))
+  expect not is_allowed(:admin, db => db.cases.remove(each("closed", "waiting")))
+}
+
+test "a customer can drop their own case, but not settle it, or touch another" {
+  reading = Reading { day: on("01-08"), billing: 0, check: 0 }
+  settled =
+    Stage.settled(Settlement { opening: reading, closing: reading, credit: 100, note: "Mine." })
+  expect is_allowed(:clerk, db => put_case(edit db, "back", settled))
+  expect not is_allowed(:customer, db => put_case(edit db, "back", settled))
+  expect is_allowed(:customer, db => put_case(edit db, "back", :dropped("Paid.")))
+  expect not is_allowed(
+    each(:customer, :shop),
+    db => put_case(edit db, "waiting", :dropped("Paid.")),
+  )
+}
+
+test "history is never rewritten" {
+  var before = sample_state()
+  before.history.insert(("out", 0), Private("out", Event {
+    day: on("03-01"),
+    author: "Cleo",
+    text: "Booked.",
+  }))
+
+  expect not is_allowed_from(before, :admin, db => db.history.remove(("out", 0)))
 }

@@ -1,0 +1,62 @@
+// A case together with all that goes with it. access.stet gives these out.
+import calls { Seen }
+import time { Date }
+import server/private_rows { Private }
+import ../share/days { Span }
+import ./case { Case, Event }
+import ./loan { days_needed, Loan }
+import ./records { Account, Round }
+import ./state { State }
+
+// A case as someone saw it. `revision` counts the lines of its history, so any change that a
+// decision could depend on moves it, even one that's then changed back.
+pub data Stamp { id: Text, revision: Int }
+
+pub data Folder { id: Text, revision: Int, case: Case, account: Account, round: Round, loan: Loan? }
+
+pub fn Folder.stamp(self) -> Stamp { Stamp { id: @id, revision: @revision } }
+
+pub fn Folder.check_is_open(self) {
+  if not @case.is_open() { fail calls.invalid("This case has been closed.") }
+}
+
+pub fn Folder.check_is_as(self, seen: Seen<Stamp>) {
+  @check_is_open()
+  seen.check_unchanged(
+    @stamp(),
+    "This case has changed since you saw it. Look it over, and try again.",
+  )
+}
+
+// One of a round's periods. `needed` adds the days for delivery and return.
+pub data Slot { key period: Int, readings: Span, needed: Span }
+
+// How many periods ahead a loan can be asked for or booked.
+const slots_ahead = 4
+
+// The periods that a meter could still be delivered in time for.
+pub fn slots_from(round: Round, today: Date) -> List<Slot> {
+  var slots = List<Slot>()
+  for period in 0..round.readings.size {
+    readings = round.period(period) else break
+    needed = days_needed(readings)
+    if today <= needed.first and slots.size < slots_ahead {
+      slots.push(Slot { period, readings, needed })
+    }
+  }
+
+  slots
+}
+
+// Who is making a change, and on what day.
+pub data Signature { name: Text, today: Date }
+
+pub fn save(edit db: State, id: Str, case: Case) {
+  db.cases.put(id, Private(case.account, copy case))
+}
+
+pub fn record(edit db: State, id: Str, by: Signature, text: Str) {
+  owner = db.cases.get(id)?.owner else panic("a case is never removed")
+  event = Event { day: by.today, author: by.name, text }
+  db.history.insert((id, db.history.count_under(id)), Private(owner, event))
+}

@@ -1,0 +1,95 @@
+// Opening a case, correcting it and dropping it. A customer and a clerk can each do these.
+import calls { Edit, Seen }
+import time { Date }
+import server/backend { Now, ServerZone, User }
+import ../share/figures { dollars }
+import ./access
+import ./case { Case, Remark, Request }
+import ./folder { Signature, Stamp, record, save, slots_from }
+import ./office
+import ./records { Round }
+import ./state { State }
+
+export mutation open(
+  user: User,
+  edit db: State,
+  now: Now,
+  zone: ServerZone,
+  number: Text,
+  request: Request,
+) -> Text {
+  account = access.account(db, user, number)
+  by = office.signature(db, user, now, zone)
+  if db.open_case(number) is some(id) {
+    fail calls.invalid("Case {id} is already open on this account.")
+  }
+
+  check_slot(db.round_of(account), request.period, by.today)
+  add_case(edit db, number, request, by)
+}
+
+// Cases are numbered within their account, so an id says nothing about anyone else's.
+pub fn add_case(edit db: State, number: Str, request: Request, by: Signature) -> Text {
+  id: Text = "{number}-{db.cases.count_by(it => it.account, number) + 1}"
+  save(edit db, id, Case { account: number, opened: by.today, request })
+  record(edit db, id, by, "Asked for a check meter, disputing {dollars(request.amount)}.")
+  id
+}
+
+export mutation correct(
+  user: User,
+  edit db: State,
+  now: Now,
+  zone: ServerZone,
+  id: Text,
+  change: Edit<Request>,
+) -> Request {
+  folder = access.folder(db, user, id)
+  by = office.signature(db, user, now, zone)
+  folder.check_is_open()
+  if folder.case.stage is :held(_) {
+    fail calls.invalid(
+      "A meter has been booked and the amount is on hold, so the request can't be changed."
+    )
+  }
+
+  request = change.over(folder.case.request)
+  if request == folder.case.request { return request }
+  check_slot(folder.round, request.period, by.today)
+  save(edit db, id, Case { ..folder.case, request })
+  record(edit db, id, by, "Changed the request, disputing {dollars(request.amount)}.")
+  request
+}
+
+// Closes a case with no finding, which frees its instrument and releases its hold.
+export mutation drop(
+  user: User,
+  edit db: State,
+  now: Now,
+  zone: ServerZone,
+  seen: Seen<Stamp>,
+  reason: Remark,
+) {
+  folder = access.folder(db, user, seen.value.id)
+  folder.check_is_as(seen)
+  match folder.loan?.progress {
+    some(:out(_)) =>
+      fail calls.invalid("The check meter is at the home. The case stays open until it's back.")
+    some(:booked) => db.loans.remove(folder.id)
+    some(:back(_)) | none => {}
+  }
+
+  held = folder.case.on_hold()
+  release = if held > 0 { " Released the hold on {dollars(held)}." } else { "" }
+  save(edit db, folder.id, Case { ..folder.case, stage: :dropped(reason) })
+  record(edit db, folder.id, office.signature(db, user, now, zone), "Withdrew the case.{release}")
+}
+
+fn check_slot(round: Round, period: Int, today: Date) {
+  if not slots_from(round, today).any(slot => slot.period == period) {
+    fail calls.invalid(
+      "A meter can't be delivered for those dates. Choose other ones.",
+      field: "period",
+    )
+  }
+}

@@ -1,0 +1,58 @@
+import server/scenarios { wait }
+import ./account { joined }
+import ./helpers { home_of, refusal, request_for, small_office }
+import ./households { Details }
+import ./main { play }
+
+with scenarios
+
+test "an account has one open case at a time, and only its customer or a clerk opens it" {
+  play(() => {
+    (staff, ann, bo) = (small_office(), joined("ann"), joined("bo"))
+    opening = Server.requests.open("100001", request_for(0))
+    expect bo.send(opening) fails e and e.kind is :not_found
+    expect staff.shop.send(opening) fails e and e.kind is :not_found
+    expect ann.send(opening) == "100001-1"
+    expect refusal(staff.clerk, opening) == "Case 100001-1 is already open on this account."
+
+    dropping = Server.requests.drop(Seen.of(Stamp { id: "100001-1", revision: 1 }), "My mistake.")
+    expect bo.send(dropping) fails e and e.kind is :not_found
+    ann.send(dropping)
+    expect refusal(ann, dropping) == "This case has been closed."
+    expect staff.clerk.send(opening) == "100001-2"
+  })
+}
+
+test "a slot can be asked for until the day that its meter would have to leave" {
+  play(() => {
+    clerk = small_office().clerk
+    wait(72h)
+    _ = clerk.send(Server.requests.open("100001", request_for(0)))
+    wait(24h)
+    for period in [-1, 0, 5, Int.max_value()] {
+      expect refusal(clerk, Server.requests.open("100002", request_for(period)))
+        .contains("can't be delivered")
+    }
+  })
+}
+
+test "a correction doesn't overwrite someone else's" {
+  play(() => {
+    (clerk, ann) = (small_office().clerk, joined("ann"))
+    id = ann.send(Server.requests.open("100001", request_for(0)))
+    _ = clerk.send(Server.requests.correct(id, Edit.of(request_for(0), request_for(0, amount: 95))))
+    expect ann.send(
+      Server.requests.correct(id, Edit.of(request_for(0), request_for(0, amount: 300)))
+    ) fails e and e.code == "changed_elsewhere"
+  })
+}
+
+test "an account's round and supply stay as they are while it has an open case" {
+  play(() => {
+    clerk = small_office().clerk
+    _ = clerk.send(Server.requests.open("100001", request_for(0)))
+    change = Edit.of(home_of("ann"), Details { ..home_of("ann"), supply: :three_phase })
+    expect refusal(clerk, Server.households.update("100001", change))
+      .contains("while case 100001-1 is open")
+  })
+}
