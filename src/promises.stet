@@ -11,6 +11,10 @@ pub fn of(db: State, tag: Str) -> List<(Text, Loan)> {
     }
   }
 
+  claim every found in result {
+    db.loans.row(found.0) == found.1 and found.1.is_active() and found.1.instrument == tag
+  }
+
   db.loans.all_with_key(it => it.active, tag).to_list()
 }
 

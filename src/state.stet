@@ -144,6 +144,10 @@ pub State is saved_state.Stored {
   }
 }
 
+pub fn State.account_of(self, loan: Loan) -> Account {
+  @accounts.get(loan.account) else panic("an account is never removed")
+}
+
 pub fn State.round_of(self, account: Account) -> Round {
   @rounds.get(account.round) else panic("a round is never removed")
 }

@@ -7,7 +7,7 @@ import ./helpers { request_for }
 import ./loan { loan_of }
 import ./records { Calibration }
 
-fn meter(due: Str = "09-01") -> Instrument {
+pub fn meter(due: Str = "09-01") -> Instrument {
   calibration = Calibration { done: on("01-01"), due: on(due) }
   Instrument { model: "Test meter", supply: :single_phase, calibration }
 }
