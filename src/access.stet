@@ -2,6 +2,7 @@
 import calls
 import server/backend { User }
 import server/private_rows { Private }
+import ./case { Event }
 import ./folder { Folder }
 import ./records { Account }
 import ./roles { Duty, Role }
@@ -74,4 +75,9 @@ pub fn folder(db: State, user: User, id: Str) -> Folder {
     account: found,
     loan: db.loans.get(id),
   }
+}
+
+pub fn history(db: State, user: User, id: Str) -> List<Event> {
+  lines = db.history.all().under(folder(db, user, id).id).values()
+  lines.map(line => unseal(db, user, line) else panic("it has the same owner as its case"))
 }

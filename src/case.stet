@@ -1,4 +1,5 @@
 // A disputed bill, from the customer's request to the clerk's finding.
+import json { Json }
 import time { Date }
 import ../share/figures { Money, Reading }
 
@@ -30,3 +31,5 @@ pub fn Case.on_hold(self) -> Money {
 
 // A line of a case's history. Its customer reads these, so they never mention another case.
 pub data Event { day: Date, author: Text, text: Text }
+
+pub Event is Json

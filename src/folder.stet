@@ -16,6 +16,16 @@ pub data Folder { id: Text, revision: Int, case: Case, account: Account, round: 
 
 pub fn Folder.stamp(self) -> Stamp { Stamp { id: @id, revision: @revision } }
 
+// The two official readings that the case is about. Once it's settled, they no longer move.
+pub fn Folder.period(self) -> Span {
+  if @case.stage is :settled(settlement) {
+    return Span { first: settlement.opening.day, last: settlement.closing.day }
+  }
+
+  @round.period(@loan?.period else @case.request.period)
+    else panic("a reading day is never removed")
+}
+
 pub fn Folder.check_is_open(self) {
   if not @case.is_open() { fail calls.invalid("This case has been closed.") }
 }

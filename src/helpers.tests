@@ -2,15 +2,20 @@
 import calls { ExportCall, Seen }
 import email { Email }
 import server/scenarios { TestClient }
-import ../share/days { on }
+import ../share/days { on, span }
 import ../share/figures { Money }
+import ./bookings { Choice }
 import ./case { Request }
+import ./cases { CaseFile }
 import ./catalog { Listing }
+import ./folder { Slot, Stamp }
 import ./households { Details }
+import ./offers { Swap }
 import ./people { invited }
 import ./records { Supply }
 import ./rounds { ReadingDay }
 import ./workshop { NewInstrument }
+import ./requests
 
 // Returns what the person is told when their call is refused.
 pub fn refusal<T: Owned>(client: TestClient, call: ExportCall<T>) -> Text {
@@ -63,4 +68,34 @@ pub fn small_office() -> Office {
 
 pub fn request_for(period: Int, amount: Money = 120.5) -> Request {
   Request { amount, complaint: "The bill has doubled.", period }
+}
+
+pub fn file(reader: TestClient, id: Str) -> CaseFile { reader.send(Server.cases.one(id)) }
+
+pub fn stamp(reader: TestClient, id: Str) -> Seen<Stamp> { Seen.of(file(reader, id).stamp) }
+
+// The small office's first three slots, worked out by hand.
+fn slot(period: Int) -> Slot {
+  match period {
+    0 => Slot { period, readings: span("03-08", "04-08"), needed: span("03-04", "04-12") }
+    1 => Slot { period, readings: span("04-08", "05-10"), needed: span("04-06", "05-12") }
+    else => Slot { period, readings: span("05-10", "06-08"), needed: span("05-06", "06-10") }
+  }
+}
+
+pub fn booking(
+  clerk: TestClient,
+  id: Str,
+  instrument: Str,
+  period: Int,
+  swap: Swap? = none,
+) -> ExportCall<()> {
+  Server.bookings.book(stamp(clerk, id), Choice { slot: slot(period), instrument, swap })
+}
+
+// Opens a case and books it, and returns its id.
+pub fn book_for(clerk: TestClient, number: Str, instrument: Str, period: Int) -> Text {
+  id = clerk.send(Server.requests.open(number, request_for(period)))
+  clerk.send(booking(clerk, id, instrument, period))
+  id
 }

@@ -3,6 +3,8 @@ import server/backend
 import server/http
 import ./account
 import ./account_mail
+import ./bookings
+import ./cases
 import ./catalog
 import ./households
 import ./people
@@ -22,6 +24,8 @@ pub fn config() -> http.Config {
 // A file's add_routes serves its queries and mutations.
 pub fn add(edit router: backend.Router) {
   account.add_routes(edit router)
+  bookings.add_routes(edit router)
+  cases.add_routes(edit router)
   catalog.add_routes(edit router)
   households.add_routes(edit router)
   people.add_routes(edit router)

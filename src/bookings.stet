@@ -1,0 +1,158 @@
+// A clerk books an instrument for a case, changes the booking or cancels it.
+import calls { Seen }
+import time { Date }
+import server/backend { Now, ServerZone, User }
+import ../share/days
+import ../share/days { Span }
+import ../share/figures { dollars }
+import ./access
+import ./case { Case }
+import ./folder { Folder, Signature, Slot, Stamp, record, save, slots_from }
+import ./loan { Loan, days_needed }
+import ./offers
+import ./offers { Need, Obstacle, Swap, Verdict }
+import ./office
+import ./state { State }
+
+// What a clerk picked. It has the dates that she was shown, in case a reading day has moved since.
+pub data Choice { slot: Slot, instrument: Text, swap: Swap? = none }
+
+// The periods that a case can be booked for. A loan that's under way can keep its first day.
+pub fn slots_for(folder: Folder, today: Date) -> List<Slot> {
+  ahead = slots_from(folder.round, today)
+  loan = folder.loan else return ahead
+  kept = [loan.period, loan.period + 1].filter_map(period => kept_slot(folder, loan, period, today))
+  match loan.progress {
+    :booked => kept + ahead
+    :out(_) => kept
+    :back(_) => ahead
+  }
+}
+
+fn kept_slot(folder: Folder, loan: Loan, period: Int, today: Date) -> Slot? {
+  readings = try folder.round.period(period)
+  needed = days_needed(readings)
+  is_under_way = if loan.progress is :out(_) {
+    today <= needed.last
+  } else {
+    needed.first < today and today <= readings.first
+  }
+
+  if not is_under_way or not loan.covers_opening(readings) { return none }
+  Slot { period, readings, needed: Span { first: loan.span.first, last: needed.last } }
+}
+
+// The instruments to consider for a slot. Once a loan is under way, that's only its own.
+pub fn candidates(db: State, folder: Folder, slot: Slot, today: Date) -> List<Text> {
+  if folder.loan is some(loan) and (loan.progress is :out(_) or slot.needed.first < today) {
+    return [loan.instrument]
+  }
+
+  db.instruments.all().keys()
+}
+
+pub fn verdict(db: State, folder: Folder, slot: Slot, tag: Str, today: Date) -> Verdict {
+  offers.verdict(
+    db,
+    tag,
+    Need { case_id: folder.id, supply: folder.account.supply, span: slot.needed },
+    today,
+  )
+}
+
+// This makes a first booking or replaces one. A mutation is one transaction, so the stock can't
+// change between the check and the booking, and a refusal saves nothing.
+export mutation book(
+  user: User,
+  edit db: State,
+  now: Now,
+  zone: ServerZone,
+  seen: Seen<Stamp>,
+  choice: Choice,
+) {
+  access.permit(user, :billing)
+  folder = access.folder(db, user, seen.value.id)
+  by = office.signature(db, user, now, zone)
+  folder.check_is_as(seen)
+  check_is_offered(db, folder, choice, by.today)
+  if choice.swap is some(swap) { make_swap(edit db, swap, by) }
+  make_booking(edit db, folder, choice, by)
+}
+
+fn check_is_offered(db: State, folder: Folder, choice: Choice, today: Date) {
+  Choice { slot, instrument: tag, swap } = choice
+  if not slots_for(folder, today).has(slot) { refuse("Those dates have moved or passed") }
+  if not candidates(db, folder, slot, today).has(tag) {
+    refuse("That instrument can't be sent for these dates")
+  }
+
+  match verdict(db, folder, slot, tag, today) {
+    :blocked(obstacle) => refuse("{tag} {explain(obstacle)}")
+    :swap(_) if swap is none => refuse("{tag} has just been promised to another home")
+    :swap(needed) => if swap != needed { refuse("That swap is no longer possible") }
+    :free => if swap is not none { refuse("That swap is no longer needed") }
+  }
+}
+
+fn refuse(reason: Str) { fail calls.invalid("{reason}, so nothing was changed.") }
+
+fn explain(obstacle: Obstacle) -> Text {
+  match obstacle {
+    :unsuited => "doesn't suit this home's supply"
+    :out_of_service => "is out of service"
+    :calibration_ends(day) => "is only calibrated until {days.short(day)}"
+    :overdue => "is overdue from another home"
+    :promised(span) => "is promised to another home for {span.label()}"
+  }
+}
+
+fn make_swap(edit db: State, swap: Swap, by: Signature) {
+  loan = db.loans.get(swap.case_id) else panic("the swap has just been checked")
+  db.loans.put(swap.case_id, Loan { ..loan, instrument: swap.to })
+  record(
+    edit db,
+    swap.case_id,
+    by,
+    "Changed the check meter from {loan.instrument} to {swap.to}, for the same dates.",
+  )
+}
+
+pub fn make_booking(edit db: State, folder: Folder, choice: Choice, by: Signature) {
+  Folder { id, case, .. } = folder
+  var loan = Loan {
+    account: case.account,
+    instrument: choice.instrument,
+    period: choice.slot.period,
+    span: choice.slot.needed,
+  }
+
+  terms = "{loan.instrument} for {loan.span.label()}"
+  if folder.loan?.progress is some(:out(since)) {
+    loan.progress = :out(since)
+    record(edit db, id, by, "{loan.instrument} is now due back on {days.short(loan.span.last)}.")
+  } else if case.stage is :held(_) {
+    // Any readings were of a meter that has gone back, and can't be compared with the next one's.
+    save(edit db, id, Case { ..case, readings: [] })
+    record(edit db, id, by, "Changed the booking to {terms}.")
+  } else {
+    save(edit db, id, Case { ..case, stage: :held(by.today) })
+    record(edit db, id, by, "Booked {terms}, and put {dollars(case.request.amount)} on hold.")
+  }
+
+  db.loans.put(id, loan)
+}
+
+// The case goes back to waiting for a meter.
+export mutation cancel(user: User, edit db: State, now: Now, zone: ServerZone, seen: Seen<Stamp>) {
+  access.permit(user, :billing)
+  folder = access.folder(db, user, seen.value.id)
+  folder.check_is_as(seen)
+  if folder.loan?.progress is not some(:booked) {
+    refuse("Only a booking that hasn't been delivered can be canceled")
+  }
+
+  db.loans.remove(folder.id)
+  save(edit db, folder.id, Case { ..folder.case, stage: :requested, readings: [] })
+  line = "Canceled the booking, and released the hold on {dollars(folder.case.on_hold())}."
+  record(edit db, folder.id, office.signature(db, user, now, zone), line)
+}

@@ -1,0 +1,53 @@
+// A case as its customer and the clerks see it.
+import time { Date }
+import server/backend { Now, ServerZone, User }
+import ../share/days { Span }
+import ../share/figures { Money, Reading }
+import ./access
+import ./case { Event, Request, Stage }
+import ./folder { Folder, Stamp }
+import ./households { Household }
+import ./loan { Progress }
+import ./office
+import ./state { State }
+
+pub data Booking { instrument: Text, span: Span, progress: Progress }
+
+// `period` runs between the two official readings that the case is about.
+pub data CaseFile {
+  stamp: Stamp,
+  today: Date,
+  household: Household,
+  request: Request,
+  stage: Stage,
+  on_hold: Money,
+  period: Span,
+  booking: Booking?,
+  readings: List<Reading>,
+}
+
+pub fn CaseFile.new(db: State, folder: Folder, today: Date) -> CaseFile {
+  CaseFile {
+    stamp: folder.stamp(),
+    today,
+    household: Household(db, folder.case.account, folder.account),
+    request: folder.case.request,
+    stage: folder.case.stage,
+    on_hold: folder.case.on_hold(),
+    period: folder.period(),
+    booking: folder.loan.map(it => Booking {
+      instrument: it.instrument,
+      span: it.span,
+      progress: it.progress,
+    }),
+    readings: folder.case.readings,
+  }
+}
+
+export query one(user: User, db: State, now: Now, zone: ServerZone, id: Text) -> CaseFile {
+  CaseFile(db, access.folder(db, user, id), office.today(now, zone))
+}
+
+export query history(user: User, db: State, id: Text) -> List<Event> {
+  access.history(db, user, id)
+}
