@@ -1,7 +1,7 @@
 // What the scenes share. Each starts on Monday 1 March 2027.
 import calls { ExportCall, Seen }
 import email { Email }
-import server/scenarios { TestClient }
+import server/scenarios { TestClient, wait }
 import ../share/days { on, span }
 import ../share/figures { Money }
 import ./bookings { Choice }
@@ -16,6 +16,7 @@ import ./records { Supply }
 import ./rounds { ReadingDay }
 import ./workshop { NewInstrument }
 import ./requests
+import ./trips
 
 // Returns what the person is told when their call is refused.
 pub fn refusal<T: Owned>(client: TestClient, call: ExportCall<T>) -> Text {
@@ -98,4 +99,19 @@ pub fn book_for(clerk: TestClient, number: Str, instrument: Str, period: Int) ->
   id = clerk.send(Server.requests.open(number, request_for(period)))
   clerk.send(booking(clerk, id, instrument, period))
   id
+}
+
+pub fn wait_until(day: Str) { wait(on(day).start_of_day() + 9h - Clock.now()) }
+
+pub fn job(shop: TestClient, id: Str) -> Seen<trips.Job> {
+  jobs = shop.send(Server.trips.list())
+  Seen.of(jobs.all.first_where(it => it.case_id == id) else panic("it isn't listed"))
+}
+
+pub fn delivering(shop: TestClient, id: Str, day: Str) -> ExportCall<()> {
+  Server.trips.deliver(job(shop, id), on(day))
+}
+
+pub fn receiving(shop: TestClient, id: Str, day: Str) -> ExportCall<()> {
+  Server.trips.receive(job(shop, id), on(day))
 }

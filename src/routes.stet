@@ -12,6 +12,7 @@ import ./requests
 import ./reset
 import ./rounds
 import ./state { database }
+import ./trips
 import ./workshop
 
 // To keep one user from filling the server, add `calls_per_tenant` (`stet doc OVERLOAD`).
@@ -32,6 +33,7 @@ pub fn add(edit router: backend.Router) {
   requests.add_routes(edit router)
   reset.add_routes(edit router)
   rounds.add_routes(edit router)
+  trips.add_routes(edit router)
   workshop.add_routes(edit router)
   backend.add_sign_out(edit router, database)
   router.background(() => account_mail.send_codes(database))

@@ -32,10 +32,11 @@ pub CaseIndexes is store.Indexes<Text, Private<Case>> {
 }
 
 // `active` finds the loans that an instrument is still promised to.
-pub data LoanIndexes { active: store.Index<Text> }
+pub data LoanIndexes { instrument: store.Index<Text>, active: store.Index<Text> }
 
 pub LoanIndexes is store.Indexes<Text, Loan> {
   fn add_keys(edit self, _case_id: Text, loan: Loan) {
+    @instrument.add(loan.instrument)
     if loan.is_active() { @active.add(loan.instrument) }
   }
 }
@@ -160,6 +161,13 @@ pub fn State.email_of(self, user_id: Str) -> Text? {
 pub fn State.is_customer(self, user_id: Str, number: Str) -> Bool {
   @accounts.get(number)?.email is some(on_file) and @email_of(user_id) == on_file
 }
+
+// An instrument's loans, past and to come, with their cases' ids.
+pub fn State.loans_of(self, tag: Str) -> List<(Text, Loan)> {
+  @loans.all_with_key(it => it.instrument, tag).to_list()
+}
+
+pub fn State.open_cases(self) -> List<Text> { @cases.all_by(it => it.open).keys() }
 
 // The id of the case that's open on an account.
 pub fn State.open_case(self, number: Str) -> Text? { @cases.find(it => it.open, number)?.0 }

@@ -1,0 +1,165 @@
+// The meter shop delivers instruments and records their return. Nothing here looks inside a case.
+import calls { Seen }
+import time { Date }
+import server/backend { Now, ServerZone, User }
+import ../share/days
+import ../share/days { Span }
+import ./access
+import ./folder { Signature, record }
+import ./loan { Loan, Progress }
+import ./office
+import ./promises
+import ./state { State }
+
+// A loan as the shop sees it.
+pub data Job {
+  key case_id: Text,
+  instrument: Text,
+  holder: Text,
+  address: Text,
+  readings: Span,
+  span: Span,
+  progress: Progress,
+}
+
+pub data Jobs { today: Date, all: List<Job> }
+
+fn Job.new(db: State, case_id: Str, loan: Loan) -> Job {
+  account = db.account_of(loan)
+  Job {
+    case_id,
+    instrument: loan.instrument,
+    holder: account.holder,
+    address: account.address,
+    readings: db.round_of(account).period(loan.period) else panic("a reading day is never removed"),
+    span: loan.span,
+    progress: loan.progress,
+  }
+}
+
+export query list(user: User, db: State, now: Now, zone: ServerZone) -> Jobs {
+  access.permit(user, :workshop)
+  all = db.open_cases().filter_map(id => Job(db, id, try db.loans.get(id)))
+  Jobs { today: office.today(now, zone), all }
+}
+
+export mutation deliver(
+  user: User,
+  edit db: State,
+  now: Now,
+  zone: ServerZone,
+  seen: Seen<Job>,
+  day: Date,
+) {
+  job = unchanged(db, user, seen)
+  by = office.signature(db, user, now, zone)
+  if job.progress is not :booked { fail calls.invalid("That has been delivered already.") }
+  check_has_come(day, by.today)
+  if day < job.span.first {
+    fail calls.invalid(
+      "It isn't promised to this home until {days.short(job.span.first)}.",
+      field: "day",
+    )
+  }
+
+  if job.readings.first < day or job.span.last < by.today {
+    fail calls.invalid(
+      "It has missed the reading on {days.short(job.readings.first)}, so a clerk has to book it again."
+    )
+  }
+
+  check_was_on_the_shelf(db, job.instrument, day)
+  advance(edit db, job.case_id, :out(day), by)
+}
+
+fn check_was_on_the_shelf(db: State, tag: Str, day: Date) {
+  if db.instruments.get(tag)?.fault is not none { fail calls.invalid("{tag} is out of service.") }
+  for (_, other) in db.loans_of(tag) {
+    if other.progress is :out(_) {
+      fail calls.invalid("{tag} is still at another home. Record its return first.")
+    }
+
+    if other.progress is :back(stay) and day < stay.last {
+      fail calls.invalid("{tag} was at another home until {days.short(stay.last)}.", field: "day")
+    }
+  }
+}
+
+export mutation receive(
+  user: User,
+  edit db: State,
+  now: Now,
+  zone: ServerZone,
+  seen: Seen<Job>,
+  day: Date,
+) {
+  job = unchanged(db, user, seen)
+  by = office.signature(db, user, now, zone)
+  :out(since) = job.progress else fail calls.invalid("{job.instrument} isn't at that home.")
+  check_has_come(day, by.today)
+  if day < since {
+    fail calls.invalid("It was only delivered on {days.short(since)}.", field: "day")
+  }
+
+  advance(edit db, job.case_id, :back(Span { first: since, last: day }), by)
+}
+
+pub fn advance(edit db: State, id: Str, progress: Progress, by: Signature) {
+  loan = db.loans.get(id) else panic("the case has a loan")
+  db.loans.put(id, Loan { ..loan, progress })
+  record(edit db, id, by, match (loan.progress, progress) {
+    (_, :back(stay)) => "{loan.instrument} came back on {days.short(stay.last)}."
+    (:booked, :out(since)) => "Delivered {loan.instrument} on {days.short(since)}."
+    (_, :out(_)) => "Correction: {loan.instrument} hasn't come back yet."
+    (_, :booked) => "Correction: {loan.instrument} hasn't been delivered yet."
+  })
+}
+
+// Takes back a delivery or a return that was recorded by mistake.
+export mutation undo(user: User, edit db: State, now: Now, zone: ServerZone, seen: Seen<Job>) {
+  job = unchanged(db, user, seen)
+  earlier: Progress = match job.progress {
+    :booked => fail calls.invalid("There's nothing to undo.")
+    :out(_) => :booked
+    :back(stay) => {
+      check_is_not_lent_on(db, job, stay)
+      :out(stay.first)
+    }
+  }
+
+  advance(edit db, job.case_id, earlier, office.signature(db, user, now, zone))
+}
+
+// A return frees the instrument, so it may have been put to other use since.
+fn check_is_not_lent_on(db: State, job: Job, stay: Span) {
+  returned = db.loans.get(job.case_id) else panic("a job has a loan")
+  loan = Loan { ..returned, progress: :out(stay.first) }
+  has_left_again = db.loans_of(job.instrument).any(((id, other)) => {
+    id != job.case_id and other.delivered() is some(day) and stay.last <= day
+  })
+
+  if has_left_again
+      or not promises.is_clear(db, job.case_id, loan)
+      or not promises.is_in_date(db, loan) {
+    fail calls.invalid(
+      "{job.instrument} has been promised or calibrated again since, so that can't be undone."
+    )
+  }
+}
+
+// Returns the job, if the user may record it and it's still as they saw it.
+fn unchanged(db: State, user: User, seen: Seen<Job>) -> Job {
+  access.permit(user, :workshop)
+  id = seen.value.case_id
+  loan = db.loans.get(id) else fail calls.invalid("That booking has been canceled.")
+  if db.open_case(loan.account) != id { fail calls.invalid("That case has been closed.") }
+  job = Job(db, id, loan)
+  seen.check_unchanged(job)
+  job
+}
+
+fn check_has_come(day: Date, today: Date) {
+  if today < day {
+    fail calls.invalid("That day hasn't come yet.", field: "day")
+  }
+}

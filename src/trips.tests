@@ -1,0 +1,84 @@
+import server/scenarios
+import ../share/days { on, span }
+import ./account { signed_in }
+import ./helpers {
+  Office, book_for, booking, delivering, file, job, listing, receiving, refusal, small_office,
+  stamp, wait_until,
+}
+import ./main { play }
+import ./bookings
+import ./requests
+import ./workshop
+
+with scenarios
+
+test "a meter is delivered between its first promised day and the opening reading" {
+  play(() => {
+    Office { clerk, shop } = small_office()
+    id = book_for(clerk, "100001", "CM-101", 0)
+    expect refusal(shop, delivering(shop, id, "03-01")).contains("until Thu 4 Mar")
+    expect refusal(shop, delivering(shop, id, "03-04")) == "That day hasn't come yet."
+    wait_until("03-09")
+    expect refusal(shop, delivering(shop, id, "03-09")).contains("missed the reading on Mon 8 Mar")
+    expect refusal(clerk, delivering(shop, id, "03-08")) == "Only the meter shop can do that."
+    shop.send(delivering(shop, id, "03-08"))
+    expect refusal(shop, delivering(shop, id, "03-08")) == "That has been delivered already."
+
+    expect refusal(clerk, Server.bookings.cancel(stamp(clerk, id)))
+      .contains("hasn't been delivered")
+    expect refusal(clerk, Server.requests.drop(stamp(clerk, id), "Paid."))
+      .contains("is at the home")
+    expect refusal(clerk, booking(clerk, id, "CM-102", 0)).contains("can't be sent")
+    expect refusal(shop, receiving(shop, id, "03-07")) == "It was only delivered on Mon 8 Mar."
+    shop.send(receiving(shop, id, "03-09"))
+    expect file(clerk, id).booking?.progress == :back(span("03-08", "03-09"))
+    expect file(clerk, id).on_hold == 120.5
+  })
+}
+
+test "a meter that's late coming back, or faulty, can't go to the next home" {
+  play(() => {
+    staff = small_office()
+    (first, next) =
+      (book_for(staff.clerk, "100001", "CM-101", 0), book_for(staff.clerk, "100002", "CM-101", 2))
+    wait_until("03-04")
+    staff.shop.send(delivering(staff.shop, first, "03-04"))
+    wait_until("05-07")
+    shop = signed_in("sam")
+    expect refusal(shop, delivering(shop, next, "05-07")).contains("still at another home")
+    shop.send(receiving(shop, first, "05-07"))
+    expect refusal(shop, delivering(shop, next, "05-06"))
+      .contains("at another home until Fri 7 May")
+    shop.send(Server.workshop.withdraw(Seen.of(listing(shop, "CM-101")), "Cracked cover"))
+    expect refusal(shop, delivering(shop, next, "05-07")) == "CM-101 is out of service."
+  })
+}
+
+test "a mistaken return can be undone, until the meter is promised again" {
+  play(() => {
+    Office { clerk, shop } = small_office()
+    id = book_for(clerk, "100001", "CM-101", 0)
+    wait_until("03-04")
+    shop.send(delivering(shop, id, "03-04"))
+    shop.send(receiving(shop, id, "03-04"))
+    shop.send(Server.trips.undo(job(shop, id)))
+    expect job(shop, id).value.progress == :out(on("03-04"))
+
+    shop.send(receiving(shop, id, "03-04"))
+    _ = book_for(clerk, "100002", "CM-101", 1)
+    expect refusal(shop, Server.trips.undo(job(shop, id))).contains("can't be undone")
+  })
+}
+
+test "the shop can't deliver a booking that has been changed or canceled since it looked" {
+  play(() => {
+    Office { clerk, shop } = small_office()
+    id = book_for(clerk, "100001", "CM-101", 0)
+    wait_until("03-04")
+    stale = delivering(shop, id, "03-04")
+    clerk.send(booking(clerk, id, "CM-102", 0))
+    expect refusal(shop, stale).contains("changed since")
+    clerk.send(Server.requests.drop(stamp(clerk, id), "Paid."))
+    expect refusal(shop, stale) == "That booking has been canceled."
+  })
+}
