@@ -8,6 +8,7 @@ import ./cases
 import ./catalog
 import ./households
 import ./people
+import ./readings
 import ./requests
 import ./reset
 import ./rounds
@@ -30,6 +31,7 @@ pub fn add(edit router: backend.Router) {
   catalog.add_routes(edit router)
   households.add_routes(edit router)
   people.add_routes(edit router)
+  readings.add_routes(edit router)
   requests.add_routes(edit router)
   reset.add_routes(edit router)
   rounds.add_routes(edit router)
