@@ -6,6 +6,7 @@ import ./account_mail
 import ./bookings
 import ./cases
 import ./catalog
+import ./closing
 import ./households
 import ./people
 import ./readings
@@ -29,6 +30,7 @@ pub fn add(edit router: backend.Router) {
   bookings.add_routes(edit router)
   cases.add_routes(edit router)
   catalog.add_routes(edit router)
+  closing.add_routes(edit router)
   households.add_routes(edit router)
   people.add_routes(edit router)
   readings.add_routes(edit router)

@@ -1,0 +1,96 @@
+// The clerk closes a case on both meters' usage, and says what becomes of the amount on hold.
+import calls { Seen }
+import server/backend { Now, ServerZone, User }
+import ../share/figures { Kwh, Money, Reading, dollars }
+import ./access
+import ./case { Case, Remark, Settlement }
+import ./folder { Folder, Signature, Stamp, record, save }
+import ./office
+import ./state { State }
+
+// What each meter showed on the two official days, and what the clerk has decided.
+pub data Decision {
+  billing_opening: Kwh,
+  billing_closing: Kwh,
+  check_opening: Kwh,
+  check_closing: Kwh,
+  credit: Money,
+  note: Remark,
+}
+
+export mutation settle(
+  user: User,
+  edit db: State,
+  now: Now,
+  zone: ServerZone,
+  seen: Seen<Stamp>,
+  decision: Decision,
+) {
+  access.permit(user, :billing)
+  folder = access.folder(db, user, seen.value.id)
+  folder.check_is_as(seen)
+  close(edit db, folder, decision, office.signature(db, user, now, zone))
+}
+
+pub fn close(edit db: State, folder: Folder, decision: Decision, by: Signature) {
+  check_can_settle(folder)
+  settlement = settlement_for(folder, decision)
+  save(edit db, folder.id, Case { ..folder.case, stage: :settled(settlement) })
+  payable = folder.case.on_hold() - settlement.credit
+  record(
+    edit db,
+    folder.id,
+    by,
+    "Closed the case, with {dollars(settlement.credit)} credited and {dollars(payable)} to pay.",
+  )
+}
+
+fn check_can_settle(folder: Folder) {
+  // Nobody's bill is judged by a meter that was missing for part of it.
+  claim succeeds
+    == (folder.loan?.progress is some(:back(stay))
+      and stay.first <= folder.period().first
+      and folder.period().last <= stay.last)
+
+  loan = folder.loan else fail calls.invalid("No check meter has been lent yet.")
+  if loan.is_active() { fail calls.invalid("The check meter has to be back first.") }
+  if not loan.covers(folder.period()) {
+    fail calls.invalid("The check meter wasn't in place for both readings, so it settles nothing.")
+  }
+}
+
+fn settlement_for(folder: Folder, decision: Decision) -> Settlement {
+  claim if succeeds {
+    result.credit == decision.credit and 0 <= result.credit <= folder.case.request.amount
+  }
+
+  backward = "That's less than the opening reading."
+  if decision.billing_closing < decision.billing_opening {
+    fail calls.invalid(backward, field: "billing_closing")
+  }
+
+  if decision.check_closing < decision.check_opening {
+    fail calls.invalid(backward, field: "check_closing")
+  }
+
+  held = folder.case.on_hold()
+  if decision.credit < 0 or decision.credit > held {
+    fail calls.invalid("Credit from $0.00 to the {dollars(held)} that's on hold.", field: "credit")
+  }
+
+  period = folder.period()
+  Settlement {
+    opening: Reading {
+      day: period.first,
+      billing: decision.billing_opening,
+      check: decision.check_opening,
+    },
+    closing: Reading {
+      day: period.last,
+      billing: decision.billing_closing,
+      check: decision.check_closing,
+    },
+    credit: decision.credit,
+    note: decision.note,
+  }
+}

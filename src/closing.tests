@@ -1,0 +1,68 @@
+import calls { ExportCall }
+import server/scenarios { TestClient }
+import ../share/days { span }
+import ./account { joined, signed_in }
+import ./helpers {
+  Office, book_for, booking, delivering, file, job, moving, receiving, refusal, small_office, stamp,
+  wait_until,
+}
+import ./main { play }
+import ./readings { entering }
+import ./cases
+import ./trips
+
+with scenarios
+
+fn settling(clerk: TestClient, credit: Money, billing_closing: Kwh = 4448) -> ExportCall<()> {
+  decision = Decision {
+    billing_opening: 4000,
+    billing_closing,
+    check_opening: 10,
+    check_closing: 410,
+    credit,
+    note: "It runs fast.",
+  }
+
+  Server.closing.settle(stamp(clerk, "100001-1"), decision)
+}
+
+test "a case is settled once, by a clerk, for no more than was held" {
+  play(() => {
+    id = book_for(small_office().clerk, "100001", "CM-101", 0)
+    wait_until("04-09")
+    (clerk, shop, ann) = (signed_in("cleo"), signed_in("sam"), joined("ann"))
+    shop.send(delivering(shop, id, "03-05"))
+    expect refusal(clerk, settling(clerk, 20)) == "The check meter has to be back first."
+    shop.send(receiving(shop, id, "04-09"))
+    returned = job(shop, id)
+    expect refusal(ann, settling(clerk, 20)) == "Only a billing clerk can do that."
+    expect refusal(clerk, settling(clerk, 120.51)).contains("the $120.50 that's on hold")
+    expect refusal(clerk, settling(clerk, -1)).contains("from $0.00")
+    expect refusal(clerk, settling(clerk, 20, billing_closing: 3999))
+      .contains("less than the opening")
+
+    clerk.send(settling(clerk, 20))
+    expect file(ann, id).on_hold == 0
+    expect ann.send(Server.cases.history(id)).last()?.text
+      == "Closed the case, with $20.00 credited and $100.50 to pay."
+    expect refusal(clerk, settling(clerk, 20)) == "This case has been closed."
+    expect refusal(ann, entering("04-08", 1, 1)) == "This case has been closed."
+    expect refusal(shop, Server.trips.undo(returned)) == "That case has been closed."
+    clerk.send(moving(1, "04-08", "04-14"))
+    expect file(ann, id).period == span("03-08", "04-08")
+  })
+}
+
+test "a meter that came back early settles nothing, and the hold waits for another loan" {
+  play(() => {
+    Office { clerk, shop } = small_office()
+    id = book_for(clerk, "100001", "CM-101", 0)
+    wait_until("03-09")
+    shop.send(delivering(shop, id, "03-05"))
+    clerk.send(entering("03-08", 4000, 10))
+    shop.send(receiving(shop, id, "03-09"))
+    expect refusal(clerk, settling(clerk, 20)).contains("wasn't in place for both readings")
+    clerk.send(booking(clerk, id, "CM-102", 1))
+    expect file(clerk, id).on_hold == 120.5 and file(clerk, id).readings.is_empty()
+  })
+}
