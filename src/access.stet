@@ -77,6 +77,11 @@ pub fn folder(db: State, user: User, id: Str) -> Folder {
   }
 }
 
+pub fn open_folders(db: State, user: User) -> List<Folder> {
+  permit(user, :billing)
+  db.open_cases().map(id => folder(db, user, id))
+}
+
 pub fn history(db: State, user: User, id: Str) -> List<Event> {
   lines = db.history.all().under(folder(db, user, id).id).values()
   lines.map(line => unseal(db, user, line) else panic("it has the same owner as its case"))

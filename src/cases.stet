@@ -7,11 +7,15 @@ import ./access
 import ./case { Event, Request, Stage }
 import ./folder { Folder, Stamp }
 import ./households { Household }
-import ./loan { Progress }
+import ./loan { Loan, Progress }
 import ./office
 import ./state { State }
 
 pub data Booking { instrument: Text, span: Span, progress: Progress }
+
+pub fn Booking.new(loan: Loan) -> Booking {
+  Booking { instrument: loan.instrument, span: loan.span, progress: loan.progress }
+}
 
 // `period` runs between the two official readings that the case is about.
 pub data CaseFile {
@@ -35,11 +39,7 @@ pub fn CaseFile.new(db: State, folder: Folder, today: Date) -> CaseFile {
     stage: folder.case.stage,
     on_hold: folder.case.on_hold(),
     period: folder.period(),
-    booking: folder.loan.map(it => Booking {
-      instrument: it.instrument,
-      span: it.span,
-      progress: it.progress,
-    }),
+    booking: folder.loan.map(it => Booking(it)),
     readings: folder.case.readings,
   }
 }

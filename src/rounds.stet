@@ -5,6 +5,8 @@ import unicode
 import server/backend { Now, ServerZone, User }
 import ../share/days
 import ./access
+import ./folder { Signature, record }
+import ./loan { Loan }
 import ./office
 import ./records { Name, Round }
 import ./state { State }
@@ -13,6 +15,11 @@ pub data Schedule { key number: Int, name: Text, readings: List<Date> }
 
 // One of a round's reading days. `index` counts from the round's first.
 pub data ReadingDay { round: Int, index: Int, day: Date }
+
+// Whether this is the reading that opens or closes the loan's period.
+pub fn ReadingDay.bounds(self, db: State, loan: Loan) -> Bool {
+  db.account_of(loan).round == @round and (loan.period == @index or loan.period + 1 == @index)
+}
 
 export query list(user: User, db: State) -> List<Schedule> {
   access.permit(user, :billing)
@@ -81,7 +88,22 @@ export mutation move_reading(
   round = db.rounds.get(reading.round) else fail calls.not_found()
   current = round.readings.get(reading.index) else fail calls.not_found()
   seen.check_unchanged(ReadingDay { ..reading, day: current })
-  db.rounds.put(reading.round, moved(round, reading.index, day, office.today(now, zone)))
+  make_move(edit db, round, reading, day, office.signature(db, user, now, zone))
+}
+
+// The loans stay as they were booked. Those that no longer cover the reading show up on the desk.
+pub fn make_move(edit db: State, round: Round, reading: ReadingDay, day: Date, by: Signature) {
+  db.rounds.put(reading.round, moved(round, reading.index, day, by.today))
+  for id in db.open_cases() {
+    if db.loans.get(id) is some(loan) and reading.bounds(db, loan) {
+      record(
+        edit db,
+        id,
+        by,
+        "The reading of {days.short(reading.day)} has moved to {days.short(day)}.",
+      )
+    }
+  }
 }
 
 // A reader who was kept away by snow or sickness may only be heard from afterward.

@@ -7,6 +7,7 @@ import ./bookings
 import ./cases
 import ./catalog
 import ./closing
+import ./desk
 import ./households
 import ./people
 import ./readings
@@ -31,6 +32,7 @@ pub fn add(edit router: backend.Router) {
   cases.add_routes(edit router)
   catalog.add_routes(edit router)
   closing.add_routes(edit router)
+  desk.add_routes(edit router)
   households.add_routes(edit router)
   people.add_routes(edit router)
   readings.add_routes(edit router)

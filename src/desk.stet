@@ -1,0 +1,51 @@
+// The loans that need a clerk's attention, now or if a reading day were moved.
+import calls
+import time { Date }
+import server/backend { Now, ServerZone, User }
+import ./access
+import ./folder { Folder }
+import ./office
+import ./rounds
+import ./rounds { ReadingDay }
+import ./state { State }
+import ./troubles
+import ./troubles { Problem }
+
+// The most urgent come first.
+export query problems(user: User, db: State, now: Now, zone: ServerZone) -> List<Problem> {
+  today = office.today(now, zone)
+  found = access.open_folders(db, user).filter_map(folder => troubles.problem(db, folder, today))
+  found.sorted_by(it => if it.booking.progress is :booked {
+    it.booking.span.first
+  } else {
+    it.booking.span.last
+  })
+}
+
+// `loan_count` is how many loans open or close on the reading, and `uncovered` are those that would
+// miss it.
+pub type Preview = refused(Text) | possible(loan_count: Int, uncovered: List<Problem>)
+
+export query preview_move(
+  user: User,
+  db: State,
+  now: Now,
+  zone: ServerZone,
+  reading: ReadingDay,
+  day: Date,
+) -> Preview {
+  today = office.today(now, zone)
+  affected = access.open_folders(db, user)
+    .filter(folder => { folder.loan is some(loan) and reading.bounds(db, loan) })
+
+  round = db.rounds.get(reading.round) else fail calls.not_found()
+  moved = rounds.moved(round, reading.index, day, today) catch refusal {
+    return :refused(refusal.message)
+  }
+
+  uncovered = affected
+    .filter_map(folder => troubles.problem(db, Folder { ..folder, round: copy moved }, today))
+    .filter(it => it.trouble is :misses_opening | :misses_closing)
+
+  :possible(loan_count: affected.size, uncovered: uncovered)
+}

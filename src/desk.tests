@@ -1,0 +1,114 @@
+import calls { Seen }
+import server/scenarios { TestClient }
+import ../share/days { on, span }
+import ./account { signed_in }
+import ./helpers {
+  Office, adding_meter, book_for, delivering, file, listing, moving, small_office, wait_until,
+}
+import ./main { play }
+import ./bookings
+import ./cases
+import ./workshop
+
+with scenarios
+
+fn only_problem(clerk: TestClient) -> Problem {
+  found = clerk.send(Server.desk.problems())
+  expect found.size == 1
+  copy found[0]
+}
+
+fn remedies_of(problem: Problem) -> List<Text> {
+  problem.remedies.map(it => "{it.instrument} {it.slot.needed.label()} {it.swap?.to else "free"}")
+}
+
+fn take_first_remedy(clerk: TestClient) {
+  problem = only_problem(clerk)
+  clerk.send(Server.bookings.book(Seen.of(problem.stamp), problem.remedies[0]))
+  expect clerk.send(Server.desk.problems()).is_empty()
+}
+
+test "a later reading uncovers the loan that it closes, and not the one that it opens" {
+  play(() => {
+    clerk = small_office().clerk
+    (id, _) = (book_for(clerk, "100001", "CM-101", 0), book_for(clerk, "100002", "CM-102", 1))
+    preview = clerk.send(
+      Server.desk.preview_move(ReadingDay { round: 1, index: 1, day: on("04-08") }, on("04-13"))
+    )
+    expect preview is :possible(2, uncovered) and uncovered.map(it => it.stamp.id) == [id]
+    expect clerk.send(Server.desk.problems()).is_empty()
+
+    clerk.send(moving(1, "04-08", "04-13"))
+    expect file(clerk, id).booking?.span == span("03-04", "04-12")
+    expect clerk.send(Server.cases.history(id)).last()?.text
+      == "The reading of Thu 8 Apr has moved to Tue 13 Apr."
+    expect only_problem(clerk).trouble is :misses_closing
+    expect remedies_of(only_problem(clerk))
+      == ["CM-101 4 Mar – 15 Apr free", "CM-102 4 Mar – 15 Apr CM-101"]
+    take_first_remedy(clerk)
+  })
+}
+
+test "a meter that's out can stay longer if the next home is given another" {
+  play(() => {
+    Office { clerk, shop } = small_office()
+    (id, next) = (book_for(clerk, "100001", "CM-101", 0), book_for(clerk, "100002", "CM-101", 2))
+    wait_until("03-05")
+    shop.send(delivering(shop, id, "03-05"))
+    clerk.send(moving(1, "04-08", "05-04"))
+    expect remedies_of(only_problem(clerk)) == ["CM-101 4 Mar – 6 May CM-102"]
+    take_first_remedy(clerk)
+    expect file(clerk, id).booking?.progress == :out(on("03-05"))
+      and file(clerk, id).stage == :held(on("03-01"))
+    expect file(clerk, next).booking?.instrument == "CM-102"
+  })
+}
+
+test "a loan isn't lengthened past its meter's calibration date" {
+  play(() => {
+    Office { clerk, shop } = small_office()
+    shop.send(adding_meter("CM-103", due: "04-12"))
+    id = book_for(clerk, "100001", "CM-103", 0)
+    wait_until("03-05")
+    shop.send(delivering(shop, id, "03-05"))
+    clerk.send(moving(1, "04-08", "04-09"))
+    expect only_problem(clerk).remedies.is_empty()
+  })
+}
+
+test "a reading that comes too soon for any delivery leaves the next period" {
+  play(() => {
+    clerk = small_office().clerk
+    _ = book_for(clerk, "100001", "CM-102", 0)
+    clerk.send(moving(0, "03-08", "03-02"))
+    expect only_problem(clerk).trouble is :misses_opening
+    expect remedies_of(only_problem(clerk))
+      == ["CM-102 6 Apr – 12 May free", "CM-101 6 Apr – 12 May free"]
+    take_first_remedy(clerk)
+  })
+}
+
+test "a faulty meter's booking comes to the desk" {
+  play(() => {
+    Office { clerk, shop } = small_office()
+    _ = book_for(clerk, "100001", "CM-101", 0)
+    shop.send(Server.workshop.withdraw(Seen.of(listing(shop, "CM-101")), "Cracked cover"))
+    expect only_problem(clerk).trouble is :faulty
+    expect remedies_of(only_problem(clerk)) == ["CM-102 4 Mar – 12 Apr free"]
+  })
+}
+
+test "so do a missed delivery, a late return, and the booking that's waiting for that meter" {
+  play(() => {
+    Office { clerk, shop } = small_office()
+    (id, _) = (book_for(clerk, "100001", "CM-101", 0), book_for(clerk, "100002", "CM-101", 2))
+    wait_until("03-08")
+    expect clerk.send(Server.desk.problems()).is_empty()
+    wait_until("03-09")
+    expect only_problem(clerk).trouble is :undelivered
+    shop.send(delivering(shop, id, "03-08"))
+    wait_until("04-13")
+    expect signed_in("cleo").send(Server.desk.problems()).map(it => it.trouble)
+      == [:overdue, :still_elsewhere]
+  })
+}

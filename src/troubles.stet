@@ -1,0 +1,83 @@
+// Loans that won't settle their argument as they stand, and what a clerk could do about each.
+import time { Date }
+import ../share/days { Span }
+import ./bookings
+import ./bookings { Choice }
+import ./cases { Booking }
+import ./folder { Folder, Slot, Stamp }
+import ./loan { Loan }
+import ./promises
+import ./state { State }
+
+pub type Trouble =
+  | misses_opening
+  | misses_closing
+  | undelivered
+  | faulty
+  | still_elsewhere
+  | overdue
+
+pub data Problem {
+  stamp: Stamp,
+  holder: Text,
+  booking: Booking,
+  period: Span,
+  trouble: Trouble,
+  remedies: List<Choice>,
+}
+
+pub fn problem(db: State, folder: Folder, today: Date) -> Problem? {
+  if not folder.case.is_open() { return none }
+  loan = try folder.loan
+  trouble = try trouble_with(db, loan, folder.period(), today)
+  Problem {
+    stamp: folder.stamp(),
+    holder: folder.account.holder,
+    booking: Booking(loan),
+    period: folder.period(),
+    trouble,
+    remedies: if trouble is :overdue { [] } else { remedies(db, folder, loan, today) },
+  }
+}
+
+fn trouble_with(db: State, loan: Loan, period: Span, today: Date) -> Trouble? {
+  is_booked = loan.progress is :booked
+  if is_booked and period.first < today { return :undelivered }
+  if loan.is_overdue(today) and period.last < today { return :overdue }
+  if not loan.covers_opening(period) { return :misses_opening }
+  if not loan.covers_closing(period) { return :misses_closing }
+  if not is_booked { return none }
+  if db.instruments.get(loan.instrument)?.fault is not none { return :faulty }
+  if promises.of(db, loan.instrument).any(((_, other)) => other.is_overdue(today)) {
+    return :still_elsewhere
+  }
+
+  none
+}
+
+// The ways to keep the loan's own period, or failing that, those for the first later one that has
+// any.
+fn remedies(db: State, folder: Folder, loan: Loan, today: Date) -> List<Choice> {
+  for slot in bookings.slots_for(folder, today) {
+    if slot.period < loan.period { continue }
+    var found = choices(db, folder, slot, today)
+    found.sort_by(choice => (choice.instrument != loan.instrument, choice.swap is not none))
+    found.truncate(max_remedies)
+    if not found.is_empty() { return found }
+  }
+
+  []
+}
+
+// The booking screen has the rest.
+const max_remedies = 3
+
+fn choices(db: State, folder: Folder, slot: Slot, today: Date) -> List<Choice> {
+  bookings.candidates(db, folder, slot, today).filter_map(instrument => {
+    match bookings.verdict(db, folder, slot, instrument, today) {
+      :free => some(Choice { slot, instrument })
+      :swap(swap) => some(Choice { slot, instrument, swap })
+      :blocked(_) => none
+    }
+  })
+}
