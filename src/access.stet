@@ -10,6 +10,8 @@ import ./state { State }
 
 pub fn has_duty(user: User, duty: Duty) -> Bool { roles.with_rank(user.role).has(duty) }
 
+pub fn is_admin(user: User) -> Bool { roles.with_rank(user.role) is :admin }
+
 pub fn permit(user: User, duty: Duty) {
   if has_duty(user, duty) { return }
   fail calls.forbidden(match duty {

@@ -49,15 +49,14 @@ export mutation add(
   number
 }
 
-// A reading each month. A later one that would fall on a weekend goes to the Monday.
-pub fn a_year_from(first: Date) -> List<Date> {
-  var readings: List<Date> = [first]
-  for months in 1..=12 {
-    day = first.plus_months(months) else panic("that's off the calendar")
-    readings.push(if days.is_working(day) { day } else { days.plus_working(day, 1) })
-  }
+fn a_year_from(first: Date) -> List<Date> {
+  List.filled_by(13, months => if months == 0 { first } else { months_on(first, months) })
+}
 
-  readings
+// The same day of another month, or the Monday after if that's on a weekend.
+pub fn months_on(reading: Date, months: Int) -> Date {
+  day = reading.plus_months(months) else panic("that's off the calendar")
+  if days.is_working(day) { day } else { days.plus_working(day, 1) }
 }
 
 export mutation add_reading(

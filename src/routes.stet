@@ -14,6 +14,7 @@ import ./readings
 import ./requests
 import ./reset
 import ./rounds
+import ./sample
 import ./state { database }
 import ./trips
 import ./workshop
@@ -39,6 +40,7 @@ pub fn add(edit router: backend.Router) {
   requests.add_routes(edit router)
   reset.add_routes(edit router)
   rounds.add_routes(edit router)
+  sample.add_routes(edit router)
   trips.add_routes(edit router)
   workshop.add_routes(edit router)
   backend.add_sign_out(edit router, database)
