@@ -5,6 +5,8 @@ import zone
 // A run of days, with both ends included.
 pub data Span { first: Date, last: Date } where first <= last
 
+pub fn Span.of(day: Date) -> Span { Span { first: day, last: day } }
+
 pub fn Span.has(self, day: Date) -> Bool { @first <= day and day <= @last }
 
 pub fn Span.overlaps(self, other: Span) -> Bool { @first <= other.last and other.first <= @last }

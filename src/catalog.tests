@@ -1,11 +1,41 @@
+import test_tabs { css }
 import server/scenarios
-import ./account { joined }
+import ./account { joined, signed_in }
+import ./helpers {
+  Office, adding_meter, book_for, delivering, drawn_days, small_office, wait_until,
+}
 import ./main { play }
 import ./people { invited }
 
 test "the catalog starts empty, and is only for the office" with scenarios {
   play(() => {
-    expect invited("sam", :shop).0.send(Server.catalog.list()).is_empty()
-    expect joined("ann").send(Server.catalog.list()) fails e and e.kind is :forbidden
+    expect invited("sam", :shop).0.send(Server.catalog.chart(0)).diaries.is_empty()
+    expect joined("ann").send(Server.catalog.chart(0)) fails e and e.kind is :forbidden
+  })
+}
+
+test "the catalog draws each loan and calibration on its own days" with scenarios, test_tabs {
+  play(() => {
+    Office { clerk, shop } = small_office()
+    shop.send(adding_meter("CM-103", due: "05-31"))
+    id = book_for(clerk, "100001", "CM-102", 0)
+
+    // The 18 weeks start on 1 February, so 4 March is 31 days in, and 1 June is 120.
+    tab = clerk.open_tab("/catalog")
+    expect tab.texts(css(".bar.loan")) == ["ann (booked, 4 Mar – 12 Apr)"]
+    expect drawn_days(tab, "#lane-CM-102 .loan", 18) == (31, 40)
+    expect drawn_days(tab, "#lane-CM-102 .today", 18) == (28, 1)
+    expect drawn_days(tab, ".bar.lapsed", 18) == (120, 6)
+    expect tab.texts(css("#lane-CM-103 .lane-note")) == ["Calibrated to 31 May 2027"]
+    tab.click("Later →")
+    expect drawn_days(tab, "#lane-CM-102 .loan", 18) == (0, 15)
+    tab.close()
+
+    // Now they start on 15 March, and the meter is three days late.
+    wait_until("03-05")
+    shop.send(delivering(shop, id, "03-05"))
+    wait_until("04-15")
+    shop_tab = signed_in("sam").open_tab("/catalog")
+    expect drawn_days(shop_tab, ".bar.late", 18) == (29, 3) and shop_tab.count(css(".loan a")) == 0
   })
 }

@@ -1,6 +1,7 @@
 // What the scenes share. Each starts on Monday 1 March 2027.
 import calls { ExportCall, Seen }
 import email { Email }
+import test_tabs { BrowserTab, css }
 import server/scenarios { TestClient, wait }
 import ../share/days { on, span }
 import ../share/figures { Money }
@@ -39,7 +40,8 @@ pub fn adding_meter(
 }
 
 pub fn listing(staff: TestClient, tag: Str) -> Listing {
-  staff.send(Server.catalog.list()).first_where(it => it.tag == tag) else panic("it isn't listed")
+  chart = staff.send(Server.catalog.chart(0))
+  chart.diaries.first_where(it => it.listing.tag == tag)?.listing else panic("it isn't listed")
 }
 
 // Moves one of the first round's readings.
@@ -115,3 +117,13 @@ pub fn delivering(shop: TestClient, id: Str, day: Str) -> ExportCall<()> {
 pub fn receiving(shop: TestClient, id: Str, day: Str) -> ExportCall<()> {
   Server.trips.receive(job(shop, id), on(day))
 }
+
+// Measures a bar in Chromium, on a timeline of this many weeks. Returns how many days in it starts,
+// and how many days long it is.
+pub fn drawn_days(tab: BrowserTab, selector: Str, weeks: Int) -> (Int, Int) {
+  (track, bar) = (tab.bounding_boxes(css(".track"))[0], tab.bounding_box(css(selector)))
+  day_width = track.width / F64(weeks * 7)
+  (nearest((bar.x - track.x) / day_width), nearest(bar.width / day_width))
+}
+
+fn nearest(number: F64) -> Int { number.round().to_int() else panic("the timeline has no width") }

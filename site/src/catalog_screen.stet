@@ -1,16 +1,50 @@
-// Every instrument that the office lends.
+// Every instrument that the office lends, on one timeline.
+import time { Date }
 import ../../share/days
-import ../../src/catalog
+import ../../src/account
+import ../../src/catalog { Listing, Shift }
 import ./layout { Shell }
+import ./stock_lane { Legend, StockLane }
+import ./timeline { Timeline }
 
-view CatalogScreen() at "/catalog" in Shell {
-  live listings = await Server.catalog.list()
+view CatalogScreen(weeks: Shift = 0) at "/catalog" in Shell {
+  live me = await Server.account.me()
+  live chart = await Server.catalog.chart(weeks)
+  live frame = @chart.frame
 
   <title>"Catalog"</title>
-  <h1>"Catalog"</h1>
-  <ul class="list">
-    for listing in @listings {
-      <li>"{listing.tag}, calibrated until {days.long(listing.calibration.due)}"</li>
-    }
-  </ul>
+  <header>
+    <hgroup>
+      <h1>"Catalog"</h1>
+      <p>"{@chart.diaries.size.with_noun("check meter", "check meters")}, from {days.long(@frame.span.first)} to {days.long(@frame.span.last)}"</p>
+    </hgroup>
+    <div class="row">
+      <a class="button ghost" href="/catalog?weeks={weeks - 8}">"← Earlier"</a>
+      <a class="button ghost" href="/catalog">"Today"</a>
+      <a class="button ghost" href="/catalog?weeks={weeks + 8}">"Later →"</a>
+    </div>
+  </header>
+  if @chart.diaries.is_empty() {
+    <p class="empty">"The meter shop hasn't added any instruments yet."</p>
+  } else {
+    <Timeline frame={@frame} aria-label="Instruments">
+      for diary in @chart.diaries key diary.listing.tag {
+        <StockLane frame={@frame} diary={diary} has_links={@me.does_billing}>
+          view remark() { <Condition listing={diary.listing} today={@frame.today}/> }
+        </StockLane>
+      }
+    </Timeline>
+    <Legend/>
+  }
+}
+
+pub view Condition(listing: Listing, today: Date) {
+  due = listing.calibration.due
+  if listing.fault is not none {
+    <span class="danger">"Out of service"</span>
+  } else if due < today {
+    <span class="danger">"Lapsed {days.long(due)}"</span>
+  } else {
+    <span class={if due <= days.plus(today, 30) { "warning" } else { "muted" }}>"Calibrated to {days.long(due)}"</span>
+  }
 }

@@ -55,7 +55,7 @@ pub view Shell(children: view()) in Layout {
       </nav>
       <div class="row">
         <a class="me" href="/account">
-          {@me.name} <small class="wide-only">" · {@me.role.label}"</small>
+          {@me.name} <small class="wide-only muted">{@me.role.label}</small>
         </a>
         <button class="ghost small" on.click={Server.sign_out("/")}>"Sign out"</button>
       </div>
