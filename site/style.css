@@ -21,6 +21,7 @@ main.flow > section, main.flow > .columns > section { border-top: 1.5px solid va
 .me:hover { text-decoration: underline }
 .tag { font-family: var(--font-figures); font-weight: 600; white-space: nowrap }
 .short-form { max-width: 26rem }
+.fields { display: grid; grid-template-columns: repeat(auto-fit, minmax(9rem, 1fr)); gap: 1rem; align-items: start }
 
 /* Signing in */
 .doorway > * { width: 100%; max-width: 26rem; margin-inline: auto }

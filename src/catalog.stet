@@ -51,3 +51,10 @@ export query chart(user: User, db: State, now: Now, zone: ServerZone, weeks: Shi
   frame = Frame.of_weeks(days.plus(today, (weeks - 4) * 7), 18, today)
   Chart { frame, diaries: db.instruments.all().keys().map(tag => Diary(db, tag, frame)) }
 }
+
+export query chart_of(user: User, db: State, now: Now, zone: ServerZone, tag: Text) -> Chart {
+  access.permit_catalog(user)
+  today = office.today(now, zone)
+  frame = Frame.of_weeks(days.plus(today, -28), 26, today)
+  Chart { frame, diaries: [Diary(db, tag, frame)] }
+}

@@ -1,3 +1,4 @@
+import test_tabs { css }
 import server/scenarios
 import ../share/days { on }
 import ./helpers { adding_meter, listing, refusal }
@@ -42,5 +43,29 @@ test "an instrument goes out of service, and comes back" {
     expect listing(shop, "CM-101").fault == "Cracked cover"
     shop.send(Server.workshop.restore(Seen.of(listing(shop, "CM-101"))))
     expect listing(shop, "CM-101").fault is none
+  })
+}
+
+test "the shop keeps an instrument through the page, which a clerk can only read" with test_tabs {
+  play(() => {
+    tab = invited("sam", :shop).0.open_tab("/catalog")
+    tab.click("Add instrument")
+    tab.type("Tag", "101")
+    tab.type("Model", "Corvin S1")
+    tab.click("Add to the catalog")
+    expect tab.is_visible("Write CM- and three digits, as in CM-104.")
+    tab.type("Tag", "CM-101")
+    tab.click("Add to the catalog")
+
+    tab.click("CM-101")
+    tab.type("Good until", "2027-09-30")
+    tab.click("Record calibration")
+    expect tab.texts(css(".lane-note")) == ["Calibrated to 30 Sep 2027"]
+    tab.type("What's wrong with it?", "Cracked cover")
+    tab.click("Take out of service")
+
+    clerks = invited("cleo", :clerk).0.open_tab("/catalog/CM-101")
+    expect clerks.is_visible("Out of service: Cracked cover")
+      and clerks.count(css("main button")) == 0
   })
 }

@@ -3,6 +3,7 @@
 import calls { CallError }
 import site
 import ./home_screen
+import ./instrument_screen
 import ./layout { Doorway }
 import ./account_screen
 import ./catalog_screen

@@ -3,6 +3,7 @@ import time { Date }
 import ../../share/days
 import ../../src/account
 import ../../src/catalog { Listing, Shift }
+import ./instrument_screen { NewInstrumentDialog }
 import ./layout { Shell }
 import ./stock_lane { Legend, StockLane }
 import ./timeline { Timeline }
@@ -11,6 +12,7 @@ view CatalogScreen(weeks: Shift = 0) at "/catalog" in Shell {
   live me = await Server.account.me()
   live chart = await Server.catalog.chart(weeks)
   live frame = @chart.frame
+  var is_adding = false
 
   <title>"Catalog"</title>
   <header>
@@ -22,8 +24,10 @@ view CatalogScreen(weeks: Shift = 0) at "/catalog" in Shell {
       <a class="button ghost" href="/catalog?weeks={weeks - 8}">"← Earlier"</a>
       <a class="button ghost" href="/catalog">"Today"</a>
       <a class="button ghost" href="/catalog?weeks={weeks + 8}">"Later →"</a>
+      if @me.does_workshop { <button on.click={@is_adding = true}>"Add instrument"</button> }
     </div>
   </header>
+  if @is_adding { <NewInstrumentDialog today={@frame.today} on.close={@is_adding = false}/> }
   if @chart.diaries.is_empty() {
     <p class="empty">"The meter shop hasn't added any instruments yet."</p>
   } else {

@@ -1,0 +1,20 @@
+// The parts that the office's forms share.
+import widgets/dialog
+import ../../src/records { Supply }
+
+pub view Modal(title: Str, on.close, children: view()) {
+  <dialog.Dialog aria-label={title} on.close={on.close()}>
+    <div class="stack"><h2>{title}</h2> children()</div>
+  </dialog.Dialog>
+}
+
+pub view Buttons(label: Str, on.cancel) {
+  <footer>
+    <button class="primary">{label}</button>
+    <button type="button" on.click={on.cancel()}>"Cancel"</button>
+  </footer>
+}
+
+pub view SupplyOptions() {
+  for supply in Supply.all { <option value={supply.name}>{supply.label}</option> }
+}

@@ -1,0 +1,89 @@
+// One instrument, and the meter shop's forms for it.
+import calls
+import time { Date }
+import widgets/toasts
+import ../../share/days
+import ../../src/account
+import ../../src/catalog { Listing }
+import ../../src/workshop
+import ./catalog_screen { Condition }
+import ./forms { Buttons, Modal, SupplyOptions }
+import ./layout { Field, Shell }
+import ./stock_lane { Legend, StockLane }
+import ./timeline { Timeline }
+
+view InstrumentScreen(tag: Text) at "/catalog/{tag}" in Shell {
+  live me = await Server.account.me()
+  live chart = await Server.catalog.chart_of(tag)
+  live diary = @chart.diaries[0]
+  live listing = @diary.listing
+
+  <title>{tag}</title>
+  <hgroup>
+    <h1>{tag}</h1>
+    <p>"{@listing.model} · {@listing.supply.label} · last calibrated {days.long(@listing.calibration.done)}"</p>
+  </hgroup>
+  if @listing.fault is some(fault) { <p class="alert danger">"Out of service: {fault}"</p> }
+  <Timeline frame={@chart.frame} aria-label="Its loans">
+    <StockLane frame={@chart.frame} diary={@diary} has_links={@me.does_billing}>
+      view remark() { <Condition listing={@listing} today={@chart.frame.today}/> }
+    </StockLane>
+  </Timeline>
+  <Legend/>
+  if @me.does_workshop {
+    <div class="columns">
+      <section><h2>"Calibration"</h2><CalibrationForm listing={@listing} today={@chart.frame.today}/></section>
+      <section><h2>"Service"</h2><ServiceForm listing={@listing}/></section>
+    </div>
+  }
+}
+
+view CalibrationForm(listing: Listing, today: Date) {
+  live decision = calls.deciding_on(listing)
+
+  <form on.submit={
+    await Server.workshop.calibrate(@decision.seen, form)
+    toasts.show("The calibration has been recorded.", kind: :success)
+  }>
+    <CalibrationFields today={today}/>
+    <footer><button class="primary">"Record calibration"</button></footer>
+  </form>
+}
+
+view CalibrationFields(today: Date) {
+  <div class="fields">
+    <Field label="Calibrated on" name="done" type="date" value="{today}" required/>
+    <Field label="Good until" name="due" type="date" value="{days.plus(today, 365)}" required/>
+  </div>
+}
+
+view ServiceForm(listing: Listing) {
+  live decision = calls.deciding_on(listing)
+
+  if listing.fault is none {
+    <form on.submit={await Server.workshop.withdraw(@decision.seen, form)}>
+      <Field label="What's wrong with it?" name="fault" required/>
+      <footer><button>"Take out of service"</button></footer>
+    </form>
+  } else {
+    <p class="muted">"It isn't being offered, and any bookings are on the clerks' desk to be moved."</p>
+    <div><button on.click={await Server.workshop.restore(@decision.seen)}>"Put back in service"</button></div>
+  }
+}
+
+pub view NewInstrumentDialog(today: Date, on.close) {
+  <Modal title="Add an instrument" on.close={on.close()}>
+    <form on.submit={
+      await Server.workshop.add(form)
+      on.close()
+    }>
+      <div class="fields">
+        <Field label="Tag" name="tag" placeholder="CM-111" required/>
+        <Field label="Model" name="model" required/>
+      </div>
+      <label>"Supply" <select name="supply"><SupplyOptions/></select></label>
+      <CalibrationFields today={today}/>
+      <Buttons label="Add to the catalog" on.cancel={on.close()}/>
+    </form>
+  </Modal>
+}
