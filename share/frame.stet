@@ -27,7 +27,10 @@ pub fn Frame.place(self, span: Span) -> Place? {
   if not @span.overlaps(span) { return none }
   shown = Span { first: max(span.first, @span.first), last: min(span.last, @span.last) }
   day_width = 100.0 / F64(@span.day_count())
-  Place { left: F64(time.days_between(@span.first, shown.first)) * day_width, width: F64(shown.day_count()) * day_width }
+  Place {
+    left: F64(time.days_between(@span.first, shown.first)) * day_width,
+    width: F64(shown.day_count()) * day_width,
+  }
 }
 
 // The part of each month that shows.

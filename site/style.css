@@ -13,15 +13,23 @@
 }
 
 h1 { font-size: 2rem; letter-spacing: 0 }
-h2 { font-size: 1.3rem; letter-spacing: 0 }
+h2 { font-family: var(--font-heading); font-size: 1.3rem; letter-spacing: 0 }
 main.flow > section, main.flow > .columns > section { border-top: 1.5px solid var(--foreground); padding-top: .75rem }
 .shell > header { border-bottom: 3px double var(--input) }
 .brand { font-family: var(--font-heading); font-size: 1.2rem }
 .me { color: inherit; line-height: 1.2; text-align: end; text-decoration: none }
 .me:hover { text-decoration: underline }
 .tag { font-family: var(--font-figures); font-weight: 600; white-space: nowrap }
+form > footer { padding-top: 0; border-top: 0 }
 .short-form { max-width: 26rem }
 .fields { display: grid; grid-template-columns: repeat(auto-fit, minmax(9rem, 1fr)); gap: 1rem; align-items: start }
+
+/* A case */
+.lead { max-width: 52rem; font: 1.25rem/1.45 var(--font-heading); overflow-wrap: anywhere }
+.stats dd:first-of-type { font-family: var(--font-heading) }
+blockquote { font: italic 1.05rem/1.4 var(--font-heading); overflow-wrap: anywhere; white-space: pre-line }
+.readings form { max-width: none }
+.used { display: inline-block; min-width: 3rem; color: var(--muted-foreground); font-size: .8125rem; text-align: end }
 
 /* Signing in */
 .doorway > * { width: 100%; max-width: 26rem; margin-inline: auto }

@@ -1,5 +1,6 @@
 /* A lane is a heading, a track and a note. The track is ruled in weeks, with the weekends shaded. */
 .timeline { --heading-width: 9.5rem; --note-width: 12.5rem; print-color-adjust: exact }
+.stats + .timeline { margin-top: 1rem }
 .timeline.no-notes { --note-width: 0rem }
 .lane { display: grid; grid-template-columns: var(--heading-width) minmax(0, 1fr) var(--note-width); border-bottom: 1px solid var(--border) }
 .lane-heading { display: grid; align-content: center; justify-items: start; line-height: 1.25 }
@@ -20,13 +21,17 @@
 .ruler .track { min-height: 2.5rem; border: 0; background: none }
 .month { bottom: 1.2rem; padding-left: .25rem; border-left: 1px solid var(--foreground); font-size: .75rem; font-weight: 600; letter-spacing: .06em; text-transform: uppercase }
 .monday { top: 1.4rem; padding-left: .2rem; border-left: 1px solid var(--input); color: var(--muted-foreground); font-size: .6875rem }
+.foot { border: 0 }
+.foot .track { min-height: 1.1rem; border: 0; background: none }
+.foot span { position: absolute; left: 50%; translate: -50%; color: var(--warning); font-size: .6875rem; font-weight: 600 }
 
-.bar.loan { inset-block: auto .6rem; height: 1.55rem; overflow: hidden; font-size: .8125rem; line-height: 1.4rem; text-indent: .4rem; text-overflow: ellipsis; white-space: nowrap }
+.bar.loan { z-index: 1; inset-block: auto .6rem; height: 1.55rem; overflow: hidden; font-size: .8125rem; line-height: 1.4rem; text-indent: .4rem; text-overflow: ellipsis; white-space: nowrap }
 .loan { border: 1px solid var(--primary-text) }
 .loan a { color: inherit; text-decoration: none }
 .loan a::after { content: ""; position: absolute; inset: 0 }
 .loan a:hover { text-decoration: underline }
 .loan.booked { background: var(--selected); color: var(--primary-text) }
+.loan.wanted { border-style: dashed; background: var(--background); color: var(--primary-text) }
 .loan.out { background: var(--primary-text); color: var(--background) }
 .loan.back { border-color: var(--input); background: var(--secondary); color: var(--muted-foreground) }
 .loan.late { border-color: var(--destructive); background: var(--destructive) }
@@ -34,7 +39,6 @@
 
 .today, .mark { background: linear-gradient(currentColor, currentColor) center / 2px 100% no-repeat; pointer-events: none }
 .today { color: var(--warning-mark) }
-.bar.loan { z-index: 1 }
 .mark { color: var(--foreground) }
 .mark span { position: absolute; z-index: 1; top: .15rem; left: 50%; padding-inline: .25rem; translate: -50%; background: var(--background); font-size: .75rem; font-weight: 600; line-height: 1.3; white-space: nowrap }
 .track:has(.mark span) { min-height: 4rem }

@@ -5,7 +5,7 @@ import ../share/days { Span }
 import ../share/figures { Money, Reading }
 import ./access
 import ./case { Event, Request, Stage }
-import ./folder { Folder, Stamp }
+import ./folder { Folder, Stamp, Status }
 import ./households { Household }
 import ./loan { Loan, Progress }
 import ./office
@@ -24,6 +24,8 @@ pub data CaseFile {
   household: Household,
   request: Request,
   stage: Stage,
+  status: Status,
+  is_covered: Bool,
   on_hold: Money,
   period: Span,
   booking: Booking?,
@@ -37,6 +39,8 @@ pub fn CaseFile.new(db: State, folder: Folder, today: Date) -> CaseFile {
     household: Household(db, folder.case.account, folder.account),
     request: folder.case.request,
     stage: folder.case.stage,
+    status: folder.status(),
+    is_covered: folder.is_covered(today),
     on_hold: folder.case.on_hold(),
     period: folder.period(),
     booking: folder.loan.map(it => Booking(it)),

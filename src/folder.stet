@@ -16,6 +16,32 @@ pub data Folder { id: Text, revision: Int, case: Case, account: Account, round: 
 
 pub fn Folder.stamp(self) -> Stamp { Stamp { id: @id, revision: @revision } }
 
+pub table Status | label: Str {
+  requested      | "Requested"
+  booked         | "Booked"
+  out            | "On loan"
+  back           | "Returned"
+  settled        | "Settled"
+  dropped        | "Withdrawn"
+}
+
+pub fn Folder.status(self) -> Status {
+  match (@case.stage, @loan?.progress) {
+    (:settled(_), _) => :settled
+    (:dropped(_), _) => :dropped
+    (_, none) => :requested
+    (_, some(:booked)) => :booked
+    (_, some(:out(_))) => :out
+    (_, some(:back(_))) => :back
+  }
+}
+
+// This is false if an open case has a loan that has missed a reading, or is going to.
+pub fn Folder.is_covered(self, today: Date) -> Bool {
+  loan = @loan else return true
+  not @case.is_open() or (loan.covers(@period()) and not loan.is_undelivered(@period(), today))
+}
+
 // The two official readings that the case is about. Once it's settled, they no longer move.
 pub fn Folder.period(self) -> Span {
   if @case.stage is :settled(settlement) {

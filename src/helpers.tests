@@ -126,4 +126,6 @@ pub fn drawn_days(tab: BrowserTab, selector: Str, weeks: Int) -> (Int, Int) {
   (nearest((bar.x - track.x) / day_width), nearest(bar.width / day_width))
 }
 
-fn nearest(number: F64) -> Int { number.round().to_int() else panic("the timeline has no width") }
+fn nearest(number: F64) -> Int {
+  number.round().to_int() else panic("the timeline has no width")
+}

@@ -24,6 +24,10 @@ pub fn Loan.is_active(self) -> Bool { @progress is not :back(_) }
 
 pub fn Loan.is_overdue(self, today: Date) -> Bool { @progress is :out(_) and @span.last < today }
 
+pub fn Loan.is_undelivered(self, readings: Span, today: Date) -> Bool {
+  @progress is :booked and readings.first < today
+}
+
 pub fn Loan.delivered(self) -> Date? {
   match @progress {
     :booked => none

@@ -41,12 +41,11 @@ pub fn problem(db: State, folder: Folder, today: Date) -> Problem? {
 }
 
 fn trouble_with(db: State, loan: Loan, period: Span, today: Date) -> Trouble? {
-  is_booked = loan.progress is :booked
-  if is_booked and period.first < today { return :undelivered }
+  if loan.is_undelivered(period, today) { return :undelivered }
   if loan.is_overdue(today) and period.last < today { return :overdue }
   if not loan.covers_opening(period) { return :misses_opening }
   if not loan.covers_closing(period) { return :misses_closing }
-  if not is_booked { return none }
+  if loan.progress is not :booked { return none }
   if db.instruments.get(loan.instrument)?.fault is not none { return :faulty }
   if promises.of(db, loan.instrument).any(((_, other)) => other.is_overdue(today)) {
     return :still_elsewhere

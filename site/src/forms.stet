@@ -10,8 +10,8 @@ pub view Modal(title: Str, on.close, children: view()) {
 
 pub view Buttons(label: Str, on.cancel) {
   <footer>
-    <button class="primary">{label}</button>
     <button type="button" on.click={on.cancel()}>"Cancel"</button>
+    <button class="primary">{label}</button>
   </footer>
 }
 

@@ -21,18 +21,24 @@ view InstrumentScreen(tag: Text) at "/catalog/{tag}" in Shell {
   <title>{tag}</title>
   <hgroup>
     <h1>{tag}</h1>
-    <p>"{@listing.model} · {@listing.supply.label} · last calibrated {days.long(@listing.calibration.done)}"</p>
+    <p>
+      "{@listing.model} · {@listing.supply.label} · last calibrated {days.long(@listing.calibration.done)}"
+    </p>
   </hgroup>
   if @listing.fault is some(fault) { <p class="alert danger">"Out of service: {fault}"</p> }
   <Timeline frame={@chart.frame} aria-label="Its loans">
     <StockLane frame={@chart.frame} diary={@diary} has_links={@me.does_billing}>
-      view remark() { <Condition listing={@listing} today={@chart.frame.today}/> }
+      view remark() {
+        <Condition listing={@listing} today={@chart.frame.today}/>
+      }
     </StockLane>
   </Timeline>
   <Legend/>
   if @me.does_workshop {
     <div class="columns">
-      <section><h2>"Calibration"</h2><CalibrationForm listing={@listing} today={@chart.frame.today}/></section>
+      <section>
+        <h2>"Calibration"</h2><CalibrationForm listing={@listing} today={@chart.frame.today}/>
+      </section>
       <section><h2>"Service"</h2><ServiceForm listing={@listing}/></section>
     </div>
   }
@@ -41,10 +47,13 @@ view InstrumentScreen(tag: Text) at "/catalog/{tag}" in Shell {
 view CalibrationForm(listing: Listing, today: Date) {
   live decision = calls.deciding_on(listing)
 
-  <form on.submit={
-    await Server.workshop.calibrate(@decision.seen, form)
-    toasts.show("The calibration has been recorded.", kind: :success)
-  }>
+  // allow(unchecked-edit): it only suggests today's date.
+  <form
+    on.submit={
+      await Server.workshop.calibrate(@decision.seen, form)
+      toasts.show("The calibration has been recorded.", kind: :success)
+    }
+  >
     <CalibrationFields today={today}/>
     <footer><button class="primary">"Record calibration"</button></footer>
   </form>
@@ -66,17 +75,26 @@ view ServiceForm(listing: Listing) {
       <footer><button>"Take out of service"</button></footer>
     </form>
   } else {
-    <p class="muted">"It isn't being offered, and any bookings are on the clerks' desk to be moved."</p>
-    <div><button on.click={await Server.workshop.restore(@decision.seen)}>"Put back in service"</button></div>
+    <p class="muted">
+      "It isn't being offered, and any bookings are on the clerks' desk to be moved."
+    </p>
+    <div>
+      <button on.click={await Server.workshop.restore(@decision.seen)}>
+        "Put back in service"
+      </button>
+    </div>
   }
 }
 
 pub view NewInstrumentDialog(today: Date, on.close) {
   <Modal title="Add an instrument" on.close={on.close()}>
-    <form on.submit={
-      await Server.workshop.add(form)
-      on.close()
-    }>
+    // allow(unchecked-edit): it only suggests today's date.
+    <form
+      on.submit={
+        await Server.workshop.add(form)
+        on.close()
+      }
+    >
       <div class="fields">
         <Field label="Tag" name="tag" placeholder="CM-111" required/>
         <Field label="Model" name="model" required/>

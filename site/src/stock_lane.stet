@@ -13,10 +13,16 @@ pub view StockLane(frame: Frame, diary: Diary, has_links: Bool, children: view()
   <Lane frame={frame} id="lane-{listing.tag}">
     view heading() {
       <a class="tag" href="/catalog/{listing.tag}">{listing.tag}</a>
-      <small>{listing.model} if listing.supply is :three_phase { " · 3-phase" }</small>
+      <small>
+        {listing.model} if listing.supply is :three_phase { " · 3-phase" }
+      </small>
     }
     view note() { remark() }
-    <Bar frame={frame} span={Span { first: lapse, last: max(lapse, frame.span.last) }} class="lapsed"/>
+    <Bar
+      frame={frame}
+      span={Span { first: lapse, last: max(lapse, frame.span.last) }}
+      class="lapsed"
+    />
     children()
     for entry in diary.entries {
       <LoanBar frame={frame} booking={entry.booking}>
@@ -34,6 +40,5 @@ pub view Legend(children: view()) {
     <li><i class="loan late"></i>"Overdue"</li>
     <li><i class="loan back"></i>"Returned"</li>
     <li><i class="lapsed"></i>"Past calibration"</li>
-    <li><i class="today"></i>"Today"</li>
   </ul>
 }

@@ -12,7 +12,9 @@ pub view Timeline(frame: Frame, children: view(), ...div) {
       <div class="track">
         for month in frame.months() key month.first {
           <Bar frame={frame} span={month} class="month">
-            if month.day_count() * 14 > frame.span.day_count() { {zone.format("%b", month.first.start_of_day())} }
+            if month.day_count() * 14 > frame.span.day_count() {
+              {zone.format("%b", month.first.start_of_day())}
+            }
           </Bar>
         }
         for week in 0..frame.week_count() {
@@ -22,6 +24,11 @@ pub view Timeline(frame: Frame, children: view(), ...div) {
       </div>
     </div>
     children()
+    <div class="lane foot" aria-hidden="true">
+      <div class="track">
+        <Bar frame={frame} span={Span.of(frame.today)}><span>"Today"</span></Bar>
+      </div>
+    </div>
   </div>
 }
 
@@ -62,6 +69,11 @@ pub view LoanBar(frame: Frame, booking: Booking, children: view()) {
     <span class="sr-only">"({kind}, {span.label()})"</span>
   </Bar>
   if booking.progress is :out(_) and span.last < frame.today {
-    <Bar frame={frame} span={Span { first: days.plus(span.last, 1), last: frame.today }} class="loan late" data-tip="Overdue"/>
+    <Bar
+      frame={frame}
+      span={Span { first: days.plus(span.last, 1), last: frame.today }}
+      class="loan late"
+      data-tip="Overdue"
+    />
   }
 }

@@ -1,0 +1,96 @@
+// One case. Its customer and the clerks see the same facts, with different buttons.
+import ../../share/days
+import ../../share/figures { dollars }
+import ../../share/frame { Frame }
+import ../../src/cases { CaseFile }
+import ./layout { Shell }
+import ./readings_section { ReadingsSection }
+import ./timeline { Bar, Lane, LoanBar, Mark, Timeline }
+
+view CaseScreen(id: Text) at "/cases/{id}" in Shell {
+  live file = await Server.cases.one(id)
+  live history = await Server.cases.history(id)
+  live household = @file.household
+
+  <title>"Case {id}"</title>
+  <header>
+    <hgroup>
+      <h1>{@household.details.holder}</h1>
+      <p>
+        "Case {id} · "
+        {@household.details.address}
+        " · {@household.round_name} round"
+      </p>
+    </hgroup>
+  </header>
+  <CaseSummary file={@file}/>
+  <div class="columns">
+    if @file.booking?.progress is some(:out(_) | :back(_)) { <ReadingsSection file={@file}/> }
+    <section>
+      <h2>"History"</h2>
+      <blockquote>{@file.request.complaint}</blockquote>
+      <ol class="list history">
+        for i, line in @history key i {
+          <li><div>{line.text}<small>"{days.long(line.day)} · {line.author}"</small></div></li>
+        }
+      </ol>
+    </section>
+  </div>
+}
+
+pub view CaseSummary(file: CaseFile) {
+  <p class="lead" class.warning={not file.is_covered}>{next_step(file)}</p>
+  <dl class="stats">
+    <div><dt>"Status"</dt><dd>{file.status.label}</dd></div>
+    <div><dt>"Disputed"</dt><dd>{dollars(file.request.amount)}</dd></div>
+    <div><dt>"On hold"</dt><dd>{dollars(file.on_hold)}</dd></div>
+    <div><dt>"Official readings"</dt><dd>{file.period.label()}</dd></div>
+  </dl>
+  if file.status is not :dropped { <CaseTimeline file={file}/> }
+}
+
+fn next_step(file: CaseFile) -> Text {
+  if file.stage is :dropped(reason) { return "This case was withdrawn: {reason}" }
+  if file.stage is :settled(settlement) { return settlement.note }
+  booking = file.booking
+    else return "The request is with the billing office. The amount goes on hold once a meter is booked."
+  if not file.is_covered {
+    return "This loan no longer covers both official readings, so the office has to change it. The amount stays on hold meanwhile."
+  }
+
+  (opening, closing) = (days.short(file.period.first), days.short(file.period.last))
+  match booking.progress {
+    :booked =>
+      "The check meter will be delivered between {days.short(booking.span.first)} and {opening}."
+    :out(_) if file.today <= file.period.first =>
+      "Read both meters on {opening}, and again on {closing}."
+    :out(_) if file.today <= file.period.last => "Read both meters on {closing}. The check meter is due back by {days.short(booking.span.last)}."
+    :out(_) => "Both reading days have passed, and the meter shop will collect the check meter."
+    :back(_) => "The check meter is back, and a clerk will compare the two meters."
+  }
+}
+
+view CaseTimeline(file: CaseFile) {
+  span = file.booking?.span else file.period
+  frame =
+    Frame.around(min(span.first, file.period.first), max(span.last, file.period.last), file.today)
+
+  <Timeline frame={frame} class="no-notes" aria-label="The loan and its readings">
+    <Lane frame={frame}>
+      view heading() {
+        if file.booking is some(booking) {
+          <span class="tag">{booking.instrument}</span><small>{booking.span.label()}</small>
+        } else {
+          <span class="muted">"No meter yet"</span>
+        }
+      }
+      if file.booking is some(booking) {
+        <LoanBar frame={frame} booking={booking}>"Check meter"</LoanBar>
+      } else {
+        <Bar frame={frame} span={file.period} class="loan wanted">"Requested"</Bar>
+      }
+      <Mark frame={frame} day={file.period.first}/>
+      <Mark frame={frame} day={file.period.last}/>
+    </Lane>
+  </Timeline>
+}

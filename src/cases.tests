@@ -1,0 +1,52 @@
+import test_tabs { css }
+import server/scenarios { becomes_true, wait }
+import ./account { joined }
+import ./helpers { Office, book_for, delivering, drawn_days, moving, small_office, wait_until }
+import ./main { play }
+import ./readings { entering }
+
+with scenarios
+
+test "a customer sees their loan and its hold, and hears when a reading moves" with test_tabs {
+  play(() => {
+    clerk = small_office().clerk
+    id = book_for(clerk, "100001", "CM-101", 0)
+    tab = joined("ann").open_tab("/cases/{id}")
+    expect tab.texts(css(".stats dd")) == ["Booked", "$120.50", "$120.50", "8 Mar – 8 Apr"]
+    expect tab.is_visible("The check meter will be delivered between Thu 4 Mar and Mon 8 Mar.")
+    expect drawn_days(tab, ".bar.loan", 7) == (3, 40)
+    expect drawn_days(tab, ".loan + .mark", 7) == (7, 1)
+      and drawn_days(tab, ".mark + .mark", 7) == (38, 1)
+
+    clerk.send(moving(1, "04-08", "04-13"))
+    expect becomes_true(
+      15s,
+      () => tab.has_text(css(".lead"), "no longer covers both official readings"),
+    )
+    expect not joined("bo").open_tab("/cases/{id}").screen().contains("120.50")
+  })
+}
+
+test "a reading is listed once, with what was used since the last, even if its reply is lost"
+    with test_tabs {
+  play(() => {
+    Office { clerk, shop } = small_office()
+    id = book_for(clerk, "100001", "CM-101", 0)
+    wait_until("03-10")
+    shop.send(delivering(shop, id, "03-05"))
+    clerk.send(entering("03-08", 4000, 10))
+    tab = joined("ann").open_tab("/cases/{id}")
+    tab.type("Billing meter, kWh", "3031")
+    tab.type("Check meter, kWh", "38")
+    tab.click("Add reading")
+    expect tab.is_visible("That's less than the 4,000 of Mon 8 Mar.")
+    tab.type("Billing meter, kWh", "4031")
+    tab.set_network(:lost_reply(1))
+    tab.click("Add reading")
+    wait(45s)
+    expect tab.texts(css(".readings tbody tr"))
+      == ["Mon 8 Mar 4,000 10 Remove", "Wed 10 Mar 4,031 +31 38 +28 Remove"]
+    tab.click("Remove the reading of Mon 8 Mar")
+    expect tab.texts(css(".readings tbody tr")) == ["Wed 10 Mar 4,031 38 Remove"]
+  })
+}
