@@ -28,7 +28,10 @@ form > footer { padding-top: 0; border-top: 0 }
 .lead { max-width: 52rem; font: 1.25rem/1.45 var(--font-heading); overflow-wrap: anywhere }
 .stats dd:first-of-type { font-family: var(--font-heading) }
 blockquote { font: italic 1.05rem/1.4 var(--font-heading); overflow-wrap: anywhere; white-space: pre-line }
-.readings form { max-width: none }
+.readings form, form.request { width: 100%; max-width: none }
+.request fieldset { display: block; margin-top: .5rem; padding: 0; border: 0 }
+.complaint { display: flex; flex-wrap: wrap; gap: 1rem }
+.complaint > :last-child { flex: 1 1 20rem }
 .used { display: inline-block; min-width: 3rem; color: var(--muted-foreground); font-size: .8125rem; text-align: end }
 
 /* Signing in */

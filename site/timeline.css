@@ -32,6 +32,8 @@
 .loan a:hover { text-decoration: underline }
 .loan.booked { background: var(--selected); color: var(--primary-text) }
 .loan.wanted { border-style: dashed; background: var(--background); color: var(--primary-text) }
+.lane:has(:checked) .loan.wanted { border-style: solid; background: var(--primary-text) }
+.lane:has(input) .loan.wanted { cursor: pointer }
 .loan.out { background: var(--primary-text); color: var(--background) }
 .loan.back { border-color: var(--input); background: var(--secondary); color: var(--muted-foreground) }
 .loan.late { border-color: var(--destructive); background: var(--destructive) }

@@ -34,9 +34,10 @@ pub fn all_accounts(db: State, user: User) -> List<(Text, Account)> {
   db.accounts.all().to_list()
 }
 
-pub fn own_accounts(db: State, user: User) -> List<(Text, Account)> {
+// The numbers of the accounts that have this user's email on file.
+pub fn own_accounts(db: State, user: User) -> List<Text> {
   address = db.email_of(user.id) else return []
-  db.accounts.all_with_key(it => it.email, address).to_list()
+  db.accounts.all_with_key(it => it.email, address).keys()
 }
 
 // A stranger can't tell someone else's account from one that doesn't exist.
@@ -77,6 +78,11 @@ pub fn folder(db: State, user: User, id: Str) -> Folder {
     account: found,
     loan: db.loans.get(id),
   }
+}
+
+pub fn folders_of(db: State, user: User, number: Str) -> List<Folder> {
+  if not may_open(db, user, number) { fail calls.not_found() }
+  db.cases.all_with_key(it => it.account, number).keys().map(id => folder(db, user, id))
 }
 
 pub fn open_folders(db: State, user: User) -> List<Folder> {

@@ -32,10 +32,6 @@ export query list(user: User, db: State) -> List<Household> {
   access.all_accounts(db, user).map(((number, account)) => Household(db, number, account))
 }
 
-export query mine(user: User, db: State) -> List<Household> {
-  access.own_accounts(db, user).map(((number, account)) => Household(db, number, account))
-}
-
 export mutation add(user: User, edit db: State, number: AccountNumber, details: Details) {
   access.permit(user, :billing)
   if db.accounts.has(number) {

@@ -5,6 +5,7 @@ import ./helpers { home_of, refusal }
 import ./main { play }
 import ./people { invited }
 import ./rounds
+import ./overviews
 
 with scenarios
 
@@ -14,15 +15,15 @@ test "an account is the customer's whose email is on it, for as long as it is" {
     _ = clerk.send(Server.rounds.add("North", on("03-08")))
     clerk.send(Server.households.add("100001", home_of("ann")))
     clerk.send(Server.households.add("100002", Details { ..home_of("cy"), email: none }))
-    expect ann.send(Server.households.mine()).size == 1
-    expect bo.send(Server.households.mine()).is_empty()
+    expect ann.send(Server.overviews.mine()).size == 1
+    expect bo.send(Server.overviews.mine()).is_empty()
 
     change = Edit.of(home_of("ann"), home_of("bo"))
     expect refusal(ann, Server.households.update("100001", change))
       == "Only a billing clerk can do that."
     _ = clerk.send(Server.households.update("100001", change))
-    expect ann.send(Server.households.mine()).is_empty()
-    expect bo.send(Server.households.mine()).size == 1
+    expect ann.send(Server.overviews.mine()).is_empty()
+    expect bo.send(Server.overviews.mine()).size == 1
   })
 }
 

@@ -9,6 +9,7 @@ import ./catalog
 import ./closing
 import ./desk
 import ./households
+import ./overviews
 import ./people
 import ./readings
 import ./requests
@@ -35,6 +36,7 @@ pub fn add(edit router: backend.Router) {
   closing.add_routes(edit router)
   desk.add_routes(edit router)
   households.add_routes(edit router)
+  overviews.add_routes(edit router)
   people.add_routes(edit router)
   readings.add_routes(edit router)
   requests.add_routes(edit router)

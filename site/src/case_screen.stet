@@ -3,14 +3,17 @@ import ../../share/days
 import ../../share/figures { dollars }
 import ../../share/frame { Frame }
 import ../../src/cases { CaseFile }
+import ./case_actions { CaseActions }
 import ./layout { Shell }
 import ./readings_section { ReadingsSection }
+import ./request_forms { RequestEditor }
 import ./timeline { Bar, Lane, LoanBar, Mark, Timeline }
 
 view CaseScreen(id: Text) at "/cases/{id}" in Shell {
   live file = await Server.cases.one(id)
   live history = await Server.cases.history(id)
   live household = @file.household
+  var is_revising = false
 
   <title>"Case {id}"</title>
   <header>
@@ -22,8 +25,13 @@ view CaseScreen(id: Text) at "/cases/{id}" in Shell {
         " · {@household.round_name} round"
       </p>
     </hgroup>
+    <CaseActions file={@file} on.revise={@is_revising = true}/>
   </header>
-  <CaseSummary file={@file}/>
+  if @is_revising {
+    <RequestEditor file={@file} on.close={@is_revising = false}/>
+  } else {
+    <CaseSummary file={@file}/>
+  }
   <div class="columns">
     if @file.booking?.progress is some(:out(_) | :back(_)) { <ReadingsSection file={@file}/> }
     <section>
