@@ -37,6 +37,8 @@
 .loan.out { background: var(--primary-text); color: var(--background) }
 .loan.back { border-color: var(--input); background: var(--secondary); color: var(--muted-foreground) }
 .loan.late { border-color: var(--destructive); background: var(--destructive) }
+.window { border-inline: 1px dashed var(--input) }
+.window.free { background: color-mix(in srgb, var(--success-mark) 17%, transparent) }
 .lapsed { border-left: 1px solid var(--input); background: repeating-linear-gradient(135deg, color-mix(in srgb, var(--input) 60%, transparent) 0 1px, transparent 1px 6px) }
 
 .today, .mark { background: linear-gradient(currentColor, currentColor) center / 2px 100% no-repeat; pointer-events: none }

@@ -11,6 +11,7 @@ import ./desk
 import ./households
 import ./overviews
 import ./people
+import ./planner
 import ./readings
 import ./requests
 import ./reset
@@ -38,6 +39,7 @@ pub fn add(edit router: backend.Router) {
   households.add_routes(edit router)
   overviews.add_routes(edit router)
   people.add_routes(edit router)
+  planner.add_routes(edit router)
   readings.add_routes(edit router)
   requests.add_routes(edit router)
   reset.add_routes(edit router)

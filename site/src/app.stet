@@ -2,6 +2,7 @@
 // import that file here.
 import calls { CallError }
 import site
+import ./booking_screen
 import ./case_screen
 import ./home_screen
 import ./instrument_screen

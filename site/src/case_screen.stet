@@ -2,6 +2,7 @@
 import ../../share/days
 import ../../share/figures { dollars }
 import ../../share/frame { Frame }
+import ../../src/account
 import ../../src/cases { CaseFile }
 import ./case_actions { CaseActions }
 import ./layout { Shell }
@@ -10,6 +11,7 @@ import ./request_forms { RequestEditor }
 import ./timeline { Bar, Lane, LoanBar, Mark, Timeline }
 
 view CaseScreen(id: Text) at "/cases/{id}" in Shell {
+  live me = await Server.account.me()
   live file = await Server.cases.one(id)
   live history = await Server.cases.history(id)
   live household = @file.household
@@ -25,7 +27,7 @@ view CaseScreen(id: Text) at "/cases/{id}" in Shell {
         " · {@household.round_name} round"
       </p>
     </hgroup>
-    <CaseActions file={@file} on.revise={@is_revising = true}/>
+    <CaseActions file={@file} may_book={@me.does_billing} on.revise={@is_revising = true}/>
   </header>
   if @is_revising {
     <RequestEditor file={@file} on.close={@is_revising = false}/>

@@ -1,0 +1,132 @@
+// Where a clerk picks the dates and the instrument for a case.
+import calls
+import router
+import widgets/dialog
+import widgets/tabs
+import ../../share/days
+import ../../share/figures { dollars }
+import ../../src/bookings { Choice }
+import ../../src/offers { Obstacle }
+import ../../src/planner { Offer, Sheet }
+import ./layout { Shell }
+import ./stock_lane { Legend, StockLane }
+import ./timeline { Bar, Lane, Mark, Timeline }
+
+view BookingScreen(id: Text, edit period: Int? = none) at "/cases/{id}/book" in Shell {
+  live plan = await Server.planner.plan(id)
+  live file = @plan.file
+  live decision = calls.deciding_on(@file.stamp)
+  live shown = @plan.sheets.first_where(it => it.slot.period == @period)
+    else @plan.sheets.first_where(it => it.slot.readings == @file.period)
+    else @plan.sheets.first()
+
+  fn book(choice: Choice) {
+    if choice.swap is some(swap) {
+      detail: Text = "{swap.holder} gets {swap.to} instead, for the same dates."
+      if not await dialog.confirm(
+        "Swap to free {choice.instrument}?",
+        detail: detail,
+        accept: "Swap and book",
+      ) {
+        return
+      }
+    }
+
+    await Server.bookings.book(@decision.seen, choice)
+    router.push("/cases/{id}")
+  }
+
+  details = @file.household.details
+
+  <title>"Book a meter"</title>
+  <hgroup>
+    <h1>"A meter for {details.holder}"</h1>
+    <p>
+      <a href="/cases/{id}">"Case {id}"</a>
+      " · {details.address} · {details.supply.label} · {dollars(@file.request.amount)} "
+      if @file.on_hold > 0 { "stays on hold" } else { "goes on hold when you book" }
+    </p>
+  </hgroup>
+  if @shown is some(sheet) {
+    <tabs.Tabs
+      id="slots"
+      aria-label="Official readings"
+      items={@plan.sheets.map(it => it.slot)}
+      selected={sheet.slot}
+      on.select={@period = value.period}
+    >
+      view label(slot) {
+        {slot.readings.label()} if slot.period == @file.request.period { " (requested)" }
+      }
+    </tabs.Tabs>
+    <tabs.Panel id="slots" class="stack">
+      <SheetView sheet={sheet} on.choose={await book(value)}/>
+    </tabs.Panel>
+  } else {
+    <p class="empty">
+      "There are no dates to offer. Either the meter has to come back first, or the round needs more reading days."
+    </p>
+  }
+}
+
+view SheetView(sheet: Sheet, on.choose: Choice) {
+  Sheet { slot, frame, offers } = sheet
+  free = offers.count(it => it.verdict is :free)
+
+  <p class="lead">
+    "{free} of {offers.size} free, to leave on {days.short(slot.needed.first)} and be back by {days.short(slot.needed.last)}."
+  </p>
+  <Timeline frame={frame} aria-label="Instruments">
+    <Lane frame={frame}>
+      view heading() {
+        <strong>"Needed"</strong><small>{slot.needed.label()}</small>
+      }
+      <Bar frame={frame} span={slot.needed} class="loan wanted">
+        "Both readings, with delivery and return"
+      </Bar>
+      <Mark frame={frame} day={slot.readings.first}/>
+      <Mark frame={frame} day={slot.readings.last}/>
+    </Lane>
+    for offer in offers key offer.diary.listing.tag {
+      <StockLane frame={frame} diary={offer.diary} has_links={true}>
+        view remark() {
+          <OfferNote sheet={sheet} offer={offer} on.choose={await on.choose(value)}/>
+        }
+        <Bar frame={frame} span={slot.needed} class="window" class.free={offer.verdict is :free}/>
+      </StockLane>
+    }
+  </Timeline>
+  <Legend><li><i class="window free"></i>"Free"</li></Legend>
+}
+
+view OfferNote(sheet: Sheet, offer: Offer, on.choose: Choice) {
+  tag = offer.diary.listing.tag
+
+  match offer.verdict {
+    :free if offer.is_current => <strong>"Booked for this case"</strong>
+    :free => <button
+      class="primary small"
+      on.click={await on.choose(Choice { slot: sheet.slot, instrument: tag })}
+    >
+      "Book {tag}"
+    </button>
+    :swap(swap) => <button
+      class="small"
+      data-tip="{swap.holder} would get {swap.to}"
+      on.click={await on.choose(Choice { slot: sheet.slot, instrument: tag, swap })}
+    >
+      "Swap for {tag}"
+    </button>
+    :blocked(obstacle) => <span class="muted">{describe(obstacle)}</span>
+  }
+}
+
+fn describe(obstacle: Obstacle) -> Text {
+  match obstacle {
+    :unsuited => "Wrong supply"
+    :out_of_service => "Out of service"
+    :calibration_ends(day) => "Calibration ends {days.brief(day)}"
+    :overdue => "Overdue elsewhere"
+    :promised(span) => "Promised {span.label()}"
+  }
+}

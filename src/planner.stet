@@ -1,0 +1,43 @@
+// The catalog as it looks to one case: what each instrument could do for each of its slots.
+import time { Date }
+import server/backend { Now, ServerZone, User }
+import ../share/days
+import ../share/frame { Frame }
+import ./access
+import ./bookings
+import ./cases { CaseFile }
+import ./catalog { Diary }
+import ./folder { Folder, Slot }
+import ./offers { Verdict }
+import ./office
+import ./state { State }
+
+// `is_current` means that the case already has just this booking.
+pub data Offer { diary: Diary, verdict: Verdict, is_current: Bool }
+pub data Sheet { slot: Slot, frame: Frame, offers: List<Offer> }
+pub data Plan { file: CaseFile, sheets: List<Sheet> }
+
+export query plan(user: User, db: State, now: Now, zone: ServerZone, id: Text) -> Plan {
+  access.permit(user, :billing)
+  (folder, today) = (access.folder(db, user, id), office.today(now, zone))
+  folder.check_is_open()
+  sheets = bookings.slots_for(folder, today).map(slot => sheet_for(db, folder, slot, today))
+  Plan { file: CaseFile(db, folder, today), sheets }
+}
+
+fn sheet_for(db: State, folder: Folder, slot: Slot, today: Date) -> Sheet {
+  frame = Frame.around(days.plus(slot.needed.first, -10), days.plus(slot.needed.last, 10), today)
+  var offers = List<Offer>()
+  for tag in bookings.candidates(db, folder, slot, today) {
+    verdict = bookings.verdict(db, folder, slot, tag, today)
+    if verdict is :blocked(:unsuited) { continue }
+    is_current = folder.loan is some(loan)
+      and loan.is_active()
+      and loan.instrument == tag
+      and loan.period == slot.period
+      and loan.span == slot.needed
+    offers.push(Offer { diary: Diary(db, tag, frame), verdict, is_current })
+  }
+
+  Sheet { slot, frame, offers }
+}
