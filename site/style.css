@@ -28,11 +28,17 @@ form > footer { padding-top: 0; border-top: 0 }
 .lead { max-width: 52rem; font: 1.25rem/1.45 var(--font-heading); overflow-wrap: anywhere }
 .stats dd:first-of-type { font-family: var(--font-heading) }
 blockquote { font: italic 1.05rem/1.4 var(--font-heading); overflow-wrap: anywhere; white-space: pre-line }
-.readings form, form.request { width: 100%; max-width: none }
+.readings form, form.request, form.closing { width: 100%; max-width: none }
 .request fieldset { display: block; margin-top: .5rem; padding: 0; border: 0 }
-.complaint { display: flex; flex-wrap: wrap; gap: 1rem }
-.complaint > :last-child { flex: 1 1 20rem }
+.amount-and-words { display: flex; flex-wrap: wrap; gap: 1rem }
+.amount-and-words > :last-child { flex: 1 1 20rem }
 .used { display: inline-block; min-width: 3rem; color: var(--muted-foreground); font-size: .8125rem; text-align: end }
+.comparison { display: grid; grid-template-columns: 1fr 1fr; gap: clamp(1rem, 4vw, 3rem) }
+.ledger h3 { margin-bottom: .5rem; font-size: .75rem; letter-spacing: .06em; text-transform: uppercase }
+.entry { display: flex; justify-content: space-between; align-items: baseline; max-width: none; padding-block: .4rem; border-bottom: 1px solid var(--border) }
+.entry.total { border: 0 }
+.total > :last-child { font: 700 clamp(1.25rem, 4vw, 2rem) var(--font-heading) }
+.gauge { height: .9rem; background: repeating-linear-gradient(to right, var(--primary-text) 0 2px, transparent 2px 5px); print-color-adjust: exact }
 
 /* Signing in */
 .doorway > * { width: 100%; max-width: 26rem; margin-inline: auto }

@@ -1,4 +1,5 @@
 import calls { ExportCall }
+import test_tabs { css }
 import server/scenarios { TestClient }
 import ../share/days { span }
 import ./account { joined, signed_in }
@@ -64,5 +65,43 @@ test "a meter that came back early settles nothing, and the hold waits for anoth
     expect refusal(clerk, settling(clerk, 20)).contains("wasn't in place for both readings")
     clerk.send(booking(clerk, id, "CM-102", 1))
     expect file(clerk, id).on_hold == 120.5 and file(clerk, id).readings.is_empty()
+  })
+}
+
+test "a clerk closes with both meters side by side, and the customer sees the same" with test_tabs {
+  play(() => {
+    id = book_for(small_office().clerk, "100001", "CM-101", 0)
+    wait_until("04-09")
+    (shop, ann) = (signed_in("sam"), joined("ann"))
+    shop.send(delivering(shop, id, "03-05"))
+    shop.send(receiving(shop, id, "04-09"))
+    for reading in [
+      entering("03-05", 3950, 0), entering("03-08", 4000, 40), entering("04-08", 4408, 440),
+    ] {
+      ann.send(reading)
+    }
+
+    anns = ann.open_tab("/cases/{id}")
+    expect not anns.is_visible("Close the case") and not anns.is_visible("Lend again")
+
+    tab = signed_in("cleo").open_tab("/cases/{id}")
+    expect tab.texts(css(".finding")) == ["The meters agree: +8 kWh (+2.0%), where 2% is allowed."]
+    tab.type("Billing, Thu 8 Apr", "4500")
+    tab.type("Credit, $", "100")
+    tab.type("Note to the customer", "Your meter runs fast.")
+    tab.click("Close the case")
+
+    anns.reload()
+    expect anns.texts(css(".entry")) == [
+      "On Mon 8 Mar 4,000", "On Thu 8 Apr 4,500", "Used 500 kWh", "On Mon 8 Mar 40",
+      "On Thu 8 Apr 440", "Used 400 kWh",
+    ]
+    expect anns.texts(css(".lead")) == [
+      "Your meter runs fast.",
+      "The billing meter reads high: +100 kWh (+25.0%), where 2% is allowed.",
+      "Of the $120.50 in dispute, $100.00 is credited and $20.50 is to be paid.",
+    ]
+    gauges = anns.bounding_boxes(css(".gauge"))
+    expect (gauges[1].width * 100.0 / gauges[0].width).round() == 80.0
   })
 }

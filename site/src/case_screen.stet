@@ -5,6 +5,7 @@ import ../../share/frame { Frame }
 import ../../src/account
 import ../../src/cases { CaseFile }
 import ./case_actions { CaseActions }
+import ./comparison { ClosingSection, SettlementSection }
 import ./layout { Shell }
 import ./readings_section { ReadingsSection }
 import ./request_forms { RequestEditor }
@@ -33,6 +34,11 @@ view CaseScreen(id: Text) at "/cases/{id}" in Shell {
     <RequestEditor file={@file} on.close={@is_revising = false}/>
   } else {
     <CaseSummary file={@file}/>
+  }
+  if @file.stage is :settled(settlement) {
+    <SettlementSection settlement={settlement} disputed={@file.request.amount}/>
+  } else if @me.does_billing and @file.status is :back and @file.is_covered {
+    <ClosingSection file={@file}/>
   }
   <div class="columns">
     if @file.booking?.progress is some(:out(_) | :back(_)) { <ReadingsSection file={@file}/> }

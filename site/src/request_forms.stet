@@ -55,7 +55,7 @@ pub view RequestEditor(file: CaseFile, on.close) {
 }
 
 view RequestFields(edit request: Draft<Request>, openings: [Opening], today: Date) {
-  <div class="complaint">
+  <div class="amount-and-words">
     <Field label="Amount in dispute, $" value={edit @request.amount} inputmode="decimal" required/>
     <div>
       <label>
