@@ -62,7 +62,7 @@ pub fn small_office() -> Office {
   (clerk, shop) = (invited("cleo", :clerk).0, invited("sam", :shop).0)
   _ = clerk.send(Server.rounds.add("North", on("03-08")))
   for i, name in ["ann", "bo", "cy"] {
-    clerk.send(Server.households.add("10000{i + 1}", home_of(name)))
+    _ = clerk.send(Server.households.add("10000{i + 1}", home_of(name)))
   }
 
   for tag in ["CM-101", "CM-102"] { shop.send(adding_meter(tag)) }

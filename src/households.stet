@@ -32,13 +32,14 @@ export query list(user: User, db: State) -> List<Household> {
   access.all_accounts(db, user).map(((number, account)) => Household(db, number, account))
 }
 
-export mutation add(user: User, edit db: State, number: AccountNumber, details: Details) {
+export mutation add(user: User, edit db: State, number: AccountNumber, details: Details) -> Text {
   access.permit(user, :billing)
   if db.accounts.has(number) {
     fail calls.invalid("There's already an account with that number.", field: "number")
   }
 
   save(edit db, number, details)
+  number
 }
 
 export mutation update(user: User, edit db: State, number: Text, change: Edit<Details>) -> Details {

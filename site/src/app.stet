@@ -5,6 +5,7 @@ import site
 import ./booking_screen
 import ./case_screen
 import ./home_screen
+import ./household_screens
 import ./instrument_screen
 import ./layout { Doorway }
 import ./account_screen

@@ -24,7 +24,7 @@ view CaseScreen(id: Text) at "/cases/{id}" in Shell {
       <h1>{@household.details.holder}</h1>
       <p>
         "Case {id} · "
-        {@household.details.address}
+        <a href="/accounts/{@household.number}">{@household.details.address}</a>
         " · {@household.round_name} round"
       </p>
     </hgroup>

@@ -46,11 +46,13 @@ pub view Shell(children: view()) in Layout {
     <header>
       <a class="brand" href="/">"Check Meter Loans"</a>
       <nav>
-        if @me.does_billing or @me.does_workshop {
-          <a href="/catalog" aria-current={current("catalog")}>"Catalog"</a>
-        }
-        if @me.does_billing {
-          <a href="/people" aria-current={current("people")}>"People"</a>
+        for section in Section.all if section.is_for(@me) {
+          <a
+            href="/{section.name}"
+            aria-current={if router.segments().first() == section.name { "page" }}
+          >
+            {section.label}
+          </a>
         }
       </nav>
       <div class="row">
@@ -64,8 +66,17 @@ pub view Shell(children: view()) in Layout {
   </div>
 }
 
-fn current(section: Str) -> Literal? {
-  if (router.segments().first() else "") == section { "page" } else { none }
+table Section | label: Str {
+  catalog     | "Catalog"
+  accounts    | "Accounts"
+  people      | "People"
+}
+
+fn Section.is_for(self, me: account.Me) -> Bool {
+  match self {
+    :catalog => me.does_billing or me.does_workshop
+    else => me.does_billing
+  }
 }
 
 // An input and its label. If what's typed is refused, Stet puts the reason after the label, inside

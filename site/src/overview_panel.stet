@@ -7,7 +7,7 @@ import ../../src/overviews { Overview }
 import ./case_screen { CaseSummary }
 import ./request_forms { NewRequestForm }
 
-pub view OverviewPanel(overview: Overview) {
+pub view OverviewPanel(overview: Overview, may_book: Bool = false) {
   if overview.open is some(file) {
     <section>
       <header>
@@ -32,8 +32,10 @@ pub view OverviewPanel(overview: Overview) {
       <h2>"Request a check meter"</h2>
       <NewRequestForm
         overview={overview}
-        label="Request this slot"
-        on.open={router.push("/cases/{value}")}
+        label={if may_book { "Open a case and choose a meter" } else { "Request this slot" }}
+        on.open={
+          if may_book { router.push("/cases/{value}/book") } else { router.push("/cases/{value}") }
+        }
       />
     </section>
   }
