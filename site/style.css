@@ -24,6 +24,15 @@ form > footer { padding-top: 0; border-top: 0 }
 .short-form { max-width: 26rem }
 .fields { display: grid; grid-template-columns: repeat(auto-fit, minmax(9rem, 1fr)); gap: 1rem; align-items: start }
 
+/* The desk */
+.finder { width: min(22rem, 100%) }
+.finder input { width: 100% }
+.problem { display: grid; grid-template-columns: repeat(auto-fit, minmax(min(24rem, 100%), 1fr)); gap: .5rem 2rem; padding-top: 1rem; border-top: 1px solid var(--border) }
+.trouble { color: var(--destructive) }
+.remedies { display: grid; gap: .4rem; margin-top: .6rem; padding: 0; list-style: none }
+.remedies li { display: flex; gap: .6rem; align-items: baseline; margin: 0 }
+.remedies button { flex: none; min-width: 4rem }
+
 /* A case */
 .lead { max-width: 52rem; font: 1.25rem/1.45 var(--font-heading); overflow-wrap: anywhere }
 .stats dd:first-of-type { font-family: var(--font-heading) }

@@ -2,6 +2,7 @@
 .timeline { --heading-width: 9.5rem; --note-width: 12.5rem; print-color-adjust: exact }
 .stats + .timeline { margin-top: 1rem }
 .timeline.no-notes { --note-width: 0rem }
+.timeline.bare { --heading-width: 0rem; --note-width: 0rem }
 .lane { display: grid; grid-template-columns: var(--heading-width) minmax(0, 1fr) var(--note-width); border-bottom: 1px solid var(--border) }
 .lane-heading { display: grid; align-content: center; justify-items: start; line-height: 1.25 }
 .lane-heading small { color: var(--muted-foreground) }
@@ -36,6 +37,7 @@
 .lane:has(input) .loan.wanted { cursor: pointer }
 .loan.out { background: var(--primary-text); color: var(--background) }
 .loan.back { border-color: var(--input); background: var(--secondary); color: var(--muted-foreground) }
+.loan.lacking { border: 1px dashed var(--destructive); background: var(--destructive-soft) }
 .loan.late { border-color: var(--destructive); background: var(--destructive) }
 .window { border-inline: 1px dashed var(--input) }
 .window.free { background: color-mix(in srgb, var(--success-mark) 17%, transparent) }

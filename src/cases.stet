@@ -1,4 +1,5 @@
 // A case as its customer and the clerks see it.
+import fields
 import time { Date }
 import server/backend { Now, ServerZone, User }
 import ../share/days { Span }
@@ -45,6 +46,35 @@ pub fn CaseFile.new(db: State, folder: Folder, today: Date) -> CaseFile {
     period: folder.period(),
     booking: folder.loan.map(it => Booking(it)),
     readings: folder.case.readings,
+  }
+}
+
+// A case as a list shows it.
+pub data Summary {
+  key id: Text,
+  holder: Text,
+  status: Status,
+  is_covered: Bool,
+  period: Span,
+  instrument: Text,
+  amount: Money,
+  on_hold: Money,
+  credit: Money,
+}
+
+pub Summary is fields.Fields
+
+pub fn Summary.new(folder: Folder, today: Date) -> Summary {
+  Summary {
+    id: folder.id,
+    holder: folder.account.holder,
+    status: folder.status(),
+    is_covered: folder.is_covered(today),
+    period: folder.period(),
+    instrument: folder.loan?.instrument else "",
+    amount: folder.case.request.amount,
+    on_hold: folder.case.on_hold(),
+    credit: if folder.case.stage is :settled(settlement) { settlement.credit } else { 0 },
   }
 }
 

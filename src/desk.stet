@@ -1,8 +1,9 @@
-// The loans that need a clerk's attention, now or if a reading day were moved.
+// What needs a clerk's attention, now or if a reading day were moved.
 import calls
 import time { Date }
 import server/backend { Now, ServerZone, User }
 import ./access
+import ./cases { Summary }
 import ./folder { Folder }
 import ./office
 import ./rounds
@@ -10,6 +11,15 @@ import ./rounds { ReadingDay }
 import ./state { State }
 import ./troubles
 import ./troubles { Problem }
+
+// The open cases, in the order of their opening readings.
+pub data Tray { today: Date, open: List<Summary> }
+
+export query tray(user: User, db: State, now: Now, zone: ServerZone) -> Tray {
+  today = office.today(now, zone)
+  open = access.open_folders(db, user).map(folder => Summary(folder, today))
+  Tray { today, open: open.sorted_by(it => it.period.first) }
+}
 
 // The most urgent come first.
 export query problems(user: User, db: State, now: Now, zone: ServerZone) -> List<Problem> {

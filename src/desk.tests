@@ -1,4 +1,5 @@
 import calls { Seen }
+import test_tabs { css }
 import server/scenarios { TestClient }
 import ../share/days { on, span }
 import ./account { signed_in }
@@ -110,5 +111,34 @@ test "so do a missed delivery, a late return, and the booking that's waiting for
     wait_until("04-13")
     expect signed_in("cleo").send(Server.desk.problems()).map(it => it.trouble)
       == [:overdue, :still_elsewhere]
+  })
+}
+
+test "the desk adds up the sample office, and a swap clears a loan from it" with test_tabs {
+  play(() => {
+    tab = signed_in("admin").open_tab("/desk")
+    expect tab.texts(css(".stats dd")) == ["0", "0", "0", "$0.00"]
+    tab.click("Load the sample office")
+
+    // The hold leaves out the two settled cases and the three requests.
+    expect tab.texts(css(".stats dd")) == ["13", "3", "6", "$1,450.04"]
+    expect tab.texts(css("#requests small"))
+      == ["$352.90 · 19 Mar – 19 Apr", "$67.40 · 24 Mar – 26 Apr", "$45.00 · 5 Apr – 3 May"]
+    expect tab.texts(css("#returned li div")) == ["Edith Crane $142.75 · 25 Jan – 24 Feb"]
+    expect tab.texts(css(".trouble")) == [
+      "CM-104 was due back on Tue 23 Feb.",
+      "CM-106 is due back on Thu 11 Mar, too soon for the reading on Mon 15 Mar.",
+      "CM-107 is due back on Thu 11 Mar, too soon for the reading on Mon 15 Mar.",
+      "CM-104 should leave on Thu 11 Mar, but is overdue from another home.",
+    ]
+
+    expect tab.is_visible("Keep CM-106 there until Wed 17 Mar, and give Hana Kobayashi CM-103.")
+    tab.click("Swap CM-106 for Ruth Adler")
+    expect tab.texts(css(".problem h3")) == ["Frank Delaney", "Tomas Reyes", "Priya Nair"]
+    expect tab.is_visible("$1,450.04")
+
+    tab.type("Book by account", "barge")
+    tab.press("enter")
+    expect tab.address() == "/accounts/450463"
   })
 }

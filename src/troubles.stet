@@ -5,7 +5,7 @@ import ./bookings
 import ./bookings { Choice }
 import ./cases { Booking }
 import ./folder { Folder, Slot, Stamp }
-import ./loan { Loan }
+import ./loan { Loan, days_needed }
 import ./promises
 import ./state { State }
 
@@ -22,6 +22,7 @@ pub data Problem {
   holder: Text,
   booking: Booking,
   period: Span,
+  needed: Span,
   trouble: Trouble,
   remedies: List<Choice>,
 }
@@ -35,6 +36,7 @@ pub fn problem(db: State, folder: Folder, today: Date) -> Problem? {
     holder: folder.account.holder,
     booking: Booking(loan),
     period: folder.period(),
+    needed: days_needed(folder.period()),
     trouble,
     remedies: if trouble is :overdue { [] } else { remedies(db, folder, loan, today) },
   }

@@ -67,6 +67,7 @@ pub view Shell(children: view()) in Layout {
 }
 
 table Section | label: Str {
+  desk        | "Desk"
   catalog     | "Catalog"
   accounts    | "Accounts"
   people      | "People"
