@@ -22,6 +22,8 @@ main.flow > section, main.flow > .columns > section { border-top: 1.5px solid va
 .tag { font-family: var(--font-figures); font-weight: 600; white-space: nowrap }
 form > footer { padding-top: 0; border-top: 0 }
 .short-form { max-width: 26rem }
+form.inline { display: flex; flex-flow: row wrap; gap: .75rem; align-items: start; max-width: none }
+form.inline > button { margin-top: 1.65rem }
 .fields { display: grid; grid-template-columns: repeat(auto-fit, minmax(9rem, 1fr)); gap: 1rem; align-items: start }
 
 /* The desk */
@@ -32,6 +34,13 @@ form > footer { padding-top: 0; border-top: 0 }
 .remedies { display: grid; gap: .4rem; margin-top: .6rem; padding: 0; list-style: none }
 .remedies li { display: flex; gap: .6rem; align-items: baseline; margin: 0 }
 .remedies button { flex: none; min-width: 4rem }
+
+/* A round */
+.reading-days { display: grid; grid-template-columns: repeat(auto-fill, minmax(6.5rem, 1fr)); gap: .75rem 0 }
+.reading-days button { display: grid; padding: .4rem .6rem; border-left: 2px solid var(--foreground); border-bottom: 1px solid var(--foreground); border-radius: 0; font-weight: 600; text-align: start }
+.reading-days small { font-weight: 400 }
+.reading-days button:hover { background: var(--selected) }
+.reading-days button[aria-pressed=true] { background: var(--primary); color: var(--primary-foreground) }
 
 /* A case */
 .lead { max-width: 52rem; font: 1.25rem/1.45 var(--font-heading); overflow-wrap: anywhere }

@@ -6,8 +6,9 @@
 .lane { display: grid; grid-template-columns: var(--heading-width) minmax(0, 1fr) var(--note-width); border-bottom: 1px solid var(--border) }
 .lane-heading { display: grid; align-content: center; justify-items: start; line-height: 1.25 }
 .lane-heading small { color: var(--muted-foreground) }
-.lane-heading a { color: inherit; text-decoration: none }
-.lane-heading a:hover { text-decoration: underline }
+.lane-heading .name { font: 700 1.1rem var(--font-heading) }
+.lane-heading a.tag { color: inherit; text-decoration: none }
+.lane-heading a.tag:hover { text-decoration: underline }
 .lane-note { display: flex; gap: .5rem; align-items: center; justify-content: end; font-size: .8125rem; line-height: 1.25; text-align: end }
 .track {
   position: relative;
@@ -46,7 +47,7 @@
 .today, .mark { background: linear-gradient(currentColor, currentColor) center / 2px 100% no-repeat; pointer-events: none }
 .today { color: var(--warning-mark) }
 .mark { color: var(--foreground) }
-.mark span { position: absolute; z-index: 1; top: .15rem; left: 50%; padding-inline: .25rem; translate: -50%; background: var(--background); font-size: .75rem; font-weight: 600; line-height: 1.3; white-space: nowrap }
+.mark span { position: absolute; z-index: 1; top: 0; left: 50%; padding: .15rem .25rem 0; translate: -50%; background: var(--background); font-size: .75rem; font-weight: 600; line-height: 1.3; white-space: nowrap }
 .track:has(.mark span) { min-height: 4rem }
 
 .legend { display: flex; flex-wrap: wrap; gap: .25rem 1.25rem; padding: 0; color: var(--muted-foreground); font-size: .8125rem; list-style: none }

@@ -1,8 +1,10 @@
 // Joining, signing in, and a user's own account.
 import calls
-import server/backend { Password, Session, User }
+import time { Date }
+import server/backend { Now, Password, ServerZone, Session, User }
 import ../share/joining { anyone_may_join }
 import ./account_mail
+import ./office
 import ./roles { Role }
 import ./state { database, State }
 
@@ -10,15 +12,16 @@ pub type UserName = state.UserName
 
 pub fn name_of(db: State, user_id: Str) -> Text { db.names.get(user_id) else "" }
 
-pub data Me { name: Text, role: Role, does_billing: Bool, does_workshop: Bool }
+pub data Me { name: Text, role: Role, does_billing: Bool, does_workshop: Bool, today: Date }
 
-export query me(user: User, db: State) -> Me {
+export query me(user: User, db: State, now: Now, zone: ServerZone) -> Me {
   role = roles.with_rank(user.role)
   Me {
     name: name_of(db, user.id),
     role,
     does_billing: role.has(:billing),
     does_workshop: role.has(:workshop),
+    today: office.today(now, zone),
   }
 }
 

@@ -132,7 +132,9 @@ test "the desk adds up the sample office, and a swap clears a loan from it" with
       "CM-104 should leave on Thu 11 Mar, but is overdue from another home.",
     ]
 
-    expect tab.is_visible("Keep CM-106 there until Wed 17 Mar, and give Hana Kobayashi CM-103.")
+    expect tab.is_visible(
+      "Keep CM-106 there until Wed 17 Mar, and send CM-103 to Hana Kobayashi instead."
+    )
     tab.click("Swap CM-106 for Ruth Adler")
     expect tab.texts(css(".problem h3")) == ["Frank Delaney", "Tomas Reyes", "Priya Nair"]
     expect tab.is_visible("$1,450.04")

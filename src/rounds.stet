@@ -30,6 +30,24 @@ export query list(user: User, db: State) -> List<Schedule> {
   })
 }
 
+// A round's reading days that can still be moved.
+pub data Upcoming { name: Text, readings: List<ReadingDay> }
+
+export query upcoming(user: User, db: State, now: Now, zone: ServerZone, number: Int) -> Upcoming {
+  access.permit(user, :billing)
+  round = db.rounds.get(number) else fail calls.not_found()
+  all = List.filled_by(round.readings.size, index => ReadingDay {
+    round: number,
+    index,
+    day: round.readings[index],
+  })
+
+  Upcoming {
+    name: round.name,
+    readings: all.filter(it => can_move(it.day, office.today(now, zone))),
+  }
+}
+
 export mutation add(
   user: User,
   edit db: State,
@@ -45,6 +63,8 @@ export mutation add(
   }
 
   number = db.rounds.size() + 1
+
+  // allow(slow-guard): there are 13 readings to check.
   db.rounds.insert(number, Round { name, readings: a_year_from(day) })
   number
 }
@@ -108,7 +128,7 @@ pub fn make_move(edit db: State, round: Round, reading: ReadingDay, day: Date, b
 // A reader who was kept away by snow or sickness may only be heard from afterward.
 const days_to_report_a_miss = 7
 
-pub fn can_move(reading: Date, today: Date) -> Bool {
+fn can_move(reading: Date, today: Date) -> Bool {
   days.plus(today, -days_to_report_a_miss) <= reading
 }
 

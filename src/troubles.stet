@@ -20,6 +20,7 @@ pub type Trouble =
 pub data Problem {
   stamp: Stamp,
   holder: Text,
+  round: Int,
   booking: Booking,
   period: Span,
   needed: Span,
@@ -34,6 +35,7 @@ pub fn problem(db: State, folder: Folder, today: Date) -> Problem? {
   Problem {
     stamp: folder.stamp(),
     holder: folder.account.holder,
+    round: folder.account.round,
     booking: Booking(loan),
     period: folder.period(),
     needed: days_needed(folder.period()),

@@ -13,6 +13,7 @@ import ./account_screen
 import ./catalog_screen
 import ./people_screen
 import ./reset_screens
+import ./round_screens
 import ./sign_in { SignInForm }
 
 // The page's settings, which an ordinary app leaves as they are.

@@ -39,6 +39,13 @@ view DeskScreen() at "/desk" in Shell {
     <div><dt>"Meters at homes"</dt><dd>"{@tray.open.count(it => it.status is :out)}"</dd></div>
     <div><dt>"On hold"</dt><dd>{dollars(@tray.open.sum(it => it.on_hold))}</dd></div>
   </dl>
+  <section>
+    <h2>"Loans that need attention"</h2>
+    if @problems.is_empty() { <p class="muted">"Every loan covers its readings."</p> }
+    for problem in @problems key problem.stamp.id {
+      <ProblemCard problem={problem} today={@tray.today}/>
+    }
+  </section>
   <div class="columns">
     <section id="requests">
       <h2>"Waiting for a meter"</h2>
@@ -49,13 +56,6 @@ view DeskScreen() at "/desk" in Shell {
       <Queue cases={@returned} empty="No meters are waiting to be compared."/>
     </section>
   </div>
-  <section>
-    <h2>"Loans that need attention"</h2>
-    if @problems.is_empty() { <p class="muted">"Every loan covers its readings."</p> }
-    for problem in @problems key problem.stamp.id {
-      <ProblemCard problem={problem} today={@tray.today}/>
-    }
-  </section>
 }
 
 view Queue(cases: [Summary], empty: Str) {

@@ -70,6 +70,7 @@ table Section | label: Str {
   desk        | "Desk"
   catalog     | "Catalog"
   accounts    | "Accounts"
+  rounds      | "Rounds"
   people      | "People"
 }
 

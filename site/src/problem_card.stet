@@ -95,7 +95,7 @@ fn describe_remedy(problem: Problem, choice: Choice) -> Text {
 
   delay = if choice.slot.readings == problem.period { "" } else { ", to test a later period" }
   swap = choice.swap else return "{action}{delay}."
-  "{action}{delay}, and give {swap.holder} {swap.to}."
+  "{action}{delay}, and send {swap.to} to {swap.holder} instead."
 }
 
 fn last_resort(problem: Problem) -> Str {
