@@ -1,3 +1,4 @@
+import test_tabs { css }
 import server/scenarios
 import ../share/days { on, span }
 import ./account { signed_in }
@@ -7,7 +8,9 @@ import ./helpers {
 }
 import ./main { play }
 import ./bookings
+import ./people { invited }
 import ./requests
+import ./sample { sample_office }
 import ./workshop
 
 with scenarios
@@ -80,5 +83,31 @@ test "the shop can't deliver a booking that has been changed or canceled since i
     expect refusal(shop, stale).contains("changed since")
     clerk.send(Server.requests.drop(stamp(clerk, id), "Paid."))
     expect refusal(shop, stale) == "That booking has been canceled."
+  })
+}
+
+test "the shop works through its lists, which have no money in them" with test_tabs {
+  play(() => {
+    _ = sample_office()
+    tab = invited("sam", :shop).0.open_tab("/shop")
+    expect tab.texts(css("#deliveries .tag")) == ["CM-102", "CM-104", "CM-106"]
+    expect tab.texts(css("#deliveries small"))[0] == "From Mon 1 Mar, for the reading on Wed 3 Mar."
+    expect tab.texts(css("#collections small"))[..3] == [
+      "It was due back on Tue 23 Feb.",
+      "After the reading on Wed 3 Mar, and by Fri 5 Mar.",
+      "The reading has moved to Mon 15 Mar. Ask the clerk first.",
+    ]
+    expect tab.texts(css("#bench .tag")) == ["CM-108", "CM-109"] and not tab.screen().contains("$")
+
+    tab.click("Record delivery for Dennis Pruitt")
+    tab.click("Record delivery")
+    expect tab.texts(css("#deliveries .tag")) == ["CM-104", "CM-106"]
+    tab.click("Record return for Marta Okafor")
+    expect tab.has_text(css(".alert"), "The closing reading isn't until Wed 3 Mar.")
+    tab.click("Record return")
+    expect tab.texts(css("#returns .tag")) == ["CM-105", "CM-103"]
+    tab.click("Undo for Marta Okafor")
+    tab.click("Undo the return")
+    expect tab.texts(css("#returns .tag")) == ["CM-103"]
   })
 }

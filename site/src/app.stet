@@ -14,6 +14,7 @@ import ./catalog_screen
 import ./people_screen
 import ./reset_screens
 import ./round_screens
+import ./shop_screen
 import ./sign_in { SignInForm }
 
 // The page's settings, which an ordinary app leaves as they are.

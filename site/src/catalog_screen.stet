@@ -58,8 +58,12 @@ pub view Condition(listing: Listing, today: Date) {
   } else if due < today {
     <span class="danger">"Lapsed {days.long(due)}"</span>
   } else {
-    <span class={if due <= days.plus(today, 30) { "warning" } else { "muted" }}>
+    <span class={if is_due_soon(listing, today) { "warning" } else { "muted" }}>
       "Calibrated to {days.long(due)}"
     </span>
   }
+}
+
+pub fn is_due_soon(listing: Listing, today: Date) -> Bool {
+  listing.calibration.due <= days.plus(today, 30)
 }

@@ -68,6 +68,7 @@ pub view Shell(children: view()) in Layout {
 
 table Section | label: Str {
   desk        | "Desk"
+  shop        | "Shop"
   catalog     | "Catalog"
   accounts    | "Accounts"
   rounds      | "Rounds"
@@ -76,6 +77,7 @@ table Section | label: Str {
 
 fn Section.is_for(self, me: account.Me) -> Bool {
   match self {
+    :shop => me.does_workshop
     :catalog => me.does_billing or me.does_workshop
     else => me.does_billing
   }
