@@ -85,6 +85,11 @@ pub fn folders_of(db: State, user: User, number: Str) -> List<Folder> {
   db.cases.all_with_key(it => it.account, number).keys().map(id => folder(db, user, id))
 }
 
+pub fn all_folders(db: State, user: User) -> List<Folder> {
+  permit(user, :billing)
+  db.cases.all().keys().map(id => folder(db, user, id))
+}
+
 pub fn open_folders(db: State, user: User) -> List<Folder> {
   permit(user, :billing)
   db.open_cases().map(id => folder(db, user, id))

@@ -31,8 +31,9 @@ test "only staff can tell what a member's email address is" with scenarios {
 }
 
 const office_only: [Str] = [
-  "bookings/*", "catalog/*", "closing/*", "desk/*", "households/add", "households/list",
-  "households/update", "people/*", "planner/*", "rounds/*", "sample/load", "trips/*", "workshop/*",
+  "bookings/*", "cases/list", "catalog/*", "closing/*", "desk/*", "households/add",
+  "households/list", "households/update", "people/*", "planner/*", "rounds/*", "sample/load",
+  "trips/*", "workshop/*",
 ]
 
 // List what a lower role may use after `except`, so that a route that's added later is refused too.

@@ -78,6 +78,11 @@ pub fn Summary.new(folder: Folder, today: Date) -> Summary {
   }
 }
 
+export query list(user: User, db: State, now: Now, zone: ServerZone) -> List<Summary> {
+  today = office.today(now, zone)
+  access.all_folders(db, user).map(folder => Summary(folder, today))
+}
+
 export query one(user: User, db: State, now: Now, zone: ServerZone, id: Text) -> CaseFile {
   CaseFile(db, access.folder(db, user, id), office.today(now, zone))
 }

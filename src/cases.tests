@@ -4,6 +4,7 @@ import ./account { joined }
 import ./helpers { Office, book_for, delivering, drawn_days, moving, small_office, wait_until }
 import ./main { play }
 import ./readings { entering }
+import ./sample { sample_office }
 
 with scenarios
 
@@ -48,5 +49,20 @@ test "a reading is listed once, with what was used since the last, even if its r
       == ["Mon 8 Mar 4,000 10 Remove", "Wed 10 Mar 4,031 +31 38 +28 Remove"]
     tab.click("Remove the reading of Mon 8 Mar")
     expect tab.texts(css(".readings tbody tr")) == ["Wed 10 Mar 4,031 38 Remove"]
+  })
+}
+
+test "a clerk starts at the desk, and can list every case" with test_tabs {
+  play(() => {
+    tab = sample_office().open_tab("/")
+    expect tab.address() == "/desk"
+    tab.click("Cases")
+    expect tab.is_visible("$1,450.04 is on hold, and $88.40 has been credited.")
+    rows = tab.texts(css("tbody tr"))
+    expect rows.size == 15
+    expect rows.has(
+      "Ruth Adler 420139-1 On loan, misses a reading 9 Feb – 15 Mar 2027 CM-106 $210.00 $210.00 –"
+    )
+    expect rows[14] == "Grace Whitlock 420346-1 Settled 11 Jan – 9 Feb 2027 CM-101 $88.40 – $88.40"
   })
 }

@@ -4,6 +4,7 @@ import calls { CallError }
 import site
 import ./booking_screen
 import ./case_screen
+import ./cases_screen
 import ./desk_screen
 import ./home_screen
 import ./household_screens

@@ -46,6 +46,11 @@ pub view Shell(children: view()) in Layout {
     <header>
       <a class="brand" href="/">"Check Meter Loans"</a>
       <nav>
+        if @me.role is :customer {
+          <a href="/" aria-current={if router.segments().is_empty() { "page" }}>
+            "Your account"
+          </a>
+        }
         for section in Section.all if section.is_for(@me) {
           <a
             href="/{section.name}"
@@ -70,6 +75,7 @@ table Section | label: Str {
   desk        | "Desk"
   shop        | "Shop"
   catalog     | "Catalog"
+  cases       | "Cases"
   accounts    | "Accounts"
   rounds      | "Rounds"
   people      | "People"
