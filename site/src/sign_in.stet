@@ -55,6 +55,7 @@ view JoinForm() {
   }
 
   <form on.submit={join(form)}>
+    <p class="muted">"Use the email address that the billing office has for you."</p>
     <Field
       label="Email"
       name="email"
