@@ -21,6 +21,8 @@ main.flow > section, main.flow > .columns > section { border-top: 1.5px solid va
 .me:hover { text-decoration: underline }
 .tag { font-family: var(--font-figures); font-weight: 600; white-space: nowrap }
 form > footer { padding-top: 0; border-top: 0 }
+.list small { white-space: normal }
+.list small.danger { color: var(--destructive) }
 .short-form { max-width: 26rem }
 form.inline { display: flex; flex-flow: row wrap; gap: .75rem; align-items: start; max-width: none }
 form.inline > button { margin-top: 1.65rem }
@@ -44,7 +46,7 @@ form.inline > button { margin-top: 1.65rem }
 
 /* A case */
 .lead { max-width: 52rem; font: 1.25rem/1.45 var(--font-heading); overflow-wrap: anywhere }
-.stats dd:first-of-type { font-family: var(--font-heading) }
+.stats dd:first-of-type { font-family: var(--font-heading); font-size: clamp(1.25rem, 2.4vw, 1.9rem) }
 blockquote { font: italic 1.05rem/1.4 var(--font-heading); overflow-wrap: anywhere; white-space: pre-line }
 .readings form, form.request, form.closing { width: 100%; max-width: none }
 .request fieldset { display: block; margin-top: .5rem; padding: 0; border: 0 }

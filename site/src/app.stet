@@ -1,5 +1,4 @@
-// The page. Each screen is a view with an address. To add one, write it in a file of its own and
-// import that file here.
+// The page. Each screen is a view with an address, in one of the files that's imported here.
 import calls { CallError }
 import site
 import ./booking_screen
@@ -9,7 +8,7 @@ import ./desk_screen
 import ./home_screen
 import ./household_screens
 import ./instrument_screen
-import ./layout { Doorway }
+import ./layout { Doorway, Layout }
 import ./account_screen
 import ./catalog_screen
 import ./people_screen
@@ -23,12 +22,14 @@ const config = site.Config {}
 
 // This takes a screen's place if there's no such address, or if a query that the screen awaits is
 // refused.
-view ErrorPage(error: CallError) at else in Doorway {
+view ErrorPage(error: CallError) at else in Layout {
   // If a session has just ended, the layout is already offering a sign-in.
   if error.kind is :signed_out and not Server.session_ended {
-    <SignInForm/>
+    <Doorway><SignInForm/></Doorway>
   } else {
-    <h1>{error.message}</h1>
-    <a href="/">"Back to the start"</a>
+    <div class="empty">
+      <h1>{error.message}</h1>
+      <a href="/">"Back to the start"</a>
+    </div>
   }
 }

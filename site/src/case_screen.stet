@@ -9,7 +9,7 @@ import ./comparison { ClosingSection, SettlementSection }
 import ./layout { Shell }
 import ./readings_section { ReadingsSection }
 import ./request_forms { RequestEditor }
-import ./timeline { Bar, Lane, LoanBar, Mark, Timeline }
+import ./timeline { Bar, Lane, LoanBar, Mark, Timeline, drawn_span }
 
 view CaseScreen(id: Text) at "/cases/{id}" in Shell {
   live me = await Server.account.me()
@@ -87,7 +87,7 @@ fn next_step(file: CaseFile) -> Text {
 }
 
 view CaseTimeline(file: CaseFile) {
-  span = file.booking?.span else file.period
+  span = file.booking.map(it => drawn_span(it)) else file.period
   frame =
     Frame.around(min(span.first, file.period.first), max(span.last, file.period.last), file.today)
 
@@ -95,7 +95,7 @@ view CaseTimeline(file: CaseFile) {
     <Lane frame={frame}>
       view heading() {
         if file.booking is some(booking) {
-          <span class="tag">{booking.instrument}</span><small>{booking.span.label()}</small>
+          <span class="tag">{booking.instrument}</span><small>{span.label()}</small>
         } else {
           <span class="muted">"No meter yet"</span>
         }

@@ -56,12 +56,18 @@ pub view Mark(frame: Frame, day: Date, has_label: Bool = true) {
   </Bar>
 }
 
-// A loan that's over is drawn for the days that it really took, and a late one grows a tail.
+// A loan that's over is drawn for the days that it really took.
+pub fn drawn_span(booking: Booking) -> Span {
+  if booking.progress is :back(stay) { stay } else { booking.span }
+}
+
+// A late loan grows a tail, up to today.
 pub view LoanBar(frame: Frame, booking: Booking, children: view()) {
-  (span, kind): (Span, Literal) = match booking.progress {
-    :booked => (booking.span, "booked")
-    :out(_) => (booking.span, "out")
-    :back(stay) => (stay, "back")
+  span = drawn_span(booking)
+  kind: Literal = match booking.progress {
+    :booked => "booked"
+    :out(_) => "out"
+    :back(_) => "back"
   }
 
   <Bar frame={frame} span={span} class="loan {kind}" data-tip={span.label()}>
