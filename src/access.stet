@@ -69,13 +69,12 @@ pub fn unseal<T>(db: State, user: User, stored: Private<T>) -> read T? {
 pub fn folder(db: State, user: User, id: Str) -> Folder {
   stored = db.cases.get(id) else fail calls.not_found()
   case = unseal(db, user, stored) else fail calls.not_found()
-  found = account(db, user, case.account)
   Folder {
     id,
     revision: db.history.count_under(id),
     case,
-    round: db.round_of(found),
-    account: found,
+    round: db.rounds.get(case.round) else panic("a round is never removed"),
+    account: account(db, user, case.account),
     loan: db.loans.get(id),
   }
 }

@@ -17,6 +17,7 @@ pub type Stage = requested | held(since: Date) | settled(Settlement) | dropped(r
 
 pub data Case {
   account: Text,
+  round: Int,  // The account may move to another once the case is closed.
   opened: Date,
   request: Request,
   stage: Stage = :requested,

@@ -1,8 +1,10 @@
 import server/scenarios { wait }
+import ../share/days { on, span }
 import ./account { joined }
-import ./helpers { home_of, refusal, request_for, small_office }
+import ./helpers { file, home_of, refusal, request_for, small_office, stamp }
 import ./households { Details }
 import ./main { play }
+import ./rounds
 
 with scenarios
 
@@ -54,5 +56,20 @@ test "an account's round and supply stay as they are while it has an open case" 
     change = Edit.of(home_of("ann"), Details { ..home_of("ann"), supply: :three_phase })
     expect refusal(clerk, Server.households.update("100001", change))
       .contains("while case 100001-1 is open")
+  })
+}
+
+test "a withdrawn case keeps its dates when the account moves to another round" {
+  play(() => {
+    clerk = small_office().clerk
+    id = clerk.send(Server.requests.open("100001", request_for(0)))
+    clerk.send(Server.requests.drop(stamp(clerk, id), "Paid."))
+    round = clerk.send(Server.rounds.add("South", on("03-22")))
+    _ = clerk.send(Server.households.update("100001", Edit.of(home_of("ann"), Details {
+      ..home_of("ann"),
+      round,
+    })))
+
+    expect file(clerk, id).period == span("03-08", "04-08")
   })
 }

@@ -41,6 +41,7 @@ fn sample_state() -> State {
 fn put_case(edit db: State, id: Str, stage: Stage, amount: Money = 100) {
   db.cases.put(id, Private(id, Case {
     account: id,
+    round: 1,
     opened: on("01-04"),
     request: request_for(0, amount),
     stage,
