@@ -46,16 +46,19 @@ pub fn close(edit db: State, folder: Folder, decision: Decision, by: Signature) 
 }
 
 fn check_can_settle(folder: Folder) {
-  // Nobody's bill is judged by a meter that was missing for part of it.
+  // Nobody's bill is judged by a meter that was missing or out of calibration for part of it.
   claim succeeds
     == (folder.loan?.progress is some(:back(stay))
       and stay.first <= folder.period().first
-      and folder.period().last <= stay.last)
+      and folder.period().last <= stay.last
+      and not (folder.loan?.lapsed_after is some(due) and due < folder.period().last))
 
   loan = folder.loan else fail calls.invalid("No check meter has been lent yet.")
   if loan.is_active() { fail calls.invalid("The check meter has to be back first.") }
   if not loan.covers(folder.period()) {
-    fail calls.invalid("The check meter wasn't in place for both readings, so it settles nothing.")
+    fail calls.invalid(
+      "The check meter wasn't in place and calibrated for both readings, so it settles nothing."
+    )
   }
 }
 

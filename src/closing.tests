@@ -1,16 +1,17 @@
 import calls { ExportCall }
 import test_tabs { css }
 import server/scenarios { TestClient }
-import ../share/days { span }
+import ../share/days { on, span }
 import ./account { joined, signed_in }
 import ./helpers {
-  Office, book_for, booking, delivering, file, job, moving, receiving, refusal, small_office, stamp,
-  wait_until,
+  Office, adding_meter, book_for, booking, delivering, file, job, listing, moving, receiving,
+  refusal, small_office, stamp, wait_until,
 }
 import ./main { play }
 import ./readings { entering }
 import ./cases
 import ./trips
+import ./workshop
 
 with scenarios
 
@@ -62,7 +63,8 @@ test "a meter that came back early settles nothing, and the hold waits for anoth
     shop.send(delivering(shop, id, "03-05"))
     clerk.send(entering("03-08", 4000, 10))
     shop.send(receiving(shop, id, "03-09"))
-    expect refusal(clerk, settling(clerk, 20)).contains("wasn't in place for both readings")
+    expect refusal(clerk, settling(clerk, 20))
+      .contains("wasn't in place and calibrated for both readings")
     clerk.send(booking(clerk, id, "CM-102", 1))
     expect file(clerk, id).on_hold == 120.5 and file(clerk, id).readings.is_empty()
   })
@@ -103,5 +105,23 @@ test "a clerk closes with both meters side by side, and the customer sees the sa
     ]
     gauges = anns.bounding_boxes(css(".gauge"))
     expect (gauges[1].width * 100.0 / gauges[0].width).round() == 80.0
+  })
+}
+
+test "a meter that stayed on past its calibration settles nothing, even once it's recalibrated" {
+  play(() => {
+    staff = small_office()
+    staff.shop.send(adding_meter("CM-103", due: "04-12"))
+    id = book_for(staff.clerk, "100001", "CM-103", 0)
+    wait_until("03-05")
+    staff.shop.send(delivering(staff.shop, id, "03-05"))
+    staff.clerk.send(moving(1, "04-08", "04-13"))
+
+    wait_until("04-14")
+    (clerk, shop) = (signed_in("cleo"), signed_in("sam"))
+    shop.send(receiving(shop, id, "04-14"))
+    shop.send(Server.workshop.calibrate(Seen.of(listing(shop, "CM-103")), on("04-14"), on("12-01")))
+    expect refusal(shop, Server.trips.undo(job(shop, id))).contains("can't be undone")
+    expect refusal(clerk, settling(clerk, 20)).contains("settles nothing")
   })
 }

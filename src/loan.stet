@@ -17,6 +17,7 @@ pub data Loan {
   period: Int,
   span: Span,
   progress: Progress = :booked,
+  lapsed_after: Date? = none,  // its calibration date, if it came back later than that
 }
 
 // Whether the instrument is still spoken for.
@@ -62,7 +63,7 @@ pub fn Loan.covers_opening(self, readings: Span) -> Bool {
 
 pub fn Loan.covers_closing(self, readings: Span) -> Bool {
   if @progress is :back(stay) {
-    readings.last <= stay.last
+    readings.last <= stay.last and readings.last <= (@lapsed_after else stay.last)
   } else {
     days_needed(readings).last <= @span.last
   }

@@ -199,7 +199,11 @@ fn may_change_loan(role: Role, old_loan: Loan?, new_loan: Loan?) -> Bool {
   // Someone who does both jobs can book and deliver in one change, as the sample does.
   if old_loan is none and role.has(:billing) and role.has(:workshop) { return true }
   if old_loan is some(was) and new_loan is some(next) {
-    if role.has(:workshop) and next == (Loan { ..was, progress: next.progress }) { return true }
+    if role.has(:workshop)
+        and next == (Loan { ..was, progress: next.progress, lapsed_after: next.lapsed_after }) {
+      return true
+    }
+
     if was.instrument == next.instrument and was.progress == next.progress {
       return role.has(:billing)
     }

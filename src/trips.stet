@@ -9,6 +9,7 @@ import ./folder { Signature, record }
 import ./loan { Loan, Progress }
 import ./office
 import ./promises
+import ./records { Calibration }
 import ./state { State }
 
 // A loan as the shop sees it.
@@ -106,7 +107,9 @@ export mutation receive(
 
 pub fn advance(edit db: State, id: Str, progress: Progress, by: Signature) {
   loan = db.loans.get(id) else panic("the case has a loan")
-  db.loans.put(id, Loan { ..loan, progress })
+  due = calibration_of(db, loan.instrument).due
+  lapsed_after = if progress is :back(stay) and due < stay.last { some(due) } else { none }
+  db.loans.put(id, Loan { ..loan, progress, lapsed_after })
   record(edit db, id, by, match (loan.progress, progress) {
     (_, :back(stay)) => "{loan.instrument} came back on {days.short(stay.last)}."
     (:booked, :out(since)) => "Delivered {loan.instrument} on {days.short(since)}."
@@ -139,6 +142,7 @@ fn check_is_not_lent_on(db: State, job: Job, stay: Span) {
   })
 
   if has_left_again
+      or stay.first < calibration_of(db, job.instrument).done
       or not promises.is_clear(db, job.case_id, loan)
       or not promises.is_in_date(db, loan) {
     fail calls.invalid(
@@ -156,6 +160,10 @@ fn unchanged(db: State, user: User, seen: Seen<Job>) -> Job {
   job = Job(db, id, loan)
   seen.check_unchanged(job)
   job
+}
+
+fn calibration_of(db: State, tag: Str) -> Calibration {
+  db.instruments.get(tag)?.calibration else panic("an instrument is never removed")
 }
 
 fn check_has_come(day: Date, today: Date) {

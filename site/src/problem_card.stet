@@ -74,6 +74,8 @@ fn describe_trouble(problem: Problem) -> Text {
     (:misses_opening, :booked) =>
       "{tag} leaves on {days.short(span.first)}, too late for the reading on {opening}."
     (:misses_opening, _) => "{tag} was delivered after the reading on {opening}."
+    (:misses_closing, :back(stay)) if problem.period.last <= stay.last =>
+      "{tag}'s calibration ran out before the reading on {closing}."
     (:misses_closing, :back(_)) => "{tag} came back before the reading on {closing}."
     (:misses_closing, _) =>
       "{tag} is due back on {days.short(span.last)}, too soon for the reading on {closing}."
