@@ -23,7 +23,11 @@ pub data Job {
   progress: Progress,
 }
 
-pub data Jobs { today: Date, all: List<Job> }
+pub data Jobs { today: Date, undo_from: Date, all: List<Job> }
+
+// An older delivery can't be undone, or one slip would offer a meter that's been at a home for
+// weeks.
+fn undo_from(today: Date) -> Date { days.plus(today, -7) }
 
 fn Job.new(db: State, case_id: Str, loan: Loan) -> Job {
   account = db.account_of(loan)
@@ -41,7 +45,8 @@ fn Job.new(db: State, case_id: Str, loan: Loan) -> Job {
 export query list(user: User, db: State, now: Now, zone: ServerZone) -> Jobs {
   access.permit(user, :workshop)
   all = db.open_cases().filter_map(id => Job(db, id, try db.loans.get(id)))
-  Jobs { today: office.today(now, zone), all }
+  today = office.today(now, zone)
+  Jobs { today, undo_from: undo_from(today), all }
 }
 
 export mutation deliver(
@@ -121,8 +126,11 @@ pub fn advance(edit db: State, id: Str, progress: Progress, by: Signature) {
 // Takes back a delivery or a return that was recorded by mistake.
 export mutation undo(user: User, edit db: State, now: Now, zone: ServerZone, seen: Seen<Job>) {
   job = unchanged(db, user, seen)
+  by = office.signature(db, user, now, zone)
   earlier: Progress = match job.progress {
     :booked => fail calls.invalid("There's nothing to undo.")
+    :out(since) if since < undo_from(by.today) =>
+      fail calls.invalid("That was delivered over a week ago. Record its return instead.")
     :out(_) => :booked
     :back(stay) => {
       check_is_not_lent_on(db, job, stay)
@@ -130,7 +138,7 @@ export mutation undo(user: User, edit db: State, now: Now, zone: ServerZone, see
     }
   }
 
-  advance(edit db, job.case_id, earlier, office.signature(db, user, now, zone))
+  advance(edit db, job.case_id, earlier, by)
 }
 
 // A return frees the instrument, so it may have been put to other use since.

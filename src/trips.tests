@@ -111,3 +111,15 @@ test "the shop works through its lists, which have no money in them" with test_t
     expect tab.texts(css("#returns .tag")) == ["CM-103"]
   })
 }
+
+test "a mistaken delivery can be undone for a week" {
+  play(() => {
+    Office { clerk, shop } = small_office()
+    id = book_for(clerk, "100001", "CM-101", 0)
+    wait_until("03-12")
+    shop.send(delivering(shop, id, "03-05"))
+    shop.send(Server.trips.undo(job(shop, id)))
+    shop.send(delivering(shop, id, "03-04"))
+    expect refusal(shop, Server.trips.undo(job(shop, id))).contains("over a week ago")
+  })
+}

@@ -4,7 +4,7 @@ import time { Date }
 import widgets/dialog
 import ../../share/days
 import ../../src/catalog
-import ../../src/trips { Job }
+import ../../src/trips { Job, Jobs }
 import ./catalog_screen { Condition, is_due_soon }
 import ./forms { Buttons, Modal }
 import ./layout { Field, Shell }
@@ -23,13 +23,13 @@ view ShopScreen() at "/shop" in Shell {
     <JobList
       id="deliveries"
       title="To deliver"
-      today={@today}
+      sheet={@jobs}
       jobs={@jobs.all.filter(it => it.progress is :booked).sorted_by(it => it.span.first)}
     />
     <JobList
       id="collections"
       title="To collect"
-      today={@today}
+      sheet={@jobs}
       jobs={@jobs.all.filter(it => it.progress is :out(_)).sorted_by(it => it.readings.last)}
     />
   </div>
@@ -52,23 +52,25 @@ view ShopScreen() at "/shop" in Shell {
     <JobList
       id="returns"
       title="Lately returned"
-      today={@today}
+      sheet={@jobs}
       jobs={@jobs.all.filter(it => it.progress is :back(_))}
     />
   </div>
 }
 
-view JobList(title: Str, jobs: [Job], today: Date, ...section) {
+view JobList(title: Str, jobs: [Job], sheet: Jobs, ...section) {
   <section ...>
     <h2>{title}</h2>
     if jobs.is_empty() { <p class="muted">"There's nothing here."</p> }
     <ul class="list">
-      for job in jobs { <JobRow job={job} today={today}/> }
+      for job in jobs {
+        <JobRow job={job} today={sheet.today} undo_from={sheet.undo_from}/>
+      }
     </ul>
   </section>
 }
 
-view JobRow(job: Job, today: Date) {
+view JobRow(job: Job, today: Date, undo_from: Date) {
   live decision = calls.deciding_on(job)
   var is_recording = false
 
@@ -90,7 +92,7 @@ view JobRow(job: Job, today: Date) {
       <span><span class="tag">{job.instrument}</span>" {job.holder}, {job.address}"</span>
       <small class.danger={is_urgent}>{instruction}</small>
     </div>
-    if job.progress is not :booked {
+    if job.progress is :back(_) or (job.progress is :out(since) and undo_from <= since) {
       <button class="ghost small" aria-label="Undo for {job.holder}" on.click={await undo()}>
         "Undo"
       </button>
