@@ -1,23 +1,35 @@
+import calls { Edit, Seen }
 import server/access_test { Customer }
-import server/scenarios { anonymous }
+import server/scenarios { TestClient, anonymous }
 import server/two_worlds
+import ../share/days { on, span }
+import ../share/figures { Reading }
 import ./account { joined, signed_in }
+import ./bookings { Choice }
+import ./case { Request }
+import ./folder { Slot }
+import ./helpers {
+  Office, adding_meter, booking, delivering, home_of, request_for, small_office, stamp,
+}
+import ./households { Details }
 import ./main { play }
 import ./people { invited }
+import ./requests
+import ./rounds { ReadingDay }
+import ./readings { entering }
+
+with scenarios
 
 // This fails if a user can see or change what's another's, or use what's only for staff. It finds
 // each export by itself.
-test "each route keeps users apart" with scenarios {
-  set_time_limit(5m)
-  access_test.run(play, set_up_users, [
-    :shared("/_calls/account/join"),
-    :shared("/_calls/reset/*"),
-  ])
+test "each route keeps users apart" {
+  set_time_limit(10m)
+  access_test.run(play, set_up_users, [:shared("/_calls/account/join"), :shared("/_calls/reset/*")])
 }
 
-// The test above lets a `:shared` route send anything. This one plays a scene twice, changing only
-// a secret, and fails if any route then sends an outsider something different.
-test "only staff can tell what a member's email address is" with scenarios {
+// These play a scene twice, changing only a secret, and fail if any route then sends an outsider
+// something different.
+test "only staff can tell what a member's email address is" {
   set_time_limit(5m)
   two_worlds.run(play, worlds => {
     (admin, (bo, _)) = (signed_in("admin"), invited("bo"))
@@ -30,30 +42,98 @@ test "only staff can tell what a member's email address is" with scenarios {
   })
 }
 
+test "a neighbor can't tell that Ann has a case" {
+  set_time_limit(5m)
+  two_worlds.run(play, worlds => {
+    (clerk, ann, bo) = (small_office().clerk, joined("ann"), joined("bo"))
+    _ = worlds.secretly(owner: ann, outsiders: [bo, anonymous()], () => {
+      id = ann.send(Server.requests.open("100001", request_for(0)))
+      clerk.post_call(booking(clerk, id, "CM-101", 0))
+    })
+
+    _ = bo.post_call(Server.requests.correct("100001-1", Edit.of(request_for(0), request_for(1))))
+    _ = bo.post_call(entering("03-01", 1, 1))
+    for number in ["100001", "100002"] {
+      _ = bo.post_call(Server.requests.open(number, request_for(0)))
+    }
+  })
+}
+
+test "the meter shop can't tell what a case is about, or for how much" {
+  set_time_limit(5m)
+  two_worlds.run(play, worlds => {
+    (Office { clerk, shop }, ann) = (small_office(), joined("ann"))
+    other = Request { amount: 900, complaint: "I can't pay.", period: 0 }
+    _ = worlds.secretly_either(
+      owner: ann,
+      outsiders: [shop],
+      () => ann.post_call(Server.requests.open("100001", request_for(0))),
+      () => ann.post_call(Server.requests.open("100001", other)),
+    )
+
+    clerk.send(booking(clerk, "100001-1", "CM-101", 0))
+  })
+}
+
 const office_only: [Str] = [
-  "bookings/*", "cases/list", "catalog/*", "closing/*", "desk/*", "households/add",
-  "households/list", "households/update", "people/*", "planner/*", "rounds/*", "sample/load",
-  "trips/*", "workshop/*",
+  "bookings/*", "cases/list", "catalog/*", "closing/*", "desk/*", "households/*", "people/*",
+  "planner/*", "rounds/*", "sample/load", "trips/*", "workshop/*",
 ]
 
-// List what a lower role may use after `except`, so that a route that's added later is refused too.
-const only_for_admins = """
-  /_calls/people/* except /_calls/people/list /_calls/people/invite /_calls/people/withdraw
-  /_calls/people/set_disabled
+// What a role may use comes after `except`, so that a route that's added later is refused too.
+const not_for_clerks = """
+  /_calls/trips/* /_calls/workshop/* /_calls/sample/load /_calls/people/* except /_calls/people/list
+  /_calls/people/invite /_calls/people/withdraw /_calls/people/set_disabled
   """
 
-// This is called for each of two users, on one server. If the test can't make an export work, it
-// prints a line to add here, and a release waits for that.
+const not_for_the_shop = """
+  /_calls/* except /_calls/trips/* /_calls/workshop/* /_calls/catalog/* /_calls/overviews/mine
+  /_calls/sample/can_load /_calls/account/* /_calls/reset/* /_calls/session /_calls/sign_out
+  """
+
+// This is called for each of two customers, on one server.
 fn set_up_users(name: Str) -> Customer {
   (user, signed_out, admin) = (joined(name), joined("old-{name}"), signed_in("admin"))
   expect signed_out.post("/_calls/sign_out", "").status() == 204
-  ((clerk, _), (leaver, leaver_id)) =
-    (invited("clerk-{name}", :clerk), invited("left-{name}", :clerk))
+  (clerk, shop) = (invited("clerk-{name}", :clerk).0, invited("shop-{name}", :shop).0)
+  (leaver, leaver_id) = invited("left-{name}", :clerk)
+  lend_to(name, user, admin)
   Customer {
     people: [user],
-    staff: [copy admin, copy clerk],  // They may see every user's data.
+    staff: [copy admin, copy clerk, copy shop],
     staff_only: office_only.map(route => "/_calls/{route}"),
-    refused: [(signed_out, "/_calls/account/me"), (clerk, only_for_admins)],
+    refused: [
+      (signed_out, "/_calls/account/me"),
+      (clerk, not_for_clerks),
+      (shop, not_for_the_shop),
+    ],
     leavers: [(leaver, admin.new_call(Server.people.set_disabled(leaver_id, true)))],
   }
+}
+
+// Gives the customer an account, with a case whose meter has been delivered and read.
+fn lend_to(name: Str, user: TestClient, admin: TestClient) {
+  serial = 100 + Int(name[0])
+  (number, tag) = ("100{serial}", "CM-{serial}")
+  admin.send(adding_meter(tag))
+  round = admin.send(Server.rounds.add("Round {serial}", on("03-03")))
+  admin.send(
+    Server.rounds.move_reading(
+      Seen.of(ReadingDay { round, index: 2, day: on("05-03") }),
+      on("05-04"),
+    )
+  )
+  home = Details { ..home_of(name), round }
+  _ = admin.send(Server.households.add(number, home))
+  _ = admin.send(Server.households.update(number, Edit.of(home, home)))
+
+  request = Request { amount: 50, complaint: "{name} pays too much.", period: 0 }
+  dropped = user.send(Server.requests.open(number, request))
+  user.send(Server.requests.drop(stamp(user, dropped), "{name} made a mistake."))
+  id = user.send(Server.requests.open(number, request))
+  _ = user.send(Server.requests.correct(id, Edit.of(request, Request { ..request, amount: 60 })))
+  slot = Slot { period: 0, readings: span("03-03", "04-05"), needed: span("03-01", "04-07") }
+  admin.send(Server.bookings.book(stamp(admin, id), Choice { slot, instrument: tag }))
+  admin.send(delivering(admin, id, "03-01"))
+  user.send(Server.readings.add(id, Reading { day: on("03-01"), billing: 4000, check: 10 }))
 }
