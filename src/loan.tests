@@ -20,3 +20,12 @@ test "a meter that has been delivered or returned goes by the day it was" {
   returned = loan_of("CM-101", "03-04", "04-12", :back(span("03-05", "04-08")))
   expect returned.covers(span("03-08", "04-08")) and not returned.covers(span("03-08", "04-09"))
 }
+
+test "whichever weekdays the readings fall on, each trip gets two working days" {
+  first = days.plus(on("03-08"), each(0..7))
+  readings = Span { first, last: days.plus(first, each(28..35)) }
+  needed = days_needed(readings)
+  working = needed.first.through(needed.last).filter(day => day.weekday() < 6)
+  expect working.count(day => day < readings.first) == 2
+    and working.count(day => readings.last < day) == 2
+}
