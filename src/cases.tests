@@ -37,6 +37,9 @@ test "a reading is listed once, with what was used since the last, even if its r
     shop.send(delivering(shop, id, "03-05"))
     clerk.send(entering("03-08", 4000, 10))
     tab = joined("ann").open_tab("/cases/{id}")
+    expect tab.is_visible(
+      "Read both meters on Thu 8 Apr. The check meter is due back by Mon 12 Apr."
+    )
     tab.type("Billing meter, kWh", "3031")
     tab.type("Check meter, kWh", "38")
     tab.click("Add reading")

@@ -105,6 +105,8 @@ test "a clerk closes with both meters side by side, and the customer sees the sa
     ]
     gauges = anns.bounding_boxes(css(".gauge"))
     expect (gauges[1].width * 100.0 / gauges[0].width).round() == 80.0
+    anns.click("Your account")
+    expect anns.is_visible("$100.00 credited")
   })
 }
 

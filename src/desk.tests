@@ -4,7 +4,8 @@ import server/scenarios { TestClient }
 import ../share/days { on, span }
 import ./account { signed_in }
 import ./helpers {
-  Office, adding_meter, book_for, delivering, file, listing, moving, small_office, wait_until,
+  Office, adding_meter, book_for, delivering, file, listing, moving, receiving, small_office,
+  wait_until,
 }
 import ./main { play }
 import ./bookings
@@ -142,5 +143,33 @@ test "the desk adds up the sample office, and a swap clears a loan from it" with
     tab.type("Book by account", "barge")
     tab.press("enter")
     expect tab.address() == "/accounts/450463"
+  })
+}
+
+test "a meter that came back early needs attention, and isn't ready to close" with test_tabs {
+  play(() => {
+    Office { clerk, shop } = small_office()
+    id = book_for(clerk, "100001", "CM-101", 0)
+    wait_until("03-09")
+    shop.send(delivering(shop, id, "03-05"))
+    shop.send(receiving(shop, id, "03-09"))
+    tab = clerk.open_tab("/desk")
+    expect tab.texts(css(".trouble")) == ["CM-101 came back before the reading on Thu 8 Apr."]
+    expect tab.count(css("#returned li")) == 0
+  })
+}
+
+test "a move on one round leaves another's cases alone" {
+  play(() => {
+    clerk = small_office().clerk
+    before = file(clerk, book_for(clerk, "100001", "CM-101", 0))
+    round = clerk.send(Server.rounds.add("South", on("03-08")))
+    clerk.send(
+      Server.rounds.move_reading(
+        Seen.of(ReadingDay { round, index: 1, day: on("04-08") }),
+        on("04-13"),
+      )
+    )
+    expect file(clerk, before.stamp.id) == before
   })
 }

@@ -1,7 +1,8 @@
 import test_tabs { css, open_tab }
 import server/scenarios
 import ./account { join_by_form, joined }
-import ./helpers { book_for, small_office }
+import ./helpers { book_for, home_of, small_office }
+import ./households { Details }
 import ./main { play }
 
 with scenarios
@@ -38,5 +39,14 @@ test "a customer joins, requests a slot, changes it and withdraws" with test_tab
     expect tab.texts(css(".closed li"))
       == ["Case 100001-1 $84.50 disputed · 8 Jun – 8 Jul 2027 Withdrawn"]
     expect joined("zed").open_tab("/").is_visible("We haven't found your account")
+  })
+}
+
+test "a three-phase home isn't told that single-phase meters are free" {
+  play(() => {
+    _ = small_office().clerk
+      .send(Server.households.add("100004", Details { ..home_of("di"), supply: :three_phase }))
+    openings = copy joined("di").send(Server.overviews.mine())[0].openings
+    expect openings.size == 4 and openings.all(it => not it.has_meter)
   })
 }

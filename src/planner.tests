@@ -30,6 +30,9 @@ test "the catalog offers what's free across the readings, and says why the rest 
     expect tab.texts(css(".stats dd")) == ["Booked", "$120.50", "$120.50", "8 Mar – 8 Apr"]
     expect file(clerk, bos).booking?.instrument == "CM-102"
 
+    tab.click("Change booking")
+    expect tab.texts(css("#lane-CM-101 .lane-note")) == ["Booked for this case"]
+    tab.back()
     tab.click("Cancel booking")
     tab.click("Cancel the booking")
     expect tab.texts(css(".stats dd")) == ["Requested", "$120.50", "$0.00", "8 Apr – 10 May"]
