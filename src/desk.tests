@@ -10,6 +10,7 @@ import ./helpers {
 import ./main { play }
 import ./bookings
 import ./cases
+import ./readings { entering }
 import ./workshop
 
 with scenarios
@@ -156,6 +157,9 @@ test "a meter that came back early needs attention, and isn't ready to close" wi
     tab = clerk.open_tab("/desk")
     expect tab.texts(css(".trouble")) == ["CM-101 came back before the reading on Thu 8 Apr."]
     expect tab.count(css("#returned li")) == 0
+    clerk.send(entering("03-08", 4000, 10))
+    tab.visit("/cases/{id}/book")
+    expect tab.has_text(css(".alert"), "will be cleared")
   })
 }
 

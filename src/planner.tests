@@ -17,7 +17,7 @@ test "the catalog offers what's free across the readings, and says why the rest 
     id = clerk.send(Server.requests.open("100001", request_for(1)))
     tab = clerk.open_tab("/cases/{id}")
     tab.click("Book a meter")
-    expect tab.is_visible("1 of 3 free, to leave on Tue 6 Apr and be back by Wed 12 May.")
+    expect tab.is_visible("1 of 3 free from Tue 6 Apr to Wed 12 May.")
     expect tab.texts(css("[id^=lane] .lane-note"))
       == ["Swap for CM-101", "Book CM-102", "Calibration ends 11 May"]
     expect drawn_days(tab, "#lane-CM-102 .window.free", 10) == (15, 37)

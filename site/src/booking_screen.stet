@@ -47,6 +47,11 @@ view BookingScreen(id: Text, edit period: Int? = none) at "/cases/{id}/book" in 
       if @file.on_hold > 0 { "stays on hold" } else { "goes on hold when you book" }
     </p>
   </hgroup>
+  if @file.status is :back and not @file.readings.is_empty() {
+    <p class="alert warning">
+      "A new loan starts the comparison afresh, so the readings from the last one will be cleared."
+    </p>
+  }
   if @shown is some(sheet) {
     <tabs.Tabs
       id="slots"
@@ -74,7 +79,7 @@ view SheetView(sheet: Sheet, on.choose: Choice) {
   free = offers.count(it => it.verdict is :free)
 
   <p class="lead">
-    "{free} of {offers.size} free, to leave on {days.short(slot.needed.first)} and be back by {days.short(slot.needed.last)}."
+    "{free} of {offers.size} free from {days.short(slot.needed.first)} to {days.short(slot.needed.last)}."
   </p>
   <Timeline frame={frame} aria-label="Instruments">
     <Lane frame={frame}>
