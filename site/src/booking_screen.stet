@@ -65,7 +65,7 @@ view BookingScreen(id: Text, edit period: Int? = none) at "/cases/{id}/book" in 
       }
     </tabs.Tabs>
     <tabs.Panel id="slots" class="stack">
-      <SheetView sheet={sheet} on.choose={await book(value)}/>
+      <SheetView sheet={sheet} is_out={@file.status is :out} on.choose={await book(value)}/>
     </tabs.Panel>
   } else {
     <p class="empty">
@@ -74,12 +74,16 @@ view BookingScreen(id: Text, edit period: Int? = none) at "/cases/{id}/book" in 
   }
 }
 
-view SheetView(sheet: Sheet, on.choose: Choice) {
+view SheetView(sheet: Sheet, is_out: Bool, on.choose: Choice) {
   Sheet { slot, frame, offers } = sheet
   free = offers.count(it => it.verdict is :free)
 
   <p class="lead">
-    "{free} of {offers.size} free from {days.short(slot.needed.first)} to {days.short(slot.needed.last)}."
+    if is_out {
+      "The meter is at the home, so only its return can change. These readings need it until {days.short(slot.needed.last)}."
+    } else {
+      "{free} of {offers.size} free from {days.short(slot.needed.first)} to {days.short(slot.needed.last)}."
+    }
   </p>
   <Timeline frame={frame} aria-label="Instruments">
     <Lane frame={frame}>
