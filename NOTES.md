@@ -6,6 +6,7 @@ The brief leaves these open. Each says what the app does until the owner decides
 - **How long do delivery and return take?** Two working days each. Weekends don't count, and public holidays do.
 - **When do two meters agree?** When the billing meter is within 2% of the check meter, or within 1 kWh. The app gives that finding, and the clerk decides the credit.
 - **How is a customer tied to an account?** By the email address that the clerk has on file for it. They confirm that address when they join.
+- **Should a customer be mailed when their loan is booked, changed or closed?** They aren't. They see it when they sign in.
 - **May a customer know whether a slot is open?** Yes. They see "a meter is free" or "fully booked" for each of their own periods, and nothing of who has the meters.
 
 ## Rules that must always hold
@@ -36,4 +37,13 @@ The brief leaves these open. Each says what the app does until the owner decides
 - A new booking can't start in the past.
 - Moving a reading day changes no loan by itself. The loans that no longer cover it wait on the clerk's desk, each with its remedies.
 - Once a meter is at the home, its loan can be lengthened, but not given another instrument or canceled.
-- A case is closed with a finding only after the meter has come back, having been in place for both readings.
+- A swap moves one other booking to another instrument, for the same dates, and only if its meter isn't due to have left yet.
+- A loan can be asked for in any of the round's next four periods, even one that's fully booked. A request reserves nothing.
+- A reading day can be moved until a week after it, to a day that hasn't passed and is between its neighbors.
+- A calibration can't be shortened to end before a loan does, and lasts five years at most.
+- A delivery is recorded for a day from the loan's first to the opening reading. It can be undone for a week. A return can be undone until the case is closed, or the instrument is delivered, calibrated or promised for those days again.
+- A customer enters at most one pair of readings a day, in whole kWh, and they can't go backward. A dial that has rolled over is entered with a leading 1.
+- A case is closed with a finding only after the meter has come back, having been in place and in calibration for both readings. Otherwise the clerk lends again, which keeps the hold and clears the readings.
+- A customer or a clerk can withdraw a case whenever its meter isn't at the home. That releases the hold, with no credit.
+- An account's round and supply can't change while it has an open case.
+- Changing an account's email hands over all its cases, so a new tenant needs a new account.
