@@ -57,15 +57,15 @@ pub fn home_of(name: Str) -> Details {
 pub data Office { clerk: TestClient, shop: TestClient }
 
 // The one round is read on 8 March, 8 April, 10 May and 8 June. Ann, Bo and Cy live on it, with
-// accounts 100001 to 100003, and there are two meters, CM-101 and CM-102.
-pub fn small_office() -> Office {
+// accounts 100001 to 100003.
+pub fn small_office(meters: [Str] = ["CM-101", "CM-102"]) -> Office {
   (clerk, shop) = (invited("cleo", :clerk).0, invited("sam", :shop).0)
   _ = clerk.send(Server.rounds.add("North", on("03-08")))
   for i, name in ["ann", "bo", "cy"] {
     _ = clerk.send(Server.households.add("10000{i + 1}", home_of(name)))
   }
 
-  for tag in ["CM-101", "CM-102"] { shop.send(adding_meter(tag)) }
+  for tag in meters { shop.send(adding_meter(tag)) }
   Office { clerk, shop }
 }
 
@@ -101,6 +101,10 @@ pub fn book_for(clerk: TestClient, number: Str, instrument: Str, period: Int) ->
   id = clerk.send(Server.requests.open(number, request_for(period)))
   clerk.send(booking(clerk, id, instrument, period))
   id
+}
+
+pub fn withdrawing(reader: TestClient, id: Str) -> ExportCall<()> {
+  Server.requests.drop(stamp(reader, id), "I misread the bill.")
 }
 
 pub fn wait_until(day: Str) { wait(on(day).start_of_day() + 9h - Clock.now()) }

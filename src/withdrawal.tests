@@ -1,0 +1,106 @@
+// What withdrawing a case does to its booking, its hold and its record.
+import test_tabs { css }
+import server/scenarios { TestClient }
+import ../share/days { on, span }
+import ./account { joined }
+import ./helpers {
+  Office, booking, delivering, file, job, refusal, request_for, small_office, stamp, wait_until,
+  withdrawing,
+}
+import ./main { play }
+import ./sample { sample_office }
+import ./bookings
+import ./cases
+import ./overviews
+import ./requests
+import ./trips
+
+with scenarios
+
+const id = "100001-1"
+
+// The only meter is CM-101. Ann has disputed $120.50, and asked for 8 March to 8 April.
+fn ann_has_asked() -> (Office, TestClient) {
+  (staff, ann) = (small_office(meters: ["CM-101"]), joined("ann"))
+  _ = ann.send(Server.requests.open("100001", request_for(0)))
+  (staff, ann)
+}
+
+fn ann_is_booked() -> (Office, TestClient) {
+  (staff, ann) = ann_has_asked()
+  staff.clerk.send(booking(staff.clerk, id, "CM-101", 0))
+  (staff, ann)
+}
+
+fn expect_withdrawn_by_ann(staff: Office, ann: TestClient) {
+  listed = staff.clerk.send(Server.cases.list())
+  expect listed[0].status is :dropped and listed[0].on_hold == 0 and listed[0].credit == 0
+  history = ann.send(Server.cases.history(id))
+  expect history.last()?.text == "Withdrew the case. Released the hold on $120.50."
+  expect history.last()?.author == "ann"
+  expect staff.shop.send(Server.trips.list()).all.is_empty()
+}
+
+test "a customer withdraws a booked case from their own screen" with test_tabs {
+  play(() => {
+    (staff, ann) = ann_is_booked()
+    tab = ann.open_tab("/cases/{id}")
+    tab.click("Withdraw")
+    tab.type("Reason", "I misread the bill.")
+    tab.click("Withdraw the case")
+    expect tab.texts(css(".stats dd")) == ["Withdrawn", "$120.50", "$0.00", "8 Mar – 8 Apr"]
+    expect_withdrawn_by_ann(staff, ann)
+  })
+}
+
+test "a customer of the sample office withdraws a booked case" {
+  play(() => {
+    (admin, dennis) = (sample_office(), joined("dennis"))
+    expect file(dennis, "410264-1").on_hold == 118.6
+    dennis.send(withdrawing(dennis, "410264-1"))
+    expect file(dennis, "410264-1").on_hold == 0
+    expect admin.send(Server.trips.list()).all.all(it => it.case_id != "410264-1")
+  })
+}
+
+test "a customer's withdrawal frees the meter for a neighbor" {
+  play(() => {
+    ((Office { clerk, .. }, ann), bo) = (ann_is_booked(), joined("bo"))
+    expect not bo.send(Server.overviews.mine())[0].openings[0].has_meter
+    ann.send(withdrawing(ann, id))
+    expect bo.send(Server.overviews.mine())[0].openings[0].has_meter
+    bos = bo.send(Server.requests.open("100002", request_for(0)))
+    clerk.send(booking(clerk, bos, "CM-101", 0))
+    expect file(bo, bos).booking?.span == span("03-04", "04-12")
+  })
+}
+
+test "a customer can't withdraw while the meter is at the home, but can once that's undone" {
+  play(() => {
+    (staff, ann) = ann_is_booked()
+    wait_until("03-05")
+    staff.shop.send(delivering(staff.shop, id, "03-05"))
+    expect refusal(ann, withdrawing(ann, id))
+      == "The check meter is at the home. The case stays open until it's back."
+    expect file(ann, id).booking?.progress == :out(on("03-05")) and file(ann, id).on_hold == 120.5
+
+    staff.shop.send(Server.trips.undo(job(staff.shop, id)))
+    ann.send(withdrawing(ann, id))
+    expect_withdrawn_by_ann(staff, ann)
+  })
+}
+
+test "a neighbor and the shop can't withdraw a case, and its customer can't just cancel" {
+  play(() => {
+    (staff, ann) = ann_is_booked()
+    for outsider in [joined("bo"), staff.shop] {
+      expect outsider.send(withdrawing(ann, id)) fails e and e.kind is :not_found
+    }
+
+    expect refusal(ann, Server.bookings.cancel(stamp(ann, id)))
+      == "Only a billing clerk can do that."
+    kept = file(ann, id)
+    expect kept.booking?.instrument == "CM-101" and kept.booking?.span == span("03-04", "04-12")
+    expect kept.status is :booked and kept.on_hold == 120.5
+  })
+}
