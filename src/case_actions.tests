@@ -1,0 +1,164 @@
+// Every kind of person tries every action on a case in every status, through the real server. A
+// mutation and State.rules each have to allow a change, and this fails wherever they disagree.
+import calls { Edit, Seen }
+import server/scenarios { TestClient }
+import ../share/days { on, span }
+import ../share/figures { Reading }
+import ./account { joined, signed_in }
+import ./bookings { Choice }
+import ./closing { Decision }
+import ./folder { Slot, Status }
+import ./helpers {
+  Office, book_for, booking, file, job, moving, request_for, small_office, stamp, wait_until,
+  withdrawing,
+}
+import ./main { play }
+import ./people { invited }
+import ./trips { Job }
+import ./cases
+import ./readings
+import ./requests
+
+with scenarios
+
+type Person = customer | customer_who_works_in_the_shop | neighbor | shop | clerk | admin
+
+type Action =
+  | open_another
+  | correct
+  | book
+  | lengthen
+  | cancel
+  | deliver
+  | receive
+  | undo_trip
+  | add_reading
+  | remove_reading
+  | settle
+  | withdraw
+
+// ## The rules, from NOTES.md
+
+table is_for(person: Person, action: Action) -> Bool {
+  :admin                                   | _                                        => true
+  :neighbor                                | _                                        => false
+  :shop or :customer_who_works_in_the_shop | :deliver or :receive or :undo_trip       => true
+  _                                        | :deliver or :receive or :undo_trip       => false
+  :shop                                    | _                                        => false
+  :clerk                                   | _                                        => true
+  _                                        | :book or :lengthen or :cancel or :settle => false
+  _                                        | _                                        => true
+}
+
+// This is none if nobody may do that to such a case.
+table status_after(action: Action, status: Status) -> Status? {
+  :open_another   | :settled or :dropped                   => status
+  :correct        | :requested                             => :requested
+  :book           | :requested or :booked or :back         => :booked
+  :lengthen       | :booked or :out                        => status
+  :cancel         | :booked                                => :requested
+  :deliver        | :booked                                => :out
+  :receive        | :out                                   => :back
+  :undo_trip      | :out                                   => :booked
+  :undo_trip      | :back                                  => :out
+  :add_reading    | :out or :back                          => status
+  :remove_reading | :requested or :booked or :out or :back => status
+  :settle         | :back                                  => :settled
+  :withdraw       | :requested or :booked or :back         => :dropped
+  _               | _                                      => none
+}
+
+// ## Trying them
+
+const id = "100001-1"
+
+// `old_job` is what a stale screen would send once the case is off the shop's list.
+data Scene { staff: Office, old_job: Seen<Job> }
+
+// Ann's readings are moved to 8 and 9 March, and it's the 9th, so no action is too early or late.
+fn Scene.new(status: Status) -> Scene {
+  staff = small_office()
+  _ = book_for(staff.clerk, "100001", "CM-101", 0)
+  staff.clerk.send(moving(1, "04-08", "03-09"))
+  wait_until("03-09")
+  scene = Scene { old_job: job(staff.shop, id), staff }
+  steps: List<Action> = match status {
+    :requested => [:cancel]
+    :booked => []
+    :out => [:deliver, :add_reading]
+    :back => [:deliver, :add_reading, :receive]
+    :settled => [:deliver, :add_reading, :receive, :settle]
+    :dropped => [:withdraw]
+  }
+
+  admin = signed_in("admin")
+  for step in steps { scene.perform(admin, step) }
+  scene
+}
+
+fn Scene.perform(self, client: TestClient, action: Action) {
+  shown = file(@staff.clerk, id)
+  seen = Seen.of(shown.stamp)
+  listed = @staff.shop.send(Server.trips.list())
+  trip = listed.all.first().map(it => Seen.of(it)) else @old_job
+  match action {
+    :open_another => _ = client.send(Server.requests.open("100001", request_for(2)))
+    :correct => _ = client.send(Server.requests.correct(id, Edit.of(shown.request, request_for(2))))
+    :book => client.send(booking(@staff.clerk, id, "CM-102", 2))
+    :lengthen => {
+      slot = Slot { period: 1, readings: span("03-09", "05-10"), needed: span("03-04", "05-12") }
+      client.send(Server.bookings.book(seen, Choice { slot, instrument: "CM-101" }))
+    }
+    :cancel => client.send(Server.bookings.cancel(seen))
+    :deliver => client.send(Server.trips.deliver(trip, on("03-05")))
+    :receive => client.send(Server.trips.receive(trip, on("03-09")))
+    :undo_trip => client.send(Server.trips.undo(trip))
+    :add_reading => {
+      day = if shown.readings.is_empty() { "03-08" } else { "03-09" }
+      client.send(Server.readings.add(id, reading_on(day)))
+    }
+    :remove_reading => client.send(Server.readings.remove(id, Seen.of(reading_on("03-08"))))
+    :settle => client.send(Server.closing.settle(seen, decision))
+    :withdraw => client.send(withdrawing(@staff.clerk, id))
+  }
+}
+
+fn reading_on(day: Str) -> Reading { Reading { day: on(day), billing: 4000, check: 10 } }
+
+const decision = Decision {
+  billing_opening: 4000,
+  billing_closing: 4020,
+  check_opening: 10,
+  check_closing: 20,
+  credit: 60,
+  note: "It runs fast.",
+}
+
+test "what the rules let someone do to a case works, and the rest is refused with a reason" {
+  set_time_limit(5m)
+  (person, action, status) = (each(Person.all), each(Action.all), each(Status.all))
+  play(() => {
+    scene = Scene(status)
+    clerk = scene.staff.clerk
+    client = match person {
+      :customer => joined("ann")
+      :customer_who_works_in_the_shop => invited("ann", :shop).0
+      :neighbor => joined("bo")
+      :shop => scene.staff.shop
+      :clerk => clerk
+      :admin => signed_in("admin")
+    }
+
+    before = file(clerk, id)
+    expect before.status == status
+    if is_for(person, action) and status_after(action, status) is some(next) {
+      scene.perform(client, action)
+      after = file(clerk, id)
+      expect after.status == next
+      expect after.on_hold == if next is :booked | :out | :back { 120.5 } else { 0 }
+    } else {
+      expect scene.perform(client, action) fails e and e.kind is :invalid | :forbidden | :not_found
+      expect file(clerk, id) == before
+    }
+  })
+}
