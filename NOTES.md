@@ -12,11 +12,12 @@ The brief leaves these open. Each says what the app does until the owner decides
 ## Rules that must always hold
 
 ### Who may see and do what
-- A **customer** sees only their own accounts and cases. They request a slot, correct or withdraw their request, and enter readings.
+- A **customer** sees only their own accounts and cases. They request a slot, correct their request, enter readings and withdraw their case. They can't make or change a booking. They can end one only by withdrawing their own case, and never while its meter is at the home.
 - The **meter shop** sees the instruments, and the name, address and dates of each loan. It records deliveries, returns and calibrations, and takes instruments in and out of service. It never sees a complaint, an amount or a reading, and can't book.
 - A **clerk** sees every account and case. She keeps the accounts and rounds, moves reading days, books, swaps and closes. She can't record a return or a calibration.
 - An **admin** can do all that a clerk and the shop can, gives out roles, and may load the sample office into an empty one.
 - A **visitor** who hasn't signed in sees nothing.
+- Whatever these rules let a person do to a case works for that person. Anything else is refused with a reason, and never with "Something went wrong."
 
 ### Loans
 - No instrument is promised to two homes for the same day, even when clerks book at the same moment. The days for delivery and return count.
@@ -44,6 +45,6 @@ The brief leaves these open. Each says what the app does until the owner decides
 - A delivery is recorded for a day from the loan's first to the opening reading. It can be undone for a week. A return can be undone until the case is closed, or the instrument is delivered, calibrated or promised for those days again.
 - A customer enters at most one pair of readings a day, in whole kWh, and they can't go backward. A dial that has rolled over is entered with a leading 1.
 - A case is closed with a finding only after the meter has come back, having been in place and in calibration for both readings. Otherwise the clerk lends again, which keeps the hold and clears the readings.
-- A customer or a clerk can withdraw a case whenever its meter isn't at the home. That releases the hold, with no credit.
+- A customer or a clerk can withdraw a case whenever its meter isn't at the home. That releases the hold with no credit, frees a booked instrument and takes its delivery off the shop's list. The history says who withdrew.
 - An account's round and supply can't change while it has an open case.
 - Changing an account's email hands over all its cases, so a new tenant needs a new account.

@@ -15,7 +15,6 @@ import ./helpers {
 import ./main { play }
 import ./people { invited }
 import ./trips { Job }
-import ./cases
 import ./readings
 import ./requests
 

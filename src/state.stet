@@ -98,10 +98,12 @@ pub State is saved_state.Stored {
       (same_rounds and same_accounts) or role.has(:billing),
     )
 
-    is_own_job = loans.all_changes(
-      before.loans,
-      (_, old_loan, new_loan) => may_change_loan(role, old_loan, new_loan),
-    )
+    is_own_job = loans.all_changes(before.loans, (id, old_loan, new_loan) => {
+      stored = cases.get(id)
+      case = stored?.read(private_rows.read_as(stored?.owner else ""))
+      may_change_loan(role, old_loan, new_loan) or is_withdrawal(case, old_loan, new_loan)
+    })
+
     tx.guard_rule("only a clerk books, and only the shop records a trip", is_own_job)
 
     is_own_case = cases.all_changes(
@@ -213,4 +215,9 @@ fn may_change_loan(role: Role, old_loan: Loan?, new_loan: Loan?) -> Bool {
   role.has(:billing)
     and old_loan?.progress is not some(:out(_))
     and (new_loan?.progress else :booked) is :booked
+}
+
+// A booking that hasn't been delivered ends with its case. The rules for cases say who may do that.
+fn is_withdrawal(case: Case?, old_loan: Loan?, new_loan: Loan?) -> Bool {
+  case?.stage is some(:dropped(_)) and old_loan?.progress is some(:booked) and new_loan is none
 }

@@ -163,6 +163,26 @@ test "a customer can drop their own case, but not settle it, or touch another" {
   )
 }
 
+// Returns whether Ann, as the customer of the case `own`, may remove the loan of the case `id` and
+// leave that case at this stage.
+fn may_end_loan(role: Role, own: Str, id: Str, stage: Stage) -> Bool {
+  var before = sample_state()
+  before.accounts.put(own, before.accounts.get("back") else panic("that's Ann's"))
+  is_allowed_from(before, role, db => {
+    db.loans.remove(id)
+    put_case(edit db, id, stage)
+  })
+}
+
+test "a customer ends a booking only by withdrawing their own case, before it's delivered" {
+  (role, dropped) = (each(Role.customer, :shop), Stage.dropped("Paid."))
+  expect may_end_loan(role, own: "booked", id: "booked", dropped)
+  expect not may_end_loan(role, own: "booked", id: "booked", each(:requested, :held(on("03-01"))))
+  expect not may_end_loan(role, own: "waiting", id: "booked", dropped)
+  expect not may_end_loan(role, own: "out", id: "out", dropped)
+  expect not may_end_loan(role, own: "back", id: "back", dropped)
+}
+
 test "history is never rewritten" {
   var before = sample_state()
   before.history.insert(("out", 0), Private("out", Event {

@@ -1,4 +1,5 @@
 // What withdrawing a case does to its booking, its hold and its record.
+import tasks
 import test_tabs { css }
 import server/scenarios { TestClient }
 import ../share/days { on, span }
@@ -102,5 +103,22 @@ test "a neighbor and the shop can't withdraw a case, and its customer can't just
     kept = file(ann, id)
     expect kept.booking?.instrument == "CM-101" and kept.booking?.span == span("03-04", "04-12")
     expect kept.status is :booked and kept.on_hold == 120.5
+  })
+}
+
+test "a customer withdraws as the shop records the delivery, and just one of them succeeds" {
+  play(() => {
+    (Office { shop, .. }, ann) = ann_is_booked()
+    wait_until("03-05")
+    (clients, attempts) = ([ann, shop], [withdrawing(ann, id), delivering(shop, id, "03-05")])
+    simulate(only: [], () => {
+      statuses = tasks.map_index(2, i => clients[i].post_call(attempts[i]).status())
+      after = file(ann, id)
+      if after.status is :dropped {
+        expect statuses == [200, 400] and after.booking is none and after.on_hold == 0
+      } else {
+        expect statuses == [400, 200] and after.status is :out and after.on_hold == 120.5
+      }
+    })
   })
 }
