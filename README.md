@@ -26,6 +26,8 @@ Open http://127.0.0.1:8081, sign in as that admin, and press **Load the sample o
 | A finding needs a meter that was in place for both readings | Proved of `closing.check_can_settle`. That closing calls it, and that a lapsed calibration is noted at the return, are only tested |
 | A billing meter is called high or low exactly when it's out by over 2% and over 1 kWh | Proved of `Usage.finding`. Subtracting the readings is only tested |
 | The amount is on hold just for the loan, no credit exceeds it, and a closed case never changes | Checked on every change, and tested |
+| Only a clerk makes, changes or cancels a booking, and only the shop records a trip. Withdrawing a case also ends its booking, unless the meter has been delivered | Checked on every change. It's also proved that no mutation fails that check, once the office has a round (src/state.stet). That a customer withdraws only their own case is checked on every change, and tested |
+| What the rules let someone do to a case works, and the rest is refused with a reason | Tested for every kind of person, action and status (src/case_actions.tests) |
 | A refused change leaves the booking and its hold untouched | Each change is one transaction. That's tested, with crashes and lost replies too |
 
 Nothing about the page is proved. Its tests read back its figures and lists, and measure the bars that it draws.

@@ -106,6 +106,12 @@ pub State is saved_state.Stored {
 
     tx.guard_rule("only a clerk books, and only the shop records a trip", is_own_job)
 
+    // No mutation accepts a change that this rule would then reject. The proof leaves out an office
+    // that has no rounds yet, which is where the sample is loaded.
+    if not tx.skips_proof {
+      proved require if before.rounds.size() > 0 { is_own_job }
+    }
+
     is_own_case = cases.all_changes(
       before.cases,
       (_, _, stored) => after.is_customer(tx.user_id, stored?.owner else ""),
