@@ -4,6 +4,7 @@ import ./account { joined }
 import ./helpers { file, home_of, refusal, request_for, small_office, stamp }
 import ./households { Details }
 import ./main { play }
+import ./overviews
 import ./rounds
 
 with scenarios
@@ -59,7 +60,7 @@ test "an account's round and supply stay as they are while it has an open case" 
   })
 }
 
-test "a withdrawn case keeps its dates when the account moves to another round" {
+test "a withdrawn case keeps its dates and its round when the account moves to another" {
   play(() => {
     clerk = small_office().clerk
     id = clerk.send(Server.requests.open("100001", request_for(0)))
@@ -71,5 +72,7 @@ test "a withdrawn case keeps its dates when the account moves to another round" 
     })))
 
     expect file(clerk, id).period == span("03-08", "04-08")
+    expect file(clerk, id).household.round_name == "North"
+    expect clerk.send(Server.overviews.one("100001")).household.round_name == "South"
   })
 }

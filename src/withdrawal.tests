@@ -5,13 +5,14 @@ import server/scenarios { TestClient }
 import ../share/days { on, span }
 import ./account { joined }
 import ./helpers {
-  Office, booking, delivering, file, job, refusal, request_for, small_office, stamp, wait_until,
-  withdrawing,
+  Office, booking, delivering, file, job, moving, receiving, refusal, request_for, small_office,
+  stamp, wait_until, withdrawing,
 }
 import ./main { play }
 import ./sample { sample_office }
 import ./bookings
 import ./cases
+import ./catalog
 import ./overviews
 import ./requests
 import ./trips
@@ -120,5 +121,61 @@ test "a customer withdraws as the shop records the delivery, and just one of the
         expect statuses == [400, 200] and after.status is :out and after.on_hold == 120.5
       }
     })
+  })
+}
+
+// ## Its reading days
+
+test "a withdrawn case shows the same days on every screen after a reading moves" with test_tabs {
+  play(() => {
+    (Office { clerk, .. }, ann) = ann_is_booked()
+    clerk.send(withdrawing(clerk, id))
+    clerk.send(moving(1, "04-08", "04-15"))
+
+    tab = clerk.open_tab("/cases/{id}")
+    expect tab.texts(css(".stats dd")) == ["Withdrawn", "$120.50", "$0.00", "8 Mar – 8 Apr"]
+    tab.visit("/cases")
+    expect tab.texts(css("tbody tr")) == ["ann 100001-1 Withdrawn 8 Mar – 8 Apr 2027 $120.50 – –"]
+    for account in [clerk.open_tab("/accounts/100001"), ann.open_tab("/")] {
+      expect account.texts(css(".closed li"))
+        == ["Case 100001-1 $120.50 disputed · 8 Mar – 8 Apr 2027 Withdrawn"]
+    }
+  })
+}
+
+test "a withdrawn case keeps its booking's days, and not those that were asked for" {
+  play(() => {
+    (Office { clerk, .. }, ann) = ann_has_asked()
+    clerk.send(booking(clerk, id, "CM-101", 1))
+    expect file(ann, id).booking?.span == span("04-06", "05-12")
+    ann.send(withdrawing(ann, id))
+    expect file(ann, id).period == span("04-08", "05-10")
+    clerk.send(moving(2, "05-10", "05-12"))
+    expect file(ann, id).period == span("04-08", "05-10")
+  })
+}
+
+test "a request follows a reading that moves, until it's withdrawn" {
+  play(() => {
+    (Office { clerk, .. }, ann) = ann_has_asked()
+    clerk.send(moving(1, "04-08", "04-09"))
+    ann.send(withdrawing(ann, id))
+    clerk.send(moving(1, "04-09", "04-15"))
+    expect file(ann, id).period == span("03-08", "04-09")
+  })
+}
+
+test "a case that's withdrawn after its meter came back keeps its days, and the meter's stay" {
+  play(() => {
+    (Office { clerk, shop }, ann) = ann_is_booked()
+    wait_until("03-09")
+    shop.send(delivering(shop, id, "03-05"))
+    shop.send(receiving(shop, id, "03-09"))
+    ann.send(withdrawing(ann, id))
+    clerk.send(moving(1, "04-08", "04-15"))
+    expect file(ann, id).period == span("03-08", "04-08")
+    chart = clerk.send(Server.catalog.chart_of("CM-101"))
+    expect chart.diaries[0].entries.map(it => it.holder) == ["ann"]
+    expect chart.diaries[0].entries[0].booking.progress == :back(span("03-05", "03-09"))
   })
 }
