@@ -1,20 +1,25 @@
-// Every kind of person tries every action on a case in every status, through the real server. A
-// mutation and State.rules each have to allow a change, and this fails wherever they disagree.
+// Everything that can be done to a case, tried through the real server.
 import calls { Edit, Seen }
-import server/scenarios { TestClient }
+import server/scenarios { TestClient, kill, start }
+import ../share/days
 import ../share/days { on, span }
 import ../share/figures { Reading }
 import ./account { joined, signed_in }
 import ./bookings { Choice }
+import ./case { Event }
+import ./cases { CaseFile, Summary }
 import ./closing { Decision }
 import ./folder { Slot, Status }
 import ./helpers {
-  Office, book_for, booking, file, job, moving, request_for, small_office, stamp, wait_until,
-  withdrawing,
+  Office, book_for, booking, file, home_of, job, moving, request_for, small_office, stamp,
+  wait_until, withdrawing,
 }
+import ./households { Details }
 import ./main { play }
 import ./people { invited }
+import ./rounds { ReadingDay }
 import ./trips { Job }
+import ./overviews
 import ./readings
 import ./requests
 
@@ -133,6 +138,7 @@ const decision = Decision {
   note: "It runs fast.",
 }
 
+// A mutation and State.rules each have to allow a change, and this fails wherever they disagree.
 test "what the rules let someone do to a case works, and the rest is refused with a reason" {
   set_time_limit(5m)
   (person, action, status) = (each(Person.all), each(Action.all), each(Status.all))
@@ -158,6 +164,81 @@ test "what the rules let someone do to a case works, and the rest is refused wit
     } else {
       expect scene.perform(client, action) fails e and e.kind is :invalid | :forbidden | :not_found
       expect file(clerk, id) == before
+    }
+  })
+}
+
+// ## A closed case never changes
+
+type ReadingIndex = Int where 0 <= it <= 3
+type DayCount = Int where -5 <= it <= 9
+
+type Step =
+  | act(Action)
+  | move_reading(index: ReadingIndex, by: DayCount)
+  | move_to_another_round
+  | restart
+
+type Steps = List<Step> where it.size <= 10
+
+fn Scene.try_step(self, admin: TestClient, step: Step) {
+  @take_step(admin, step) catch e { expect e.kind is :invalid }
+}
+
+fn Scene.take_step(self, admin: TestClient, step: Step) {
+  match step {
+    :act(action) => @perform(admin, action)
+    :move_reading(index, by) => {
+      day = admin.send(Server.rounds.list())[0].readings[index]
+      seen = Seen.of(ReadingDay { round: 1, index, day })
+      admin.send(Server.rounds.move_reading(seen, days.plus(day, by)))
+    }
+    :move_to_another_round => {
+      round = admin.send(Server.rounds.add("South", on("03-22")))
+      change = Edit.of(home_of("ann"), Details { ..home_of("ann"), round })
+      _ = admin.send(Server.households.update("100001", change))
+    }
+    :restart => {
+      kill()
+      start([])
+    }
+  }
+}
+
+// A closed case on its own screen, in the list of cases and on its account.
+data Record { file: CaseFile, history: List<Event>, listed: Summary?, on_account: CaseFile? }
+
+fn Record.new(clerk: TestClient) -> Record {
+  Record {
+    file: file(clerk, id),
+    history: clerk.send(Server.cases.history(id)),
+    listed: clerk.send(Server.cases.list()).first(),
+    on_account: clerk.send(Server.overviews.one("100001")).closed.last(),
+  }
+}
+
+test "a case closes with the days that it showed, and nothing that's done later shows in it" (
+  status: Status,
+  earlier: Steps,
+  prefers_settling: Bool,
+  later: Steps,
+) {
+  set_time_limit(5m)
+  play(() => {
+    (scene, admin) = (Scene(status), signed_in("admin"))
+    for step in earlier + [:act(:receive)] { scene.try_step(admin, step) }
+
+    period = file(admin, id).period
+    if prefers_settling { scene.try_step(admin, :act(:settle)) }
+    scene.try_step(admin, :act(:withdraw))
+    closed = Record(admin)
+    expect closed.file.status is :settled | :dropped
+    expect closed.file.period == period and closed.listed?.period == period
+    expect closed.on_account == closed.file
+
+    for step in later {
+      scene.try_step(admin, step)
+      expect Record(admin) == closed
     }
   })
 }
