@@ -10,6 +10,7 @@ import ./folder { Folder, Stamp, Status }
 import ./households { Household }
 import ./loan { Loan, Progress }
 import ./office
+import ./records { Account }
 import ./state { State }
 
 pub data Booking { instrument: Text, span: Span, progress: Progress }
@@ -34,10 +35,12 @@ pub data CaseFile {
 }
 
 pub fn CaseFile.new(db: State, folder: Folder, today: Date) -> CaseFile {
+  // A closed case stays on its own round, even if the account has moved to another.
+  account = Account { ..folder.account, round: folder.case.round }
   CaseFile {
     stamp: folder.stamp(),
     today,
-    household: Household(db, folder.case.account, folder.account),
+    household: Household(db, folder.case.account, account),
     request: folder.case.request,
     stage: folder.case.stage,
     status: folder.status(),
