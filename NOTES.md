@@ -29,8 +29,12 @@ The brief leaves these open. Each says what the app does until the owner decides
 ### Money
 - The disputed amount is on hold from the booking until the case is closed or the booking is canceled, and at no other time.
 - Changing a loan's dates or its instrument never changes its hold.
-- Nobody is credited more than was held, or credited twice. A closed case never changes.
+- Nobody is credited more than was held, or credited twice.
 - An account has one open case at most.
+
+### Closed cases
+- A closed case never changes, and that includes its dates and its round.
+- A withdrawn case keeps the two reading days that it showed just before, wherever it's shown. Those are its booking's if it had one, and otherwise its request's. A case that the first release withdrew has no saved days, and still shows its round's.
 
 ## Other rules that a user would notice
 - An instrument suits either single-phase or three-phase homes, and is only offered to those.

@@ -25,7 +25,8 @@ Open http://127.0.0.1:8081, sign in as that admin, and press **Load the sample o
 | A case or its history opens only for a clerk, an admin, or the person whose email is on its account | Proved of `access.unseal`, and the compiler checks that no query or mutation has another way in. Saving a case under the right account, and hiding accounts and loans, are only tested |
 | A finding needs a meter that was in place for both readings | Proved of `closing.check_can_settle`. That closing calls it, and that a lapsed calibration is noted at the return, are only tested |
 | A billing meter is called high or low exactly when it's out by over 2% and over 1 kWh | Proved of `Usage.finding`. Subtracting the readings is only tested |
-| The amount is on hold just for the loan, no credit exceeds it, and a closed case never changes | Checked on every change, and tested |
+| The amount is on hold just for the loan, no credit exceeds it, and a closed case is never edited | Checked on every change, and tested |
+| A closed case goes on showing the same reading days and round | That a withdrawal saves its days is checked on every change. That they're the right ones, and that nothing later shows in the case, are tested on drawn steps. Cases that the first release withdrew still follow their round's days |
 | Only a clerk makes, changes or cancels a booking, and only the shop records a trip. Withdrawing a case also ends its booking, unless the meter has been delivered | Checked on every change. It's also proved that no mutation fails that check, once the office has a round (src/state.stet). That a customer withdraws only their own case is checked on every change, and tested |
 | What the rules let someone do to a case works, and the rest is refused with a reason | Tested for every kind of person, action and status (src/case_actions.tests) |
 | A refused change leaves the booking and its hold untouched | Each change is one transaction. That's tested, with crashes and lost replies too |

@@ -1,6 +1,7 @@
 // A disputed bill, from the customer's request to the clerk's finding.
 import json { Json }
 import time { Date }
+import ../share/days { Span }
 import ../share/figures { Money, Reading }
 
 pub type Amount = Money where 0 < it <= 100_000, "Enter an amount from $0.01 to $100,000."
@@ -22,6 +23,8 @@ pub data Case {
   request: Request,
   stage: Stage = :requested,
   readings: List<Reading> = [],
+  // The reading days that it had when it was withdrawn. The first release didn't save these.
+  kept_period: Span? = none,
 } where if stage is :settled(settlement) { 0 <= settlement.credit <= request.amount }
 
 pub fn Case.is_open(self) -> Bool { @stage is :requested | :held(_) }

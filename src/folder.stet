@@ -42,11 +42,13 @@ pub fn Folder.is_covered(self, today: Date) -> Bool {
   not @case.is_open() or (loan.covers(@period()) and not loan.is_undelivered(@period(), today))
 }
 
-// The two official readings that the case is about. Once it's settled, they no longer move.
+// The two official readings that the case is about. Once it's closed, they no longer move.
 pub fn Folder.period(self) -> Span {
   if @case.stage is :settled(settlement) {
     return Span { first: settlement.opening.day, last: settlement.closing.day }
   }
+
+  if @case.kept_period is some(kept) { return kept }
 
   @round.period(@loan?.period else @case.request.period)
     else panic("a reading day is never removed")

@@ -82,7 +82,12 @@ export mutation drop(
 
   held = folder.case.on_hold()
   release = if held > 0 { " Released the hold on {dollars(held)}." } else { "" }
-  save(edit db, folder.id, Case { ..folder.case, stage: :dropped(reason) })
+  save(edit db, folder.id, Case {
+    ..folder.case,
+    stage: :dropped(reason),
+    kept_period: folder.period(),
+  })
+
   record(edit db, folder.id, office.signature(db, user, now, zone), "Withdrew the case.{release}")
 }
 

@@ -192,6 +192,9 @@ fn hold_fits(case: Case?, loan: Loan?) -> Bool {
 
 fn may_change_case(role: Role, old_case: Case?, new_case: Case?) -> Bool {
   next = new_case else return false
+
+  // A withdrawn case has to keep its reading days, and an open one has to follow its round's.
+  if (next.stage is :dropped(_)) != (next.kept_period is not none) { return false }
   match (old_case?.stage, next.stage) {
     (some(:settled(_)) | some(:dropped(_)), _) => false
     (none | some(:requested), :requested | :dropped(_)) => true

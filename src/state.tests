@@ -1,6 +1,6 @@
 // These tests break each rule on purpose. The mutations never do, so nothing else would notice if a
 // rule were weakened or removed.
-import ../share/days { on, span }
+import ../share/days { Span, on, span }
 import ../share/figures { Money, Reading }
 import ./case { Settlement, Stage }
 import ./helpers { request_for }
@@ -45,6 +45,7 @@ fn put_case(edit db: State, id: Str, stage: Stage, amount: Money = 100) {
     opened: on("01-04"),
     request: request_for(0, amount),
     stage,
+    kept_period: if stage is :dropped(_) { span("03-08", "04-08") } else { none },
   }))
 }
 
@@ -148,6 +149,25 @@ test "a hold or a closed case is never altered" {
   expect not is_allowed(:admin, db => put_case(edit db, "booked", :held(on("03-01")), amount: 99))
   expect not is_allowed(:admin, db => put_case(edit db, "closed", :requested))
   expect not is_allowed(:admin, db => db.cases.remove(each("closed", "waiting")))
+}
+
+fn allows_period(stage: Stage, kept_period: Span?) -> Bool {
+  case = Case {
+    account: "waiting",
+    round: 1,
+    opened: on("01-04"),
+    request: request_for(0),
+    stage,
+    kept_period,
+  }
+
+  is_allowed(:admin, db => db.cases.put("waiting", Private("waiting", copy case)))
+}
+
+test "a case keeps its reading days when it's withdrawn, and not before" {
+  period = span("03-08", "04-08")
+  expect allows_period(:dropped("Paid."), period) and not allows_period(:dropped("Paid."), none)
+  expect allows_period(:requested, none) and not allows_period(:requested, period)
 }
 
 test "a customer can drop their own case, but not settle it, or touch another" {
