@@ -1,13 +1,7 @@
 # Notes
 
 ## Open questions
-The brief leaves these open. Each says what the app does until the owner decides.
-
-- **How long do delivery and return take?** Two working days each. Weekends don't count, and public holidays do.
-- **When do two meters agree?** When the billing meter is within 2% of the check meter, or within 1 kWh. The app gives that finding, and the clerk decides the credit.
-- **How is a customer tied to an account?** By the email address that the clerk has on file for it. They confirm that address when they join.
-- **Should a customer be mailed when their loan is booked, changed or closed?** They aren't. They see it when they sign in.
-- **May a customer know whether a slot is open?** Yes. They see "a meter is free" or "fully booked" for each of their own periods, and nothing of who has the meters.
+- **Should a closed case keep the name and address that it was closed under?** They belong to the account, so for now a clerk's correction to either shows on its closed cases too.
 
 ## Rules that must always hold
 
@@ -37,6 +31,11 @@ The brief leaves these open. Each says what the app does until the owner decides
 - A withdrawn case keeps the two reading days that it showed just before, wherever it's shown. Those are its booking's if it had one, and otherwise its request's. A case that the first release withdrew has no saved days, and still shows its round's.
 
 ## Other rules that a user would notice
+- Delivery and return take two working days each. Weekends don't count, and public holidays do.
+- Two meters agree when the billing meter is within 2% of the check meter, or within 1 kWh. The app gives that finding, and the clerk decides the credit.
+- A customer is tied to an account by the email address that the clerk has on file for it. They confirm that address when they join.
+- Nobody is mailed about a case. A customer sees a booking, a change or a closing when they sign in.
+- A customer sees "a meter is free" or "fully booked" for each of their own periods, and nothing of who has the meters.
 - An instrument suits either single-phase or three-phase homes, and is only offered to those.
 - An instrument that's out of service or overdue isn't offered for any dates.
 - A new booking can't start in the past.
