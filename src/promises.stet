@@ -26,27 +26,27 @@ pub fn all(db: State) -> List<(Text, Loan)> {
     }
   }
 
+  claim every found in result { db.loans.row(found.0) == found.1 and found.1.is_active() }
+
   db.loans.all_by(it => it.active).to_list()
 }
 
 pub fn are_apart(db: State) -> Bool {
-  claim if result { never_double_booked(db) }
+  claim result == never_double_booked(db)
 
   all(db).all(((id, loan)) => is_clear(db, id, loan))
 }
 
 pub fn is_clear(db: State, id: Str, loan: Loan) -> Bool {
-  claim every other_id: Text {
-    if result and other_id != id and db.loans.row(other_id) is some(other) {
-      not loan.clashes_with(other)
-    }
+  claim result == every other_id: Text {
+    if other_id != id and db.loans.row(other_id) is some(other) { not loan.clashes_with(other) }
   }
 
   of(db, loan.instrument).all(((other_id, other)) => other_id == id or not loan.clashes_with(other))
 }
 
 pub fn are_in_date(db: State) -> Bool {
-  claim if result { never_past_calibration(db) }
+  claim result == never_past_calibration(db)
 
   all(db).all(((_, loan)) => is_in_date(db, loan))
 }
