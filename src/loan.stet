@@ -46,6 +46,13 @@ pub fn Loan.clashes_with(self, other: Loan) -> Bool {
 
 // The days to promise an instrument for, so that it's in place for both readings.
 pub fn days_needed(readings: Span) -> Span {
+  claim days.working_before(readings.first, since: result.first) == 2
+  claim days.working_after(readings.last, until: result.last) == 2
+  claim result.first.weekday() <= 5 and result.last.weekday() <= 5
+
+  // No meter is due to travel on the day of a reading, or between the two.
+  claim result.first < readings.first and readings.last < result.last
+
   Span {
     first: days.plus_working(readings.first, -delivery_time),
     last: days.plus_working(readings.last, return_time),
@@ -54,6 +61,8 @@ pub fn days_needed(readings: Span) -> Span {
 
 // A trip that's still to be made needs its full time. One that has been made goes by its date.
 pub fn Loan.covers_opening(self, readings: Span) -> Bool {
+  claim result == @arrives_for(readings.first)
+
   if @delivered() is some(day) {
     day <= readings.first
   } else {
@@ -62,6 +71,8 @@ pub fn Loan.covers_opening(self, readings: Span) -> Bool {
 }
 
 pub fn Loan.covers_closing(self, readings: Span) -> Bool {
+  claim result == @stays_for(readings.last)
+
   if @progress is :back(stay) {
     readings.last <= stay.last and readings.last <= (@lapsed_after else stay.last)
   } else {
@@ -71,4 +82,25 @@ pub fn Loan.covers_closing(self, readings: Span) -> Bool {
 
 pub fn Loan.covers(self, readings: Span) -> Bool {
   @covers_opening(readings) and @covers_closing(readings)
+}
+
+// ## What covering a reading is proved to mean
+
+pub spec fn Loan.arrives_for(self, reading: Date) -> Bool {
+  match @progress {
+    :booked => days.working_before(reading, since: @span.first) >= 2
+    :out(since) => since <= reading
+    :back(stay) => stay.first <= reading
+  }
+}
+
+pub spec fn Loan.stays_for(self, reading: Date) -> Bool {
+  match @progress {
+    :booked | :out(_) => days.working_after(reading, until: @span.last) >= 2
+    :back(stay) => reading <= stay.last and not (@lapsed_after is some(due) and due < reading)
+  }
+}
+
+pub spec fn Loan.is_there_for(self, readings: Span) -> Bool {
+  @arrives_for(readings.first) and @stays_for(readings.last)
 }
