@@ -76,3 +76,11 @@ pub proof fn only_weekdays_are_counted(day: Date) {
   claim working_days_to(day.day_number()) - working_days_to(day.day_number() - 1)
     == if day.weekday() <= 5 { 1 } else { 0 }
 }
+
+// Starting on or before a working day is the same as having at least as many working days left.
+pub proof fn has_time_from(start: Date, latest: Date, day: Date) {
+  require latest.weekday() <= 5
+  claim (start <= latest) == (working_before(day, since: start) >= working_before(day, since: latest))
+
+  time.epoch_day_is_monotonic(latest, start)
+}

@@ -19,6 +19,8 @@ pub data Choice { slot: Slot, instrument: Text, swap: Swap? = none }
 
 // The periods that a case can be booked for. A loan that's under way can keep its first day.
 pub fn slots_for(folder: Folder, today: Date) -> List<Slot> {
+  claim every slot in result { spans_its_readings(folder, slot) }
+
   ahead = slots_from(folder.round, today)
   loan = folder.loan else return ahead
   kept = [loan.period, loan.period + 1].filter_map(period => kept_slot(folder, loan, period, today))
@@ -30,6 +32,9 @@ pub fn slots_for(folder: Folder, today: Date) -> List<Slot> {
 }
 
 fn kept_slot(folder: Folder, loan: Loan, period: Int, today: Date) -> Slot? {
+  proved require folder.loan == loan
+  claim if loan.is_active() and result is some(slot) { spans_its_readings(folder, slot) }
+
   readings = try folder.round.period(period)
   needed = days_needed(readings)
   is_under_way = if loan.progress is :out(_) {
@@ -40,6 +45,16 @@ fn kept_slot(folder: Folder, loan: Loan, period: Int, today: Date) -> Slot? {
 
   if not is_under_way or not loan.covers_opening(readings) { return none }
   Slot { period, readings, needed: Span { first: loan.span.first, last: needed.last } }
+}
+
+spec fn spans_its_readings(folder: Folder, slot: Slot) -> Bool {
+  folder.round.period(slot.period) == slot.readings
+    and days.working_after(slot.readings.last, until: slot.needed.last) == 2
+    and if folder.loan?.progress is some(:out(since)) {
+      since <= slot.readings.first
+    } else {
+      days.working_before(slot.readings.first, since: slot.needed.first) >= 2
+    }
 }
 
 // The instruments to consider for a slot. Once a loan is under way, that's only its own.
@@ -70,6 +85,32 @@ export mutation book(
   seen: Seen<Stamp>,
   choice: Choice,
 ) {
+  // The loan is the one that was chosen, and is there for two of its round's readings in a row.
+  claim if succeeds {
+    db.loans.row(seen.value.id) is some(loan)
+      and loan.instrument == choice.instrument
+      and loan.span == choice.slot.needed
+      and db.case_at(seen.value.id) is some(case)
+      and db.rounds.row(case.round) is some(round)
+      and round.period(loan.period) == choice.slot.readings
+      and loan.is_there_for(choice.slot.readings)
+  }
+
+  // No other case changes, and nor does any other loan, except for a swapped one's instrument.
+  claim db.cases.differs_only_at(old db.cases, seen.value.id)
+  claim every id: Text {
+    if succeeds and id != seen.value.id {
+      if choice.swap is some(swap) and swap.case_id == id {
+        (old db.loans).row(id) is some(was)
+          and db.loans.row(id) == Loan { ..was, instrument: swap.to }
+      } else {
+        db.loans.row(id) == (old db.loans).row(id)
+      }
+    }
+  }
+
+  claim if fails { identical(db, old db) }
+
   access.permit(user, :billing)
   folder = access.folder(db, user, seen.value.id)
   by = office.signature(db, user, now, zone)

@@ -2,6 +2,7 @@
 import calls { Seen }
 import time { Date }
 import server/private_rows { Private }
+import ../share/days
 import ../share/days { Span }
 import ./case { Case, Event }
 import ./loan { days_needed, Loan }
@@ -74,16 +75,38 @@ const slots_ahead = 4
 
 // The periods that a meter could still be delivered in time for.
 pub fn slots_from(round: Round, today: Date) -> List<Slot> {
+  claim every slot in result {
+    round.period(slot.period) == slot.readings
+      and today <= slot.needed.first
+      and days.working_before(slot.readings.first, since: slot.needed.first) == 2
+      and days.working_after(slot.readings.last, until: slot.needed.last) == 2
+  }
+
+  claim result.size <= 4
+  claim every period in 0..round.readings.size { is_not_skipped(round, period, today, result) }
+
   var slots = List<Slot>()
   for period in 0..round.readings.size {
+    invariant every slot in slots { slot.period < period }
+    invariant every earlier in 0..period { is_not_skipped(round, earlier, today, slots) }
+
     readings = round.period(period) else break
     needed = days_needed(readings)
+    proof days.has_time_from(today, needed.first, readings.first)
     if today <= needed.first and slots.size < slots_ahead {
       slots.push(Slot { period, readings, needed })
     }
   }
 
   slots
+}
+
+// A period that there's time to deliver for is listed, unless four earlier ones are.
+spec fn is_not_skipped(round: Round, period: Int, today: Date, slots: [Slot]) -> Bool {
+  if 0 <= period and period + 1 < round.readings.size and days.working_before(round.readings[period], since: today) >= 2 {
+    (any slot in slots { slot.period == period })
+      or (slots.size == 4 and every slot in slots { slot.period < period })
+  }
 }
 
 // Who is making a change, and on what day.

@@ -66,6 +66,7 @@ pub fn Loan.covers_opening(self, readings: Span) -> Bool {
   if @delivered() is some(day) {
     day <= readings.first
   } else {
+    proof days.has_time_from(@span.first, days_needed(readings).first, readings.first)
     @span.first <= days_needed(readings).first
   }
 }

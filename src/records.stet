@@ -32,6 +32,11 @@ pub data Round { name: Name, readings: List<Date> }
 
 // Period 0 runs from the first reading to the second.
 pub fn Round.period(self, number: Int) -> Span? {
+  claim (result is none) == (number < 0 or number + 1 >= @readings.size)
+  claim if result is some(found) {
+    found.first == @readings[number] and found.last == @readings[number + 1]
+  }
+
   first = try @readings.get(number)
   Span { first, last: try @readings.get(number + 1) }
 }

@@ -180,6 +180,12 @@ pub fn State.open_cases(self) -> List<Text> { @cases.all_by(it => it.open).keys(
 // The id of the case that's open on an account.
 pub fn State.open_case(self, number: Str) -> Text? { @cases.find(it => it.open, number)?.0 }
 
+// This is only for claims, so no query can look inside a case with it.
+pub spec fn State.case_at(self, id: Str) -> Case? {
+  stored = try @cases.row(id)
+  stored.read(private_rows.read_as(stored.owner))
+}
+
 // A case is on hold just while it's open and has a loan, and a closed one keeps no instrument.
 fn hold_fits(case: Case?, loan: Loan?) -> Bool {
   match case?.stage {
