@@ -80,7 +80,8 @@ pub proof fn only_weekdays_are_counted(day: Date) {
 // Starting on or before a working day is the same as having at least as many working days left.
 pub proof fn has_time_from(start: Date, latest: Date, day: Date) {
   require latest.weekday() <= 5
-  claim (start <= latest) == (working_before(day, since: start) >= working_before(day, since: latest))
+  claim (start <= latest)
+    == (working_before(day, since: start) >= working_before(day, since: latest))
 
   time.epoch_day_is_monotonic(latest, start)
 }

@@ -67,6 +67,8 @@ pub fn unseal<T>(db: State, user: User, stored: Private<T>) -> read T? {
 }
 
 pub fn folder(db: State, user: User, id: Str) -> Folder {
+  claim if succeeds { result.id == id and result.is_from(db) }
+
   stored = db.cases.get(id) else fail calls.not_found()
   case = unseal(db, user, stored) else fail calls.not_found()
   Folder {
@@ -90,6 +92,16 @@ pub fn all_folders(db: State, user: User) -> List<Folder> {
 }
 
 pub fn open_folders(db: State, user: User) -> List<Folder> {
+  claim if succeeds {
+    every found in result { found.is_from(db) }
+  }
+
+  claim every id: Text {
+    if succeeds and db.case_at(id) is some(case) and case.is_open() {
+      any found in result { found.id == id }
+    }
+  }
+
   permit(user, :billing)
   db.open_cases().map(id => folder(db, user, id))
 }

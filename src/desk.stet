@@ -23,6 +23,13 @@ export query tray(user: User, db: State, now: Now, zone: ServerZone) -> Tray {
 
 // The most urgent come first.
 export query problems(user: User, db: State, now: Now, zone: ServerZone) -> List<Problem> {
+  // No loan that misses one of its round's readings, as they now stand, is kept from the clerk.
+  claim every id: Text {
+    if succeeds and is_left_short(db, id) {
+      any found in result { found.stamp.id == id }
+    }
+  }
+
   today = office.today(now, zone)
   found = access.open_folders(db, user).filter_map(folder => troubles.problem(db, folder, today))
   found.sorted_by(it => if it.booking.progress is :booked {
@@ -30,6 +37,16 @@ export query problems(user: User, db: State, now: Now, zone: ServerZone) -> List
   } else {
     it.booking.span.last
   })
+}
+
+spec fn is_left_short(db: State, id: Str) -> Bool {
+  db.case_at(id) is some(case)
+    and case.stage is :held(_)
+    and case.kept_period is none
+    and db.loans.row(id) is some(loan)
+    and db.rounds.row(case.round) is some(round)
+    and round.period(loan.period) is some(readings)
+    and not loan.is_there_for(readings)
 }
 
 // `loan_count` is how many loans open or close on the reading, and `uncovered` are those that would

@@ -17,6 +17,13 @@ pub data Folder { id: Text, revision: Int, case: Case, account: Account, round: 
 
 pub fn Folder.stamp(self) -> Stamp { Stamp { id: @id, revision: @revision } }
 
+pub spec fn Folder.is_from(self, db: State) -> Bool {
+  db.case_at(@id) == @case
+    and db.loans.row(@id) == @loan
+    and db.rounds.row(@case.round) == @round
+    and db.accounts.row(@case.account) == @account
+}
+
 pub table Status | label: Str {
   requested      | "Requested"
   booked         | "Booked"
@@ -39,12 +46,25 @@ pub fn Folder.status(self) -> Status {
 
 // This is false if an open case has a loan that has missed a reading, or is going to.
 pub fn Folder.is_covered(self, today: Date) -> Bool {
+  claim result
+    == if @case.stage is :requested | :held(_) and @loan is some(loan) {
+      loan.is_there_for(@period()) and not (loan.progress is :booked and @period().first < today)
+    }
+
   loan = @loan else return true
   not @case.is_open() or (loan.covers(@period()) and not loan.is_undelivered(@period(), today))
 }
 
 // The two official readings that the case is about. Once it's closed, they no longer move.
 pub fn Folder.period(self) -> Span {
+  claim match (@case.stage, @case.kept_period, @loan) {
+    (:settled(found), _, _) =>
+      result.first == found.opening.day and result.last == found.closing.day
+    (_, some(kept), _) => result == kept
+    (_, none, some(loan)) => @round.period(loan.period) == result
+    (_, none, none) => @round.period(@case.request.period) == result
+  }
+
   if @case.stage is :settled(settlement) {
     return Span { first: settlement.opening.day, last: settlement.closing.day }
   }
@@ -103,7 +123,9 @@ pub fn slots_from(round: Round, today: Date) -> List<Slot> {
 
 // A period that there's time to deliver for is listed, unless four earlier ones are.
 spec fn is_not_skipped(round: Round, period: Int, today: Date, slots: [Slot]) -> Bool {
-  if 0 <= period and period + 1 < round.readings.size and days.working_before(round.readings[period], since: today) >= 2 {
+  if 0 <= period
+      and period + 1 < round.readings.size
+      and days.working_before(round.readings[period], since: today) >= 2 {
     (any slot in slots { slot.period == period })
       or (slots.size == 4 and every slot in slots { slot.period < period })
   }

@@ -18,6 +18,9 @@ pub data ReadingDay { round: Int, index: Int, day: Date }
 
 // Whether this is the reading that opens or closes the loan's period.
 pub fn ReadingDay.bounds(self, db: State, loan: Loan) -> Bool {
+  claim result
+    == (db.accounts.row(loan.account)?.round == @round and loan.period <= @index <= loan.period + 1)
+
   db.account_of(loan).round == @round and (loan.period == @index or loan.period + 1 == @index)
 }
 
@@ -102,6 +105,12 @@ export mutation move_reading(
   seen: Seen<ReadingDay>,
   day: Date,
 ) {
+  claim identical(db.loans, old db.loans) and identical(db.cases, old db.cases)
+  claim db.rounds.differs_only_at(old db.rounds, seen.value.round)
+  claim if succeeds {
+    db.rounds.row(seen.value.round) is some(round) and round.readings.get(seen.value.index) == day
+  }
+
   access.permit(user, :billing)
   reading = seen.value
   round = db.rounds.get(reading.round) else fail calls.not_found()
@@ -134,6 +143,20 @@ fn can_move(reading: Date, today: Date) -> Bool {
 
 // Returns the round with one reading moved, or else refuses.
 pub fn moved(round: Round, index: Int, day: Date, today: Date) -> Round {
+  claim if succeeds {
+    today <= day
+      and result.readings.size == round.readings.size
+      and result.readings.get(index) == day
+      and every i, reading in round.readings { i == index or result.readings[i] == reading }
+  }
+
+  // So a move can only leave short the loans that open or close on that reading.
+  claim every period in 0..round.readings.size {
+    if succeeds and period != index and period + 1 != index {
+      result.period(period) == round.period(period)
+    }
+  }
+
   current = round.readings.get(index) else fail calls.not_found()
   if not can_move(current, today) {
     fail calls.invalid("That reading was over a week ago, so it can't be moved.")

@@ -29,6 +29,13 @@ pub data Problem {
 }
 
 pub fn problem(db: State, folder: Folder, today: Date) -> Problem? {
+  claim (result is not none)
+    == (folder.case.stage is :requested | :held(_)
+      and folder.loan is some(loan)
+      and needs_attention(db, loan, folder.period(), today))
+
+  claim if result is some(found) { found.stamp.id == folder.id }
+
   if not folder.case.is_open() { return none }
   loan = try folder.loan
   trouble = try trouble_with(db, loan, folder.period(), today)
@@ -45,6 +52,15 @@ pub fn problem(db: State, folder: Folder, today: Date) -> Problem? {
 }
 
 fn trouble_with(db: State, loan: Loan, period: Span, today: Date) -> Trouble? {
+  claim (result is not none) == needs_attention(db, loan, period, today)
+  claim if result is some(trouble) { has_trouble(db, loan, period, today, trouble) }
+
+  // The preview of a move lists just these two, so only lateness may be reported in their place.
+  claim (result is some(:misses_opening | :misses_closing))
+    == (not loan.is_there_for(period)
+      and not has_trouble(db, loan, period, today, :undelivered)
+      and not has_trouble(db, loan, period, today, :overdue))
+
   if loan.is_undelivered(period, today) { return :undelivered }
   if loan.is_overdue(today) and period.last < today { return :overdue }
   if not loan.covers_opening(period) { return :misses_opening }
@@ -83,4 +99,33 @@ fn choices(db: State, folder: Folder, slot: Slot, today: Date) -> List<Choice> {
       :blocked(_) => none
     }
   })
+}
+
+// ## What each trouble is proved to mean
+
+pub spec fn has_trouble(
+  db: State,
+  loan: Loan,
+  period: Span,
+  today: Date,
+  trouble: Trouble,
+) -> Bool {
+  is_waiting = loan.progress is :booked
+  match trouble {
+    :misses_opening => not loan.arrives_for(period.first)
+    :misses_closing => not loan.stays_for(period.last)
+    :undelivered => is_waiting and period.first < today
+    :faulty => is_waiting and db.instruments.row(loan.instrument)?.fault is not none
+    :still_elsewhere => is_waiting and any id: Text {
+      db.loans.row(id) is some(other)
+        and other.instrument == loan.instrument
+        and other.progress is :out(_)
+        and other.span.last < today
+    }
+    :overdue => loan.progress is :out(_) and loan.span.last < today and period.last < today
+  }
+}
+
+pub spec fn needs_attention(db: State, loan: Loan, period: Span, today: Date) -> Bool {
+  any trouble: Trouble { has_trouble(db, loan, period, today, trouble) }
 }
