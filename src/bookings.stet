@@ -121,6 +121,8 @@ export mutation book(
 }
 
 fn check_is_offered(db: State, folder: Folder, choice: Choice, today: Date) {
+  claim succeeds == is_offered(db, folder, choice, today)
+
   Choice { slot, instrument: tag, swap } = choice
   if not slots_for(folder, today).has(slot) { refuse("Those dates have moved or passed") }
   if not candidates(db, folder, slot, today).has(tag) {
@@ -133,6 +135,13 @@ fn check_is_offered(db: State, folder: Folder, choice: Choice, today: Date) {
     :swap(needed) => if swap != needed { refuse("That swap is no longer possible") }
     :free => if swap is not none { refuse("That swap is no longer needed") }
   }
+}
+
+pub spec fn is_offered(db: State, folder: Folder, choice: Choice, today: Date) -> Bool {
+  slots_for(folder, today).has(choice.slot)
+    and candidates(db, folder, choice.slot, today).has(choice.instrument)
+    and verdict(db, folder, choice.slot, choice.instrument, today)
+      == if choice.swap is some(swap) { Verdict.swap(swap) } else { Verdict.free }
 }
 
 fn refuse(reason: Str) { fail calls.invalid("{reason}, so nothing was changed.") }

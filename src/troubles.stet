@@ -77,6 +77,8 @@ fn trouble_with(db: State, loan: Loan, period: Span, today: Date) -> Trouble? {
 // The ways to keep the loan's own period, or failing that, those for the first later one that has
 // any.
 fn remedies(db: State, folder: Folder, loan: Loan, today: Date) -> List<Choice> {
+  claim every choice in result { bookings.is_offered(db, folder, choice, today) }
+
   for slot in bookings.slots_for(folder, today) {
     if slot.period < loan.period { continue }
     var found = choices(db, folder, slot, today)
