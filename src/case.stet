@@ -30,6 +30,9 @@ pub data Case {
 pub fn Case.is_open(self) -> Bool { @stage is :requested | :held(_) }
 
 pub fn Case.on_hold(self) -> Money {
+  claim (result > 0) == (@stage is :held(_))
+  claim result == 0 or result == @request.amount
+
   if @stage is :held(_) { @request.amount } else { 0 }
 }
 

@@ -5,6 +5,7 @@ import server/private_rows { Private }
 import server/saved_state
 import server/store
 import ./case { Case, Event }
+import ./holds { hold_fits, may_change_case }
 import ./loan { Loan }
 import ./promises
 import ./records { Account, Instrument, Round }
@@ -184,32 +185,6 @@ pub fn State.open_case(self, number: Str) -> Text? { @cases.find(it => it.open, 
 pub spec fn State.case_at(self, id: Str) -> Case? {
   stored = try @cases.row(id)
   stored.read(private_rows.read_as(stored.owner))
-}
-
-// A case is on hold just while it's open and has a loan, and a closed one keeps no instrument.
-fn hold_fits(case: Case?, loan: Loan?) -> Bool {
-  match case?.stage {
-    none | some(:requested) => loan is none
-    some(:held(_)) => loan is not none
-    some(:settled(_)) => loan?.progress is some(:back(_))
-    some(:dropped(_)) => loan?.progress is none | some(:back(_))
-  }
-}
-
-fn may_change_case(role: Role, old_case: Case?, new_case: Case?) -> Bool {
-  next = new_case else return false
-
-  // A withdrawn case has to keep its reading days, and an open one has to follow its round's.
-  if (next.stage is :dropped(_)) != (next.kept_period is not none) { return false }
-  match (old_case?.stage, next.stage) {
-    (some(:settled(_)) | some(:dropped(_)), _) => false
-    (none | some(:requested), :requested | :dropped(_)) => true
-    (none | some(:requested), _) => role.has(:billing)
-    (some(:held(since)), stage) => {
-      is_routine = stage == :held(since) or stage is :dropped(_)
-      old_case?.request == next.request and (is_routine or role.has(:billing))
-    }
-  }
 }
 
 fn may_change_loan(role: Role, old_loan: Loan?, new_loan: Loan?) -> Bool {

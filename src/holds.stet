@@ -1,0 +1,55 @@
+// The checks on holds and closed cases that each changed case and loan has to pass.
+import ./case { Case }
+import ./loan { Loan }
+import ./roles { Role }
+
+// A case is on hold just while it's open and has a loan, and a closed one keeps no instrument.
+pub fn hold_fits(case: Case?, loan: Loan?) -> Bool {
+  claim result == is_held_just_for(case, loan)
+
+  match case?.stage {
+    none | some(:requested) => loan is none
+    some(:held(_)) => loan is not none
+    some(:settled(_)) => loan?.progress is some(:back(_))
+    some(:dropped(_)) => loan?.progress is none | some(:back(_))
+  }
+}
+
+pub fn may_change_case(role: Role, old_case: Case?, new_case: Case?) -> Bool {
+  claim result == is_fair_change(role, old_case, new_case)
+
+  next = new_case else return false
+
+  // A withdrawn case has to keep its reading days, and an open one has to follow its round's.
+  if (next.stage is :dropped(_)) != (next.kept_period is not none) { return false }
+  match (old_case?.stage, next.stage) {
+    (some(:settled(_)) | some(:dropped(_)), _) => false
+    (none | some(:requested), :requested | :dropped(_)) => true
+    (none | some(:requested), _) => role.has(:billing)
+    (some(:held(since)), stage) => {
+      is_routine = stage == :held(since) or stage is :dropped(_)
+      old_case?.request == next.request and (is_routine or role.has(:billing))
+    }
+  }
+}
+
+// ## What those checks are proved to mean
+// These say the rules of NOTES.md in their own terms, with none of the helpers that the code uses.
+
+pub spec fn is_held_just_for(found: Case?, loan: Loan?) -> Bool {
+  case = found else return loan is none
+  is_closed = case.stage is :settled(_) | :dropped(_)
+  (case.stage is :held(_)) == (loan is not none and not is_closed)
+    and (if is_closed { loan?.progress is not some(:booked | :out(_)) })
+    and (if case.stage is :settled(_) { loan is not none })
+}
+
+pub spec fn is_fair_change(role: Role, old_case: Case?, new_case: Case?) -> Bool {
+  next = new_case else return false
+  was = old_case?.stage else :requested
+  is_withdrawn = next.stage is :dropped(_)
+  was is not :settled(_) | :dropped(_)
+    and is_withdrawn == (next.kept_period is not none)
+    and (if was is :held(_) { old_case?.request == next.request })
+    and (if next.stage != was and not is_withdrawn { role is :clerk | :admin })
+}
