@@ -22,14 +22,18 @@ pub fn may_change_case(role: Role, old_case: Case?, new_case: Case?) -> Bool {
 
   // A withdrawn case has to keep its reading days, and an open one has to follow its round's.
   if (next.stage is :dropped(_)) != (next.kept_period is not none) { return false }
+  if old_case is some(was) and (was.account != next.account or was.round != next.round) {
+    return false
+  }
+
   match (old_case?.stage, next.stage) {
     (some(:settled(_)) | some(:dropped(_)), _) => false
     (none | some(:requested), :requested | :dropped(_)) => true
+    (some(:requested), :settled(_)) => false
     (none | some(:requested), _) => role.has(:billing)
-    (some(:held(since)), stage) => {
-      is_routine = stage == :held(since) or stage is :dropped(_)
-      old_case?.request == next.request and (is_routine or role.has(:billing))
-    }
+    (some(:held(_)), _) if old_case?.request != next.request => false
+    (some(:held(since)), :held(still_since)) => since == still_since
+    (some(:held(_)), stage) => stage is :dropped(_) or role.has(:billing)
   }
 }
 
@@ -46,10 +50,19 @@ pub spec fn is_held_just_for(found: Case?, loan: Loan?) -> Bool {
 
 pub spec fn is_fair_change(role: Role, old_case: Case?, new_case: Case?) -> Bool {
   next = new_case else return false
-  was = old_case?.stage else :requested
   is_withdrawn = next.stage is :dropped(_)
-  was is not :settled(_) | :dropped(_)
+  (if old_case is some(was) { keeps_its_terms(was, next) })
     and is_withdrawn == (next.kept_period is not none)
-    and (if was is :held(_) { old_case?.request == next.request })
-    and (if next.stage != was and not is_withdrawn { role is :clerk | :admin })
+    and (role is :clerk | :admin or is_withdrawn or next.stage == (old_case?.stage else :requested))
+}
+
+spec fn keeps_its_terms(was: Case, next: Case) -> Bool {
+  was.stage is :requested | :held(_)
+    and next.account == was.account
+    and next.round == was.round
+    and if was.stage is :held(_) {
+      next.request == was.request and (if next.stage is :held(_) { next.stage == was.stage })
+    } else {
+      next.stage is not :settled(_)
+    }
 }

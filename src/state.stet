@@ -100,9 +100,8 @@ pub State is saved_state.Stored {
     )
 
     is_own_job = loans.all_changes(before.loans, (id, old_loan, new_loan) => {
-      stored = cases.get(id)
-      case = stored?.read(private_rows.read_as(stored?.owner else ""))
-      may_change_loan(role, old_loan, new_loan) or is_withdrawal(case, old_loan, new_loan)
+      may_change_loan(role, old_loan, new_loan)
+        or is_withdrawal(inside(cases.get(id)), old_loan, new_loan)
     })
 
     tx.guard_rule("only a clerk books, and only the shop records a trip", is_own_job)
@@ -129,16 +128,21 @@ pub State is saved_state.Stored {
       is_in_order,
     )
 
-    cases_fit = cases.all_changes(before.cases, (id, _, stored) => {
-      hold_fits(stored?.read(private_rows.read_as(stored?.owner else "")), loans.get(id))
-    })
-
-    loans_fit = loans.all_changes(before.loans, (id, _, loan) => {
-      stored = cases.get(id)
-      hold_fits(stored?.read(private_rows.read_as(stored?.owner else "")), loan)
-    })
-
+    cases_fit =
+      cases.all_changes(before.cases, (id, _, _) => hold_fits(inside(cases.get(id)), loans.get(id)))
+    loans_fit =
+      loans.all_changes(before.loans, (id, _, loan) => hold_fits(inside(cases.get(id)), loan))
     tx.guard_rule("the disputed amount is on hold for the loan", cases_fit and loans_fit)
+
+    stays_closed = loans.all_changes(
+      before.loans,
+      (id, _, _) => not is_closed(before.cases.get(id)),
+    )
+      and history.all_changes(
+        before.history,
+        (line, _, _) => not is_closed(before.cases.get(line.0)),
+      )
+    tx.guard_rule("a closed case's loan and history never change", stays_closed)
 
     tx.guard_rule("history is never rewritten", history.all_old_rows(before.history, _ => false))
   }
@@ -180,6 +184,15 @@ pub fn State.open_cases(self) -> List<Text> { @cases.all_by(it => it.open).keys(
 
 // The id of the case that's open on an account.
 pub fn State.open_case(self, number: Str) -> Text? { @cases.find(it => it.open, number)?.0 }
+
+// This is only for the rules. main.stet has the claim that keeps it from the queries.
+fn inside(row: Private<Case>?) -> read Case? {
+  from row
+
+  row?.read(private_rows.read_as(row?.owner else ""))
+}
+
+fn is_closed(row: Private<Case>?) -> Bool { inside(row)?.is_open() == false }
 
 // This is only for claims, so no query can look inside a case with it.
 pub spec fn State.case_at(self, id: Str) -> Case? {

@@ -151,6 +151,49 @@ test "a hold or a closed case is never altered" {
   expect not is_allowed(:admin, db => db.cases.remove(each("closed", "waiting")))
 }
 
+test "not even a clerk can redate a hold, or credit an amount that was never held" {
+  expect not is_allowed(:admin, db => put_case(edit db, "booked", :held(on("03-02"))))
+  expect not is_allowed(:admin, db => {
+    db.loans.put("waiting", returned_loan("02-10"))
+    put_case(edit db, "waiting", credited())
+  })
+}
+
+fn returned_loan(day: Str) -> Loan {
+  loan_of("CM-101", "01-06", "02-10", :back(span("01-06", day)))
+}
+
+fn credited() -> Stage {
+  reading = Reading { day: on("01-08"), billing: 0, check: 0 }
+  :settled(Settlement { opening: reading, closing: reading, credit: 100, note: "Mine." })
+}
+
+fn allows_home(account: Str, round: Int) -> Bool {
+  case = Case { account, round, opened: on("01-04"), request: request_for(1) }
+  is_allowed(:admin, db => db.cases.put("waiting", Private("waiting", copy case)))
+}
+
+test "a case stays with its account and its round" {
+  expect allows_home("waiting", 1)
+  expect not allows_home("back", 1) and not allows_home("waiting", 2)
+}
+
+// Returns whether an admin may make this edit, when the case "back" is at this stage.
+fn allows_at(stage: Stage, make_edit: fn(edit State)) -> Bool {
+  var before = sample_state()
+  put_case(edit before, "back", stage)
+  is_allowed_from(before, :admin, make_edit)
+}
+
+test "a closed case's loan and history never change" {
+  stage = each(Stage.held(on("01-04")), :dropped("Paid."), credited())
+  is_open = stage is :held(_)
+  line = Private("back", Event { day: on("03-01"), author: "Cleo", text: "Moved." })
+  expect allows_at(stage, db => db.loans.put("back", returned_loan("02-09"))) == is_open
+  expect allows_at(stage, db => db.history.insert(("back", 0), copy line)) == is_open
+  expect not allows_at(stage, db => db.loans.remove("back"))
+}
+
 fn allows_period(stage: Stage, kept_period: Span?) -> Bool {
   case = Case {
     account: "waiting",
@@ -171,11 +214,8 @@ test "a case keeps its reading days when it's withdrawn, and not before" {
 }
 
 test "a customer can drop their own case, but not settle it, or touch another" {
-  reading = Reading { day: on("01-08"), billing: 0, check: 0 }
-  settled =
-    Stage.settled(Settlement { opening: reading, closing: reading, credit: 100, note: "Mine." })
-  expect is_allowed(:clerk, db => put_case(edit db, "back", settled))
-  expect not is_allowed(:customer, db => put_case(edit db, "back", settled))
+  expect is_allowed(:clerk, db => put_case(edit db, "back", credited()))
+  expect not is_allowed(:customer, db => put_case(edit db, "back", credited()))
   expect is_allowed(:customer, db => put_case(edit db, "back", :dropped("Paid.")))
   expect not is_allowed(
     each(:customer, :shop),
