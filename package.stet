@@ -7,8 +7,8 @@ limits src/main.stet
   may read $BACKUP_SENT, /etc/localtime, /usr/share/zoneinfo
   // `including` lets an operator link a subfolder to another disk, which they name in MORE_DATA.
   may edit ($DATA or data) including $MORE_DATA
-  // So that the proof in State.rules covers every mutation.
-  nobody may use saved_state.Tx.skip_proof
+  // So that the proofs in State.rules cover every other mutation.
+  only src/sample.stet may use saved_state.Tx.skip_proof
 
 // The sites that the page may load from or send to. It checks each address against this as it runs (stet doc NEEDS, Pages).
 limits site

@@ -1,7 +1,7 @@
 // Loads the sample office, by the same steps that people's own changes take.
 import calls
 import time { Date }
-import server/backend { Now, ServerZone, User }
+import server/backend { Now, ServerZone, Tx, User }
 import ../share/days
 import ../share/days { Span }
 import ../share/figures { Reading }
@@ -25,12 +25,17 @@ import ./trips
 
 export query can_load(user: User, db: State) -> Bool { access.is_admin(user) and is_empty(db) }
 
-export mutation load(user: User, edit db: State, now: Now, zone: ServerZone) {
+export mutation load(user: User, edit db: State, edit tx: Tx, now: Now, zone: ServerZone) {
+  claim if succeeds {
+    (old db.rounds).size() == 0 and (old db.instruments).size() == 0
+  }
+
   if not access.is_admin(user) { fail calls.forbidden("Only an admin can load the sample.") }
   if not is_empty(db) {
     fail calls.invalid("The sample only goes into an empty office.")
   }
 
+  tx.skip_proof()  // The data is fixed, and every rule is still checked before it's saved.
   today = office.today(now, zone)
   add_records(edit db, today)
   for story in sample_data.stories { act_out(edit db, user, story, today) }

@@ -83,34 +83,33 @@ pub State is saved_state.Stored {
 
     only_own_name = names.all_changes(before.names, (member_id, _, _) => member_id == tx.user_id)
       and emails.all_changes(before.emails, (member_id, _, _) => member_id == tx.user_id)
-    tx.guard_rule(
+    kept_names = tx.keeps_rule(
       "only staff can set someone else's name or email",
       only_own_name or tx.role >= Role.clerk.rank(),
     )
+    proved require kept_names
 
     role = roles.with_rank(tx.role)
     same_stock = instruments.all_changes(before.instruments, (_, _, _) => false)
-    tx.guard_rule("only the meter shop changes an instrument", same_stock or role.has(:workshop))
+    kept_stock =
+      tx.keeps_rule("only the meter shop changes an instrument", same_stock or role.has(:workshop))
+    proved require kept_stock
 
     same_rounds = rounds.all_changes(before.rounds, (_, _, _) => false)
     same_accounts = accounts.all_changes(before.accounts, (_, _, _) => false)
-    tx.guard_rule(
+    kept_records = tx.keeps_rule(
       "only a clerk changes a round or an account",
       (same_rounds and same_accounts) or role.has(:billing),
     )
+    proved require kept_records
 
     is_own_job = loans.all_changes(before.loans, (id, old_loan, new_loan) => {
       may_change_loan(role, old_loan, new_loan)
         or is_withdrawal(inside(cases.get(id)), old_loan, new_loan)
     })
 
-    tx.guard_rule("only a clerk books, and only the shop records a trip", is_own_job)
-
-    // No mutation accepts a change that this rule would then reject. The proof leaves out an office
-    // that has no rounds yet, which is where the sample is loaded.
-    if not tx.skips_proof {
-      proved require if before.rounds.size() > 0 { is_own_job }
-    }
+    kept_jobs = tx.keeps_rule("only a clerk books, and only the shop records a trip", is_own_job)
+    proved require kept_jobs
 
     is_own_case = cases.all_changes(
       before.cases,
@@ -144,7 +143,9 @@ pub State is saved_state.Stored {
       )
     tx.guard_rule("a closed case's loan and history never change", stays_closed)
 
-    tx.guard_rule("history is never rewritten", history.all_old_rows(before.history, _ => false))
+    kept_history =
+      tx.keeps_rule("history is never rewritten", history.all_old_rows(before.history, _ => false))
+    proved require kept_history
   }
 
   // These are also tested on the rows that a new release starts with. They read every active loan,
