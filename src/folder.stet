@@ -135,6 +135,9 @@ spec fn is_not_skipped(round: Round, period: Int, today: Date, slots: [Slot]) ->
 pub data Signature { name: Text, today: Date }
 
 pub fn save(edit db: State, id: Str, case: Case) {
+  claim db.case_at(id) == case and db.cases.row(id)?.owner == case.account
+  claim db.cases.differs_only_at(old db.cases, id)
+
   db.cases.put(id, Private(case.account, copy case))
 }
 

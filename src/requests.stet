@@ -31,6 +31,10 @@ export mutation open(
 // Cases are numbered within their account, so an id says nothing about anyone else's.
 pub fn add_case(edit db: State, number: Str, request: Request, by: Signature) -> Text {
   id: Text = "{number}-{db.cases.count_by(it => it.account, number) + 1}"
+  if db.cases.has(id) {
+    panic("a case is never removed, so its number isn't used again")
+  }
+
   round = db.accounts.get(number)?.round else panic("the account exists")
   save(edit db, id, Case { account: number, round, opened: by.today, request })
   record(edit db, id, by, "Asked for a check meter, disputing {dollars(request.amount)}.")

@@ -128,24 +128,44 @@ pub State is saved_state.Stored {
     )
 
     cases_fit =
-      cases.all_changes(before.cases, (id, _, _) => hold_fits(inside(cases.get(id)), loans.get(id)))
+      cases.all_changes(before.cases, (id, _, stored) => hold_fits(inside(stored), loans.get(id)))
     loans_fit =
       loans.all_changes(before.loans, (id, _, loan) => hold_fits(inside(cases.get(id)), loan))
     tx.guard_rule("the disputed amount is on hold for the loan", cases_fit and loans_fit)
 
-    stays_closed = loans.all_changes(
+    cases_filed =
+      cases.all_changes(before.cases, (_, _, stored) => stored?.owner == inside(stored)?.account)
+    loans_filed = loans.all_changes(
       before.loans,
-      (id, _, _) => not is_closed(before.cases.get(id)),
+      (id, _, loan) => loan is none or loan?.account == cases.get(id)?.owner,
     )
-      and history.all_changes(
-        before.history,
-        (line, _, _) => not is_closed(before.cases.get(line.0)),
-      )
+    lines_filed = history.all_changes(
+      before.history,
+      (line, _, stored) => stored?.owner == cases.get(line.0)?.owner,
+    )
+    are_filed = cases_filed and loans_filed and lines_filed
+    tx.guard_rule("a case, its loan and its history are saved under its account", are_filed)
+
+    only_open_loans = loans.all_changes(before.loans, (id, _, _) => not before.is_closed(id))
+    only_open_lines =
+      history.all_changes(before.history, (line, _, _) => not before.is_closed(line.0))
+    stays_closed = only_open_loans and only_open_lines
     tx.guard_rule("a closed case's loan and history never change", stays_closed)
 
     kept_history =
       tx.keeps_rule("history is never rewritten", history.all_old_rows(before.history, _ => false))
     proved require kept_history
+
+    // No mutation accepts a change that one of the rules above would then reject. That depends on
+    // the rows that it starts with, which are valid in a new office and stay so.
+    if not tx.skips_proof {
+      proved require if before.has_valid_cases() { is_own_case or role.has(:billing) }
+      proved require if before.has_valid_cases() { is_in_order }
+      proved require if before.has_valid_cases() { cases_fit and loans_fit }
+      proved require if before.has_valid_cases() { are_filed }
+      proved require if before.has_valid_cases() { stays_closed }
+      proved require if before.has_valid_cases() { after.has_valid_cases() }
+    }
   }
 
   // These are also tested on the rows that a new release starts with. They read every active loan,
@@ -181,25 +201,38 @@ pub fn State.loans_of(self, tag: Str) -> List<(Text, Loan)> {
   @loans.all_with_key(it => it.instrument, tag).to_list()
 }
 
-pub fn State.open_cases(self) -> List<Text> { @cases.all_by(it => it.open).keys() }
+pub fn State.open_cases(self) -> List<Text> {
+  claim every id: Text {
+    result.has(id) == (@case_at(id)?.stage is some(:requested | :held(_)))
+  }
+
+  @cases.all_by(it => it.open).keys()
+}
 
 // The id of the case that's open on an account.
-pub fn State.open_case(self, number: Str) -> Text? { @cases.find(it => it.open, number)?.0 }
+pub fn State.open_case(self, number: Str) -> Text? {
+  claim if result is some(id) {
+    @case_at(id)?.stage is some(:requested | :held(_)) and @cases.row(id)?.owner == number
+  }
+
+  @cases.find(it => it.open, number)?.0
+}
 
 // This is only for the rules. main.stet has the claim that keeps it from the queries.
+// This is only for the rules. main.stet has the claim that keeps it from the queries.
 fn inside(row: Private<Case>?) -> read Case? {
+  claim if row is some(stored) {
+    result == stored.read(private_rows.read_as(stored.owner))
+  } else {
+    result is none
+  }
+
   from row
 
   row?.read(private_rows.read_as(row?.owner else ""))
 }
 
-fn is_closed(row: Private<Case>?) -> Bool { inside(row)?.is_open() == false }
-
-// This is only for claims, so no query can look inside a case with it.
-pub spec fn State.case_at(self, id: Str) -> Case? {
-  stored = try @cases.row(id)
-  stored.read(private_rows.read_as(stored.owner))
-}
+fn State.is_closed(self, id: Str) -> Bool { inside(@cases.get(id))?.is_open() == false }
 
 fn may_change_loan(role: Role, old_loan: Loan?, new_loan: Loan?) -> Bool {
   // Someone who does both jobs can book and deliver in one change, as the sample does.
@@ -225,3 +258,27 @@ fn may_change_loan(role: Role, old_loan: Loan?, new_loan: Loan?) -> Bool {
 fn is_withdrawal(case: Case?, old_loan: Loan?, new_loan: Loan?) -> Bool {
   case?.stage is some(:dropped(_)) and old_loan?.progress is some(:booked) and new_loan is none
 }
+
+// ## What the proofs know of the saved rows
+
+// This is only for claims, so no query can look inside a case with it.
+pub spec fn State.case_at(self, id: Str) -> Case? {
+  stored = try @cases.row(id)
+  stored.read(private_rows.read_as(stored.owner))
+}
+
+pub spec fn State.has_valid_cases(self) -> Bool {
+  every id: Text {
+    holds.is_held_just_for(@case_at(id), @loans.row(id)) and @is_filed(id)
+  }
+}
+
+spec fn State.is_filed(self, id: Str) -> Bool {
+  if @case_at(id) is some(case) {
+    @cases.row(id)?.owner == case.account
+      and (if @loans.row(id) is some(loan) { loan.account == case.account })
+      and (case.kept_period is none or case.stage is :dropped(_))
+  }
+}
+
+pub proof fn a_new_office_is_valid() { claim State {}.has_valid_cases() }

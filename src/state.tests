@@ -17,13 +17,13 @@ fn sample_state() -> State {
   var sample = State {}
   sample.instruments.insert("CM-101", meter())
   sample.instruments.insert("CM-102", meter())
-  sample.loans.insert("out", loan_of("CM-101", "03-04", "04-12", :out(on("03-04"))))
-  sample.loans.insert("booked", loan_of("CM-102", "03-04", "04-12"))
+  put_loan(edit sample, "out", loan_of("CM-101", "03-04", "04-12", :out(on("03-04"))))
+  put_loan(edit sample, "booked", loan_of("CM-102", "03-04", "04-12"))
   for id in ["out", "booked"] { put_case(edit sample, id, :held(on("03-01"))) }
   put_case(edit sample, "waiting", :requested)
   put_case(edit sample, "closed", :dropped("Paid."))
   put_case(edit sample, "back", :held(on("01-04")))
-  sample.loans.insert("back", loan_of("CM-101", "01-06", "02-10", :back(span("01-06", "02-10"))))
+  put_loan(edit sample, "back", loan_of("CM-101", "01-06", "02-10", :back(span("01-06", "02-10"))))
   sample.emails.insert("ann", "ann@example.com")
   home = Account {
     holder: "Ann",
@@ -48,6 +48,8 @@ fn put_case(edit db: State, id: Str, stage: Stage, amount: Money = 100) {
     kept_period: if stage is :dropped(_) { span("03-08", "04-08") } else { none },
   }))
 }
+
+fn put_loan(edit db: State, id: Str, loan: Loan) { db.loans.put(id, Loan { ..loan, account: id }) }
 
 // Returns whether the rules let Ann, in this role, make this edit to the sample.
 fn is_allowed(role: Role, make_edit: fn(edit State)) -> Bool {
@@ -77,7 +79,7 @@ test "only the meter shop changes an instrument" {
 }
 
 fn allows_loan(role: Role, id: Str, loan: Loan) -> Bool {
-  is_allowed(role, db => db.loans.put(id, loan))
+  is_allowed(role, db => put_loan(edit db, id, loan))
 }
 
 test "no instrument is promised to two homes for the same day" {
@@ -88,9 +90,9 @@ test "no instrument is promised to two homes for the same day" {
 
 test "no instrument is at two homes" {
   var before = sample_state()
-  before.loans.put("booked", loan_of("CM-101", "04-13", "05-12"))
+  put_loan(edit before, "booked", loan_of("CM-101", "04-13", "05-12"))
   delivered = loan_of("CM-101", "04-13", "05-12", :out(on("04-13")))
-  expect not is_allowed_from(before, :shop, db => db.loans.put("booked", delivered))
+  expect not is_allowed_from(before, :shop, db => put_loan(edit db, "booked", delivered))
 }
 
 test "no instrument is lent past its calibration date" {
@@ -154,7 +156,7 @@ test "a hold or a closed case is never altered" {
 test "not even a clerk can redate a hold, or credit an amount that was never held" {
   expect not is_allowed(:admin, db => put_case(edit db, "booked", :held(on("03-02"))))
   expect not is_allowed(:admin, db => {
-    db.loans.put("waiting", returned_loan("02-10"))
+    put_loan(edit db, "waiting", returned_loan("02-10"))
     put_case(edit db, "waiting", credited())
   })
 }
@@ -178,6 +180,19 @@ test "a case stays with its account and its round" {
   expect not allows_home("back", 1) and not allows_home("waiting", 2)
 }
 
+test "a case, its loan and its history are saved under its account" {
+  case = Case { account: "new", round: 1, opened: on("01-04"), request: request_for(0) }
+  loan = loan_of("CM-102", "05-01", "06-01")
+  line = Event { day: on("03-01"), author: "Cleo", text: "Moved." }
+  account = each("new", "booked")
+  expect is_allowed(:admin, db => db.cases.put("new", Private(account, copy case)))
+    == (account == "new")
+  expect is_allowed(:admin, db => db.loans.put("booked", Loan { ..loan, account }))
+    == (account == "booked")
+  expect is_allowed(:admin, db => db.history.put(("booked", 0), Private(account, copy line)))
+    == (account == "booked")
+}
+
 // Returns whether an admin may make this edit, when the case "back" is at this stage.
 fn allows_at(stage: Stage, make_edit: fn(edit State)) -> Bool {
   var before = sample_state()
@@ -189,7 +204,7 @@ test "a closed case's loan and history never change" {
   stage = each(Stage.held(on("01-04")), :dropped("Paid."), credited())
   is_open = stage is :held(_)
   line = Private("back", Event { day: on("03-01"), author: "Cleo", text: "Moved." })
-  expect allows_at(stage, db => db.loans.put("back", returned_loan("02-09"))) == is_open
+  expect allows_at(stage, db => put_loan(edit db, "back", returned_loan("02-09"))) == is_open
   expect allows_at(stage, db => db.history.insert(("back", 0), copy line)) == is_open
   expect not allows_at(stage, db => db.loans.remove("back"))
 }
