@@ -12,6 +12,7 @@ import ./loan { Loan, days_needed }
 import ./offers
 import ./offers { Need, Obstacle, Swap, Verdict }
 import ./office
+import ./promises
 import ./state { State }
 
 // What a clerk picked. It has the dates that she was shown, in case a reading day has moved since.
@@ -109,6 +110,7 @@ export mutation book(
     }
   }
 
+  claim if promises.never_double_booked(old db) { promises.never_double_booked(db) }
   claim if fails { identical(db, old db) }
 
   access.permit(user, :billing)
@@ -122,6 +124,10 @@ export mutation book(
 
 fn check_is_offered(db: State, folder: Folder, choice: Choice, today: Date) {
   claim succeeds == is_offered(db, folder, choice, today)
+  claim if succeeds { has_room(db, folder, choice, today) }
+  claim if succeeds and folder.loan is some(loan) and loan.progress is :out(_) {
+    choice.instrument == loan.instrument
+  }
 
   Choice { slot, instrument: tag, swap } = choice
   if not slots_for(folder, today).has(slot) { refuse("Those dates have moved or passed") }
@@ -142,6 +148,16 @@ pub spec fn is_offered(db: State, folder: Folder, choice: Choice, today: Date) -
     and candidates(db, folder, choice.slot, today).has(choice.instrument)
     and verdict(db, folder, choice.slot, choice.instrument, today)
       == if choice.swap is some(swap) { Verdict.swap(swap) } else { Verdict.free }
+}
+
+spec fn has_room(db: State, folder: Folder, choice: Choice, today: Date) -> Bool {
+  need = Need { case_id: folder.id, supply: folder.account.supply, span: choice.slot.needed }
+  if choice.swap is some(swap) {
+    swap.case_id != folder.id
+      and offers.can_swap(db, choice.instrument, need, today, swap.case_id, swap.to)
+  } else {
+    offers.can_serve(db, choice.instrument, need, today, leaving: none)
+  }
 }
 
 fn refuse(reason: Str) { fail calls.invalid("{reason}, so nothing was changed.") }

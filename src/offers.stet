@@ -17,7 +17,7 @@ pub type Verdict = free | swap(Swap) | blocked(Obstacle)
 
 // Returns why an instrument can't meet a need. The case's own loan is never in its way, and nor is
 // that of the case `leaving`.
-pub fn obstacle(db: State, tag: Str, need: Need, today: Date, leaving: Str = "") -> Obstacle? {
+pub fn obstacle(db: State, tag: Str, need: Need, today: Date, leaving: Str? = none) -> Obstacle? {
   claim (result is none) == can_serve(db, tag, need, today, leaving)
 
   instrument = db.instruments.get(tag) else return :unsuited
@@ -37,7 +37,7 @@ pub fn obstacle(db: State, tag: Str, need: Need, today: Date, leaving: Str = "")
 }
 
 pub fn verdict(db: State, tag: Str, need: Need, today: Date) -> Verdict {
-  claim (result is :free) == can_serve(db, tag, need, today, leaving: "")
+  claim (result is :free) == can_serve(db, tag, need, today, leaving: none)
   claim if result is :swap(swap) { can_swap(db, tag, need, today, swap.case_id, swap.to) }
   claim if result is :blocked(_) { has_no_swap(db, tag, need, today) }
 
@@ -48,7 +48,7 @@ pub fn verdict(db: State, tag: Str, need: Need, today: Date) -> Verdict {
 // Looks for one booking that's all that stands in the way, and that another instrument could take.
 // That may be the one which this case gives up.
 fn swap_to_free(db: State, tag: Str, need: Need, today: Date) -> Swap? {
-  proved require not can_serve(db, tag, need, today, leaving: "")
+  proved require not can_serve(db, tag, need, today, leaving: none)
   claim if result is some(swap) { can_swap(db, tag, need, today, swap.case_id, swap.to) }
   claim if result is none { has_no_swap(db, tag, need, today) }
 
@@ -69,7 +69,7 @@ fn swap_to_free(db: State, tag: Str, need: Need, today: Date) -> Swap? {
 
 // ## What those answers are proved to mean
 
-pub spec fn can_serve(db: State, tag: Str, need: Need, today: Date, leaving: Str) -> Bool {
+pub spec fn can_serve(db: State, tag: Str, need: Need, today: Date, leaving: Str?) -> Bool {
   db.instruments.row(tag) is some(meter)
     and meter.supply == need.supply
     and meter.fault is none

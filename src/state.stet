@@ -165,6 +165,12 @@ pub State is saved_state.Stored {
       proved require if before.has_valid_cases() { are_filed }
       proved require if before.has_valid_cases() { stays_closed }
       proved require if before.has_valid_cases() { after.has_valid_cases() }
+
+      // Nor does any accept one that `invariants` would reject.
+      proved require if promises.never_double_booked(before) { promises.never_double_booked(after) }
+      proved require if promises.never_past_calibration(before) {
+        promises.never_past_calibration(after)
+      }
     }
   }
 
@@ -198,6 +204,12 @@ pub fn State.is_customer(self, user_id: Str, number: Str) -> Bool {
 
 // An instrument's loans, past and to come, with their cases' ids.
 pub fn State.loans_of(self, tag: Str) -> List<(Text, Loan)> {
+  claim every id: Text {
+    if @loans.row(id) is some(loan) and loan.instrument == tag {
+      any found in result { found.0 == id and found.1 == loan }
+    }
+  }
+
   @loans.all_with_key(it => it.instrument, tag).to_list()
 }
 

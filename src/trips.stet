@@ -79,6 +79,12 @@ export mutation deliver(
 }
 
 fn check_was_on_the_shelf(db: State, tag: Str, day: Date) {
+  claim every id: Text {
+    if succeeds and db.loans.row(id) is some(other) and other.instrument == tag {
+      other.progress is not :out(_) and not (other.progress is :back(stay) and day < stay.last)
+    }
+  }
+
   if db.instruments.get(tag)?.fault is not none { fail calls.invalid("{tag} is out of service.") }
   for (_, other) in db.loans_of(tag) {
     if other.progress is :out(_) {
