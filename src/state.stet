@@ -103,6 +103,16 @@ pub State is saved_state.Stored {
     )
     proved require kept_records
 
+    keeps_terms = accounts.all_changes(before.accounts, (number, old_account, new_account) => {
+      was = old_account else return true
+      next = new_account else return false
+      (next.round == was.round and next.supply == was.supply) or after.open_case(number) is none
+    })
+
+    kept_terms =
+      tx.keeps_rule("an account stays, and so do an open case's round and supply", keeps_terms)
+    proved require kept_terms
+
     is_own_job = loans.all_changes(before.loans, (id, old_loan, new_loan) => {
       may_change_loan(role, old_loan, new_loan)
         or is_withdrawal(inside(cases.get(id)), old_loan, new_loan)
@@ -166,7 +176,11 @@ pub State is saved_state.Stored {
       proved require if before.has_valid_cases() { stays_closed }
       proved require if before.has_valid_cases() { after.has_valid_cases() }
 
-      // Nor does any accept one that `invariants` would reject.
+      // Nor does any accept one that the index of open cases or `invariants` would reject.
+      proved require if before.has_valid_cases() and before.has_one_open_case_each() {
+        after.has_one_open_case_each()
+      }
+
       proved require if promises.never_double_booked(before) { promises.never_double_booked(after) }
       proved require if promises.never_past_calibration(before) {
         promises.never_past_calibration(after)
@@ -214,17 +228,17 @@ pub fn State.loans_of(self, tag: Str) -> List<(Text, Loan)> {
 }
 
 pub fn State.open_cases(self) -> List<Text> {
-  claim every id: Text {
-    result.has(id) == (@case_at(id)?.stage is some(:requested | :held(_)))
-  }
+  claim every id: Text { result.has(id) == @is_open(id) }
 
   @cases.all_by(it => it.open).keys()
 }
 
 // The id of the case that's open on an account.
 pub fn State.open_case(self, number: Str) -> Text? {
-  claim if result is some(id) {
-    @case_at(id)?.stage is some(:requested | :held(_)) and @cases.row(id)?.owner == number
+  claim if result is some(id) { @is_open(id) and @cases.row(id)?.owner == number }
+
+  claim every id: Text {
+    if result is none and @cases.row(id)?.owner == number { not @is_open(id) }
   }
 
   @cases.find(it => it.open, number)?.0
@@ -279,6 +293,10 @@ pub spec fn State.case_at(self, id: Str) -> Case? {
   stored.read(private_rows.read_as(stored.owner))
 }
 
+pub spec fn State.is_open(self, id: Str) -> Bool {
+  @case_at(id)?.stage is some(:requested | :held(_))
+}
+
 pub spec fn State.has_valid_cases(self) -> Bool {
   every id: Text {
     holds.is_held_just_for(@case_at(id), @loans.row(id)) and @is_filed(id)
@@ -293,4 +311,14 @@ spec fn State.is_filed(self, id: Str) -> Bool {
   }
 }
 
-pub proof fn a_new_office_is_valid() { claim State {}.has_valid_cases() }
+pub spec fn State.has_one_open_case_each(self) -> Bool {
+  every a: Text {
+    every b: Text {
+      if a != b and @is_open(a) and @is_open(b) { @cases.row(a)?.owner != @cases.row(b)?.owner }
+    }
+  }
+}
+
+pub proof fn a_new_office_is_valid() {
+  claim State {}.has_valid_cases() and State {}.has_one_open_case_each()
+}

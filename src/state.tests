@@ -133,6 +133,17 @@ test "only a clerk changes a round or an account" {
   expect not is_allowed(each(:customer, :shop), db => db.accounts.put("100009", account))
 }
 
+test "an account is never removed, and keeps its round and supply while a case is open" {
+  stage = each(Stage.held(on("01-04")), :dropped("Paid."))
+  may_change = stage is :dropped(_)
+  expect allows_at(stage, db => _ = db.accounts.update("back", it => { it.holder = "Anne" }))
+  expect allows_at(stage, db => _ = db.accounts.update("back", it => { it.round = 2 }))
+    == may_change
+  expect allows_at(stage, db => _ = db.accounts.update("back", it => { it.supply = :three_phase }))
+    == may_change
+  expect not allows_at(stage, db => db.accounts.remove("back"))
+}
+
 test "the disputed amount is on hold for the loan, and at no other time" {
   expect not is_allowed(:clerk, db => put_case(edit db, "waiting", :held(on("03-01"))))
   expect not allows_loan(:clerk, "waiting", loan_of("CM-102", "05-01", "06-01"))
