@@ -1,0 +1,298 @@
+// The office as it would be run on paper, by the rules in NOTES.md. weeks.tests compares the server
+// with this, so it uses the server's types but none of its logic.
+import time { Date }
+import ../share/days { Span }
+import ../share/figures { Money }
+import ./bookings { Choice }
+import ./folder { Slot, Status }
+import ./loan { Progress }
+import ./offers { Swap }
+import ./records { Supply }
+import ./troubles { Trouble }
+
+pub data Meter { supply: Supply, done: Date, due: Date, is_faulty: Bool = false }
+pub data Home { round: Int, supply: Supply }
+
+// `good_until` is its meter's calibration date, as that was when it came back.
+pub data Trip { tag: Text, span: Span, progress: Progress, good_until: Date? = none }
+
+pub data Card {
+  account: Text,
+  amount: Money,
+  asked_for: Int,
+  period: Int,
+  trip: Trip? = none,
+  closed: (Status, Span)? = none,
+}
+
+pub data Paper {
+  today: Date,
+  meters: Map<Text, Meter> = Map(),
+  rounds: Map<Int, List<Date>> = Map(),
+  homes: Map<Text, Home> = Map(),
+  cards: Map<Text, Card> = Map(),
+}
+
+pub type Work =
+  | open(account: Text, period: Int, amount: Money)
+  | book(id: Text, period: Int, tag: Text)
+  | cancel(id: Text)
+  | withdraw(id: Text)
+  | settle(id: Text)
+  | deliver(id: Text, day: Date)
+  | receive(id: Text, day: Date)
+  | undo(id: Text)
+  | move(round: Int, index: Int, day: Date)
+  | calibrate(tag: Text, done: Date, due: Date)
+  | set_fault(tag: Text, is_faulty: Bool)
+  | go_home
+
+// ## Looking things up
+
+pub fn Paper.card(self, id: Str) -> Card { @cards.get(id) else panic("there's no such case") }
+pub fn Paper.meter(self, tag: Str) -> Meter { @meters.get(tag) else panic("there's no such meter") }
+
+pub fn Paper.home(self, number: Str) -> Home {
+  @homes.get(number) else panic("there's no such home")
+}
+
+pub fn Paper.round(self, number: Int) -> List<Date> {
+  @rounds.get(number) else panic("there's no such round")
+}
+
+pub fn Card.status(self) -> Status {
+  if @closed is some((status, _)) { return status }
+  match @trip?.progress {
+    none => :requested
+    some(:booked) => :booked
+    some(:out(_)) => :out
+    some(:back(_)) => :back
+  }
+}
+
+pub fn Paper.readings_of(self, card: Card) -> Span {
+  card.closed?.1 else @slot(card.account, card.period).readings
+}
+
+// How many days two working days take, back from and on from each of Monday to Sunday.
+const days_to_deliver = [4, 4, 2, 2, 2, 2, 3]
+const days_to_return = [2, 2, 2, 4, 4, 3, 2]
+
+pub fn Paper.slot(self, account: Str, period: Int) -> Slot {
+  round = @round(@home(account).round)
+  (first, last) = (round[period], round[period + 1])
+  needed = Span {
+    first: later(first, -days_to_deliver[first.weekday() - 1]),
+    last: later(last, days_to_return[last.weekday() - 1]),
+  }
+
+  Slot { period, readings: Span { first, last }, needed }
+}
+
+pub fn later(day: Date, count: Int) -> Date { Date.from_day_number(day.day_number() + count) }
+
+pub const period_count = 12
+
+fn all_periods() -> List<Int> { List.filled_by(period_count, period => period) }
+
+fn Paper.next_periods(self, account: Str) -> List<Int> {
+  var periods = all_periods().filter(period => @today <= @slot(account, period).needed.first)
+  periods.truncate(4)
+  periods
+}
+
+// A meter's trips, apart from those of some cases.
+fn Paper.trips(self, tag: Str, except: [Str] = []) -> List<Trip> {
+  var found = List<Trip>()
+  for id, card in @cards {
+    if card.trip is some(trip) and not except.has(id) { found.push(trip) }
+  }
+
+  found.filter(trip => trip.tag == tag)
+}
+
+fn Trip.is_promised_in(self, span: Span) -> Bool {
+  @progress is not :back(_) and max(@span.first, span.first) <= min(@span.last, span.last)
+}
+
+fn Trip.is_late(self, today: Date) -> Bool { @progress is :out(_) and @span.last < today }
+
+// ## What a clerk is offered, and what's on her desk
+
+pub fn Paper.offers(self, id: Str) -> List<Choice> {
+  all_periods().flat_map(period => @meters.keys().filter_map(tag => @offer(id, period, tag)))
+}
+
+pub fn Paper.offer(self, id: Str, period: Int, tag: Str) -> Choice? {
+  card = @card(id)
+  (slot, supply) = (try @slot_for(card, period, tag), @home(card.account).supply)
+  if @is_free(tag, supply, slot.needed, [id]) { return Choice { slot, instrument: tag } }
+  for other_id, other in @cards {
+    theirs = other.trip else continue
+    if theirs.progress is not :booked or theirs.span.first < @today { continue }
+    if not @is_free(tag, supply, slot.needed, [id, other_id]) { continue }
+    for to, _ in @meters {
+      if to != tag and @is_free(to, @home(other.account).supply, theirs.span, [id, other_id]) {
+        swap = Swap { case_id: other_id, holder: other.account, to }
+        return Choice { slot, instrument: tag, swap }
+      }
+    }
+  }
+
+  none
+}
+
+// A loan that's under way keeps its meter and its first day, and can run on into the next period.
+fn Paper.slot_for(self, card: Card, period: Int, tag: Str) -> Slot? {
+  slot = @slot(card.account, period)
+  is_out = card.status() is :out
+  if not is_out and @next_periods(card.account).has(period) { return slot }
+
+  trip = try card.trip
+  is_under_way = match trip.progress {
+    :booked => trip.span.first <= slot.needed.first < @today <= slot.readings.first
+    :out(since) => since <= slot.readings.first and @today <= slot.needed.last
+    :back(_) => false
+  }
+
+  if not is_under_way or tag != trip.tag or period - card.period is not 0 | 1 { return none }
+  Slot { ..slot, needed: Span { first: trip.span.first, last: slot.needed.last } }
+}
+
+fn Paper.is_free(self, tag: Str, supply: Supply, span: Span, except: [Str]) -> Bool {
+  meter = @meter(tag)
+  is_taken = @trips(tag, except).any(trip => trip.is_late(@today) or trip.is_promised_in(span))
+  meter.supply == supply and not meter.is_faulty and span.last <= meter.due and not is_taken
+}
+
+pub fn Paper.trouble(self, card: Card) -> Trouble? {
+  if card.closed is not none { return none }
+  (trip, Slot { readings, needed, .. }) = (try card.trip, @slot(card.account, card.period))
+  match trip.progress {
+    :booked if readings.first < @today => :undelivered
+    :booked if needed.first < trip.span.first => :misses_opening
+    :out(_) if max(trip.span.last, readings.last) < @today => :overdue
+    :out(since) if readings.first < since => :misses_opening
+    :booked | :out(_) if trip.span.last < needed.last => :misses_closing
+    :booked if @meter(trip.tag).is_faulty => :faulty
+    :booked if @trips(trip.tag).any(other => other.is_late(@today)) => :still_elsewhere
+    :back(stay) if readings.first < stay.first => :misses_opening
+    :back(stay) if min(stay.last, try trip.good_until) < readings.last => :misses_closing
+    else => none
+  }
+}
+
+// ## What may be done, and what it does
+
+pub fn Paper.allows(self, work: Work) -> Bool {
+  match work {
+    :open(account, period, _) => {
+      has_one = @cards.any((_, card) => card.account == account and card.closed is none)
+      not has_one and @next_periods(account).has(period)
+    }
+    :book(id, period, tag) => @card(id).closed is none and @offer(id, period, tag) is not none
+    :cancel(id) => @card(id).status() is :booked
+    :withdraw(id) => @card(id).status() is :requested | :booked | :back
+    :settle(id) => @card(id).status() is :back and @trouble(@card(id)) is none
+    :deliver(id, day) => @may_deliver(@card(id), day)
+    :receive(id, day) => @card(id).trip?.progress is some(:out(since)) and since <= day <= @today
+    :undo(id) => @card(id).closed is none and @may_undo(id)
+    :move(number, index, day) => {
+      round = @round(number)
+      is_between = round[..index].all(it => it < day) and round[index + 1..].all(it => day < it)
+      is_between and day != round[index] and @today <= min(day, later(round[index], 7))
+    }
+    :calibrate(tag, done, due) => done <= @today and done < due and @may_calibrate(tag, done, due)
+    :set_fault(_, _) | :go_home => true
+  }
+}
+
+fn Paper.may_deliver(self, card: Card, day: Date) -> Bool {
+  trip = card.trip else return false
+  was_in_the_shop = @trips(trip.tag).all(other => match other.progress {
+    :booked => true
+    :out(_) => false
+    :back(stay) => stay.last <= day
+  })
+
+  trip.progress is :booked
+    and trip.span.first <= day <= @today <= trip.span.last
+    and day <= @readings_of(card).first
+    and not @meter(trip.tag).is_faulty
+    and was_in_the_shop
+}
+
+fn Paper.may_undo(self, id: Str) -> Bool {
+  trip = @card(id).trip else return false
+  if trip.progress is :out(since) { return @today <= later(since, 7) }
+  :back(stay) = trip.progress else return false
+  is_used_again = @trips(trip.tag, except: [id]).any(other => match other.progress {
+    :booked => other.is_promised_in(trip.span)
+    :out(_) => true
+    :back(next) => stay.last <= next.first
+  })
+
+  meter = @meter(trip.tag)
+  not is_used_again and meter.done <= stay.first and trip.span.last <= meter.due
+}
+
+fn Paper.may_calibrate(self, tag: Str, done: Date, due: Date) -> Bool {
+  @trips(tag).all(trip => match trip.progress {
+    :booked => trip.span.last <= due
+    :out(since) => trip.span.last <= due and done <= since
+    :back(_) => true
+  })
+}
+
+pub fn Paper.write_down(edit self, work: Work) {
+  match work {
+    :open(account, period, amount) => {
+      number = @cards.count((_, card) => card.account == account) + 1
+      @cards["{account}-{number}"] = Card { account, amount, asked_for: period, period }
+    }
+    :book(id, period, tag) => {
+      (card, choice) = (@card(id), @offer(id, period, tag) else panic("that isn't offered"))
+      progress: Progress = if card.trip?.progress is some(:out(since)) {
+        :out(since)
+      } else {
+        :booked
+      }
+
+      @cards[id] = Card { ..card, period, trip: Trip { tag, span: choice.slot.needed, progress } }
+      if choice.swap is some(swap) {
+        other = @card(swap.case_id)
+        @cards[swap.case_id] = Card {
+          ..other,
+          trip: other.trip.map(it => Trip { ..it, tag: swap.to }),
+        }
+      }
+    }
+    :cancel(id) => @cards[id] = Card { ..@card(id), period: @card(id).asked_for, trip: none }
+    :withdraw(id) => @close(id, :dropped)
+    :settle(id) => @close(id, :settled)
+    :deliver(id, day) => @advance(id, :out(day))
+    :receive(id, day) => if @card(id).trip?.progress is some(:out(first)) {
+      @advance(id, :back(Span { first, last: day }))
+    }
+    :undo(id) => match @card(id).trip?.progress {
+      some(:back(stay)) => @advance(id, :out(stay.first))
+      else => @advance(id, :booked)
+    }
+    :move(number, index, day) => if edit @rounds.get(number) is some(round) { round[index] = day }
+    :calibrate(tag, done, due) => @meters[tag] = Meter { ..@meter(tag), done, due }
+    :set_fault(tag, is_faulty) => @meters[tag] = Meter { ..@meter(tag), is_faulty }
+    :go_home => @today = later(@today, 1)
+  }
+}
+
+fn Paper.close(edit self, id: Str, status: Status) {
+  card = @card(id)
+  trip = if card.status() is :back { card.trip } else { none }
+  @cards[id] = Card { ..card, trip, closed: (status, @readings_of(card)) }
+}
+
+fn Paper.advance(edit self, id: Str, progress: Progress) {
+  card = @card(id)
+  trip = card.trip else panic("it has no loan")
+  @cards[id] = Card { ..card, trip: Trip { ..trip, progress, good_until: @meter(trip.tag).due } }
+}

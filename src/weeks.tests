@@ -1,0 +1,149 @@
+// Weeks of drawn work on several cases that share a few meters. Each piece is done both on the real
+// server and on paper, and the two have to agree on whether it's allowed and on what it does.
+import calls { Seen }
+import server/scenarios { TestClient, kill, start, wait }
+import ./account { signed_in }
+import ./bookings { Choice }
+import ./closing { Decision }
+import ./helpers { Office, home_of, job, listing, request_for, stamp, withdrawing }
+import ./households { Details }
+import ./main { play }
+import ./paper { Meter, Paper, Work }
+import ./people { invited }
+import ./rounds { ReadingDay }
+import ./workload { busy_office, eight_weeks, seed_count }
+import ./workshop { NewInstrument }
+import ./cases
+import ./desk
+import ./planner
+import ./requests
+import ./trips
+
+with scenarios
+
+data Run { staff: Office, paper: Paper }
+
+fn Run.new(paper: Paper) -> Run {
+  (clerk, shop) = (invited("cleo", :clerk).0, invited("sam", :shop).0)
+  for round, readings in paper.rounds {
+    expect clerk.send(Server.rounds.add("Round {round}", readings[0])) == round
+    for reading in clerk.send(Server.rounds.upcoming(round)).readings[1..] {
+      clerk.send(Server.rounds.move_reading(Seen.of(reading), readings[reading.index]))
+    }
+  }
+
+  for number, home in paper.homes {
+    details = Details { ..home_of(number), round: home.round, supply: home.supply }
+    _ = clerk.send(Server.households.add(number, details))
+  }
+
+  for tag, meter in paper.meters {
+    Meter { supply, done, due, .. } = meter
+    shop.send(Server.workshop.add(NewInstrument { tag, model: "Test meter", supply, done, due }))
+  }
+
+  Run { staff: Office { clerk, shop }, paper }
+}
+
+fn Run.attempt(edit self, work: Work) {
+  is_allowed = @paper.allows(work)
+  expect (@paper.today, work, @is_accepted(work)) == (@paper.today, work, is_allowed)
+  if is_allowed { @paper.write_down(work) }
+
+  // The server is killed every Sunday night.
+  if work is :go_home and @paper.today.weekday() == 1 {
+    kill()
+    start([])
+    @staff = Office { clerk: signed_in("cleo"), shop: signed_in("sam") }
+  }
+
+  @compare_lists()
+}
+
+fn Run.is_accepted(self, work: Work) -> Bool {
+  @send(work) catch refusal {
+    expect refusal.kind is :invalid  // A change that's rejected as it's saved is a server's error.
+    return false
+  }
+
+  true
+}
+
+fn Run.send(self, work: Work) {
+  Office { clerk, shop } = @staff
+  match work {
+    :open(account, period, amount) =>
+      _ = clerk.send(Server.requests.open(account, request_for(period, amount)))
+    :book(id, period, tag) => {
+      @compare_offers(id)
+      wish = Choice { slot: @paper.slot(@paper.card(id).account, period), instrument: tag }
+      clerk.send(Server.bookings.book(stamp(clerk, id), @paper.offer(id, period, tag) else wish))
+    }
+    :cancel(id) => clerk.send(Server.bookings.cancel(stamp(clerk, id)))
+    :withdraw(id) => clerk.send(withdrawing(clerk, id))
+    :settle(id) => clerk.send(Server.closing.settle(stamp(clerk, id), decision))
+    :deliver(id, day) => shop.send(Server.trips.deliver(job(shop, id), day))
+    :receive(id, day) => shop.send(Server.trips.receive(job(shop, id), day))
+    :undo(id) => shop.send(Server.trips.undo(job(shop, id)))
+    :move(round, index, day) => {
+      seen = Seen.of(ReadingDay { round, index, day: @paper.round(round)[index] })
+      clerk.send(Server.rounds.move_reading(seen, day))
+    }
+    :calibrate(tag, done, due) =>
+      shop.send(Server.workshop.calibrate(Seen.of(listing(shop, tag)), done, due))
+    :set_fault(tag, true) =>
+      shop.send(Server.workshop.withdraw(Seen.of(listing(shop, tag)), "Cracked"))
+    :set_fault(tag, false) => shop.send(Server.workshop.restore(Seen.of(listing(shop, tag))))
+    :go_home => wait(24h)
+  }
+}
+
+const decision = Decision {
+  billing_opening: 0,
+  billing_closing: 20,
+  check_opening: 0,
+  check_closing: 10,
+  credit: 10,
+  note: "It runs fast.",
+}
+
+fn Run.compare_lists(self) {
+  listed = @staff.clerk.send(Server.cases.list())
+  jobs = @staff.shop.send(Server.trips.list()).all
+  problems = @staff.clerk.send(Server.desk.problems())
+  expect listed.map(it => it.id) == @paper.cards.keys().sorted()
+  for shown in listed {
+    card = @paper.card(shown.id)
+    lent = if card.closed is none { card.trip } else { none }
+    expect shown.status == card.status() and shown.period == @paper.readings_of(card)
+    expect shown.on_hold == if lent is none { 0 } else { card.amount }
+    expect shown.credit == if card.status() is :settled { decision.credit } else { 0 }
+    expect jobs
+        .first_where(it => it.case_id == shown.id)
+        .map(it => (it.instrument, it.span, it.progress))
+      == lent.map(it => (it.tag, it.span, it.progress))
+    expect problems.first_where(it => it.stamp.id == shown.id)?.trouble == @paper.trouble(card)
+  }
+}
+
+fn Run.compare_offers(self, id: Str) {
+  var offered = List<Choice>()
+  for sheet in @staff.clerk.send(Server.planner.plan(id)).sheets {
+    for offer in sheet.offers {
+      choice = Choice { slot: sheet.slot, instrument: offer.diary.listing.tag }
+      if offer.verdict is :free { offered.push(choice) }
+      if offer.verdict is :swap(swap) { offered.push(Choice { ..choice, swap }) }
+    }
+  }
+
+  expect offered == @paper.offers(id)
+}
+
+test "the server agrees with the paper office through eight weeks of work" {
+  set_time_limit(10m)
+  drawn = eight_weeks(each(0..seed_count))
+  play(() => {
+    var run = Run(busy_office())
+    for work in drawn { run.attempt(work) }
+  })
+}

@@ -1,0 +1,158 @@
+// Draws weeks of work for weeks.tests, with the paper office to say what's worth trying.
+import random
+import ../share/days { on }
+import ../share/figures { Money }
+import ./paper { Card, Home, Meter, Paper, Work, later, period_count }
+import ./records { Supply }
+import ./troubles { Trouble }
+
+// Seven homes share four meters. The two rounds are read every 7 and 9 days, so that each meter can
+// go out several times.
+pub fn busy_office() -> Paper {
+  var paper = Paper { today: on("03-01") }
+  paper.rounds[1] = List.filled_by(period_count + 1, index => later(on("03-04"), index * 7))
+  paper.rounds[2] = List.filled_by(period_count + 1, index => later(on("03-08"), index * 9))
+  for i in 1..=7 {
+    supply: Supply = if i == 4 { :three_phase } else { :single_phase }
+    paper.homes["10000{i}"] = Home { round: 1 + i % 2, supply }
+    if i <= 4 {
+      paper.meters["CM-10{i}"] = Meter {
+        supply,
+        done: on("01-04"),
+        due: later(paper.today, 25 * i),
+      }
+    }
+  }
+
+  paper
+}
+
+pub const seed_count = 12
+
+// When a job comes up, it's tried once in a way that has to be refused, and once in a way that has
+// to work.
+pub fn eight_weeks(seed: Int) -> List<Work> {
+  var paper = busy_office(), dice = random.new(u32(seed)), done = List<Work>()
+  for _ in 0..56 {
+    for kind in Job.all {
+      if dice.below(10) >= kind.days_in_ten { continue }
+      drawn = List.filled_by(20, _ => draw(paper, kind, edit dice)).filter_map(it => it)
+      if drawn.first_where(it => not paper.allows(it)) is some(work) { done.push(work) }
+      work = drawn.first_where(it => paper.allows(it)) else continue
+      paper.write_down(work)
+      done.push(work)
+    }
+
+    paper.write_down(:go_home)
+    done.push(:go_home)
+  }
+
+  done
+}
+
+table Job       | days_in_ten: Int {
+  request       | 8
+  first_booking | 8
+  any_booking   | 2
+  remedy        | 4
+  delivery      | 9
+  collection    | 3
+  early_return  | 1
+  undo          | 2
+  finding       | 4
+  ending        | 1
+  move          | 3
+  calibration   | 3
+  fault         | 3
+}
+
+// Draws one way to do a job, which usually isn't allowed. It's none if no case calls for that job.
+fn draw(paper: Paper, kind: Job, edit dice: random.Rng) -> Work? {
+  (tag, round) = (Text("CM-10{1 + dice.below(4)}"), 1 + dice.below(2))
+  recently = later(paper.today, 1 - dice.below(6))
+  soon = max(0, paper.round(round).count(day => day < paper.today) + dice.below(3) - 1)
+  waiting = paper.cards.keys().filter(id => calls_for(paper, paper.card(id), kind))
+  id = waiting.get(dice.below(max(waiting.size, 1)))
+  match kind {
+    :request => :open("10000{1 + dice.below(7)}", soon, Money.units(1_000 + dice.below(50_000)))
+    :first_booking | :any_booking | :remedy => :book(try id, soon, tag)
+    :delivery => :deliver(try id, recently)
+    :collection | :early_return => :receive(try id, recently)
+    :undo => :undo(try id)
+    :finding => :settle(try id)
+    :ending => if dice.below(2) == 0 { :cancel(try id) } else { :withdraw(try id) }
+    :move => :move(round, soon, later(paper.round(round)[soon], dice.below(11) - 4))
+    :calibration => :calibrate(tag, recently, later(paper.today, dice.below(60)))
+    :fault => :set_fault(tag, dice.below(5) == 0)
+  }
+}
+
+fn calls_for(paper: Paper, card: Card, kind: Job) -> Bool {
+  card.closed is none and match kind {
+    :first_booking => card.trip is none
+    :remedy => paper.trouble(card) is not none
+    :delivery | :early_return | :undo => card.trip is not none
+    :collection => card.status() is :out and paper.readings_of(card).last <= paper.today
+    else => true
+  }
+}
+
+// ## What the draws reach
+
+fn describe(paper: Paper, work: Work) -> Text {
+  match work {
+    :open(_, _, _) => "request"
+    :book(id, period, tag) if paper.offer(id, period, tag)?.swap is not none => "swap"
+    :book(id, _, _) => "booking when {paper.card(id).status().name}"
+    :cancel(_) => "cancellation"
+    :withdraw(_) => "withdrawal"
+    :settle(_) => "finding"
+    :deliver(_, _) => "delivery"
+    :receive(id, day) if paper.card(id).trip is some(trip) and trip.span.last < day => "late return"
+    :receive(_, _) => "return"
+    :undo(id) => "undo when {paper.card(id).status().name}"
+    :move(_, _, _) => "move"
+    :calibrate(_, _, _) => "calibration"
+    :set_fault(_, _) => "fault"
+    :go_home => "night"
+  }
+}
+
+test "the drawn weeks have every kind of work and of trouble, several times each" {
+  set_time_limit(2m)
+  var seen = List<Text>()
+  for seed in 0..seed_count {
+    var paper = busy_office()
+    for work in eight_weeks(seed) {
+      if not paper.allows(work) { continue }
+      seen.push(describe(paper, work))
+      paper.write_down(work)
+      if work is :go_home {
+        seen += paper.cards.values()
+          .filter_map(card => paper.trouble(card).map(it => Text(it.name)))
+      }
+    }
+  }
+
+  kinds: List<Str> = [
+    "request",
+    "swap",
+    "booking when requested",
+    "booking when booked",
+    "booking when out",
+    "booking when back",
+    "cancellation",
+    "withdrawal",
+    "finding",
+    "delivery",
+    "return",
+    "late return",
+    "undo when out",
+    "undo when back",
+    "move",
+    "calibration",
+    "fault",
+  ]
+
+  for kind in kinds + Trouble.all.map(it => it.name) { expect seen.count(it => it == kind) >= 10 }
+}
