@@ -205,6 +205,10 @@ pub fn make_booking(edit db: State, folder: Folder, choice: Choice, by: Signatur
     record(edit db, id, by, "Booked {terms}, and put {dollars(case.request.amount)} on hold.")
   }
 
+  if folder.loan is some(returned) and returned.progress is :back(stay) {
+    db.earlier_stays.put((returned.instrument, stay.first, stay.last), id)
+  }
+
   db.loans.put(id, loan)
 }
 

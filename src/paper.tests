@@ -31,6 +31,7 @@ pub data Paper {
   rounds: Map<Int, List<Date>> = Map(),
   homes: Map<Text, Home> = Map(),
   cards: Map<Text, Card> = Map(),
+  earlier_trips: List<(Text, Trip)> = [],  // of the cases that have been lent a meter again
 }
 
 pub type Work =
@@ -103,7 +104,7 @@ fn Paper.next_periods(self, account: Str) -> List<Int> {
 
 // A meter's trips, apart from those of some cases.
 fn Paper.trips(self, tag: Str, except: [Str] = []) -> List<Trip> {
-  var found = List<Trip>()
+  var found = @earlier_trips.filter(it => not except.has(it.0)).map(it => it.1)
   for id, card in @cards {
     if card.trip is some(trip) and not except.has(id) { found.push(trip) }
   }
@@ -252,6 +253,7 @@ pub fn Paper.write_down(edit self, work: Work) {
     }
     :book(id, period, tag) => {
       (card, choice) = (@card(id), @offer(id, period, tag) else panic("that isn't offered"))
+      if card.trip is some(trip) and trip.progress is :back(_) { @earlier_trips.push((id, trip)) }
       progress: Progress = if card.trip?.progress is some(:out(since)) {
         :out(since)
       } else {

@@ -1,9 +1,11 @@
 // What the server saves, and the rules that it follows. Rows are held in memory, and each change is
 // synced to a log on disk before the reply is sent.
+import time { Date }
 import server/members
 import server/private_rows { Private }
 import server/saved_state
 import server/store
+import ../share/days { Span }
 import ./case { Case, Event }
 import ./holds { hold_fits, may_change_case }
 import ./loan { Loan }
@@ -53,6 +55,9 @@ pub type State {
   pub cases: store.Table<Text, Private<Case>, store.InMemory, CaseIndexes> = store.Table(),
   pub history: store.Table<(Text, Int), Private<Event>> = store.Table(),  // by case id and line
   pub loans: store.Table<Text, Loan, store.InMemory, LoanIndexes> = store.Table(),  // by case id
+  // Lending again replaces a case's loan, so this keeps where the returned meter had been. The key
+  // is its tag and the days that it left and came back, and the row is the case's id.
+  pub earlier_stays: store.Table<(Text, Date, Date), Text> = store.Table(),
 }
 
 pub State is store.Tables
@@ -79,7 +84,8 @@ pub State is saved_state.Stored {
   // nothing is saved. state.tests breaks each one.
   fn rules(before: State, after: State, edit tx: saved_state.Tx) {
     // A new table won't compile until it's listed here. Give it a rule, or write `name: _`.
-    State { names, emails, instruments, rounds, accounts, cases, history, loans } = after
+    State { names, emails, instruments, rounds, accounts, cases, history, loans, earlier_stays } =
+      after
 
     only_own_name = names.all_changes(before.names, (member_id, _, _) => member_id == tx.user_id)
       and emails.all_changes(before.emails, (member_id, _, _) => member_id == tx.user_id)
@@ -120,6 +126,18 @@ pub State is saved_state.Stored {
 
     kept_jobs = tx.keeps_rule("only a clerk books, and only the shop records a trip", is_own_job)
     proved require kept_jobs
+
+    saves_stays = loans.all_changes(before.loans, (_, old_loan, new_loan) => {
+      was = old_loan else return true
+      :back(stay) = was.progress else return true
+      new_loan?.progress is not some(:booked)
+        or earlier_stays.has((was.instrument, stay.first, stay.last))
+    })
+
+    keeps_stays = earlier_stays.all_changes(before.earlier_stays, (_, _, id) => id is not none)
+    kept_stays =
+      tx.keeps_rule("lending again doesn't forget where a meter was", saves_stays and keeps_stays)
+    proved require kept_stays
 
     is_own_case = cases.all_changes(
       before.cases,
@@ -225,6 +243,24 @@ pub fn State.loans_of(self, tag: Str) -> List<(Text, Loan)> {
   }
 
   @loans.all_with_key(it => it.instrument, tag).to_list()
+}
+
+// Each stay at a home that an instrument has come back from, with its case's id.
+pub fn State.stays_of(self, tag: Str) -> List<(Text, Span)> {
+  claim every id: Text {
+    if @loans.row(id) is some(loan) and loan.instrument == tag and loan.progress is :back(stay) {
+      any found in result { found.1 == stay }
+    }
+  }
+
+  var stays = @earlier_stays.all()
+    .under(tag)
+    .map(row => (row.value(), Span { first: row.key().1, last: row.key().2 }))
+  for (id, loan) in @loans_of(tag) {
+    if loan.progress is :back(stay) { stays.push((id, stay)) }
+  }
+
+  stays
 }
 
 pub fn State.open_cases(self) -> List<Text> {

@@ -269,6 +269,16 @@ test "a customer ends a booking only by withdrawing their own case, before it's 
   expect not may_end_loan(role, own: "back", id: "back", dropped)
 }
 
+test "lending again doesn't forget where a meter was" {
+  next = loan_of("CM-102", "05-01", "06-01")
+  stay = (Text("CM-101"), on("01-06"), on("02-10"))
+  expect not allows_loan(:admin, "back", next)
+  var before = sample_state()
+  before.earlier_stays.put(stay, "back")
+  expect is_allowed_from(before, :clerk, db => put_loan(edit db, "back", next))
+  expect not is_allowed_from(before, :admin, db => db.earlier_stays.remove(stay))
+}
+
 test "history is never rewritten" {
   var before = sample_state()
   before.history.insert(("out", 0), Private("out", Event {

@@ -86,12 +86,12 @@ fn check_was_on_the_shelf(db: State, tag: Str, day: Date) {
   }
 
   if db.instruments.get(tag)?.fault is not none { fail calls.invalid("{tag} is out of service.") }
-  for (_, other) in db.loans_of(tag) {
-    if other.progress is :out(_) {
-      fail calls.invalid("{tag} is still at another home. Record its return first.")
-    }
+  if promises.of(db, tag).any(((_, other)) => other.progress is :out(_)) {
+    fail calls.invalid("{tag} is still at another home. Record its return first.")
+  }
 
-    if other.progress is :back(stay) and day < stay.last {
+  for (_, stay) in db.stays_of(tag) {
+    if day < stay.last {
       fail calls.invalid("{tag} was at another home until {days.short(stay.last)}.", field: "day")
     }
   }
@@ -151,10 +151,8 @@ export mutation undo(user: User, edit db: State, now: Now, zone: ServerZone, see
 fn check_is_not_lent_on(db: State, job: Job, stay: Span) {
   returned = db.loans.get(job.case_id) else panic("a job has a loan")
   loan = Loan { ..returned, progress: :out(stay.first) }
-  has_left_again = db.loans_of(job.instrument).any(((id, other)) => {
-    id != job.case_id and other.delivered() is some(day) and stay.last <= day
-  })
-
+  has_left_again =
+    db.stays_of(job.instrument).any(((id, other)) => id != job.case_id and stay.last <= other.first)
   if has_left_again
       or stay.first < calibration_of(db, job.instrument).done
       or not promises.is_clear(db, job.case_id, loan)

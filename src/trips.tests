@@ -1,5 +1,5 @@
 import test_tabs { css }
-import server/scenarios
+import server/scenarios { TestClient }
 import ../share/days { on, span }
 import ./account { signed_in }
 import ./helpers {
@@ -7,7 +7,8 @@ import ./helpers {
   stamp, wait_until,
 }
 import ./main { play }
-import ./bookings
+import ./bookings { Choice }
+import ./planner
 import ./people { invited }
 import ./requests
 import ./sample { sample_office }
@@ -121,5 +122,43 @@ test "a mistaken delivery can be undone for a week" {
     shop.send(Server.trips.undo(job(shop, id)))
     shop.send(delivering(shop, id, "03-04"))
     expect refusal(shop, Server.trips.undo(job(shop, id))).contains("over a week ago")
+  })
+}
+
+// Ann kept CM-101 until 7 May, and it's booked for Bo from the 6th. It's now the 10th.
+fn bo_follows_ann() -> (Office, Text, Text) {
+  Office { clerk, shop } = small_office()
+  anns = book_for(clerk, "100001", "CM-101", 0)
+  wait_until("03-04")
+  shop.send(delivering(shop, anns, "03-04"))
+  bos = book_for(clerk, "100002", "CM-101", 2)
+  wait_until("05-10")
+  staff = Office { clerk: signed_in("cleo"), shop: signed_in("sam") }
+  staff.shop.send(receiving(staff.shop, anns, "05-07"))
+  (staff, anns, bos)
+}
+
+fn lend_again(clerk: TestClient, id: Str) {
+  slot = clerk.send(Server.planner.plan(id)).sheets[0].slot
+  clerk.send(Server.bookings.book(stamp(clerk, id), Choice { slot, instrument: "CM-102" }))
+}
+
+test "a delivery can't be dated to when the meter was at a home that has since been lent another" {
+  play(() => {
+    (Office { clerk, shop }, anns, bos) = bo_follows_ann()
+    lend_again(clerk, anns)
+    expect refusal(shop, delivering(shop, bos, "05-06"))
+      == "CM-101 was at another home until Fri 7 May."
+    shop.send(delivering(shop, bos, "05-07"))
+  })
+}
+
+test "a return can't be undone once the meter has been to a home that has since been lent another" {
+  play(() => {
+    (Office { clerk, shop }, anns, bos) = bo_follows_ann()
+    shop.send(delivering(shop, bos, "05-07"))
+    shop.send(receiving(shop, bos, "05-10"))
+    lend_again(clerk, bos)
+    expect refusal(shop, Server.trips.undo(job(shop, anns))).contains("can't be undone")
   })
 }

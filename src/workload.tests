@@ -1,5 +1,6 @@
 // Draws weeks of work for weeks.tests, with the paper office to say what's worth trying.
 import random
+import time { Date }
 import ../share/days { on }
 import ../share/figures { Money }
 import ./paper { Card, Home, Meter, Paper, Work, later, period_count }
@@ -155,4 +156,35 @@ test "the drawn weeks have every kind of work and of trouble, several times each
   ]
 
   for kind in kinds + Trouble.all.map(it => it.name) { expect seen.count(it => it == kind) >= 10 }
+}
+
+// The server agrees with the paper, so this asks whether the rules that they share do any harm. It
+// goes by the shop's own log, which nothing that's done to a case can rub out.
+data Visit { id: Text, tag: Text, left: Date, back: Date? = none }
+
+test "no work that's allowed puts a meter in two homes, by the shop's log" {
+  set_time_limit(5m)
+  var paper = busy_office(), log = List<Visit>()
+  for work in eight_weeks(each(0..200)) {
+    if not paper.allows(work) { continue }
+    paper.write_down(work)
+    match work {
+      :deliver(id, day) =>
+        log.push(Visit { id, tag: paper.card(id).trip?.tag else panic("it's out"), left: day })
+      :receive(id, day) => log[latest(log, id)].back = day
+      :undo(id) if log[latest(log, id)].back is none => _ = log.remove(latest(log, id))
+      :undo(id) => log[latest(log, id)].back = none
+      else => continue
+    }
+
+    for i, visit in log {
+      expect log[..i].all(
+        earlier => earlier.tag != visit.tag or (earlier.back is some(day) and day <= visit.left)
+      )
+    }
+  }
+}
+
+fn latest(log: [Visit], id: Str) -> Int {
+  log.find_last_where(it => it.id == id) else panic("it was never delivered")
 }
