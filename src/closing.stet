@@ -26,6 +26,19 @@ export mutation settle(
   seen: Seen<Stamp>,
   decision: Decision,
 ) {
+  // A credit comes out of a hold, on the word of a meter that was there for the round's readings.
+  claim if succeeds and (old db).has_valid_cases() {
+    (old db).case_at(seen.value.id) is some(was)
+      and was.stage is :held(_)
+      and db.case_at(seen.value.id)?.stage is some(:settled(found))
+      and found.credit == decision.credit
+      and found.credit <= was.request.amount
+      and db.loans.row(seen.value.id) is some(loan)
+      and db.rounds.row(was.round)?.period(loan.period) is some(readings)
+      and (found.opening.day, found.closing.day) == (readings.first, readings.last)
+      and loan.is_there_for(readings)
+  }
+
   access.permit(user, :billing)
   folder = access.folder(db, user, seen.value.id)
   folder.check_is_as(seen)

@@ -61,6 +61,14 @@ export query preview_move(
   reading: ReadingDay,
   day: Date,
 ) -> Preview {
+  claim every id: Text {
+    if succeeds
+        and result is :possible(_, uncovered)
+        and would_be_left_short(db, id, reading, day, office.today(now, zone)) {
+      any found in uncovered { found.stamp.id == id }
+    }
+  }
+
   today = office.today(now, zone)
   affected = access.open_folders(db, user)
     .filter(folder => { folder.loan is some(loan) and reading.bounds(db, loan) })
@@ -75,4 +83,25 @@ export query preview_move(
     .filter(it => it.trouble is :misses_opening | :misses_closing)
 
   :possible(loan_count: affected.size, uncovered: uncovered)
+}
+
+// This leaves out a booking that has already missed its delivery, and is on the desk for that.
+spec fn would_be_left_short(
+  db: State,
+  id: Str,
+  reading: ReadingDay,
+  day: Date,
+  today: Date,
+) -> Bool {
+  case = db.case_at(id) else return false
+  loan = db.loans.row(id) else return false
+  readings = db.rounds.row(reading.round)?.period(loan.period) else return false
+  opening = if reading.index == loan.period { day } else { readings.first }
+  closing = if reading.index == loan.period + 1 { day } else { readings.last }
+  case.stage is :held(_)
+    and case.kept_period is none
+    and db.accounts.row(loan.account)?.round == reading.round
+    and loan.period <= reading.index <= loan.period + 1
+    and not (loan.progress is :booked and opening < today)
+    and not (loan.arrives_for(opening) and loan.stays_for(closing))
 }

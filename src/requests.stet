@@ -75,6 +75,14 @@ export mutation drop(
   seen: Seen<Stamp>,
   reason: Remark,
 ) {
+  // It keeps its booking's reading days, or else its request's.
+  claim if succeeds and (old db).has_valid_cases() {
+    (old db).case_at(seen.value.id) is some(was)
+      and db.rounds.row(was.round) is some(round)
+      and db.case_at(seen.value.id)?.kept_period
+        == round.period((old db.loans).row(seen.value.id)?.period else was.request.period)
+  }
+
   folder = access.folder(db, user, seen.value.id)
   folder.check_is_as(seen)
   match folder.loan?.progress {

@@ -105,6 +105,15 @@ export mutation receive(
   seen: Seen<Job>,
   day: Date,
 ) {
+  // A calibration that ran out at the home is noted, and no other.
+  claim if succeeds {
+    db.loans.row(seen.value.case_id) is some(loan)
+      and loan.progress is :back(stay)
+      and stay.last == day
+      and db.instruments.row(loan.instrument)?.calibration.due is some(due)
+      and if due < day { loan.lapsed_after == due } else { loan.lapsed_after is none }
+  }
+
   job = unchanged(db, user, seen)
   by = office.signature(db, user, now, zone)
   :out(since) = job.progress else fail calls.invalid("{job.instrument} isn't at that home.")

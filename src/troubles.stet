@@ -34,7 +34,9 @@ pub fn problem(db: State, folder: Folder, today: Date) -> Problem? {
       and folder.loan is some(loan)
       and needs_attention(db, loan, folder.period(), today))
 
-  claim if result is some(found) { found.stamp.id == folder.id }
+  claim if result is some(found) and folder.loan is some(loan) {
+    found.stamp.id == folder.id and found.trouble == trouble_with(db, loan, folder.period(), today)
+  }
 
   if not folder.case.is_open() { return none }
   loan = try folder.loan
