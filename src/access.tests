@@ -1,4 +1,4 @@
-import calls { Edit, Seen }
+import calls { Edit, ExportCall, Seen }
 import server/access_test { Customer }
 import server/scenarios { TestClient, anonymous }
 import server/two_worlds
@@ -9,7 +9,8 @@ import ./bookings { Choice }
 import ./case { Request }
 import ./folder { Slot }
 import ./helpers {
-  Office, adding_meter, booking, delivering, home_of, request_for, small_office, stamp,
+  Office, adding_meter, booking, delivering, home_of, job, receiving, request_for, small_office,
+  stamp, wait_until,
 }
 import ./households { Details }
 import ./main { play }
@@ -17,6 +18,7 @@ import ./people { invited }
 import ./requests
 import ./rounds { ReadingDay }
 import ./readings { entering }
+import ./trips
 
 with scenarios
 
@@ -53,6 +55,7 @@ test "a neighbor can't tell that Ann has a case" {
 
     _ = bo.post_call(Server.requests.correct("100001-1", Edit.of(request_for(0), request_for(1))))
     _ = bo.post_call(entering("03-01", 1, 1))
+    _ = bo.post_call(rewiring_ann())
     for number in ["100001", "100002"] {
       _ = bo.post_call(Server.requests.open(number, request_for(0)))
     }
@@ -71,8 +74,51 @@ test "the meter shop can't tell what a case is about, or for how much" {
       () => ann.post_call(Server.requests.open("100001", other)),
     )
 
-    clerk.send(booking(clerk, "100001-1", "CM-101", 0))
+    _ = shop.post_call(Server.requests.correct(anns, Edit.of(request_for(0), request_for(1))))
+    _ = shop.post_call(rewiring_ann())
+    deliver_to_ann(clerk, shop)
+    collect_from_ann(shop)
   })
+}
+
+test "the meter shop can't tell what the meters read" {
+  set_time_limit(5m)
+  two_worlds.run(play, worlds => {
+    (Office { clerk, shop }, ann) = (small_office(), joined("ann"))
+    _ = ann.send(Server.requests.open("100001", request_for(0)))
+    deliver_to_ann(clerk, shop)
+    _ = worlds.secretly_either(
+      owner: ann,
+      outsiders: [shop],
+      () => ann.post_call(entering("03-04", 4000, 10)),
+      () => ann.post_call(entering("03-05", 7000, 30)),
+    )
+
+    _ = shop.post_call(entering("03-05", 5000, 20))
+    _ = shop.post_call(Server.requests.correct(anns, Edit.of(request_for(0), request_for(1))))
+    _ = shop.post_call(rewiring_ann())
+    collect_from_ann(shop)
+  })
+}
+
+const anns = "100001-1"
+
+// A clerk who tried this would be told of Ann's open case.
+fn rewiring_ann() -> ExportCall<Details> {
+  rewired = Details { ..home_of("ann"), supply: :three_phase }
+  Server.households.update("100001", Edit.of(home_of("ann"), rewired))
+}
+
+fn deliver_to_ann(clerk: TestClient, shop: TestClient) {
+  clerk.send(booking(clerk, anns, "CM-101", 0))
+  wait_until("03-05")
+  shop.send(delivering(shop, anns, "03-04"))
+}
+
+fn collect_from_ann(shop: TestClient) {
+  shop.send(receiving(shop, anns, "03-04"))
+  shop.send(Server.trips.undo(job(shop, anns)))
+  shop.send(receiving(shop, anns, "03-05"))
 }
 
 const office_only: [Str] = [

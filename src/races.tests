@@ -1,0 +1,76 @@
+// Two changes that are each fine alone, and would break a rule together, are sent at the same
+// moment.
+import calls { ExportCall, Seen }
+import tasks
+import server/scenarios
+import ../share/days { on }
+import ./helpers {
+  Office, book_for, booking, delivering, file, job, listing, receiving, request_for, small_office,
+  wait_until,
+}
+import ./main { play }
+import ./offers { Swap }
+import ./requests
+import ./trips
+import ./workshop
+
+with scenarios
+
+// Just one has to succeed, and the other is refused with a reason.
+fn does_clerk_win(staff: Office, clerks: ExportCall<()>, shops: ExportCall<()>) -> Bool {
+  statuses = tasks.map_index(2, i => {
+    if i == 0 {
+      staff.clerk.post_call(clerks).status()
+    } else {
+      staff.shop.post_call(shops).status()
+    }
+  })
+
+  expect statuses.sorted() == [200, 400]
+  statuses[0] == 200
+}
+
+test "a clerk books a meter as the shop shortens its calibration" {
+  play(() => {
+    staff = small_office()
+    id = staff.clerk.send(Server.requests.open("100001", request_for(0)))
+    lending = booking(staff.clerk, id, "CM-101", 0)
+    seen = Seen.of(listing(staff.shop, "CM-101"))
+    shortening = Server.workshop.calibrate(seen, on("03-01"), on("04-11"))
+    is_booked = simulate(only: [], () => does_clerk_win(staff, lending, shortening))
+    expect file(staff.clerk, id).on_hold == if is_booked { 120.5 } else { 0 }
+    expect listing(staff.shop, "CM-101").calibration.due
+      == on(if is_booked { "12-01" } else { "04-11" })
+  })
+}
+
+test "a clerk books a returned meter as the shop undoes its return" {
+  play(() => {
+    staff = small_office()
+    Office { clerk, shop } = staff
+    anns = book_for(clerk, "100001", "CM-101", 0)
+    bos = clerk.send(Server.requests.open("100002", request_for(1)))
+    wait_until("03-04")
+    shop.send(delivering(shop, anns, "03-04"))
+    shop.send(receiving(shop, anns, "03-04"))
+    (lending, undoing) = (booking(clerk, bos, "CM-101", 1), Server.trips.undo(job(shop, anns)))
+    is_booked = simulate(only: [], () => does_clerk_win(staff, lending, undoing))
+    expect file(clerk, anns).status == if is_booked { :back } else { :out }
+    expect file(clerk, bos).status == if is_booked { :booked } else { :requested }
+  })
+}
+
+test "a clerk swaps a meter away as the shop delivers it" {
+  play(() => {
+    staff = small_office()
+    Office { clerk, shop } = staff
+    (anns, bos) = (book_for(clerk, "100001", "CM-101", 0), book_for(clerk, "100002", "CM-102", 0))
+    wait_until("03-04")
+    trading = booking(clerk, anns, "CM-102", 0, Swap { case_id: bos, holder: "bo", to: "CM-101" })
+    delivery = delivering(shop, bos, "03-04")
+    is_swapped = simulate(only: [], () => does_clerk_win(staff, trading, delivery))
+    expect file(clerk, anns).booking?.instrument == if is_swapped { "CM-102" } else { "CM-101" }
+    expect file(clerk, bos).booking?.instrument == if is_swapped { "CM-101" } else { "CM-102" }
+    expect file(clerk, bos).status == if is_swapped { :booked } else { :out }
+  })
+}
