@@ -162,3 +162,35 @@ test "a return can't be undone once the meter has been to a home that has since 
     expect refusal(shop, Server.trips.undo(job(shop, anns))).contains("can't be undone")
   })
 }
+
+test "a return can't be undone once the meter has been to another home and back, all on the same day" {
+  play(() => {
+    (Office { shop, .. }, anns, bos) = bo_follows_ann()
+    shop.send(delivering(shop, bos, "05-07"))
+    shop.send(receiving(shop, bos, "05-07"))
+    expect refusal(shop, Server.trips.undo(job(shop, anns))).contains("can't be undone")
+  })
+}
+
+test "a return can't be undone if the calibration has been corrected to end before the loan" {
+  play(() => {
+    Office { clerk, shop } = small_office()
+    id = book_for(clerk, "100001", "CM-101", 0)
+    wait_until("03-04")
+    shop.send(delivering(shop, id, "03-04"))
+    shop.send(receiving(shop, id, "03-04"))
+    shop.send(Server.workshop.calibrate(Seen.of(listing(shop, "CM-101")), on("01-04"), on("04-11")))
+    expect refusal(shop, Server.trips.undo(job(shop, id))).contains("can't be undone")
+  })
+}
+
+test "a forgotten delivery can be recorded until the loan's last day" {
+  today: Str = each("04-12", "04-13")
+  play(() => {
+    id = book_for(small_office().clerk, "100001", "CM-101", 0)
+    wait_until(today)
+    shop = signed_in("sam")
+    status = shop.post_call(delivering(shop, id, "03-05")).status()
+    expect status == if today == "04-12" { 200 } else { 400 }
+  })
+}
