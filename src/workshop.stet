@@ -84,7 +84,8 @@ fn certificate(done: Date, due: Date, today: Date) -> Calibration {
     fail calls.invalid("That has to be after the day it was calibrated.", field: "due")
   }
 
-  if done.months_until(due) > max_calibration_months {
+  latest = done.plus_months(max_calibration_months) else panic("that's off the calendar")
+  if latest < due {
     fail calls.invalid("A calibration lasts five years at most.", field: "due")
   }
 

@@ -35,6 +35,12 @@ test "a calibration needs dates that make sense, and doesn't overwrite a newer o
   })
 }
 
+test "a calibration lasts five years at most, to the day" {
+  (today, last) = (on("03-01"), Date { year: 2032, month: 3, day: 1 })
+  expect certificate(today, last, today).due == last
+  expect certificate(today, days.plus(last, 1), today) fails e and e.message.contains("five years")
+}
+
 test "an instrument goes out of service, and comes back" {
   play(() => {
     shop = invited("sam", :shop).0
