@@ -2,6 +2,7 @@
 
 ## Open questions
 - **Should a closed case keep the name and address that it was closed under?** They belong to the account, so for now a clerk's correction to either shows on its closed cases too.
+- **May `State.invariants` look inside cases?** A new release could then test the holds in its saved data as it starts, as it tests the promises. That adds an exception to the privacy claim in src/main.stet, so for now holds are only checked as they change.
 
 ## Rules that must always hold
 
@@ -15,7 +16,7 @@
 
 ### Loans
 - No instrument is promised to two homes for the same day, even when clerks book at the same moment. The days for delivery and return count.
-- No instrument is at two homes. One that's late coming back can't be delivered to the next.
+- No instrument is at two homes. One that's late coming back can't be delivered to the next, and a delivery can't be dated before it came back. That holds even if the first home has since been lent another meter.
 - No instrument is promised for a day past its calibration date.
 - A booking runs from one official reading to the next, with time for delivery and return.
 - A refused change leaves the booking and its hold as they were. A swap moves both loans or neither.
@@ -27,7 +28,7 @@
 - An account has one open case at most.
 
 ### Closed cases
-- A closed case never changes, and that includes its dates and its round.
+- A closed case never changes, and that includes its dates, its round, its loan and its history.
 - A withdrawn case keeps the two reading days that it showed just before, wherever it's shown. Those are its booking's if it had one, and otherwise its request's. A case that the first release withdrew has no saved days, and still shows its round's.
 
 ## Other rules that a user would notice
@@ -47,7 +48,7 @@
 - A calibration can't be shortened to end before a loan does, and lasts five years at most.
 - A delivery is recorded for a day from the loan's first to the opening reading. It can be undone for a week. A return can be undone until the case is closed, or the instrument is delivered, calibrated or promised for those days again.
 - A customer enters at most one pair of readings a day, in whole kWh, and they can't go backward. A dial that has rolled over is entered with a leading 1.
-- A case is closed with a finding only after the meter has come back, having been in place and in calibration for both readings. Otherwise the clerk lends again, which keeps the hold and clears the readings.
+- A case is closed with a finding only after the meter has come back, having been in place and in calibration for both readings. Otherwise the clerk lends again, which keeps the hold and clears the readings. The catalog then shows only the new loan.
 - A customer or a clerk can withdraw a case whenever its meter isn't at the home. That releases the hold with no credit, frees a booked instrument and takes its delivery off the shop's list. The history says who withdrew.
 - An account's round and supply can't change while it has an open case.
 - Changing an account's email hands over all its cases, so a new tenant needs a new account.

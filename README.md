@@ -18,24 +18,47 @@ Open http://127.0.0.1:8081, sign in as that admin, and press **Load the sample o
 
 ## What's proved, and what's tested
 
-| Rule | How it's held |
+### Every change
+Each of these is checked before a change is saved. It's also proved that no mutation breaks one, so a change that has been accepted isn't then rejected by them (src/state.stet).
+
+- No instrument is promised to two homes for one day, is out at two homes, or is promised past its calibration date.
+- The disputed amount is on hold exactly while a case is open and has a loan. A hold's amount and date never change, and a waiting request can't be settled.
+- A closed case, its loan and its history never change.
+- An account has one open case at most, and keeps its round and supply while it does.
+- A case, its loan and its history are saved under its account.
+- Only a clerk books or settles, or changes a round or an account. Only the shop records a trip or changes an instrument. An admin can do both jobs. A customer changes only their own case, and ends a booking only by withdrawing before delivery.
+
+The checks on promises, holds and a case's changes are proved to refuse just what breaks their rules (src/promises.stet, src/holds.stet). The others are tested by breaking them. These proofs stop in three places:
+
+- **Loading the sample** skips them. Its data is fixed, and still has to pass the checks.
+- **Rows that an earlier release saved** are taken to be valid. A start tests their promises, but not their cases or holds.
+- **A panic isn't ruled out.** One saves nothing, and shows "Something went wrong." That a new case's number is unused is checked that way on every call.
+
+### Answers
+| Proved | Only tested |
 |-|-|
-| No instrument is promised to two homes for one day, recorded as being at two homes, or promised past its calibration date | Checked on every change, by checks that are proved to let no such state through (src/promises.stet). Clerks who book at once are tested |
-| An instrument is called free for some days exactly when it suits the supply, is in service and calibrated, and is neither promised for those days nor overdue | Proved of `offers.obstacle`. Working out the days from the readings, and finding swaps, are only tested |
-| A case or its history opens only for a clerk, an admin, or the person whose email is on its account | Proved of `access.unseal`, and the compiler checks that no query or mutation has another way in. Saving a case under the right account, and hiding accounts and loans, are only tested |
-| A finding needs a meter that was in place for both readings | Proved of `closing.check_can_settle`. That closing calls it, and that a lapsed calibration is noted at the return, are only tested |
-| A billing meter is called high or low exactly when it's out by over 2% and over 1 kWh | Proved of `Usage.finding`. Subtracting the readings is only tested |
-| The amount is on hold just for the loan, no credit exceeds it, and a closed case is never edited | Checked on every change, and tested |
-| A closed case goes on showing the same reading days and round | That a withdrawal saves its days is checked on every change. That they're the right ones, and that nothing later shows in the case, are tested on drawn steps. Cases that the first release withdrew still follow their round's days |
-| Only a clerk makes, changes or cancels a booking, and only the shop records a trip. Withdrawing a case also ends its booking, unless the meter has been delivered | Checked on every change. It's also proved that no mutation fails that check, once the office has a round (src/state.stet). That a customer withdraws only their own case is checked on every change, and tested |
-| What the rules let someone do to a case works, and the rest is refused with a reason | Tested for every kind of person, action and status (src/case_actions.tests) |
-| A refused change leaves the booking and its hold untouched | Each change is one transaction. That's tested, with crashes and lost replies too |
+| A loan needs two working days before its opening reading and two after its closing one. A request's slots are the first four periods with time for that | Which day it is in the office's time zone |
+| An instrument is called free exactly when it suits the supply, is in service and calibrated, and is neither promised for those days nor overdue | That the catalog asks about every instrument, and which periods a loan that's under way may have |
+| A swap that's offered serves both homes, and moves only a booking whose meter isn't due to have left. An instrument isn't called blocked if one swap would free it | Which swap is picked, if there are several |
+| A booking is the one that was chosen, and covers two readings in a row. It changes no other hold, and no other loan but for a swapped one's instrument. A refused booking changes nothing | That other refusals, crashes and lost replies leave nothing half saved |
+| A move puts that one reading on the new day, and changes no loan or hold. The desk lists every open case whose loan misses a reading. The preview lists every loan on that reading that would miss one, except a booking that has missed its delivery | That those two lists have nothing more, and their order |
+| A loan is given a trouble exactly when it has one, and the one that's named is true. Each remedy passes the check that a booking gets | That a remedy is found if there is one |
+| A finding needs a meter that was in place and calibrated for both readings, by the shop's records. The credit is the clerk's, and no more than was held | When a trip or a calibration may be recorded or undone, and that an instrument's past stays don't overlap |
+| A billing meter is called high or low exactly when it's out by over 2% and over 1 kWh | Subtracting the readings, and which ones a customer may enter |
+| Closing or withdrawing a case saves the reading days that it had | That every screen goes on showing them. Cases that the first release withdrew still follow their round's days |
+| A case or its history opens only for a clerk, an admin, or the person whose email is on its account, and the compiler checks that no query or mutation has another way in. Anyone else who names a case or an account in one of a customer's eight calls gets the same refusal, whether or not it exists (src/privacy.stet) | That no other reply tells a neighbor of a case, or tells the shop its complaint, amount or readings |
+
+A server that refused everything would keep most of those claims, so that valid work is accepted is tested:
+
+- src/weeks.tests runs twelve drawn spells of eight weeks, in which seven homes share four meters, with swaps, moved readings, late returns, undone trips, calibrations and restarts. The server has to accept and refuse just what a plain model does (src/paper.tests), and to show the same offers, loans, holds and troubles.
+- src/case_actions.tests tries every action on a case, by every kind of person, in every status.
+- Clerks race each other and the shop in src/bookings.tests and src/races.tests, in about ten orders each.
 
 Nothing about the page is proved. Its tests read back its figures and lists, and measure the bars that it draws.
 
 ## Reading the code
 
-- src/state.stet has the tables and the rules that every change has to pass. Their rows are in records.stet, case.stet and loan.stet.
+- src/state.stet has the tables and the rules that every change has to pass. Their rows are in records.stet, case.stet and loan.stet, and promises.stet and holds.stet say what the main checks mean.
 - src/access.stet says who may see and do what.
 - src/offers.stet decides what's free and what could be swapped, bookings.stet books it, and troubles.stet finds the loans that need attention.
 - site/src/ has the screens, which draw with timeline.stet. share/ has the dates and sums that both sides use.
