@@ -31,7 +31,7 @@ Each of these is checked before a change is saved. It's also proved that no muta
 The checks on promises, holds and a case's changes are proved to refuse just what breaks their rules (src/promises.stet, src/holds.stet). The others are tested by breaking them. These proofs stop in three places:
 
 - **Loading the sample** skips them. Its data is fixed, and still has to pass the checks.
-- **Rows that an earlier release saved** are taken to be valid. A start tests their promises, but not their cases or holds.
+- **Rows that the sample or an earlier release saved** are taken to be valid. A start tests their promises, but not their cases or holds.
 - **A panic isn't ruled out.** One saves nothing, and shows "Something went wrong." That a new case's number is unused is checked that way on every call.
 
 ### Answers
@@ -39,7 +39,7 @@ The checks on promises, holds and a case's changes are proved to refuse just wha
 |-|-|
 | A loan needs two working days before its opening reading and two after its closing one. A request's slots are the first four periods with time for that | Which day it is in the office's time zone |
 | An instrument is called free exactly when it suits the supply, is in service and calibrated, and is neither promised for those days nor overdue | That the catalog asks about every instrument, and which periods a loan that's under way may have |
-| A swap that's offered serves both homes, and moves only a booking whose meter isn't due to have left. An instrument isn't called blocked if one swap would free it | Which swap is picked, if there are several |
+| A swap that's offered frees the instrument, by giving one booking whose meter isn't due to have left a free one of the same kind. An instrument isn't called blocked if one swap would free it | Which swap is picked, if there are several |
 | A booking is the one that was chosen, and covers two readings in a row. It changes no other hold, and no other loan but for a swapped one's instrument. A refused booking changes nothing | That other refusals, crashes and lost replies leave nothing half saved |
 | A move puts that one reading on the new day, and changes no loan or hold. The desk lists every open case whose loan misses a reading. The preview lists every loan on that reading that would miss one, except a booking that has missed its delivery | That those two lists have nothing more, and their order |
 | A loan is given a trouble exactly when it has one, and the one that's named is true. Each remedy passes the check that a booking gets | That a remedy is found if there is one |
@@ -52,7 +52,7 @@ A server that refused everything would keep most of those claims, so that valid 
 
 - src/weeks.tests runs twelve drawn spells of eight weeks, in which seven homes share four meters, with swaps, moved readings, late returns, undone trips, calibrations and restarts. The server has to accept and refuse just what a plain model does (src/paper.tests), and to show the same offers, loans, holds and troubles.
 - src/case_actions.tests tries every action on a case, by every kind of person, in every status.
-- Clerks race each other and the shop in src/bookings.tests and src/races.tests, in about ten orders each.
+- Clerks race each other and the shop in src/bookings.tests and src/races.tests, in only 4 to 10 orders each.
 
 Nothing about the page is proved. Its tests read back its figures and lists, and measure the bars that it draws.
 

@@ -8,7 +8,15 @@ import ./records { Account }
 import ./roles { Duty, Role }
 import ./state { State }
 
-pub fn has_duty(user: User, duty: Duty) -> Bool { roles.with_rank(user.role).has(duty) }
+pub fn has_duty(user: User, duty: Duty) -> Bool {
+  // The rules and the mutations both go by roles.stet, so only this would notice a mistake there.
+  claim result == match duty {
+    :billing => user.role >= Role.clerk.rank()
+    :workshop => Role.shop.rank() <= user.role < Role.clerk.rank() or user.role >= Role.admin.rank()
+  }
+
+  roles.with_rank(user.role).has(duty)
+}
 
 pub fn is_admin(user: User) -> Bool { roles.with_rank(user.role) is :admin }
 

@@ -102,7 +102,7 @@ pub fn slots_from(round: Round, today: Date) -> List<Slot> {
       and days.working_after(slot.readings.last, until: slot.needed.last) == 2
   }
 
-  claim result.size <= 4
+  claim result.size <= 4 and every i in 1..result.size { result[i - 1].period < result[i].period }
   claim every period in 0..round.readings.size { is_not_skipped(round, period, today, result) }
 
   var slots = List<Slot>()

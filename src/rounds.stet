@@ -108,7 +108,10 @@ export mutation move_reading(
   claim identical(db.loans, old db.loans) and identical(db.cases, old db.cases)
   claim db.rounds.differs_only_at(old db.rounds, seen.value.round)
   claim if succeeds {
-    db.rounds.row(seen.value.round) is some(round) and round.readings.get(seen.value.index) == day
+    (old db.rounds).row(seen.value.round) is some(was)
+      and db.rounds.row(seen.value.round) is some(round)
+      and round.readings.get(seen.value.index) == day
+      and every i, other in was.readings { i == seen.value.index or round.readings.get(i) == other }
   }
 
   access.permit(user, :billing)
