@@ -4,8 +4,8 @@ import server/scenarios { TestClient }
 import ../share/days { on, span }
 import ./account { joined, signed_in }
 import ./helpers {
-  Office, adding_meter, book_for, booking, delivering, file, job, listing, moving, receiving,
-  refusal, small_office, stamp, wait_until,
+  Office, adding_meter, book_for, booking, calibrating, delivering, file, job, listing, moving,
+  receiving, refusal, small_office, stamp, wait_until,
 }
 import ./main { play }
 import ./readings { entering }
@@ -125,5 +125,29 @@ test "a meter that stayed on past its calibration settles nothing, even once it'
     shop.send(Server.workshop.calibrate(Seen.of(listing(shop, "CM-103")), on("04-14"), on("12-01")))
     expect refusal(shop, Server.trips.undo(job(shop, id))).contains("can't be undone")
     expect refusal(clerk, settling(clerk, 20)).contains("settles nothing")
+  })
+}
+
+test "a meter settles nothing while its certificate is corrected to end before the closing reading" {
+  play(() => {
+    id = book_for(small_office().clerk, "100001", "CM-101", 0)
+    wait_until("04-09")
+    (clerk, shop) = (signed_in("cleo"), signed_in("sam"))
+    shop.send(delivering(shop, id, "03-05"))
+    shop.send(receiving(shop, id, "04-09"))
+    shop.send(calibrating(shop, "CM-101", "01-04", "04-07"))
+    expect refusal(clerk, settling(clerk, 20)).contains("settles nothing")
+    expect clerk.send(Server.cases.history(id)).last()?.text
+      == "Correction: CM-101 was only calibrated until Wed 7 Apr."
+
+    // A new certificate says nothing about the days before it.
+    shop.send(calibrating(shop, "CM-101", "04-09", "12-01"))
+    expect refusal(clerk, settling(clerk, 20)).contains("settles nothing")
+
+    shop.send(calibrating(shop, "CM-101", "01-04", "04-08"))
+    clerk.send(settling(clerk, 20))
+    closed = file(clerk, id)
+    shop.send(calibrating(shop, "CM-101", "01-04", "04-07"))
+    expect file(clerk, id) == closed
   })
 }

@@ -44,6 +44,10 @@ pub fn listing(staff: TestClient, tag: Str) -> Listing {
   chart.diaries.first_where(it => it.listing.tag == tag)?.listing else panic("it isn't listed")
 }
 
+pub fn calibrating(shop: TestClient, tag: Str, done: Str, due: Str) -> ExportCall<()> {
+  Server.workshop.calibrate(Seen.of(listing(shop, tag)), on(done), on(due))
+}
+
 // Moves one of the first round's readings.
 pub fn moving(index: Int, from: Str, to: Str) -> ExportCall<()> {
   Server.rounds.move_reading(Seen.of(ReadingDay { round: 1, index, day: on(from) }), on(to))
