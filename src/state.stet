@@ -7,6 +7,7 @@ import server/saved_state
 import server/store
 import ../share/days { Span }
 import ./case { Case, Event }
+import ./certificates
 import ./holds { hold_fits, may_change_case }
 import ./loan { Loan }
 import ./promises
@@ -203,6 +204,11 @@ pub State is saved_state.Stored {
       proved require if promises.never_past_calibration(before) {
         promises.never_past_calibration(after)
       }
+
+      // The shop's records of trips and of calibrations agree, in whichever order they're entered.
+      proved require if before.has_valid_cases() and certificates.lapses_are_noted(before) {
+        certificates.lapses_are_noted(after)
+      }
     }
   }
 
@@ -357,4 +363,5 @@ pub spec fn State.has_one_open_case_each(self) -> Bool {
 
 pub proof fn a_new_office_is_valid() {
   claim State {}.has_valid_cases() and State {}.has_one_open_case_each()
+  claim certificates.lapses_are_noted(State {})
 }
