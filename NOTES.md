@@ -46,6 +46,7 @@
 - A loan can be asked for in any of the round's next four periods, even one that's fully booked. A request reserves nothing.
 - A reading day can be moved until a week after it, to a day that hasn't passed and is between its neighbors.
 - A calibration can't be shortened to end before a loan does, and lasts five years at most.
+- A certificate that's dated on or before a meter's delivery corrects the one that it went out under. While the case is open, that can stop a finding or allow one, and the history says so.
 - A delivery is recorded for a day from the loan's first to the opening reading. It can be undone for a week. A return can be undone until the case is closed, or the instrument is delivered, calibrated or promised for those days again.
 - A customer enters at most one pair of readings a day, in whole kWh, and they can't go backward. A dial that has rolled over is entered with a leading 1.
 - A case is closed with a finding only after the meter has come back, having been in place and in calibration for both readings. Otherwise the clerk lends again, which keeps the hold and clears the readings. The catalog then shows only the new loan.

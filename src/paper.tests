@@ -13,7 +13,7 @@ import ./troubles { Trouble }
 pub data Meter { supply: Supply, done: Date, due: Date, is_faulty: Bool = false }
 pub data Home { round: Int, supply: Supply }
 
-// `good_until` is its meter's calibration date, as that was when it came back.
+// `good_until` is the last day of the certificate that its meter went out under.
 pub data Trip { tag: Text, span: Span, progress: Progress, good_until: Date? = none }
 
 pub data Card {
@@ -281,7 +281,16 @@ pub fn Paper.write_down(edit self, work: Work) {
       else => @advance(id, :booked)
     }
     :move(number, index, day) => if edit @rounds.get(number) is some(round) { round[index] = day }
-    :calibrate(tag, done, due) => @meters[tag] = Meter { ..@meter(tag), done, due }
+    :calibrate(tag, done, due) => {
+      @meters[tag] = Meter { ..@meter(tag), done, due }
+      for id, card in copy @cards {
+        if card.trip?.tag == tag
+            and card.trip?.progress is some(:back(stay))
+            and done <= stay.first {
+          @advance(id, :back(stay))
+        }
+      }
+    }
     :set_fault(tag, is_faulty) => @meters[tag] = Meter { ..@meter(tag), is_faulty }
     :go_home => @today = later(@today, 1)
   }

@@ -18,6 +18,11 @@ pub table Supply | label: Str {
 // `due` is the last day on which the instrument may be on loan.
 pub data Calibration { done: Date, due: Date } where done < due
 
+// Its last day, if the instrument was still at a home after that.
+pub fn Calibration.lapse_in(self, stay: Span) -> Date? {
+  if @due < stay.last { @due } else { none }
+}
+
 pub data Instrument {
   model: Name,
   supply: Supply,

@@ -127,8 +127,8 @@ export mutation receive(
 
 pub fn advance(edit db: State, id: Str, progress: Progress, by: Signature) {
   loan = db.loans.get(id) else panic("the case has a loan")
-  due = calibration_of(db, loan.instrument).due
-  lapsed_after = if progress is :back(stay) and due < stay.last { some(due) } else { none }
+  calibration = calibration_of(db, loan.instrument)
+  lapsed_after = if progress is :back(stay) { calibration.lapse_in(stay) } else { none }
   db.loans.put(id, Loan { ..loan, progress, lapsed_after })
   record(edit db, id, by, match (loan.progress, progress) {
     (_, :back(stay)) => "{loan.instrument} came back on {days.short(stay.last)}."

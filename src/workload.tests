@@ -64,6 +64,7 @@ table Job       | days_in_ten: Int {
   ending        | 1
   move          | 3
   calibration   | 3
+  correction    | 2
   fault         | 3
 }
 
@@ -84,6 +85,7 @@ fn draw(paper: Paper, kind: Job, edit dice: random.Rng) -> Work? {
     :ending => if dice.below(2) == 0 { :cancel(try id) } else { :withdraw(try id) }
     :move => :move(round, soon, later(paper.round(round)[soon], dice.below(11) - 4))
     :calibration => :calibrate(tag, recently, later(paper.today, dice.below(60)))
+    :correction => :calibrate(tag, paper.meter(tag).done, later(paper.today, dice.below(30) - 8))
     :fault => :set_fault(tag, dice.below(5) == 0)
   }
 }

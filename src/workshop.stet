@@ -5,6 +5,8 @@ import server/backend { Now, ServerZone, User }
 import ../share/days
 import ./access
 import ./catalog { Listing }
+import ./folder { Signature, record }
+import ./loan { Loan }
 import ./office
 import ./promises
 import ./records { Calibration, Instrument, Name, Supply, Tag }
@@ -32,7 +34,8 @@ export mutation calibrate(
   due: Date,
 ) {
   (tag, instrument) = (seen.value.tag, unchanged(db, user, seen))
-  calibration = certificate(done, due, office.today(now, zone))
+  by = office.signature(db, user, now, zone)
+  calibration = certificate(done, due, by.today)
   for (_, loan) in promises.of(db, tag) {
     if loan.progress is :out(since) and since < done {
       fail calls.invalid(
@@ -42,14 +45,52 @@ export mutation calibrate(
     }
 
     if due < loan.span.last {
+      advice = if loan.progress is :out(_) {
+        "Collect it, and record its return first."
+      } else {
+        "Take it out of service, so that a clerk moves that loan first."
+      }
+
       fail calls.invalid(
-        "{tag} is promised until {days.short(loan.span.last)}. Take it out of service, so that a clerk moves that loan first.",
+        "{tag} is promised until {days.short(loan.span.last)}. {advice}",
         field: "due",
       )
     }
   }
 
   db.instruments.put(tag, Instrument { ..instrument, calibration })
+  correct_lapses(edit db, tag, calibration, by)
+}
+
+// A certificate that's dated from before a loan corrects the one that its meter went out under.
+fn correct_lapses(edit db: State, tag: Str, calibration: Calibration, by: Signature) {
+  open = db.open_cases()
+  for at, id in open {
+    invariant every other: Text {
+      db.loans.row(other)
+        == if open[..at].has(other)
+            and (old db.loans).row(other) is some(was)
+            and was.instrument == tag
+            and was.progress is :back(away)
+            and calibration.done <= away.first {
+              some(Loan { ..was, lapsed_after: calibration.lapse_in(away) })
+            } else {
+              (old db.loans).row(other)
+            }
+    }
+
+    loan = db.loans.get(id) else continue
+    :back(stay) = loan.progress else continue
+    if loan.instrument != tag or stay.first < calibration.done { continue }
+
+    lapsed_after = calibration.lapse_in(stay)
+    if lapsed_after == loan.lapsed_after { continue }
+    db.loans.put(id, Loan { ..loan, lapsed_after })
+    record(edit db, id, by, match lapsed_after {
+      some(due) => "Correction: {tag} was only calibrated until {days.short(due)}."
+      none => "Correction: {tag} was calibrated for the whole loan."
+    })
+  }
 }
 
 // Its bookings stay, and go to the clerk's desk to be moved.
