@@ -3,8 +3,8 @@ import server/scenarios { TestClient }
 import ../share/days { on, span }
 import ./account { signed_in }
 import ./helpers {
-  Office, book_for, booking, delivering, file, job, listing, receiving, refusal, small_office,
-  stamp, wait_until,
+  Office, book_for, booking, calibrating, delivering, file, job, listing, receiving, refusal,
+  small_office, stamp, wait_until,
 }
 import ./main { play }
 import ./bookings { Choice }
@@ -192,5 +192,32 @@ test "a forgotten delivery can be recorded until the loan's last day" {
     shop = signed_in("sam")
     status = shop.post_call(delivering(shop, id, "03-05")).status()
     expect status == if today == "04-12" { 200 } else { 400 }
+  })
+}
+
+test "a delivery can't be dated before a day when the meter was being calibrated" {
+  play(() => {
+    Office { clerk, shop } = small_office()
+    id = book_for(clerk, "100001", "CM-101", 0)
+    wait_until("03-10")
+    shop.send(calibrating(shop, "CM-101", "03-09", "12-31"))
+    expect refusal(shop, delivering(shop, id, "03-08"))
+      == "CM-101 was in the shop to be calibrated on Tue 9 Mar."
+    shop.send(calibrating(shop, "CM-101", "03-08", "12-31"))
+    shop.send(delivering(shop, id, "03-08"))
+  })
+}
+
+test "a calibration can't be dated to when the meter was at a home, even once it's back" {
+  is_lent_again = each(false, true)
+  play(() => {
+    (Office { clerk, shop }, anns, _) = bo_follows_ann()
+    if is_lent_again { lend_again(clerk, anns) }
+    for day in ["03-05", "05-06"] {
+      expect refusal(shop, calibrating(shop, "CM-101", day, "12-31"))
+        == "CM-101 was at a home from Thu 4 Mar to Fri 7 May."
+    }
+
+    for day in ["03-04", "05-07"] { shop.send(calibrating(shop, "CM-101", day, "12-31")) }
   })
 }
