@@ -209,6 +209,10 @@ pub State is saved_state.Stored {
       proved require if before.has_valid_cases() and certificates.lapses_are_noted(before) {
         certificates.lapses_are_noted(after)
       }
+
+      proved require if certificates.never_calibrated_at_a_home(before) {
+        certificates.never_calibrated_at_a_home(after)
+      }
     }
   }
 
@@ -364,4 +368,5 @@ pub spec fn State.has_one_open_case_each(self) -> Bool {
 pub proof fn a_new_office_is_valid() {
   claim State {}.has_valid_cases() and State {}.has_one_open_case_each()
   claim certificates.lapses_are_noted(State {})
+  claim certificates.never_calibrated_at_a_home(State {})
 }
