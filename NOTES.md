@@ -18,6 +18,7 @@
 - No instrument is promised to two homes for the same day, even when clerks book at the same moment. The days for delivery and return count.
 - No instrument is at two homes. One that's late coming back can't be delivered to the next, and a delivery can't be dated before it came back. That holds even if the first home has since been lent another meter.
 - No instrument is promised for a day past its calibration date.
+- An instrument's calibration isn't dated between a delivery and its return, whichever is entered first.
 - A booking runs from one official reading to the next, with time for delivery and return.
 - A refused change leaves the booking and its hold as they were. A swap moves both loans or neither.
 

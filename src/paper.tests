@@ -219,6 +219,7 @@ fn Paper.may_deliver(self, card: Card, day: Date) -> Bool {
   trip.progress is :booked
     and trip.span.first <= day <= @today <= trip.span.last
     and day <= @readings_of(card).first
+    and @meter(trip.tag).done <= day
     and not @meter(trip.tag).is_faulty
     and was_in_the_shop
 }
@@ -241,7 +242,7 @@ fn Paper.may_calibrate(self, tag: Str, done: Date, due: Date) -> Bool {
   @trips(tag).all(trip => match trip.progress {
     :booked => trip.span.last <= due
     :out(since) => trip.span.last <= due and done <= since
-    :back(_) => true
+    :back(stay) => done <= stay.first or stay.last <= done
   })
 }
 

@@ -95,6 +95,14 @@ fn check_was_on_the_shelf(db: State, tag: Str, day: Date) {
       fail calls.invalid("{tag} was at another home until {days.short(stay.last)}.", field: "day")
     }
   }
+
+  calibrated = calibration_of(db, tag).done
+  if day < calibrated {
+    fail calls.invalid(
+      "{tag} was in the shop to be calibrated on {days.short(calibrated)}.",
+      field: "day",
+    )
+  }
 }
 
 export mutation receive(

@@ -36,6 +36,23 @@ export mutation calibrate(
   (tag, instrument) = (seen.value.tag, unchanged(db, user, seen))
   by = office.signature(db, user, now, zone)
   calibration = certificate(done, due, by.today)
+  check_fits_loans(db, tag, calibration)
+  db.instruments.put(tag, Instrument { ..instrument, calibration })
+  correct_lapses(edit db, tag, calibration, by)
+}
+
+fn check_fits_loans(db: State, tag: Str, calibration: Calibration) {
+  claim every id: Text {
+    if succeeds and db.loans.row(id) is some(loan) and loan.instrument == tag {
+      match loan.progress {
+        :booked => loan.span.last <= calibration.due
+        :out(since) => calibration.done <= since and loan.span.last <= calibration.due
+        :back(stay) => calibration.done <= stay.first or stay.last <= calibration.done
+      }
+    }
+  }
+
+  Calibration { done, due } = calibration
   for (_, loan) in promises.of(db, tag) {
     if loan.progress is :out(since) and since < done {
       fail calls.invalid(
@@ -58,8 +75,14 @@ export mutation calibrate(
     }
   }
 
-  db.instruments.put(tag, Instrument { ..instrument, calibration })
-  correct_lapses(edit db, tag, calibration, by)
+  for (_, stay) in db.stays_of(tag) {
+    if stay.first < done and done < stay.last {
+      fail calls.invalid(
+        "{tag} was at a home from {days.short(stay.first)} to {days.short(stay.last)}.",
+        field: "done",
+      )
+    }
+  }
 }
 
 // A certificate that's dated from before a loan corrects the one that its meter went out under.
