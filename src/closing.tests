@@ -1,6 +1,6 @@
 import calls { ExportCall }
 import test_tabs { css }
-import server/scenarios { TestClient }
+import server/scenarios { TestClient, wait }
 import ../share/days { on, span }
 import ./account { joined, signed_in }
 import ./helpers {
@@ -149,5 +149,35 @@ test "a meter settles nothing while its certificate is corrected to end before t
     closed = file(clerk, id)
     shop.send(calibrating(shop, "CM-101", "01-04", "04-07"))
     expect file(clerk, id) == closed
+  })
+}
+
+test "a clerk is stopped if the customer corrects a reading as she closes the case" with test_tabs {
+  play(() => {
+    id = book_for(small_office().clerk, "100001", "CM-101", 0)
+    wait_until("04-09")
+    (shop, ann) = (signed_in("sam"), joined("ann"))
+    shop.send(delivering(shop, id, "03-05"))
+    shop.send(receiving(shop, id, "04-09"))
+    ann.send(entering("03-08", 4000, 40))
+    ann.send(entering("04-08", 4500, 540))
+
+    tab = signed_in("cleo").open_tab("/cases/{id}")
+    tab.type("Credit, $", "0")
+    tab.type("Note to the customer", "The meters agree.")
+    ann.send(Server.readings.remove(id, Seen.of(file(ann, id).readings[1])))
+    ann.send(entering("04-08", 4500, 440))
+    wait(15s)
+    tab.click("Close the case")
+    expect file(ann, id).status is :back
+    expect tab.texts(css(".mismatch")) == [
+      "The reading entered for Thu 8 Apr is 4,500 on the billing meter and 440 on the check meter.",
+    ]
+
+    tab.type("Check, Thu 8 Apr", "440")
+    tab.type("Credit, $", "100")
+    expect tab.count(css(".mismatch")) == 0
+    tab.click("Close the case")
+    expect file(ann, id).stage is :settled(found) and found.closing.check == 440
   })
 }
