@@ -168,6 +168,18 @@ test "what the rules let someone do to a case works, and the rest is refused wit
   })
 }
 
+test "whatever changes a case stops a decision that was made before it" {
+  set_time_limit(2m)
+  (action, status) = (each(Action.all), each(Status.all))
+  play(() => {
+    (scene, admin) = (Scene(status), signed_in("admin"))
+    before = file(admin, id)
+    scene.try_step(admin, :act(action))
+    after = file(admin, id)
+    expect (after.stamp == before.stamp) == (after == before)
+  })
+}
+
 // ## A closed case never changes
 
 type ReadingIndex = Int where 0 <= it <= 3
