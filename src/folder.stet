@@ -4,18 +4,20 @@ import time { Date }
 import server/private_rows { Private }
 import ../share/days
 import ../share/days { Span }
+import ../share/figures { Reading }
 import ./case { Case, Event }
 import ./loan { days_needed, Loan }
 import ./records { Account, Round }
 import ./state { State }
 
 // A case as someone saw it. `revision` counts the lines of its history, so any change that a
-// decision could depend on moves it, even one that's then changed back.
-pub data Stamp { id: Text, revision: Int }
+// decision could depend on moves it, even one that's then changed back. Readings have no lines
+// there, so they're compared themselves.
+pub data Stamp { id: Text, revision: Int, readings: List<Reading> }
 
 pub data Folder { id: Text, revision: Int, case: Case, account: Account, round: Round, loan: Loan? }
 
-pub fn Folder.stamp(self) -> Stamp { Stamp { id: @id, revision: @revision } }
+pub fn Folder.stamp(self) -> Stamp { Stamp { id: @id, revision: @revision, readings: @case.readings } }
 
 pub spec fn Folder.is_from(self, db: State) -> Bool {
   db.case_at(@id) == @case

@@ -18,7 +18,10 @@ test "an account has one open case at a time, and only its customer or a clerk o
     expect ann.send(opening) == "100001-1"
     expect refusal(staff.clerk, opening) == "Case 100001-1 is already open on this account."
 
-    dropping = Server.requests.drop(Seen.of(Stamp { id: "100001-1", revision: 1 }), "My mistake.")
+    dropping = Server.requests.drop(
+      Seen.of(Stamp { id: "100001-1", revision: 1, readings: [] }),
+      "My mistake.",
+    )
     expect bo.send(dropping) fails e and e.kind is :not_found
     ann.send(dropping)
     expect refusal(ann, dropping) == "This case has been closed."

@@ -85,6 +85,12 @@ pub view ClosingSection(file: CaseFile) {
           </div>
         }
       </Comparison>
+      // Once she has begun to type, a reading that's added or corrected doesn't reach her fields.
+      for reading in file.readings if differs_from(@draft, file, reading) {
+        <p class="alert warning mismatch">
+          "The reading entered for {days.short(reading.day)} is {reading.billing.with_commas()} on the billing meter and {reading.check.with_commas()} on the check meter."
+        </p>
+      }
       <div class="amount-and-words">
         <Field label="Credit, $" value={edit @draft.credit} inputmode="decimal" required/>
         <div>
@@ -112,6 +118,16 @@ fn suggest(edit draft: Draft<Decision>, file: CaseFile) {
       draft.billing_closing.set(reading.billing)
       draft.check_closing.set(reading.check)
     }
+  }
+}
+
+fn differs_from(draft: Draft<Decision>, file: CaseFile, reading: Reading) -> Bool {
+  if reading.day == file.period.first {
+    draft.billing_opening.value() != reading.billing or draft.check_opening.value() != reading.check
+  } else if reading.day == file.period.last {
+    draft.billing_closing.value() != reading.billing or draft.check_closing.value() != reading.check
+  } else {
+    false
   }
 }
 
