@@ -11,6 +11,7 @@ import ./main { play }
 import ./bookings
 import ./cases
 import ./readings { entering }
+import ./troubles { Trouble }
 import ./workshop
 
 with scenarios
@@ -175,5 +176,31 @@ test "a move on one round leaves another's cases alone" {
       )
     )
     expect file(clerk, before.stamp.id) == before
+  })
+}
+
+fn previewed(clerk: TestClient, index: Int, from: Str, to: Str) -> List<Trouble> {
+  reading = ReadingDay { round: 1, index, day: on(from) }
+  :possible(_, uncovered) =
+    clerk.send(Server.desk.preview_move(reading, on(to))) else panic("it was refused")
+  uncovered.map(it => it.trouble)
+}
+
+test "a preview lists a loan whose delivery the shop hasn't recorded yet" {
+  play(() => {
+    clerk = small_office().clerk
+    _ = book_for(clerk, "100001", "CM-101", 0)
+    wait_until("03-09")
+    expect previewed(clerk, 1, "04-08", "04-20") == [:misses_closing]
+  })
+}
+
+test "a preview doesn't list a loan that only misses its other reading" {
+  play(() => {
+    clerk = small_office().clerk
+    _ = book_for(clerk, "100001", "CM-101", 0)
+    clerk.send(moving(1, "04-08", "04-13"))
+    expect previewed(clerk, 0, "03-08", "03-09").is_empty()
+    expect previewed(clerk, 0, "03-08", "03-05") == [:misses_opening]
   })
 }
