@@ -62,10 +62,8 @@ export query preview_move(
   day: Date,
 ) -> Preview {
   claim every id: Text {
-    if succeeds
-        and result is :possible(_, uncovered)
-        and would_be_left_short(db, id, reading, day, office.today(now, zone)) {
-      any found in uncovered { found.stamp.id == id }
+    if succeeds and result is :possible(_, uncovered) {
+      (any found in uncovered { found.stamp.id == id }) == would_miss(db, id, reading, day)
     }
   }
 
@@ -85,23 +83,10 @@ export query preview_move(
   :possible(loan_count: affected.size, uncovered: uncovered)
 }
 
-// This leaves out a booking that has already missed its delivery, and is on the desk for that.
-spec fn would_be_left_short(
-  db: State,
-  id: Str,
-  reading: ReadingDay,
-  day: Date,
-  today: Date,
-) -> Bool {
-  case = db.case_at(id) else return false
-  loan = db.loans.row(id) else return false
-  readings = db.rounds.row(reading.round)?.period(loan.period) else return false
-  opening = if reading.index == loan.period { day } else { readings.first }
-  closing = if reading.index == loan.period + 1 { day } else { readings.last }
-  case.stage is :held(_)
-    and case.kept_period is none
+spec fn would_miss(db: State, id: Str, reading: ReadingDay, day: Date) -> Bool {
+  db.is_open(id)
+    and db.loans.row(id) is some(loan)
     and db.accounts.row(loan.account)?.round == reading.round
     and loan.period <= reading.index <= loan.period + 1
-    and not (loan.progress is :booked and opening < today)
-    and not (loan.arrives_for(opening) and loan.stays_for(closing))
+    and not (loan.arrives_for(day) and loan.stays_for(day))
 }
