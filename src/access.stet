@@ -101,7 +101,7 @@ pub fn all_folders(db: State, user: User) -> List<Folder> {
 
 pub fn open_folders(db: State, user: User) -> List<Folder> {
   claim if succeeds {
-    every found in result { found.is_from(db) }
+    every found in result { found.is_from(db) and db.is_open(found.id) }
   }
 
   claim every id: Text {

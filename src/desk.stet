@@ -76,10 +76,11 @@ export query preview_move(
     return :refused(refusal.message)
   }
 
-  uncovered = affected
-    .filter_map(folder => troubles.problem(db, Folder { ..folder, round: copy moved }, today))
-    .filter(it => it.trouble is :misses_opening | :misses_closing)
+  uncovered = affected.filter_map(
+    folder => troubles.missed_reading(db, Folder { ..folder, round: copy moved }, day, today)
+  )
 
+  prove every found in uncovered { would_miss(db, found.stamp.id, reading, day) }
   :possible(loan_count: affected.size, uncovered: uncovered)
 }
 

@@ -17,7 +17,9 @@ pub data Stamp { id: Text, revision: Int, readings: List<Reading> }
 
 pub data Folder { id: Text, revision: Int, case: Case, account: Account, round: Round, loan: Loan? }
 
-pub fn Folder.stamp(self) -> Stamp { Stamp { id: @id, revision: @revision, readings: @case.readings } }
+pub fn Folder.stamp(self) -> Stamp {
+  Stamp { id: @id, revision: @revision, readings: @case.readings }
+}
 
 pub spec fn Folder.is_from(self, db: State) -> Bool {
   db.case_at(@id) == @case

@@ -40,7 +40,27 @@ pub fn problem(db: State, folder: Folder, today: Date) -> Problem? {
 
   if not folder.case.is_open() { return none }
   loan = try folder.loan
-  trouble = try trouble_with(db, loan, folder.period(), today)
+  Problem(db, folder, loan, try trouble_with(db, loan, folder.period(), today), today)
+}
+
+// The problem that a case's loan has if it isn't there for this one of its readings.
+pub fn missed_reading(db: State, folder: Folder, day: Date, today: Date) -> Problem? {
+  claim (result is not none)
+    == (folder.loan is some(loan) and not (loan.arrives_for(day) and loan.stays_for(day)))
+  claim if result is some(found) { found.stamp.id == folder.id }
+
+  loan = try folder.loan
+  if loan.covers(Span.of(day)) { return none }
+  trouble: Trouble = if loan.covers_opening(Span.of(day)) {
+    :misses_closing
+  } else {
+    :misses_opening
+  }
+
+  Problem(db, folder, loan, trouble, today)
+}
+
+fn Problem.new(db: State, folder: Folder, loan: Loan, trouble: Trouble, today: Date) -> Problem {
   Problem {
     stamp: folder.stamp(),
     holder: folder.account.holder,
@@ -57,7 +77,7 @@ fn trouble_with(db: State, loan: Loan, period: Span, today: Date) -> Trouble? {
   claim (result is not none) == needs_attention(db, loan, period, today)
   claim if result is some(trouble) { has_trouble(db, loan, period, today, trouble) }
 
-  // The preview of a move lists just these two, so only lateness may be reported in their place.
+  // Only lateness may be reported in place of a missed reading.
   claim (result is some(:misses_opening | :misses_closing))
     == (not loan.is_there_for(period)
       and not has_trouble(db, loan, period, today, :undelivered)
