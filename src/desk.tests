@@ -4,13 +4,15 @@ import server/scenarios { TestClient }
 import ../share/days { on, span }
 import ./account { signed_in }
 import ./helpers {
-  Office, adding_meter, book_for, delivering, file, listing, moving, receiving, small_office,
-  wait_until,
+  Office, adding_meter, book_for, delivering, file, listing, moving, receiving, request_for,
+  small_office, stamp, wait_until,
 }
 import ./main { play }
-import ./bookings
+import ./bookings { Choice }
 import ./cases
 import ./readings { entering }
+import ./planner
+import ./requests
 import ./troubles { Trouble }
 import ./workshop
 
@@ -202,5 +204,20 @@ test "a preview doesn't list a loan that only misses its other reading" {
     clerk.send(moving(1, "04-08", "04-13"))
     expect previewed(clerk, 0, "03-08", "03-09").is_empty()
     expect previewed(clerk, 0, "03-08", "03-05") == [:misses_opening]
+  })
+}
+
+test "a booking four periods ahead can still be lengthened once an earlier period has reopened" {
+  play(() => {
+    clerk = small_office().clerk
+    wait_until("03-05")
+    id = clerk.send(Server.requests.open("100001", request_for(4)))
+    slot = clerk.send(Server.planner.plan(id)).sheets[3].slot
+    clerk.send(Server.bookings.book(stamp(clerk, id), Choice { slot, instrument: "CM-101" }))
+    clerk.send(moving(0, "03-08", "03-22"))
+    clerk.send(moving(5, "08-09", "08-23"))
+    expect remedies_of(only_problem(clerk))
+      == ["CM-101 6 Jul – 25 Aug free", "CM-102 6 Jul – 25 Aug free"]
+    take_first_remedy(clerk)
   })
 }
