@@ -22,6 +22,14 @@ pub data Choice { slot: Slot, instrument: Text, swap: Swap? = none }
 pub fn slots_for(folder: Folder, today: Date) -> List<Slot> {
   claim every slot in result { spans_its_readings(folder, slot) }
 
+  // A booking can be changed within its own period for as long as there's time to deliver.
+  claim if folder.loan is some(loan)
+      and loan.progress is :booked
+      and folder.round.period(loan.period) is some(readings)
+      and days.working_before(readings.first, since: today) >= 2 {
+    any slot in result { slot.period == loan.period }
+  }
+
   ahead = slots_from(folder.round, today)
   loan = folder.loan else return ahead
   kept = [loan.period, loan.period + 1].filter_map(period => kept_slot(folder, loan, period, today))
