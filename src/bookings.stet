@@ -13,6 +13,7 @@ import ./offers
 import ./offers { Need, Obstacle, Swap, Verdict }
 import ./office
 import ./promises
+import ./records { Round }
 import ./state { State }
 
 // What a clerk picked. It has the dates that she was shown, in case a reading day has moved since.
@@ -34,10 +35,22 @@ pub fn slots_for(folder: Folder, today: Date) -> List<Slot> {
   loan = folder.loan else return ahead
   kept = [loan.period, loan.period + 1].filter_map(period => kept_slot(folder, loan, period, today))
   match loan.progress {
-    :booked => kept + ahead
+    :booked => kept + with_period(ahead, folder.round, loan.period, today)
     :out(_) => kept
     :back(_) => ahead
   }
+}
+
+// A booking's own period may no longer be among the next four, if an earlier reading was put off.
+fn with_period(take slots: List<Slot>, round: Round, period: Int, today: Date) -> List<Slot> {
+  readings = round.period(period) else panic("a reading day is never removed")
+  needed = days_needed(readings)
+  proof days.has_time_from(today, needed.first, readings.first)
+  if today <= needed.first and not slots.any(slot => slot.period == period) {
+    slots.push(Slot { period, readings, needed })
+  }
+
+  slots
 }
 
 fn kept_slot(folder: Folder, loan: Loan, period: Int, today: Date) -> Slot? {

@@ -148,6 +148,9 @@ fn Paper.slot_for(self, card: Card, period: Int, tag: Str) -> Slot? {
   slot = @slot(card.account, period)
   is_out = card.status() is :out
   if not is_out and @next_periods(card.account).has(period) { return slot }
+  if card.status() is :booked and period == card.period and @today <= slot.needed.first {
+    return slot
+  }
 
   trip = try card.trip
   is_under_way = match trip.progress {

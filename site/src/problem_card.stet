@@ -106,5 +106,5 @@ fn last_resort(problem: Problem) -> Str {
     return "It can't stay any longer. Once it's back, lend again for a later period."
   }
 
-  "Nothing is free, even with a swap."
+  "Nothing is free for these readings or later ones, even with a swap."
 }
