@@ -1,7 +1,7 @@
 import server/scenarios { wait }
 import ../share/days { on, span }
 import ./account { joined }
-import ./helpers { file, home_of, refusal, request_for, small_office, stamp }
+import ./helpers { file, home_of, refusal, request_for, small_office, stamp, withdrawing }
 import ./households { Details }
 import ./main { play }
 import ./overviews
@@ -77,5 +77,20 @@ test "a withdrawn case keeps its dates and its round when the account moves to a
     expect file(clerk, id).period == span("03-08", "04-08")
     expect file(clerk, id).household.round_name == "North"
     expect clerk.send(Server.overviews.one("100001")).household.round_name == "South"
+  })
+}
+
+test "a customer can't pile up cases, and nobody else is held up when they try" {
+  play(() => {
+    (clerk, ann, bo) = (small_office().clerk, joined("ann"), joined("bo"))
+    opening = Server.requests.open("100001", request_for(0))
+    for _ in 0..15 { ann.send(withdrawing(ann, ann.send(opening))) }
+    expect refusal(ann, opening)
+      == "This account has had too many changes today. Try again tomorrow, or ask the billing office."
+
+    _ = bo.send(Server.requests.open("100002", request_for(0)))
+    ann.send(withdrawing(ann, clerk.send(opening)))
+    wait(24h)
+    expect ann.send(opening) == "100001-17"
   })
 }
