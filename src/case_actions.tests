@@ -107,7 +107,10 @@ fn Scene.perform(self, client: TestClient, action: Action) {
   trip = listed.all.first().map(it => Seen.of(it)) else @old_job
   match action {
     :open_another => _ = client.send(Server.requests.open("100001", request_for(2)))
-    :correct => _ = client.send(Server.requests.correct(id, Edit.of(shown.request, request_for(2))))
+    :correct => {
+      larger = request_for(2, amount: shown.request.amount + 1)
+      _ = client.send(Server.requests.correct(id, Edit.of(shown.request, larger)))
+    }
     :book => client.send(booking(@staff.clerk, id, "CM-102", 2))
     :lengthen => {
       slot = Slot { period: 1, readings: span("03-09", "05-10"), needed: span("03-04", "05-12") }
@@ -180,6 +183,21 @@ test "whatever changes a case stops a decision that was made before it" {
   })
 }
 
+test "nothing that a customer repeats adds over 30 lines to a history in a day" {
+  set_time_limit(2m)
+  status = each(Status.all)
+  repeatable = Action.all.filter(it => is_for(:customer, it) and it is not :withdraw)
+  play(() => {
+    (scene, ann) = (Scene(status), joined("ann"))
+    before = ann.send(Server.cases.history(id)).size
+    for _ in 0..35 {
+      for action in repeatable { scene.try_step(ann, :act(action)) }
+    }
+
+    expect ann.send(Server.cases.history(id)).size <= before + 30
+  })
+}
+
 // ## A closed case never changes
 
 type ReadingIndex = Int where 0 <= it <= 3
@@ -193,22 +211,22 @@ type Step =
 
 type Steps = List<Step> where it.size <= 10
 
-fn Scene.try_step(self, admin: TestClient, step: Step) {
-  @take_step(admin, step) catch e { expect e.kind is :invalid }
+fn Scene.try_step(self, client: TestClient, step: Step) {
+  @take_step(client, step) catch e { expect e.kind is :invalid }
 }
 
-fn Scene.take_step(self, admin: TestClient, step: Step) {
+fn Scene.take_step(self, client: TestClient, step: Step) {
   match step {
-    :act(action) => @perform(admin, action)
+    :act(action) => @perform(client, action)
     :move_reading(index, by) => {
-      day = admin.send(Server.rounds.list())[0].readings[index]
+      day = client.send(Server.rounds.list())[0].readings[index]
       seen = Seen.of(ReadingDay { round: 1, index, day })
-      admin.send(Server.rounds.move_reading(seen, days.plus(day, by)))
+      client.send(Server.rounds.move_reading(seen, days.plus(day, by)))
     }
     :move_to_another_round => {
-      round = admin.send(Server.rounds.add("South", on("03-22")))
+      round = client.send(Server.rounds.add("South", on("03-22")))
       change = Edit.of(home_of("ann"), Details { ..home_of("ann"), round })
-      _ = admin.send(Server.households.update("100001", change))
+      _ = client.send(Server.households.update("100001", change))
     }
     :restart => {
       kill()
