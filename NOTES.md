@@ -44,7 +44,8 @@
 - Moving a reading day changes no loan by itself. The loans that no longer cover it wait on the clerk's desk, each with its remedies.
 - Once a meter is at the home, its loan can be lengthened, but not given another instrument or canceled.
 - A swap moves one other booking to another instrument, for the same dates, and only if its meter isn't due to have left yet.
-- A loan can be asked for in any of the round's next four periods, even one that's fully booked. A request reserves nothing.
+- A loan can be asked for in any of the round's next four periods, even one that's fully booked. A request reserves nothing. A booking can be changed within its own period too, while there's time to deliver.
+- Once an account's cases have had 30 lines of history in a day, its customer can't open or correct a request until the next day. They can still withdraw and enter readings, and a clerk has no limit.
 - A reading day can be moved until a week after it, to a day that hasn't passed and is between its neighbors.
 - A calibration can't be shortened to end before a loan does, and lasts five years at most.
 - A certificate that's dated on or before a meter's delivery corrects the one that it went out under. While the case is open, that can stop a finding or allow one, and the history says so.

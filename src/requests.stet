@@ -25,6 +25,7 @@ export mutation open(
   }
 
   check_slot(db.round_of(account), request.period, by.today)
+  check_allowance(db, user, number, by.today)
   add_case(edit db, number, request, by)
 }
 
@@ -61,6 +62,7 @@ export mutation correct(
   request = change.over(folder.case.request)
   if request == folder.case.request { return request }
   check_slot(folder.round, request.period, by.today)
+  check_allowance(db, user, folder.case.account, by.today)
   save(edit db, id, Case { ..folder.case, request })
   record(edit db, id, by, "Changed the request, disputing {dollars(request.amount)}.")
   request
@@ -108,6 +110,19 @@ fn check_slot(round: Round, period: Int, today: Date) {
     fail calls.invalid(
       "A meter can't be delivered for those dates. Choose other ones.",
       field: "period",
+    )
+  }
+}
+
+// A case and its history are kept for good, so without this one customer could fill the server.
+const max_lines_a_day = 30
+
+fn check_allowance(db: State, user: User, number: Str, today: Date) {
+  if access.has_duty(user, :billing) { return }
+  lines = access.folders_of(db, user, number).flat_map(it => access.history(db, user, it.id))
+  if lines.count(line => line.day == today) >= max_lines_a_day {
+    fail calls.invalid(
+      "This account has had too many changes today. Try again tomorrow, or ask the billing office."
     )
   }
 }
