@@ -2,8 +2,13 @@ import calls { ExportCall }
 import server/scenarios
 import ../share/days { on }
 import ./account { joined }
-import ./helpers { Office, book_for, delivering, file, refusal, small_office, wait_until }
+import ./helpers {
+  Office, book_for, booking, delivering, file, job, refusal, request_for, small_office, wait_until,
+}
 import ./main { play }
+import ./offers { Swap }
+import ./requests
+import ./trips
 
 pub fn entering(day: Str, billing: Int, check: Int) -> ExportCall<()> {
   Server.readings.add("100001-1", Reading { day: on(day), billing, check })
@@ -33,5 +38,23 @@ test "readings are from days that the meter was there, and only count up" with s
 
     ann.send(removing)
     expect file(ann, id).readings.map(it => it.day) == [on("03-09")]
+  })
+}
+
+test "a home whose meter is swapped doesn't keep the other meter's readings" with scenarios {
+  play(() => {
+    (Office { clerk, shop }, ann) = (small_office(), joined("ann"))
+    id = book_for(clerk, "100001", "CM-101", 0)
+    bos = clerk.send(Server.requests.open("100002", request_for(0)))
+    wait_until("03-04")
+    shop.send(delivering(shop, id, "03-04"))
+    ann.send(entering("03-04", 4000, 900))
+    shop.send(Server.trips.undo(job(shop, id)))
+    clerk.send(booking(clerk, bos, "CM-101", 0, Swap { case_id: id, holder: "ann", to: "CM-102" }))
+
+    wait_until("03-08")
+    shop.send(delivering(shop, id, "03-05"))
+    ann.send(entering("03-08", 4050, 12))
+    expect file(ann, id).readings.map(it => it.check) == [12] and file(ann, id).on_hold == 120.5
   })
 }
