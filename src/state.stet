@@ -205,6 +205,8 @@ pub State is saved_state.Stored {
         promises.never_past_calibration(after)
       }
 
+      proved require if before.has_valid_cases() { readings_go_with_their_meter(before, after) }
+
       // The shop's records of trips and of calibrations agree, in whichever order they're entered.
       proved require if before.has_valid_cases() and certificates.lapses_are_noted(before) {
         certificates.lapses_are_noted(after)
@@ -361,6 +363,17 @@ pub spec fn State.has_one_open_case_each(self) -> Bool {
   every a: Text {
     every b: Text {
       if a != b and @is_open(a) and @is_open(b) { @cases.row(a)?.owner != @cases.row(b)?.owner }
+    }
+  }
+}
+
+// An open case that gives up an instrument keeps no readings to compare with the next one's.
+spec fn readings_go_with_their_meter(before: State, after: State) -> Bool {
+  every id: Text {
+    if before.loans.row(id) is some(was)
+        and after.loans.row(id)?.instrument != was.instrument
+        and after.is_open(id) {
+      after.case_at(id) is some(case) and case.readings.is_empty()
     }
   }
 }
