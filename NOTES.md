@@ -51,6 +51,7 @@
 - A certificate that's dated on or before a meter's delivery corrects the one that it went out under. While the case is open, that can stop a finding or allow one, and the history says so.
 - A delivery is recorded for a day from the loan's first to the opening reading. It can be undone for a week. A return can be undone until the case is closed, or the instrument is delivered, calibrated or promised for those days again.
 - A customer enters at most one pair of readings a day, in whole kWh, and they can't go backward. A dial that has rolled over is entered with a leading 1.
+- Undoing a trip, or giving it another date, leaves the readings as they are. They're cleared when a booking is changed, swapped or canceled.
 - A reading that's added or removed stops the next decision on that case from a screen that was already open. The closing form points out an entered reading that differs from the clerk's figures, and hers are the ones that count.
 - A case is closed with a finding only after the meter has come back, having been in place and in calibration for both readings. Otherwise the clerk lends again, which keeps the hold and clears the readings. The catalog then shows only the new loan.
 - A customer or a clerk can withdraw a case whenever its meter isn't at the home. That releases the hold with no credit, frees a booked instrument and takes its delivery off the shop's list. The history says who withdrew.

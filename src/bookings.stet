@@ -118,15 +118,16 @@ export mutation book(
       and loan.is_there_for(choice.slot.readings)
   }
 
-  // No other case changes, and nor does any other loan, except for a swapped one's instrument.
-  claim db.cases.differs_only_at(old db.cases, seen.value.id)
+  // No other case or loan changes, except for a swapped one's instrument and its readings of that.
   claim every id: Text {
     if succeeds and id != seen.value.id {
       if choice.swap is some(swap) and swap.case_id == id {
         (old db.loans).row(id) is some(was)
           and db.loans.row(id) == Loan { ..was, instrument: swap.to }
+          and (old db).case_at(id) is some(theirs)
+          and db.case_at(id) == Case { ..theirs, readings: [] }
       } else {
-        db.loans.row(id) == (old db.loans).row(id)
+        db.loans.row(id) == (old db.loans).row(id) and db.case_at(id) == (old db).case_at(id)
       }
     }
   }
@@ -139,7 +140,11 @@ export mutation book(
   by = office.signature(db, user, now, zone)
   folder.check_is_as(seen)
   check_is_offered(db, folder, choice, by.today)
-  if choice.swap is some(swap) { make_swap(edit db, swap, by) }
+  if choice.swap is some(swap) {
+    theirs = access.folder(db, user, swap.case_id)
+    make_swap(edit db, theirs, swap.to, by)
+  }
+
   make_booking(edit db, folder, choice, by)
 }
 
@@ -193,14 +198,18 @@ fn explain(obstacle: Obstacle) -> Text {
   }
 }
 
-fn make_swap(edit db: State, swap: Swap, by: Signature) {
-  loan = db.loans.get(swap.case_id) else panic("the swap has just been checked")
-  db.loans.put(swap.case_id, Loan { ..loan, instrument: swap.to })
+fn make_swap(edit db: State, folder: Folder, to: Str, by: Signature) {
+  Folder { id, case, .. } = folder
+  loan = folder.loan else panic("the swap has just been checked")
+  db.loans.put(id, Loan { ..loan, instrument: to })
+
+  // A delivery that was undone may have left readings of the meter that's being given up.
+  save(edit db, id, Case { ..case, readings: [] })
   record(
     edit db,
-    swap.case_id,
+    id,
     by,
-    "Changed the check meter from {loan.instrument} to {swap.to}, for the same dates.",
+    "Changed the check meter from {loan.instrument} to {to}, for the same dates.",
   )
 }
 
