@@ -161,6 +161,8 @@ test "a meter that came back early needs attention, and isn't ready to close" wi
     expect tab.texts(css(".trouble")) == ["CM-101 came back before the reading on Thu 8 Apr."]
     expect tab.count(css("#returned li")) == 0
     clerk.send(entering("03-08", 4000, 10))
+    tab.reload()
+    expect tab.screen().contains("will be cleared")
     tab.visit("/cases/{id}/book")
     expect tab.has_text(css(".alert"), "will be cleared")
   })
