@@ -4,15 +4,17 @@ import server/scenarios { TestClient }
 import ../share/days { on, span }
 import ./account { signed_in }
 import ./helpers {
-  Office, adding_meter, book_for, delivering, file, listing, moving, receiving, request_for,
+  Office, adding_meter, book_for, delivering, file, job, listing, moving, receiving, request_for,
   small_office, stamp, wait_until,
 }
 import ./main { play }
 import ./bookings { Choice }
 import ./cases
+import ./folder { Status }
 import ./readings { entering }
 import ./planner
 import ./requests
+import ./trips
 import ./troubles { Trouble }
 import ./workshop
 
@@ -165,6 +167,27 @@ test "a meter that came back early needs attention, and isn't ready to close" wi
     expect tab.screen().contains("will be cleared")
     tab.visit("/cases/{id}/book")
     expect tab.has_text(css(".alert"), "will be cleared")
+  })
+}
+
+test "each screen that books warns just when that will clear the readings" with test_tabs {
+  set_time_limit(2m)
+  (status, is_from_desk) = (each(Status.booked, :out, :back), each(true, false))
+  play(() => {
+    Office { clerk, shop } = small_office()
+    id = book_for(clerk, "100001", "CM-101", 0)
+    wait_until("03-05")
+    shop.send(delivering(shop, id, "03-05"))
+    clerk.send(entering("03-05", 4000, 10))
+    if status is :booked { shop.send(Server.trips.undo(job(shop, id))) }
+    if status is :back { shop.send(receiving(shop, id, "03-05")) }
+    clerk.send(moving(1, "04-08", "04-13"))
+
+    tab = if is_from_desk { clerk.open_tab("/desk") } else { clerk.open_tab("/cases/{id}/book") }
+    is_warned = tab.screen().contains("will be cleared")
+    tab.click(if is_from_desk { "Apply CM-101 for ann" } else { "Book CM-101" })
+    expect file(clerk, id).is_covered
+    expect is_warned == file(clerk, id).readings.is_empty()
   })
 }
 
