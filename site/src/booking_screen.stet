@@ -9,6 +9,7 @@ import ../../src/bookings { Choice }
 import ../../src/offers { Obstacle }
 import ../../src/planner { Offer, Sheet }
 import ./layout { Shell }
+import ./readings_section { ClearingWarning }
 import ./stock_lane { Legend, StockLane }
 import ./timeline { Bar, Lane, Mark, Timeline }
 
@@ -47,11 +48,7 @@ view BookingScreen(id: Text, edit period: Int? = none) at "/cases/{id}/book" in 
       if @file.on_hold > 0 { "stays on hold" } else { "goes on hold when you book" }
     </p>
   </hgroup>
-  if @file.status is :back and not @file.readings.is_empty() {
-    <p class="alert warning">
-      "A new loan starts the comparison afresh, so the readings from the last one will be cleared."
-    </p>
-  }
+  <ClearingWarning stamp={@file.stamp} is_out={@file.status is :out}/>
   if @shown is some(sheet) {
     <tabs.Tabs
       id="slots"

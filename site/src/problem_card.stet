@@ -7,6 +7,7 @@ import ../../share/days { Span }
 import ../../share/frame { Frame }
 import ../../src/bookings { Choice }
 import ../../src/troubles { Problem }
+import ./readings_section { ClearingWarning }
 import ./timeline { Bar, Lane, LoanBar, Mark, Timeline }
 
 // A preview is of a move that hasn't been made, so its remedies have no buttons.
@@ -23,6 +24,9 @@ pub view ProblemCard(problem: Problem, today: Date, is_preview: Bool = false) {
     <div>
       <h3><a href="/cases/{problem.stamp.id}">{problem.holder}</a></h3>
       <p class="trouble">{describe_trouble(problem)}</p>
+      if not is_preview and not problem.remedies.is_empty() {
+        <ClearingWarning stamp={problem.stamp} is_out={problem.booking.progress is :out(_)}/>
+      }
       <ul class="remedies">
         for choice in problem.remedies key choice.instrument {
           <li>
