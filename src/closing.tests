@@ -181,3 +181,25 @@ test "a clerk is stopped if the customer corrects a reading as she closes the ca
     expect file(ann, id).stage is :settled(found) and found.closing.check == 440
   })
 }
+
+test "a finding at the edge of what's allowed doesn't contradict its figures" with test_tabs {
+  play(() => {
+    id = book_for(small_office().clerk, "100001", "CM-101", 0)
+    wait_until("04-09")
+    shop = signed_in("sam")
+    shop.send(delivering(shop, id, "03-05"))
+    shop.send(receiving(shop, id, "04-09"))
+    tab = signed_in("cleo").open_tab("/cases/{id}")
+    tab.type("Billing, Mon 8 Mar", "0")
+    tab.type("Check, Mon 8 Mar", "0")
+    tab.type("Billing, Thu 8 Apr", "1000")
+    tab.type("Check, Thu 8 Apr", "980")
+    expect tab.texts(css(".finding"))
+      == ["The billing meter reads high: +20 kWh (just over 2%), where 2% is allowed."]
+
+    tab.type("Billing, Thu 8 Apr", "11")
+    tab.type("Check, Thu 8 Apr", "10")
+    expect tab.texts(css(".finding"))
+      == ["The meters agree: +1 kWh (+10.0%), where 1 kWh is allowed."]
+  })
+}
