@@ -17,7 +17,7 @@ pub table Finding | label: Str {
   reads_low       | "The billing meter reads low"
 }
 
-pub const tolerance_percent = 2
+const tolerance_percent = 2
 
 // Readings are whole numbers, so two perfect meters can be 1 kWh apart.
 pub fn Usage.finding(self) -> Finding {
@@ -36,8 +36,11 @@ pub proof fn a_worse_meter_is_never_excused(check: Kwh, billing: Kwh, more: Kwh)
   }
 }
 
+// The figures that a customer is given for the finding.
+pub fn Usage.grounds(self) -> Text { "{@difference()}, where {tolerance_percent}% is allowed." }
+
 // As in "+48 kWh (+12.0%)".
-pub fn Usage.difference(self) -> Text {
+fn Usage.difference(self) -> Text {
   gap = (@billing - @check).abs()
   if gap == 0 { return "0 kWh" }
   sign = if @billing > @check { "+" } else { "−" }

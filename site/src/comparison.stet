@@ -3,7 +3,7 @@ import calls
 import editing { Draft }
 import ../../share/days
 import ../../share/figures { Money, Reading, dollars }
-import ../../share/usage { Usage, tolerance_percent }
+import ../../share/usage { Usage }
 import ../../src/case { Settlement }
 import ../../src/cases { CaseFile }
 import ../../src/closing { Decision }
@@ -156,7 +156,7 @@ view Comparison(usage: Usage?, billing: view(), check: view()) {
   if usage is some(both) {
     <p class="lead finding">
       <strong>"{both.finding().label}: "</strong>
-      "{both.difference()}, where {tolerance_percent}% is allowed."
+      {both.grounds()}
     </p>
   }
 }
