@@ -37,7 +37,10 @@ pub proof fn a_worse_meter_is_never_excused(check: Kwh, billing: Kwh, more: Kwh)
 }
 
 // The figures that a customer is given for the finding.
-pub fn Usage.grounds(self) -> Text { "{@difference()}, where {tolerance_percent}% is allowed." }
+pub fn Usage.grounds(self) -> Text {
+  allowed: Text = if @check * tolerance_percent < 100 { "1 kWh" } else { "{tolerance_percent}%" }
+  "{@difference()}, where {allowed} is allowed."
+}
 
 // As in "+48 kWh (+12.0%)".
 fn Usage.difference(self) -> Text {
@@ -46,7 +49,13 @@ fn Usage.difference(self) -> Text {
   sign = if @billing > @check { "+" } else { "−" }
   amount: Text = "{sign}{gap.with_commas()} kWh"
   if @check == 0 { return amount }
-  "{amount} ({sign}{(F64(gap) * 100.0 / F64(@check)).to_fixed(1)}%)"
+
+  percent = (F64(gap) * 100.0 / F64(@check)).to_fixed(1)
+  if percent == "{tolerance_percent}.0" and @finding() is not :agrees {
+    return "{amount} (just over {tolerance_percent}%)"
+  }
+
+  "{amount} ({sign}{percent}%)"
 }
 
 expect Usage { billing: 448, check: 400 }.difference() == "+48 kWh (+12.0%)"
