@@ -6,6 +6,7 @@ import ./households { Details }
 import ./main { play }
 import ./overviews
 import ./rounds
+import ./cases
 
 with scenarios
 
@@ -92,5 +93,21 @@ test "a customer can't pile up cases, and nobody else is held up when they try" 
     ann.send(withdrawing(ann, clerk.send(opening)))
     wait(24h)
     expect ann.send(opening) == "100001-17"
+  })
+}
+
+test "a closed case keeps the name and address that it was closed under" {
+  play(() => {
+    clerk = small_office().clerk
+    id = clerk.send(Server.requests.open("100001", request_for(0)))
+    corrected = Details { ..home_of("ann"), holder: "Anne" }
+    _ = clerk.send(Server.households.update("100001", Edit.of(home_of("ann"), corrected)))
+    clerk.send(withdrawing(clerk, id))
+    _ = clerk.send(Server.households.update("100001", Edit.of(corrected, home_of("di"))))
+    _ = clerk.send(Server.requests.open("100001", request_for(0)))
+
+    shown = file(clerk, id).household.details
+    expect shown.holder == "Anne" and shown.address == "1 ann Street"
+    expect clerk.send(Server.cases.list()).map(it => it.holder) == ["Anne", "di"]
   })
 }
