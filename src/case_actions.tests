@@ -207,6 +207,7 @@ type Step =
   | act(Action)
   | move_reading(index: ReadingIndex, by: DayCount)
   | move_to_another_round
+  | rename(is_address: Bool)
   | restart
 
 type Steps = List<Step> where it.size <= 10
@@ -225,14 +226,20 @@ fn Scene.take_step(self, client: TestClient, step: Step) {
     }
     :move_to_another_round => {
       round = client.send(Server.rounds.add("South", on("03-22")))
-      change = Edit.of(home_of("ann"), Details { ..home_of("ann"), round })
-      _ = client.send(Server.households.update("100001", change))
+      edit_account(client, it => Details { ..it, round })
     }
+    :rename(true) => edit_account(client, it => Details { ..it, address: "{it.address}!" })
+    :rename(false) => edit_account(client, it => Details { ..it, holder: "{it.holder}!" })
     :restart => {
       kill()
       start([])
     }
   }
+}
+
+fn edit_account(clerk: TestClient, edited: fn(Details) -> Details) {
+  saved = clerk.send(Server.overviews.one("100001")).household.details
+  _ = clerk.send(Server.households.update("100001", Edit.of(saved, edited(saved))))
 }
 
 // A closed case on its own screen, in the list of cases and on its account.
