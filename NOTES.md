@@ -1,7 +1,6 @@
 # Notes
 
 ## Open questions
-- **Should a closed case keep the name and address that it was closed under?** They belong to the account, so for now a clerk's correction to either shows on its closed cases too.
 - **May `State.invariants` look inside cases?** A new release could then test the holds in its saved data as it starts, as it tests the promises. That adds an exception to the privacy claim in src/main.stet, so for now holds are only checked as they change.
 
 ## Rules that must always hold
@@ -29,7 +28,7 @@
 - An account has one open case at most.
 
 ### Closed cases
-- A closed case never changes, and that includes its dates, its round, its loan and its history.
+- A closed case never changes, and that includes its name and address, its dates, its round, its loan and its history. A case that was closed before names were saved with it shows its account's, and so does the catalog.
 - A withdrawn case keeps the two reading days that it showed just before, wherever it's shown. Those are its booking's if it had one, and otherwise its request's. A case that the first release withdrew has no saved days, and still shows its round's.
 
 ## Other rules that a user would notice

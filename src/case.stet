@@ -3,6 +3,7 @@ import json { Json }
 import time { Date }
 import ../share/days { Span }
 import ../share/figures { Money, Reading }
+import ./records { Name }
 
 pub type Amount = Money where 0 < it <= 100_000, "Enter an amount from $0.01 to $100,000."
 
@@ -16,6 +17,9 @@ pub data Settlement { opening: Reading, closing: Reading, credit: Money, note: R
 
 pub type Stage = requested | held(since: Date) | settled(Settlement) | dropped(reason: Remark)
 
+// Whose case it is, as the screens show it.
+pub data Heading { holder: Name, address: Name }
+
 pub data Case {
   account: Text,
   round: Int,  // The account may move to another once the case is closed.
@@ -25,6 +29,8 @@ pub data Case {
   readings: List<Reading> = [],
   // The reading days that it had when it was withdrawn. The first release didn't save these.
   kept_period: Span? = none,
+  // What it was closed under. Cases that an earlier release closed don't have this.
+  kept_heading: Heading? = none,
 } where if stage is :settled(settlement) { 0 <= settlement.credit <= request.amount }
 
 pub fn Case.is_open(self) -> Bool { @stage is :requested | :held(_) }

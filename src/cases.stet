@@ -5,7 +5,7 @@ import server/backend { Now, ServerZone, User }
 import ../share/days { Span }
 import ../share/figures { Money, Reading }
 import ./access
-import ./case { Event, Request, Stage }
+import ./case { Event, Heading, Request, Stage }
 import ./folder { Folder, Stamp, Status }
 import ./households { Household }
 import ./loan { Loan, Progress }
@@ -35,8 +35,9 @@ pub data CaseFile {
 }
 
 pub fn CaseFile.new(db: State, folder: Folder, today: Date) -> CaseFile {
-  // A closed case stays on its own round, even if the account has moved to another.
-  account = Account { ..folder.account, round: folder.case.round }
+  // A closed case keeps its own heading and round, whatever has become of the account.
+  Heading { holder, address } = folder.heading()
+  account = Account { ..folder.account, holder, address, round: folder.case.round }
   CaseFile {
     stamp: folder.stamp(),
     today,
@@ -70,7 +71,7 @@ pub Summary is fields.Fields
 pub fn Summary.new(folder: Folder, today: Date) -> Summary {
   Summary {
     id: folder.id,
-    holder: folder.account.holder,
+    holder: folder.heading().holder,
     status: folder.status(),
     is_covered: folder.is_covered(today),
     period: folder.period(),

@@ -48,7 +48,12 @@ export mutation settle(
 pub fn close(edit db: State, folder: Folder, decision: Decision, by: Signature) {
   check_can_settle(folder)
   settlement = settlement_for(folder, decision)
-  save(edit db, folder.id, Case { ..folder.case, stage: :settled(settlement) })
+  save(edit db, folder.id, Case {
+    ..folder.case,
+    stage: :settled(settlement),
+    kept_heading: folder.heading(),
+  })
+
   payable = folder.case.on_hold() - settlement.credit
   record(
     edit db,

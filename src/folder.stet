@@ -5,7 +5,7 @@ import server/private_rows { Private }
 import ../share/days
 import ../share/days { Span }
 import ../share/figures { Reading }
-import ./case { Case, Event }
+import ./case { Case, Event, Heading }
 import ./loan { days_needed, Loan }
 import ./records { Account, Round }
 import ./state { State }
@@ -77,6 +77,11 @@ pub fn Folder.period(self) -> Span {
 
   @round.period(@loan?.period else @case.request.period)
     else panic("a reading day is never removed")
+}
+
+// An open case follows its account, and a closed one doesn't.
+pub fn Folder.heading(self) -> Heading {
+  @case.kept_heading else Heading { holder: @account.holder, address: @account.address }
 }
 
 pub fn Folder.check_is_open(self) {

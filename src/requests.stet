@@ -100,6 +100,7 @@ export mutation drop(
     ..folder.case,
     stage: :dropped(reason),
     kept_period: folder.period(),
+    kept_heading: folder.heading(),
   })
 
   record(edit db, folder.id, office.signature(db, user, now, zone), "Withdrew the case.{release}")
