@@ -18,6 +18,7 @@ import ./people { invited }
 import ./requests
 import ./rounds { ReadingDay }
 import ./readings { entering }
+import ./sample
 import ./trips
 
 with scenarios
@@ -41,7 +42,34 @@ test "only staff can tell what a member's email address is" {
       () => admin.post_call(Server.people.invite("Ann", "ann@example.com", :customer)),
       () => admin.post_call(Server.people.invite("Ann", "amy@example.com", :customer)),
     )
+
+    for outsider in [bo, anonymous()] { try_office_writes(outsider) }
   })
+}
+
+// two_worlds can't make up arguments for these.
+fn try_office_writes(outsider: TestClient) {
+  seen = Seen.of(trips.Job {
+    case_id: anns,
+    instrument: "CM-101",
+    holder: "Ann",
+    address: "ann@example.com",
+    readings: span("03-08", "04-08"),
+    span: span("03-04", "04-12"),
+    progress: :booked,
+  })
+
+  _ = outsider.post_call(Server.households.add("100001", home_of("ann")))
+  _ = outsider.post_call(rewiring_ann())
+  for write in [
+    Server.rounds.add_reading(1, on("03-08")),
+    Server.sample.load(),
+    Server.trips.deliver(seen, on("03-01")),
+    Server.trips.receive(seen, on("03-01")),
+    Server.trips.undo(seen),
+  ] {
+    _ = outsider.post_call(write)
+  }
 }
 
 test "a neighbor can't tell that Ann has a case" {
