@@ -1,6 +1,13 @@
 # Notes
 
 ## Open questions
+- **Should a new email on an account open its earlier cases?** It does, so if a clerk gives an account to a new tenant, they can read the last one's complaints and readings. Hiding those would also hide them from a customer who has only changed their own address, unless the clerk is asked which it is.
+- **May a case be closed on a check meter that's out of service?** It may, and the clerk isn't told, even if the shop wrote "Reads 20% high". Refusing would also hold up a case for a cracked cover.
+- **May a clerk book and credit her own account?** She may. The alternative is that another clerk has to.
+- **May a clerk manage the shop's people?** She can disable one, enable one whom an admin disabled, and withdraw an invitation or replace it with a customer's. The alternative is that she manages only customers.
+- **Should a loan that a moved reading leaves short have first call on its meter?** It doesn't. Until it's lengthened, the extra days are offered to other homes as free, and booking them can leave it with no remedy.
+- **Should running a loan on into the next period be reversible?** Once its meter is at the home it isn't, so one wrong press puts off the finding by a period.
+- **Should the catalog still draw a loan whose case has been lent another meter?** It doesn't, though the stay is saved.
 - **May `State.invariants` look inside cases?** A new release could then test the holds in its saved data as it starts, as it tests the promises. That adds an exception to the privacy claim in src/main.stet, so for now holds are only checked as they change.
 
 ## Rules that must always hold

@@ -34,31 +34,37 @@ The checks on promises, holds and a case's changes are proved to refuse just wha
 - **Rows that the sample or an earlier release saved** are taken to be valid. A start tests their promises, but not their cases or holds.
 - **A panic isn't ruled out.** One saves nothing, and shows "Something went wrong." That a new case's number is unused is checked that way on every call.
 
+Three more rules are proved of every mutation but loading the sample. They aren't checked as a change is saved, so an earlier release's rows may break them.
+
+- An open case's returned loan agrees with the certificate that its meter went out under, even if that's corrected later. That a newer certificate leaves the loan alone is only tested.
+- An instrument's calibration isn't dated between a loan's delivery and its return. That's only tested for a loan that has been replaced by lending again.
+- An open case that gives up an instrument keeps none of its readings.
+
 ### Answers
 | Proved | Only tested |
 |-|-|
-| A loan needs two working days before its opening reading and two after its closing one. A request's slots are the first four periods with time for that | Which day it is in the office's time zone |
-| An instrument is called free exactly when it suits the supply, is in service and calibrated, and is neither promised for those days nor overdue | That the catalog asks about every instrument, and which periods a loan that's under way may have |
+| A loan needs two working days before its opening reading and two after its closing one. A request's slots are the first four periods with time for that, and a booking is offered its own while there's time | Which day it is in the office's time zone |
+| An instrument is called free exactly when it suits the supply, is in service and calibrated, and is neither promised for those days nor overdue | That the catalog and a customer's list of slots ask about every instrument, and which periods a loan that's under way may have |
 | A swap that's offered frees the instrument, by giving one booking whose meter isn't due to have left a free one of the same kind. An instrument isn't called blocked if one swap would free it | Which swap is picked, if there are several |
 | A booking is the one that was chosen, and covers two readings in a row. It changes no other hold, and no other loan but for a swapped one's instrument. A refused booking changes nothing | That other refusals, crashes and lost replies leave nothing half saved |
-| A move puts that one reading on the new day, and changes no loan or hold. The desk lists every open case whose loan misses a reading. The preview lists every loan on that reading that would miss one, except a booking that has missed its delivery | That those two lists have nothing more, and their order |
+| A move puts that one reading on the new day, and changes no loan or hold. The desk lists every open case whose loan misses a reading. The preview lists exactly the open cases' loans on that reading that wouldn't be there for its new day | That the desk lists nothing else without cause, the order of both lists, and which reading a preview names |
 | A loan is given a trouble exactly when it has one, and the one that's named is true. Each remedy passes the check that a booking gets | That a remedy is found if there is one |
 | A finding needs a meter that was in place and calibrated for both readings, by the shop's records. The credit is the clerk's, and no more than was held | When a trip or a calibration may be recorded or undone, and that an instrument's past stays don't overlap |
-| A billing meter is called high or low exactly when it's out by over 2% and over 1 kWh | Subtracting the readings, and which ones a customer may enter |
-| Closing or withdrawing a case saves the reading days that it had | That every screen goes on showing them. Cases that the first release withdrew still follow their round's days |
-| A case or its history opens only for a clerk, an admin, or the person whose email is on its account, and the compiler checks that no query or mutation has another way in. Anyone else who names a case or an account in one of a customer's eight calls gets the same refusal, whether or not it exists (src/privacy.stet) | That no other reply tells a neighbor of a case, or tells the shop its complaint, amount or readings |
+| A billing meter is called high or low exactly when it's out by over 2% and over 1 kWh | Subtracting the readings, which ones a customer may enter, and the words that explain a finding |
+| Closing or withdrawing a case saves the reading days that it had | That it saves its name and address too, and that the case's screens go on showing them all. Cases that the first release withdrew still follow their round's days |
+| A case or its history opens only for a clerk, an admin, or the person whose email is on its account, and the compiler checks that no query or mutation has another way in. Anyone else who names a case or an account in one of a customer's eight calls gets the same refusal, whether or not it exists (src/privacy.stet) | That a person has confirmed the address that they're known by, and that no other reply tells a neighbor of a case, or tells the shop its complaint, amount or readings |
 
 A server that refused everything would keep most of those claims, so that valid work is accepted is tested:
 
 - src/weeks.tests runs twelve drawn spells of eight weeks, in which seven homes share four meters, with swaps, moved readings, late returns, undone trips, calibrations and restarts. The server has to accept and refuse just what a plain model does (src/paper.tests), and to show the same offers, loans, holds and troubles.
-- src/case_actions.tests tries every action on a case, by every kind of person, in every status.
+- src/case_actions.tests tries every action on a case, by every kind of person, in every status. It also tests that each change stops a decision from a stale screen, and bounds what a customer can save in a day.
 - Clerks race each other and the shop in src/bookings.tests and src/races.tests, in only 4 to 10 orders each.
 
 Nothing about the page is proved. Its tests read back its figures and lists, and measure the bars that it draws.
 
 ## Reading the code
 
-- src/state.stet has the tables and the rules that every change has to pass. Their rows are in records.stet, case.stet and loan.stet, and promises.stet and holds.stet say what the main checks mean.
+- src/state.stet has the tables and the rules that every change has to pass. Their rows are in records.stet, case.stet and loan.stet, and promises.stet, holds.stet and certificates.stet say what the main rules mean.
 - src/access.stet says who may see and do what.
 - src/offers.stet decides what's free and what could be swapped, bookings.stet books it, and troubles.stet finds the loans that need attention.
 - site/src/ has the screens, which draw with timeline.stet. share/ has the dates and sums that both sides use.

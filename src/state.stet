@@ -293,7 +293,6 @@ pub fn State.open_case(self, number: Str) -> Text? {
 }
 
 // This is only for the rules. main.stet has the claim that keeps it from the queries.
-// This is only for the rules. main.stet has the claim that keeps it from the queries.
 fn inside(row: Private<Case>?) -> read Case? {
   claim if row is some(stored) {
     result == stored.read(private_rows.read_as(stored.owner))
