@@ -3,12 +3,14 @@ import calls { ExportCall, Seen }
 import email { Email }
 import test_tabs { BrowserTab, css }
 import server/scenarios { TestClient, wait }
-import ../share/days { on, span }
+import ../share/days { Span, on, span }
 import ../share/figures { Money }
+import ./account { signed_in }
 import ./bookings { Choice }
 import ./case { Request }
 import ./cases { CaseFile }
 import ./catalog { Listing }
+import ./closing { Decision }
 import ./folder { Slot, Stamp }
 import ./households { Details }
 import ./offers { Swap }
@@ -16,6 +18,7 @@ import ./people { invited }
 import ./records { Supply }
 import ./rounds { ReadingDay }
 import ./workshop { NewInstrument }
+import ./planner
 import ./requests
 import ./trips
 
@@ -124,6 +127,46 @@ pub fn delivering(shop: TestClient, id: Str, day: Str) -> ExportCall<()> {
 
 pub fn receiving(shop: TestClient, id: Str, day: Str) -> ExportCall<()> {
   Server.trips.receive(job(shop, id), on(day))
+}
+
+// A session doesn't last for weeks, so this signs the staff in again.
+pub fn staff_on(day: Str) -> Office {
+  wait_until(day)
+  Office { clerk: signed_in("cleo"), shop: signed_in("sam") }
+}
+
+pub const anns_case = "100001-1"
+
+// Ann's round is read on 9 March, 9 April, 10 May and 9 June, and she disputes $50. CM-101 is
+// booked for 5 March to 13 April and has just been delivered, and CM-102 is on the shelf.
+pub fn ann_has_a_meter() -> Office {
+  (clerk, shop) = (invited("cleo", :clerk).0, invited("sam", :shop).0)
+  _ = clerk.send(Server.rounds.add("North", on("03-09")))
+  _ = clerk.send(Server.households.add("100001", home_of("ann")))
+  for tag in ["CM-101", "CM-102"] { shop.send(adding_meter(tag, due: "12-31")) }
+  _ = clerk.send(Server.requests.open("100001", request_for(0, amount: 50)))
+  clerk.send(lending(clerk, anns_case, "CM-101", span("03-05", "04-13")))
+  wait_until("03-05")
+  shop.send(delivering(shop, anns_case, "03-05"))
+  Office { clerk, shop }
+}
+
+// Books the slot that needs just these days, which has to be on the booking screen.
+pub fn lending(clerk: TestClient, id: Str, instrument: Str, needed: Span) -> ExportCall<()> {
+  sheets = clerk.send(Server.planner.plan(id)).sheets
+  sheet = sheets.first_where(it => it.slot.needed == needed) else panic("it isn't offered")
+  Server.bookings.book(stamp(clerk, id), Choice { slot: sheet.slot, instrument })
+}
+
+pub fn crediting(clerk: TestClient, id: Str) -> ExportCall<()> {
+  Server.closing.settle(stamp(clerk, id), Decision {
+    billing_opening: 4000,
+    billing_closing: 4500,
+    check_opening: 10,
+    check_closing: 410,
+    credit: 50,
+    note: "It runs fast.",
+  })
 }
 
 // Measures a bar in Chromium, on a timeline of this many weeks. Returns how many days in it starts,
