@@ -1,19 +1,19 @@
 # Notes
 
 ## Open questions
-- **Should a new email on an account open its earlier cases?** It does, so if a clerk gives an account to a new tenant, they can read the last one's complaints and readings. Hiding those would also hide them from a customer who has only changed their own address, unless the clerk is asked which it is.
 - **May a case be closed on a check meter that's out of service?** It may, and the clerk isn't told, even if the shop wrote "Reads 20% high". Refusing would also hold up a case for a cracked cover.
 - **May a clerk book and credit her own account?** She may. The alternative is that another clerk has to.
 - **May a clerk manage the shop's people?** She can disable one, enable one whom an admin disabled, and withdraw an invitation or replace it with a customer's. The alternative is that she manages only customers.
 - **Should a loan that a moved reading leaves short have first call on its meter?** It doesn't. Until it's lengthened, the extra days are offered to other homes as free, and booking them can leave it with no remedy.
 - **Should running a loan on into the next period be reversible?** Once its meter is at the home it isn't, so one wrong press puts off the finding by a period.
 - **Should the catalog still draw a loan whose case has been lent another meter?** It doesn't, though the stay is saved.
-- **May `State.invariants` look inside cases?** A new release could then test the holds in its saved data as it starts, as it tests the promises. That adds an exception to the privacy claim in src/main.stet, so for now holds are only checked as they change.
 
 ## Rules that must always hold
 
 ### Who may see and do what
 - A **customer** sees only their own accounts and cases. They request a slot, correct their request, enter readings and withdraw their case. They can't make or change a booking. They can end one only by withdrawing their own case, and never while its meter is at the home.
+- A customer never sees an earlier customer's case. Once a clerk has said that an account has a new customer, its cases so far are for clerks and admins only, for good. To a customer they look like cases that don't exist.
+- `State.invariants` doesn't look inside cases, so the privacy claim in src/main.stet has no exception for it.
 - The **meter shop** sees the instruments, and the name, address and dates of each loan. It records deliveries, returns and calibrations, and takes instruments in and out of service. It never sees a complaint, an amount or a reading, and can't book.
 - A **clerk** sees every account and case. She keeps the accounts and rounds, moves reading days, books, swaps and closes. She can't record a return or a calibration.
 - An **admin** can do all that a clerk and the shop can, gives out roles, and may load the sample office into an empty one.
@@ -62,4 +62,5 @@
 - A case is closed with a finding only after the meter has come back, having been in place and in calibration for both readings. Otherwise the clerk lends again, which keeps the hold and clears the readings. The catalog then shows only the new loan.
 - A customer or a clerk can withdraw a case whenever its meter isn't at the home. That releases the hold with no credit, frees a booked instrument and takes its delivery off the shop's list. The history says who withdrew.
 - An account's round and supply can't change while it has an open case.
-- Changing an account's email hands over all its cases, so a new tenant needs a new account.
+- A clerk who adds, changes or removes the email of an account that has cases has to choose "same customer" or "new customer". She can also say that it has a new customer and leave the email as it is. A new customer is refused while a case is open.
+- An account's cases go on being numbered in order, so a new customer's first may be 100001-2. An earlier customer's history doesn't count toward their 30 lines.

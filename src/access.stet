@@ -60,25 +60,38 @@ fn may_open(db: State, user: User, number: Str) -> Bool {
 
 // ## Cases
 
-// This is the only way for a query or a mutation to look inside a case or its history.
-pub fn unseal<T>(db: State, user: User, stored: Private<T>) -> read T? {
+// Who a case is for, with none of the helpers that the code uses.
+spec fn is_reader(db: State, user: User, number: Str, id: Str) -> Bool {
+  user.role >= Role.clerk.rank()
+    or (db.accounts.row(number)?.email is some(on_file)
+      and db.emails.row(user.id) is some(signed_in_as)
+      and signed_in_as.lower_ascii() == on_file
+      and db.earlier_cases.row(id) is none)
+}
+
+fn may_read(db: State, user: User, number: Str, id: Str) -> Bool {
+  may_open(db, user, number) and (has_duty(user, :billing) or not db.earlier_cases.has(id))
+}
+
+// This is the only way to look inside the case `id` or a line of its history. It's private, so that
+// no query or mutation can pass it another case's id.
+fn unseal<T>(db: State, user: User, id: Str, stored: Private<T>) -> read T? {
   from stored
 
-  claim (result is not none)
-    == (user.role >= Role.clerk.rank()
-      or (db.accounts.row(stored.owner)?.email is some(on_file)
-        and db.emails.row(user.id) is some(signed_in_as)
-        and signed_in_as.lower_ascii() == on_file))
+  claim (result is not none) == is_reader(db, user, stored.owner, id)
 
-  if not may_open(db, user, stored.owner) { return none }
+  if not may_read(db, user, stored.owner, id) { return none }
   stored.read(private_rows.read_as(stored.owner))
 }
 
 pub fn folder(db: State, user: User, id: Str) -> Folder {
   claim if succeeds { result.id == id and result.is_from(db) }
+  claim if succeeds {
+    db.cases.row(id)?.owner is some(number) and is_reader(db, user, number, id)
+  }
 
   stored = db.cases.get(id) else fail calls.not_found()
-  case = unseal(db, user, stored) else fail calls.not_found()
+  case = unseal(db, user, id, stored) else fail calls.not_found()
   Folder {
     id,
     revision: db.history.count_under(id),
@@ -91,7 +104,7 @@ pub fn folder(db: State, user: User, id: Str) -> Folder {
 
 pub fn folders_of(db: State, user: User, number: Str) -> List<Folder> {
   if not may_open(db, user, number) { fail calls.not_found() }
-  db.cases.all_with_key(it => it.account, number).keys().map(id => folder(db, user, id))
+  db.cases_of(number).filter(id => may_read(db, user, number, id)).map(id => folder(db, user, id))
 }
 
 pub fn all_folders(db: State, user: User) -> List<Folder> {
@@ -115,6 +128,10 @@ pub fn open_folders(db: State, user: User) -> List<Folder> {
 }
 
 pub fn history(db: State, user: User, id: Str) -> List<Event> {
+  claim if succeeds {
+    db.cases.row(id)?.owner is some(number) and is_reader(db, user, number, id)
+  }
+
   lines = db.history.all().under(folder(db, user, id).id).values()
-  lines.map(line => unseal(db, user, line) else panic("it has the same owner as its case"))
+  lines.map(line => unseal(db, user, id, line) else panic("it has the same owner as its case"))
 }

@@ -134,7 +134,7 @@ const anns = "100001-1"
 // A clerk who tried this would be told of Ann's open case.
 fn rewiring_ann() -> ExportCall<Details> {
   rewired = Details { ..home_of("ann"), supply: :three_phase }
-  Server.households.update("100001", Edit.of(home_of("ann"), rewired))
+  Server.households.update("100001", Edit.of(home_of("ann"), rewired), none)
 }
 
 fn deliver_to_ann(clerk: TestClient, shop: TestClient) {
@@ -199,7 +199,7 @@ fn lend_to(name: Str, user: TestClient, admin: TestClient) {
   )
   home = Details { ..home_of(name), round }
   _ = admin.send(Server.households.add(number, home))
-  _ = admin.send(Server.households.update(number, Edit.of(home, home)))
+  _ = admin.send(Server.households.update(number, Edit.of(home, home), none))
 
   request = Request { amount: 50, complaint: "{name} pays too much.", period: 0 }
   dropped = user.send(Server.requests.open(number, request))

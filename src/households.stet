@@ -28,6 +28,8 @@ fn Details.new(account: Account) -> Details {
   Details { holder, address, email: Email.read(on_file else ""), round, supply }
 }
 
+fn Details.email_text(self) -> Text? { @email.map(it => "{it}") }
+
 export query list(user: User, db: State) -> List<Household> {
   access.all_accounts(db, user).map(((number, account)) => Household(db, number, account))
 }
@@ -42,10 +44,37 @@ export mutation add(user: User, edit db: State, number: AccountNumber, details: 
   number
 }
 
-export mutation update(user: User, edit db: State, number: Text, change: Edit<Details>) -> Details {
+// A clerk's word on whose account it is after her edit.
+pub type Tenancy = same_customer | new_customer
+
+export mutation update(
+  user: User,
+  edit db: State,
+  number: Text,
+  change: Edit<Details>,
+  tenancy: Tenancy?,
+) -> Details {
+  // A new customer gets none of the account's cases, and nobody else loses one.
+  claim every id: Text {
+    if succeeds {
+      db.earlier_cases.has(id)
+        == ((old db.earlier_cases).has(id)
+          or (tenancy is some(:new_customer) and db.cases.row(id)?.owner == number))
+    }
+  }
+
+  // No case comes to open for another address unless she has said that it's the same customer's.
+  claim every id: Text {
+    if succeeds
+        and db.cases.row(id)?.owner == number
+        and db.accounts.row(number)?.email != (old db.accounts).row(number)?.email {
+      tenancy is some(:same_customer) or db.earlier_cases.has(id)
+    }
+  }
+
   access.permit(user, :billing)
-  saved = Details(access.account(db, user, number))
-  details = change.over(saved)
+  saved = access.account(db, user, number)
+  details = change.over(Details(saved))
 
   // A case's dates and its instrument were chosen for these.
   if db.open_case(number) is some(id)
@@ -53,21 +82,36 @@ export mutation update(user: User, edit db: State, number: Text, change: Edit<De
     fail calls.invalid("The round and the supply can't change while case {id} is open.")
   }
 
+  if tenancy is none
+      and details.email_text() != saved.email
+      and not db.cases_of(number).is_empty() {
+    fail calls.invalid(
+      "The email has changed, so say whether this is the same customer or a new one.",
+      field: "tenancy",
+    )
+  }
+
+  if tenancy is some(:new_customer) { hide_cases(edit db, number) }
   save(edit db, number, details)
   details
 }
 
+fn hide_cases(edit db: State, number: Str) {
+  if db.open_case(number) is some(id) {
+    fail calls.invalid(
+      "The account can't have a new customer while case {id} is open.",
+      field: "tenancy",
+    )
+  }
+
+  for id in db.cases_of(number) { db.earlier_cases.put(id, number) }
+}
+
 fn save(edit db: State, number: Str, details: Details) {
-  Details { holder, address, email: typed, round, supply } = details
+  Details { holder, address, round, supply, .. } = details
   if not db.rounds.has(round) {
     fail calls.invalid("Choose a reading round.", field: "round")
   }
 
-  db.accounts.put(number, Account {
-    holder,
-    address,
-    email: typed.map(it => "{it}"),
-    round,
-    supply,
-  })
+  db.accounts.put(number, Account { holder, address, email: details.email_text(), round, supply })
 }

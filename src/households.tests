@@ -20,9 +20,9 @@ test "an account is the customer's whose email is on it, for as long as it is" {
     expect bo.send(Server.overviews.mine()).is_empty()
 
     change = Edit.of(home_of("ann"), home_of("bo"))
-    expect refusal(ann, Server.households.update("100001", change))
+    expect refusal(ann, Server.households.update("100001", change, none))
       == "Only a billing clerk can do that."
-    _ = clerk.send(Server.households.update("100001", change))
+    _ = clerk.send(Server.households.update("100001", change, none))
     expect ann.send(Server.overviews.mine()).is_empty()
     expect bo.send(Server.overviews.mine()).size == 1
   })

@@ -1,13 +1,14 @@
 // An account passes from one customer to the next, and its cases don't.
-import calls { Edit }
+import calls { Edit, ExportCall }
 import email { Email }
+import test_tabs { css }
 import server/scenarios { TestClient, kill, start }
 import ./account { joined }
 import ./helpers {
-  Office, ann_has_a_meter, anns_case, crediting, home_of, receiving, request_for, small_office,
-  staff_on, withdrawing,
+  Office, ann_has_a_meter, anns_case, crediting, file, home_of, receiving, refusal, request_for,
+  small_office, staff_on, withdrawing,
 }
-import ./households { Details }
+import ./households { Details, Tenancy }
 import ./main { play }
 import ./cases
 import ./overviews
@@ -24,19 +25,89 @@ fn anns_case_is_closed() -> Office {
   Office { clerk, shop }
 }
 
+fn changing_email(from: Str, to: Str, tenancy: Tenancy?) -> ExportCall<Details> {
+  Server.households.update("100001", Edit.of(home_of(from), home_of(to)), tenancy)
+}
+
 test "putting Bo's email on Ann's account doesn't show him her complaint" {
   play(() => {
     (clerk, bo) = (anns_case_is_closed().clerk, joined("bo"))
-    _ = clerk.post_call(Server.households.update("100001", Edit.of(home_of("ann"), home_of("bo"))))
+    _ = clerk.post_call(changing_email("ann", "bo", each(none, some(:new_customer))))
     expect bo.send(Server.cases.one(anns_case)) fails e and e.kind is :not_found
+  })
+}
+
+test "while a case is open, a new customer is refused, and so is a new email with no answer" {
+  play(() => {
+    clerk = ann_has_a_meter().clerk
+    before = clerk.send(Server.overviews.one("100001"))
+    expect refusal(clerk, changing_email("ann", "bo", :new_customer))
+      == "The account can't have a new customer while case 100001-1 is open."
+    expect refusal(clerk, changing_email("ann", "bo", none))
+      == "The email has changed, so say whether this is the same customer or a new one."
+    expect clerk.send(Server.overviews.one("100001")) == before
+    expect file(joined("ann"), anns_case).on_hold == 50
+  })
+}
+
+test "a new customer sees only their own cases, even at their next address" {
+  play(() => {
+    (clerk, ann, bo) = (anns_case_is_closed().clerk, joined("ann"), joined("bo"))
+    _ = clerk.send(changing_email("ann", "bo", :new_customer))
+    expect bo.send(Server.overviews.mine()).size == 1 and cases_shown_to(bo, 1).is_empty()
+    for (hidden, missing) in [
+      (bo.post_call(Server.cases.one(anns_case)), bo.post_call(Server.cases.one("100001-9"))),
+      (
+        bo.post_call(Server.cases.history(anns_case)),
+        bo.post_call(Server.cases.history("100001-9")),
+      ),
+    ] {
+      expect (hidden.status(), hidden.body) == (missing.status(), missing.body)
+    }
+
+    bos = bo.send(Server.requests.open("100001", request_for(2)))
+    expect cases_shown_to(bo, 2) == [bos] and cases_shown_to(ann, 2).is_empty()
+    on_account = clerk.send(Server.overviews.one("100001"))
+    expect on_account.open?.stamp.id == bos and on_account.closed == [file(clerk, anns_case)]
+
+    _ = clerk.send(changing_email("bo", "bob", :same_customer))
+    expect cases_shown_to(joined("bob"), 2) == [bos] and cases_shown_to(bo, 2).is_empty()
+  })
+}
+
+test "the same customer takes her open case to her new address" {
+  play(() => {
+    _ = ann_has_a_meter().clerk.send(changing_email("ann", "anne", :same_customer))
+    expect cases_shown_to(joined("anne"), 1) == [anns_case]
+    ann = joined("ann")
+    expect ann.send(Server.overviews.mine()).is_empty() and cases_shown_to(ann, 1).is_empty()
+  })
+}
+
+test "the form asks whose account it is, and never has an answer chosen" with test_tabs {
+  play(() => {
+    tab = anns_case_is_closed().clerk.open_tab("/accounts/100001")
+    tab.click("Edit account")
+    tab.click("Same customer")
+    tab.reload()
+    tab.click("Edit account")
+    expect not tab.is_checked("Same customer") and not tab.is_checked("New customer")
+
+    tab.type("Email on file", "bo@example.com")
+    tab.click("Save")
+    expect tab.has_text(css("dialog"), "say whether this is the same customer or a new one")
+    tab.click("New customer")
+    tab.click("Save")
+    expect tab.count(css("dialog")) == 0 and tab.count(css(".closed li")) == 1
+    bos = joined("bo").open_tab("/")
+    expect bos.is_visible("Request a check meter") and not bos.is_visible("Closed cases")
   })
 }
 
 // ## Any run of edits and cases
 
 type Address = ann | bo | blank
-type Answer = unanswered | same | new
-type Step = open | withdraw | edit_account(Address, Answer) | restart
+type Step = open | withdraw | edit_account(Address, Tenancy?) | restart
 type Steps = List<Step> where it.size <= 12
 
 // What a clerk would remember of the account. `customers` has the number of the customer who had
@@ -66,17 +137,17 @@ fn Memory.take_step(edit self, clerk: TestClient, step: Step) {
     }
     :edit_account(address, answer) => {
       is_allowed = match answer {
-        :unanswered => address == @address or @customers.is_empty()
-        :same => true
-        :new => not @is_open
+        none => address == @address or @customers.is_empty()
+        some(:same_customer) => true
+        some(:new_customer) => not @is_open
       }
 
       change = Edit.of(details_with(@address), details_with(address))
-      status = clerk.post_call(Server.households.update("100001", change)).status()
+      status = clerk.post_call(Server.households.update("100001", change, answer)).status()
       expect status == if is_allowed { 200 } else { 400 }
       if not is_allowed { return }
       @address = address
-      if answer is :new { @customer += 1 }
+      if answer is some(:new_customer) { @customer += 1 }
     }
     :restart => {
       kill()

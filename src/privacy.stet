@@ -1,5 +1,6 @@
 // Proves that a stranger who names a case or an account gets one fixed refusal, whatever is in it
-// and whether or not it exists. Nothing calls this code.
+// and whether or not it exists. A customer is a stranger to the cases of their account's earlier
+// customers. Nothing calls this code.
 import calls { Edit, Seen }
 import server/backend { Now, ServerZone, User }
 import ../share/figures { Reading }
@@ -37,6 +38,7 @@ pub fn a_stranger_is_told_nothing(
     and db.accounts.get(number)?.email is some(on_file)
     and db.emails.get(user.id) is some(signed_in_as)
     and signed_in_as.lower_ascii() == on_file
+    and not (case_named(call) is some(id) and db.earlier_cases.has(id))
   if is_customer or user.role >= Role.clerk.rank() { return proof_only(true) }
 
   make(user, edit db, now, zone, call) catch refusal {
@@ -49,9 +51,15 @@ pub fn a_stranger_is_told_nothing(
 fn account_named(db: State, call: Call) -> Text? {
   match call {
     :overview(number) | :open(number, _) => number
-    :file(id) | :history(id) | :correct(id, _) | :add_reading(id, _) | :remove_reading(id, _) =>
-      db.cases.get(id)?.owner
-    :drop(seen, _) => db.cases.get(seen.value.id)?.owner
+    else => db.cases.get(try case_named(call))?.owner
+  }
+}
+
+fn case_named(call: Call) -> Text? {
+  match call {
+    :overview(_) | :open(_, _) => none
+    :file(id) | :history(id) | :correct(id, _) | :add_reading(id, _) | :remove_reading(id, _) => id
+    :drop(seen, _) => seen.value.id
   }
 }
 

@@ -59,7 +59,7 @@ test "an account's round and supply stay as they are while it has an open case" 
     clerk = small_office().clerk
     _ = clerk.send(Server.requests.open("100001", request_for(0)))
     change = Edit.of(home_of("ann"), Details { ..home_of("ann"), supply: :three_phase })
-    expect refusal(clerk, Server.households.update("100001", change))
+    expect refusal(clerk, Server.households.update("100001", change, none))
       .contains("while case 100001-1 is open")
   })
 }
@@ -70,10 +70,13 @@ test "a withdrawn case keeps its dates and its round when the account moves to a
     id = clerk.send(Server.requests.open("100001", request_for(0)))
     clerk.send(Server.requests.drop(stamp(clerk, id), "Paid."))
     round = clerk.send(Server.rounds.add("South", on("03-22")))
-    _ = clerk.send(Server.households.update("100001", Edit.of(home_of("ann"), Details {
-      ..home_of("ann"),
-      round,
-    })))
+    _ = clerk.send(
+      Server.households.update(
+        "100001",
+        Edit.of(home_of("ann"), Details { ..home_of("ann"), round }),
+        none,
+      )
+    )
 
     expect file(clerk, id).period == span("03-08", "04-08")
     expect file(clerk, id).household.round_name == "North"
@@ -101,9 +104,11 @@ test "a closed case keeps the name and address that it was closed under" {
     clerk = small_office().clerk
     id = clerk.send(Server.requests.open("100001", request_for(0)))
     corrected = Details { ..home_of("ann"), holder: "Anne" }
-    _ = clerk.send(Server.households.update("100001", Edit.of(home_of("ann"), corrected)))
+    _ = clerk.send(Server.households.update("100001", Edit.of(home_of("ann"), corrected), none))
     clerk.send(withdrawing(clerk, id))
-    _ = clerk.send(Server.households.update("100001", Edit.of(corrected, home_of("di"))))
+    _ = clerk.send(
+      Server.households.update("100001", Edit.of(corrected, home_of("di")), :new_customer)
+    )
     _ = clerk.send(Server.requests.open("100001", request_for(0)))
 
     shown = file(clerk, id).household.details

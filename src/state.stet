@@ -59,6 +59,8 @@ pub type State {
   // Lending again replaces a case's loan, so this keeps where the returned meter had been. The key
   // is its tag and the days that it left and came back, and the row is the case's id.
   pub earlier_stays: store.Table<(Text, Date, Date), Text> = store.Table(),
+  // The cases that an account had before its present customer. The row is the account's number.
+  pub earlier_cases: store.Table<Text, Text> = store.Table(),  // by case id
 }
 
 pub State is store.Tables
@@ -85,8 +87,18 @@ pub State is saved_state.Stored {
   // nothing is saved. state.tests breaks each one.
   fn rules(before: State, after: State, edit tx: saved_state.Tx) {
     // A new table won't compile until it's listed here. Give it a rule, or write `name: _`.
-    State { names, emails, instruments, rounds, accounts, cases, history, loans, earlier_stays } =
-      after
+    State {
+      names,
+      emails,
+      instruments,
+      rounds,
+      accounts,
+      cases,
+      history,
+      loans,
+      earlier_stays,
+      earlier_cases,
+    } = after
 
     only_own_name = names.all_changes(before.names, (member_id, _, _) => member_id == tx.user_id)
       and emails.all_changes(before.emails, (member_id, _, _) => member_id == tx.user_id)
@@ -119,6 +131,14 @@ pub State is saved_state.Stored {
     kept_terms =
       tx.keeps_rule("an account stays, and so do an open case's round and supply", keeps_terms)
     proved require kept_terms
+
+    stays_hidden = earlier_cases.all_changes(
+      before.earlier_cases,
+      (id, _, number) => number is not none and role.has(:billing) and before.is_closed(id),
+    )
+    kept_hidden =
+      tx.keeps_rule("only a clerk hides a case, once it's closed and for good", stays_hidden)
+    proved require kept_hidden
 
     is_own_job = loans.all_changes(before.loans, (id, old_loan, new_loan) => {
       may_change_loan(role, old_loan, new_loan)
@@ -279,6 +299,12 @@ pub fn State.open_cases(self) -> List<Text> {
   claim every id: Text { result.has(id) == @is_open(id) }
 
   @cases.all_by(it => it.open).keys()
+}
+
+pub fn State.cases_of(self, number: Str) -> List<Text> {
+  claim every id: Text { result.has(id) == (@cases.row(id)?.owner == number) }
+
+  @cases.all_with_key(it => it.account, number).keys()
 }
 
 // The id of the case that's open on an account.

@@ -289,3 +289,12 @@ test "history is never rewritten" {
 
   expect not is_allowed_from(before, :admin, db => db.history.remove(("out", 0)))
 }
+
+test "only a clerk hides a case, once it's closed and for good" {
+  expect is_allowed(:clerk, db => db.earlier_cases.put("closed", "closed"))
+  expect not is_allowed(each(:customer, :shop), db => db.earlier_cases.put("closed", "closed"))
+  expect not is_allowed(:admin, db => db.earlier_cases.put("waiting", "waiting"))
+  var before = sample_state()
+  before.earlier_cases.put("closed", "closed")
+  expect not is_allowed_from(before, :admin, db => db.earlier_cases.remove("closed"))
+}

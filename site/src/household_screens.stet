@@ -67,7 +67,12 @@ view HouseholdScreen(number: Text) at "/accounts/{number}" in Shell {
     }
   </header>
   if @is_editing {
-    <HouseholdEditor household={@overview.household} on.close={@is_editing = false}/>
+    has_cases = @overview.open is not none or not @overview.closed.is_empty()
+    <HouseholdEditor
+      household={@overview.household}
+      has_cases={has_cases}
+      on.close={@is_editing = false}
+    />
   }
   <OverviewPanel overview={@overview} may_book={@me.does_billing}/>
 }
@@ -91,7 +96,7 @@ view NewHouseholdDialog(on.close) {
   </Modal>
 }
 
-view HouseholdEditor(household: Household, on.close) {
+view HouseholdEditor(household: Household, has_cases: Bool, on.close) {
   var draft = Draft.of(household.details)
 
   <Modal title="Account {household.number}" on.close={on.close()}>
@@ -104,9 +109,26 @@ view HouseholdEditor(household: Household, on.close) {
       }
     >
       <DetailFields details={edit @draft}/>
+      if has_cases { <TenancyFields/> }
       <Buttons label="Save" on.cancel={on.close()}/>
     </form>
   </Modal>
+}
+
+// An answer isn't stored on the device, or it would be preselected for the next edit.
+view TenancyFields() {
+  <fieldset name="tenancy">
+    <legend>"Whose account is it now?"</legend>
+    <label>
+      <input type="radio" name="tenancy" value="same_customer" data-never-store=""/>"Same customer"
+    </label>
+    <label>
+      <input type="radio" name="tenancy" value="new_customer" data-never-store=""/>"New customer"
+    </label>
+    <small class="muted">
+      "Choose one if you change the email. The same customer keeps their cases. With a new one, the cases so far are only for the office, and that can't be undone."
+    </small>
+  </fieldset>
 }
 
 view DetailFields(edit details: Draft<Details>) {
@@ -116,7 +138,7 @@ view DetailFields(edit details: Draft<Details>) {
   <Field label="Street address" value={edit @details.address} required/>
   <div>
     <label>"Email on file" <input type="email" value={edit @details.email}/></label>
-    <small class="muted">"Whoever signs in with it can see all of this account's cases."</small>
+    <small class="muted">"Whoever signs in with it can see this customer's cases."</small>
   </div>
   <div class="fields">
     <label>
