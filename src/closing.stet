@@ -39,6 +39,11 @@ export mutation settle(
       and loan.is_there_for(readings)
   }
 
+  // The shop has cast no doubt on that meter.
+  claim if succeeds {
+    db.loans.row(seen.value.id) is some(loan) and db.instruments.row(loan.instrument)?.fault is none
+  }
+
   access.permit(user, :billing)
   folder = access.folder(db, user, seen.value.id)
   folder.check_is_as(seen)

@@ -195,6 +195,14 @@ pub State is saved_state.Stored {
     are_filed = cases_filed and loans_filed and lines_filed
     tx.guard_rule("a case, its loan and its history are saved under its account", are_filed)
 
+    has_sound_figures = cases.all_changes(before.cases, (id, _, stored) => {
+      loan = loans.get(id) else return true
+      inside(stored)?.stage is not some(:settled(_))
+        or instruments.get(loan.instrument)?.fault is none
+    })
+
+    tx.guard_rule("no case is closed on figures that the shop has put in doubt", has_sound_figures)
+
     only_open_loans = loans.all_changes(before.loans, (id, _, _) => not before.is_closed(id))
     only_open_lines =
       history.all_changes(before.history, (line, _, _) => not before.is_closed(line.0))
@@ -212,6 +220,7 @@ pub State is saved_state.Stored {
       proved require if before.has_valid_cases() { is_in_order }
       proved require if before.has_valid_cases() { cases_fit and loans_fit }
       proved require if before.has_valid_cases() { are_filed }
+      proved require if before.has_valid_cases() { has_sound_figures }
       proved require if before.has_valid_cases() { stays_closed }
       proved require if before.has_valid_cases() { after.has_valid_cases() }
 

@@ -298,3 +298,10 @@ test "only a clerk hides a case, once it's closed and for good" {
   before.earlier_cases.put("closed", "closed")
   expect not is_allowed_from(before, :admin, db => db.earlier_cases.remove("closed"))
 }
+
+test "no case is closed on figures that the shop has put in doubt" {
+  var before = sample_state()
+  before.instruments.put("CM-101", Instrument { ..meter(), fault: "Reads 20% high" })
+  expect not is_allowed_from(before, :admin, db => put_case(edit db, "back", credited()))
+  expect is_allowed_from(before, :admin, db => put_case(edit db, "back", :dropped("Paid.")))
+}
