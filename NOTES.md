@@ -1,7 +1,6 @@
 # Notes
 
 ## Open questions
-- **May a case be closed on a check meter that's out of service?** It may, and the clerk isn't told, even if the shop wrote "Reads 20% high". Refusing would also hold up a case for a cracked cover.
 - **May a clerk book and credit her own account?** She may. The alternative is that another clerk has to.
 - **May a clerk manage the shop's people?** She can disable one, enable one whom an admin disabled, and withdraw an invitation or replace it with a customer's. The alternative is that she manages only customers.
 - **Should a loan that a moved reading leaves short have first call on its meter?** It doesn't. Until it's lengthened, the extra days are offered to other homes as free, and booking them can leave it with no remedy.
@@ -32,6 +31,7 @@
 - The disputed amount is on hold from the booking until the case is closed or the booking is canceled, and at no other time.
 - Changing a loan's dates or its instrument never changes its hold.
 - Nobody is credited more than was held, or credited twice.
+- No case is closed on figures that the shop has put in doubt. While a meter is out of service, each open case whose loan it's out on or back from is on the desk with the shop's words, and can't be closed with a finding.
 - An account has one open case at most.
 
 ### Closed cases
@@ -46,6 +46,7 @@
 - A customer sees "a meter is free" or "fully booked" for each of their own periods, and nothing of who has the meters.
 - An instrument suits either single-phase or three-phase homes, and is only offered to those.
 - An instrument that's out of service or overdue isn't offered for any dates.
+- A customer is told that their meter is in doubt, but isn't shown the shop's words, which could name another home.
 - A new booking can't start in the past.
 - Moving a reading day changes no loan by itself. The loans that no longer cover it wait on the clerk's desk, each with its remedies.
 - Once a meter is at the home, its loan can be lengthened, but not given another instrument or canceled.

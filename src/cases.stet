@@ -28,6 +28,7 @@ pub data CaseFile {
   stage: Stage,
   status: Status,
   is_covered: Bool,
+  is_in_doubt: Bool,
   on_hold: Money,
   period: Span,
   booking: Booking?,
@@ -46,6 +47,7 @@ pub fn CaseFile.new(db: State, folder: Folder, today: Date) -> CaseFile {
     stage: folder.case.stage,
     status: folder.status(),
     is_covered: folder.is_covered(today),
+    is_in_doubt: folder.is_in_doubt(db),
     on_hold: folder.case.on_hold(),
     period: folder.period(),
     booking: folder.loan.map(it => Booking(it)),
@@ -59,6 +61,7 @@ pub data Summary {
   holder: Text,
   status: Status,
   is_covered: Bool,
+  is_in_doubt: Bool,
   period: Span,
   instrument: Text,
   amount: Money,
@@ -68,12 +71,13 @@ pub data Summary {
 
 pub Summary is fields.Fields
 
-pub fn Summary.new(folder: Folder, today: Date) -> Summary {
+pub fn Summary.new(db: State, folder: Folder, today: Date) -> Summary {
   Summary {
     id: folder.id,
     holder: folder.heading().holder,
     status: folder.status(),
     is_covered: folder.is_covered(today),
+    is_in_doubt: folder.is_in_doubt(db),
     period: folder.period(),
     instrument: folder.loan?.instrument else "",
     amount: folder.case.request.amount,
@@ -84,7 +88,7 @@ pub fn Summary.new(folder: Folder, today: Date) -> Summary {
 
 export query list(user: User, db: State, now: Now, zone: ServerZone) -> List<Summary> {
   today = office.today(now, zone)
-  access.all_folders(db, user).map(folder => Summary(folder, today))
+  access.all_folders(db, user).map(folder => Summary(db, folder, today))
 }
 
 export query one(user: User, db: State, now: Now, zone: ServerZone, id: Text) -> CaseFile {

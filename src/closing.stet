@@ -4,6 +4,7 @@ import server/backend { Now, ServerZone, User }
 import ../share/figures { Kwh, Money, Reading, dollars }
 import ./access
 import ./case { Case, Remark, Settlement }
+import ./doubts
 import ./folder { Folder, Signature, Stamp, record, save }
 import ./office
 import ./state { State }
@@ -52,6 +53,7 @@ export mutation settle(
 
 pub fn close(edit db: State, folder: Folder, decision: Decision, by: Signature) {
   check_can_settle(folder)
+  check_is_not_in_doubt(db, folder)
   settlement = settlement_for(folder, decision)
   save(edit db, folder.id, Case {
     ..folder.case,
@@ -82,6 +84,15 @@ fn check_can_settle(folder: Folder) {
     fail calls.invalid(
       "The check meter wasn't in place and calibrated for both readings, so it settles nothing."
     )
+  }
+}
+
+fn check_is_not_in_doubt(db: State, folder: Folder) {
+  loan = folder.loan else return
+  match doubts.about(db, loan).first() {
+    none => {}
+    some(:out_of_service(_)) =>
+      fail calls.invalid("{loan.instrument} is out of service, so the case can't be closed on its figures.")
   }
 }
 

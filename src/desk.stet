@@ -4,6 +4,7 @@ import time { Date }
 import server/backend { Now, ServerZone, User }
 import ./access
 import ./cases { Summary }
+import ./doubts
 import ./folder { Folder }
 import ./office
 import ./rounds
@@ -17,7 +18,7 @@ pub data Tray { today: Date, open: List<Summary> }
 
 export query tray(user: User, db: State, now: Now, zone: ServerZone) -> Tray {
   today = office.today(now, zone)
-  open = access.open_folders(db, user).map(folder => Summary(folder, today))
+  open = access.open_folders(db, user).map(folder => Summary(db, folder, today))
   Tray { today, open: open.sorted_by(it => it.period.first) }
 }
 
@@ -27,6 +28,16 @@ export query problems(user: User, db: State, now: Now, zone: ServerZone) -> List
   claim every id: Text {
     if succeeds and is_left_short(db, id) {
       any found in result { found.stamp.id == id }
+    }
+  }
+
+  // Nor is one whose figures are in doubt.
+  claim every id: Text {
+    if succeeds
+        and db.is_open(id)
+        and db.loans.row(id) is some(loan)
+        and doubts.is_in_doubt(db, loan) {
+      any found in result { found.stamp.id == id and not found.doubts.is_empty() }
     }
   }
 

@@ -6,6 +6,7 @@ import ../share/days
 import ../share/days { Span }
 import ../share/figures { Reading }
 import ./case { Case, Event, Heading }
+import ./doubts
 import ./loan { days_needed, Loan }
 import ./records { Account, Round }
 import ./state { State }
@@ -57,6 +58,11 @@ pub fn Folder.is_covered(self, today: Date) -> Bool {
 
   loan = @loan else return true
   not @case.is_open() or (loan.covers(@period()) and not loan.is_undelivered(@period(), today))
+}
+
+// What the shop says later makes no difference to a closed case.
+pub fn Folder.is_in_doubt(self, db: State) -> Bool {
+  @case.is_open() and @loan is some(loan) and not doubts.about(db, loan).is_empty()
 }
 
 // The two official readings that the case is about. Once it's closed, they no longer move.

@@ -182,6 +182,7 @@ pub fn Paper.trouble(self, card: Card) -> Trouble? {
     :booked if @trips(trip.tag).any(other => other.is_late(@today)) => :still_elsewhere
     :back(stay) if readings.first < stay.first => :misses_opening
     :back(stay) if min(stay.last, try trip.good_until) < readings.last => :misses_closing
+    :out(_) | :back(_) if @meter(trip.tag).is_faulty => :in_doubt
     else => none
   }
 }

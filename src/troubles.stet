@@ -4,6 +4,8 @@ import ../share/days { Span }
 import ./bookings
 import ./bookings { Choice }
 import ./cases { Booking }
+import ./doubts
+import ./doubts { Doubt }
 import ./folder { Folder, Slot, Stamp }
 import ./loan { Loan, days_needed }
 import ./promises
@@ -16,7 +18,9 @@ pub type Trouble =
   | faulty
   | still_elsewhere
   | overdue
+  | in_doubt
 
+// `doubts` are listed whichever trouble is named.
 pub data Problem {
   stamp: Stamp,
   holder: Text,
@@ -25,6 +29,7 @@ pub data Problem {
   period: Span,
   needed: Span,
   trouble: Trouble,
+  doubts: List<Doubt>,
   remedies: List<Choice>,
 }
 
@@ -36,6 +41,7 @@ pub fn problem(db: State, folder: Folder, today: Date) -> Problem? {
 
   claim if result is some(found) and folder.loan is some(loan) {
     found.stamp.id == folder.id and found.trouble == trouble_with(db, loan, folder.period(), today)
+      and found.doubts.is_empty() != doubts.is_in_doubt(db, loan)
   }
 
   if not folder.case.is_open() { return none }
@@ -69,6 +75,7 @@ fn Problem.new(db: State, folder: Folder, loan: Loan, trouble: Trouble, today: D
     period: folder.period(),
     needed: days_needed(folder.period()),
     trouble,
+    doubts: doubts.about(db, loan),
     remedies: if trouble is :overdue { [] } else { remedies(db, folder, loan, today) },
   }
 }
@@ -87,6 +94,7 @@ fn trouble_with(db: State, loan: Loan, period: Span, today: Date) -> Trouble? {
   if loan.is_overdue(today) and period.last < today { return :overdue }
   if not loan.covers_opening(period) { return :misses_opening }
   if not loan.covers_closing(period) { return :misses_closing }
+  if not doubts.about(db, loan).is_empty() { return :in_doubt }
   if loan.progress is not :booked { return none }
   if db.instruments.get(loan.instrument)?.fault is not none { return :faulty }
   if promises.of(db, loan.instrument).any(((_, other)) => other.is_overdue(today)) {
@@ -147,6 +155,7 @@ pub spec fn has_trouble(
         and other.span.last < today
     }
     :overdue => loan.progress is :out(_) and loan.span.last < today and period.last < today
+    :in_doubt => doubts.is_in_doubt(db, loan)
   }
 }
 

@@ -28,7 +28,7 @@ pub fn busy_office() -> Paper {
   paper
 }
 
-pub const seed_count = 12
+pub const seed_count = 16
 
 // When a job comes up, it's tried once in a way that has to be refused, and once in a way that has
 // to work.

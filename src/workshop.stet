@@ -5,6 +5,7 @@ import server/backend { Now, ServerZone, User }
 import ../share/days
 import ./access
 import ./catalog { Listing }
+import ./doubts
 import ./folder { Signature, record }
 import ./loan { Loan }
 import ./office
@@ -116,15 +117,23 @@ fn correct_lapses(edit db: State, tag: Str, calibration: Calibration, by: Signat
   }
 }
 
-// Its bookings stay, and go to the clerk's desk to be moved.
-export mutation withdraw(user: User, edit db: State, seen: Seen<Listing>, fault: Name) {
-  instrument = unchanged(db, user, seen)
-  db.instruments.put(seen.value.tag, Instrument { ..instrument, fault })
+// Its loans stay, and go to the clerk's desk.
+export mutation withdraw(user: User, edit db: State, now: Now, zone: ServerZone, seen: Seen<Listing>, fault: Name) {
+  (tag, instrument) = (seen.value.tag, unchanged(db, user, seen))
+  by = office.signature(db, user, now, zone)
+  db.instruments.put(tag, Instrument { ..instrument, fault })
+  for id in doubts.cases_measured_by(db, tag) {
+    record(edit db, id, by, "Took {tag} out of service.")
+  }
 }
 
-export mutation restore(user: User, edit db: State, seen: Seen<Listing>) {
-  instrument = unchanged(db, user, seen)
-  db.instruments.put(seen.value.tag, Instrument { ..instrument, fault: none })
+export mutation restore(user: User, edit db: State, now: Now, zone: ServerZone, seen: Seen<Listing>) {
+  (tag, instrument) = (seen.value.tag, unchanged(db, user, seen))
+  by = office.signature(db, user, now, zone)
+  db.instruments.put(tag, Instrument { ..instrument, fault: none })
+  for id in doubts.cases_measured_by(db, tag) {
+    record(edit db, id, by, "Put {tag} back in service.")
+  }
 }
 
 // Returns the instrument, if the user may change it and it's still as they saw it.

@@ -37,7 +37,7 @@ view CaseScreen(id: Text) at "/cases/{id}" in Shell {
   }
   if @file.stage is :settled(settlement) {
     <SettlementSection settlement={settlement} disputed={@file.request.amount}/>
-  } else if @me.does_billing and @file.status is :back and @file.is_covered {
+  } else if @me.does_billing and @file.status is :back and @file.is_covered and not @file.is_in_doubt {
     <ClosingSection file={@file}/>
   }
   <div class="columns">
@@ -55,7 +55,7 @@ view CaseScreen(id: Text) at "/cases/{id}" in Shell {
 }
 
 pub view CaseSummary(file: CaseFile) {
-  <p class="lead" class.warning={not file.is_covered}>{next_step(file)}</p>
+  <p class="lead" class.warning={not file.is_covered or file.is_in_doubt}>{next_step(file)}</p>
   <dl class="stats">
     <div><dt>"Status"</dt><dd>{file.status.label}</dd></div>
     <div><dt>"Disputed"</dt><dd>{dollars(file.request.amount)}</dd></div>
@@ -70,6 +70,10 @@ fn next_step(file: CaseFile) -> Text {
   if file.stage is :settled(settlement) { return settlement.note }
   booking = file.booking
     else return "The request is with the billing office. The amount goes on hold once a meter is booked."
+  if file.is_in_doubt {
+    return "The meter shop has put this check meter's figures in doubt, so the case can't be closed on them. The amount stays on hold meanwhile."
+  }
+
   if not file.is_covered {
     return "This loan no longer covers both official readings, so the office has to change it. The amount stays on hold meanwhile."
   }

@@ -32,8 +32,9 @@ view CasesScreen() at "/cases" in Shell {
     view cell(case, field) {
       match field {
         "holder" => <a class="row-link" href="/cases/{case.id}">{case.holder}</a>
-        "status" => <span class.danger={not case.is_covered}>
+        "status" => <span class.danger={not case.is_covered or case.is_in_doubt}>
           {case.status.label} if not case.is_covered { ", misses a reading" }
+          if case.is_in_doubt { ", meter in doubt" }
         </span>
         "period.first" => "{days.brief(case.period.first)} – {days.long(case.period.last)}"
         "instrument" => <span class="tag">{case.instrument}</span>

@@ -76,7 +76,7 @@ view ServiceForm(listing: Listing) {
     </form>
   } else {
     <p class="muted">
-      "It isn't being offered, and any bookings are on the clerks' desk to be moved."
+      "It isn't being offered, and its open loans are on the clerks' desk."
     </p>
     <div>
       <button on.click={await Server.workshop.restore(@decision.seen)}>

@@ -6,6 +6,7 @@ import ../../share/days
 import ../../share/days { Span }
 import ../../share/frame { Frame }
 import ../../src/bookings { Choice }
+import ../../src/doubts { Doubt }
 import ../../src/troubles { Problem }
 import ./readings_section { ClearingWarning }
 import ./timeline { Bar, Lane, LoanBar, Mark, Timeline }
@@ -24,6 +25,7 @@ pub view ProblemCard(problem: Problem, today: Date, is_preview: Bool = false) {
     <div>
       <h3><a href="/cases/{problem.stamp.id}">{problem.holder}</a></h3>
       <p class="trouble">{describe_trouble(problem)}</p>
+      for i, doubt in problem.doubts key i { <p class="doubt">{describe_doubt(doubt)}</p> }
       if not is_preview and not problem.remedies.is_empty() {
         <ClearingWarning stamp={problem.stamp} is_out={problem.booking.progress is :out(_)}/>
       }
@@ -88,6 +90,13 @@ fn describe_trouble(problem: Problem) -> Text {
     (:still_elsewhere, _) =>
       "{tag} should leave on {days.short(span.first)}, but is overdue from another home."
     (:overdue, _) => "{tag} was due back on {days.short(span.last)}."
+    (:in_doubt, _) => "The case can't be closed on {tag}'s figures."
+  }
+}
+
+fn describe_doubt(doubt: Doubt) -> Text {
+  match doubt {
+    :out_of_service(fault) => "It's out of service: {fault}"
   }
 }
 
@@ -106,6 +115,10 @@ fn describe_remedy(problem: Problem, choice: Choice) -> Text {
 
 fn last_resort(problem: Problem) -> Str {
   if problem.trouble is :overdue { return "It's on the meter shop's list to collect." }
+  if problem.booking.progress is :out(_) and not problem.doubts.is_empty() {
+    return "Keeping it there won't help. Once it's back, you can lend again for a later period."
+  }
+
   if problem.booking.progress is :out(_) {
     return "It can't stay any longer. Once it's back, lend again for a later period."
   }
