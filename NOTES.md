@@ -32,6 +32,7 @@
 - Changing a loan's dates or its instrument never changes its hold.
 - Nobody is credited more than was held, or credited twice.
 - No case is closed on figures that the shop has put in doubt. While a meter is out of service, each open case whose loan it's out on or back from is on the desk with the shop's words, and can't be closed with a finding.
+- Putting a meter back in service, the shop says whether it was measuring correctly. If it was, those cases go on as before. If not, those loans can never give a finding, and stay on the desk, with their holds, until the case is lent a meter again or withdrawn.
 - An account has one open case at most.
 
 ### Closed cases
@@ -49,7 +50,7 @@
 - A customer is told that their meter is in doubt, but isn't shown the shop's words, which could name another home.
 - A new booking can't start in the past.
 - Moving a reading day changes no loan by itself. The loans that no longer cover it wait on the clerk's desk, each with its remedies.
-- Once a meter is at the home, its loan can be lengthened, but not given another instrument or canceled.
+- Once a meter is at the home, its loan can be lengthened, but not given another instrument or canceled. A loan whose meter wasn't measuring correctly can't be lengthened.
 - A swap moves one other booking to another instrument, for the same dates, and only if its meter isn't due to have left yet.
 - A loan can be asked for in any of the round's next four periods, even one that's fully booked. A request reserves nothing. A booking can be changed within its own period too, while there's time to deliver.
 - Once an account's cases have had 30 lines of history in a day, its customer can't open or correct a request until the next day. They can still withdraw and enter readings, and a clerk has no limit.

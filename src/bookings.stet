@@ -19,7 +19,8 @@ import ./state { State }
 // What a clerk picked. It has the dates that she was shown, in case a reading day has moved since.
 pub data Choice { slot: Slot, instrument: Text, swap: Swap? = none }
 
-// The periods that a case can be booked for. A loan that's under way can keep its first day.
+// The periods that a case can be booked for. A loan that's under way can keep its first day, and
+// one whose meter misread can't be made longer.
 pub fn slots_for(folder: Folder, today: Date) -> List<Slot> {
   claim every slot in result { spans_its_readings(folder, slot) }
 
@@ -36,7 +37,7 @@ pub fn slots_for(folder: Folder, today: Date) -> List<Slot> {
   kept = [loan.period, loan.period + 1].filter_map(period => kept_slot(folder, loan, period, today))
   match loan.progress {
     :booked => kept + with_period(ahead, folder.round, loan.period, today)
-    :out(_) => kept
+    :out(_) => kept.filter(slot => loan.misreading is none or slot.needed.last <= loan.span.last)
     :back(_) => ahead
   }
 }
@@ -123,7 +124,7 @@ export mutation book(
     if succeeds and id != seen.value.id {
       if choice.swap is some(swap) and swap.case_id == id {
         (old db.loans).row(id) is some(was)
-          and db.loans.row(id) == Loan { ..was, instrument: swap.to }
+          and db.loans.row(id) == Loan { ..was, instrument: swap.to, misreading: none }
           and (old db).case_at(id) is some(theirs)
           and db.case_at(id) == Case { ..theirs, readings: [] }
       } else {
@@ -201,9 +202,10 @@ fn explain(obstacle: Obstacle) -> Text {
 fn make_swap(edit db: State, folder: Folder, to: Str, by: Signature) {
   Folder { id, case, .. } = folder
   loan = folder.loan else panic("the swap has just been checked")
-  db.loans.put(id, Loan { ..loan, instrument: to })
 
-  // A delivery that was undone may have left readings of the meter that's being given up.
+  // A delivery that was undone may have left readings of the meter that's being given up, and the
+  // shop's word on it.
+  db.loans.put(id, Loan { ..loan, instrument: to, misreading: none })
   save(edit db, id, Case { ..case, readings: [] })
   record(
     edit db,
@@ -225,6 +227,7 @@ pub fn make_booking(edit db: State, folder: Folder, choice: Choice, by: Signatur
   terms = "{loan.instrument} for {loan.span.label()}"
   if folder.loan?.progress is some(:out(since)) {
     loan.progress = :out(since)
+    loan.misreading = folder.loan?.misreading
     record(edit db, id, by, "{loan.instrument} is now due back on {days.short(loan.span.last)}.")
   } else if case.stage is :held(_) {
     // Any readings were of a meter that has gone back, and can't be compared with the next one's.

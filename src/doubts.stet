@@ -3,12 +3,13 @@ import ./loan { Loan }
 import ./state { State }
 
 // This has the shop's own words, which are for the office, since they could name another home.
-pub type Doubt = out_of_service(fault: Text)
+pub type Doubt = misreading(fault: Text) | out_of_service(fault: Text)
 
 pub fn about(db: State, loan: Loan) -> List<Doubt> {
   claim result.is_empty() != is_in_doubt(db, loan)
 
   var found = List<Doubt>()
+  if loan.misreading is some(fault) { found.push(:misreading(fault)) }
   if loan.progress is not :booked and db.instruments.get(loan.instrument)?.fault is some(fault) {
     found.push(:out_of_service(fault))
   }
@@ -28,7 +29,9 @@ pub fn cases_measured_by(db: State, tag: Str) -> List<Text> {
 // ## What those answers are proved to mean
 
 pub spec fn is_in_doubt(db: State, loan: Loan) -> Bool {
-  loan.progress is :out(_) | :back(_) and db.instruments.row(loan.instrument)?.fault is not none
+  loan.misreading is not none
+    or (loan.progress is :out(_) | :back(_)
+      and db.instruments.row(loan.instrument)?.fault is not none)
 }
 
 pub spec fn is_measured_by(db: State, id: Str, tag: Str) -> Bool {

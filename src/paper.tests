@@ -14,7 +14,7 @@ pub data Meter { supply: Supply, done: Date, due: Date, is_faulty: Bool = false 
 pub data Home { round: Int, supply: Supply }
 
 // `good_until` is the last day of the certificate that its meter went out under.
-pub data Trip { tag: Text, span: Span, progress: Progress, good_until: Date? = none }
+pub data Trip { tag: Text, span: Span, progress: Progress, good_until: Date? = none, is_spoiled: Bool = false }
 
 pub data Card {
   account: Text,
@@ -45,7 +45,8 @@ pub type Work =
   | undo(id: Text)
   | move(round: Int, index: Int, day: Date)
   | calibrate(tag: Text, done: Date, due: Date)
-  | set_fault(tag: Text, is_faulty: Bool)
+  | take_out(tag: Text)
+  | put_back(tag: Text, was_correct: Bool)
   | go_home
 
 // ## Looking things up
@@ -153,6 +154,7 @@ fn Paper.slot_for(self, card: Card, period: Int, tag: Str) -> Slot? {
   }
 
   trip = try card.trip
+  if is_out and trip.is_spoiled and trip.span.last < slot.needed.last { return none }
   is_under_way = match trip.progress {
     :booked => trip.span.first <= slot.needed.first < @today <= slot.readings.first
     :out(since) => since <= slot.readings.first and @today <= slot.needed.last
@@ -178,11 +180,12 @@ pub fn Paper.trouble(self, card: Card) -> Trouble? {
     :out(_) if max(trip.span.last, readings.last) < @today => :overdue
     :out(since) if readings.first < since => :misses_opening
     :booked | :out(_) if trip.span.last < needed.last => :misses_closing
+    :booked if trip.is_spoiled => :in_doubt
     :booked if @meter(trip.tag).is_faulty => :faulty
     :booked if @trips(trip.tag).any(other => other.is_late(@today)) => :still_elsewhere
     :back(stay) if readings.first < stay.first => :misses_opening
     :back(stay) if min(stay.last, try trip.good_until) < readings.last => :misses_closing
-    :out(_) | :back(_) if @meter(trip.tag).is_faulty => :in_doubt
+    :out(_) | :back(_) if trip.is_spoiled or @meter(trip.tag).is_faulty => :in_doubt
     else => none
   }
 }
@@ -208,7 +211,8 @@ pub fn Paper.allows(self, work: Work) -> Bool {
       is_between and day != round[index] and @today <= min(day, later(round[index], 7))
     }
     :calibrate(tag, done, due) => done <= @today and done < due and @may_calibrate(tag, done, due)
-    :set_fault(_, _) | :go_home => true
+    :put_back(tag, _) => @meter(tag).is_faulty
+    :take_out(_) | :go_home => true
   }
 }
 
@@ -265,12 +269,13 @@ pub fn Paper.write_down(edit self, work: Work) {
         :booked
       }
 
-      @cards[id] = Card { ..card, period, trip: Trip { tag, span: choice.slot.needed, progress } }
+      is_spoiled = card.status() is :out and card.trip?.is_spoiled == true
+      @cards[id] = Card { ..card, period, trip: Trip { tag, span: choice.slot.needed, progress, is_spoiled } }
       if choice.swap is some(swap) {
         other = @card(swap.case_id)
         @cards[swap.case_id] = Card {
           ..other,
-          trip: other.trip.map(it => Trip { ..it, tag: swap.to }),
+          trip: other.trip.map(it => Trip { ..it, tag: swap.to, is_spoiled: false }),
         }
       }
     }
@@ -296,7 +301,13 @@ pub fn Paper.write_down(edit self, work: Work) {
         }
       }
     }
-    :set_fault(tag, is_faulty) => @meters[tag] = Meter { ..@meter(tag), is_faulty }
+    :take_out(tag) => @meters[tag] = Meter { ..@meter(tag), is_faulty: true }
+    :put_back(tag, was_correct) => {
+      @meters[tag] = Meter { ..@meter(tag), is_faulty: false }
+      for id, card in copy @cards {
+        if not was_correct and card.trip?.tag == tag and card.status() is :out | :back { @spoil(id) }
+      }
+    }
     :go_home => @today = later(@today, 1)
   }
 }
@@ -305,6 +316,11 @@ fn Paper.close(edit self, id: Str, status: Status) {
   card = @card(id)
   trip = if card.status() is :back { card.trip } else { none }
   @cards[id] = Card { ..card, trip, closed: (status, @readings_of(card)) }
+}
+
+fn Paper.spoil(edit self, id: Str) {
+  card = @card(id)
+  @cards[id] = Card { ..card, trip: card.trip.map(it => Trip { ..it, is_spoiled: true }) }
 }
 
 fn Paper.advance(edit self, id: Str, progress: Progress) {

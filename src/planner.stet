@@ -33,6 +33,7 @@ fn sheet_for(db: State, folder: Folder, slot: Slot, today: Date) -> Sheet {
     if verdict is :blocked(:unsuited) { continue }
     is_current = folder.loan is some(loan)
       and loan.is_active()
+      and loan.misreading is none
       and loan.instrument == tag
       and loan.period == slot.period
       and loan.span == slot.needed

@@ -160,6 +160,19 @@ pub State is saved_state.Stored {
       tx.keeps_rule("lending again doesn't forget where a meter was", saves_stays and keeps_stays)
     proved require kept_stays
 
+    stays_spoiled = loans.all_changes(before.loans, (_, old_loan, new_loan) => {
+      next = new_loan else return true
+      old_loan?.misreading is none
+        or next.misreading is not none
+        or (next.progress is :booked
+          and old_loan?.progress is not some(:out(_))
+          and role.has(:billing))
+    })
+
+    kept_spoiled =
+      tx.keeps_rule("a meter's misreading stands until a clerk lends again", stays_spoiled)
+    proved require kept_spoiled
+
     is_own_case = cases.all_changes(
       before.cases,
       (_, _, stored) => after.is_customer(tx.user_id, stored?.owner else ""),
@@ -198,7 +211,7 @@ pub State is saved_state.Stored {
     has_sound_figures = cases.all_changes(before.cases, (id, _, stored) => {
       loan = loans.get(id) else return true
       inside(stored)?.stage is not some(:settled(_))
-        or instruments.get(loan.instrument)?.fault is none
+        or (loan.misreading is none and instruments.get(loan.instrument)?.fault is none)
     })
 
     tx.guard_rule("no case is closed on figures that the shop has put in doubt", has_sound_figures)
@@ -347,7 +360,12 @@ fn may_change_loan(role: Role, old_loan: Loan?, new_loan: Loan?) -> Bool {
   if old_loan is none and role.has(:billing) and role.has(:workshop) { return true }
   if old_loan is some(was) and new_loan is some(next) {
     if role.has(:workshop)
-        and next == (Loan { ..was, progress: next.progress, lapsed_after: next.lapsed_after }) {
+        and next == (Loan {
+          ..was,
+          progress: next.progress,
+          lapsed_after: next.lapsed_after,
+          misreading: next.misreading,
+        }) {
       return true
     }
 

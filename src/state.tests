@@ -301,7 +301,22 @@ test "only a clerk hides a case, once it's closed and for good" {
 
 test "no case is closed on figures that the shop has put in doubt" {
   var before = sample_state()
-  before.instruments.put("CM-101", Instrument { ..meter(), fault: "Reads 20% high" })
+  if each(true, false) {
+    before.instruments.put("CM-101", Instrument { ..meter(), fault: "Reads 20% high" })
+  } else {
+    _ = before.loans.update("back", it => { it.misreading = "Reads 20% high" })
+  }
+
   expect not is_allowed_from(before, :admin, db => put_case(edit db, "back", credited()))
   expect is_allowed_from(before, :admin, db => put_case(edit db, "back", :dropped("Paid.")))
+}
+
+test "a meter's misreading stands until a clerk lends again" {
+  id = each("booked", "out", "back")
+  var before = sample_state()
+  _ = before.loans.update(id, it => { it.misreading = "Reads 20% high" })
+  role = each(Role.shop, :clerk)
+  expect is_allowed_from(before, role, db => _ =
+      db.loans.update(id, it => { it.misreading = none }))
+    == (id == "booked" and role is :clerk)
 }

@@ -109,6 +109,7 @@ fn trouble_with(db: State, loan: Loan, period: Span, today: Date) -> Trouble? {
 fn remedies(db: State, folder: Folder, loan: Loan, today: Date) -> List<Choice> {
   claim every choice in result { bookings.is_offered(db, folder, choice, today) }
 
+  if loan.progress is :out(_) and loan.misreading is not none { return [] }
   for slot in bookings.slots_for(folder, today) {
     if slot.period < loan.period { continue }
     var found = choices(db, folder, slot, today)

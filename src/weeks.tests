@@ -91,9 +91,9 @@ fn Run.send(self, work: Work) {
     }
     :calibrate(tag, done, due) =>
       shop.send(Server.workshop.calibrate(Seen.of(listing(shop, tag)), done, due))
-    :set_fault(tag, true) =>
-      shop.send(Server.workshop.withdraw(Seen.of(listing(shop, tag)), "Cracked"))
-    :set_fault(tag, false) => shop.send(Server.workshop.restore(Seen.of(listing(shop, tag))))
+    :take_out(tag) => shop.send(Server.workshop.withdraw(Seen.of(listing(shop, tag)), "Cracked"))
+    :put_back(tag, was_correct) =>
+      shop.send(Server.workshop.restore(Seen.of(listing(shop, tag)), was_correct))
     :go_home => wait(24h)
   }
 }

@@ -65,7 +65,8 @@ table Job       | days_in_ten: Int {
   move          | 3
   calibration   | 3
   correction    | 2
-  fault         | 3
+  fault         | 1
+  repair        | 3
 }
 
 // Draws one way to do a job, which usually isn't allowed. It's none if no case calls for that job.
@@ -86,7 +87,8 @@ fn draw(paper: Paper, kind: Job, edit dice: random.Rng) -> Work? {
     :move => :move(round, soon, later(paper.round(round)[soon], dice.below(11) - 4))
     :calibration => :calibrate(tag, recently, later(paper.today, dice.below(60)))
     :correction => :calibrate(tag, paper.meter(tag).done, later(paper.today, dice.below(30) - 8))
-    :fault => :set_fault(tag, dice.below(5) == 0)
+    :fault => :take_out(tag)
+    :repair => :put_back(tag, dice.below(2) == 0)
   }
 }
 
@@ -116,7 +118,9 @@ fn describe(paper: Paper, work: Work) -> Text {
     :undo(id) => "undo when {paper.card(id).status().name}"
     :move(_, _, _) => "move"
     :calibrate(_, _, _) => "calibration"
-    :set_fault(_, _) => "fault"
+    :take_out(_) => "fault"
+    :put_back(_, true) => "repair"
+    :put_back(_, false) => "misreading"
     :go_home => "night"
   }
 }
@@ -155,6 +159,8 @@ test "the drawn weeks have every kind of work and of trouble, several times each
     "move",
     "calibration",
     "fault",
+    "repair",
+    "misreading",
   ]
 
   for kind in kinds + Trouble.all.map(it => it.name) { expect seen.count(it => it == kind) >= 10 }

@@ -118,7 +118,14 @@ fn correct_lapses(edit db: State, tag: Str, calibration: Calibration, by: Signat
 }
 
 // Its loans stay, and go to the clerk's desk.
-export mutation withdraw(user: User, edit db: State, now: Now, zone: ServerZone, seen: Seen<Listing>, fault: Name) {
+export mutation withdraw(
+  user: User,
+  edit db: State,
+  now: Now,
+  zone: ServerZone,
+  seen: Seen<Listing>,
+  fault: Name,
+) {
   (tag, instrument) = (seen.value.tag, unchanged(db, user, seen))
   by = office.signature(db, user, now, zone)
   db.instruments.put(tag, Instrument { ..instrument, fault })
@@ -127,12 +134,42 @@ export mutation withdraw(user: User, edit db: State, now: Now, zone: ServerZone,
   }
 }
 
-export mutation restore(user: User, edit db: State, now: Now, zone: ServerZone, seen: Seen<Listing>) {
+export mutation restore(
+  user: User,
+  edit db: State,
+  now: Now,
+  zone: ServerZone,
+  seen: Seen<Listing>,
+  was_measuring_correctly: Bool,
+) {
+  // A meter that misread spoils just the open cases' loans that it's out on or back from.
+  claim every id: Text {
+    if succeeds {
+      if not was_measuring_correctly and doubts.is_measured_by(old db, id, seen.value.tag) {
+        db.loans.row(id)?.misreading is not none
+      } else {
+        db.loans.row(id) == (old db.loans).row(id)
+      }
+    }
+  }
+
   (tag, instrument) = (seen.value.tag, unchanged(db, user, seen))
+  fault = instrument.fault else fail calls.invalid("{tag} is in service already.")
   by = office.signature(db, user, now, zone)
   db.instruments.put(tag, Instrument { ..instrument, fault: none })
   for id in doubts.cases_measured_by(db, tag) {
-    record(edit db, id, by, "Put {tag} back in service.")
+    loan = db.loans.get(id) else panic("the case has a loan")
+    if was_measuring_correctly or loan.misreading is not none {
+      record(edit db, id, by, "Put {tag} back in service.")
+    } else {
+      db.loans.put(id, Loan { ..loan, misreading: fault })
+      record(
+        edit db,
+        id,
+        by,
+        "{tag} wasn't measuring correctly, so this loan can't give a finding.",
+      )
+    }
   }
 }
 

@@ -47,7 +47,7 @@ test "an instrument goes out of service, and comes back" {
     shop.send(adding_meter("CM-101"))
     shop.send(Server.workshop.withdraw(Seen.of(listing(shop, "CM-101")), "Cracked cover"))
     expect listing(shop, "CM-101").fault == "Cracked cover"
-    shop.send(Server.workshop.restore(Seen.of(listing(shop, "CM-101"))))
+    shop.send(Server.workshop.restore(Seen.of(listing(shop, "CM-101")), true))
     expect listing(shop, "CM-101").fault is none
   })
 }

@@ -96,6 +96,7 @@ fn describe_trouble(problem: Problem) -> Text {
 
 fn describe_doubt(doubt: Doubt) -> Text {
   match doubt {
+    :misreading(fault) => "It wasn't measuring correctly: {fault}"
     :out_of_service(fault) => "It's out of service: {fault}"
   }
 }
