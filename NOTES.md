@@ -58,6 +58,7 @@
 - A calibration can't be shortened to end before a loan does, and lasts five years at most.
 - A certificate that's dated on or before a meter's delivery corrects the one that it went out under. While the case is open, that can stop a finding or allow one, and the history says so.
 - A delivery is recorded for a day from the loan's first to the opening reading. It can be undone for a week. A return can be undone until the case is closed, or the instrument is delivered, calibrated or promised for those days again.
+- A delivery that's dated before the day its meter was put back as not having measured correctly can't give a finding either, even if it's entered afterward. Undoing a trip doesn't clear the shop's word on a loan.
 - A customer enters at most one pair of readings a day, in whole kWh, and they can't go backward. A dial that has rolled over is entered with a leading 1.
 - Undoing a trip, or giving it another date, leaves the readings as they are. They're cleared when a booking is changed, swapped or canceled.
 - A reading that's added or removed stops the next decision on that case from a screen that was already open. The closing form points out an entered reading that differs from the clerk's figures, and hers are the ones that count.

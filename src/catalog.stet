@@ -18,7 +18,7 @@ pub data Listing {
 }
 
 pub fn Listing.new(tag: Str, instrument: Instrument) -> Listing {
-  Instrument { model, supply, calibration, fault } = instrument
+  Instrument { model, supply, calibration, fault, .. } = instrument
   Listing { tag, model, supply, calibration, fault }
 }
 

@@ -1,4 +1,5 @@
 // What the meter shop has said against a loan's figures.
+import ./folder { Signature, record }
 import ./loan { Loan }
 import ./state { State }
 
@@ -26,6 +27,16 @@ pub fn cases_measured_by(db: State, tag: Str) -> List<Text> {
   )
 }
 
+pub fn spoil(edit db: State, id: Str, loan: Loan, fault: Str, by: Signature) {
+  db.loans.put(id, Loan { ..loan, misreading: fault })
+  record(
+    edit db,
+    id,
+    by,
+    "{loan.instrument} wasn't measuring correctly, so this loan can't give a finding.",
+  )
+}
+
 // ## What those answers are proved to mean
 
 pub spec fn is_in_doubt(db: State, loan: Loan) -> Bool {
@@ -39,4 +50,18 @@ pub spec fn is_measured_by(db: State, id: Str, tag: Str) -> Bool {
     and db.loans.row(id) is some(loan)
     and loan.instrument == tag
     and loan.progress is :out(_) | :back(_)
+}
+
+// An open case's loan is spoiled if its meter left before it was mended, in whichever order the
+// shop entered the two. State.rules has every mutation prove that it keeps this true.
+pub spec fn misreadings_are_noted(db: State) -> Bool {
+  every id: Text {
+    if db.is_open(id)
+        and db.loans.row(id) is some(loan)
+        and loan.delivered() is some(day)
+        and db.instruments.row(loan.instrument)?.last_misreading is some(found)
+        and day < found.until {
+      loan.misreading is not none
+    }
+  }
 }

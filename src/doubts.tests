@@ -5,8 +5,8 @@ import server/scenarios { TestClient, kill, start }
 import ../share/days { span }
 import ./account { joined }
 import ./helpers {
-  calibrating, delivering, job, lending, moving, withdrawing, refusal, Office, ann_has_a_meter,
-  anns_case, crediting, file, listing, receiving, staff_on,
+  wait_until, calibrating, delivering, job, lending, moving, withdrawing, refusal, Office,
+  ann_has_a_meter, anns_case, crediting, file, listing, receiving, staff_on,
 }
 import ./main { play }
 import ./cases
@@ -163,6 +163,22 @@ test "undoing its trips and recording them again doesn't clear the loan" {
     april.shop.send(Server.trips.undo(job(april.shop, anns_case)))
     april.shop.send(receiving(april.shop, anns_case, "04-13"))
     expect refusal(april.clerk, crediting(april.clerk, anns_case)) == spoiled
+  })
+}
+
+test "a delivery that's entered afterward is spoiled too, if it's dated before the meter was mended" {
+  day: Str = each("03-05", "03-08")
+  play(() => {
+    shop = ann_has_a_meter().shop
+    shop.send(Server.trips.undo(job(shop, anns_case)))
+    wait_until("03-08")
+    find_misreading(shop)
+    shop.send(delivering(shop, anns_case, day))
+
+    april = staff_on("04-13")
+    april.shop.send(receiving(april.shop, anns_case, "04-13"))
+    expect refusal(april.clerk, crediting(april.clerk, anns_case))
+      == if day == "03-05" { spoiled } else { "It wasn't refused." }
   })
 }
 

@@ -10,7 +10,8 @@ import ./offers { Swap }
 import ./records { Supply }
 import ./troubles { Trouble }
 
-pub data Meter { supply: Supply, done: Date, due: Date, is_faulty: Bool = false }
+// `mended` has each day that it was put back as not having measured correctly.
+pub data Meter { supply: Supply, done: Date, due: Date, is_faulty: Bool = false, mended: List<Date> = [] }
 pub data Home { round: Int, supply: Supply }
 
 // `good_until` is the last day of the certificate that its meter went out under.
@@ -282,7 +283,10 @@ pub fn Paper.write_down(edit self, work: Work) {
     :cancel(id) => @cards[id] = Card { ..@card(id), period: @card(id).asked_for, trip: none }
     :withdraw(id) => @close(id, :dropped)
     :settle(id) => @close(id, :settled)
-    :deliver(id, day) => @advance(id, :out(day))
+    :deliver(id, day) => {
+      @advance(id, :out(day))
+      if @card(id).trip is some(trip) and @meter(trip.tag).mended.any(it => day < it) { @spoil(id) }
+    }
     :receive(id, day) => if @card(id).trip?.progress is some(:out(first)) {
       @advance(id, :back(Span { first, last: day }))
     }
@@ -304,6 +308,7 @@ pub fn Paper.write_down(edit self, work: Work) {
     :take_out(tag) => @meters[tag] = Meter { ..@meter(tag), is_faulty: true }
     :put_back(tag, was_correct) => {
       @meters[tag] = Meter { ..@meter(tag), is_faulty: false }
+      if not was_correct and edit @meters.get(tag) is some(meter) { meter.mended.push(@today) }
       for id, card in copy @cards {
         if not was_correct and card.trip?.tag == tag and card.status() is :out | :back { @spoil(id) }
       }

@@ -23,11 +23,21 @@ pub fn Calibration.lapse_in(self, stay: Span) -> Date? {
   if @due < stay.last { @due } else { none }
 }
 
+// A fault that kept an instrument from measuring correctly, and the day that it was back in service.
+pub data Misreading { fault: Text, until: Date }
+
 pub data Instrument {
   model: Name,
   supply: Supply,
   calibration: Calibration,
   fault: Name? = none,  // why it's out of service
+  last_misreading: Misreading? = none,
+}
+
+// The fault that spoils a loan which was delivered on this day.
+pub fn Instrument.misreading_from(self, day: Date) -> Text? {
+  found = try @last_misreading
+  if day < found.until { found.fault } else { none }
 }
 
 // The homes that are read on the same days. Reading days are moved and added but never removed, so

@@ -8,6 +8,7 @@ import server/store
 import ../share/days { Span }
 import ./case { Case, Event }
 import ./certificates
+import ./doubts
 import ./holds { hold_fits, may_change_case }
 import ./loan { Loan }
 import ./promises
@@ -254,6 +255,10 @@ pub State is saved_state.Stored {
         certificates.lapses_are_noted(after)
       }
 
+      proved require if before.has_valid_cases() and doubts.misreadings_are_noted(before) {
+        doubts.misreadings_are_noted(after)
+      }
+
       proved require if certificates.never_calibrated_at_a_home(before) {
         certificates.never_calibrated_at_a_home(after)
       }
@@ -434,4 +439,5 @@ pub proof fn a_new_office_is_valid() {
   claim State {}.has_valid_cases() and State {}.has_one_open_case_each()
   claim certificates.lapses_are_noted(State {})
   claim certificates.never_calibrated_at_a_home(State {})
+  claim doubts.misreadings_are_noted(State {})
 }

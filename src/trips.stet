@@ -5,6 +5,7 @@ import server/backend { Now, ServerZone, User }
 import ../share/days
 import ../share/days { Span }
 import ./access
+import ./doubts
 import ./folder { Signature, record }
 import ./loan { Loan, Progress }
 import ./office
@@ -76,6 +77,12 @@ export mutation deliver(
 
   check_was_on_the_shelf(db, job.instrument, day)
   advance(edit db, job.case_id, :out(day), by)
+
+  // A delivery may be entered after the shop has found that the meter was misreading at the time.
+  loan = db.loans.get(job.case_id) else panic("a job has a loan")
+  if loan.misreading is none and db.instruments.get(job.instrument)?.misreading_from(day) is some(fault) {
+    doubts.spoil(edit db, job.case_id, loan, fault, by)
+  }
 }
 
 fn check_was_on_the_shelf(db: State, tag: Str, day: Date) {

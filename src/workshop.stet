@@ -10,7 +10,7 @@ import ./folder { Signature, record }
 import ./loan { Loan }
 import ./office
 import ./promises
-import ./records { Calibration, Instrument, Name, Supply, Tag }
+import ./records { Calibration, Instrument, Misreading, Name, Supply, Tag }
 import ./state { State }
 
 pub data NewInstrument { tag: Tag, model: Name, supply: Supply, done: Date, due: Date }
@@ -156,19 +156,15 @@ export mutation restore(
   (tag, instrument) = (seen.value.tag, unchanged(db, user, seen))
   fault = instrument.fault else fail calls.invalid("{tag} is in service already.")
   by = office.signature(db, user, now, zone)
-  db.instruments.put(tag, Instrument { ..instrument, fault: none })
+  var mended = Instrument { ..instrument, fault: none }
+  if not was_measuring_correctly { mended.last_misreading = Misreading { fault, until: by.today } }
+  db.instruments.put(tag, mended)
   for id in doubts.cases_measured_by(db, tag) {
     loan = db.loans.get(id) else panic("the case has a loan")
     if was_measuring_correctly or loan.misreading is not none {
       record(edit db, id, by, "Put {tag} back in service.")
     } else {
-      db.loans.put(id, Loan { ..loan, misreading: fault })
-      record(
-        edit db,
-        id,
-        by,
-        "{tag} wasn't measuring correctly, so this loan can't give a finding.",
-      )
+      doubts.spoil(edit db, id, loan, fault, by)
     }
   }
 }
