@@ -25,7 +25,15 @@ import ./requests
 
 with scenarios
 
-type Person = customer | customer_who_works_in_the_shop | neighbor | shop | clerk | admin
+type Person =
+  | customer
+  | customer_who_works_in_the_shop
+  | customer_who_is_a_clerk
+  | customer_who_is_an_admin
+  | neighbor
+  | shop
+  | clerk
+  | admin
 
 type Action =
   | open_another
@@ -45,6 +53,7 @@ type Action =
 
 table is_for(person: Person, action: Action) -> Bool {
   :admin                                   | _                                        => true
+  :customer_who_is_an_admin                | :deliver or :receive or :undo_trip       => true
   :neighbor                                | _                                        => false
   :shop or :customer_who_works_in_the_shop | :deliver or :receive or :undo_trip       => true
   _                                        | :deliver or :receive or :undo_trip       => false
@@ -151,6 +160,8 @@ test "what the rules let someone do to a case works, and the rest is refused wit
     client = match person {
       :customer => joined("ann")
       :customer_who_works_in_the_shop => invited("ann", :shop).0
+      :customer_who_is_a_clerk => invited("ann", :clerk).0
+      :customer_who_is_an_admin => invited("ann", :admin).0
       :neighbor => joined("bo")
       :shop => scene.staff.shop
       :clerk => clerk

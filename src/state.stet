@@ -190,6 +190,26 @@ pub State is saved_state.Stored {
       is_in_order,
     )
 
+    // On their own account, someone from the billing office may only do what its customer may.
+    own_role: Role = if role.has(:workshop) { :shop } else { :customer }
+    spares_own_cases = cases.all_changes(before.cases, (_, old_row, new_row) => {
+      not before.is_customer(tx.user_id, new_row?.owner else "")
+        or may_change_case(own_role, inside(old_row), inside(new_row))
+    })
+
+    spares_own_loans = loans.all_changes(before.loans, (id, old_loan, new_loan) => {
+      not before.is_customer(tx.user_id, cases.get(id)?.owner else "")
+        or may_change_loan(own_role, old_loan, new_loan)
+        or is_withdrawal(inside(cases.get(id)), old_loan, new_loan)
+    })
+
+    spares_own_accounts = accounts.all_changes(
+      before.accounts,
+      (number, _, _) => not before.is_customer(tx.user_id, number),
+    )
+    is_impartial = spares_own_cases and spares_own_loans and spares_own_accounts
+    tx.guard_rule("nobody books for, credits or edits their own account", is_impartial)
+
     cases_fit =
       cases.all_changes(before.cases, (id, _, stored) => hold_fits(inside(stored), loans.get(id)))
     loans_fit =
@@ -232,6 +252,7 @@ pub State is saved_state.Stored {
     if not tx.skips_proof {
       proved require if before.has_valid_cases() { is_own_case or role.has(:billing) }
       proved require if before.has_valid_cases() { is_in_order }
+      proved require if before.has_valid_cases() { is_impartial }
       proved require if before.has_valid_cases() { cases_fit and loans_fit }
       proved require if before.has_valid_cases() { are_filed }
       proved require if before.has_valid_cases() { has_sound_figures }

@@ -51,13 +51,18 @@ fn put_case(edit db: State, id: Str, stage: Stage, amount: Money = 100) {
 
 fn put_loan(edit db: State, id: Str, loan: Loan) { db.loans.put(id, Loan { ..loan, account: id }) }
 
-// Returns whether the rules let Ann, in this role, make this edit to the sample.
+// Returns whether the rules let someone in this role make this edit to the sample. That's Ann,
+// unless the role is a clerk's or an admin's.
 fn is_allowed(role: Role, make_edit: fn(edit State)) -> Bool {
   is_allowed_from(sample_state(), role, make_edit)
 }
 
 fn is_allowed_from(before: State, role: Role, make_edit: fn(edit State)) -> Bool {
-  var after = copy before, tx = saved_state.fake_tx("ann", Moment.epoch(), role.rank())
+  is_allowed_for(if role.has(:billing) { "cleo" } else { "ann" }, before, role, make_edit)
+}
+
+fn is_allowed_for(user_id: Str, before: State, role: Role, make_edit: fn(edit State)) -> Bool {
+  var after = copy before, tx = saved_state.fake_tx(user_id, Moment.epoch(), role.rank())
   make_edit(edit after)
   saved_state.run_rules(before, after, edit tx)
   tx.broken_rule is none
@@ -319,4 +324,20 @@ test "a meter's misreading stands until a clerk lends again" {
   expect is_allowed_from(before, role, db => _ =
       db.loans.update(id, it => { it.misreading = none }))
     == (id == "booked" and role is :clerk)
+}
+
+test "nobody books for, credits or edits their own account" {
+  (user_id, role) = (each("ann", "cleo"), each(Role.clerk, :admin))
+  var before = sample_state()
+  before.accounts.put("booked", before.accounts.get("back") else panic("that's Ann's"))
+  is_another = user_id == "cleo"
+  later = loan_of("CM-102", "05-01", "06-01")
+  expect is_allowed_for(user_id, before, role, db => put_loan(edit db, "booked", later))
+    == is_another
+  expect is_allowed_for(user_id, before, role, db => put_case(edit db, "back", credited()))
+    == is_another
+  expect is_allowed_for(user_id, before, role, db => _ =
+      db.accounts.update("back", it => { it.email = none }))
+    == is_another
+  expect is_allowed_for(user_id, before, role, db => put_case(edit db, "back", :dropped("Paid.")))
 }
