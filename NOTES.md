@@ -1,7 +1,6 @@
 # Notes
 
 ## Open questions
-- **May a clerk book and credit her own account?** She may. The alternative is that another clerk has to.
 - **May a clerk manage the shop's people?** She can disable one, enable one whom an admin disabled, and withdraw an invitation or replace it with a customer's. The alternative is that she manages only customers.
 - **Should a loan that a moved reading leaves short have first call on its meter?** It doesn't. Until it's lengthened, the extra days are offered to other homes as free, and booking them can leave it with no remedy.
 - **Should running a loan on into the next period be reversible?** Once its meter is at the home it isn't, so one wrong press puts off the finding by a period.
@@ -17,6 +16,7 @@
 - A **clerk** sees every account and case. She keeps the accounts and rounds, moves reading days, books, swaps and closes. She can't record a return or a calibration.
 - An **admin** can do all that a clerk and the shop can, gives out roles, and may load the sample office into an empty one.
 - A **visitor** who hasn't signed in sees nothing.
+- Nobody credits their own account. On an account that has their own email on file, a clerk or an admin can't book, change or cancel a booking, close with a finding or edit the account, and is told that another clerk has to. That includes a swap that would move their own booking. They can still do all that its customer can.
 - Whatever these rules let a person do to a case works for that person. Anything else is refused with a reason, and never with "Something went wrong."
 
 ### Loans

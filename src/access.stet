@@ -54,6 +54,17 @@ pub fn account(db: State, user: User, number: Str) -> Account {
   fail calls.not_found()
 }
 
+// Booking, closing and editing an account are for a clerk who isn't its customer.
+pub fn check_is_not_own(db: State, user: User, number: Str) {
+  claim succeeds == not (db.accounts.row(number)?.email is some(on_file)
+    and db.emails.row(user.id) is some(signed_in_as)
+    and signed_in_as.lower_ascii() == on_file)
+
+  if db.is_customer(user.id, number) {
+    fail calls.forbidden("Account {number} has your email on file, so another clerk has to do this.")
+  }
+}
+
 fn may_open(db: State, user: User, number: Str) -> Bool {
   has_duty(user, :billing) or db.is_customer(user.id, number)
 }
@@ -100,6 +111,14 @@ pub fn folder(db: State, user: User, id: Str) -> Folder {
     account: account(db, user, case.account),
     loan: db.loans.get(id),
   }
+}
+
+// A case that a clerk is about to book, change the booking of or close.
+pub fn folder_to_decide(db: State, user: User, id: Str) -> Folder {
+  permit(user, :billing)
+  found = folder(db, user, id)
+  check_is_not_own(db, user, found.case.account)
+  found
 }
 
 pub fn folders_of(db: State, user: User, number: Str) -> List<Folder> {

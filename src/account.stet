@@ -3,6 +3,7 @@ import calls
 import time { Date }
 import server/backend { Now, Password, ServerZone, Session, User }
 import ../share/joining { anyone_may_join }
+import ./access
 import ./account_mail
 import ./office
 import ./roles { Role }
@@ -12,7 +13,7 @@ pub type UserName = state.UserName
 
 pub fn name_of(db: State, user_id: Str) -> Text { db.names.get(user_id) else "" }
 
-pub data Me { name: Text, role: Role, does_billing: Bool, does_workshop: Bool, today: Date }
+pub data Me { name: Text, role: Role, does_billing: Bool, does_workshop: Bool, own_accounts: List<Text>, today: Date }
 
 export query me(user: User, db: State, now: Now, zone: ServerZone) -> Me {
   role = roles.with_rank(user.role)
@@ -21,6 +22,7 @@ export query me(user: User, db: State, now: Now, zone: ServerZone) -> Me {
     role,
     does_billing: role.has(:billing),
     does_workshop: role.has(:workshop),
+    own_accounts: access.own_accounts(db, user),
     today: office.today(now, zone),
   }
 }

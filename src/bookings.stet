@@ -136,13 +136,12 @@ export mutation book(
   claim if promises.never_double_booked(old db) { promises.never_double_booked(db) }
   claim if fails { identical(db, old db) }
 
-  access.permit(user, :billing)
-  folder = access.folder(db, user, seen.value.id)
+  folder = access.folder_to_decide(db, user, seen.value.id)
   by = office.signature(db, user, now, zone)
   folder.check_is_as(seen)
   check_is_offered(db, folder, choice, by.today)
   if choice.swap is some(swap) {
-    theirs = access.folder(db, user, swap.case_id)
+    theirs = access.folder_to_decide(db, user, swap.case_id)
     make_swap(edit db, theirs, swap.to, by)
   }
 
@@ -247,8 +246,7 @@ pub fn make_booking(edit db: State, folder: Folder, choice: Choice, by: Signatur
 
 // The case goes back to waiting for a meter.
 export mutation cancel(user: User, edit db: State, now: Now, zone: ServerZone, seen: Seen<Stamp>) {
-  access.permit(user, :billing)
-  folder = access.folder(db, user, seen.value.id)
+  folder = access.folder_to_decide(db, user, seen.value.id)
   folder.check_is_as(seen)
   if folder.loan?.progress is not some(:booked) {
     refuse("Only a booking that hasn't been delivered can be canceled")

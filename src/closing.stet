@@ -45,8 +45,7 @@ export mutation settle(
     db.loans.row(seen.value.id) is some(loan) and loan.misreading is none and db.instruments.row(loan.instrument)?.fault is none
   }
 
-  access.permit(user, :billing)
-  folder = access.folder(db, user, seen.value.id)
+  folder = access.folder_to_decide(db, user, seen.value.id)
   folder.check_is_as(seen)
   close(edit db, folder, decision, office.signature(db, user, now, zone))
 }

@@ -73,6 +73,7 @@ export mutation update(
   }
 
   access.permit(user, :billing)
+  access.check_is_not_own(db, user, number)
   saved = access.account(db, user, number)
   details = change.over(Details(saved))
 

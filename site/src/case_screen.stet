@@ -6,7 +6,7 @@ import ../../src/account
 import ../../src/cases { CaseFile }
 import ./case_actions { CaseActions }
 import ./comparison { ClosingSection, SettlementSection }
-import ./layout { Shell }
+import ./layout { OwnAccountNote, Shell, is_clerk_of }
 import ./readings_section { ReadingsSection }
 import ./request_forms { RequestEditor }
 import ./timeline { Bar, Lane, LoanBar, Mark, Timeline, drawn_span }
@@ -16,6 +16,7 @@ view CaseScreen(id: Text) at "/cases/{id}" in Shell {
   live file = await Server.cases.one(id)
   live history = await Server.cases.history(id)
   live household = @file.household
+  live is_clerk = is_clerk_of(@me, @household.number)
   var is_revising = false
 
   <title>"Case {id}"</title>
@@ -28,8 +29,9 @@ view CaseScreen(id: Text) at "/cases/{id}" in Shell {
         " · {@household.round_name} round"
       </p>
     </hgroup>
-    <CaseActions file={@file} may_book={@me.does_billing} on.revise={@is_revising = true}/>
+    <CaseActions file={@file} may_book={@is_clerk} on.revise={@is_revising = true}/>
   </header>
+  <OwnAccountNote me={@me} number={@household.number}/>
   if @is_revising {
     <RequestEditor file={@file} on.close={@is_revising = false}/>
   } else {
@@ -37,7 +39,7 @@ view CaseScreen(id: Text) at "/cases/{id}" in Shell {
   }
   if @file.stage is :settled(settlement) {
     <SettlementSection settlement={settlement} disputed={@file.request.amount}/>
-  } else if @me.does_billing and @file.status is :back and @file.is_covered and not @file.is_in_doubt {
+  } else if @is_clerk and @file.status is :back and @file.is_covered and not @file.is_in_doubt {
     <ClosingSection file={@file}/>
   }
   <div class="columns">

@@ -8,7 +8,7 @@ import ../../src/overviews
 import ../../src/records { Supply }
 import ../../src/rounds
 import ./forms { Buttons, Modal, SupplyOptions }
-import ./layout { Field, Shell }
+import ./layout { Field, OwnAccountNote, Shell, is_clerk_of }
 import ./overview_panel { OverviewPanel }
 
 view HouseholdsScreen() at "/accounts" in Shell {
@@ -51,6 +51,7 @@ view HouseholdScreen(number: Text) at "/accounts/{number}" in Shell {
   live me = await Server.account.me()
   live overview = await Server.overviews.one(number)
   live details = @overview.household.details
+  live is_clerk = is_clerk_of(@me, number)
   var is_editing = false
 
   <title>{@details.holder}</title>
@@ -62,10 +63,11 @@ view HouseholdScreen(number: Text) at "/accounts/{number}" in Shell {
         if @details.email is some(address) { " · {address}" }
       </p>
     </hgroup>
-    if @me.does_billing {
+    if @is_clerk {
       <button on.click={@is_editing = true}>"Edit account"</button>
     }
   </header>
+  <OwnAccountNote me={@me} number={number}/>
   if @is_editing {
     has_cases = @overview.open is not none or not @overview.closed.is_empty()
     <HouseholdEditor
@@ -74,7 +76,7 @@ view HouseholdScreen(number: Text) at "/accounts/{number}" in Shell {
       on.close={@is_editing = false}
     />
   }
-  <OverviewPanel overview={@overview} may_book={@me.does_billing}/>
+  <OverviewPanel overview={@overview} may_book={@is_clerk}/>
 }
 
 view NewHouseholdDialog(on.close) {

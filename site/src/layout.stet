@@ -91,6 +91,20 @@ fn Section.is_for(self, me: account.Me) -> Bool {
   }
 }
 
+// Whether to offer someone a clerk's buttons on this account.
+pub fn is_clerk_of(me: account.Me, number: Str) -> Bool {
+  me.does_billing and not me.own_accounts.has(number)
+}
+
+// Tells a clerk why those buttons are missing.
+pub view OwnAccountNote(me: account.Me, number: Str) {
+  if me.does_billing and me.own_accounts.has(number) {
+    <p class="alert">
+      "This account has your email on file, so another clerk has to book for it, change its booking, close its case with a finding or edit it."
+    </p>
+  }
+}
+
 // An input and its label. If what's typed is refused, Stet puts the reason after the label, inside
 // the div.
 pub view Field(label: Str, ...input) {<div><label>{label} <input .../></label></div>}
