@@ -60,3 +60,12 @@ test "an admin can disable another, even the first, but not themselves" with sce
     expect ann.send(Server.people.set_disabled(ann_id, true)) fails e and e.kind is :forbidden
   })
 }
+
+test "a clerk can't let back in a shop worker whom an admin disabled" with scenarios {
+  play(() => {
+    ((clerk, _), (_, sam)) = (invited("cleo", :clerk), invited("sam", :shop))
+    signed_in("admin").send(Server.people.set_disabled(sam, true))
+    expect clerk.send(Server.people.set_disabled(sam, false)) fails e and e.kind is :forbidden
+    expect anonymous().send(Server.account.sign_in("sam@example.com", "a-password")) fails _
+  })
+}
