@@ -69,3 +69,40 @@ test "a clerk can't let back in a shop worker whom an admin disabled" with scena
     expect anonymous().send(Server.account.sign_in("sam@example.com", "a-password")) fails _
   })
 }
+
+// ## Who may do what to whom
+
+// Each starts from the only state that it applies to.
+type Change = disable | enable | withdraw | invite_again | invite_again_with_capitals
+
+test "a clerk manages only customers, an admin anyone, and each is offered just that"
+    with scenarios {
+  set_time_limit(2m)
+  (manager, role, change) = (each(Role.clerk, :admin), each(Role.all), each(Change.all))
+
+  // An admin has to demote another before withdrawing or replacing their invitation.
+  is_offered = manager is :admin or role is :customer
+  is_allowed = is_offered and (role is not :admin or change is :disable | :enable)
+  play(() => {
+    (admin, staff) = (signed_in("admin"), invited("cleo", manager).0)
+    if change is :disable | :enable {
+      _ = invited("sue", role)
+    } else {
+      admin.send(Server.people.invite("sue", "sue@example.com", role))
+    }
+
+    id = id_of(admin, "sue")
+    if change is :enable { admin.send(Server.people.set_disabled(id, true)) }
+    before = staff.send(Server.people.list())
+    status = staff.post_call(match change {
+      :disable | :enable => Server.people.set_disabled(id, change is :disable)
+      :withdraw => Server.people.withdraw(id)
+      :invite_again => Server.people.invite("Susan", "sue@example.com", :customer)
+      :invite_again_with_capitals => Server.people.invite("Susan", "Sue@Example.com", :customer)
+    }).status()
+
+    expect status == if is_allowed { 200 } else { 403 }
+    expect (staff.send(Server.people.list()) != before) == is_allowed
+    expect before.first_where(it => it.id == id)?.may_change == is_offered
+  })
+}
