@@ -1,7 +1,6 @@
 # Notes
 
 ## Open questions
-- **May a clerk manage the shop's people?** She can disable one, enable one whom an admin disabled, and withdraw an invitation or replace it with a customer's. The alternative is that she manages only customers.
 - **Should a loan that a moved reading leaves short have first call on its meter?** It doesn't. Until it's lengthened, the extra days are offered to other homes as free, and booking them can leave it with no remedy.
 - **Should running a loan on into the next period be reversible?** Once its meter is at the home it isn't, so one wrong press puts off the finding by a period.
 - **Should the catalog still draw a loan whose case has been lent another meter?** It doesn't, though the stay is saved.
@@ -14,7 +13,7 @@
 - `State.invariants` doesn't look inside cases, so the privacy claim in src/main.stet has no exception for it.
 - The **meter shop** sees the instruments, and the name, address and dates of each loan. It records deliveries, returns and calibrations, and takes instruments in and out of service. It never sees a complaint, an amount or a reading, and can't book.
 - A **clerk** sees every account and case. She keeps the accounts and rounds, moves reading days, books, swaps and closes. She can't record a return or a calibration.
-- An **admin** can do all that a clerk and the shop can, gives out roles, and may load the sample office into an empty one.
+- An **admin** can do all that a clerk and the shop can, gives out roles, and may load the sample office into an empty one. Only an admin disables or enables anyone but a customer, or withdraws or replaces their invitation. A clerk isn't offered those actions.
 - A **visitor** who hasn't signed in sees nothing.
 - Nobody credits their own account. On an account that has their own email on file, a clerk or an admin can't book, change or cancel a booking, close with a finding or edit the account, and is told that another clerk has to. That includes a swap that would move their own booking. They can still do all that its customer can.
 - Whatever these rules let a person do to a case works for that person. Anything else is refused with a reason, and never with "Something went wrong."

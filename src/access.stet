@@ -1,6 +1,6 @@
 // Who may see and do what. Queries and mutations ask here, and don't test the user themselves.
 import calls
-import server/backend { User }
+import server/backend { Staff, User }
 import server/private_rows { Private }
 import ./case { Event }
 import ./folder { Folder }
@@ -32,6 +32,21 @@ pub fn permit(user: User, duty: Duty) {
 pub fn permit_catalog(user: User) {
   if not has_duty(user, :billing) and not has_duty(user, :workshop) {
     fail calls.forbidden("Only the office can see the catalog.")
+  }
+}
+
+// ## People
+
+// A clerk outranks the shop, so the library's own test of rank isn't enough.
+pub fn may_manage(staff: Staff, rank: Int) -> Bool {
+  claim result == (staff.role >= Role.admin.rank() or rank < Role.shop.rank())
+
+  roles.with_rank(staff.role) is :admin or roles.with_rank(rank) is :customer
+}
+
+pub fn permit_managing(staff: Staff, rank: Int) {
+  if not may_manage(staff, rank) {
+    fail calls.forbidden("Only an admin can do that to someone who isn't a customer.")
   }
 }
 

@@ -1,6 +1,7 @@
 import test_tabs { open_tab }
 import server/scenarios { TestClient, anonymous, checkpoint }
 import ./account { mailed_code, signed_in }
+import ./helpers { refusal }
 import ./main { play }
 import ./people
 import ./reset
@@ -70,6 +71,22 @@ test "a clerk can't let back in a shop worker whom an admin disabled" with scena
   })
 }
 
+test "a clerk's refused invitation leaves the admin's link working, and she has no menu for the shop"
+    with scenarios, test_tabs {
+  play(() => {
+    (clerk, _, since) = (invited("cleo", :clerk).0, invited("ann"), checkpoint())
+    signed_in("admin").send(Server.people.invite("sue", "sue@example.com", :shop))
+    code = mailed_code("sue", since)
+    expect refusal(clerk, Server.people.invite("sue", "sue@example.com", :customer))
+      == "Only an admin can do that to someone who isn't a customer."
+    anonymous().send(Server.reset.set_password(code, "a-password"))
+    expect signed_in("sue").send(Server.account.me()).role is :shop
+
+    tab = clerk.open_tab("/people")
+    expect tab.is_visible("Change ann@example.com") and not tab.is_visible("Change sue@example.com")
+  })
+}
+
 // ## Who may do what to whom
 
 // Each starts from the only state that it applies to.
@@ -79,10 +96,7 @@ test "a clerk manages only customers, an admin anyone, and each is offered just 
     with scenarios {
   set_time_limit(2m)
   (manager, role, change) = (each(Role.clerk, :admin), each(Role.all), each(Change.all))
-
-  // An admin has to demote another before withdrawing or replacing their invitation.
-  is_offered = manager is :admin or role is :customer
-  is_allowed = is_offered and (role is not :admin or change is :disable | :enable)
+  is_allowed = manager is :admin or role is :customer
   play(() => {
     (admin, staff) = (signed_in("admin"), invited("cleo", manager).0)
     if change is :disable | :enable {
@@ -103,6 +117,6 @@ test "a clerk manages only customers, an admin anyone, and each is offered just 
 
     expect status == if is_allowed { 200 } else { 403 }
     expect (staff.send(Server.people.list()) != before) == is_allowed
-    expect before.first_where(it => it.id == id)?.may_change == is_offered
+    expect before.first_where(it => it.id == id)?.may_change == is_allowed
   })
 }
