@@ -333,3 +333,23 @@ fn Paper.advance(edit self, id: Str, progress: Progress) {
   trip = card.trip else panic("it has no loan")
   @cards[id] = Card { ..card, trip: Trip { ..trip, progress, good_until: @meter(trip.tag).due } }
 }
+
+// ## The harm that a booking can do to others
+
+// This tries the booking, and sees who could have kept their meter for their readings and now can't.
+pub fn Paper.homes_hurt_by(self, work: Work) -> List<Text> {
+  :book(booked, _, _) = work else return []
+  var after = copy self
+  after.write_down(work)
+  @cards.keys().filter(id => id != booked and @can_be_mended(id) and not after.can_be_mended(id))
+}
+
+fn Paper.can_be_mended(self, id: Str) -> Bool {
+  card = @card(id)
+  trip = card.trip else return false
+  card.status() is :booked | :out
+    and not trip.is_spoiled
+    and @trouble(card) is some(:misses_opening | :misses_closing)
+    and @offer(id, card.period, trip.tag) is some(choice)
+    and choice.swap is none
+}

@@ -48,7 +48,10 @@ fn Run.new(paper: Paper) -> Run {
 fn Run.attempt(edit self, work: Work) {
   is_allowed = @paper.allows(work)
   expect (@paper.today, work, @is_accepted(work)) == (@paper.today, work, is_allowed)
-  if is_allowed { @paper.write_down(work) }
+  if is_allowed {
+    expect @paper.homes_hurt_by(work).is_empty()
+    @paper.write_down(work)
+  }
 
   // The server is killed every Sunday night.
   if work is :go_home and @paper.today.weekday() == 1 {

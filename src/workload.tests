@@ -133,6 +133,7 @@ test "the drawn weeks have every kind of work and of trouble, several times each
     for work in eight_weeks(seed) {
       if not paper.allows(work) { continue }
       seen.push(describe(paper, work))
+      if not paper.homes_hurt_by(work).is_empty() { seen.push("booking of needed days") }
       paper.write_down(work)
       if work is :go_home {
         seen += paper.cards.values()
@@ -148,6 +149,7 @@ test "the drawn weeks have every kind of work and of trouble, several times each
     "booking when booked",
     "booking when out",
     "booking when back",
+    "booking of needed days",
     "cancellation",
     "withdrawal",
     "finding",
