@@ -1,7 +1,6 @@
 # Notes
 
 ## Open questions
-- **Should a loan that a moved reading leaves short have first call on its meter?** It doesn't. Until it's lengthened, the extra days are offered to other homes as free, and booking them can leave it with no remedy.
 - **Should running a loan on into the next period be reversible?** Once its meter is at the home it isn't, so one wrong press puts off the finding by a period.
 - **Should the catalog still draw a loan whose case has been lent another meter?** It doesn't, though the stay is saved.
 
@@ -49,6 +48,8 @@
 - A customer is told that their meter is in doubt, but isn't shown the shop's words, which could name another home.
 - A new booking can't start in the past.
 - Moving a reading day changes no loan by itself. The loans that no longer cover it wait on the clerk's desk, each with its remedies.
+- The days that a short loan needs are still offered to other homes. Wherever a clerk can book them or swap them away, she's told which home needs them and is asked first, and a screen that didn't know is refused. Customers see none of this.
+- Those are the days on the loan's own meter, for its own readings, while there's still time to use them. A short booking that would itself be swapped is named if its new meter doesn't have them.
 - Once a meter is at the home, its loan can be lengthened, but not given another instrument or canceled. A loan whose meter wasn't measuring correctly can't be lengthened.
 - A swap moves one other booking to another instrument, for the same dates, and only if its meter isn't due to have left yet.
 - A loan can be asked for in any of the round's next four periods, even one that's fully booked. A request reserves nothing. A booking can be changed within its own period too, while there's time to deliver.

@@ -35,6 +35,7 @@ form.inline > button { margin-top: 1.65rem }
 .trouble { color: var(--destructive) }
 .remedies { display: grid; gap: .4rem; margin-top: .6rem; padding: 0; list-style: none }
 .remedies li { display: flex; gap: .6rem; align-items: baseline; margin: 0 }
+.shortage { display: block }
 .remedies button { flex: none; min-width: 4rem }
 
 /* A round */

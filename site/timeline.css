@@ -10,6 +10,7 @@
 .lane-heading a.tag { color: inherit; text-decoration: none }
 .lane-heading a.tag:hover { text-decoration: underline }
 .lane-note { display: flex; gap: .5rem; align-items: center; justify-content: end; font-size: .8125rem; line-height: 1.25; text-align: end }
+.lane-note:has(.shortage) { flex-flow: column; gap: .25rem; align-items: end; justify-content: center; padding: .25rem 0 .25rem .5rem }
 .track {
   position: relative;
   grid-column: 2;

@@ -14,29 +14,32 @@ import ./offers { Need, Obstacle, Swap, Verdict }
 import ./office
 import ./promises
 import ./records { Round }
+import ./shortages
+import ./shortages { Shortage }
 import ./state { State }
 
-// What a clerk picked. It has the dates that she was shown, in case a reading day has moved since.
-pub data Choice { slot: Slot, instrument: Text, swap: Swap? = none }
+// What a clerk picked. It has the dates that she was shown, in case a reading day has moved since,
+// and the homes that she was told need some of those days.
+pub data Choice { slot: Slot, instrument: Text, swap: Swap? = none, needed_by: List<Shortage> = [] }
 
 // The periods that a case can be booked for. A loan that's under way can keep its first day, and
 // one whose meter misread can't be made longer.
-pub fn slots_for(folder: Folder, today: Date) -> List<Slot> {
-  claim every slot in result { spans_its_readings(folder, slot) }
+pub fn slots_for(round: Round, lent: Loan?, today: Date) -> List<Slot> {
+  claim every slot in result { spans_its_readings(round, lent, slot) }
 
   // A booking can be changed within its own period for as long as there's time to deliver.
-  claim if folder.loan is some(loan)
+  claim if lent is some(loan)
       and loan.progress is :booked
-      and folder.round.period(loan.period) is some(readings)
+      and round.period(loan.period) is some(readings)
       and days.working_before(readings.first, since: today) >= 2 {
     any slot in result { slot.period == loan.period }
   }
 
-  ahead = slots_from(folder.round, today)
-  loan = folder.loan else return ahead
-  kept = [loan.period, loan.period + 1].filter_map(period => kept_slot(folder, loan, period, today))
+  ahead = slots_from(round, today)
+  loan = lent else return ahead
+  kept = [loan.period, loan.period + 1].filter_map(period => kept_slot(round, loan, period, today))
   match loan.progress {
-    :booked => kept + with_period(ahead, folder.round, loan.period, today)
+    :booked => kept + with_period(ahead, round, loan.period, today)
     :out(_) => kept.filter(slot => loan.misreading is none or slot.needed.last <= loan.span.last)
     :back(_) => ahead
   }
@@ -54,11 +57,10 @@ fn with_period(take slots: List<Slot>, round: Round, period: Int, today: Date) -
   slots
 }
 
-fn kept_slot(folder: Folder, loan: Loan, period: Int, today: Date) -> Slot? {
-  proved require folder.loan == loan
-  claim if loan.is_active() and result is some(slot) { spans_its_readings(folder, slot) }
+fn kept_slot(round: Round, loan: Loan, period: Int, today: Date) -> Slot? {
+  claim if loan.is_active() and result is some(slot) { spans_its_readings(round, loan, slot) }
 
-  readings = try folder.round.period(period)
+  readings = try round.period(period)
   needed = days_needed(readings)
   is_under_way = if loan.progress is :out(_) {
     today <= needed.last
@@ -70,10 +72,10 @@ fn kept_slot(folder: Folder, loan: Loan, period: Int, today: Date) -> Slot? {
   Slot { period, readings, needed: Span { first: loan.span.first, last: needed.last } }
 }
 
-spec fn spans_its_readings(folder: Folder, slot: Slot) -> Bool {
-  folder.round.period(slot.period) == slot.readings
+spec fn spans_its_readings(round: Round, loan: Loan?, slot: Slot) -> Bool {
+  round.period(slot.period) == slot.readings
     and days.working_after(slot.readings.last, until: slot.needed.last) == 2
-    and if folder.loan?.progress is some(:out(since)) {
+    and if loan?.progress is some(:out(since)) {
       since <= slot.readings.first
     } else {
       days.working_before(slot.readings.first, since: slot.needed.first) >= 2
@@ -90,12 +92,16 @@ pub fn candidates(db: State, folder: Folder, slot: Slot, today: Date) -> List<Te
 }
 
 pub fn verdict(db: State, folder: Folder, slot: Slot, tag: Str, today: Date) -> Verdict {
-  offers.verdict(
-    db,
-    tag,
-    Need { case_id: folder.id, supply: folder.account.supply, span: slot.needed },
-    today,
-  )
+  offers.verdict(db, tag, need_of(folder, slot), today)
+}
+
+fn need_of(folder: Folder, slot: Slot) -> Need {
+  Need { case_id: folder.id, supply: folder.account.supply, span: slot.needed }
+}
+
+// The homes that a clerk has to be told of before she makes this choice.
+pub fn needed_by(db: State, folder: Folder, choice: Choice, today: Date) -> List<Shortage> {
+  shortages.caused_by(db, choice.instrument, need_of(folder, choice.slot), choice.swap, today)
 }
 
 // This makes a first booking or replaces one. A mutation is one transaction, so the stock can't
@@ -155,8 +161,8 @@ fn check_is_offered(db: State, folder: Folder, choice: Choice, today: Date) {
     choice.instrument == loan.instrument
   }
 
-  Choice { slot, instrument: tag, swap } = choice
-  if not slots_for(folder, today).has(slot) { refuse("Those dates have moved or passed") }
+  Choice { slot, instrument: tag, swap, .. } = choice
+  if not slots_for(folder.round, folder.loan, today).has(slot) { refuse("Those dates have moved or passed") }
   if not candidates(db, folder, slot, today).has(tag) {
     refuse("That instrument can't be sent for these dates")
   }
@@ -167,13 +173,18 @@ fn check_is_offered(db: State, folder: Folder, choice: Choice, today: Date) {
     :swap(needed) => if swap != needed { refuse("That swap is no longer possible") }
     :free => if swap is not none { refuse("That swap is no longer needed") }
   }
+
+  if needed_by(db, folder, choice, today).first_where(it => not choice.needed_by.has(it)) is some(home) {
+    refuse("{home.holder} now needs {home.instrument} for {home.needed.label()}")
+  }
 }
 
 pub spec fn is_offered(db: State, folder: Folder, choice: Choice, today: Date) -> Bool {
-  slots_for(folder, today).has(choice.slot)
+  slots_for(folder.round, folder.loan, today).has(choice.slot)
     and candidates(db, folder, choice.slot, today).has(choice.instrument)
     and verdict(db, folder, choice.slot, choice.instrument, today)
       == if choice.swap is some(swap) { Verdict.swap(swap) } else { Verdict.free }
+    and every home in needed_by(db, folder, choice, today) { choice.needed_by.has(home) }
 }
 
 spec fn has_room(db: State, folder: Folder, choice: Choice, today: Date) -> Bool {

@@ -8,6 +8,7 @@ import ./folder { Slot, Status }
 import ./loan { Progress }
 import ./offers { Swap }
 import ./records { Supply }
+import ./shortages { Shortage }
 import ./troubles { Trouble }
 
 // `mended` has each day that it was put back as not having measured correctly.
@@ -127,6 +128,33 @@ pub fn Paper.offers(self, id: Str) -> List<Choice> {
 }
 
 pub fn Paper.offer(self, id: Str, period: Int, tag: Str) -> Choice? {
+  choice = try @room_for(id, period, tag)
+  others = @cards.keys().sorted().filter(it => it != id)
+  Choice { ..choice, needed_by: others.filter_map(other => @shortage(other, id, choice)) }
+}
+
+// A short loan is named if the choice would put a booking on days that it needs, or would move it
+// to a meter that doesn't have them.
+fn Paper.shortage(self, id: Str, booked: Str, choice: Choice) -> Shortage? {
+  card = @card(id)
+  trip = try card.trip
+  if trip.is_spoiled or card.status() is not :booked | :out { return none }
+  needed = (try @slot_for(card, card.period, trip.tag)).needed
+  if trip.span.first <= needed.first and needed.last <= trip.span.last { return none }
+
+  stretched = Trip { ..trip, span: needed }
+  is_named = match choice.swap {
+    some(swap) if swap.case_id == id =>
+      not @is_free(swap.to, @home(card.account).supply, needed, [id, booked])
+    some(swap) if swap.to == trip.tag => stretched.is_promised_in((try @card(swap.case_id).trip).span)
+    else => choice.instrument == trip.tag and stretched.is_promised_in(choice.slot.needed)
+  }
+
+  if not is_named { return none }
+  Shortage { case_id: id, holder: card.account, instrument: trip.tag, needed }
+}
+
+fn Paper.room_for(self, id: Str, period: Int, tag: Str) -> Choice? {
   card = @card(id)
   (slot, supply) = (try @slot_for(card, period, tag), @home(card.account).supply)
   if @is_free(tag, supply, slot.needed, [id]) { return Choice { slot, instrument: tag } }
@@ -350,6 +378,6 @@ fn Paper.can_be_mended(self, id: Str) -> Bool {
   card.status() is :booked | :out
     and not trip.is_spoiled
     and @trouble(card) is some(:misses_opening | :misses_closing)
-    and @offer(id, card.period, trip.tag) is some(choice)
+    and @room_for(id, card.period, trip.tag) is some(choice)
     and choice.swap is none
 }

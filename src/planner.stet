@@ -5,15 +5,17 @@ import ../share/days
 import ../share/frame { Frame }
 import ./access
 import ./bookings
+import ./bookings { Choice }
 import ./cases { CaseFile }
 import ./catalog { Diary }
 import ./folder { Folder, Slot }
 import ./offers { Verdict }
 import ./office
+import ./shortages { Shortage }
 import ./state { State }
 
 // `is_current` means that the case already has just this booking.
-pub data Offer { diary: Diary, verdict: Verdict, is_current: Bool }
+pub data Offer { diary: Diary, verdict: Verdict, is_current: Bool, needed_by: List<Shortage> }
 pub data Sheet { slot: Slot, frame: Frame, offers: List<Offer> }
 pub data Plan { file: CaseFile, sheets: List<Sheet> }
 
@@ -21,7 +23,8 @@ export query plan(user: User, db: State, now: Now, zone: ServerZone, id: Text) -
   access.permit(user, :billing)
   (folder, today) = (access.folder(db, user, id), office.today(now, zone))
   folder.check_is_open()
-  sheets = bookings.slots_for(folder, today).map(slot => sheet_for(db, folder, slot, today))
+  sheets = bookings.slots_for(folder.round, folder.loan, today)
+    .map(slot => sheet_for(db, folder, slot, today))
   Plan { file: CaseFile(db, folder, today), sheets }
 }
 
@@ -37,7 +40,13 @@ fn sheet_for(db: State, folder: Folder, slot: Slot, today: Date) -> Sheet {
       and loan.instrument == tag
       and loan.period == slot.period
       and loan.span == slot.needed
-    offers.push(Offer { diary: Diary(db, tag, frame), verdict, is_current })
+    needed_by = match verdict {
+      :free => bookings.needed_by(db, folder, Choice { slot, instrument: tag }, today)
+      :swap(swap) => bookings.needed_by(db, folder, Choice { slot, instrument: tag, swap }, today)
+      :blocked(_) => []
+    }
+
+    offers.push(Offer { diary: Diary(db, tag, frame), verdict, is_current, needed_by })
   }
 
   Sheet { slot, frame, offers }

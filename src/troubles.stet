@@ -110,12 +110,13 @@ fn remedies(db: State, folder: Folder, loan: Loan, today: Date) -> List<Choice> 
   claim every choice in result { bookings.is_offered(db, folder, choice, today) }
 
   if loan.progress is :out(_) and loan.misreading is not none { return [] }
-  for slot in bookings.slots_for(folder, today) {
+  for slot in bookings.slots_for(folder.round, folder.loan, today) {
     if slot.period < loan.period { continue }
     var found = choices(db, folder, slot, today)
     found.sort_by(choice => (choice.instrument != loan.instrument, choice.swap is not none))
     found.truncate(max_remedies)
-    if not found.is_empty() { return found }
+    if found.is_empty() { continue }
+    return found.map(it => Choice { ..it, needed_by: bookings.needed_by(db, folder, it, today) })
   }
 
   []

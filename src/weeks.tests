@@ -49,7 +49,10 @@ fn Run.attempt(edit self, work: Work) {
   is_allowed = @paper.allows(work)
   expect (@paper.today, work, @is_accepted(work)) == (@paper.today, work, is_allowed)
   if is_allowed {
-    expect @paper.homes_hurt_by(work).is_empty()
+    if work is :book(id, period, tag) and @paper.offer(id, period, tag) is some(choice) {
+      expect @paper.homes_hurt_by(work).all(hurt => choice.needed_by.any(it => it.case_id == hurt))
+    }
+
     @paper.write_down(work)
   }
 
@@ -125,7 +128,11 @@ fn Run.compare_lists(self) {
         .first_where(it => it.case_id == shown.id)
         .map(it => (it.instrument, it.span, it.progress))
       == lent.map(it => (it.tag, it.span, it.progress))
-    expect problems.first_where(it => it.stamp.id == shown.id)?.trouble == @paper.trouble(card)
+    problem = problems.first_where(it => it.stamp.id == shown.id)
+    expect problem?.trouble == @paper.trouble(card)
+    for remedy in problem?.remedies else [] {
+      expect remedy == @paper.offer(shown.id, remedy.slot.period, remedy.instrument)
+    }
   }
 }
 
@@ -133,7 +140,12 @@ fn Run.compare_offers(self, id: Str) {
   var offered = List<Choice>()
   for sheet in @staff.clerk.send(Server.planner.plan(id)).sheets {
     for offer in sheet.offers {
-      choice = Choice { slot: sheet.slot, instrument: offer.diary.listing.tag }
+      choice = Choice {
+        slot: sheet.slot,
+        instrument: offer.diary.listing.tag,
+        needed_by: offer.needed_by,
+      }
+
       if offer.verdict is :free { offered.push(choice) }
       if offer.verdict is :swap(swap) { offered.push(Choice { ..choice, swap }) }
     }

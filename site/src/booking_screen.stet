@@ -10,6 +10,7 @@ import ../../src/offers { Obstacle }
 import ../../src/planner { Offer, Sheet }
 import ./layout { Shell }
 import ./readings_section { ClearingWarning }
+import ./shortage_warning { ShortageWarning, confirm_shortages }
 import ./stock_lane { Legend, StockLane }
 import ./timeline { Bar, Lane, Mark, Timeline }
 
@@ -33,6 +34,7 @@ view BookingScreen(id: Text, edit period: Int? = none) at "/cases/{id}/book" in 
       }
     }
 
+    if not await confirm_shortages(choice) { return }
     await Server.bookings.book(@decision.seen, choice)
     router.push("/cases/{id}")
   }
@@ -107,19 +109,21 @@ view SheetView(sheet: Sheet, is_out: Bool, on.choose: Choice) {
 
 view OfferNote(sheet: Sheet, offer: Offer, on.choose: Choice) {
   tag = offer.diary.listing.tag
+  choice = Choice { slot: sheet.slot, instrument: tag, needed_by: offer.needed_by }
 
+  if not offer.is_current { <ShortageWarning homes={offer.needed_by}/> }
   match offer.verdict {
     :free if offer.is_current => <strong>"Booked for this case"</strong>
     :free => <button
       class="primary small"
-      on.click={await on.choose(Choice { slot: sheet.slot, instrument: tag })}
+      on.click={await on.choose(choice)}
     >
       "Book {tag}"
     </button>
     :swap(swap) => <button
       class="small"
       data-tip="{swap.holder} would get {swap.to}"
-      on.click={await on.choose(Choice { slot: sheet.slot, instrument: tag, swap })}
+      on.click={await on.choose(Choice { ..choice, swap })}
     >
       "Swap for {tag}"
     </button>

@@ -9,6 +9,7 @@ import ../../src/bookings { Choice }
 import ../../src/doubts { Doubt }
 import ../../src/troubles { Problem }
 import ./readings_section { ClearingWarning }
+import ./shortage_warning { ShortageWarning, confirm_shortages }
 import ./timeline { Bar, Lane, LoanBar, Mark, Timeline }
 
 // A preview is of a move that hasn't been made, so its remedies have no buttons.
@@ -17,6 +18,7 @@ pub view ProblemCard(problem: Problem, today: Date, is_preview: Bool = false) {
 
   fn apply(choice: Choice) {
     done: Text = "{problem.holder} has {choice.instrument} for {choice.slot.needed.label()}."
+    if not await confirm_shortages(choice) { return }
     await Server.bookings.book(@decision.seen, choice)
     toasts.show(done, kind: :success)
   }
@@ -42,7 +44,10 @@ pub view ProblemCard(problem: Problem, today: Date, is_preview: Bool = false) {
                 {verb}
               </button>
             }
-            <span>{describe_remedy(problem, choice)}</span>
+            <span>
+              {describe_remedy(problem, choice)}
+              if not is_preview { <ShortageWarning homes={choice.needed_by}/> }
+            </span>
           </li>
         }
         if problem.remedies.is_empty() {
