@@ -35,6 +35,19 @@ pub fn slots_for(round: Round, lent: Loan?, today: Date) -> List<Slot> {
     any slot in result { slot.period == loan.period }
   }
 
+  // While a meter is at the home, no earlier period that it could still test is left out.
+  claim every period: Int {
+    if lent is some(loan)
+        and loan.progress is :out(since)
+        and period <= loan.period
+        and round.period(period) is some(readings)
+        and since <= readings.first
+        and today <= days_needed(readings).last
+        and (loan.misreading is none or days_needed(readings).last <= loan.span.last) {
+      any slot in result { slot.period == period }
+    }
+  }
+
   ahead = slots_from(round, today)
   loan = lent else return ahead
   kept = [loan.period, loan.period + 1].filter_map(period => kept_slot(round, loan, period, today))

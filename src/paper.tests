@@ -157,7 +157,8 @@ fn Paper.shortage(self, id: Str, booked: Str, choice: Choice) -> Shortage? {
 fn Paper.room_for(self, id: Str, period: Int, tag: Str) -> Choice? {
   card = @card(id)
   (slot, supply) = (try @slot_for(card, period, tag), @home(card.account).supply)
-  if @is_free(tag, supply, slot.needed, [id]) { return Choice { slot, instrument: tag } }
+  is_put_back = card.status() is :out and period < card.period and slot.needed.last <= (try card.trip).span.last
+  if is_put_back or @is_free(tag, supply, slot.needed, [id]) { return Choice { slot, instrument: tag } }
   for other_id, other in @cards {
     theirs = other.trip else continue
     if theirs.progress is not :booked or theirs.span.first < @today { continue }
@@ -174,6 +175,7 @@ fn Paper.room_for(self, id: Str, period: Int, tag: Str) -> Choice? {
 }
 
 // A loan that's under way keeps its meter and its first day, and can run on into the next period.
+// Once it's at the home, it can go back to any earlier one too.
 fn Paper.slot_for(self, card: Card, period: Int, tag: Str) -> Slot? {
   slot = @slot(card.account, period)
   is_out = card.status() is :out
@@ -190,7 +192,8 @@ fn Paper.slot_for(self, card: Card, period: Int, tag: Str) -> Slot? {
     :back(_) => false
   }
 
-  if not is_under_way or tag != trip.tag or period - card.period is not 0 | 1 { return none }
+  is_in_reach = period - card.period is 0 | 1 or (is_out and period < card.period)
+  if not is_under_way or tag != trip.tag or not is_in_reach { return none }
   Slot { ..slot, needed: Span { first: trip.span.first, last: slot.needed.last } }
 }
 
@@ -372,7 +375,7 @@ pub fn Paper.homes_hurt_by(self, work: Work) -> List<Text> {
   @cards.keys().filter(id => id != booked and @can_be_mended(id) and not after.can_be_mended(id))
 }
 
-fn Paper.can_be_mended(self, id: Str) -> Bool {
+pub fn Paper.can_be_mended(self, id: Str) -> Bool {
   card = @card(id)
   trip = card.trip else return false
   card.status() is :booked | :out

@@ -56,6 +56,8 @@ table Job       | days_in_ten: Int {
   first_booking | 8
   any_booking   | 2
   remedy        | 4
+  new_period    | 2
+  needed_days   | 10
   delivery      | 9
   collection    | 3
   early_return  | 1
@@ -79,6 +81,14 @@ fn draw(paper: Paper, kind: Job, edit dice: random.Rng) -> Work? {
   match kind {
     :request => :open("10000{1 + dice.below(7)}", soon, Money.units(1_000 + dice.below(50_000)))
     :first_booking | :any_booking | :remedy => :book(try id, soon, tag)
+    :new_period => :book(try id, max(0, paper.card(try id).period + 1 - 2 * dice.below(2)), tag)
+    :needed_days => {
+      booked = try id
+      if not paper.cards.keys().any(it => paper.can_be_mended(it)) { return none }
+      paper.offers(booked)
+        .map(it => Work.book(booked, it.slot.period, it.instrument))
+        .first_where(it => not paper.homes_hurt_by(it).is_empty())
+    }
     :delivery => :deliver(try id, recently)
     :collection | :early_return => :receive(try id, recently)
     :undo => :undo(try id)
@@ -97,6 +107,7 @@ fn calls_for(paper: Paper, card: Card, kind: Job) -> Bool {
     :first_booking => card.trip is none
     :remedy => paper.trouble(card) is not none
     :delivery | :early_return | :undo => card.trip is not none
+    :new_period => card.status() is :out
     :collection => card.status() is :out and paper.readings_of(card).last <= paper.today
     else => true
   }
@@ -108,6 +119,8 @@ fn describe(paper: Paper, work: Work) -> Text {
   match work {
     :open(_, _, _) => "request"
     :book(id, period, tag) if paper.offer(id, period, tag)?.swap is not none => "swap"
+    :book(id, period, _) if paper.card(id).status() is :out and period < paper.card(id).period =>
+      "putting back"
     :book(id, _, _) => "booking when {paper.card(id).status().name}"
     :cancel(_) => "cancellation"
     :withdraw(_) => "withdrawal"
@@ -150,6 +163,7 @@ test "the drawn weeks have every kind of work and of trouble, several times each
     "booking when out",
     "booking when back",
     "booking of needed days",
+    "putting back",
     "cancellation",
     "withdrawal",
     "finding",
