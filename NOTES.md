@@ -1,7 +1,6 @@
 # Notes
 
 ## Open questions
-- **Should running a loan on into the next period be reversible?** Once its meter is at the home it isn't, so one wrong press puts off the finding by a period.
 - **Should the catalog still draw a loan whose case has been lent another meter?** It doesn't, though the stay is saved.
 
 ## Rules that must always hold
@@ -44,13 +43,14 @@
 - Nobody is mailed about a case. A customer sees a booking, a change or a closing when they sign in.
 - A customer sees "a meter is free" or "fully booked" for each of their own periods, and nothing of who has the meters.
 - An instrument suits either single-phase or three-phase homes, and is only offered to those.
-- An instrument that's out of service or overdue isn't offered for any dates.
+- An instrument that's out of service or overdue isn't offered for any dates, except to put its own loan back to an earlier period.
 - A customer is told that their meter is in doubt, but isn't shown the shop's words, which could name another home.
 - A new booking can't start in the past.
 - Moving a reading day changes no loan by itself. The loans that no longer cover it wait on the clerk's desk, each with its remedies.
 - The days that a short loan needs are still offered to other homes. Wherever a clerk can book them or swap them away, she's told which home needs them and is asked first, and a screen that didn't know is refused. Customers see none of this.
 - Those are the days on the loan's own meter, for its own readings, while there's still time to use them. A short booking that would itself be swapped is named if its new meter doesn't have them.
 - Once a meter is at the home, its loan can be lengthened, but not given another instrument or canceled. A loan whose meter wasn't measuring correctly can't be lengthened.
+- While a meter is at the home, its loan can also be put back to any earlier period that it was delivered in time for, and whose day for return hasn't passed. That keeps the hold and the readings, and frees the later days.
 - A swap moves one other booking to another instrument, for the same dates, and only if its meter isn't due to have left yet.
 - A loan can be asked for in any of the round's next four periods, even one that's fully booked. A request reserves nothing. A booking can be changed within its own period too, while there's time to deliver.
 - Once an account's cases have had 30 lines of history in a day, its customer can't open or correct a request until the next day. They can still withdraw and enter readings, and a clerk has no limit.
@@ -60,7 +60,7 @@
 - A delivery is recorded for a day from the loan's first to the opening reading. It can be undone for a week. A return can be undone until the case is closed, or the instrument is delivered, calibrated or promised for those days again.
 - A delivery that's dated before the day its meter was put back as not having measured correctly can't give a finding either, even if it's entered afterward. Undoing a trip doesn't clear the shop's word on a loan.
 - A customer enters at most one pair of readings a day, in whole kWh, and they can't go backward. A dial that has rolled over is entered with a leading 1.
-- Undoing a trip, or giving it another date, leaves the readings as they are. They're cleared when a booking is changed, swapped or canceled.
+- Undoing a trip, or giving it another date, leaves the readings as they are. They're cleared when a booking that hasn't been delivered is changed, swapped or canceled.
 - A reading that's added or removed stops the next decision on that case from a screen that was already open. The closing form points out an entered reading that differs from the clerk's figures, and hers are the ones that count.
 - A case is closed with a finding only after the meter has come back, having been in place and in calibration for both readings. Otherwise the clerk lends again, which keeps the hold and clears the readings. The catalog then shows only the new loan.
 - A customer or a clerk can withdraw a case whenever its meter isn't at the home. That releases the hold with no credit, frees a booked instrument and takes its delivery off the shop's list. The history says who withdrew.

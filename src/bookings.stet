@@ -50,7 +50,12 @@ pub fn slots_for(round: Round, lent: Loan?, today: Date) -> List<Slot> {
 
   ahead = slots_from(round, today)
   loan = lent else return ahead
-  kept = [loan.period, loan.period + 1].filter_map(period => kept_slot(round, loan, period, today))
+  earliest = if loan.progress is :out(_) { 0 } else { loan.period }
+  var kept = List<Slot>()
+  for period in earliest..=loan.period + 1 {
+    if kept_slot(round, loan, period, today) is some(slot) { kept.push(slot) }
+  }
+
   match loan.progress {
     :booked => kept + with_period(ahead, round, loan.period, today)
     :out(_) => kept.filter(slot => loan.misreading is none or slot.needed.last <= loan.span.last)
@@ -105,7 +110,19 @@ pub fn candidates(db: State, folder: Folder, slot: Slot, today: Date) -> List<Te
 }
 
 pub fn verdict(db: State, folder: Folder, slot: Slot, tag: Str, today: Date) -> Verdict {
+  if is_putting_back(folder, slot, tag) { return :free }
   offers.verdict(db, tag, need_of(folder, slot), today)
+}
+
+// Going back to an earlier period only gives up days, so it's allowed even if the meter is out of
+// service.
+fn is_putting_back(folder: Folder, slot: Slot, tag: Str) -> Bool {
+  loan = folder.loan else return false
+  loan.progress is :out(_)
+    and tag == loan.instrument
+    and slot.period < loan.period
+    and loan.span.has(slot.needed.first)
+    and loan.span.has(slot.needed.last)
 }
 
 fn need_of(folder: Folder, slot: Slot) -> Need {
@@ -207,6 +224,7 @@ spec fn has_room(db: State, folder: Folder, choice: Choice, today: Date) -> Bool
       and offers.can_swap(db, choice.instrument, need, today, swap.case_id, swap.to)
   } else {
     offers.can_serve(db, choice.instrument, need, today, leaving: none)
+      or is_putting_back(folder, choice.slot, choice.instrument)
   }
 }
 

@@ -1,10 +1,18 @@
 // A clerk runs a delivered loan on into a later period, and puts it back.
+import calls { Seen }
+import test_tabs { css }
 import server/scenarios { TestClient }
-import ../share/days { Span, span }
-import ./helpers { Office, ann_has_a_meter, anns_case, lending, staff_on }
+import ../share/days { Span, on, span }
+import ./helpers {
+  Office, ann_has_a_meter, anns_case, file, home_of, lending, listing, request_for, staff_on,
+}
+import ./households { Details }
 import ./main { play }
 import ./planner
 import ./readings { entering }
+import ./requests
+import ./rounds
+import ./workshop
 
 with scenarios
 
@@ -29,5 +37,38 @@ test "a loan that was run on can be put back, until the day that it would have b
     all = [span("03-09", "04-09"), span("04-09", "05-10"), span("05-10", "06-09")]
     expect periods_offered(staff_on(today).clerk)
       == if today == "04-14" { all[1..] } else { all[..] }
+  })
+}
+
+test "putting it back keeps the hold and the readings, and frees the later days" with test_tabs {
+  play(() => {
+    clerk = anns_loan_is_run_on().clerk
+    round = clerk.send(Server.rounds.add("South", on("04-16")))
+    _ = clerk.send(Server.households.add("100002", Details { ..home_of("bo"), round }))
+    bos = clerk.send(Server.requests.open("100002", request_for(0)))
+    bos_loan = lending(clerk, bos, "CM-101", span("04-14", "05-19"))
+    expect clerk.send(bos_loan) fails e and e.message.contains("promised to another home")
+
+    before = file(clerk, anns_case)
+    tab = clerk.open_tab("/cases/{anns_case}/book")
+    tab.click("9 Mar – 9 Apr (requested)")
+    expect not tab.screen().contains("will be cleared")
+    tab.click("Book CM-101")
+    expect tab.texts(css(".stats dd")) == ["On loan", "$50.00", "$50.00", "9 Mar – 9 Apr"]
+    after = file(clerk, anns_case)
+    expect after.booking?.span == span("03-05", "04-13") and after.stage == before.stage
+    expect after.readings.size == 1 and after.readings == before.readings
+    clerk.send(bos_loan)
+  })
+}
+
+test "it can go back two periods at once, even while its meter is out of service" {
+  play(() => {
+    Office { clerk, shop } = anns_loan_is_run_on()
+    clerk.send(lending(clerk, anns_case, "CM-101", span("03-05", "06-11")))
+    shop.send(Server.workshop.withdraw(Seen.of(listing(shop, "CM-101")), "Cracked cover"))
+    expect periods_offered(clerk) == [span("03-09", "04-09"), span("04-09", "05-10")]
+    clerk.send(lending(clerk, anns_case, "CM-101", span("03-05", "04-13")))
+    expect file(clerk, anns_case).period == span("03-09", "04-09")
   })
 }
