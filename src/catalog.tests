@@ -1,8 +1,10 @@
 import test_tabs { css }
 import server/scenarios
+import ../share/days { span }
 import ./account { joined, signed_in }
 import ./helpers {
-  Office, adding_meter, book_for, delivering, drawn_days, small_office, wait_until,
+  Office, adding_meter, ann_has_a_meter, anns_case, lending, receiving, staff_on, book_for,
+  delivering, drawn_days, small_office, wait_until,
 }
 import ./main { play }
 import ./people { invited }
@@ -37,5 +39,26 @@ test "the catalog draws each loan and calibration on its own days" with scenario
     wait_until("04-15")
     shop_tab = signed_in("sam").open_tab("/catalog")
     expect drawn_days(shop_tab, ".bar.late", 18) == (29, 3) and shop_tab.count(css(".loan a")) == 0
+  })
+}
+
+test "a returned loan is still drawn once its case has been lent a meter again"
+    with scenarios, test_tabs {
+  tag: Str = each("CM-102", "CM-101")
+  play(() => {
+    _ = ann_has_a_meter()
+    Office { clerk, shop } = staff_on("03-22")
+    shop.send(receiving(shop, anns_case, "03-22"))
+    clerk.send(lending(clerk, anns_case, tag, span("04-07", "05-12")))
+
+    tab = clerk.open_tab("/catalog")
+    expect tab.texts(css("#lane-CM-101 .loan.back")) == ["ann (back, 5 Mar – 22 Mar)"]
+    expect tab.texts(css("#lane-{tag} .loan.booked")) == ["ann (booked, 7 Apr – 12 May)"]
+    expect tab.count(css(".bar.loan")) == 2
+
+    // The 18 weeks start on 22 February, so 5 March is 11 days in.
+    expect drawn_days(tab, ".bar.back", 18) == (11, 18)
+    tab.click("CM-101")
+    expect tab.texts(css(".bar.back")) == ["ann (back, 5 Mar – 22 Mar)"]
   })
 }
