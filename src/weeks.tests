@@ -2,11 +2,13 @@
 // server and on paper, and the two have to agree on whether it's allowed and on what it does.
 import calls { Seen }
 import server/scenarios { TestClient, kill, start, wait }
+import ../share/days { Span }
 import ./account { signed_in }
 import ./bookings { Choice }
 import ./closing { Decision }
 import ./helpers { Office, home_of, job, listing, request_for, stamp, withdrawing }
 import ./households { Details }
+import ./loan { Progress }
 import ./main { play }
 import ./paper { Meter, Paper, Work }
 import ./people { invited }
@@ -14,6 +16,7 @@ import ./rounds { ReadingDay }
 import ./workload { busy_office, eight_weeks, seed_count }
 import ./workshop { NewInstrument }
 import ./cases
+import ./catalog
 import ./desk
 import ./planner
 import ./requests
@@ -64,6 +67,7 @@ fn Run.attempt(edit self, work: Work) {
   }
 
   @compare_lists()
+  if work is :go_home { @compare_catalog() }
 }
 
 fn Run.is_accepted(self, work: Work) -> Bool {
@@ -133,6 +137,31 @@ fn Run.compare_lists(self) {
     for remedy in problem?.remedies else [] {
       expect remedy == @paper.offer(shown.id, remedy.slot.period, remedy.instrument)
     }
+  }
+}
+
+// The chart begins eight weeks ago, so every stay is on it.
+fn Run.compare_catalog(self) {
+  var trips = copy @paper.earlier_trips
+  for id, card in @paper.cards {
+    if card.trip is some(trip) { trips.push((id, trip)) }
+  }
+
+  for diary in @staff.shop.send(Server.catalog.chart(-4)).diaries {
+    drawn =
+      diary.entries.map(it => bar(it.case_id, it.holder, it.booking.span, it.booking.progress))
+    expected = trips
+      .filter(it => it.1.tag == diary.listing.tag)
+      .map(((id, trip)) => bar(id, @paper.card(id).account, trip.span, trip.progress))
+    expect drawn.sorted() == expected.sorted()
+  }
+}
+
+fn bar(id: Str, holder: Str, promised: Span, progress: Progress) -> Text {
+  match progress {
+    :booked => "{id} {holder} booked {promised.label()}"
+    :out(_) => "{id} {holder} out {promised.label()}"
+    :back(stay) => "{id} {holder} back {stay.label()}"
   }
 }
 
