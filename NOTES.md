@@ -1,7 +1,6 @@
 # Notes
 
 ## Open questions
-- **Should the catalog still draw a loan whose case has been lent another meter?** It doesn't, though the stay is saved.
 
 ## Rules that must always hold
 
@@ -62,7 +61,7 @@
 - A customer enters at most one pair of readings a day, in whole kWh, and they can't go backward. A dial that has rolled over is entered with a leading 1.
 - Undoing a trip, or giving it another date, leaves the readings as they are. They're cleared when a booking that hasn't been delivered is changed, swapped or canceled.
 - A reading that's added or removed stops the next decision on that case from a screen that was already open. The closing form points out an entered reading that differs from the clerk's figures, and hers are the ones that count.
-- A case is closed with a finding only after the meter has come back, having been in place and in calibration for both readings. Otherwise the clerk lends again, which keeps the hold and clears the readings. The catalog then shows only the new loan.
+- A case is closed with a finding only after the meter has come back, having been in place and in calibration for both readings. Otherwise the clerk lends again, which keeps the hold and clears the readings. The catalog goes on drawing each earlier stay, as a returned loan.
 - A customer or a clerk can withdraw a case whenever its meter isn't at the home. That releases the hold with no credit, frees a booked instrument and takes its delivery off the shop's list. The history says who withdrew.
 - An account's round and supply can't change while it has an open case.
 - A clerk who adds, changes or removes the email of an account that has cases has to choose "same customer" or "new customer". She can also say that it has a new customer and leave the email as it is. A new customer is refused while a case is open.

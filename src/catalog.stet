@@ -6,6 +6,7 @@ import ../share/frame { Frame }
 import ./access
 import ./cases { Booking }
 import ./office
+import ./promises
 import ./records { Calibration, Instrument, Supply }
 import ./state { State }
 
@@ -22,17 +23,27 @@ pub fn Listing.new(tag: Str, instrument: Instrument) -> Listing {
   Listing { tag, model, supply, calibration, fault }
 }
 
-pub data Entry { key case_id: Text, holder: Text, booking: Booking }
+// A case that was lent the same instrument again has an entry for each loan.
+pub data Entry { case_id: Text, holder: Text, booking: Booking }
+
+fn Entry.new(db: State, case_id: Str, booking: Booking) -> Entry {
+  number = db.cases.get(case_id)?.owner else panic("a case is never removed")
+  account = db.accounts.get(number) else panic("an account is never removed")
+  Entry { case_id, holder: account.holder, booking }
+}
 
 // An instrument, with those of its loans that touch a timeline's days.
 pub data Diary { listing: Listing, entries: List<Entry> }
 
 pub fn Diary.new(db: State, tag: Str, frame: Frame) -> Diary {
   instrument = db.instruments.get(tag) else fail calls.not_found()
-  entries = db.loans_of(tag).filter_map(((case_id, loan)) => {
-    if loan.progress is :back(stay) and not stay.overlaps(frame.span) { return none }
-    some(Entry { case_id, holder: db.account_of(loan).holder, booking: Booking(loan) })
-  })
+  var entries = List<Entry>()
+  for (case_id, stay) in db.stays_of(tag) {
+    if not stay.overlaps(frame.span) { continue }
+    entries.push(Entry(db, case_id, Booking { instrument: tag, span: stay, progress: :back(stay) }))
+  }
+
+  for (case_id, loan) in promises.of(db, tag) { entries.push(Entry(db, case_id, Booking(loan))) }
 
   Diary {
     listing: Listing(tag, instrument),

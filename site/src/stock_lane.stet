@@ -24,7 +24,7 @@ pub view StockLane(frame: Frame, diary: Diary, has_links: Bool, children: view()
       class="lapsed"
     />
     children()
-    for entry in diary.entries {
+    for i, entry in diary.entries key i {
       <LoanBar frame={frame} booking={entry.booking}>
         if has_links { <a href="/cases/{entry.case_id}">{entry.holder}</a> } else { {entry.holder} }
       </LoanBar>
