@@ -71,12 +71,15 @@ pub fn account(db: State, user: User, number: Str) -> Account {
 
 // Booking, closing and editing an account are for a clerk who isn't its customer.
 pub fn check_is_not_own(db: State, user: User, number: Str) {
-  claim succeeds == not (db.accounts.row(number)?.email is some(on_file)
-    and db.emails.row(user.id) is some(signed_in_as)
-    and signed_in_as.lower_ascii() == on_file)
+  claim succeeds
+    == not (db.accounts.row(number)?.email is some(on_file)
+      and db.emails.row(user.id) is some(signed_in_as)
+      and signed_in_as.lower_ascii() == on_file)
 
   if db.is_customer(user.id, number) {
-    fail calls.forbidden("Account {number} has your email on file, so another clerk has to do this.")
+    fail calls.forbidden(
+      "Account {number} has your email on file, so another clerk has to do this."
+    )
   }
 }
 

@@ -13,7 +13,14 @@ pub type UserName = state.UserName
 
 pub fn name_of(db: State, user_id: Str) -> Text { db.names.get(user_id) else "" }
 
-pub data Me { name: Text, role: Role, does_billing: Bool, does_workshop: Bool, own_accounts: List<Text>, today: Date }
+pub data Me {
+  name: Text,
+  role: Role,
+  does_billing: Bool,
+  does_workshop: Bool,
+  own_accounts: List<Text>,
+  today: Date,
+}
 
 export query me(user: User, db: State, now: Now, zone: ServerZone) -> Me {
   role = roles.with_rank(user.role)

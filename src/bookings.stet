@@ -53,12 +53,18 @@ pub fn slots_for(round: Round, lent: Loan?, today: Date) -> List<Slot> {
   earliest = if loan.progress is :out(_) { 0 } else { loan.period }
   var kept = List<Slot>()
   for period in earliest..=loan.period + 1 {
+    invariant every earlier in earliest..period {
+      if kept_slot(round, loan, earlier, today) is not none {
+        any slot in kept { slot.period == earlier }
+      }
+    }
+
     if kept_slot(round, loan, period, today) is some(slot) { kept.push(slot) }
   }
 
   match loan.progress {
     :booked => kept + with_period(ahead, round, loan.period, today)
-    :out(_) => kept.filter(slot => loan.misreading is none or slot.needed.last <= loan.span.last)
+    :out(_) => kept
     :back(_) => ahead
   }
 }
@@ -80,13 +86,13 @@ fn kept_slot(round: Round, loan: Loan, period: Int, today: Date) -> Slot? {
 
   readings = try round.period(period)
   needed = days_needed(readings)
-  is_under_way = if loan.progress is :out(_) {
-    today <= needed.last
+  can_be_kept = if loan.progress is :out(_) {
+    today <= needed.last and (loan.misreading is none or needed.last <= loan.span.last)
   } else {
     needed.first < today and today <= readings.first
   }
 
-  if not is_under_way or not loan.covers_opening(readings) { return none }
+  if not can_be_kept or not loan.covers_opening(readings) { return none }
   Slot { period, readings, needed: Span { first: loan.span.first, last: needed.last } }
 }
 
@@ -192,7 +198,10 @@ fn check_is_offered(db: State, folder: Folder, choice: Choice, today: Date) {
   }
 
   Choice { slot, instrument: tag, swap, .. } = choice
-  if not slots_for(folder.round, folder.loan, today).has(slot) { refuse("Those dates have moved or passed") }
+  if not slots_for(folder.round, folder.loan, today).has(slot) {
+    refuse("Those dates have moved or passed")
+  }
+
   if not candidates(db, folder, slot, today).has(tag) {
     refuse("That instrument can't be sent for these dates")
   }
@@ -204,7 +213,8 @@ fn check_is_offered(db: State, folder: Folder, choice: Choice, today: Date) {
     :free => if swap is not none { refuse("That swap is no longer needed") }
   }
 
-  if needed_by(db, folder, choice, today).first_where(it => not choice.needed_by.has(it)) is some(home) {
+  if needed_by(db, folder, choice, today).first_where(it => not choice.needed_by.has(it))
+      is some(home) {
     refuse("{home.holder} now needs {home.instrument} for {home.needed.label()}")
   }
 }

@@ -42,7 +42,9 @@ export mutation settle(
 
   // The shop has cast no doubt on that meter.
   claim if succeeds {
-    db.loans.row(seen.value.id) is some(loan) and loan.misreading is none and db.instruments.row(loan.instrument)?.fault is none
+    db.loans.row(seen.value.id) is some(loan)
+      and loan.misreading is none
+      and db.instruments.row(loan.instrument)?.fault is none
   }
 
   folder = access.folder_to_decide(db, user, seen.value.id)
@@ -90,10 +92,12 @@ fn check_is_not_in_doubt(db: State, folder: Folder) {
   loan = folder.loan else return
   match doubts.about(db, loan).first() {
     none => {}
-    some(:misreading(_)) =>
-      fail calls.invalid("{loan.instrument} wasn't measuring correctly, so this loan settles nothing.")
-    some(:out_of_service(_)) =>
-      fail calls.invalid("{loan.instrument} is out of service, so the case can't be closed on its figures.")
+    some(:misreading(_)) => fail calls.invalid(
+      "{loan.instrument} wasn't measuring correctly, so this loan settles nothing."
+    )
+    some(:out_of_service(_)) => fail calls.invalid(
+      "{loan.instrument} is out of service, so the case can't be closed on its figures."
+    )
   }
 }
 

@@ -18,7 +18,7 @@ pub data Loan {
   span: Span,
   progress: Progress = :booked,
   lapsed_after: Date? = none,  // its calibration date, if it came back later than that
-  misreading: Text? = none,  // its meter's fault, if the shop found that it wasn't measuring correctly
+  misreading: Text? = none,    // the fault, if its meter wasn't measuring correctly
 }
 
 // Whether the instrument is still spoken for.

@@ -12,11 +12,24 @@ import ./shortages { Shortage }
 import ./troubles { Trouble }
 
 // `mended` has each day that it was put back as not having measured correctly.
-pub data Meter { supply: Supply, done: Date, due: Date, is_faulty: Bool = false, mended: List<Date> = [] }
+pub data Meter {
+  supply: Supply,
+  done: Date,
+  due: Date,
+  is_faulty: Bool = false,
+  mended: List<Date> = [],
+}
+
 pub data Home { round: Int, supply: Supply }
 
 // `good_until` is the last day of the certificate that its meter went out under.
-pub data Trip { tag: Text, span: Span, progress: Progress, good_until: Date? = none, is_spoiled: Bool = false }
+pub data Trip {
+  tag: Text,
+  span: Span,
+  progress: Progress,
+  good_until: Date? = none,
+  is_spoiled: Bool = false,
+}
 
 pub data Card {
   account: Text,
@@ -146,7 +159,8 @@ fn Paper.shortage(self, id: Str, booked: Str, choice: Choice) -> Shortage? {
   is_named = match choice.swap {
     some(swap) if swap.case_id == id =>
       not @is_free(swap.to, @home(card.account).supply, needed, [id, booked])
-    some(swap) if swap.to == trip.tag => stretched.is_promised_in((try @card(swap.case_id).trip).span)
+    some(swap) if swap.to == trip.tag =>
+      stretched.is_promised_in((try @card(swap.case_id).trip).span)
     else => choice.instrument == trip.tag and stretched.is_promised_in(choice.slot.needed)
   }
 
@@ -157,8 +171,12 @@ fn Paper.shortage(self, id: Str, booked: Str, choice: Choice) -> Shortage? {
 fn Paper.room_for(self, id: Str, period: Int, tag: Str) -> Choice? {
   card = @card(id)
   (slot, supply) = (try @slot_for(card, period, tag), @home(card.account).supply)
-  is_put_back = card.status() is :out and period < card.period and slot.needed.last <= (try card.trip).span.last
-  if is_put_back or @is_free(tag, supply, slot.needed, [id]) { return Choice { slot, instrument: tag } }
+  is_put_back =
+    card.status() is :out and period < card.period and slot.needed.last <= (try card.trip).span.last
+  if is_put_back or @is_free(tag, supply, slot.needed, [id]) {
+    return Choice { slot, instrument: tag }
+  }
+
   for other_id, other in @cards {
     theirs = other.trip else continue
     if theirs.progress is not :booked or theirs.span.first < @today { continue }
@@ -302,7 +320,12 @@ pub fn Paper.write_down(edit self, work: Work) {
       }
 
       is_spoiled = card.status() is :out and card.trip?.is_spoiled == true
-      @cards[id] = Card { ..card, period, trip: Trip { tag, span: choice.slot.needed, progress, is_spoiled } }
+      @cards[id] = Card {
+        ..card,
+        period,
+        trip: Trip { tag, span: choice.slot.needed, progress, is_spoiled },
+      }
+
       if choice.swap is some(swap) {
         other = @card(swap.case_id)
         @cards[swap.case_id] = Card {
@@ -341,7 +364,9 @@ pub fn Paper.write_down(edit self, work: Work) {
       @meters[tag] = Meter { ..@meter(tag), is_faulty: false }
       if not was_correct and edit @meters.get(tag) is some(meter) { meter.mended.push(@today) }
       for id, card in copy @cards {
-        if not was_correct and card.trip?.tag == tag and card.status() is :out | :back { @spoil(id) }
+        if not was_correct and card.trip?.tag == tag and card.status() is :out | :back {
+          @spoil(id)
+        }
       }
     }
     :go_home => @today = later(@today, 1)
@@ -367,7 +392,8 @@ fn Paper.advance(edit self, id: Str, progress: Progress) {
 
 // ## The harm that a booking can do to others
 
-// This tries the booking, and sees who could have kept their meter for their readings and now can't.
+// This tries the booking, and sees who could have kept their meter for their readings and now
+// can't.
 pub fn Paper.homes_hurt_by(self, work: Work) -> List<Text> {
   :book(booked, _, _) = work else return []
   var after = copy self

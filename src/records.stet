@@ -23,7 +23,8 @@ pub fn Calibration.lapse_in(self, stay: Span) -> Date? {
   if @due < stay.last { @due } else { none }
 }
 
-// A fault that kept an instrument from measuring correctly, and the day that it was back in service.
+// A fault that kept an instrument from measuring correctly, and the day that it was back in
+// service.
 pub data Misreading { fault: Text, until: Date }
 
 pub data Instrument {

@@ -80,7 +80,8 @@ export mutation deliver(
 
   // A delivery may be entered after the shop has found that the meter was misreading at the time.
   loan = db.loans.get(job.case_id) else panic("a job has a loan")
-  if loan.misreading is none and db.instruments.get(job.instrument)?.misreading_from(day) is some(fault) {
+  if loan.misreading is none
+      and db.instruments.get(job.instrument)?.misreading_from(day) is some(fault) {
     doubts.spoil(edit db, job.case_id, loan, fault, by)
   }
 }

@@ -40,7 +40,8 @@ pub fn problem(db: State, folder: Folder, today: Date) -> Problem? {
       and needs_attention(db, loan, folder.period(), today))
 
   claim if result is some(found) and folder.loan is some(loan) {
-    found.stamp.id == folder.id and found.trouble == trouble_with(db, loan, folder.period(), today)
+    found.stamp.id == folder.id
+      and found.trouble == trouble_with(db, loan, folder.period(), today)
       and found.doubts.is_empty() != doubts.is_in_doubt(db, loan)
   }
 

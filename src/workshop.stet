@@ -157,9 +157,24 @@ export mutation restore(
   fault = instrument.fault else fail calls.invalid("{tag} is in service already.")
   by = office.signature(db, user, now, zone)
   var mended = Instrument { ..instrument, fault: none }
-  if not was_measuring_correctly { mended.last_misreading = Misreading { fault, until: by.today } }
+  if not was_measuring_correctly {
+    mended.last_misreading = Misreading { fault, until: by.today }
+  }
+
   db.instruments.put(tag, mended)
-  for id in doubts.cases_measured_by(db, tag) {
+  measured = doubts.cases_measured_by(db, tag)
+  for at, id in measured {
+    invariant every other: Text {
+      db.loans.row(other)
+        == if not was_measuring_correctly
+            and measured[..at].has(other)
+            and (old db.loans).row(other) is some(was) {
+              some(Loan { ..was, misreading: was.misreading else fault })
+            } else {
+              (old db.loans).row(other)
+            }
+    }
+
     loan = db.loans.get(id) else panic("the case has a loan")
     if was_measuring_correctly or loan.misreading is not none {
       record(edit db, id, by, "Put {tag} back in service.")

@@ -114,12 +114,7 @@ view OfferNote(sheet: Sheet, offer: Offer, on.choose: Choice) {
   if not offer.is_current { <ShortageWarning homes={offer.needed_by}/> }
   match offer.verdict {
     :free if offer.is_current => <strong>"Booked for this case"</strong>
-    :free => <button
-      class="primary small"
-      on.click={await on.choose(choice)}
-    >
-      "Book {tag}"
-    </button>
+    :free => <button class="primary small" on.click={await on.choose(choice)}>"Book {tag}"</button>
     :swap(swap) => <button
       class="small"
       data-tip="{swap.holder} would get {swap.to}"

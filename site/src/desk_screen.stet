@@ -16,7 +16,8 @@ view DeskScreen() at "/desk" in Shell {
   live problems = await Server.desk.problems()
   live can_load_sample = await Server.sample.can_load()
   live requests = @tray.open.filter(it => it.status is :requested)
-  live returned = @tray.open.filter(it => it.status is :back and it.is_covered and not it.is_in_doubt)
+  live returned =
+    @tray.open.filter(it => it.status is :back and it.is_covered and not it.is_in_doubt)
 
   <title>"Desk"</title>
   <header>

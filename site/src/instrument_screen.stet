@@ -75,14 +75,16 @@ view ServiceForm(listing: Listing) {
       <footer><button>"Take out of service"</button></footer>
     </form>
   } else {
-    <p class="muted">
-      "It isn't being offered, and its open loans are on the clerks' desk."
-    </p>
+    <p class="muted">"It isn't being offered, and its open loans are on the clerks' desk."</p>
     <form data-never-store="" on.submit={await Server.workshop.restore(@decision.seen, form)}>
       <fieldset name="was_measuring_correctly">
         <legend>"Was it measuring correctly?"</legend>
-        <label><input type="radio" name="was_measuring_correctly" value="true" required/>"Yes, it was"</label>
-        <label><input type="radio" name="was_measuring_correctly" value="false" required/>"No, it wasn't"</label>
+        <label>
+          <input type="radio" name="was_measuring_correctly" value="true" required/>"Yes, it was"
+        </label>
+        <label>
+          <input type="radio" name="was_measuring_correctly" value="false" required/>"No, it wasn't"
+        </label>
         <small class="muted">
           "If it wasn't, no open case that it has been out for can be closed on its figures. That can't be undone."
         </small>
