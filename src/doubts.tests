@@ -72,6 +72,20 @@ test "a cracked cover holds up a case only until the meter is back in service" w
   })
 }
 
+test "while the meter is at the home, the desk has the shop's words and waits for its answer"
+    with test_tabs {
+  play(() => {
+    Office { clerk, shop } = ann_has_a_meter()
+    shop.send(taking_out(shop, "Reads 20% high"))
+    expect clerk.open_tab("/desk").texts(css(".problem h3, .problem p, .remedies li")) == [
+      "ann",
+      "The case can't be closed on CM-101's figures.",
+      "It's out of service: Reads 20% high",
+      "The meter shop has yet to say whether it was measuring correctly.",
+    ]
+  })
+}
+
 test "a fault that's found later changes no closed case" {
   play(() => {
     Office { clerk, shop } = meter_is_back()
@@ -146,7 +160,7 @@ test "keeping it at the home is no remedy, even when a reading moves" with test_
     expect clerk.open_tab("/desk").texts(css(".problem p, .remedies li")) == [
       "CM-101 is due back on Tue 13 Apr, too soon for the reading on Tue 13 Apr.",
       "It wasn't measuring correctly: Reads 20% high",
-      "Keeping it there won't help. Once it's back, you can lend again for a later period.",
+      "Keeping it there won't help. Once it's back, lend again for a later period.",
     ]
   })
 }

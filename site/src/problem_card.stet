@@ -121,12 +121,12 @@ fn describe_remedy(problem: Problem, choice: Choice) -> Text {
 
 fn last_resort(problem: Problem) -> Str {
   if problem.trouble is :overdue { return "It's on the meter shop's list to collect." }
-  if problem.booking.progress is :out(_) and not problem.doubts.is_empty() {
-    return "Keeping it there won't help. Once it's back, you can lend again for a later period."
-  }
-
   if problem.booking.progress is :out(_) {
-    return "It can't stay any longer. Once it's back, lend again for a later period."
+    return match problem.doubts.first() {
+      none => "It can't stay any longer. Once it's back, lend again for a later period."
+      some(:misreading(_)) => "Keeping it there won't help. Once it's back, lend again for a later period."
+      some(:out_of_service(_)) => "The meter shop has yet to say whether it was measuring correctly."
+    }
   }
 
   "Nothing is free for these readings or later ones, even with a swap."
