@@ -7,10 +7,10 @@ import ../share/figures { Reading }
 import ./account { joined, signed_in }
 import ./bookings { Choice }
 import ./case { Request }
-import ./folder { Slot }
+import ./folder { Slot, Stamp }
 import ./helpers {
   Office, adding_meter, booking, delivering, home_of, job, receiving, request_for, small_office,
-  stamp, wait_until,
+  crediting, listing, stamp, wait_until, withdrawing,
 }
 import ./households { Details }
 import ./main { play }
@@ -20,6 +20,7 @@ import ./rounds { ReadingDay }
 import ./readings { entering }
 import ./sample
 import ./trips
+import ./workshop
 
 with scenarios
 
@@ -90,6 +91,33 @@ test "a neighbor can't tell that Ann has a case" {
   })
 }
 
+test "a new customer can't tell what the last one's case was about, or for how much" {
+  set_time_limit(5m)
+  two_worlds.run(play, worlds => {
+    (clerk, ann, di) = (small_office().clerk, joined("ann"), joined("di"))
+    other = Request { amount: 900, complaint: "I can't pay.", period: 1 }
+    _ = worlds.secretly_either(
+      owner: clerk,
+      outsiders: [di],
+      () => ann.post_call(Server.requests.open("100001", request_for(0))),
+      () => ann.post_call(Server.requests.open("100001", other)),
+    )
+
+    ann.send(withdrawing(ann, anns))
+    moving_in = Edit.of(home_of("ann"), home_of("di"))
+    _ = clerk.send(Server.households.update("100001", moving_in, :new_customer))
+    _ = di.post_call(Server.requests.correct(anns, Edit.of(request_for(0), request_for(1))))
+    _ = di.post_call(entering("03-01", 1, 1))
+    try_office_writes(di)
+    seen = Seen.of(Stamp { id: anns, revision: 2, readings: [] })
+    slot = Slot { period: 0, readings: span("03-08", "04-08"), needed: span("03-04", "04-12") }
+    _ = di.post_call(Server.bookings.book(seen, Choice { slot, instrument: "CM-101" }))
+    _ = di.post_call(Server.bookings.cancel(seen))
+    _ = di.post_call(crediting(clerk, anns))
+    _ = di.post_call(Server.requests.open("100001", request_for(0)))
+  })
+}
+
 test "the meter shop can't tell what a case is about, or for how much" {
   set_time_limit(5m)
   two_worlds.run(play, worlds => {
@@ -147,6 +175,8 @@ fn collect_from_ann(shop: TestClient) {
   shop.send(receiving(shop, anns, "03-04"))
   shop.send(Server.trips.undo(job(shop, anns)))
   shop.send(receiving(shop, anns, "03-05"))
+  shop.send(Server.workshop.withdraw(Seen.of(listing(shop, "CM-101")), "Reads 20% high"))
+  shop.send(Server.workshop.restore(Seen.of(listing(shop, "CM-101")), false))
 }
 
 const office_only: [Str] = [
@@ -199,7 +229,7 @@ fn lend_to(name: Str, user: TestClient, admin: TestClient) {
   )
   home = Details { ..home_of(name), round }
   _ = admin.send(Server.households.add(number, home))
-  _ = admin.send(Server.households.update(number, Edit.of(home, home), none))
+  _ = admin.send(Server.households.update(number, Edit.of(home, home), :new_customer))
 
   request = Request { amount: 50, complaint: "{name} pays too much.", period: 0 }
   dropped = user.send(Server.requests.open(number, request))

@@ -1,15 +1,18 @@
 // Two changes that are each fine alone, and would break a rule together, are sent at the same
 // moment.
-import calls { ExportCall, Seen }
+import calls { Edit, ExportCall, Seen }
 import tasks
 import server/scenarios
 import ../share/days { on }
+import ./account { joined }
 import ./helpers {
-  Office, book_for, booking, delivering, file, job, listing, receiving, request_for, small_office,
-  wait_until,
+  ann_has_a_meter, anns_case, crediting, home_of, staff_on, Office, book_for, booking, delivering,
+  file, job, listing, receiving, request_for, small_office, wait_until,
 }
 import ./main { play }
 import ./offers { Swap }
+import ./cases
+import ./households
 import ./requests
 import ./trips
 import ./workshop
@@ -72,5 +75,39 @@ test "a clerk swaps a meter away as the shop delivers it" {
     expect file(clerk, anns).booking?.instrument == if is_swapped { "CM-102" } else { "CM-101" }
     expect file(clerk, bos).booking?.instrument == if is_swapped { "CM-101" } else { "CM-102" }
     expect file(clerk, bos).status == if is_swapped { :booked } else { :out }
+  })
+}
+
+test "a clerk closes a case as the shop takes its meter out of service" {
+  play(() => {
+    _ = ann_has_a_meter()
+    Office { clerk, shop } = staff_on("04-13")
+    shop.send(receiving(shop, anns_case, "04-13"))
+    closing = crediting(clerk, anns_case)
+    doubting = Server.workshop.withdraw(Seen.of(listing(shop, "CM-101")), "Reads 20% high")
+    statuses = simulate(only: [], () => tasks.map_index(2, i => {
+      if i == 0 { clerk.post_call(closing).status() } else { shop.post_call(doubting).status() }
+    }))
+
+    // The shop is never refused, and its line in the history shows that it came first.
+    is_doubted =
+      clerk.send(Server.cases.history(anns_case)).any(it => it.text.contains("out of service"))
+    expect statuses == [if is_doubted { 400 } else { 200 }, 200]
+    expect file(clerk, anns_case).status == if is_doubted { :back } else { :settled }
+  })
+}
+
+test "a customer opens a case as a clerk gives the account to a new one" {
+  play(() => {
+    (clerk, ann, bo) = (small_office().clerk, joined("ann"), joined("bo"))
+    opening = Server.requests.open("100001", request_for(0))
+    change = Edit.of(home_of("ann"), home_of("bo"))
+    handing_over = Server.households.update("100001", change, each(none, some(:new_customer)))
+    statuses = simulate(only: [], () => tasks.map_index(2, i => {
+      if i == 0 { ann.post_call(opening).status() } else { clerk.post_call(handing_over).status() }
+    }))
+
+    expect statuses == [200, 400] or statuses == [404, 200]
+    expect bo.post_call(Server.cases.one(anns_case)).status() == 404
   })
 }
