@@ -1,6 +1,8 @@
 # Notes
 
 ## Open questions
+- **Should the catalog show an earlier customer's loan under their own name?** It goes by the account's present holder, so once Bo has Ann's account, her returned loan is drawn as his. Only the office sees it. The name that's saved with her case is inside the case, which the shop can't open, so this would need a copy of it.
+- **Should a clerk also be asked before she books a short loan's other remedies?** She's asked about the days on its own meter. She isn't if she books the last spare meter that it could have been given, or the one that a swap would have used.
 
 ## Rules that must always hold
 

@@ -8,6 +8,11 @@ A billing office's catalog of check meters. When a customer disputes an electric
 
 [NOTES.md](NOTES.md) has the rules and the open questions. The app records holds and credits, but isn't connected to a billing system. It sends mail only for signing in.
 
+Two protections are only as good as what the office enters:
+
+- **Keeping an earlier customer's cases from a new one relies on the clerk's answer.** When she changes the email of an account that has cases, she says "same customer" or "new customer". If she wrongly says it's the same one, the new address sees their cases. Edits from before the app asked count as the same customer.
+- **Keeping a clerk or an admin off their own account goes by email alone.** The app can't tell that an account is theirs if it has another address on file, or none.
+
 ## Starting it
 
     ADMIN_EMAIL=admin@example.com ADMIN_PASSWORD=choose-a-password stet run --watch
@@ -23,7 +28,9 @@ Each of these is checked before a change is saved. It's also proved that no muta
 
 - No instrument is promised to two homes for one day, is out at two homes, or is promised past its calibration date.
 - The disputed amount is on hold exactly while a case is open and has a loan. A hold's amount and date never change, and a waiting request can't be settled.
-- A closed case, its loan and its history never change.
+- No case is closed with a finding while its meter is out of service, or on a loan whose meter the shop found wasn't measuring correctly. That word stays on the loan until a clerk books again.
+- Nobody books for, credits or edits an account that has their own email on file.
+- A closed case, its loan and its history never change. Once it's marked as an earlier customer's, it stays so.
 - An account has one open case at most, and keeps its round and supply while it does.
 - A case, its loan and its history are saved under its account.
 - Only a clerk books or settles, or changes a round or an account. Only the shop records a trip or changes an instrument. An admin can do both jobs. A customer changes only their own case, and ends a booking only by withdrawing before delivery.
@@ -34,31 +41,37 @@ The checks on promises, holds and a case's changes are proved to refuse just wha
 - **Rows that the sample or an earlier release saved** are taken to be valid. A start tests their promises, but not their cases or holds.
 - **A panic isn't ruled out.** One saves nothing, and shows "Something went wrong." That a new case's number is unused is checked that way on every call.
 
-Three more rules are proved of every mutation but loading the sample. They aren't checked as a change is saved, so an earlier release's rows may break them.
+Four more rules are proved of every mutation but loading the sample. They aren't checked as a change is saved, so an earlier release's rows may break them.
 
 - An open case's returned loan agrees with the certificate that its meter went out under, even if that's corrected later. That a newer certificate leaves the loan alone is only tested.
 - An instrument's calibration isn't dated between a loan's delivery and its return. That's only tested for a loan that has been replaced by lending again.
 - An open case that gives up an instrument keeps none of its readings.
+- An open case's loan can't give a finding if it was delivered before the day that its meter was last put back as not having measured correctly, whichever was entered first.
 
 ### Answers
 | Proved | Only tested |
 |-|-|
-| A loan needs two working days before its opening reading and two after its closing one. A request's slots are the first four periods with time for that, and a booking is offered its own while there's time | Which day it is in the office's time zone |
-| An instrument is called free exactly when it suits the supply, is in service and calibrated, and is neither promised for those days nor overdue | That the catalog and a customer's list of slots ask about every instrument, and which periods a loan that's under way may have |
+| A loan needs two working days before its opening reading and two after its closing one. A request's slots are the first four periods with time for that, and a booking is offered its own while there's time. A meter that's at a home is given a slot for each earlier period that it could still test | Which day it is in the office's time zone |
+| An instrument is called free exactly when it suits the supply, is in service and calibrated, and is neither promised for those days nor overdue. The one exception is a delivered loan going back to an earlier period, within days that it already has | That the catalog and a customer's list of slots ask about every instrument, which later periods a loan that's under way may have, and that putting one back keeps its readings |
 | A swap that's offered frees the instrument, by giving one booking whose meter isn't due to have left a free one of the same kind. An instrument isn't called blocked if one swap would free it | Which swap is picked, if there are several |
+| A booking is refused unless it comes with the names of all the homes that were found to need its days | Finding those homes, and that the page asks the clerk first |
 | A booking is the one that was chosen, and covers two readings in a row. It changes no other hold, and no other loan but for a swapped one's instrument. A refused booking changes nothing | That other refusals, crashes and lost replies leave nothing half saved |
-| A move puts that one reading on the new day, and changes no loan or hold. The desk lists every open case whose loan misses a reading. The preview lists exactly the open cases' loans on that reading that wouldn't be there for its new day | That the desk lists nothing else without cause, the order of both lists, and which reading a preview names |
-| A loan is given a trouble exactly when it has one, and the one that's named is true. Each remedy passes the check that a booking gets | That a remedy is found if there is one |
+| A move puts that one reading on the new day, and changes no loan or hold. The desk lists every open case whose loan misses a reading, or whose figures are in doubt. The preview lists exactly the open cases' loans on that reading that wouldn't be there for its new day | That the desk lists nothing else without cause, the order of both lists, and which reading a preview names |
+| A loan is given a trouble exactly when it has one, and the one that's named is true. Each remedy passes the check that a booking gets | That a remedy is found if there is one, and that keeping a meter that misread isn't offered as one |
+| Putting back a meter that wasn't measuring correctly spoils exactly the open cases' loans that it's out on or back from. Putting back one that was changes no loan | That the desk shows the shop's words, and a customer's screen doesn't |
 | A finding needs a meter that was in place and calibrated for both readings, by the shop's records. The credit is the clerk's, and no more than was held | When a trip or a calibration may be recorded or undone, and that an instrument's past stays don't overlap |
 | A billing meter is called high or low exactly when it's out by over 2% and over 1 kWh | Subtracting the readings, which ones a customer may enter, and the words that explain a finding |
 | Closing or withdrawing a case saves the reading days that it had | That it saves its name and address too, and that the case's screens go on showing them all. Cases that the first release withdrew still follow their round's days |
-| A case or its history opens only for a clerk, an admin, or the person whose email is on its account, and the compiler checks that no query or mutation has another way in. Anyone else who names a case or an account in one of a customer's eight calls gets the same refusal, whether or not it exists (src/privacy.stet) | That a person has confirmed the address that they're known by, and that no other reply tells a neighbor of a case, or tells the shop its complaint, amount or readings |
+| A case or its history opens only for a clerk, an admin, or the person whose email is on its account, unless it's marked as an earlier customer's. The compiler checks that no query or mutation has another way in. Anyone else who names a case or an account in one of a customer's eight calls gets the same refusal, whether or not it exists (src/privacy.stet) | That a person has confirmed the address that they're known by, and that no other reply tells a neighbor of a case, or tells the shop its complaint, amount or readings |
+| Saying "new customer" marks all of that account's cases and no others. Editing an account opens none of its cases for another email, unless the clerk says "same customer" | That no other reply tells a new customer what an earlier case was about. Its number does show in theirs, as 100001-2 follows 100001-1 |
+| The test of whom a clerk may manage passes only customers | That disabling, enabling, withdrawing and inviting again all use it |
 
 A server that refused everything would keep most of those claims, so that valid work is accepted is tested:
 
-- src/weeks.tests runs twelve drawn spells of eight weeks, in which seven homes share four meters, with swaps, moved readings, late returns, undone trips, calibrations and restarts. The server has to accept and refuse just what a plain model does (src/paper.tests), and to show the same offers, loans, holds and troubles.
+- src/weeks.tests runs sixteen drawn spells of eight weeks, in which seven homes share four meters, with swaps, moved readings, late returns, undone trips, calibrations, faults and restarts. The server has to accept and refuse just what a plain model does (src/paper.tests), and to show the same offers, loans, holds, troubles and catalog. No booking may take away a short loan's days without naming its home.
 - src/case_actions.tests tries every action on a case, by every kind of person, in every status. It also tests that each change stops a decision from a stale screen, and bounds what a customer can save in a day.
-- Clerks race each other and the shop in src/bookings.tests and src/races.tests, in only 4 to 10 orders each.
+- src/new_customer.tests draws runs of cases and edits to an account, and checks who sees which.
+- Clerks race each other, the shop and a customer in src/bookings.tests and src/races.tests, in only 4 to 10 orders each.
 
 Nothing about the page is proved. Its tests read back its figures and lists, and measure the bars that it draws.
 
@@ -66,7 +79,7 @@ Nothing about the page is proved. Its tests read back its figures and lists, and
 
 - src/state.stet has the tables and the rules that every change has to pass. Their rows are in records.stet, case.stet and loan.stet, and promises.stet, holds.stet and certificates.stet say what the main rules mean.
 - src/access.stet says who may see and do what.
-- src/offers.stet decides what's free and what could be swapped, bookings.stet books it, and troubles.stet finds the loans that need attention.
+- src/offers.stet decides what's free and what could be swapped, bookings.stet books it, and troubles.stet finds the loans that need attention. shortages.stet finds the homes that need a booking's days, and doubts.stet what the shop has said against a loan's figures.
 - site/src/ has the screens, which draw with timeline.stet. share/ has the dates and sums that both sides use.
 
 The page uses Stet's look, data tables, dialogs, tabs, menus, toasts, tooltips and combobox. The timelines are drawn by hand, since Stet has no chart. They don't use extra/zoomable, because their type should stay one size, so the catalog moves by whole weeks instead. It leaves out widgets/shortcuts too, since each task is only a few presses and none is repeated quickly.

@@ -124,8 +124,10 @@ fn last_resort(problem: Problem) -> Str {
   if problem.booking.progress is :out(_) {
     return match problem.doubts.first() {
       none => "It can't stay any longer. Once it's back, lend again for a later period."
-      some(:misreading(_)) => "Keeping it there won't help. Once it's back, lend again for a later period."
-      some(:out_of_service(_)) => "The meter shop has yet to say whether it was measuring correctly."
+      some(:misreading(_)) =>
+        "Keeping it there won't help. Once it's back, lend again for a later period."
+      some(:out_of_service(_)) =>
+        "The meter shop has yet to say whether it was measuring correctly."
     }
   }
 
