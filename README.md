@@ -71,7 +71,7 @@ A server that refused everything would keep most of those claims, so that valid 
 - src/weeks.tests runs sixteen drawn spells of eight weeks, in which seven homes share four meters, with swaps, moved readings, late returns, undone trips, calibrations, faults and restarts. The server has to accept and refuse just what a plain model does (src/paper.tests), and to show the same offers, loans, holds, troubles and catalog. No booking may take away a short loan's days without naming its home.
 - src/case_actions.tests tries every action on a case, by every kind of person, in every status. It also tests that each change stops a decision from a stale screen, and bounds what a customer can save in a day.
 - src/new_customer.tests draws runs of cases and edits to an account, and checks who sees which.
-- Clerks race each other, the shop and a customer in src/bookings.tests and src/races.tests, in only 4 to 10 orders each.
+- Clerks race each other, the shop and a customer in src/bookings.tests and src/races.tests, in only 4 to 18 orders each.
 
 Nothing about the page is proved. Its tests read back its figures and lists, and measure the bars that it draws.
 
