@@ -1,8 +1,8 @@
 # Notes
 
 ## Open questions
-- **Should the catalog show an earlier customer's loan under their own name?** It goes by the account's present holder, so once Bo has Ann's account, her returned loan is drawn as his. Only the office sees it. The name that's saved with her case is inside the case, which the shop can't open, so this would need a copy of it.
-- **Should a clerk also be asked before she books a short loan's other remedies?** She's asked about the days on its own meter. She isn't if she books the last spare meter that it could have been given, or the one that a swap would have used.
+- **What should happen to entries that billing will never accept,** as on an account that it has closed? They can't be struck out, so they go in every batch, stay on the desk, and keep the account from having a new customer.
+- **Should a name that begins with a space or a tab, and then `=`, get an apostrophe too?** Only the ticket's four first characters do. Some spreadsheets trim a cell before they read it.
 
 ## Rules that must always hold
 
@@ -10,11 +10,13 @@
 - A **customer** sees only their own accounts and cases. They request a slot, correct their request, enter readings and withdraw their case. They can't make or change a booking. They can end one only by withdrawing their own case, and never while its meter is at the home.
 - A customer never sees an earlier customer's case. Once a clerk has said that an account has a new customer, its cases so far are for clerks and admins only, for good. To a customer they look like cases that don't exist.
 - `State.invariants` doesn't look inside cases, so the privacy claim in src/main.stet has no exception for it.
-- The **meter shop** sees the instruments, and the name, address and dates of each loan. It records deliveries, returns and calibrations, and takes instruments in and out of service. It never sees a complaint, an amount or a reading, and can't book.
-- A **clerk** sees every account and case. She keeps the accounts and rounds, moves reading days, books, swaps and closes. She can't record a return or a calibration.
+- The **meter shop** sees the instruments, and the name, address and dates of each loan. It records deliveries, returns and calibrations, and takes instruments in and out of service. It never sees a complaint, an amount, a reading, an entry or a batch, and can't book.
+- A **clerk** sees every account and case. She keeps the accounts and rounds, moves reading days, books, swaps and closes, and makes, downloads and confirms batches. She can't record a return or a calibration.
 - An **admin** can do all that a clerk and the shop can, gives out roles, and may load the sample office into an empty one. Only an admin disables or enables anyone but a customer, or withdraws or replaces their invitation. A clerk isn't offered those actions.
 - A **visitor** who hasn't signed in sees nothing.
 - Nobody credits their own account. On an account that has their own email on file, a clerk or an admin can't book, change or cancel a booking, close with a finding or edit the account, and is told that another clerk has to. That includes a swap that would move their own booking. They can still do all that its customer can.
+- Nobody puts an entry on their own account in a batch, or confirms a batch that has one.
+- A customer sees their case's entries, but never an entry's number, a batch or why billing rejected one.
 - Whatever these rules let a person do to a case works for that person. Anything else is refused with a reason, and never with "Something went wrong."
 
 ### Loans
@@ -33,8 +35,21 @@
 - Putting a meter back in service, the shop says whether it was measuring correctly. If it was, those cases go on as before. If not, those loans can never give a finding, and stay on the desk, with their holds, until the case is lent a meter again or withdrawn.
 - An account has one open case at most.
 
+### Getting onto the bill
+- Starting a hold makes a `hold` entry, and ending one makes a `release` of the same amount. Closing with a credit above zero then makes a `credit`. Nothing else makes one.
+- Entries are numbered from 1 across the office, and keep the day and the holder's name as they were then.
+- Every entry stays waiting or in the unconfirmed batch until it's posted. It's posted only once, and never ahead of an earlier entry on its account.
+- The two totals, posted and not yet posted, are each of holds less releases. They always add up to the amount that the app has on hold.
+- Holds and credits from before there were entries count as posted, and are never sent. Releasing such a hold makes an entry as usual.
+- A batch has all the waiting entries in number order, but for those on its maker's own account. It's refused if that leaves none, or if the last batch isn't confirmed.
+- A batch's file never changes, and can be downloaded at any time.
+- A batch is confirmed once, and for good. Each rejected account needs a reason, and its entries wait again under the same numbers. All the others are posted.
+- Batches add no history lines, and don't stop a decision from a screen that's already open.
+- An account can't have a new customer while it has an open case or an unposted entry.
+
 ### Closed cases
-- A closed case never changes, and that includes its name and address, its dates, its round, its loan and its history. A case that was closed before names were saved with it shows its account's, and so does the catalog.
+- A closed case never changes, and that includes its name and address, its dates, its round, its loan and its history. The one exception is that its entries come to show the day that they were posted. A case that was closed before names were saved with it shows its account's.
+- The catalog draws a closed case's loans under the name that it was closed with. One that was closed before there were entries is drawn under its account's present holder.
 - A withdrawn case keeps the two reading days that it showed just before, wherever it's shown. Those are its booking's if it had one, and otherwise its request's. A case that the first release withdrew has no saved days, and still shows its round's.
 
 ## Other rules that a user would notice
@@ -66,5 +81,10 @@
 - A case is closed with a finding only after the meter has come back, having been in place and in calibration for both readings. Otherwise the clerk lends again, which keeps the hold and clears the readings. The catalog goes on drawing each earlier stay, as a returned loan.
 - A customer or a clerk can withdraw a case whenever its meter isn't at the home. That releases the hold with no credit, frees a booked instrument and takes its delivery off the shop's list. The history says who withdrew.
 - An account's round and supply can't change while it has an open case.
-- A clerk who adds, changes or removes the email of an account that has cases has to choose "same customer" or "new customer". She can also say that it has a new customer and leave the email as it is. A new customer is refused while a case is open.
+- A clerk who adds, changes or removes the email of an account that has cases has to choose "same customer" or "new customer". She can also say that it has a new customer and leave the email as it is.
 - An account's cases go on being numbered in order, so a new customer's first may be 100001-2. An earlier customer's history doesn't count toward their 30 lines.
+- A case shows each of its entries as "not yet on the bill", or with the day that its batch was confirmed. A hold from before there were entries isn't listed.
+- The desk gives the number of unposted entries and the oldest one's date. It lists each rejected account, with the latest reason, until the rejected entries are posted.
+- A clerk is asked before she confirms a batch. A reason for a rejection has up to 1,000 characters, like the app's other remarks.
+- A batch's file is UTF-8 CSV with no byte-order mark, and its lines end in CR LF. Every amount in it is positive. A name that begins with `=`, `+`, `-` or `@` gets an apostrophe in front.
+- All of the sample office's entries are waiting.
