@@ -29,7 +29,7 @@ pub data Entry { case_id: Text, holder: Text, booking: Booking }
 fn Entry.new(db: State, case_id: Str, booking: Booking) -> Entry {
   number = db.cases.get(case_id)?.owner else panic("a case is never removed")
   account = db.accounts.get(number) else panic("an account is never removed")
-  Entry { case_id, holder: account.holder, booking }
+  Entry { case_id, holder: db.closed_names.get(case_id) else account.holder, booking }
 }
 
 // An instrument, with those of its loans that touch a timeline's days.

@@ -1,11 +1,13 @@
+import calls { Edit }
 import test_tabs { css }
-import server/scenarios
+import server/scenarios { TestClient }
 import ../share/days { span }
 import ./account { joined, signed_in }
 import ./helpers {
   Office, adding_meter, ann_has_a_meter, anns_case, lending, receiving, staff_on, book_for,
-  delivering, drawn_days, small_office, wait_until,
+  delivering, drawn_days, small_office, wait_until, crediting, home_of, withdrawing,
 }
+import ./households { Details }
 import ./main { play }
 import ./people { invited }
 
@@ -60,5 +62,36 @@ test "a returned loan is still drawn once its case has been lent a meter again"
     expect drawn_days(tab, ".bar.back", 18) == (11, 18)
     tab.click("CM-101")
     expect tab.texts(css(".bar.back")) == ["ann (back, 5 Mar – 22 Mar)"]
+  })
+}
+
+fn rename(clerk: TestClient, from: Str, to: Str) {
+  (was, next) =
+    (Details { ..home_of("ann"), holder: from }, Details { ..home_of("ann"), holder: to })
+  _ = clerk.send(Server.households.update("100001", Edit.of(was, next), none))
+}
+
+fn names_drawn(shop: TestClient) -> List<Text> {
+  shop.send(Server.catalog.chart(0)).diaries.flat_map(diary => diary.entries.map(it => it.holder))
+}
+
+test "a case's loans follow its account's name until it's closed, and then keep it" with scenarios {
+  play(() => {
+    _ = ann_has_a_meter()
+    Office { clerk, shop } = staff_on("04-13")
+    shop.send(receiving(shop, anns_case, "04-13"))
+    rename(clerk, "ann", "Ann Lee")
+    expect names_drawn(shop) == ["Ann Lee"]
+    match each("settle", "withdraw", "lend again and withdraw") {
+      "settle" => clerk.send(crediting(clerk, anns_case))
+      "withdraw" => clerk.send(withdrawing(clerk, anns_case))
+      else => {
+        clerk.send(lending(clerk, anns_case, "CM-102", span("05-06", "06-11")))
+        clerk.send(withdrawing(clerk, anns_case))
+      }
+    }
+
+    rename(clerk, "Ann Lee", "Cy")
+    expect names_drawn(shop) == ["Ann Lee"]
   })
 }

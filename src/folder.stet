@@ -154,6 +154,7 @@ pub fn save(edit db: State, id: Str, case: Case) {
   claim db.cases.differs_only_at(old db.cases, id)
 
   db.cases.put(id, Private(case.account, copy case))
+  if case.kept_heading is some(heading) { db.closed_names.put(id, heading.holder) }
 }
 
 pub fn record(edit db: State, id: Str, by: Signature, text: Str) {

@@ -62,6 +62,8 @@ pub type State {
   pub earlier_stays: store.Table<(Text, Date, Date), Text> = store.Table(),
   // The cases that an account had before its present customer. The row is the account's number.
   pub earlier_cases: store.Table<Text, Text> = store.Table(),  // by case id
+  // The name that each case was closed with, for the catalog, since the shop can't open a case.
+  pub closed_names: store.Table<Text, Text> = store.Table(),   // by case id
 }
 
 pub State is store.Tables
@@ -99,6 +101,7 @@ pub State is saved_state.Stored {
       loans,
       earlier_stays,
       earlier_cases,
+      closed_names,
     } = after
 
     only_own_name = names.all_changes(before.names, (member_id, _, _) => member_id == tx.user_id)
@@ -243,6 +246,20 @@ pub State is saved_state.Stored {
     stays_closed = only_open_loans and only_open_lines
     tx.guard_rule("a closed case's loan and history never change", stays_closed)
 
+    saves_names = cases.all_changes(
+      before.cases,
+      (id, _, stored) => inside(stored)?.kept_heading is none or closed_names.has(id),
+    )
+
+    keeps_names = closed_names.all_changes(before.closed_names, (id, _, name) => {
+      not before.is_closed(id)
+        and name is some(holder)
+        and inside(cases.get(id))?.kept_heading?.holder == holder
+    })
+
+    has_closed_names = saves_names and keeps_names
+    tx.guard_rule("the catalog has the name that a case was closed with", has_closed_names)
+
     kept_history =
       tx.keeps_rule("history is never rewritten", history.all_old_rows(before.history, _ => false))
     proved require kept_history
@@ -257,6 +274,7 @@ pub State is saved_state.Stored {
       proved require if before.has_valid_cases() { are_filed }
       proved require if before.has_valid_cases() { has_sound_figures }
       proved require if before.has_valid_cases() { stays_closed }
+      proved require if before.has_valid_cases() { has_closed_names }
       proved require if before.has_valid_cases() { after.has_valid_cases() }
 
       // Nor does any accept one that the index of open cases or `invariants` would reject.

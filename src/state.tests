@@ -2,7 +2,7 @@
 // rule were weakened or removed.
 import ../share/days { Span, on, span }
 import ../share/figures { Money, Reading }
-import ./case { Settlement, Stage }
+import ./case { Heading, Settlement, Stage }
 import ./helpers { request_for }
 import ./loan { loan_of }
 import ./records { Calibration }
@@ -340,4 +340,27 @@ test "nobody books for, credits or edits their own account" {
       db.accounts.update("back", it => { it.email = none }))
     == is_another
   expect is_allowed_for(user_id, before, role, db => put_case(edit db, "back", :dropped("Paid.")))
+}
+
+test "the catalog has the name that a case was closed with" {
+  closed = Case {
+    account: "waiting",
+    round: 1,
+    opened: on("01-04"),
+    request: request_for(0),
+    stage: :dropped("Paid."),
+    kept_period: span("03-08", "04-08"),
+    kept_heading: Heading { holder: "Ann", address: "1 High Street" },
+  }
+
+  name: Text? = each(some("Ann"), some("Bo"), none)
+  expect (name == "Ann") == is_allowed(:clerk, db => {
+    db.cases.put("waiting", Private("waiting", copy closed))
+    if name is some(holder) { db.closed_names.put("waiting", holder) }
+  })
+
+  var before = sample_state()
+  before.closed_names.put("closed", "Ann")
+  expect not is_allowed_from(before, :admin, db => db.closed_names.put(each("closed", "out"), "Bo"))
+  expect not is_allowed_from(before, :admin, db => db.closed_names.remove("closed"))
 }
