@@ -3,6 +3,7 @@ import calls
 import server/backend { Staff, User }
 import server/private_rows { Private }
 import ./case { Event }
+import ./entry { Entry, Line }
 import ./folder { Folder }
 import ./records { Account }
 import ./roles { Duty, Role }
@@ -102,8 +103,8 @@ fn may_read(db: State, user: User, number: Str, id: Str) -> Bool {
   may_open(db, user, number) and (has_duty(user, :billing) or not db.earlier_cases.has(id))
 }
 
-// This is the only way to look inside the case `id` or a line of its history. It's private, so that
-// no query or mutation can pass it another case's id.
+// This is the only way to look inside the case `id`, a line of its history or one of its entries.
+// It's private, so that no query or mutation can pass it another case's id.
 fn unseal<T>(db: State, user: User, id: Str, stored: Private<T>) -> read T? {
   from stored
 
@@ -171,4 +172,16 @@ pub fn history(db: State, user: User, id: Str) -> List<Event> {
 
   lines = db.history.all().under(folder(db, user, id).id).values()
   lines.map(line => unseal(db, user, id, line) else panic("it has the same owner as its case"))
+}
+
+// ## Entries
+
+pub fn entries_of(db: State, user: User, id: Str) -> List<Entry> {
+  db.entries.all_with_key(it => it.case, folder(db, user, id).id).values()
+}
+
+pub fn line(db: State, user: User, entry: Entry) -> Line {
+  claim if succeeds { is_reader(db, user, entry.account(), entry.case_id) }
+
+  unseal(db, user, entry.case_id, entry.line) else fail calls.not_found()
 }

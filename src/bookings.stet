@@ -7,7 +7,7 @@ import ../share/days { Span }
 import ../share/figures { dollars }
 import ./access
 import ./case { Case }
-import ./folder { Folder, Signature, Slot, Stamp, record, save, slots_from }
+import ./folder { Folder, Signature, Slot, Stamp, enter, record, save, slots_from }
 import ./loan { Loan, days_needed }
 import ./offers
 import ./offers { Need, Obstacle, Swap, Verdict }
@@ -286,6 +286,7 @@ pub fn make_booking(edit db: State, folder: Folder, choice: Choice, by: Signatur
     record(edit db, id, by, "Changed the booking to {terms}.")
   } else {
     save(edit db, id, Case { ..case, stage: :held(by.today) })
+    enter(edit db, folder, by, :hold, case.request.amount)
     record(edit db, id, by, "Booked {terms}, and put {dollars(case.request.amount)} on hold.")
   }
 
@@ -304,8 +305,9 @@ export mutation cancel(user: User, edit db: State, now: Now, zone: ServerZone, s
     refuse("Only a booking that hasn't been delivered can be canceled")
   }
 
+  (by, held) = (office.signature(db, user, now, zone), folder.case.on_hold())
   db.loans.remove(folder.id)
   save(edit db, folder.id, Case { ..folder.case, stage: :requested, readings: [] })
-  line = "Canceled the booking, and released the hold on {dollars(folder.case.on_hold())}."
-  record(edit db, folder.id, office.signature(db, user, now, zone), line)
+  enter(edit db, folder, by, :release, held)
+  record(edit db, folder.id, by, "Canceled the booking, and released the hold on {dollars(held)}.")
 }

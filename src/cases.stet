@@ -6,6 +6,7 @@ import ../share/days { Span }
 import ../share/figures { Money, Reading }
 import ./access
 import ./case { Event, Heading, Request, Stage }
+import ./entry { Kind }
 import ./folder { Folder, Stamp, Status }
 import ./households { Household }
 import ./loan { Loan, Progress }
@@ -82,7 +83,7 @@ pub fn Summary.new(db: State, folder: Folder, today: Date) -> Summary {
     instrument: folder.loan?.instrument else "",
     amount: folder.case.request.amount,
     on_hold: folder.case.on_hold(),
-    credit: if folder.case.stage is :settled(settlement) { settlement.credit } else { 0 },
+    credit: folder.case.credited(),
   }
 }
 
@@ -97,4 +98,14 @@ export query one(user: User, db: State, now: Now, zone: ServerZone, id: Text) ->
 
 export query history(user: User, db: State, id: Text) -> List<Event> {
   access.history(db, user, id)
+}
+
+// All that a customer learns of an entry.
+pub data BillItem { day: Date, kind: Kind, amount: Money }
+
+export query entries(user: User, db: State, id: Text) -> List<BillItem> {
+  access.entries_of(db, user, id).map(entry => {
+    line = access.line(db, user, entry)
+    BillItem { day: line.day, kind: line.kind, amount: line.amount }
+  })
 }

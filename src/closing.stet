@@ -5,7 +5,7 @@ import ../share/figures { Kwh, Money, Reading, dollars }
 import ./access
 import ./case { Case, Remark, Settlement }
 import ./doubts
-import ./folder { Folder, Signature, Stamp, record, save }
+import ./folder { Folder, Signature, Stamp, enter, record, save }
 import ./office
 import ./state { State }
 
@@ -62,6 +62,8 @@ pub fn close(edit db: State, folder: Folder, decision: Decision, by: Signature) 
     kept_heading: folder.heading(),
   })
 
+  enter(edit db, folder, by, :release, folder.case.on_hold())
+  if settlement.credit > 0 { enter(edit db, folder, by, :credit, settlement.credit) }
   payable = folder.case.on_hold() - settlement.credit
   record(
     edit db,

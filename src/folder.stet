@@ -4,9 +4,10 @@ import time { Date }
 import server/private_rows { Private }
 import ../share/days
 import ../share/days { Span }
-import ../share/figures { Reading }
+import ../share/figures { Money, Reading }
 import ./case { Case, Event, Heading }
 import ./doubts
+import ./entry { Entry, Kind, Line }
 import ./loan { days_needed, Loan }
 import ./records { Account, Round }
 import ./state { State }
@@ -161,4 +162,11 @@ pub fn record(edit db: State, id: Str, by: Signature, text: Str) {
   owner = db.cases.get(id)?.owner else panic("a case is never removed")
   event = Event { day: by.today, author: by.name, text }
   db.history.insert((id, db.history.count_under(id)), Private(owner, event))
+}
+
+// Makes the office's next entry for the billing system.
+pub fn enter(edit db: State, folder: Folder, by: Signature, kind: Kind, amount: Money) {
+  line = Line { day: by.today, holder: folder.account.holder, kind, amount }
+  entry = Entry { case_id: folder.id, line: Private(folder.case.account, line) }
+  db.entries.insert(db.entries.size() + 1, entry)
 }

@@ -1,5 +1,6 @@
 // The checks on holds and closed cases that each changed case and loan has to pass.
 import ./case { Case }
+import ./entry { Line }
 import ./loan { Loan }
 import ./roles { Role }
 
@@ -35,6 +36,21 @@ pub fn may_change_case(role: Role, old_case: Case?, new_case: Case?) -> Bool {
     (some(:held(since)), :held(still_since)) => since == still_since
     (some(:held(_)), stage) => stage is :dropped(_) or role.has(:billing)
   }
+}
+
+// Whether this change to a case calls for such an entry. The sample books and settles a case in one
+// change, which calls for all three kinds.
+pub fn calls_for(line: Line, old_case: Case?, new_case: Case?) -> Bool {
+  next = new_case else return false
+  amount = match (line.kind, old_case?.stage, next.stage) {
+    (:hold, none | some(:requested), :held(_) | :settled(_)) => next.request.amount
+    (:release, some(:held(_)), :requested | :dropped(_)) => next.request.amount
+    (:release, none | some(:held(_)), :settled(_)) => next.request.amount
+    (:credit, none | some(:held(_)), :settled(settlement)) => settlement.credit
+    else => return false
+  }
+
+  line.amount == amount and amount > 0
 }
 
 // ## What those checks are proved to mean

@@ -19,6 +19,7 @@ pub type Call =
   | open(number: Text, request: Request)
   | file(id: Text)
   | history(id: Text)
+  | entries(id: Text)
   | correct(id: Text, change: Edit<Request>)
   | drop(seen: Seen<Stamp>, reason: Remark)
   | add_reading(id: Text, reading: Reading)
@@ -58,7 +59,8 @@ fn account_named(db: State, call: Call) -> Text? {
 fn case_named(call: Call) -> Text? {
   match call {
     :overview(_) | :open(_, _) => none
-    :file(id) | :history(id) | :correct(id, _) | :add_reading(id, _) | :remove_reading(id, _) => id
+    :file(id) | :history(id) | :entries(id) | :correct(id, _) => id
+    :add_reading(id, _) | :remove_reading(id, _) => id
     :drop(seen, _) => seen.value.id
   }
 }
@@ -69,6 +71,7 @@ fn make(user: User, edit db: State, now: Now, zone: ServerZone, call: Call) {
     :open(number, request) => _ = requests.open(user, edit db, now, zone, number, request)
     :file(id) => _ = cases.one(user, db, now, zone, id)
     :history(id) => _ = cases.history(user, db, id)
+    :entries(id) => _ = cases.entries(user, db, id)
     :correct(id, change) => _ = requests.correct(user, edit db, now, zone, id, change)
     :drop(seen, reason) => requests.drop(user, edit db, now, zone, seen, reason)
     :add_reading(id, reading) => readings.add(user, edit db, now, zone, id, reading)

@@ -5,7 +5,7 @@ import server/backend { Now, ServerZone, User }
 import ../share/figures { dollars }
 import ./access
 import ./case { Case, Remark, Request }
-import ./folder { Signature, Stamp, record, save, slots_from }
+import ./folder { Signature, Stamp, enter, record, save, slots_from }
 import ./office
 import ./records { Round }
 import ./state { State }
@@ -94,7 +94,7 @@ export mutation drop(
     some(:back(_)) | none => {}
   }
 
-  held = folder.case.on_hold()
+  (by, held) = (office.signature(db, user, now, zone), folder.case.on_hold())
   release = if held > 0 { " Released the hold on {dollars(held)}." } else { "" }
   save(edit db, folder.id, Case {
     ..folder.case,
@@ -103,7 +103,8 @@ export mutation drop(
     kept_heading: folder.heading(),
   })
 
-  record(edit db, folder.id, office.signature(db, user, now, zone), "Withdrew the case.{release}")
+  if held > 0 { enter(edit db, folder, by, :release, held) }
+  record(edit db, folder.id, by, "Withdrew the case.{release}")
 }
 
 fn check_slot(round: Round, period: Int, today: Date) {

@@ -9,6 +9,7 @@ import ../share/days { Span }
 import ./case { Case, Event }
 import ./certificates
 import ./doubts
+import ./entry { Entry }
 import ./holds { hold_fits, may_change_case }
 import ./loan { Loan }
 import ./promises
@@ -46,6 +47,12 @@ pub LoanIndexes is store.Indexes<Text, Loan> {
   }
 }
 
+pub data EntryIndexes { case: store.Index<Text> }
+
+pub EntryIndexes is store.Indexes<Int, Entry> {
+  fn add_keys(edit self, _number: Int, entry: Entry) { @case.add(entry.case_id) }
+}
+
 pub type State {
   // By user id. Show these to others, and not email addresses.
   pub names: store.Table<Text, UserName> = store.Table(),
@@ -64,6 +71,8 @@ pub type State {
   pub earlier_cases: store.Table<Text, Text> = store.Table(),  // by case id
   // The name that each case was closed with, for the catalog, since the shop can't open a case.
   pub closed_names: store.Table<Text, Text> = store.Table(),   // by case id
+  // By number, from 1. A hold or a credit from before these were kept has none.
+  pub entries: store.Table<Int, Entry, store.InMemory, EntryIndexes> = store.Table(),
 }
 
 pub State is store.Tables
@@ -102,6 +111,7 @@ pub State is saved_state.Stored {
       earlier_stays,
       earlier_cases,
       closed_names,
+      entries,
     } = after
 
     only_own_name = names.all_changes(before.names, (member_id, _, _) => member_id == tx.user_id)
@@ -264,6 +274,43 @@ pub State is saved_state.Stored {
       tx.keeps_rule("history is never rewritten", history.all_old_rows(before.history, _ => false))
     proved require kept_history
 
+    holds_are_entered = entries.totals_match(
+      before.entries,
+      key: entry => entry.case_id,
+      amount: entry => opened(entry.line).change_in_hold().units,
+      totals: cases,
+      totals_before: before.cases,
+      total: stored => opened(stored).on_hold().units,
+    )
+
+    credits_are_entered = entries.totals_match(
+      before.entries,
+      key: entry => entry.case_id,
+      amount: entry => opened(entry.line).credited().units,
+      totals: cases,
+      totals_before: before.cases,
+      total: stored => opened(stored).credited().units,
+    )
+
+    entries_are_due = entries.all_changes(before.entries, (number, old_entry, new_entry) => {
+      next = new_entry else return false
+      if old_entry is some(was) { return was.case_id == next.case_id and was.line == next.line }
+      stored = cases.get(next.case_id)
+      before.entries.size() < number <= entries.size()
+        and stored?.owner == next.account()
+        and holds.calls_for(
+          opened(next.line),
+          inside(before.cases.get(next.case_id)),
+          inside(stored),
+        )
+    })
+
+    tx.guard_rule(
+      "each hold, release and credit has an entry",
+      holds_are_entered and credits_are_entered,
+    )
+    tx.guard_rule("nothing else makes an entry, and what one says never changes", entries_are_due)
+
     // No mutation accepts a change that one of the rules above would then reject. That depends on
     // the rows that it starts with, which are valid in a new office and stay so.
     if not tx.skips_proof {
@@ -384,7 +431,7 @@ pub fn State.open_case(self, number: Str) -> Text? {
   @cases.find(it => it.open, number)?.0
 }
 
-// This is only for the rules. main.stet has the claim that keeps it from the queries.
+// These two are only for the rules. main.stet has the claim that keeps them from the queries.
 fn inside(row: Private<Case>?) -> read Case? {
   claim if row is some(stored) {
     result == stored.read(private_rows.read_as(stored.owner))
@@ -395,6 +442,12 @@ fn inside(row: Private<Case>?) -> read Case? {
   from row
 
   row?.read(private_rows.read_as(row?.owner else ""))
+}
+
+fn opened<T>(stored: Private<T>) -> read T {
+  from stored
+
+  stored.read(private_rows.read_as(stored.owner)) else panic("that's its owner")
 }
 
 fn State.is_closed(self, id: Str) -> Bool { inside(@cases.get(id))?.is_open() == false }

@@ -3,6 +3,7 @@
 import ../share/days { Span, on, span }
 import ../share/figures { Money, Reading }
 import ./case { Heading, Settlement, Stage }
+import ./entry { Kind, Line }
 import ./helpers { request_for }
 import ./loan { loan_of }
 import ./records { Calibration }
@@ -37,8 +38,25 @@ fn sample_state() -> State {
   sample
 }
 
-// Each case has an account of its own, with the same id. Ann is the customer of "back".
+// This makes the entries too, so that a change isn't refused just for lacking them.
 fn put_case(edit db: State, id: Str, stage: Stage, amount: Money = 100) {
+  was_held = inside(db.cases.get(id))?.stage is some(:held(_))
+  put_bare_case(edit db, id, stage, amount)
+  if not was_held and stage is :held(_) | :settled(_) { put_entry(edit db, id, :hold, amount) }
+  if stage is :settled(_) or (was_held and stage is not :held(_)) {
+    put_entry(edit db, id, :release, amount)
+  }
+
+  if stage is :settled(found) { put_entry(edit db, id, :credit, found.credit) }
+}
+
+fn put_entry(edit db: State, id: Str, kind: Kind, amount: Money = 100) {
+  line = Line { day: on("03-01"), holder: "Ann", kind, amount }
+  db.entries.put(db.entries.size() + 1, Entry { case_id: id, line: Private(id, line) })
+}
+
+// Each case has an account of its own, with the same id. Ann is the customer of "back".
+fn put_bare_case(edit db: State, id: Str, stage: Stage, amount: Money = 100) {
   db.cases.put(id, Private(id, Case {
     account: id,
     round: 1,
@@ -363,4 +381,49 @@ test "the catalog has the name that a case was closed with" {
   before.closed_names.put("closed", "Ann")
   expect not is_allowed_from(before, :admin, db => db.closed_names.put(each("closed", "out"), "Bo"))
   expect not is_allowed_from(before, :admin, db => db.closed_names.remove("closed"))
+}
+
+// Returns whether a clerk may take a case to this stage, with just these entries.
+fn allows_entries(id: Str, stage: Stage, made: [(Str, Kind, Money)]) -> Bool {
+  is_allowed(:clerk, db => {
+    if stage is :held(_) { put_loan(edit db, id, loan_of("CM-102", "05-01", "06-01")) }
+    if stage is :requested { db.loans.remove(id) }
+    put_bare_case(edit db, id, stage)
+    for (case_id, kind, amount) in made { put_entry(edit db, case_id, kind, amount) }
+  })
+}
+
+test "each hold, release and credit has an entry, on its own case and for its own amount" {
+  (id, stage, kind) = each(
+    ("waiting", Stage.held(on("03-01")), Kind.hold),
+    ("booked", :requested, :release),
+    ("back", :dropped("Paid."), :release),
+  )
+
+  expect allows_entries(id, stage, [(id, kind, 100)])
+  expect not allows_entries(id, stage, [])
+  expect not allows_entries(id, stage, [("out", kind, 100)])
+  expect not allows_entries(id, stage, [(id, kind, 99)])
+  expect not allows_entries(id, stage, [(id, kind, 50), (id, kind, 50)])
+  expect not allows_entries(id, stage, [(id, kind, 100), (id, kind, 100)])
+}
+
+test "a credit is entered just once" {
+  release: (Str, Kind, Money) = ("back", :release, 100)
+  credit: (Str, Kind, Money) = ("back", :credit, 100)
+  expect allows_entries("back", credited(), [release, credit])
+  expect not allows_entries("back", credited(), [each(release, credit)])
+  expect not allows_entries("back", credited(), [release, credit, credit])
+}
+
+test "nothing else makes an entry, and what one says never changes" {
+  expect not is_allowed(:admin, db => {
+    put_entry(edit db, "out", :release)
+    put_entry(edit db, "out", :hold)
+  })
+
+  redated = Line { day: on("03-02"), holder: "Ann", kind: :hold, amount: 100 }
+  expect not is_allowed(:admin, db => _ =
+    db.entries.update(1, it => { it.line = Private("out", redated) }))
+  expect not is_allowed(:admin, db => db.entries.remove(3))
 }

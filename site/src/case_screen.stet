@@ -3,7 +3,7 @@ import ../../share/days
 import ../../share/figures { dollars }
 import ../../share/frame { Frame }
 import ../../src/account
-import ../../src/cases { CaseFile }
+import ../../src/cases { BillItem, CaseFile }
 import ./case_actions { CaseActions }
 import ./comparison { ClosingSection, SettlementSection }
 import ./layout { OwnAccountNote, Shell, is_clerk_of }
@@ -15,6 +15,7 @@ view CaseScreen(id: Text) at "/cases/{id}" in Shell {
   live me = await Server.account.me()
   live file = await Server.cases.one(id)
   live history = await Server.cases.history(id)
+  live entries = await Server.cases.entries(id)
   live household = @file.household
   live is_clerk = is_clerk_of(@me, @household.number)
   var is_revising = false
@@ -42,6 +43,7 @@ view CaseScreen(id: Text) at "/cases/{id}" in Shell {
   } else if @is_clerk and @file.status is :back and @file.is_covered and not @file.is_in_doubt {
     <ClosingSection file={@file}/>
   }
+  if not @entries.is_empty() { <BillSection items={@entries}/> }
   <div class="columns">
     if @file.booking?.progress is some(:out(_) | :back(_)) { <ReadingsSection file={@file}/> }
     <section>
@@ -54,6 +56,20 @@ view CaseScreen(id: Text) at "/cases/{id}" in Shell {
       </ol>
     </section>
   </div>
+}
+
+view BillSection(items: [BillItem]) {
+  <section id="bill">
+    <h2>"On the bill"</h2>
+    <ol class="list">
+      for i, item in items key i {
+        <li>
+          <div>"{item.kind.label} of {dollars(item.amount)}"<small>{days.long(item.day)}</small></div>
+          <span class="muted">"not yet on the bill"</span>
+        </li>
+      }
+    </ol>
+  </section>
 }
 
 pub view CaseSummary(file: CaseFile) {

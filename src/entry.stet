@@ -1,0 +1,31 @@
+// What the billing system has to be told of each hold and credit.
+import time { Date }
+import server/private_rows { Private }
+import ../share/figures { Money }
+
+pub table Kind | label: Str {
+  hold         | "Hold"
+  release      | "Release"
+  credit       | "Credit"
+}
+
+// What billing is told, as it was on the day.
+pub data Line { day: Date, holder: Text, kind: Kind, amount: Money }
+
+// How far it moves the amount on hold.
+pub fn Line.change_in_hold(self) -> Money {
+  match @kind {
+    :hold => @amount
+    :release => -@amount
+    :credit => 0
+  }
+}
+
+pub fn Line.credited(self) -> Money {
+  if @kind is :credit { @amount } else { 0 }
+}
+
+// Its line is owned by its account's number, as its case is.
+pub data Entry { case_id: Text, line: Private<Line> }
+
+pub fn Entry.account(self) -> Text { @line.owner }
