@@ -180,6 +180,12 @@ pub fn entries_of(db: State, user: User, id: Str) -> List<Entry> {
   db.entries.all_with_key(it => it.case, folder(db, user, id).id).values()
 }
 
+// In number order.
+pub fn unposted(db: State, user: User) -> List<(Int, Entry)> {
+  permit(user, :billing)
+  db.entries.all().to_list()
+}
+
 pub fn line(db: State, user: User, entry: Entry) -> Line {
   claim if succeeds { is_reader(db, user, entry.account(), entry.case_id) }
 

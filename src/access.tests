@@ -180,7 +180,7 @@ fn collect_from_ann(shop: TestClient) {
 }
 
 const office_only: [Str] = [
-  "bookings/*", "cases/list", "catalog/*", "closing/*", "desk/*", "households/*", "people/*",
+  "billing/*", "bookings/*", "cases/list", "catalog/*", "closing/*", "desk/*", "households/*", "people/*",
   "planner/*", "rounds/*", "sample/load", "trips/*", "workshop/*",
 ]
 

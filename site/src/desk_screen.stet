@@ -4,6 +4,7 @@ import text_search
 import widgets/combobox
 import ../../share/days
 import ../../share/figures { dollars }
+import ../../src/billing { Backlog }
 import ../../src/cases { Summary }
 import ../../src/desk
 import ../../src/households { Household }
@@ -14,6 +15,7 @@ import ./problem_card { ProblemCard }
 view DeskScreen() at "/desk" in Shell {
   live tray = await Server.desk.tray()
   live problems = await Server.desk.problems()
+  live backlog = await Server.billing.backlog()
   live can_load_sample = await Server.sample.can_load()
   live requests = @tray.open.filter(it => it.status is :requested)
   live returned =
@@ -40,6 +42,7 @@ view DeskScreen() at "/desk" in Shell {
     <div><dt>"Meters at homes"</dt><dd>"{@tray.open.count(it => it.status is :out)}"</dd></div>
     <div><dt>"On hold"</dt><dd>{dollars(@tray.open.sum(it => it.on_hold))}</dd></div>
   </dl>
+  <BacklogSection backlog={@backlog}/>
   <section>
     <h2>"Loans that need attention"</h2>
     if @problems.is_empty() { <p class="muted">"Every loan covers its readings."</p> }
@@ -57,6 +60,20 @@ view DeskScreen() at "/desk" in Shell {
       <Queue cases={@returned} empty="No meters are waiting to be compared."/>
     </section>
   </div>
+}
+
+view BacklogSection(backlog: Backlog) {
+  <section id="backlog">
+    <h2>"Not yet on the bill"</h2>
+    if backlog.oldest is some(day) {
+      <p>
+        <a href="/billing">{backlog.count.with_noun("unposted entry", "unposted entries")}</a>
+        ", the oldest from {days.long(day)}."
+      </p>
+    } else {
+      <p class="muted">"There are no unposted entries."</p>
+    }
+  </section>
 }
 
 view Queue(cases: [Summary], empty: Str) {

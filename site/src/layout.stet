@@ -78,6 +78,7 @@ table Section | label: Str {
   shop        | "Shop"
   catalog     | "Catalog"
   cases       | "Cases"
+  billing     | "Billing"
   accounts    | "Accounts"
   rounds      | "Rounds"
   people      | "People"
