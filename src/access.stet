@@ -3,7 +3,7 @@ import calls
 import server/backend { Staff, User }
 import server/private_rows { Private }
 import ./case { Event }
-import ./entry { Entry, Line }
+import ./entry { Batch, Entry, Line }
 import ./folder { Folder }
 import ./records { Account }
 import ./roles { Duty, Role }
@@ -70,6 +70,8 @@ pub fn account(db: State, user: User, number: Str) -> Account {
   fail calls.not_found()
 }
 
+pub fn is_own(db: State, user: User, number: Str) -> Bool { db.is_customer(user.id, number) }
+
 // Booking, closing and editing an account are for a clerk who isn't its customer.
 pub fn check_is_not_own(db: State, user: User, number: Str) {
   claim succeeds
@@ -77,7 +79,7 @@ pub fn check_is_not_own(db: State, user: User, number: Str) {
       and db.emails.row(user.id) is some(signed_in_as)
       and signed_in_as.lower_ascii() == on_file)
 
-  if db.is_customer(user.id, number) {
+  if is_own(db, user, number) {
     fail calls.forbidden(
       "Account {number} has your email on file, so another clerk has to do this."
     )
@@ -174,7 +176,7 @@ pub fn history(db: State, user: User, id: Str) -> List<Event> {
   lines.map(line => unseal(db, user, id, line) else panic("it has the same owner as its case"))
 }
 
-// ## Entries
+// ## Entries and batches
 
 pub fn entries_of(db: State, user: User, id: Str) -> List<Entry> {
   db.entries.all_with_key(it => it.case, folder(db, user, id).id).values()
@@ -190,4 +192,21 @@ pub fn line(db: State, user: User, entry: Entry) -> Line {
   claim if succeeds { is_reader(db, user, entry.account(), entry.case_id) }
 
   unseal(db, user, entry.case_id, entry.line) else fail calls.not_found()
+}
+
+pub fn all_batches(db: State, user: User) -> List<(Int, Batch)> {
+  permit(user, :billing)
+  db.batches.all().to_list()
+}
+
+// A batch's file has many homes' entries, so it's saved under a name that isn't an account's
+// number.
+pub const file_owner = "office"
+
+pub fn batch_file(db: State, user: User, number: Int) -> Text {
+  claim if succeeds { user.role >= Role.clerk.rank() }
+
+  permit(user, :billing)
+  stored = db.batch_files.get(number) else fail calls.not_found()
+  unseal(db, user, "", stored) else panic("a clerk may read every row")
 }

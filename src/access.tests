@@ -180,8 +180,8 @@ fn collect_from_ann(shop: TestClient) {
 }
 
 const office_only: [Str] = [
-  "billing/*", "bookings/*", "cases/list", "catalog/*", "closing/*", "desk/*", "households/*", "people/*",
-  "planner/*", "rounds/*", "sample/load", "trips/*", "workshop/*",
+  "batches/*", "billing/*", "bookings/*", "cases/list", "catalog/*", "closing/*", "desk/*",
+  "households/*", "people/*", "planner/*", "rounds/*", "sample/load", "trips/*", "workshop/*",
 ]
 
 // What a role may use comes after `except`, so that a route that's added later is refused too.

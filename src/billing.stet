@@ -4,11 +4,11 @@ import time { Date }
 import server/backend { User }
 import ../share/figures { Money }
 import ./access
-import ./entry { Line }
+import ./entry { Batch, Line, Signed }
 import ./state { State }
 
-// An unposted entry.
-pub data Item { key number: Int, account: Text, case_id: Text, line: Line }
+// An unposted entry. `batch` is none while it's waiting.
+pub data Item { key number: Int, account: Text, case_id: Text, line: Line, batch: Int? }
 
 pub Item is fields.Fields
 
@@ -18,11 +18,21 @@ fn items(db: State, user: User) -> List<Item> {
     account: entry.account(),
     case_id: entry.case_id,
     line: access.line(db, user, entry),
+    batch: if entry.posting is :sent(batch) { batch } else { none },
   })
 }
 
+pub data BatchRow { key number: Int, entry_count: Int, made: Signed }
+
+pub BatchRow is fields.Fields
+
+fn BatchRow.new(number: Int, batch: Batch) -> BatchRow {
+  Batch { entry_count, made } = batch
+  BatchRow { number, entry_count, made }
+}
+
 // Each total is of holds less releases.
-pub data Ledger { posted: Money, not_posted: Money, unposted: List<Item> }
+pub data Ledger { posted: Money, not_posted: Money, unposted: List<Item>, batches: List<BatchRow> }
 
 export query ledger(user: User, db: State) -> Ledger {
   unposted = items(db, user)
@@ -31,7 +41,8 @@ export query ledger(user: User, db: State) -> Ledger {
   // Adding up the posted entries would miss the holds from before there were any. State.rules has
   // each hold move with its entries, so this only changes when some are posted.
   on_hold = access.open_folders(db, user).sum(it => it.case.on_hold())
-  Ledger { posted: on_hold - not_posted, not_posted, unposted }
+  batches = access.all_batches(db, user).map(((number, batch)) => BatchRow(number, batch))
+  Ledger { posted: on_hold - not_posted, not_posted, unposted, batches }
 }
 
 // What the desk says of the unposted entries.

@@ -46,11 +46,11 @@ test "the Billing screen lists the unposted entries, and its totals leave out cr
     expect totals(dee) == ["$0.00", "$0.00"]
     expect on_the_desk(dee) == ["5 unposted entries, the oldest from 1 Mar 2027."]
     expect unposted_rows(dee) == [
-      "1 1 Mar 2027 100001-1 Ann Lee Hold $50.00",
-      "2 1 Mar 2027 100002-1 Park, Bo Hold $1,234.50",
-      "3 13 Apr 2027 100001-1 Ann Lee Release $50.00",
-      "4 13 Apr 2027 100001-1 Ann Lee Credit $20.00",
-      "5 13 Apr 2027 100002-1 Park, Bo Release $1,234.50",
+      "1 1 Mar 2027 100001-1 Ann Lee Hold $50.00 Waiting",
+      "2 1 Mar 2027 100002-1 Park, Bo Hold $1,234.50 Waiting",
+      "3 13 Apr 2027 100001-1 Ann Lee Release $50.00 Waiting",
+      "4 13 Apr 2027 100001-1 Ann Lee Credit $20.00 Waiting",
+      "5 13 Apr 2027 100002-1 Park, Bo Release $1,234.50 Waiting",
     ]
   })
 }

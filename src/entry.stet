@@ -1,4 +1,4 @@
-// What the billing system has to be told of each hold and credit.
+// What the billing system has to be told of each hold and credit, and the batches that tell it.
 import time { Date }
 import server/private_rows { Private }
 import ../share/figures { Money }
@@ -25,7 +25,13 @@ pub fn Line.credited(self) -> Money {
   if @kind is :credit { @amount } else { 0 }
 }
 
+pub type Posting = waiting | sent(batch: Int)
+
 // Its line is owned by its account's number, as its case is.
-pub data Entry { case_id: Text, line: Private<Line> }
+pub data Entry { case_id: Text, line: Private<Line>, posting: Posting = :waiting }
 
 pub fn Entry.account(self) -> Text { @line.owner }
+
+pub data Signed { by: Text, day: Date }
+
+pub data Batch { entry_count: Int, made: Signed }

@@ -6,7 +6,6 @@ import ../share/days { on, span }
 import ./account { joined, signed_in }
 import ./bookings { Choice }
 import ./closing { Decision }
-import ./folder { Slot }
 import ./helpers {
   adding_meter, anns_case, delivering, home_of, lending, receiving, refusal, request_for, stamp,
   wait_until, withdrawing,

@@ -18,7 +18,8 @@ import ./privacy  // so that it's proved
 import ./routes
 import ./state { database }
 
-// Only these can look inside a saved case, its history or its entries. This doesn't cover a copy of one.
+// Only these can look inside a saved case, its history or its entries. This doesn't cover a copy of
+// one.
 claim never uses private_rows.read_as except [access.unseal, state.State.rules]
 
 fn main() {

@@ -3,6 +3,7 @@ import server/backend
 import server/http
 import ./account
 import ./account_mail
+import ./batches
 import ./billing
 import ./bookings
 import ./cases
@@ -32,6 +33,7 @@ pub fn config() -> http.Config {
 // A file's add_routes serves its queries and mutations.
 pub fn add(edit router: backend.Router) {
   account.add_routes(edit router)
+  batches.add_routes(edit router)
   billing.add_routes(edit router)
   bookings.add_routes(edit router)
   cases.add_routes(edit router)

@@ -9,9 +9,10 @@ import ../share/days { Span }
 import ./case { Case, Event }
 import ./certificates
 import ./doubts
-import ./entry { Entry }
+import ./entry { Batch, Entry }
 import ./holds { hold_fits, may_change_case }
 import ./loan { Loan }
+import ./postings
 import ./promises
 import ./records { Account, Instrument, Round }
 import ./roles { Role }
@@ -73,6 +74,9 @@ pub type State {
   pub closed_names: store.Table<Text, Text> = store.Table(),   // by case id
   // By number, from 1. A hold or a credit from before these were kept has none.
   pub entries: store.Table<Int, Entry, store.InMemory, EntryIndexes> = store.Table(),
+  pub batches: store.Table<Int, Batch> = store.Table(),              // by number, from 1
+  // Each batch's file is saved as it was made, so that no later release can write it differently.
+  pub batch_files: store.Table<Int, Private<Text>> = store.Table(),  // by the batch's number
 }
 
 pub State is store.Tables
@@ -112,6 +116,8 @@ pub State is saved_state.Stored {
       earlier_cases,
       closed_names,
       entries,
+      batches,
+      batch_files,
     } = after
 
     only_own_name = names.all_changes(before.names, (member_id, _, _) => member_id == tx.user_id)
@@ -297,6 +303,7 @@ pub State is saved_state.Stored {
       if old_entry is some(was) { return was.case_id == next.case_id and was.line == next.line }
       stored = cases.get(next.case_id)
       before.entries.size() < number <= entries.size()
+        and next.posting is :waiting
         and stored?.owner == next.account()
         and holds.calls_for(
           opened(next.line),
@@ -310,6 +317,34 @@ pub State is saved_state.Stored {
       holds_are_entered and credits_are_entered,
     )
     tx.guard_rule("nothing else makes an entry, and what one says never changes", entries_are_due)
+
+    entries_move_on = entries.all_changes(before.entries, (_, old_entry, new_entry) => {
+      was = old_entry else return true
+      new_entry is some(next) and postings.may_move(before, after, was, next)
+    })
+
+    tx.guard_rule("an entry only moves with its batch", entries_move_on)
+
+    batches_in_turn = batches.all_changes(
+      before.batches,
+      (number, _, _) => postings.may_change_batch(before, after, number),
+    )
+    tx.guard_rule("batches are made one at a time", batches_in_turn)
+
+    same_batches = batches.all_changes(before.batches, (_, _, _) => false)
+    spares_own_entries = entries.all_changes(before.entries, (_, old_entry, _) => {
+      was = old_entry else return true
+      not before.is_customer(tx.user_id, was.account())
+    })
+
+    is_clerks_batch = (same_batches or role.has(:billing)) and spares_own_entries
+    tx.guard_rule("only a clerk handles a batch, and not with her own entries", is_clerks_batch)
+
+    kept_files = tx.keeps_rule(
+      "a batch's file never changes",
+      batch_files.all_old_rows(before.batch_files, _ => false),
+    )
+    proved require kept_files
 
     // No mutation accepts a change that one of the rules above would then reject. That depends on
     // the rows that it starts with, which are valid in a new office and stay so.
@@ -429,6 +464,12 @@ pub fn State.open_case(self, number: Str) -> Text? {
   }
 
   @cases.find(it => it.open, number)?.0
+}
+
+// Only the last batch can be waiting for its answer.
+pub fn State.unconfirmed_batch(self) -> Int? {
+  last = @batches.size()
+  if @batches.has(last) { last } else { none }
 }
 
 // These two are only for the rules. main.stet has the claim that keeps them from the queries.

@@ -3,7 +3,7 @@
 import ../share/days { Span, on, span }
 import ../share/figures { Money, Reading }
 import ./case { Heading, Settlement, Stage }
-import ./entry { Kind, Line }
+import ./entry { Kind, Line, Signed }
 import ./helpers { request_for }
 import ./loan { loan_of }
 import ./records { Calibration }
@@ -426,4 +426,45 @@ test "nothing else makes an entry, and what one says never changes" {
   expect not is_allowed(:admin, db => _ =
     db.entries.update(1, it => { it.line = Private("out", redated) }))
   expect not is_allowed(:admin, db => db.entries.remove(3))
+}
+
+// The sample's entries 1 to 3 are the holds of "out", "booked" and "back".
+fn put_batch(edit db: State, batch: Int, numbers: [Int]) {
+  made = Signed { by: "Cleo", day: on("03-01") }
+  db.batches.put(batch, Batch { entry_count: numbers.size, made })
+  db.batch_files.put(batch, Private("office", Text("The file")))
+  for number in numbers {
+    _ = db.entries.update(number, it => { it.posting = :sent(batch) })
+  }
+}
+
+fn with_a_batch() -> State {
+  var sample = sample_state()
+  put_batch(edit sample, 1, [1, 2])
+  sample
+}
+
+test "only a clerk makes a batch, and not with her own entries" {
+  expect is_allowed(:clerk, db => put_batch(edit db, 1, [1, 2, 3]))
+  expect not is_allowed(each(:customer, :shop), db => put_batch(edit db, 1, [1, 2]))
+  role = each(Role.clerk, :admin)
+  expect is_allowed_for("ann", sample_state(), role, db => put_batch(edit db, 1, [1, 2]))
+  expect not is_allowed_for("ann", sample_state(), role, db => put_batch(edit db, 1, [1, 2, 3]))
+}
+
+test "batches are made one at a time, and an entry can't join one later" {
+  expect not is_allowed(:admin, db => put_batch(edit db, 2, [1]))
+  expect not is_allowed_from(with_a_batch(), :admin, db => put_batch(edit db, 2, [3]))
+  expect not is_allowed_from(with_a_batch(), :admin, db => db.batches.remove(1))
+  expect not is_allowed_from(with_a_batch(), :admin, db => _ =
+    db.entries.update(3, it => { it.posting = :sent(1) }))
+}
+
+test "a batch's file never changes" {
+  expect not is_allowed_from(with_a_batch(), :admin, db => db.batch_files.remove(1))
+  expect not is_allowed_from(
+    with_a_batch(),
+    :admin,
+    db => db.batch_files.put(1, Private("office", Text("Another"))),
+  )
 }

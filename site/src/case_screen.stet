@@ -64,7 +64,9 @@ view BillSection(items: [BillItem]) {
     <ol class="list">
       for i, item in items key i {
         <li>
-          <div>"{item.kind.label} of {dollars(item.amount)}"<small>{days.long(item.day)}</small></div>
+          <div>
+            "{item.kind.label} of {dollars(item.amount)}"<small>{days.long(item.day)}</small>
+          </div>
           <span class="muted">"not yet on the bill"</span>
         </li>
       }
