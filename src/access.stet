@@ -185,7 +185,7 @@ pub fn entries_of(db: State, user: User, id: Str) -> List<Entry> {
 // In number order.
 pub fn unposted(db: State, user: User) -> List<(Int, Entry)> {
   permit(user, :billing)
-  db.entries.all().to_list()
+  db.entries.all_by(it => it.unposted).to_list().sorted_by(it => it.0)
 }
 
 pub fn line(db: State, user: User, entry: Entry) -> Line {

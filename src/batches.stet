@@ -1,10 +1,11 @@
-// A clerk takes the waiting entries to the billing system, as a file.
+// A clerk takes the waiting entries to the billing system, as a file, and brings back its answer.
 import calls
 import csv
 import server/backend { Now, ServerZone, User }
 import server/private_rows { Private }
 import ./access
-import ./entry { Batch, Entry, Signed }
+import ./case { Remark }
+import ./entry { Batch, Entry, Rejection, Signed }
 import ./office
 import ./state { State }
 
@@ -31,6 +32,47 @@ export mutation make(user: User, edit db: State, now: Now, zone: ServerZone) -> 
   }
 
   number
+}
+
+// Billing has accepted each account in the batch that isn't listed.
+export mutation confirm(
+  user: User,
+  edit db: State,
+  now: Now,
+  zone: ServerZone,
+  number: Int,
+  rejections: List<Rejection>,
+) {
+  access.permit(user, :billing)
+  batch = db.batches.get(number) else fail calls.not_found()
+  if batch.confirmed is some(first) {
+    fail calls.invalid("{first.by} has already confirmed batch {number}, so nothing was changed.")
+  }
+
+  sent = db.entries.all_with_key(it => it.sent, number).to_list()
+  for (_, entry) in sent { access.check_is_not_own(db, user, entry.account()) }
+  reasons = reasons_by_account(rejections, sent)
+  for (entry_number, entry) in sent {
+    db.entries.put(entry_number, match reasons.get(entry.account()) {
+      some(reason) => Entry { ..entry, posting: :waiting, rejection: reason }
+      none => Entry { ..entry, posting: :posted(number) }
+    })
+  }
+
+  db.batches.put(number, Batch { ..batch, confirmed: signed(db, user, now, zone), rejections })
+}
+
+fn reasons_by_account(rejections: [Rejection], sent: [(Int, Entry)]) -> Map<Text, Remark> {
+  accounts = Set.of(sent.map(it => it.1.account()))
+  var reasons = Map<Text, Remark>()
+  for rejection in rejections {
+    Rejection { account, reason } = rejection
+    if not accounts.has(account) { fail calls.invalid("Account {account} isn't in this batch.") }
+    if reasons.has(account) { fail calls.invalid("Account {account} is listed twice.") }
+    reasons[account] = reason
+  }
+
+  reasons
 }
 
 fn signed(db: State, user: User, now: Now, zone: ServerZone) -> Signed {

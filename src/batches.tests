@@ -1,15 +1,19 @@
-import calls { Edit }
+import calls { Edit, ExportCall }
 import test_tabs { css }
 import server/scenarios { TestClient, anonymous, kill, start, wait }
 import ./account { joined, signed_in }
 import ./billing { shown, totals, unposted_rows }
-import ./entry { bill_of, bos_case, first_slot, held_by, two_bookings }
-import ./helpers { anns_case, refusal, stamp }
+import ./entry {
+  Clerks, Rejection, close_both_cases, bill_of, bos_case, first_slot, held_by, two_bookings,
+}
+import ./helpers { anns_case, refusal, stamp, request_for, wait_until, withdrawing }
 import ./main { play }
 import ./people { invited }
 import ./roles { Role }
 import ./bookings
+import ./cases
 import ./households
+import ./requests
 
 with scenarios
 
@@ -18,6 +22,15 @@ const anns_hold = "1,2027-03-01,100001,100001-1,Ann Lee,hold,50.00\r\n"
 const bos_hold = "2,2027-03-01,100002,100002-1,\"Park, Bo\",hold,1234.50\r\n"
 
 fn file_text(clerk: TestClient, batch: Int) -> Text { clerk.send(Server.batches.file(batch)) }
+
+pub const bo_is_locked: List<Rejection> = [
+  Rejection { account: "100002", reason: "Account locked" },
+]
+
+// Makes a batch, and confirms it with nothing rejected.
+pub fn post_all(clerk: TestClient) {
+  clerk.send(Server.batches.confirm(clerk.send(Server.batches.make()), []))
+}
 
 fn rename_ann(clerk: TestClient, name: Str) {
   change = Edit.of(held_by("ann", "Ann Lee"), held_by("ann", name))
@@ -78,7 +91,7 @@ test "an entry keeps the name that it was made with, and a spreadsheet can't run
   })
 }
 
-test "a customer, the shop and a visitor can't make or download a batch" {
+test "a customer, the shop and a visitor can't make, download or confirm a batch" {
   play(() => {
     cleo = two_bookings().cleo
     outsiders = [(joined("ann"), 403), (signed_in("sam"), 403), (anonymous(), 401)]
@@ -89,6 +102,7 @@ test "a customer, the shop and a visitor can't make or download a batch" {
     expect cleo.send(Server.batches.make()) == 1
     for (outsider, status) in outsiders {
       expect outsider.post_call(Server.batches.file(1)).status() == status
+      expect outsider.post_call(Server.batches.confirm(1, [])).status() == status
       expect outsider.post_call(Server.billing.ledger()).status() == status
       expect outsider.post_call(Server.billing.backlog()).status() == status
     }
@@ -97,8 +111,118 @@ test "a customer, the shop and a visitor can't make or download a batch" {
 
 test "a clerk or an admin leaves their own entries for another clerk" {
   play(() => {
-    _ = two_bookings()
+    Clerks { cleo, dee } = two_bookings()
     ann = invited("ann", each(Role.clerk, :admin)).0
     expect file_text(ann, ann.send(Server.batches.make())) == "{heading}{bos_hold}"
+    ann.send(Server.batches.confirm(1, []))
+    expect refusal(ann, Server.batches.make())
+      == "The only entries waiting are on your own account, so another clerk has to do this."
+
+    expect file_text(cleo, cleo.send(Server.batches.make())) == "{heading}{anns_hold}"
+    answers: List<List<Rejection>> = [[], [Rejection { account: "100001", reason: "Mine." }]]
+    for rejections in answers {
+      expect refusal(ann, Server.batches.confirm(2, rejections))
+        == "Account 100001 has your email on file, so another clerk has to do this."
+    }
+
+    dee.send(Server.batches.confirm(2, []))
+  })
+}
+
+// ## Confirming
+
+test "confirming a batch posts its entries as of that day, once" with test_tabs {
+  play(() => {
+    Clerks { cleo, dee } = two_bookings()
+    batch = cleo.send(Server.batches.make())
+    wait_until("03-02")
+    cleo.send(Server.batches.confirm(batch, []))
+    expect totals(cleo) == ["$1,284.50", "$0.00"]
+    expect bill_of(joined("ann"), anns_case) == ["Hold of $50.00 1 Mar 2027 posted on 2 Mar 2027"]
+    expect refusal(cleo, Server.batches.make()) == "No entries are waiting."
+    expect refusal(dee, Server.batches.confirm(batch, bo_is_locked))
+      == "cleo has already confirmed batch 1, so nothing was changed."
+  })
+}
+
+test "closings reach the bill with no history lines, and no file changes" with test_tabs {
+  play(() => {
+    post_all(two_bookings().cleo)
+    cleo = close_both_cases().cleo
+    expect totals(cleo) == ["$1,284.50", "−$1,284.50"]
+    before = (cleo.send(Server.cases.one(anns_case)), cleo.send(Server.cases.history(anns_case)))
+    second = "{heading}3,2027-04-13,100001,100001-1,Ann Lee,release,50.00\r\n"
+      + "4,2027-04-13,100001,100001-1,Ann Lee,credit,20.00\r\n"
+      + "5,2027-04-13,100002,100002-1,\"Park, Bo\",release,1234.50\r\n"
+    expect file_text(cleo, cleo.send(Server.batches.make())) == second
+
+    cleo.send(Server.batches.confirm(2, []))
+    expect totals(cleo) == ["$0.00", "$0.00"]
+    expect (cleo.send(Server.cases.one(anns_case)), cleo.send(Server.cases.history(anns_case)))
+      == before
+    rename_ann(cleo, "Cy")
+    kill()
+    start([])
+    expect file_text(cleo, 1) == "{heading}{anns_hold}{bos_hold}" and file_text(cleo, 2) == second
+  })
+}
+
+test "a rejected account's entries wait again, ahead of its later ones" with test_tabs {
+  play(() => {
+    (cleo, bo) = (two_bookings().cleo, joined("bo"))
+    _ = cleo.send(Server.batches.make())
+    bo.send(withdrawing(bo, bos_case))
+    told = bo.post_call(Server.cases.entries(bos_case)).body
+    cleo.send(Server.batches.confirm(1, bo_is_locked))
+    expect totals(cleo) == ["$50.00", "$0.00"]
+    expect cleo.send(Server.billing.ledger()).unposted.map(it => it.number) == [2, 3]
+    expect bo.post_call(Server.cases.entries(bos_case)).body == told
+    expect bill_of(bo, bos_case) == [
+      "Hold of $1,234.50 1 Mar 2027 not yet on the bill",
+      "Release of $1,234.50 1 Mar 2027 not yet on the bill",
+    ]
+
+    release = "3,2027-03-01,100002,100002-1,\"Park, Bo\",release,1234.50\r\n"
+    expect file_text(cleo, cleo.send(Server.batches.make())) == "{heading}{bos_hold}{release}"
+    expect file_text(cleo, 1) == "{heading}{anns_hold}{bos_hold}"
+  })
+}
+
+test "a rejection needs one reason, and an account that's in the batch" {
+  play(() => {
+    cleo = two_bookings().cleo
+    _ = cleo.send(Server.batches.make())
+    before = cleo.send(Server.billing.ledger())
+    var blank = cleo.new_call(Server.batches.confirm(1, bo_is_locked))
+    blank.body = blank.body.replace("Account locked", each("", " "))
+    expect blank.send().status() == 400
+    expect refusal(cleo, Server.batches.confirm(1, bo_is_locked + bo_is_locked))
+      == "Account 100002 is listed twice."
+    stray = Rejection { account: "100003", reason: "Unknown" }
+    expect refusal(cleo, Server.batches.confirm(1, bo_is_locked + [stray]))
+      == "Account 100003 isn't in this batch."
+    expect cleo.send(Server.batches.confirm(2, [])) fails e and e.kind is :not_found
+    expect cleo.send(Server.billing.ledger()) == before
+  })
+}
+
+test "a batch has each hold that a case had, and doesn't stop a screen that's open" with test_tabs {
+  play(() => {
+    (Clerks { cleo, dee }, ann) = (two_bookings(), joined("ann"))
+    dee.send(Server.bookings.cancel(stamp(dee, anns_case)))
+    larger = Edit.of(request_for(0, amount: 50), request_for(0, amount: 60))
+    _ = ann.send(Server.requests.correct(anns_case, larger))
+    dee.send(first_slot(dee, anns_case, "CM-101"))
+    expect file_text(cleo, cleo.send(Server.batches.make()))
+      == "{heading}{anns_hold}{bos_hold}"
+        + "3,2027-03-01,100001,100001-1,Ann Lee,release,50.00\r\n"
+        + "4,2027-03-01,100001,100001-1,Ann Lee,hold,60.00\r\n"
+
+    tab = dee.open_tab("/cases/{anns_case}/book")
+    cleo.send(Server.batches.confirm(1, []))
+    wait(15s)
+    tab.click("Book CM-103")
+    expect dee.send(Server.cases.one(anns_case)).booking?.instrument == "CM-103"
+    expect totals(cleo) == ["$1,294.50", "$0.00"]
   })
 }

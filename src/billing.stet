@@ -27,7 +27,7 @@ pub data BatchRow { key number: Int, entry_count: Int, made: Signed }
 pub BatchRow is fields.Fields
 
 fn BatchRow.new(number: Int, batch: Batch) -> BatchRow {
-  Batch { entry_count, made } = batch
+  Batch { entry_count, made, .. } = batch
   BatchRow { number, entry_count, made }
 }
 

@@ -100,12 +100,13 @@ export query history(user: User, db: State, id: Text) -> List<Event> {
   access.history(db, user, id)
 }
 
-// All that a customer learns of an entry.
-pub data BillItem { day: Date, kind: Kind, amount: Money }
+// All that a customer learns of an entry. `posted` is the day that its batch was confirmed.
+pub data BillItem { day: Date, kind: Kind, amount: Money, posted: Date? }
 
 export query entries(user: User, db: State, id: Text) -> List<BillItem> {
   access.entries_of(db, user, id).map(entry => {
     line = access.line(db, user, entry)
-    BillItem { day: line.day, kind: line.kind, amount: line.amount }
+    posted = if entry.posting is :posted(batch) { db.batches.get(batch)?.confirmed?.day } else { none }
+    BillItem { day: line.day, kind: line.kind, amount: line.amount, posted }
   })
 }

@@ -2,6 +2,7 @@
 import time { Date }
 import server/private_rows { Private }
 import ../share/figures { Money }
+import ./case { Remark }
 
 pub table Kind | label: Str {
   hold         | "Hold"
@@ -25,13 +26,25 @@ pub fn Line.credited(self) -> Money {
   if @kind is :credit { @amount } else { 0 }
 }
 
-pub type Posting = waiting | sent(batch: Int)
+pub type Posting = waiting | sent(batch: Int) | posted(batch: Int)
 
 // Its line is owned by its account's number, as its case is.
-pub data Entry { case_id: Text, line: Private<Line>, posting: Posting = :waiting }
+pub data Entry {
+  case_id: Text,
+  line: Private<Line>,
+  posting: Posting = :waiting,
+  rejection: Remark? = none,  // why billing last rejected it
+}
 
 pub fn Entry.account(self) -> Text { @line.owner }
 
 pub data Signed { by: Text, day: Date }
 
-pub data Batch { entry_count: Int, made: Signed }
+pub data Rejection { key account: Text, reason: Remark }
+
+pub data Batch {
+  entry_count: Int,
+  made: Signed,
+  confirmed: Signed? = none,
+  rejections: List<Rejection> = [],
+}

@@ -48,10 +48,19 @@ pub LoanIndexes is store.Indexes<Text, Loan> {
   }
 }
 
-pub data EntryIndexes { case: store.Index<Text> }
+// `unposted` goes by account, and `sent` by batch.
+pub data EntryIndexes {
+  case: store.Index<Text>,
+  unposted: store.Index<Text>,
+  sent: store.Index<Int>,
+}
 
 pub EntryIndexes is store.Indexes<Int, Entry> {
-  fn add_keys(edit self, _number: Int, entry: Entry) { @case.add(entry.case_id) }
+  fn add_keys(edit self, _number: Int, entry: Entry) {
+    @case.add(entry.case_id)
+    if entry.posting is not :posted(_) { @unposted.add(entry.account()) }
+    if entry.posting is :sent(batch) { @sent.add(batch) }
+  }
 }
 
 pub type State {
@@ -323,13 +332,23 @@ pub State is saved_state.Stored {
       new_entry is some(next) and postings.may_move(before, after, was, next)
     })
 
-    tx.guard_rule("an entry only moves with its batch", entries_move_on)
+    tx.guard_rule("an entry only moves with its batch, and is posted once", entries_move_on)
+
+    posts_in_order = entries.all_changes(before.entries, (number, _, entry) => {
+      next = entry else return true
+      next.posting is not :posted(_) or not after.has_unposted_before(next.account(), number)
+    })
+
+    tx.guard_rule("no entry is posted ahead of an earlier one on its account", posts_in_order)
 
     batches_in_turn = batches.all_changes(
       before.batches,
       (number, _, _) => postings.may_change_batch(before, after, number),
     )
-    tx.guard_rule("batches are made one at a time", batches_in_turn)
+    tx.guard_rule(
+      "batches are made one at a time, and confirmed whole and for good",
+      batches_in_turn,
+    )
 
     same_batches = batches.all_changes(before.batches, (_, _, _) => false)
     spares_own_entries = entries.all_changes(before.entries, (_, old_entry, _) => {
@@ -469,7 +488,13 @@ pub fn State.open_case(self, number: Str) -> Text? {
 // Only the last batch can be waiting for its answer.
 pub fn State.unconfirmed_batch(self) -> Int? {
   last = @batches.size()
-  if @batches.has(last) { last } else { none }
+  if @batches.get(last) is some(batch) and batch.confirmed is none { last } else { none }
+}
+
+pub fn State.is_confirmed(self, batch: Int) -> Bool { @batches.get(batch)?.confirmed is not none }
+
+fn State.has_unposted_before(self, account: Str, number: Int) -> Bool {
+  not @entries.all_with_key(it => it.unposted, account).before(number).keys().is_empty()
 }
 
 // These two are only for the rules. main.stet has the claim that keeps them from the queries.

@@ -3,7 +3,7 @@
 import ../share/days { Span, on, span }
 import ../share/figures { Money, Reading }
 import ./case { Heading, Settlement, Stage }
-import ./entry { Kind, Line, Signed }
+import ./entry { Kind, Line, Posting, Signed }
 import ./helpers { request_for }
 import ./loan { loan_of }
 import ./records { Calibration }
@@ -467,4 +467,53 @@ test "a batch's file never changes" {
     :admin,
     db => db.batch_files.put(1, Private("office", Text("Another"))),
   )
+}
+
+// Confirms batch 1, and leaves each of these entries as it says.
+fn put_answer(edit db: State, answers: [(Int, Posting)]) {
+  _ = db.batches.update(1, it => { it.confirmed = Signed { by: "Dee", day: on("03-02") } })
+  for (number, posting) in answers {
+    _ = db.entries.update(number, it => {
+      it.posting = posting
+      if posting is :waiting { it.rejection = "Account locked" }
+    })
+  }
+}
+
+fn allows_answer(before: State, answers: [(Int, Posting)]) -> Bool {
+  is_allowed_from(before, :clerk, db => put_answer(edit db, answers))
+}
+
+test "a batch is confirmed whole and for good, and an entry is posted once" {
+  var before = with_a_batch()
+  expect allows_answer(before, [(1, :posted(1)), (2, :waiting)])
+  expect not allows_answer(before, [(1, :posted(1))])
+  expect not allows_answer(before, [(1, :posted(1)), (2, :posted(2))])
+  expect not allows_answer(before, [(1, :posted(1)), (2, :posted(1)), (3, :posted(1))])
+  expect not is_allowed_from(before, :admin, db => _ =
+    db.entries.update(1, it => { it.posting = :posted(1) }))
+
+  put_answer(edit before, [(1, :posted(1)), (2, :waiting)])
+  expect is_allowed_from(before, :clerk, db => put_batch(edit db, 2, [2, 3]))
+  expect not is_allowed_from(before, :admin, db => put_batch(edit db, 2, [1, 2, 3]))
+  expect not allows_answer(before, [each((1, Posting.waiting), (2, :posted(1)))])
+  expect not is_allowed_from(before, :admin, db => _ =
+    db.batches.update(1, it => { it.confirmed = none }))
+}
+
+test "no entry is posted ahead of an earlier one on its account" {
+  var before = sample_state()
+  put_case(edit before, "back", :dropped("Paid."))
+  put_batch(edit before, 1, [3, 4])
+  expect allows_answer(before, [(3, :posted(1)), (4, :posted(1))])
+  expect not allows_answer(before, [(3, :waiting), (4, :posted(1))])
+}
+
+test "only a clerk confirms a batch, and not one with her own entries" {
+  var before = sample_state()
+  put_batch(edit before, 1, [3])
+  (user_id, role, posting) =
+    (each("ann", "cleo"), each(Role.all), each(Posting.waiting, :posted(1)))
+  expect is_allowed_for(user_id, before, role, db => put_answer(edit db, [(3, posting)]))
+    == (user_id == "cleo" and role is :clerk | :admin)
 }

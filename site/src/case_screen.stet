@@ -67,7 +67,11 @@ view BillSection(items: [BillItem]) {
           <div>
             "{item.kind.label} of {dollars(item.amount)}"<small>{days.long(item.day)}</small>
           </div>
-          <span class="muted">"not yet on the bill"</span>
+          if item.posted is some(day) {
+            <span>"posted on {days.long(day)}"</span>
+          } else {
+            <span class="muted">"not yet on the bill"</span>
+          }
         </li>
       }
     </ol>
