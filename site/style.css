@@ -61,6 +61,9 @@ blockquote { font: italic 1.05rem/1.4 var(--font-heading); overflow-wrap: anywhe
 .total > :last-child { font: 700 clamp(1.25rem, 4vw, 2rem) var(--font-heading) }
 .gauge { height: .9rem; background: repeating-linear-gradient(to right, var(--primary-text) 0 2px, transparent 2px 5px); print-color-adjust: exact }
 
+/* Billing */
+.reason { max-width: 24rem; overflow-wrap: anywhere; white-space: normal }
+
 /* Signing in */
 .doorway > * { width: 100%; max-width: 26rem; margin-inline: auto }
 .doorway > hgroup { margin-top: 6vh }

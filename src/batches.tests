@@ -45,7 +45,7 @@ test "a clerk makes one batch of the waiting entries and downloads it, even if a
     tab.set_network(:lost_reply(1))
     tab.click("Make a batch")
     wait(45s)
-    expect tab.texts(css("#batches tbody tr")) == ["1 2 1 Mar 2027 by cleo Download"]
+    expect tab.texts(css("#batches tbody tr")) == ["1 2 1 Mar 2027 by cleo Not yet Download"]
     tab.click("Download batch 1")
     expect tab.downloads().map(it => (copy it.name, it.body.utf8_lossy()))
       == [("batch-1.csv", "{heading}{anns_hold}{bos_hold}")]

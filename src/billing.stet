@@ -4,11 +4,18 @@ import time { Date }
 import server/backend { User }
 import ../share/figures { Money }
 import ./access
-import ./entry { Batch, Line, Signed }
+import ./entry { Batch, Line, Rejection, Signed }
 import ./state { State }
 
 // An unposted entry. `batch` is none while it's waiting.
-pub data Item { key number: Int, account: Text, case_id: Text, line: Line, batch: Int? }
+pub data Item {
+  key number: Int,
+  account: Text,
+  case_id: Text,
+  line: Line,
+  batch: Int?,
+  rejection: Text?,
+}
 
 pub Item is fields.Fields
 
@@ -19,16 +26,23 @@ fn items(db: State, user: User) -> List<Item> {
     case_id: entry.case_id,
     line: access.line(db, user, entry),
     batch: if entry.posting is :sent(batch) { batch } else { none },
+    rejection: entry.rejection,
   })
 }
 
-pub data BatchRow { key number: Int, entry_count: Int, made: Signed }
+pub data BatchRow {
+  key number: Int,
+  entry_count: Int,
+  made: Signed,
+  confirmed: Signed?,
+  rejections: List<Rejection>,
+}
 
 pub BatchRow is fields.Fields
 
 fn BatchRow.new(number: Int, batch: Batch) -> BatchRow {
-  Batch { entry_count, made, .. } = batch
-  BatchRow { number, entry_count, made }
+  Batch { entry_count, made, confirmed, rejections } = batch
+  BatchRow { number, entry_count, made, confirmed, rejections }
 }
 
 // Each total is of holds less releases.
@@ -45,10 +59,24 @@ export query ledger(user: User, db: State) -> Ledger {
   Ledger { posted: on_hold - not_posted, not_posted, unposted, batches }
 }
 
+// An account whose rejected entries haven't been posted yet.
+pub data Rejected { key account: Text, holder: Text, reason: Text }
+
 // What the desk says of the unposted entries.
-pub data Backlog { count: Int, oldest: Date? }
+pub data Backlog { count: Int, oldest: Date?, rejected: List<Rejected> }
 
 export query backlog(user: User, db: State) -> Backlog {
   unposted = items(db, user)
-  Backlog { count: unposted.size, oldest: unposted.map(it => it.line.day).min() }
+  var rejected = Map<Text, Rejected>()
+  for item in unposted {
+    reason = item.rejection else continue
+    holder = access.account(db, user, item.account).holder
+    rejected[item.account] = Rejected { account: item.account, holder, reason }
+  }
+
+  Backlog {
+    count: unposted.size,
+    oldest: unposted.map(it => it.line.day).min(),
+    rejected: rejected.values(),
+  }
 }

@@ -1,6 +1,7 @@
 // The page. Each screen is a view with an address, in one of the files that's imported here.
 import calls { CallError }
 import site
+import ./batch_screen
 import ./billing_screen
 import ./booking_screen
 import ./case_screen

@@ -18,7 +18,11 @@ view BillingScreen() at "/billing" in Shell {
       <h1>"Billing"</h1>
       <p>"Each total is of holds less releases. Together they're the amount on hold."</p>
     </hgroup>
-    <button class="primary" on.click={_ = await Server.batches.make()}>"Make a batch"</button>
+    if @ledger.batches.last() is some(last) and last.confirmed is none {
+      <a class="button primary" href="/billing/{last.number}">"Confirm batch {last.number}"</a>
+    } else {
+      <button class="primary" on.click={_ = await Server.batches.make()}>"Make a batch"</button>
+    }
   </header>
   <dl class="stats">
     <div><dt>"Posted"</dt><dd>{dollars(@ledger.posted)}</dd></div>
@@ -63,6 +67,8 @@ view BatchesSection(rows: List<BatchRow>) {
     data_table.column("number", "Batch"),
     data_table.column("entry_count", "Entries"),
     data_table.column("made.day", "Made", also_shows: ["made.by"]),
+    data_table.column("confirmed.day", "Confirmed", also_shows: ["confirmed.by"]),
+    data_table.column("rejections", "Rejected", sortable: false, has_data: false),
     data_table.actions_column("File", width: 120),
   ]
   live table = data_table.table(rows, it => "{it.number}", @columns, default_sort: "-number")
@@ -75,6 +81,10 @@ view BatchesSection(rows: List<BatchRow>) {
           "number" => "{row.number}"
           "entry_count" => "{row.entry_count}"
           "made.day" => "{describe(row.made)}"
+          "confirmed.day" => "{row.confirmed.map(it => describe(it)) else "Not yet"}"
+          "rejections" => for rejection in row.rejections {
+            <div class="reason">"{rejection.account}: {rejection.reason}"</div>
+          }
           else => <DownloadButton number={row.number} class="ghost small"/>
         }
       }
@@ -82,9 +92,9 @@ view BatchesSection(rows: List<BatchRow>) {
   </section>
 }
 
-fn describe(signed: Signed) -> Text { "{days.long(signed.day)} by {signed.by}" }
+pub fn describe(signed: Signed) -> Text { "{days.long(signed.day)} by {signed.by}" }
 
-view DownloadButton(number: Int, ...button) {
+pub view DownloadButton(number: Int, ...button) {
   <button
     aria-label="Download batch {number}"
     on.click={

@@ -60,7 +60,7 @@ view CaseScreen(id: Text) at "/cases/{id}" in Shell {
 
 view BillSection(items: [BillItem]) {
   <section id="bill">
-    <h2>"On the bill"</h2>
+    <h2>"Holds and credits"</h2>
     <ol class="list">
       for i, item in items key i {
         <li>

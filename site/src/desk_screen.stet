@@ -73,6 +73,16 @@ view BacklogSection(backlog: Backlog) {
     } else {
       <p class="muted">"There are no unposted entries."</p>
     }
+    <ul class="list">
+      for home in backlog.rejected {
+        <li>
+          <div>
+            <a href="/accounts/{home.account}">"{home.account} · {home.holder}"</a>
+            <small class="danger">"Rejected by billing: {home.reason}"</small>
+          </div>
+        </li>
+      }
+    </ul>
   </section>
 }
 
