@@ -72,6 +72,16 @@ export mutation update(
     }
   }
 
+  // The last customer's hold or credit can't land on a new one's bill.
+  claim every entry_number: Int {
+    if succeeds
+        and tenancy is some(:new_customer)
+        and db.entries.row(entry_number) is some(entry)
+        and entry.line.owner == number {
+      entry.posting is :posted(_)
+    }
+  }
+
   access.permit(user, :billing)
   access.check_is_not_own(db, user, number)
   saved = access.account(db, user, number)
@@ -101,6 +111,13 @@ fn hide_cases(edit db: State, number: Str) {
   if db.open_case(number) is some(id) {
     fail calls.invalid(
       "The account can't have a new customer while case {id} is open.",
+      field: "tenancy",
+    )
+  }
+
+  if db.has_unposted(number) {
+    fail calls.invalid(
+      "The account can't have a new customer until its holds and credits are on the bill.",
       field: "tenancy",
     )
   }

@@ -3,7 +3,9 @@ import calls { Edit, ExportCall }
 import email { Email }
 import test_tabs { css }
 import server/scenarios { TestClient, kill, start }
-import ./account { joined }
+import ./account { joined, signed_in }
+import ./batches { post_all }
+import ./entry { Rejection, close_both_cases, held_by, two_bookings }
 import ./helpers {
   Office, ann_has_a_meter, anns_case, crediting, file, home_of, receiving, refusal, request_for,
   small_office, staff_on, withdrawing,
@@ -11,17 +13,19 @@ import ./helpers {
 import ./households { Details, Tenancy }
 import ./main { play }
 import ./cases
+import ./catalog
 import ./overviews
 import ./requests
 
 with scenarios
 
-// Ann's meter has come back, and her case has been closed.
+// Ann's meter has come back, and her case has been closed and its entries posted.
 fn anns_case_is_closed() -> Office {
   _ = ann_has_a_meter()
   Office { clerk, shop } = staff_on("04-13")
   shop.send(receiving(shop, anns_case, "04-13"))
   clerk.send(crediting(clerk, anns_case))
+  post_all(clerk)
   Office { clerk, shop }
 }
 
@@ -101,6 +105,30 @@ test "the form asks whose account it is, and never has an answer chosen" with te
     expect tab.count(css("dialog")) == 0 and tab.count(css(".closed li")) == 1
     bos = joined("bo").open_tab("/")
     expect bos.is_visible("Request a check meter") and not bos.is_visible("Closed cases")
+  })
+}
+
+test "a new customer waits until the last one's entries are posted, and sees none of them" {
+  play(() => {
+    post_all(two_bookings().cleo)
+    cleo = close_both_cases().cleo
+    to_cy = Edit.of(held_by("ann", "Ann Lee"), held_by("cy", "Cy"))
+    handing_over = Server.households.update("100001", to_cy, :new_customer)
+    too_soon = "The account can't have a new customer until its holds and credits are on the bill."
+    expect refusal(cleo, handing_over) == too_soon
+    expect cleo.send(Server.batches.make()) == 2 and refusal(cleo, handing_over) == too_soon
+    if each(false, true) {
+      cleo.send(Server.batches.confirm(2, [Rejection { account: "100001", reason: "Locked" }]))
+      expect refusal(cleo, handing_over) == too_soon
+      post_all(cleo)
+    } else {
+      cleo.send(Server.batches.confirm(2, [Rejection { account: "100002", reason: "Locked" }]))
+    }
+
+    _ = cleo.send(handing_over)
+    expect joined("cy").send(Server.cases.entries(anns_case)) fails e and e.kind is :not_found
+    diaries = signed_in("sam").send(Server.catalog.chart(0)).diaries
+    expect diaries[0].entries.map(it => it.holder) == ["Ann Lee"]
   })
 }
 

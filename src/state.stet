@@ -493,6 +493,10 @@ pub fn State.unconfirmed_batch(self) -> Int? {
 
 pub fn State.is_confirmed(self, batch: Int) -> Bool { @batches.get(batch)?.confirmed is not none }
 
+pub fn State.has_unposted(self, account: Str) -> Bool {
+  not @entries.all_with_key(it => it.unposted, account).keys().is_empty()
+}
+
 fn State.has_unposted_before(self, account: Str, number: Int) -> Bool {
   not @entries.all_with_key(it => it.unposted, account).before(number).keys().is_empty()
 }
