@@ -40,6 +40,19 @@ pub data Card {
   closed: (Status, Span)? = none,
 }
 
+// An entry for billing. Its number is its place in the pile, from 1.
+pub data Slip {
+  day: Date,
+  id: Text,
+  account: Text,
+  kind: Text,
+  amount: Money,
+  posted: Date? = none,
+  was_rejected: Bool = false,
+}
+
+pub const usual_credit: Money = 10
+
 pub data Paper {
   today: Date,
   meters: Map<Text, Meter> = Map(),
@@ -47,6 +60,9 @@ pub data Paper {
   homes: Map<Text, Home> = Map(),
   cards: Map<Text, Card> = Map(),
   earlier_trips: List<(Text, Trip)> = [],  // of the cases that have been lent a meter again
+  slips: List<Slip> = [],
+  batch_count: Int = 0,
+  at_billing: List<Int> = [],  // the numbers in the unconfirmed batch
 }
 
 pub type Work =
@@ -62,6 +78,8 @@ pub type Work =
   | calibrate(tag: Text, done: Date, due: Date)
   | take_out(tag: Text)
   | put_back(tag: Text, was_correct: Bool)
+  | make_batch(own_account: Text?)  // that of the clerk who does it
+  | confirm(own_account: Text?, rejected: List<Text>)
   | go_home
 
 // ## Looking things up
@@ -240,6 +258,33 @@ pub fn Paper.trouble(self, card: Card) -> Trouble? {
   }
 }
 
+// ## What billing is told
+
+pub fn Paper.slip(self, number: Int) -> Slip { @slips[number - 1] }
+
+pub fn Paper.unposted(self) -> List<Int> {
+  List.filled_by(@slips.size, i => i + 1).filter(number => @slip(number).posted is none)
+}
+
+fn Paper.next_batch(self, own_account: Text?) -> List<Int> {
+  @unposted().filter(number => @slip(number).account != own_account)
+}
+
+fn Paper.write_slips(edit self, work: Work) {
+  match work {
+    :book(id, _, _) if @card(id).status() is :requested => @write_slip(id, "hold", @card(id).amount)
+    :cancel(id) | :withdraw(id) | :settle(id) if @card(id).status() is not :requested =>
+      @write_slip(id, "release", @card(id).amount)
+    else => {}
+  }
+
+  if work is :settle(id) { @write_slip(id, "credit", usual_credit) }
+}
+
+fn Paper.write_slip(edit self, id: Str, kind: Str, amount: Money) {
+  @slips.push(Slip { day: @today, id, account: @card(id).account, kind, amount })
+}
+
 // ## What may be done, and what it does
 
 pub fn Paper.allows(self, work: Work) -> Bool {
@@ -262,6 +307,13 @@ pub fn Paper.allows(self, work: Work) -> Bool {
     }
     :calibrate(tag, done, due) => done <= @today and done < due and @may_calibrate(tag, done, due)
     :put_back(tag, _) => @meter(tag).is_faulty
+    :make_batch(own_account) => @at_billing.is_empty() and not @next_batch(own_account).is_empty()
+    :confirm(own_account, rejected) => {
+      accounts = @at_billing.map(number => @slip(number).account)
+      not accounts.is_empty()
+        and accounts.all(it => it != own_account)
+        and rejected.all(it => accounts.has(it))
+    }
     :take_out(_) | :go_home => true
   }
 }
@@ -305,6 +357,7 @@ fn Paper.may_calibrate(self, tag: Str, done: Date, due: Date) -> Bool {
 }
 
 pub fn Paper.write_down(edit self, work: Work) {
+  @write_slips(work)
   match work {
     :open(account, period, amount) => {
       number = @cards.count((_, card) => card.account == account) + 1
@@ -368,6 +421,14 @@ pub fn Paper.write_down(edit self, work: Work) {
           @spoil(id)
         }
       }
+    }
+    :make_batch(own_account) => {
+      @at_billing = @next_batch(own_account)
+      @batch_count += 1
+    }
+    :confirm(_, rejected) => for number in replace(edit @at_billing, []) {
+      edit slip = @slips[number - 1]
+      if rejected.has(slip.account) { slip.was_rejected = true } else { slip.posted = @today }
     }
     :go_home => @today = later(@today, 1)
   }

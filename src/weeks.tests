@@ -1,20 +1,25 @@
 // Weeks of drawn work on several cases that share a few meters. Each piece is done both on the real
 // server and on paper, and the two have to agree on whether it's allowed and on what it does.
 import calls { Seen }
+import csv
 import server/scenarios { TestClient, kill, start, wait }
 import ../share/days { Span }
+import ../share/figures { Money }
 import ./account { signed_in }
 import ./bookings { Choice }
 import ./closing { Decision }
+import ./entry { Rejection }
 import ./helpers { Office, home_of, job, listing, request_for, stamp, withdrawing }
 import ./households { Details }
 import ./loan { Progress }
 import ./main { play }
-import ./paper { Meter, Paper, Work }
+import ./paper { Meter, Paper, Work, usual_credit }
 import ./people { invited }
 import ./rounds { ReadingDay }
-import ./workload { busy_office, eight_weeks, seed_count }
+import ./workload { busy_office, clerks_account, eight_weeks, seed_count }
 import ./workshop { NewInstrument }
+import ./batches
+import ./billing
 import ./cases
 import ./catalog
 import ./desk
@@ -24,7 +29,17 @@ import ./trips
 
 with scenarios
 
-data Run { staff: Office, paper: Paper }
+// The billing system, which knows only what it has read in the files. `held` goes by account.
+data Bills { loaded: Set<Text> = Set(), held: Map<Text, Money> = Map() }
+
+// `resident` is the clerk who has an account, and `files` has each batch's as it was first seen.
+data Run {
+  staff: Office,
+  resident: TestClient,
+  paper: Paper,
+  files: List<Text> = [],
+  bills: Bills = Bills {},
+}
 
 fn Run.new(paper: Paper) -> Run {
   (clerk, shop) = (invited("cleo", :clerk).0, invited("sam", :shop).0)
@@ -45,7 +60,7 @@ fn Run.new(paper: Paper) -> Run {
     shop.send(Server.workshop.add(NewInstrument { tag, model: "Test meter", supply, done, due }))
   }
 
-  Run { staff: Office { clerk, shop }, paper }
+  Run { staff: Office { clerk, shop }, resident: invited(clerks_account, :clerk).0, paper }
 }
 
 fn Run.attempt(edit self, work: Work) {
@@ -57,6 +72,8 @@ fn Run.attempt(edit self, work: Work) {
     }
 
     @paper.write_down(work)
+    if work is :make_batch(_) { @download() }
+    if work is :confirm(_, rejected) { @bills.load(@files[@files.size - 1], rejected) }
   }
 
   // The server is killed every Sunday night.
@@ -64,15 +81,26 @@ fn Run.attempt(edit self, work: Work) {
     kill()
     start([])
     @staff = Office { clerk: signed_in("cleo"), shop: signed_in("sam") }
+    @resident = signed_in(clerks_account)
+    for i, text in @files { expect @staff.clerk.send(Server.batches.file(i + 1)) == text }
   }
 
   @compare_lists()
-  if work is :go_home { @compare_catalog() }
+  if work is :go_home {
+    @compare_catalog()
+    @compare_billing()
+  }
 }
 
 fn Run.is_accepted(self, work: Work) -> Bool {
   @send(work) catch refusal {
-    expect refusal.kind is :invalid  // A change that's rejected as it's saved is a server's error.
+    // A change that's rejected as it's saved is a server's error.
+    expect refusal.kind == match work {
+      :confirm(_, _) if @paper.batch_count == 0 => :not_found
+      :confirm(own, _) if @paper.at_billing.any(it => @paper.slip(it).account == own) => :forbidden
+      else => :invalid
+    }
+
     return false
   }
 
@@ -104,8 +132,17 @@ fn Run.send(self, work: Work) {
     :take_out(tag) => shop.send(Server.workshop.withdraw(Seen.of(listing(shop, tag)), "Cracked"))
     :put_back(tag, was_correct) =>
       shop.send(Server.workshop.restore(Seen.of(listing(shop, tag)), was_correct))
+    :make_batch(own_account) => _ = @clerk_with(own_account).send(Server.batches.make())
+    :confirm(own_account, rejected) => {
+      rejections = rejected.map(account => Rejection { account, reason: "Account locked" })
+      @clerk_with(own_account).send(Server.batches.confirm(@paper.batch_count, rejections))
+    }
     :go_home => wait(24h)
   }
+}
+
+fn Run.clerk_with(self, own_account: Text?) -> TestClient {
+  if own_account is none { @staff.clerk } else { @resident }
 }
 
 const decision = Decision {
@@ -113,7 +150,7 @@ const decision = Decision {
   billing_closing: 20,
   check_opening: 0,
   check_closing: 10,
-  credit: 10,
+  credit: usual_credit,
   note: "It runs fast.",
 }
 
@@ -163,6 +200,53 @@ fn bar(id: Str, holder: Str, promised: Span, progress: Progress) -> Text {
     :out(_) => "{id} {holder} out {promised.label()}"
     :back(stay) => "{id} {holder} back {stay.label()}"
   }
+}
+
+// Each home's holder is named after its account.
+fn Run.download(edit self) {
+  var expected = "entry,date,account,case,name,kind,amount\r\n"
+  for number in @paper.at_billing {
+    slip = @paper.slip(number)
+    expected += "{number},{slip.day},{slip.account},{slip.id},{slip.account},{slip.kind},{slip.amount}\r\n"
+  }
+
+  @files.push(@staff.clerk.send(Server.batches.file(@paper.batch_count)))
+  expect @files.last() == expected
+}
+
+// Whatever the rules say, billing must never get a line twice, release what it doesn't hold, hold
+// two amounts at once, or credit an amount that it's still holding.
+fn Bills.load(edit self, file: Str, rejected: [Text]) {
+  for row in csv.rows(file, ',')[1..] {
+    [number, _, account, _, _, kind, figure] = row else panic("a line has seven cells")
+    if rejected.has(account) { continue }
+    expect not @loaded.has(number)
+    @loaded.add(number)
+    amount = Money.read(figure) else panic("that's an amount")
+    edit held = @held.get_or_insert(account, 0)
+    expect held == if kind == "release" { amount } else { 0 }
+    held = if kind == "hold" { amount } else { 0 }
+  }
+}
+
+fn Run.compare_billing(self) {
+  ledger = @staff.clerk.send(Server.billing.ledger())
+  on_hold =
+    @paper.cards.values().filter(it => it.status() is :booked | :out | :back).sum(it => it.amount)
+  expect ledger.posted == @bills.held.values().sum()
+    and ledger.posted + ledger.not_posted == on_hold
+  expect ledger.unposted.map(it => (it.number, it.batch is not none))
+    == @paper.unposted().map(number => (number, @paper.at_billing.has(number)))
+
+  (backlog, slips) =
+    (@staff.clerk.send(Server.billing.backlog()), @paper.unposted().map(it => @paper.slip(it)))
+  expect backlog.count == slips.size and backlog.oldest == slips.first()?.day
+  expect backlog.rejected.map(it => it.account).sorted()
+    == @paper.homes.keys().filter(home => slips.any(it => it.account == home and it.was_rejected))
+
+  id = @paper.slips.last()?.id else return
+  expect @staff.clerk.send(Server.cases.entries(id)).map(it => (it.day, it.amount, it.posted))
+    == @paper.slips.filter(it => it.id == id).map(it => (it.day, it.amount, it.posted))
 }
 
 fn Run.compare_offers(self, id: Str) {

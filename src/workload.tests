@@ -69,6 +69,8 @@ table Job       | days_in_ten: Int {
   correction    | 2
   fault         | 1
   repair        | 3
+  batch         | 6
+  answer        | 5
 }
 
 // Draws one way to do a job, which usually isn't allowed. It's none if no case calls for that job.
@@ -99,7 +101,16 @@ fn draw(paper: Paper, kind: Job, edit dice: random.Rng) -> Work? {
     :correction => :calibrate(tag, paper.meter(tag).done, later(paper.today, dice.below(30) - 8))
     :fault => :take_out(tag)
     :repair => :put_back(tag, dice.below(2) == 0)
+    :batch => :make_batch(either_clerk(edit dice))
+    :answer => :confirm(either_clerk(edit dice), paper.homes.keys().filter(_ => dice.below(4) == 0))
   }
+}
+
+// One of the two clerks who handle batches is this account's customer.
+pub const clerks_account = "100001"
+
+fn either_clerk(edit dice: random.Rng) -> Text? {
+  if dice.below(2) == 0 { clerks_account } else { none }
 }
 
 fn calls_for(paper: Paper, card: Card, kind: Job) -> Bool {
@@ -134,6 +145,9 @@ fn describe(paper: Paper, work: Work) -> Text {
     :take_out(_) => "fault"
     :put_back(_, true) => "repair"
     :put_back(_, false) => "misreading"
+    :make_batch(own) if paper.unposted().any(it => paper.slip(it).account == own) => "partial batch"
+    :make_batch(_) => "batch"
+    :confirm(_, rejected) => if rejected.is_empty() { "acceptance" } else { "rejection" }
     :go_home => "night"
   }
 }
@@ -177,6 +191,10 @@ test "the drawn weeks have every kind of work and of trouble, several times each
     "fault",
     "repair",
     "misreading",
+    "batch",
+    "partial batch",
+    "acceptance",
+    "rejection",
   ]
 
   for kind in kinds + Trouble.all.map(it => it.name) { expect seen.count(it => it == kind) >= 10 }
