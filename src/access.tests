@@ -6,7 +6,9 @@ import ../share/days { on, span }
 import ../share/figures { Reading }
 import ./account { joined, signed_in }
 import ./bookings { Choice }
+import ./batches { post_all }
 import ./case { Request }
+import ./entry { Rejection }
 import ./folder { Slot, Stamp }
 import ./helpers {
   Office, adding_meter, booking, delivering, home_of, job, receiving, request_for, small_office,
@@ -21,6 +23,7 @@ import ./readings { entering }
 import ./sample
 import ./trips
 import ./workshop
+import ./cases
 
 with scenarios
 
@@ -62,6 +65,7 @@ fn try_office_writes(outsider: TestClient) {
 
   _ = outsider.post_call(Server.households.add("100001", home_of("ann")))
   _ = outsider.post_call(rewiring_ann())
+  _ = outsider.post_call(Server.batches.make())
   for write in [
     Server.rounds.add_reading(1, on("03-08")),
     Server.sample.load(),
@@ -133,6 +137,7 @@ test "the meter shop can't tell what a case is about, or for how much" {
     _ = shop.post_call(Server.requests.correct(anns, Edit.of(request_for(0), request_for(1))))
     _ = shop.post_call(rewiring_ann())
     deliver_to_ann(clerk, shop)
+    post_all(clerk)
     collect_from_ann(shop)
   })
 }
@@ -153,6 +158,31 @@ test "the meter shop can't tell what the meters read" {
     _ = shop.post_call(entering("03-05", 5000, 20))
     _ = shop.post_call(Server.requests.correct(anns, Edit.of(request_for(0), request_for(1))))
     _ = shop.post_call(rewiring_ann())
+    collect_from_ann(shop)
+  })
+}
+
+test "neither a customer nor the shop can tell that billing has rejected an entry, or why" {
+  set_time_limit(5m)
+  two_worlds.run(play, worlds => {
+    (Office { clerk, shop }, ann) = (small_office(), joined("ann"))
+    _ = ann.send(Server.requests.open("100001", request_for(0)))
+    _ = ann.send(Server.requests.correct(anns, Edit.of(request_for(0), request_for(0, amount: 60))))
+    deliver_to_ann(clerk, shop)
+    _ = worlds.secretly(owner: clerk, outsiders: [ann, shop], () => {
+      rejections: List<Rejection> = [Rejection { account: "100001", reason: "Under investigation" }]
+      clerk.post_call(Server.batches.confirm(clerk.send(Server.batches.make()), rejections))
+    })
+
+    for outsider in [ann, shop] {
+      _ = outsider.post_call(Server.cases.entries(anns))
+      _ = outsider.post_call(Server.requests.correct(anns, Edit.of(request_for(0), request_for(1))))
+      _ = outsider.post_call(entering("03-05", 4000, 10))
+      _ = outsider.post_call(crediting(clerk, anns))
+      _ = outsider.post_call(Server.bookings.cancel(stamp(clerk, anns)))
+      try_office_writes(outsider)
+    }
+
     collect_from_ann(shop)
   })
 }
@@ -215,7 +245,8 @@ fn set_up_users(name: Str) -> Customer {
   }
 }
 
-// Gives the customer an account, with a case whose meter has been delivered and read.
+// Gives the customer an account, with a case whose hold has been posted, and whose meter has been
+// delivered and read.
 fn lend_to(name: Str, user: TestClient, admin: TestClient) {
   serial = 100 + Int(name[0])
   (number, tag) = ("100{serial}", "CM-{serial}")
@@ -238,6 +269,7 @@ fn lend_to(name: Str, user: TestClient, admin: TestClient) {
   _ = user.send(Server.requests.correct(id, Edit.of(request, Request { ..request, amount: 60 })))
   slot = Slot { period: 0, readings: span("03-03", "04-05"), needed: span("03-01", "04-07") }
   admin.send(Server.bookings.book(stamp(admin, id), Choice { slot, instrument: tag }))
+  post_all(admin)
   admin.send(delivering(admin, id, "03-01"))
   user.send(Server.readings.add(id, Reading { day: on("03-01"), billing: 4000, check: 10 }))
 }

@@ -226,3 +226,22 @@ test "a batch has each hold that a case had, and doesn't stop a screen that's op
     expect totals(cleo) == ["$1,294.50", "$0.00"]
   })
 }
+
+test "a batch is made and confirmed once, even if the server crashes or its disk fails" {
+  play(() => {
+    cleo = two_bookings().cleo
+    (making, confirming) =
+      (cleo.with_header("idempotency-key", "make"), cleo.with_header("idempotency-key", "confirm"))
+    answer = Server.batches.confirm(1, bo_is_locked)
+    _ = simulate(() => making.post_call(Server.batches.make()))
+    expect making.send(Server.batches.make()) == 1
+    _ = simulate(() => confirming.post_call(answer))
+    confirming.send(answer)
+    kill()
+    start([])
+    ledger = cleo.send(Server.billing.ledger())
+    expect ledger.batches.map(it => it.rejections) == [bo_is_locked] and ledger.posted == 50
+    expect ledger.unposted.map(it => (it.number, it.batch)) == [(2, none)]
+    expect file_text(cleo, 1) == "{heading}{anns_hold}{bos_hold}"
+  })
+}

@@ -7,7 +7,7 @@ import ../share/figures { Reading }
 import ./account { joined, signed_in }
 import ./bookings { Choice }
 import ./case { Event }
-import ./cases { CaseFile, Summary }
+import ./cases { BillItem, CaseFile, Summary }
 import ./closing { Decision }
 import ./folder { Slot, Status }
 import ./helpers {
@@ -19,6 +19,8 @@ import ./main { play }
 import ./people { invited }
 import ./rounds { ReadingDay }
 import ./trips { Job }
+import ./batches
+import ./billing
 import ./overviews
 import ./readings
 import ./requests
@@ -219,6 +221,8 @@ type Step =
   | move_reading(index: ReadingIndex, by: DayCount)
   | move_to_another_round
   | rename(is_address: Bool)
+  | make_batch
+  | confirm_batch
   | restart
 
 type Steps = List<Step> where it.size <= 10
@@ -241,6 +245,10 @@ fn Scene.take_step(self, client: TestClient, step: Step) {
     }
     :rename(true) => edit_account(client, it => Details { ..it, address: "{it.address}!" })
     :rename(false) => edit_account(client, it => Details { ..it, holder: "{it.holder}!" })
+    :make_batch => _ = client.send(Server.batches.make())
+    :confirm_batch => if client.send(Server.billing.ledger()).batches.last() is some(batch) {
+      client.send(Server.batches.confirm(batch.number, []))
+    }
     :restart => {
       kill()
       start([])
@@ -253,13 +261,21 @@ fn edit_account(clerk: TestClient, edited: fn(Details) -> Details) {
   _ = clerk.send(Server.households.update("100001", Edit.of(saved, edited(saved)), none))
 }
 
-// A closed case on its own screen, in the list of cases and on its account.
-data Record { file: CaseFile, history: List<Event>, listed: Summary?, on_account: CaseFile? }
+// A closed case on its own screen, in the list of cases and on its account. Only the days that its
+// entries were posted are left out.
+data Record {
+  file: CaseFile,
+  history: List<Event>,
+  entries: List<BillItem>,
+  listed: Summary?,
+  on_account: CaseFile?,
+}
 
 fn Record.new(clerk: TestClient) -> Record {
   Record {
     file: file(clerk, id),
     history: clerk.send(Server.cases.history(id)),
+    entries: clerk.send(Server.cases.entries(id)).map(it => BillItem { ..it, posted: none }),
     listed: clerk.send(Server.cases.list()).first(),
     on_account: clerk.send(Server.overviews.one("100001")).closed.last(),
   }

@@ -5,12 +5,15 @@ import tasks
 import server/scenarios
 import ../share/days { on }
 import ./account { joined }
+import ./batches { bo_is_locked }
+import ./entry { Clerks, two_bookings }
 import ./helpers {
   ann_has_a_meter, anns_case, crediting, home_of, staff_on, Office, book_for, booking, delivering,
-  file, job, listing, receiving, request_for, small_office, wait_until,
+  file, job, listing, receiving, request_for, small_office, wait_until, withdrawing,
 }
 import ./main { play }
 import ./offers { Swap }
+import ./billing { Ledger }
 import ./cases
 import ./households
 import ./requests
@@ -109,5 +112,44 @@ test "a customer opens a case as a clerk gives the account to a new one" {
 
     expect statuses == [200, 400] or statuses == [404, 200]
     expect bo.post_call(Server.cases.one(anns_case)).status() == 404
+  })
+}
+
+test "two clerks each make a batch as a customer withdraws" {
+  play(() => {
+    (Clerks { cleo, dee }, ann) = (two_bookings(), joined("ann"))
+    leaving = withdrawing(ann, anns_case)
+    statuses = simulate(only: [], () => tasks.map_index(3, i => match i {
+      0 => cleo.post_call(Server.batches.make()).status()
+      1 => dee.post_call(Server.batches.make()).status()
+      else => ann.post_call(leaving).status()
+    }))
+
+    expect statuses == [200, 400, 200] or statuses == [400, 200, 200]
+    ledger = cleo.send(Server.billing.ledger())
+    expect ledger.batches.map(it => it.made.by) == [if statuses[0] == 200 { "cleo" } else { "dee" }]
+    has_release = cleo.send(Server.batches.file(1)).contains("release")
+    expect ledger.unposted.map(it => it.batch) == [1, 1, if has_release { 1 } else { none }]
+  })
+}
+
+test "two clerks confirm a batch with different answers, and one is saved whole" {
+  play(() => {
+    Clerks { cleo, dee } = two_bookings()
+    _ = cleo.send(Server.batches.make())
+    statuses = simulate(only: [], () => tasks.map_index(2, i => match i {
+      0 => cleo.post_call(Server.batches.confirm(1, [])).status()
+      else => dee.post_call(Server.batches.confirm(1, bo_is_locked)).status()
+    }))
+
+    expect statuses.sorted() == [200, 400]
+    Ledger { posted, unposted, batches, .. } = cleo.send(Server.billing.ledger())
+    if statuses[0] == 200 {
+      expect batches[0].confirmed?.by == "cleo" and batches[0].rejections.is_empty()
+      expect posted == 1284.5 and unposted.is_empty()
+    } else {
+      expect batches[0].confirmed?.by == "dee" and batches[0].rejections == bo_is_locked
+      expect posted == 50 and unposted.map(it => (it.number, it.batch)) == [(2, none)]
+    }
   })
 }
