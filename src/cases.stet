@@ -106,11 +106,7 @@ pub data BillItem { day: Date, kind: Kind, amount: Money, posted: Date? }
 export query entries(user: User, db: State, id: Text) -> List<BillItem> {
   access.entries_of(db, user, id).map(entry => {
     line = access.line(db, user, entry)
-    posted = if entry.posting is :posted(batch) {
-      db.batches.get(batch)?.confirmed?.day
-    } else {
-      none
-    }
+    posted = if entry.posting is :posted(batch) { db.confirmed_on(batch) } else { none }
 
     BillItem { day: line.day, kind: line.kind, amount: line.amount, posted }
   })

@@ -5,8 +5,9 @@ import ./state { State }
 pub fn may_move(before: State, after: State, was: Entry, next: Entry) -> Bool {
   match (was.posting, next.posting) {
     (:waiting, :sent(batch)) => not before.batches.has(batch) and after.batches.has(batch)
-    (:sent(batch), :posted(posted_in)) => posted_in == batch and after.is_confirmed(batch)
-    (:sent(batch), :waiting) => after.is_confirmed(batch) and next.rejection is not none
+    (:sent(batch), :posted(posted_in)) =>
+      posted_in == batch and after.confirmed_on(batch) is not none
+    (:sent(batch), :waiting) => after.confirmed_on(batch) is not none and next.rejection is not none
     else => false
   }
 }

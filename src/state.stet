@@ -491,7 +491,10 @@ pub fn State.unconfirmed_batch(self) -> Int? {
   if @batches.get(last) is some(batch) and batch.confirmed is none { last } else { none }
 }
 
-pub fn State.is_confirmed(self, batch: Int) -> Bool { @batches.get(batch)?.confirmed is not none }
+// This is asked for each entry, so it mustn't copy the batch's rejections.
+pub fn State.confirmed_on(self, batch: Int) -> Date? {
+  try @batches.read(batch, it => it.confirmed?.day)
+}
 
 pub fn State.has_unposted(self, account: Str) -> Bool {
   not @entries.all_with_key(it => it.unposted, account).keys().is_empty()
