@@ -184,12 +184,25 @@ pub fn entries_of(db: State, user: User, id: Str) -> List<Entry> {
 
 // In number order.
 pub fn unposted(db: State, user: User) -> List<(Int, Entry)> {
+  claim succeeds == (user.role >= Role.clerk.rank())
+  claim if succeeds {
+    every found in result {
+      db.entries.row(found.0) == found.1 and found.1.posting is not :posted(_)
+    }
+  }
+
+  claim every number: Int {
+    if succeeds and db.entries.row(number) is some(entry) and entry.posting is not :posted(_) {
+      any found in result { found.0 == number and found.1 == entry }
+    }
+  }
+
   permit(user, :billing)
   db.entries.all_by(it => it.unposted).to_list().sorted_by(it => it.0)
 }
 
 pub fn line(db: State, user: User, entry: Entry) -> Line {
-  claim if succeeds { is_reader(db, user, entry.account(), entry.case_id) }
+  claim succeeds == is_reader(db, user, entry.account(), entry.case_id)
 
   unseal(db, user, entry.case_id, entry.line) else fail calls.not_found()
 }

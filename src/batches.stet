@@ -7,10 +7,34 @@ import ./access
 import ./case { Remark }
 import ./entry { Batch, Entry, Rejection, Signed }
 import ./office
-import ./state { State }
+import ./postings
+import ./roles { Role }
+import ./state { Entries, State }
 
 // Returns the batch's number.
 export mutation make(user: User, edit db: State, now: Now, zone: ServerZone) -> Int {
+  // It has every waiting entry that isn't on her own account, and no other entry changes.
+  claim every id: Int {
+    if succeeds and postings.are_sound(old db) and (old db.entries).row(id) is some(was) {
+      db.entries.row(id)
+        == if is_for_batch(old db, user, was) {
+          Entry { ..was, posting: :sent(result) }
+        } else {
+          was
+        }
+    }
+  }
+
+  // A clerk who has such an entry to send is only refused while a batch is unconfirmed.
+  claim every id: Int {
+    if fails
+        and user.role >= Role.clerk.rank()
+        and (old db.entries).row(id) is some(was)
+        and is_for_batch(old db, user, was) {
+      (old db.batches).row((old db.batches).size()) is some(last) and last.confirmed is none
+    }
+  }
+
   waiting = access.unposted(db, user)
   if db.unconfirmed_batch() is some(last) {
     fail calls.invalid("Batch {last} has to be confirmed first.")
@@ -27,11 +51,32 @@ export mutation make(user: User, edit db: State, now: Now, zone: ServerZone) -> 
   number = db.batches.size() + 1
   db.batch_files.insert(number, Private(access.file_owner, file_of(db, user, taken)))
   db.batches.insert(number, Batch { entry_count: taken.size, made: signed(db, user, now, zone) })
-  for (entry_number, entry) in taken {
-    db.entries.put(entry_number, Entry { ..entry, posting: :sent(number) })
+  mark_sent(edit db.entries, taken.map(it => it.0), number)
+  number
+}
+
+fn mark_sent(edit entries: Entries, ids: [Int], batch: Int) {
+  claim entries.size() == (old entries).size()
+  claim every id: Int {
+    entries.row(id) == sent_if(ids.has(id), (old entries).row(id), batch)
   }
 
-  number
+  for done, id in ids {
+    invariant entries.size() == (old entries).size()
+    invariant every other: Int {
+      entries.row(other) == sent_if(ids[..done].has(other), (old entries).row(other), batch)
+    }
+
+    _ = entries.update(id, entry => { entry.posting = :sent(batch) })
+  }
+}
+
+spec fn sent_if(is_sent: Bool, found: Entry?, batch: Int) -> Entry? {
+  if is_sent { Entry { ..try found, posting: :sent(batch) } } else { found }
+}
+
+spec fn is_for_batch(db: State, user: User, entry: Entry) -> Bool {
+  entry.posting is :waiting and not db.is_customer(user.id, entry.line.owner)
 }
 
 // Billing has accepted each account in the batch that isn't listed.
@@ -43,27 +88,60 @@ export mutation confirm(
   number: Int,
   rejections: List<Rejection>,
 ) {
+  // The batch's entries wait again if their account is listed, and are posted if it isn't. No other
+  // entry changes.
+  claim every id: Int {
+    if succeeds and (old db.entries).row(id) is some(was) {
+      if was.posting != :sent(number) {
+        db.entries.row(id) == was
+      } else if any rejection in rejections { rejection.account == was.line.owner } {
+        db.entries.row(id)?.posting == :waiting
+      } else {
+        db.entries.row(id)?.posting == :posted(number)
+      }
+    }
+  }
+
+  claim if succeeds { db.batches.row(number)?.rejections == rejections }
+  claim if fails { identical(db, old db) }
+
   access.permit(user, :billing)
   batch = db.batches.get(number) else fail calls.not_found()
   if batch.confirmed is some(first) {
     fail calls.invalid("{first.by} has already confirmed batch {number}, so nothing was changed.")
   }
 
-  sent = db.entries.all_with_key(it => it.sent, number).to_list()
-  for (_, entry) in sent { access.check_is_not_own(db, user, entry.account()) }
-  reasons = reasons_by_account(rejections, sent)
-  for (entry_number, entry) in sent {
-    db.entries.put(entry_number, match reasons.get(entry.account()) {
-      some(reason) => Entry { ..entry, posting: :waiting, rejection: reason }
-      none => Entry { ..entry, posting: :posted(number) }
-    })
-  }
-
+  sent = db.entries_in(number)
+  reasons = reasons_by_account(rejections, accounts_of(db, user, sent))
+  mark_answered(edit db.entries, sent, number, reasons)
   db.batches.put(number, Batch { ..batch, confirmed: signed(db, user, now, zone), rejections })
 }
 
-fn reasons_by_account(rejections: [Rejection], sent: [(Int, Entry)]) -> Map<Text, Remark> {
-  accounts = Set.of(sent.map(it => it.1.account()))
+// This refuses a clerk if one of them is her own.
+fn accounts_of(db: State, user: User, ids: [Int]) -> Set<Text> {
+  claim every id in ids {
+    if succeeds and db.entries.row(id) is some(entry) {
+      not db.is_customer(user.id, entry.account())
+    }
+  }
+
+  var accounts = Set<Text>()
+  for id in ids {
+    entry = db.entries.get(id) else panic("an entry is never removed")
+    access.check_is_not_own(db, user, entry.account())
+    accounts.add(entry.account())
+  }
+
+  accounts
+}
+
+fn reasons_by_account(rejections: [Rejection], accounts: Set<Text>) -> Map<Text, Remark> {
+  claim every account: Text {
+    if succeeds {
+      result.has(account) == any rejection in rejections { rejection.account == account }
+    }
+  }
+
   var reasons = Map<Text, Remark>()
   for rejection in rejections {
     Rejection { account, reason } = rejection
@@ -73,6 +151,38 @@ fn reasons_by_account(rejections: [Rejection], sent: [(Int, Entry)]) -> Map<Text
   }
 
   reasons
+}
+
+fn mark_answered(edit entries: Entries, ids: [Int], batch: Int, reasons: Map<Text, Remark>) {
+  claim entries.size() == (old entries).size()
+  claim every id: Int {
+    entries.row(id) == answered_if(ids.has(id), (old entries).row(id), batch, reasons)
+  }
+
+  for done, id in ids {
+    invariant entries.size() == (old entries).size()
+    invariant every other: Int {
+      entries.row(other)
+        == answered_if(ids[..done].has(other), (old entries).row(other), batch, reasons)
+    }
+
+    entry = entries.get(id) else panic("an entry is never removed")
+    entries.put(id, answered(entry, batch, reasons))
+  }
+}
+
+fn answered(entry: Entry, batch: Int, reasons: Map<Text, Remark>) -> Entry {
+  reason = reasons.get(entry.account()) else return Entry { ..entry, posting: :posted(batch) }
+  Entry { ..entry, posting: :waiting, rejection: reason }
+}
+
+spec fn answered_if(
+  is_sent: Bool,
+  found: Entry?,
+  batch: Int,
+  reasons: Map<Text, Remark>,
+) -> Entry? {
+  if is_sent { answered(try found, batch, reasons) } else { found }
 }
 
 fn signed(db: State, user: User, now: Now, zone: ServerZone) -> Signed {
@@ -86,6 +196,8 @@ export query file(user: User, db: State, number: Int) -> Text {
 
 // Billing reads these exact bytes, and csv's writer for people would quote and mark more cells.
 fn file_of(db: State, user: User, entries: [(Int, Entry)]) -> Text {
+  claim if user.role >= Role.clerk.rank() { succeeds }
+
   var sheet = csv.Writer.for_programs(',')
   sheet.write_row(["entry", "date", "account", "case", "name", "kind", "amount"])
   for (number, entry) in entries {

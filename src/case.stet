@@ -42,10 +42,6 @@ pub fn Case.on_hold(self) -> Money {
   if @stage is :held(_) { @request.amount } else { 0 }
 }
 
-pub fn Case.credited(self) -> Money {
-  if @stage is :settled(settlement) { settlement.credit } else { 0 }
-}
-
 // A line of a case's history. Its customer reads these, so they never mention another case.
 pub data Event { day: Date, author: Text, text: Text }
 

@@ -83,7 +83,7 @@ pub fn Summary.new(db: State, folder: Folder, today: Date) -> Summary {
     instrument: folder.loan?.instrument else "",
     amount: folder.case.request.amount,
     on_hold: folder.case.on_hold(),
-    credit: folder.case.credited(),
+    credit: if folder.case.stage is :settled(settlement) { settlement.credit } else { 0 },
   }
 }
 

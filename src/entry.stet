@@ -22,10 +22,6 @@ pub fn Line.change_in_hold(self) -> Money {
   }
 }
 
-pub fn Line.credited(self) -> Money {
-  if @kind is :credit { @amount } else { 0 }
-}
-
 pub type Posting = waiting | sent(batch: Int) | posted(batch: Int)
 
 // Its line is owned by its account's number, as its case is.

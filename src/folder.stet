@@ -166,6 +166,15 @@ pub fn record(edit db: State, id: Str, by: Signature, text: Str) {
 
 // Makes the office's next entry for the billing system.
 pub fn enter(edit db: State, folder: Folder, by: Signature, kind: Kind, amount: Money) {
+  spec number = (old db.entries).size() + 1
+  claim db.entries.size() == number and db.entries.differs_only_at(old db.entries, number)
+  claim (old db.entries).row(number) is none
+  claim db.entries.row(number) is some(made)
+    and made.case_id == folder.id
+    and made.posting is :waiting
+    and made.line.owner == folder.case.account
+  claim db.line_at(number) == Line { day: by.today, holder: folder.account.holder, kind, amount }
+
   line = Line { day: by.today, holder: folder.account.holder, kind, amount }
   entry = Entry { case_id: folder.id, line: Private(folder.case.account, line) }
   db.entries.insert(db.entries.size() + 1, entry)

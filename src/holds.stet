@@ -1,6 +1,7 @@
 // The checks on holds and closed cases that each changed case and loan has to pass.
+import ../share/figures { Money }
 import ./case { Case }
-import ./entry { Line }
+import ./entry { Kind }
 import ./loan { Loan }
 import ./roles { Role }
 
@@ -38,19 +39,17 @@ pub fn may_change_case(role: Role, old_case: Case?, new_case: Case?) -> Bool {
   }
 }
 
-// Whether this change to a case calls for such an entry. The sample books and settles a case in one
-// change, which calls for all three kinds.
-pub fn calls_for(line: Line, old_case: Case?, new_case: Case?) -> Bool {
-  next = new_case else return false
-  amount = match (line.kind, old_case?.stage, next.stage) {
+// The amount of the entry of this kind that a change to a case calls for, or 0 if there's none. The
+// sample books and settles a case in one change, which calls for all three.
+pub fn amount_due(kind: Kind, old_case: Case?, new_case: Case?) -> Money {
+  next = new_case else return 0
+  match (kind, old_case?.stage, next.stage) {
     (:hold, none | some(:requested), :held(_) | :settled(_)) => next.request.amount
     (:release, some(:held(_)), :requested | :dropped(_)) => next.request.amount
     (:release, none | some(:held(_)), :settled(_)) => next.request.amount
     (:credit, none | some(:held(_)), :settled(settlement)) => settlement.credit
-    else => return false
+    else => 0
   }
-
-  line.amount == amount and amount > 0
 }
 
 // ## What those checks are proved to mean

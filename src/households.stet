@@ -115,7 +115,7 @@ fn hide_cases(edit db: State, number: Str) {
     )
   }
 
-  if db.has_unposted(number) {
+  if not db.unposted_on(number).is_empty() {
     fail calls.invalid(
       "The account can't have a new customer until its holds and credits are on the bill.",
       field: "tenancy",

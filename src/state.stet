@@ -9,7 +9,7 @@ import ../share/days { Span }
 import ./case { Case, Event }
 import ./certificates
 import ./doubts
-import ./entry { Batch, Entry }
+import ./entry { Batch, Entry, Kind, Line }
 import ./holds { hold_fits, may_change_case }
 import ./loan { Loan }
 import ./postings
@@ -63,6 +63,8 @@ pub EntryIndexes is store.Indexes<Int, Entry> {
   }
 }
 
+pub type Entries = store.Table<Int, Entry, store.InMemory, EntryIndexes>
+
 pub type State {
   // By user id. Show these to others, and not email addresses.
   pub names: store.Table<Text, UserName> = store.Table(),
@@ -82,7 +84,7 @@ pub type State {
   // The name that each case was closed with, for the catalog, since the shop can't open a case.
   pub closed_names: store.Table<Text, Text> = store.Table(),   // by case id
   // By number, from 1. A hold or a credit from before these were kept has none.
-  pub entries: store.Table<Int, Entry, store.InMemory, EntryIndexes> = store.Table(),
+  pub entries: Entries = store.Table(),
   pub batches: store.Table<Int, Batch> = store.Table(),              // by number, from 1
   // Each batch's file is saved as it was made, so that no later release can write it differently.
   pub batch_files: store.Table<Int, Private<Text>> = store.Table(),  // by the batch's number
@@ -289,42 +291,29 @@ pub State is saved_state.Stored {
       tx.keeps_rule("history is never rewritten", history.all_old_rows(before.history, _ => false))
     proved require kept_history
 
-    holds_are_entered = entries.totals_match(
-      before.entries,
-      key: entry => entry.case_id,
-      amount: entry => opened(entry.line).change_in_hold().units,
-      totals: cases,
-      totals_before: before.cases,
-      total: stored => opened(stored).on_hold().units,
-    )
+    are_entered = cases.all_changes(before.cases, (id, old_row, new_row) => {
+      (was, next) = (inside(old_row), inside(new_row))
+      (holds.amount_due(:hold, was, next) == 0 or has_new_entry(before, after, id, :hold))
+        and (holds.amount_due(:release, was, next) == 0
+          or has_new_entry(before, after, id, :release))
+        and (holds.amount_due(:credit, was, next) == 0 or has_new_entry(before, after, id, :credit))
+    })
 
-    credits_are_entered = entries.totals_match(
-      before.entries,
-      key: entry => entry.case_id,
-      amount: entry => opened(entry.line).credited().units,
-      totals: cases,
-      totals_before: before.cases,
-      total: stored => opened(stored).credited().units,
-    )
+    tx.guard_rule("each hold, release and credit has an entry", are_entered)
 
     entries_are_due = entries.all_changes(before.entries, (number, old_entry, new_entry) => {
       next = new_entry else return false
       if old_entry is some(was) { return was.case_id == next.case_id and was.line == next.line }
-      stored = cases.get(next.case_id)
+      (id, line) = (next.case_id, line_of(next) else return false)
       before.entries.size() < number <= entries.size()
         and next.posting is :waiting
-        and stored?.owner == next.account()
-        and holds.calls_for(
-          opened(next.line),
-          inside(before.cases.get(next.case_id)),
-          inside(stored),
-        )
+        and cases.get(id)?.owner == next.account()
+        and line.amount > 0
+        and line.amount
+          == holds.amount_due(line.kind, inside(before.cases.get(id)), inside(cases.get(id)))
+        and not has_new_entry(before, after, id, line.kind, other_than: number)
     })
 
-    tx.guard_rule(
-      "each hold, release and credit has an entry",
-      holds_are_entered and credits_are_entered,
-    )
     tx.guard_rule("nothing else makes an entry, and what one says never changes", entries_are_due)
 
     entries_move_on = entries.all_changes(before.entries, (_, old_entry, new_entry) => {
@@ -336,7 +325,7 @@ pub State is saved_state.Stored {
 
     posts_in_order = entries.all_changes(before.entries, (number, _, entry) => {
       next = entry else return true
-      next.posting is not :posted(_) or not after.has_unposted_before(next.account(), number)
+      next.posting is not :posted(_) or after.unposted_on(next.account()).all(it => it > number)
     })
 
     tx.guard_rule("no entry is posted ahead of an earlier one on its account", posts_in_order)
@@ -376,7 +365,14 @@ pub State is saved_state.Stored {
       proved require if before.has_valid_cases() { has_sound_figures }
       proved require if before.has_valid_cases() { stays_closed }
       proved require if before.has_valid_cases() { has_closed_names }
+      proved require if before.has_valid_cases() { are_entered }
+      proved require if before.has_valid_cases() { entries_are_due }
+      proved require if before.has_valid_cases() { postings.follow_the_cases(before, after) }
       proved require if before.has_valid_cases() { after.has_valid_cases() }
+      proved require if postings.are_sound(before) { entries_move_on and posts_in_order }
+      proved require if postings.are_sound(before) { batches_in_turn and is_clerks_batch }
+      proved require if postings.are_sound(before) { postings.are_kept(before, after) }
+      proved require if postings.are_sound(before) { postings.are_sound(after) }
 
       // Nor does any accept one that the index of open cases or `invariants` would reject.
       proved require if before.has_valid_cases() and before.has_one_open_case_each() {
@@ -496,12 +492,23 @@ pub fn State.confirmed_on(self, batch: Int) -> Date? {
   try @batches.read(batch, it => it.confirmed?.day)
 }
 
-pub fn State.has_unposted(self, account: Str) -> Bool {
-  not @entries.all_with_key(it => it.unposted, account).keys().is_empty()
+pub fn State.entries_in(self, batch: Int) -> List<Int> {
+  claim every number: Int {
+    result.has(number) == (@entries.row(number)?.posting == :sent(batch))
+  }
+
+  @entries.all_with_key(it => it.sent, batch).keys()
 }
 
-fn State.has_unposted_before(self, account: Str, number: Int) -> Bool {
-  not @entries.all_with_key(it => it.unposted, account).before(number).keys().is_empty()
+pub fn State.unposted_on(self, account: Str) -> List<Int> {
+  claim every number: Int {
+    result.has(number)
+      == (@entries.row(number) is some(entry)
+        and entry.account() == account
+        and entry.posting is not :posted(_))
+  }
+
+  @entries.all_with_key(it => it.unposted, account).keys()
 }
 
 // These two are only for the rules. main.stet has the claim that keeps them from the queries.
@@ -517,10 +524,28 @@ fn inside(row: Private<Case>?) -> read Case? {
   row?.read(private_rows.read_as(row?.owner else ""))
 }
 
-fn opened<T>(stored: Private<T>) -> read T {
-  from stored
+fn line_of(entry: Entry) -> Line? { entry.line.read(private_rows.read_as(entry.line.owner)) }
 
-  stored.read(private_rows.read_as(stored.owner)) else panic("that's its owner")
+fn has_new_entry(before: State, after: State, id: Str, kind: Kind, other_than: Int = 0) -> Bool {
+  claim result == any number in before.entries.size() + 1..=after.entries.size() {
+    number != other_than
+      and after.entries.row(number) is some(entry)
+      and is_entry_for(entry, id, kind)
+  }
+
+  for number in before.entries.size() + 1..=after.entries.size() {
+    if number != other_than
+        and after.entries.get(number) is some(entry)
+        and is_entry_for(entry, id, kind) {
+      return true
+    }
+  }
+
+  false
+}
+
+fn is_entry_for(entry: Entry, id: Str, kind: Kind) -> Bool {
+  entry.case_id == id and line_of(entry)?.kind == kind
 }
 
 fn State.is_closed(self, id: Str) -> Bool { inside(@cases.get(id))?.is_open() == false }
@@ -562,6 +587,8 @@ pub spec fn State.case_at(self, id: Str) -> Case? {
   stored = try @cases.row(id)
   stored.read(private_rows.read_as(stored.owner))
 }
+
+pub spec fn State.line_at(self, number: Int) -> Line? { line_of(try @entries.row(number)) }
 
 pub spec fn State.is_open(self, id: Str) -> Bool {
   @case_at(id)?.stage is some(:requested | :held(_))
