@@ -46,8 +46,8 @@ pub fn amount_due(kind: Kind, old_case: Case?, new_case: Case?) -> Money {
   match (kind, old_case?.stage, next.stage) {
     (:hold, none | some(:requested), :held(_) | :settled(_)) => next.request.amount
     (:release, some(:held(_)), :requested | :dropped(_)) => next.request.amount
-    (:release, none | some(:held(_)), :settled(_)) => next.request.amount
-    (:credit, none | some(:held(_)), :settled(settlement)) => settlement.credit
+    (:release, none | some(:requested | :held(_)), :settled(_)) => next.request.amount
+    (:credit, none | some(:requested | :held(_)), :settled(settlement)) => settlement.credit
     else => 0
   }
 }
