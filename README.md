@@ -3,15 +3,18 @@
 A billing office's catalog of check meters. When a customer disputes an electricity bill, a clerk lends one from one official reading to the next, and the disputed amount is on hold until the two meters have been compared.
 
 - **Customers** request a slot, follow their case and enter readings.
-- **Clerks** book by account, move reading days, lengthen or swap the loans that a move leaves short, and close cases with both meters side by side.
+- **Clerks** book by account, move reading days, lengthen or swap the loans that a move leaves short, close cases with both meters side by side, and take each hold, release and credit to the billing system in batches.
 - **The meter shop** records deliveries, returns, calibrations and faults.
 
-[NOTES.md](NOTES.md) has the rules and the open questions. The app records holds and credits, but isn't connected to a billing system. It sends mail only for signing in.
+[NOTES.md](NOTES.md) has the rules and the open questions. The app isn't connected to the billing system. On the **Billing** screen a clerk makes a batch, downloads its file, loads that into billing, and then confirms what billing accepted. It sends mail only for signing in.
 
-Two protections are only as good as what the office enters:
+Three protections are only as good as what the office enters:
 
+- **"Posted" relies on the clerk's word.** The app can't tell whether she loaded a batch's file, loaded it twice, or missed a rejection. Holds and credits from before there were entries count as posted, so finish copying those by hand when you upgrade.
 - **Keeping an earlier customer's cases from a new one relies on the clerk's answer.** When she changes the email of an account that has cases, she says "same customer" or "new customer". If she wrongly says it's the same one, the new address sees their cases. Edits from before the app asked count as the same customer.
 - **Keeping a clerk or an admin off their own account goes by email alone.** The app can't tell that an account is theirs if it has another address on file, or none.
+
+A clerk is asked before she books the days that a short loan needs on its own meter. **She isn't asked before she books a spare meter that it could have used,** even the last one.
 
 ## Starting it
 
@@ -30,23 +33,28 @@ Each of these is checked before a change is saved. It's also proved that no muta
 - The disputed amount is on hold exactly while a case is open and has a loan. A hold's amount and date never change, and a waiting request can't be settled.
 - No case is closed with a finding while its meter is out of service, or on a loan whose meter the shop found wasn't measuring correctly. That word stays on the loan until a clerk books again.
 - Nobody books for, credits or edits an account that has their own email on file.
-- A closed case, its loan and its history never change. Once it's marked as an earlier customer's, it stays so.
+- A closed case, its loan and its history never change. Once it's marked as an earlier customer's, it stays so. The name that it was closed with is saved for the catalog.
+- Each hold that starts or ends, and each credit above zero, gets one entry for its amount. Nothing else makes an entry, and what one says never changes.
+- An entry is waiting or in the unconfirmed batch until it's posted. It's posted once, and never ahead of an earlier entry on its account.
+- A batch is only made once the last is confirmed, and is confirmed once. Its file never changes.
+- Only a clerk or an admin makes or confirms a batch, and never one with an entry on an account that has their own email on file.
 - An account has one open case at most, and keeps its round and supply while it does.
 - A case, its loan and its history are saved under its account.
 - Only a clerk books or settles, or changes a round or an account. Only the shop records a trip or changes an instrument. An admin can do both jobs. A customer changes only their own case, and ends a booking only by withdrawing before delivery.
 
-The checks on promises, holds and a case's changes are proved to refuse just what breaks their rules (src/promises.stet, src/holds.stet). The others are tested by breaking them. These proofs stop in three places:
+The checks on promises, holds and a case's changes are proved to refuse just what breaks their rules (src/promises.stet, src/holds.stet). Those on entries are proved to keep them all, numbered with no gaps and posted in order (src/postings.stet). The others are tested by breaking them. These proofs stop in three places:
 
 - **Loading the sample** skips them. Its data is fixed, and still has to pass the checks.
-- **Rows that the sample or an earlier release saved** are taken to be valid. A start tests their promises, but not their cases or holds.
-- **A panic isn't ruled out.** One saves nothing, and shows "Something went wrong." That a new case's number is unused is checked that way on every call.
+- **Rows that the sample or an earlier release saved** are taken to be valid. A start tests their promises, but not their cases, holds or entries.
+- **A panic isn't ruled out.** One saves nothing, and shows "Something went wrong." That a new case's, entry's or batch's number is unused is checked that way on every call.
 
-Four more rules are proved of every mutation but loading the sample. They aren't checked as a change is saved, so an earlier release's rows may break them.
+Five more rules are proved of every mutation but loading the sample. They aren't checked as a change is saved, so an earlier release's rows may break them.
 
 - An open case's returned loan agrees with the certificate that its meter went out under, even if that's corrected later. That a newer certificate leaves the loan alone is only tested.
 - An instrument's calibration isn't dated between a loan's delivery and its return. That's only tested for a loan that has been replaced by lending again.
 - An open case that gives up an instrument keeps none of its readings.
 - An open case's loan can't give a finding if it was delivered before the day that its meter was last put back as not having measured correctly, whichever was entered first.
+- A case's hold and its credit move by just what its new entries say. The Billing screen works out the posted total as the amount on hold less the unposted total, so the two add up by construction. That this is also what billing was sent is only tested.
 
 ### Answers
 | Proved | Only tested |
@@ -62,24 +70,29 @@ Four more rules are proved of every mutation but loading the sample. They aren't
 | A finding needs a meter that was in place and calibrated for both readings, by the shop's records. The credit is the clerk's, and no more than was held | When a trip or a calibration may be recorded or undone, and that an instrument's past stays don't overlap |
 | A billing meter is called high or low exactly when it's out by over 2% and over 1 kWh | Subtracting the readings, which ones a customer may enter, and the words that explain a finding |
 | Closing or withdrawing a case saves the reading days that it had | That it saves its name and address too, and that the case's screens go on showing them all. Cases that the first release withdrew still follow their round's days |
-| A case or its history opens only for a clerk, an admin, or the person whose email is on its account, unless it's marked as an earlier customer's. The compiler checks that no query or mutation has another way in. Anyone else who names a case or an account in one of a customer's eight calls gets the same refusal, whether or not it exists (src/privacy.stet) | That a person has confirmed the address that they're known by, and that no other reply tells a neighbor of a case, or tells the shop its complaint, amount or readings |
-| Saying "new customer" marks all of that account's cases and no others. Editing an account opens none of its cases for another email, unless the clerk says "same customer" | That no other reply tells a new customer what an earlier case was about. Its number does show in theirs, as 100001-2 follows 100001-1 |
+| A batch takes every waiting entry that isn't on its maker's account, and no other. A clerk who has one to send is refused only while a batch is unconfirmed | What its file says, the order of its lines, an entry's day and name, and that an empty batch is refused |
+| Confirming puts the listed accounts' entries back to wait, posts the batch's others, saves the reasons and changes no other entry. A refusal changes nothing | That a good answer is accepted, that the page asks first, and what the desk and a case show of the entries |
+| A batch's file opens only for a clerk or an admin | That no other reply tells a customer or the shop of a batch or a reason |
+| A case, its history or an entry opens only for a clerk, an admin, or the person whose email is on its account, unless it's marked as an earlier customer's. The compiler checks that no query or mutation has another way in. Anyone else who names a case or an account in one of a customer's nine calls gets the same refusal, whether or not it exists (src/privacy.stet) | That a person has confirmed the address that they're known by, and that no other reply tells a neighbor of a case, or tells the shop its complaint, amount or readings |
+| Saying "new customer" is refused while the account has an unposted entry. Once accepted, it marks all of that account's cases and no others. Editing an account opens none of its cases for another email, unless the clerk says "same customer" | That no other reply tells a new customer what an earlier case was about. Its number does show in theirs, as 100001-2 follows 100001-1 |
 | The test of whom a clerk may manage passes only customers | That disabling, enabling, withdrawing and inviting again all use it |
 
 A server that refused everything would keep most of those claims, so that valid work is accepted is tested:
 
-- src/weeks.tests runs sixteen drawn spells of eight weeks, in which seven homes share four meters, with swaps, moved readings, late returns, undone trips, calibrations, faults and restarts. The server has to accept and refuse just what a plain model does (src/paper.tests), and to show the same offers, loans, holds, troubles and catalog. No booking may take away a short loan's days without naming its home.
+- src/weeks.tests runs sixteen drawn spells of eight weeks, in which seven homes share four meters, with swaps, moved readings, late returns, undone trips, calibrations, faults, batches, rejections and restarts. The server has to accept and refuse just what a plain model does (src/paper.tests), and to show the same offers, loans, holds, troubles, catalog, entries and files. No booking may take away a short loan's days without naming its home. A model of billing loads each file, must never get a line twice or out of turn, and has to hold the posted total.
 - src/case_actions.tests tries every action on a case, by every kind of person, in every status. It also tests that each change stops a decision from a stale screen, and bounds what a customer can save in a day.
 - src/new_customer.tests draws runs of cases and edits to an account, and checks who sees which.
+- src/before_entries.tests starts on data that the last release without entries saved.
 - Clerks race each other, the shop and a customer in src/bookings.tests and src/races.tests, in only 4 to 18 orders each.
 
 Nothing about the page is proved. Its tests read back its figures and lists, and measure the bars that it draws.
 
 ## Reading the code
 
-- src/state.stet has the tables and the rules that every change has to pass. Their rows are in records.stet, case.stet and loan.stet, and promises.stet, holds.stet and certificates.stet say what the main rules mean.
+- src/state.stet has the tables and the rules that every change has to pass. Their rows are in records.stet, case.stet, loan.stet and entry.stet, and promises.stet, holds.stet, certificates.stet and postings.stet say what the main rules mean.
 - src/access.stet says who may see and do what.
 - src/offers.stet decides what's free and what could be swapped, bookings.stet books it, and troubles.stet finds the loans that need attention. shortages.stet finds the homes that need a booking's days, and doubts.stet what the shop has said against a loan's figures.
+- src/batches.stet makes and confirms batches, and billing.stet has the totals and what's unposted.
 - site/src/ has the screens, which draw with timeline.stet. share/ has the dates and sums that both sides use.
 
 The page uses Stet's look, data tables, dialogs, tabs, menus, toasts, tooltips and combobox. The timelines are drawn by hand, since Stet has no chart. They don't use extra/zoomable, because their type should stay one size, so the catalog moves by whole weeks instead. It leaves out widgets/shortcuts too, since each task is only a few presses and none is repeated quickly.
