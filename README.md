@@ -83,7 +83,7 @@ A server that refused everything would keep most of those claims, so that valid 
 - src/case_actions.tests tries every action on a case, by every kind of person, in every status. It also tests that each change stops a decision from a stale screen, and bounds what a customer can save in a day.
 - src/new_customer.tests draws runs of cases and edits to an account, and checks who sees which.
 - src/before_entries.tests starts on data that the last release without entries saved.
-- Clerks race each other, the shop and a customer in src/bookings.tests and src/races.tests, in only 4 to 18 orders each.
+- Clerks race each other, the shop and a customer in src/bookings.tests and src/races.tests, in only 4 to 20 orders each.
 
 Nothing about the page is proved. Its tests read back its figures and lists, and measure the bars that it draws.
 
