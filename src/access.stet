@@ -179,6 +179,10 @@ pub fn history(db: State, user: User, id: Str) -> List<Event> {
 // ## Entries and batches
 
 pub fn entries_of(db: State, user: User, id: Str) -> List<Entry> {
+  claim if succeeds {
+    db.cases.row(id)?.owner is some(number) and is_reader(db, user, number, id)
+  }
+
   db.entries.all_with_key(it => it.case, folder(db, user, id).id).values()
 }
 
