@@ -1,8 +1,8 @@
 # Notes
 
 ## Open questions
-- **What should happen to entries that billing will never accept,** as on an account that it has closed? They can't be struck out, so they go in every batch, stay on the desk, and keep the account from having a new customer.
-- **Should a name that begins with a space or a tab, and then `=`, get an apostrophe too?** Only the ticket's four first characters do. Some spreadsheets trim a cell before they read it.
+- **What should the shop do when the day that it has agreed is promised to another home, or is past the meter's calibration date?** It's refused, since neither rule may be broken. A clerk can move the other booking. But a meter can't be calibrated at a home, so one whose calibration runs out there stays overdue until it's collected.
+- **May someone put off the collection from their own home?** An admin can't, since that would change a booking on their own account. Someone in the shop can, as they can record their own trips, though it keeps their hold going and their loan off the desk.
 
 ## Rules that must always hold
 
@@ -10,11 +10,11 @@
 - A **customer** sees only their own accounts and cases. They request a slot, correct their request, enter readings and withdraw their case. They can't make or change a booking. They can end one only by withdrawing their own case, and never while its meter is at the home.
 - A customer never sees an earlier customer's case. Once a clerk has said that an account has a new customer, its cases so far are for clerks and admins only, for good. To a customer they look like cases that don't exist.
 - `State.invariants` doesn't look inside cases, so the privacy claim in src/main.stet has no exception for it.
-- The **meter shop** sees the instruments, and the name, address and dates of each loan. It records deliveries, returns and calibrations, and takes instruments in and out of service. It never sees a complaint, an amount, a reading, an entry or a batch, and can't book.
-- A **clerk** sees every account and case. She keeps the accounts and rounds, moves reading days, books, swaps and closes, and makes, downloads and confirms batches. She can't record a return or a calibration.
+- The **meter shop** sees the instruments, and the name, address and dates of each loan. It records deliveries, returns and calibrations, puts off collections, and takes instruments in and out of service. It never sees a complaint, an amount, a reading, an entry or a batch, and can't book.
+- A **clerk** sees every account and case. She keeps the accounts and rounds, moves reading days, books, swaps and closes, and makes, downloads and confirms batches. She can't record a return or a calibration, or put off a collection. Only the shop or an admin can.
 - An **admin** can do all that a clerk and the shop can, gives out roles, and may load the sample office into an empty one. Only an admin disables or enables anyone but a customer, or withdraws or replaces their invitation. A clerk isn't offered those actions.
 - A **visitor** who hasn't signed in sees nothing.
-- Nobody credits their own account. On an account that has their own email on file, a clerk or an admin can't book, change or cancel a booking, close with a finding or edit the account, and is told that another clerk has to. That includes a swap that would move their own booking. They can still do all that its customer can.
+- Nobody credits their own account. On an account that has their own email on file, a clerk or an admin can't book, change or cancel a booking, close with a finding or edit the account, and is told that another clerk has to. That includes a swap that would move their own booking. Nor can an admin put off its collection, which is left to the shop. They can still do all that its customer can.
 - Nobody puts an entry on their own account in a batch, or confirms a batch that has one.
 - A customer sees their case's entries, but never an entry's number, a batch or why billing rejected one.
 - Whatever these rules let a person do to a case works for that person. Anything else is refused with a reason, and never with "Something went wrong."
@@ -25,6 +25,7 @@
 - No instrument is promised for a day past its calibration date.
 - An instrument's calibration isn't dated between a delivery and its return, whichever is entered first.
 - A booking runs from one official reading to the next, with time for delivery and return.
+- Putting off a collection never changes which two official readings the loan tests, the readings entered or the hold, and makes no entry.
 - A refused change leaves the booking and its hold as they were. A swap moves both loans or neither.
 
 ### Money
@@ -43,6 +44,7 @@
 - Holds and credits from before there were entries count as posted, and are never sent. Releasing such a hold makes an entry as usual.
 - A batch has all the waiting entries in number order, but for those on its maker's own account. It's refused if that leaves none, or if the last batch isn't confirmed.
 - A batch's file never changes, and can be downloaded at any time.
+- An entry can't be struck out.
 - A batch is confirmed once, and for good. Each rejected account needs a reason, and its entries wait again under the same numbers. All the others are posted.
 - Batches add no history lines, and don't stop a decision from a screen that's already open.
 - An account can't have a new customer while it has an open case or an unposted entry.
@@ -65,7 +67,11 @@
 - Moving a reading day changes no loan by itself. The loans that no longer cover it wait on the clerk's desk, each with its remedies.
 - The days that a short loan needs are still offered to other homes. Wherever a clerk can book them or swap them away, she's told which home needs them and is asked first, and a screen that didn't know is refused. Customers see none of this.
 - Those are the days on the loan's own meter, for its own readings, while there's still time to use them. A short booking that would itself be swapped is named if its new meter doesn't have them.
-- Once a meter is at the home, its loan can be lengthened, but not given another instrument or canceled. A loan whose meter wasn't measuring correctly can't be lengthened.
+- Once a meter is at the home, its loan can be lengthened, but not given another instrument or canceled. A clerk can't lengthen a loan whose meter wasn't measuring correctly.
+- A collection can be put off while the meter is at the home, overdue or not, and more than once. The new day is a working day, later than the present due day, and from today to 30 days from today. A refusal says why, and a screen that shows an old due day is refused.
+- The loan is then due back on the new day on every screen, and the shop's list says to collect it on that day. The history gets one line, with who put it off and both days, and no reason.
+- The shop can put off collecting a meter that's out of service or wasn't measuring correctly, and the doubt stays. It isn't asked before it takes days that a short loan needs.
+- The new day stands if a reading moves or a trip is undone. A clerk who books the loan for other readings replaces it, and the booking screen says so first.
 - While a meter is at the home, its loan can also be put back to any earlier period that it was delivered in time for, and whose day for return hasn't passed. That keeps the hold and the readings, and frees the later days.
 - A swap moves one other booking to another instrument, for the same dates, and only if its meter isn't due to have left yet.
 - A loan can be asked for in any of the round's next four periods, even one that's fully booked. A request reserves nothing. A booking can be changed within its own period too, while there's time to deliver.
@@ -86,5 +92,5 @@
 - A case shows each of its entries as "not yet on the bill", or with the day that its batch was confirmed. A hold from before there were entries isn't listed.
 - The desk gives the number of unposted entries and the oldest one's date. It lists each rejected account, with the latest reason, until the rejected entries are posted.
 - A clerk is asked before she confirms a batch. A reason for a rejection has up to 1,000 characters, like the app's other remarks.
-- A batch's file is UTF-8 CSV with no byte-order mark, and its lines end in CR LF. Every amount in it is positive. A name that begins with `=`, `+`, `-` or `@` gets an apostrophe in front.
+- A batch's file is UTF-8 CSV with no byte-order mark, and its lines end in CR LF. Every amount in it is positive. A name that begins with `=`, `+`, `-`, `@`, a space, a tab or a line break (CR or LF) gets an apostrophe in front.
 - All of the sample office's entries are waiting.
