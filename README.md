@@ -8,6 +8,8 @@ A billing office's catalog of check meters. When a customer disputes an electric
 
 [NOTES.md](NOTES.md) has the rules and the open questions. The app isn't connected to the billing system. On the **Billing** screen a clerk makes a batch, downloads its file, loads that into billing, and then confirms what billing accepted. It sends mail only for signing in.
 
+**An entry can't be struck out.** If billing will never accept an account's lines, a clerk settles them there by hand, and then confirms them as accepted.
+
 Three protections are only as good as what the office enters:
 
 - **"Posted" relies on the clerk's word.** The app can't tell whether she loaded a batch's file, loaded it twice, or missed a rejection. Holds and credits from before there were entries count as posted, so finish copying those by hand when you upgrade.

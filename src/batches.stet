@@ -216,7 +216,11 @@ fn file_of(db: State, user: User, entries: [(Int, Entry)]) -> Text {
   sheet.take_text()
 }
 
-// A spreadsheet would run a cell that began with one of these.
+// A spreadsheet would run a cell that began with one of these signs, and some trim a cell first.
 fn without_formula(name: Str) -> Text {
-  if name.bytes.first() is some('=' | '+' | '-' | '@') { "'{name}" } else { name }
+  if name.bytes.first() is some('=' | '+' | '-' | '@' | ' ' | '\t' | '\r' | '\n') {
+    "'{name}"
+  } else {
+    name
+  }
 }

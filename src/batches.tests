@@ -6,7 +6,9 @@ import ./billing { shown, totals, unposted_rows }
 import ./entry {
   Clerks, Rejection, close_both_cases, bill_of, bos_case, first_slot, held_by, two_bookings,
 }
-import ./helpers { anns_case, refusal, stamp, request_for, wait_until, withdrawing }
+import ./helpers {
+  anns_case, book_for, refusal, small_office, stamp, request_for, wait_until, withdrawing,
+}
 import ./main { play }
 import ./people { invited }
 import ./roles { Role }
@@ -76,6 +78,10 @@ test "an entry keeps the name that it was made with, and a spreadsheet can't run
     ("+1", "'+1"),
     ("-1", "'-1"),
     ("@Ann", "'@Ann"),
+    (" Ann", "' Ann"),
+    ("\t=Ann", "'\t=Ann"),
+    ("\n=Ann", "\"'\n=Ann\""),
+    ("\r\n=Ann", "\"'\r\n=Ann\""),
     ("=A(\"x\",1)", "\"'=A(\"\"x\"\",1)\""),
     ("Zoë-Ann\nLee", "\"Zoë-Ann\nLee\""),
     ("'Ann", "'Ann"),
@@ -88,6 +94,17 @@ test "an entry keeps the name that it was made with, and a spreadsheet can't run
     release = "3,2027-03-01,100001,100001-1,{cell},release,50.00\r\n"
     expect file_text(cleo, cleo.send(Server.batches.make()))
       == "{heading}{anns_hold}{bos_hold}{release}"
+  })
+}
+
+test "a hold that's made under a name with a space in front gets an apostrophe" {
+  play(() => {
+    clerk = small_office().clerk
+    change = Edit.of(held_by("bo", "bo"), held_by("bo", " =Bo"))
+    _ = clerk.send(Server.households.update("100002", change, none))
+    _ = book_for(clerk, "100002", "CM-101", 0)
+    expect file_text(clerk, clerk.send(Server.batches.make()))
+      == "{heading}1,2027-03-01,100002,100002-1,' =Bo,hold,120.50\r\n"
   })
 }
 
