@@ -86,6 +86,15 @@ pub fn check_is_not_own(db: State, user: User, number: Str) {
   }
 }
 
+// Putting off a collection changes a booking, so an admin leaves their own to the shop.
+pub fn check_is_not_admins_own(db: State, user: User, number: Str) {
+  if is_admin(user) and is_own(db, user, number) {
+    fail calls.forbidden(
+      "Account {number} has your email on file, so the meter shop has to do this."
+    )
+  }
+}
+
 fn may_open(db: State, user: User, number: Str) -> Bool {
   has_duty(user, :billing) or db.is_customer(user.id, number)
 }

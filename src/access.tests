@@ -12,7 +12,7 @@ import ./entry { Rejection }
 import ./folder { Slot, Stamp }
 import ./helpers {
   Office, adding_meter, booking, delivering, home_of, job, receiving, request_for, small_office,
-  crediting, listing, stamp, wait_until, withdrawing,
+  crediting, listing, putting_off, stamp, wait_until, withdrawing,
 }
 import ./households { Details }
 import ./main { play }
@@ -70,6 +70,7 @@ fn try_office_writes(outsider: TestClient) {
     Server.rounds.add_reading(1, on("03-08")),
     Server.sample.load(),
     Server.trips.deliver(seen, on("03-01")),
+    Server.trips.put_off(seen, on("03-01")),
     Server.trips.receive(seen, on("03-01")),
     Server.trips.undo(seen),
   ] {
@@ -202,6 +203,8 @@ fn deliver_to_ann(clerk: TestClient, shop: TestClient) {
 }
 
 fn collect_from_ann(shop: TestClient) {
+  wait_until("03-15")
+  shop.send(putting_off(shop, anns, "04-13"))
   shop.send(receiving(shop, anns, "03-04"))
   shop.send(Server.trips.undo(job(shop, anns)))
   shop.send(receiving(shop, anns, "03-05"))

@@ -11,7 +11,7 @@ import ./cases { BillItem, CaseFile, Summary }
 import ./closing { Decision }
 import ./folder { Slot, Status }
 import ./helpers {
-  Office, book_for, booking, file, home_of, job, moving, request_for, small_office, stamp,
+  Office, booking, file, home_of, job, lending, moving, request_for, small_office, stamp,
   wait_until, withdrawing,
 }
 import ./households { Details }
@@ -44,6 +44,7 @@ type Action =
   | lengthen
   | cancel
   | deliver
+  | put_off
   | receive
   | undo_trip
   | add_reading
@@ -55,6 +56,8 @@ type Action =
 
 table is_for(person: Person, action: Action) -> Bool {
   :admin                                   | _                                        => true
+  :shop or :customer_who_works_in_the_shop | :put_off                                 => true
+  _                                        | :put_off                                 => false
   :customer_who_is_an_admin                | :deliver or :receive or :undo_trip       => true
   :neighbor                                | _                                        => false
   :shop or :customer_who_works_in_the_shop | :deliver or :receive or :undo_trip       => true
@@ -73,6 +76,7 @@ table status_after(action: Action, status: Status) -> Status? {
   :lengthen       | :booked or :out                        => status
   :cancel         | :booked                                => :requested
   :deliver        | :booked                                => :out
+  :put_off        | :out                                   => :out
   :receive        | :out                                   => :back
   :undo_trip      | :out                                   => :booked
   :undo_trip      | :back                                  => :out
@@ -91,10 +95,13 @@ const id = "100001-1"
 data Scene { staff: Office, old_job: Seen<Job> }
 
 // Ann's readings are moved to 8 and 9 March, and it's the 9th, so no action is too early or late.
+// Her meter is due back on 2 April, which is soon enough to be put off.
 fn Scene.new(status: Status) -> Scene {
   staff = small_office()
-  _ = book_for(staff.clerk, "100001", "CM-101", 0)
-  staff.clerk.send(moving(1, "04-08", "03-09"))
+  staff.clerk.send(moving(1, "04-08", "03-31"))
+  _ = staff.clerk.send(Server.requests.open("100001", request_for(0)))
+  staff.clerk.send(lending(staff.clerk, id, "CM-101", span("03-04", "04-02")))
+  staff.clerk.send(moving(1, "03-31", "03-09"))
   wait_until("03-09")
   scene = Scene { old_job: job(staff.shop, id), staff }
   steps: List<Action> = match status {
@@ -129,6 +136,7 @@ fn Scene.perform(self, client: TestClient, action: Action) {
     }
     :cancel => client.send(Server.bookings.cancel(seen))
     :deliver => client.send(Server.trips.deliver(trip, on("03-05")))
+    :put_off => client.send(Server.trips.put_off(trip, on("04-05")))
     :receive => client.send(Server.trips.receive(trip, on("03-09")))
     :undo_trip => client.send(Server.trips.undo(trip))
     :add_reading => {

@@ -129,6 +129,10 @@ pub fn receiving(shop: TestClient, id: Str, day: Str) -> ExportCall<()> {
   Server.trips.receive(job(shop, id), on(day))
 }
 
+pub fn putting_off(shop: TestClient, id: Str, day: Str) -> ExportCall<()> {
+  Server.trips.put_off(job(shop, id), on(day))
+}
+
 // A session doesn't last for weeks, so this signs the staff in again.
 pub fn staff_on(day: Str) -> Office {
   wait_until(day)

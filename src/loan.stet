@@ -19,6 +19,11 @@ pub data Loan {
   progress: Progress = :booked,
   lapsed_after: Date? = none,  // its calibration date, if it came back later than that
   misreading: Text? = none,    // the fault, if its meter wasn't measuring correctly
+  is_put_off: Bool = false,  // whether the shop has agreed to collect it on the last of those days
+}
+
+pub fn Loan.put_off_to(self, day: Date) -> Loan {
+  Loan { ..self, span: Span { first: @span.first, last: day }, is_put_off: true }
 }
 
 // Whether the instrument is still spoken for.

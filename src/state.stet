@@ -173,11 +173,23 @@ pub State is saved_state.Stored {
 
     is_own_job = loans.all_changes(before.loans, (id, old_loan, new_loan) => {
       may_change_loan(role, old_loan, new_loan)
+        or (role.has(:workshop) and is_putting_off(old_loan, new_loan))
         or is_withdrawal(inside(cases.get(id)), old_loan, new_loan)
     })
 
     kept_jobs = tx.keeps_rule("only a clerk books, and only the shop records a trip", is_own_job)
     proved require kept_jobs
+
+    shop_puts_off = loans.all_changes(before.loans, (_, old_loan, new_loan) => {
+      next = new_loan else return true
+      not next.is_put_off
+        or (old_loan is some(was) and was.is_put_off and was.span == next.span)
+        or (role.has(:workshop) and is_putting_off(old_loan, new_loan))
+    })
+
+    kept_collections =
+      tx.keeps_rule("only the shop puts off a collection, and only to a later day", shop_puts_off)
+    proved require kept_collections
 
     saves_stays = loans.all_changes(before.loans, (_, old_loan, new_loan) => {
       was = old_loan else return true
@@ -230,6 +242,7 @@ pub State is saved_state.Stored {
     spares_own_loans = loans.all_changes(before.loans, (id, old_loan, new_loan) => {
       not before.is_customer(tx.user_id, cases.get(id)?.owner else "")
         or may_change_loan(own_role, old_loan, new_loan)
+        or (role is :shop and is_putting_off(old_loan, new_loan))
         or is_withdrawal(inside(cases.get(id)), old_loan, new_loan)
     })
 
@@ -573,6 +586,15 @@ fn may_change_loan(role: Role, old_loan: Loan?, new_loan: Loan?) -> Bool {
   role.has(:billing)
     and old_loan?.progress is not some(:out(_))
     and (new_loan?.progress else :booked) is :booked
+}
+
+// A meter that's at the home is due back later, and nothing else about its loan changes.
+fn is_putting_off(old_loan: Loan?, new_loan: Loan?) -> Bool {
+  (was, next) = (old_loan else return false, new_loan else return false)
+  was.progress is :out(_)
+    and was.span.first == next.span.first
+    and was.span.last < next.span.last
+    and next == (Loan { ..was, span: next.span, is_put_off: true })
 }
 
 // A booking that hasn't been delivered ends with its case. The rules for cases say who may do that.

@@ -135,6 +135,38 @@ test "only a clerk books, and only the shop records a trip" {
     and not allows_loan(each(:customer, :clerk), "out", returned)
 }
 
+test "only the shop puts off a collection, and only to a later day" {
+  out = loan_of("CM-101", "03-04", "04-12", :out(on("03-04")))
+  put_off = out.put_off_to(on("04-20"))
+  expect allows_loan(each(:shop, :admin), "out", put_off)
+  expect not allows_loan(each(:customer, :clerk), "out", put_off)
+  for wrong in [
+    out.put_off_to(on("04-12")),
+    Loan { ..put_off, period: 1 },
+    Loan { ..put_off, span: span("03-03", "04-20") },
+  ] {
+    expect not allows_loan(:admin, "out", wrong)
+  }
+
+  undelivered = loan_of("CM-102", "03-04", "04-12").put_off_to(on("04-20"))
+  expect not allows_loan(:admin, "booked", undelivered)
+
+  var before = sample_state()
+  put_loan(edit before, "out", put_off)
+  again = out.put_off_to(on("04-23"))
+  expect is_allowed_from(before, :shop, db => put_loan(edit db, "out", again))
+  expect not is_allowed_from(before, :clerk, db => put_loan(edit db, "out", again))
+}
+
+test "an admin can't put off the collection from their own home" {
+  role = each(Role.shop, :admin)
+  var before = sample_state()
+  before.accounts.put("out", before.accounts.get("back") else panic("that's Ann's"))
+  put_off = loan_of("CM-101", "03-04", "04-12", :out(on("03-04"))).put_off_to(on("04-20"))
+  expect is_allowed_for("ann", before, role, db => put_loan(edit db, "out", put_off))
+    == (role is :shop)
+}
+
 test "a meter that's out can't be forgotten, or exchanged on paper" {
   expect not is_allowed(:admin, db => db.loans.remove("out"))
   expect not allows_loan(:admin, "out", loan_of("CM-102", "05-01", "06-01"))

@@ -1,4 +1,5 @@
-// The meter shop delivers instruments and records their return. Nothing here looks inside a case.
+// The meter shop delivers instruments, puts off collecting them and records their return. Nothing
+// here looks inside a case.
 import calls { Seen }
 import time { Date }
 import server/backend { Now, ServerZone, User }
@@ -22,6 +23,7 @@ pub data Job {
   readings: Span,
   span: Span,
   progress: Progress,
+  is_put_off: Bool = false,
 }
 
 pub data Jobs { today: Date, undo_from: Date, all: List<Job> }
@@ -40,6 +42,7 @@ fn Job.new(db: State, case_id: Str, loan: Loan) -> Job {
     readings: db.round_of(account).period(loan.period) else panic("a reading day is never removed"),
     span: loan.span,
     progress: loan.progress,
+    is_put_off: loan.is_put_off,
   }
 }
 
@@ -112,6 +115,66 @@ fn check_was_on_the_shelf(db: State, tag: Str, day: Date) {
     )
   }
 }
+
+// The shop has agreed another day to collect the meter.
+export mutation put_off(
+  user: User,
+  edit db: State,
+  now: Now,
+  zone: ServerZone,
+  seen: Seen<Job>,
+  day: Date,
+) {
+  job = unchanged(db, user, seen)
+  by = office.signature(db, user, now, zone)
+  loan = db.loans.get(job.case_id) else panic("a job has a loan")
+  access.check_is_not_admins_own(db, user, loan.account)
+  if loan.progress is not :out(_) { fail calls.invalid("{job.instrument} isn't at that home.") }
+  check_is_a_new_day(day, loan.span.last, by.today)
+  longer = loan.put_off_to(day)
+  check_can_stay(db, job.case_id, longer)
+  db.loans.put(job.case_id, longer)
+  record(
+    edit db,
+    job.case_id,
+    by,
+    "Put off collecting {job.instrument} from {days.short(loan.span.last)} to {days.short(day)}.",
+  )
+}
+
+const max_days_ahead = 30
+
+fn check_is_a_new_day(day: Date, due: Date, today: Date) {
+  latest = days.plus(today, max_days_ahead)
+  if day < today { refuse_day("That day has already passed.") }
+  if day <= due {
+    refuse_day("It's due back on {days.short(due)}, so choose a later day.")
+  }
+
+  if latest < day {
+    refuse_day("Choose a day within {max_days_ahead} days, by {days.short(latest)}.")
+  }
+
+  if not days.is_working(day) { refuse_day("Choose a working day, from Monday to Friday.") }
+}
+
+// A fault is no obstacle, since the meter is at the home either way.
+fn check_can_stay(db: State, id: Str, loan: Loan) {
+  tag = loan.instrument
+  if not promises.is_in_date(db, loan) {
+    refuse_day("{tag} is only calibrated until {days.short(calibration_of(db, tag).due)}.")
+  }
+
+  clashes =
+    promises.of(db, tag).filter(((other_id, other)) => other_id != id and loan.clashes_with(other))
+  if clashes.map(it => it.1.span.first).min() is some(first) {
+    refuse_day(
+      "{tag} is promised to another home from {days.short(first)}. A clerk has to move that booking first."
+    )
+  }
+}
+
+fn refuse_day(reason: Str) { fail calls.invalid(reason, field: "day") }
 
 export mutation receive(
   user: User,

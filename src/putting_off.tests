@@ -1,0 +1,244 @@
+// Nobody is at home when the shop calls for Ann's meter, so it agrees another day.
+import calls { Seen }
+import time { Date }
+import server/scenarios { TestClient, anonymous }
+import ../share/days { Span, on, span }
+import ./account { joined, signed_in }
+import ./case { Event }
+import ./helpers {
+  Office, ann_has_a_meter, anns_case, calibrating, crediting, delivering, file, home_of, job,
+  lending, listing, moving, putting_off, receiving, refusal, request_for, small_office, staff_on,
+  book_for,
+}
+import ./households { Details }
+import ./main { play }
+import ./people { invited }
+import ./readings { entering }
+import ./rounds { ReadingDay }
+import ./troubles { Trouble }
+import ./billing
+import ./cases
+import ./desk
+import ./planner
+import ./requests
+import ./trips
+import ./workshop
+
+with scenarios
+
+// Ann has entered both of her readings, and CM-101 is due back on Tuesday 13 April.
+fn nobody_is_home(today: Str) -> Office {
+  shop = ann_has_a_meter().shop
+  shop.send(Server.workshop.calibrate(Seen.of(listing(shop, "CM-101")), on("01-04"), next_january))
+  staff = staff_on(today)
+  ann = joined("ann")
+  ann.send(entering("03-09", 4000, 10))
+  ann.send(entering("04-09", 4500, 410))
+  staff
+}
+
+const next_january = days.plus(on("12-31"), 4)
+
+// It's 13 April, and Sam has just put the collection off to the 20th.
+fn put_off_for_a_week() -> Office {
+  staff = nobody_is_home("04-13")
+  staff.shop.send(putting_off(staff.shop, anns_case, "04-20"))
+  staff
+}
+
+fn history(clerk: TestClient) -> List<Event> { clerk.send(Server.cases.history(anns_case)) }
+
+fn due_day(clerk: TestClient) -> Text {
+  days.short(file(clerk, anns_case).booking?.span.last else panic("she has a loan"))
+}
+
+fn on_the_desk(clerk: TestClient) -> List<Trouble> {
+  clerk.send(Server.desk.problems()).map(it => it.trouble)
+}
+
+// Returns the id of a new request, from a home whose round is first read on that day.
+fn request_from(clerk: TestClient, number: Str, first_reading: Str) -> Text {
+  round = clerk.send(Server.rounds.add("Round {number}", on(first_reading)))
+  _ = clerk.send(Server.households.add(number, Details { ..home_of("home{number}"), round }))
+  clerk.send(Server.requests.open(number, request_for(0)))
+}
+
+test "putting off a collection changes the due day and adds a line, and nothing else" {
+  play(() => {
+    Office { clerk, shop } = nobody_is_home("04-13")
+    (before, lines, ledger) =
+      (file(clerk, anns_case), history(clerk), clerk.send(Server.billing.ledger()))
+    shop.send(putting_off(shop, anns_case, "04-20"))
+
+    after = file(clerk, anns_case)
+    expect after.booking?.span == span("03-05", "04-20")
+    expect after.period == span("03-09", "04-09")
+      and after.on_hold == 50
+      and after.stage == before.stage
+    expect after.readings.size == 2 and after.readings == before.readings
+    expect clerk.send(Server.billing.ledger()) == ledger
+    text: Text = "Put off collecting CM-101 from Tue 13 Apr to Tue 20 Apr."
+    expect history(clerk) == lines + [Event { day: on("04-13"), author: "sam", text }]
+    expect on_the_desk(staff_on("04-20").clerk).is_empty()
+  })
+}
+
+test "an overdue loan leaves the desk and frees its meter's later days, until it's overdue again" {
+  play(() => {
+    Office { clerk, shop } = nobody_is_home("04-15")
+    _ = clerk.send(Server.households.add("100002", home_of("bo")))
+    bos = clerk.send(Server.requests.open("100002", request_for(2)))
+    sheet = copy clerk.send(Server.planner.plan(bos)).sheets[0]
+    expect sheet.slot.needed == span("05-06", "06-11")
+      and sheet.offers[0].verdict is :blocked(:overdue)
+    expect on_the_desk(clerk) == [:overdue]
+
+    shop.send(putting_off(shop, anns_case, "04-20"))
+    expect on_the_desk(clerk).is_empty()
+    expect clerk.send(Server.planner.plan(bos)).sheets[0].offers[0].verdict is :free
+
+    later = staff_on("04-21")
+    expect on_the_desk(later.clerk) == [:overdue]
+    later.shop.send(putting_off(later.shop, anns_case, "04-23"))
+    expect on_the_desk(later.clerk).is_empty() and due_day(later.clerk) == "Fri 23 Apr"
+  })
+}
+
+test "the new day is a working day after the old one, and within 30 days" {
+  play(() => {
+    Office { clerk, shop } = nobody_is_home("04-13")
+    before = (file(clerk, anns_case), history(clerk))
+    for (day, reason) in [
+      ("04-12", "That day has already passed."),
+      ("04-13", "It's due back on Tue 13 Apr, so choose a later day."),
+      ("04-17", "Choose a working day, from Monday to Friday."),
+      ("04-18", "Choose a working day, from Monday to Friday."),
+      ("05-14", "Choose a day within 30 days, by Thu 13 May."),
+    ] {
+      expect refusal(shop, putting_off(shop, anns_case, day)) == reason
+    }
+
+    for text in ["0001-01-01", "9999-12-31"] {
+      far = Date.parse(text) else panic("that's a day")
+      expect shop.post_call(Server.trips.put_off(job(shop, anns_case), far)).status() == 400
+    }
+
+    expect (file(clerk, anns_case), history(clerk)) == before
+    shop.send(putting_off(shop, anns_case, "05-13"))
+    expect file(clerk, anns_case).period == span("03-09", "04-09")
+  })
+}
+
+test "an overdue loan can be put off to today, but no earlier" {
+  play(() => {
+    shop = nobody_is_home("04-15").shop
+    expect refusal(shop, putting_off(shop, anns_case, "04-14")) == "That day has already passed."
+    shop.send(putting_off(shop, anns_case, "04-15"))
+  })
+}
+
+test "the meter can still come back early, and the case closes on the same readings" {
+  play(() => {
+    _ = put_off_for_a_week()
+    Office { clerk, shop } = staff_on("04-16")
+    shop.send(receiving(shop, anns_case, "04-16"))
+    clerk.send(crediting(clerk, anns_case))
+    closed = file(clerk, anns_case)
+    expect closed.status is :settled and closed.period == span("03-09", "04-09")
+  })
+}
+
+test "the extra days can cover a reading that's moved, and the due day stays" {
+  play(() => {
+    _ = put_off_for_a_week()
+    clerk = staff_on("04-14").clerk
+    reading = ReadingDay { round: 1, index: 1, day: on("04-09") }
+    expect clerk.send(Server.desk.preview_move(reading, on("04-15")))
+      == :possible(loan_count: 1, uncovered: [])
+    clerk.send(moving(1, "04-09", "04-15"))
+    expect on_the_desk(clerk).is_empty() and due_day(clerk) == "Tue 20 Apr"
+  })
+}
+
+test "it can only be put off while the meter is at the home" {
+  play(() => {
+    id = book_for(small_office().clerk, "100001", "CM-101", 0)
+    shop = staff_on("04-08").shop
+    expect refusal(shop, putting_off(shop, id, "04-20")) == "CM-101 isn't at that home."
+    shop.send(delivering(shop, id, "03-04"))
+    shop.send(receiving(shop, id, "04-08"))
+    expect refusal(shop, putting_off(shop, id, "04-20")) == "CM-101 isn't at that home."
+  })
+}
+
+test "a clerk, the customer and a visitor can't put it off, and an admin can" {
+  play(() => {
+    Office { clerk, shop } = nobody_is_home("04-13")
+    call = putting_off(shop, anns_case, "04-20")
+    for (outsider, status) in [(copy clerk, 403), (signed_in("ann"), 403), (anonymous(), 401)] {
+      expect outsider.post_call(call).status() == status
+    }
+
+    expect due_day(clerk) == "Tue 13 Apr"
+    signed_in("admin").send(call)
+    expect due_day(clerk) == "Tue 20 Apr"
+  })
+}
+
+test "an admin leaves the collection from their own home to the shop" {
+  play(() => {
+    _ = ann_has_a_meter()
+    (shop, ann) = (staff_on("04-13").shop, invited("ann", :admin).0)
+    expect refusal(ann, putting_off(ann, anns_case, "04-20"))
+      == "Account 100001 has your email on file, so the meter shop has to do this."
+    shop.send(putting_off(shop, anns_case, "04-20"))
+  })
+}
+
+test "it can't be put off into another home's days, and the first of those is named" {
+  play(() => {
+    Office { clerk, shop } = nobody_is_home("04-13")
+    (later, sooner) =
+      (request_from(clerk, "100002", "05-12"), request_from(clerk, "100003", "04-22"))
+    clerk.send(
+      Server.rounds.move_reading(
+        Seen.of(ReadingDay { round: 3, index: 1, day: on("05-24") }),
+        on("04-27"),
+      )
+    )
+    clerk.send(lending(clerk, later, "CM-101", span("05-10", "06-16")))
+    clerk.send(lending(clerk, sooner, "CM-101", span("04-20", "04-29")))
+    for day in ["04-20", "05-13"] {
+      expect refusal(shop, putting_off(shop, anns_case, day))
+        == "CM-101 is promised to another home from Tue 20 Apr. A clerk has to move that booking first."
+    }
+
+    shop.send(putting_off(shop, anns_case, "04-19"))
+    clerk.send(lending(clerk, sooner, "CM-102", span("04-20", "04-29")))
+    shop.send(putting_off(shop, anns_case, "04-20"))
+  })
+}
+
+test "it can't be put off past the meter's calibration date" {
+  play(() => {
+    shop = nobody_is_home("04-13").shop
+    shop.send(calibrating(shop, "CM-101", "01-04", "04-20"))
+    expect refusal(shop, putting_off(shop, anns_case, "04-21"))
+      == "CM-101 is only calibrated until Tue 20 Apr."
+    shop.send(putting_off(shop, anns_case, "04-20"))
+  })
+}
+
+test "a meter that's in doubt can be put off, and stays in doubt" {
+  has_misread = each(false, true)
+  play(() => {
+    Office { clerk, shop } = nobody_is_home("04-15")
+    shop.send(Server.workshop.withdraw(Seen.of(listing(shop, "CM-101")), "Reads 20% high"))
+    if has_misread {
+      shop.send(Server.workshop.restore(Seen.of(listing(shop, "CM-101")), false))
+    }
+
+    shop.send(putting_off(shop, anns_case, "04-20"))
+    expect on_the_desk(clerk) == [:in_doubt]
+  })
+}
