@@ -14,10 +14,11 @@ import ./office
 import ./records { Account }
 import ./state { State }
 
-pub data Booking { instrument: Text, span: Span, progress: Progress }
+pub data Booking { instrument: Text, span: Span, progress: Progress, is_put_off: Bool = false }
 
 pub fn Booking.new(loan: Loan) -> Booking {
-  Booking { instrument: loan.instrument, span: loan.span, progress: loan.progress }
+  Loan { instrument, span, progress, is_put_off, .. } = loan
+  Booking { instrument, span, progress, is_put_off }
 }
 
 // `period` runs between the two official readings that the case is about.

@@ -14,7 +14,7 @@ import ./office
 import ./shortages { Shortage }
 import ./state { State }
 
-// `is_current` means that the case already has just this booking.
+// `is_current` means that the case already has just this booking, or has it and a later collection.
 pub data Offer { diary: Diary, verdict: Verdict, is_current: Bool, needed_by: List<Shortage> }
 pub data Sheet { slot: Slot, frame: Frame, offers: List<Offer> }
 pub data Plan { file: CaseFile, sheets: List<Sheet> }
@@ -39,7 +39,7 @@ fn sheet_for(db: State, folder: Folder, slot: Slot, today: Date) -> Sheet {
       and loan.misreading is none
       and loan.instrument == tag
       and loan.period == slot.period
-      and loan.span == slot.needed
+      and (loan.span == slot.needed or (loan.is_put_off and loan.covers(slot.readings)))
     needed_by = match verdict {
       :free => bookings.needed_by(db, folder, Choice { slot, instrument: tag }, today)
       :swap(swap) => bookings.needed_by(db, folder, Choice { slot, instrument: tag, swap }, today)

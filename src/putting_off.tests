@@ -1,7 +1,8 @@
 // Nobody is at home when the shop calls for Ann's meter, so it agrees another day.
 import calls { Seen }
+import test_tabs { BrowserTab, css }
 import time { Date }
-import server/scenarios { TestClient, anonymous }
+import server/scenarios { TestClient, anonymous, kill, start, wait }
 import ../share/days { Span, on, span }
 import ./account { joined, signed_in }
 import ./case { Event }
@@ -15,6 +16,7 @@ import ./main { play }
 import ./people { invited }
 import ./readings { entering }
 import ./rounds { ReadingDay }
+import ./sample { sample_office }
 import ./troubles { Trouble }
 import ./billing
 import ./cases
@@ -240,5 +242,116 @@ test "a meter that's in doubt can be put off, and stays in doubt" {
 
     shop.send(putting_off(shop, anns_case, "04-20"))
     expect on_the_desk(clerk) == [:in_doubt]
+  })
+}
+
+// ## The screens
+
+fn choose(tab: BrowserTab, day: Str) {
+  tab.type("Collect it on", "2027-{day}")
+  tab.click("Put off the collection")
+}
+
+fn instructions(tab: BrowserTab) -> List<Text> { tab.texts(css("#collections li > div > small")) }
+
+test "the shop puts it off from its list, and every screen gives the new day" with test_tabs {
+  play(() => {
+    Office { clerk, shop } = nobody_is_home("04-13")
+    tab = shop.open_tab("/shop")
+    tab.click("Put off for ann")
+    choose(tab, "04-17")
+    expect tab.has_text(css("dialog"), "Choose a working day, from Monday to Friday.")
+    choose(tab, "04-20")
+    expect not tab.is_visible("Put off the collection")
+    expect instructions(tab) == ["Collect it on Tue 20 Apr, after the reading on Fri 9 Apr."]
+    for address in ["/catalog", "/catalog/CM-101"] {
+      tab.visit(address)
+      expect tab.attribute(css("#lane-CM-101 .loan"), "data-tip") == "5 Mar – 20 Apr"
+    }
+
+    anns = signed_in("ann").open_tab("/")
+    for address in ["/", "/cases/{anns_case}"] {
+      anns.visit(address)
+      expect anns.texts(css(".lead")) == [
+        "Both reading days have passed, and the meter shop will collect the check meter on Tue 20 Apr.",
+      ]
+      expect anns.texts(css(".stats dd")) == ["On loan", "$50.00", "$50.00", "9 Mar – 9 Apr"]
+    }
+
+    expect anns.texts(css(".history li")).last()
+      == "Put off collecting CM-101 from Tue 13 Apr to Tue 20 Apr. 13 Apr 2027 · sam"
+  })
+}
+
+test "the screens call it overdue only after the new day" with test_tabs {
+  (today, instruction, trouble_count) = each(
+    ("04-20", "Collect it on Tue 20 Apr, after the reading on Fri 9 Apr.", 0),
+    ("04-21", "It was due back on Tue 20 Apr.", 1),
+  )
+
+  play(() => {
+    _ = put_off_for_a_week()
+    Office { clerk, shop } = staff_on(today)
+    expect instructions(shop.open_tab("/shop")) == [instruction]
+    expect clerk.open_tab("/desk").count(css(".trouble")) == trouble_count
+    expect clerk.open_tab("/catalog").count(css("#lane-CM-101 .late")) == trouble_count
+  })
+}
+
+test "the shop is told if a reading moves past the new day" with test_tabs {
+  play(() => {
+    Office { clerk, shop } = put_off_for_a_week()
+    clerk.send(moving(1, "04-09", "04-21"))
+    expect instructions(shop.open_tab("/shop"))
+      == ["It was put off to Tue 20 Apr. The reading has moved to Wed 21 Apr. Ask the clerk first."]
+  })
+}
+
+test "only a collection can be put off, and it then moves down the list" with test_tabs {
+  play(() => {
+    _ = sample_office()
+    tab = invited("sam", :shop).0.open_tab("/shop")
+    before = tab.texts(css("#collections .tag"))
+    expect tab.count(css("button", text: "Put off")) == before.size
+    tab.click(css("#collections li:first-child button", text: "Put off"))
+    choose(tab, "03-04")
+    expect tab.texts(css("#collections .tag")) == [before[1], before[0]] + before[2..]
+  })
+}
+
+test "a form that was opened before someone else put it off is refused" with test_tabs {
+  has_heard = each(false, true)
+  play(() => {
+    Office { clerk, shop } = nobody_is_home("04-13")
+    (sams, admins) = (shop.open_tab("/shop"), signed_in("admin").open_tab("/shop"))
+    stale = putting_off(shop, anns_case, "04-22")
+    for tab in [sams, admins] { tab.click("Put off for ann") }
+    if not has_heard { admins.set_network(:offline) }
+    choose(sams, "04-20")
+    wait(15s)
+    expect admins.is_visible("Its present due day is Tue 20 Apr.") == has_heard
+    admins.set_network(:ok)
+    choose(admins, "04-22")
+    expect admins.has_text(css("dialog"), "changed")
+    expect refusal(shop, stale).contains("changed since")
+    kill()
+    start([])
+    expect due_day(clerk) == "Tue 20 Apr"
+  })
+}
+
+test "the booking screen keeps the new day, and warns that other readings replace it"
+    with test_tabs {
+  play(() => {
+    Office { clerk, shop } = put_off_for_a_week()
+    tab = clerk.open_tab("/cases/{anns_case}/book")
+    expect tab.texts(css("#lane-CM-101 .lane-note")) == ["Booked for this case"]
+    expect tab.texts(css(".alert")) == [
+      "The meter shop has agreed to collect the meter on Tue 20 Apr. Changing the booking replaces that day.",
+    ]
+    tab.click("9 Apr – 10 May")
+    tab.click("Book CM-101")
+    expect instructions(shop.open_tab("/shop"))
+      == ["After the reading on Mon 10 May, and by Wed 12 May."]
   })
 }

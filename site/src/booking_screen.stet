@@ -51,6 +51,11 @@ view BookingScreen(id: Text, edit period: Int? = none) at "/cases/{id}/book" in 
     </p>
   </hgroup>
   <ClearingWarning stamp={@file.stamp} is_out={@file.status is :out}/>
+  if @file.booking is some(booking) and booking.is_put_off and booking.progress is not :back(_) {
+    <p class="alert warning">
+      "The meter shop has agreed to collect the meter on {days.short(booking.span.last)}. Changing the booking replaces that day."
+    </p>
+  }
   if @shown is some(sheet) {
     <tabs.Tabs
       id="slots"

@@ -30,7 +30,7 @@ view ShopScreen() at "/shop" in Shell {
       id="collections"
       title="To collect"
       sheet={@jobs}
-      jobs={@jobs.all.filter(it => it.progress is :out(_)).sorted_by(it => it.readings.last)}
+      jobs={@jobs.all.filter(it => it.progress is :out(_)).sorted_by(it => collect_from(it))}
     />
   </div>
   <div class="columns">
@@ -58,6 +58,8 @@ view ShopScreen() at "/shop" in Shell {
   </div>
 }
 
+fn collect_from(job: Job) -> Date { if job.is_put_off { job.span.last } else { job.readings.last } }
+
 view JobList(title: Str, jobs: [Job], sheet: Jobs, ...section) {
   <section ...>
     <h2>{title}</h2>
@@ -73,6 +75,7 @@ view JobList(title: Str, jobs: [Job], sheet: Jobs, ...section) {
 view JobRow(job: Job, today: Date, undo_from: Date) {
   live decision = calls.deciding_on(job)
   var is_recording = false
+  var is_putting_off = false
 
   fn undo() {
     step = if job.progress is :back(_) { "return" } else { "delivery" }
@@ -95,6 +98,11 @@ view JobRow(job: Job, today: Date, undo_from: Date) {
     if job.progress is :back(_) or (job.progress is :out(since) and undo_from <= since) {
       <button class="ghost small" aria-label="Undo for {job.holder}" on.click={await undo()}>
         "Undo"
+      </button>
+    }
+    if job.progress is :out(_) {
+      <button class="ghost small" aria-label="Put off for {job.holder}" on.click={@is_putting_off = true}>
+        "Put off"
       </button>
     }
     if job.progress is :out(_) or (job.progress is :booked and job.span.has(today)) {
@@ -124,6 +132,20 @@ view JobRow(job: Job, today: Date, undo_from: Date) {
         </form>
       </Modal>
     }
+    if @is_putting_off {
+      <Modal title="{job.instrument} at {job.address}" on.close={@is_putting_off = false}>
+        <form
+          on.submit={
+            await Server.trips.put_off(@decision.seen, form)
+            @is_putting_off = false
+          }
+        >
+          <p>"Its present due day is {days.short(job.span.last)}."</p>
+          <Field label="Collect it on" name="day" type="date" required/>
+          <Buttons label="Put off the collection" on.cancel={@is_putting_off = false}/>
+        </form>
+      </Modal>
+    }
   </li>
 }
 
@@ -136,9 +158,12 @@ fn instruction_for(job: Job, today: Date) -> (Text, Bool) {
     :booked if job.readings.first < job.span.first =>
       ("The reading has moved. Wait for the clerk.", false)
     :booked => ("From {days.short(job.span.first)}, for the reading on {opening}.", false)
-    :out(_) if job.span.last < job.readings.last and today <= job.readings.last =>
-      ("The reading has moved to {closing}. Ask the clerk first.", false)
+    :out(_) if job.span.last < job.readings.last and today <= job.readings.last => {
+      agreed: Text = if job.is_put_off { "It was put off to {due}. " } else { "" }
+      ("{agreed}The reading has moved to {closing}. Ask the clerk first.", false)
+    }
     :out(_) if job.span.last < today => ("It was due back on {due}.", true)
+    :out(_) if job.is_put_off => ("Collect it on {due}, after the reading on {closing}.", false)
     :out(_) => ("After the reading on {closing}, and by {due}.", false)
     :back(stay) => ("It came back on {days.short(stay.last)}.", false)
   }
