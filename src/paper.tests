@@ -29,6 +29,7 @@ pub data Trip {
   progress: Progress,
   good_until: Date? = none,
   is_spoiled: Bool = false,
+  is_put_off: Bool = false,
 }
 
 pub data Card {
@@ -72,6 +73,7 @@ pub type Work =
   | withdraw(id: Text)
   | settle(id: Text)
   | deliver(id: Text, day: Date)
+  | put_off(id: Text, day: Date)
   | receive(id: Text, day: Date)
   | undo(id: Text)
   | move(round: Int, index: Int, day: Date)
@@ -298,6 +300,7 @@ pub fn Paper.allows(self, work: Work) -> Bool {
     :withdraw(id) => @card(id).status() is :requested | :booked | :back
     :settle(id) => @card(id).status() is :back and @trouble(@card(id)) is none
     :deliver(id, day) => @may_deliver(@card(id), day)
+    :put_off(id, day) => @may_put_off(id, day)
     :receive(id, day) => @card(id).trip?.progress is some(:out(since)) and since <= day <= @today
     :undo(id) => @card(id).closed is none and @may_undo(id)
     :move(number, index, day) => {
@@ -332,6 +335,16 @@ fn Paper.may_deliver(self, card: Card, day: Date) -> Bool {
     and @meter(trip.tag).done <= day
     and not @meter(trip.tag).is_faulty
     and was_in_the_shop
+}
+
+fn Paper.may_put_off(self, id: Str, day: Date) -> Bool {
+  trip = @card(id).trip else return false
+  if trip.progress is not :out(_) or day <= trip.span.last { return false }
+  extra_days = Span { first: later(trip.span.last, 1), last: day }
+  day.weekday() is 1..=5
+    and @today <= day <= later(@today, 30)
+    and day <= @meter(trip.tag).due
+    and not @trips(trip.tag, except: [id]).any(other => other.is_promised_in(extra_days))
 }
 
 fn Paper.may_undo(self, id: Str) -> Bool {
@@ -393,6 +406,10 @@ pub fn Paper.write_down(edit self, work: Work) {
     :deliver(id, day) => {
       @advance(id, :out(day))
       if @card(id).trip is some(trip) and @meter(trip.tag).mended.any(it => day < it) { @spoil(id) }
+    }
+    :put_off(id, day) => if edit @cards.get(id) is some(card) and edit card.trip is some(trip) {
+      trip.span = Span { ..trip.span, last: day }
+      trip.is_put_off = true
     }
     :receive(id, day) => if @card(id).trip?.progress is some(:out(first)) {
       @advance(id, :back(Span { first, last: day }))

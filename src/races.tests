@@ -3,13 +3,14 @@
 import calls { Edit, ExportCall, Seen }
 import tasks
 import server/scenarios
-import ../share/days { on }
-import ./account { joined }
+import ../share/days { on, span }
+import ./account { joined, signed_in }
 import ./batches { bo_is_locked }
 import ./entry { Clerks, two_bookings }
 import ./helpers {
   ann_has_a_meter, anns_case, crediting, home_of, staff_on, Office, book_for, booking, delivering,
-  file, job, listing, receiving, request_for, small_office, wait_until, withdrawing,
+  file, job, lending, listing, putting_off, receiving, request_for, small_office, wait_until,
+  withdrawing,
 }
 import ./main { play }
 import ./offers { Swap }
@@ -78,6 +79,36 @@ test "a clerk swaps a meter away as the shop delivers it" {
     expect file(clerk, anns).booking?.instrument == if is_swapped { "CM-102" } else { "CM-101" }
     expect file(clerk, bos).booking?.instrument == if is_swapped { "CM-101" } else { "CM-102" }
     expect file(clerk, bos).status == if is_swapped { :booked } else { :out }
+  })
+}
+
+test "a clerk books a meter's next days as the shop puts off collecting it" {
+  play(() => {
+    _ = ann_has_a_meter()
+    staff = staff_on("04-13")
+    Office { clerk, shop } = staff
+    _ = clerk.send(Server.households.add("100002", home_of("bo")))
+    bos = clerk.send(Server.requests.open("100002", request_for(2)))
+    bos_loan = lending(clerk, bos, "CM-101", span("05-06", "06-11"))
+    delay = putting_off(shop, anns_case, "05-06")
+    is_booked = simulate(only: [], () => does_clerk_win(staff, bos_loan, delay))
+    expect file(clerk, anns_case).booking?.span.last
+      == on(if is_booked { "04-13" } else { "05-06" })
+    expect file(clerk, bos).status == if is_booked { :booked } else { :requested }
+  })
+}
+
+test "an admin and the shop put off one collection to different days" {
+  play(() => {
+    _ = ann_has_a_meter()
+    (shop, admin) = (staff_on("04-13").shop, signed_in("admin"))
+    (admins, shops) =
+      (putting_off(admin, anns_case, "04-22"), putting_off(shop, anns_case, "04-20"))
+    staff = Office { clerk: copy admin, shop }
+    is_admins = simulate(only: [], () => does_clerk_win(staff, admins, shops))
+    expect file(admin, anns_case).booking?.span.last
+      == on(if is_admins { "04-22" } else { "04-20" })
+    expect admin.send(Server.cases.history(anns_case)).count(it => it.text.contains("Put off")) == 1
   })
 }
 

@@ -121,6 +121,7 @@ fn Run.send(self, work: Work) {
     :withdraw(id) => clerk.send(withdrawing(clerk, id))
     :settle(id) => clerk.send(Server.closing.settle(stamp(clerk, id), decision))
     :deliver(id, day) => shop.send(Server.trips.deliver(job(shop, id), day))
+    :put_off(id, day) => shop.send(Server.trips.put_off(job(shop, id), day))
     :receive(id, day) => shop.send(Server.trips.receive(job(shop, id), day))
     :undo(id) => shop.send(Server.trips.undo(job(shop, id)))
     :move(round, index, day) => {
@@ -167,8 +168,8 @@ fn Run.compare_lists(self) {
     expect shown.credit == if card.status() is :settled { decision.credit } else { 0 }
     expect jobs
         .first_where(it => it.case_id == shown.id)
-        .map(it => (it.instrument, it.span, it.progress))
-      == lent.map(it => (it.tag, it.span, it.progress))
+        .map(it => (it.instrument, it.span, it.progress, it.is_put_off))
+      == lent.map(it => (it.tag, it.span, it.progress, it.is_put_off))
     problem = problems.first_where(it => it.stamp.id == shown.id)
     expect problem?.trouble == @paper.trouble(card)
     for remedy in problem?.remedies else [] {

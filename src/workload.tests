@@ -59,6 +59,8 @@ table Job       | days_in_ten: Int {
   new_period    | 2
   needed_days   | 10
   delivery      | 9
+  going_away    | 1
+  nobody_home   | 3
   collection    | 3
   early_return  | 1
   undo          | 2
@@ -92,6 +94,8 @@ fn draw(paper: Paper, kind: Job, edit dice: random.Rng) -> Work? {
         .first_where(it => not paper.homes_hurt_by(it).is_empty())
     }
     :delivery => :deliver(try id, recently)
+    :going_away | :nobody_home =>
+      :put_off(try id, later(paper.today, dice.below(if dice.below(4) == 0 { 35 } else { 8 }) - 1))
     :collection | :early_return => :receive(try id, recently)
     :undo => :undo(try id)
     :finding => :settle(try id)
@@ -118,7 +122,8 @@ fn calls_for(paper: Paper, card: Card, kind: Job) -> Bool {
     :first_booking => card.trip is none
     :remedy => paper.trouble(card) is not none
     :delivery | :early_return | :undo => card.trip is not none
-    :new_period => card.status() is :out
+    :new_period | :going_away => card.status() is :out
+    :nobody_home => paper.trouble(card) is some(:overdue)
     :collection => card.status() is :out and paper.readings_of(card).last <= paper.today
     else => true
   }
@@ -137,6 +142,8 @@ fn describe(paper: Paper, work: Work) -> Text {
     :withdraw(_) => "withdrawal"
     :settle(_) => "finding"
     :deliver(_, _) => "delivery"
+    :put_off(id, _) if paper.trouble(paper.card(id)) is some(:overdue) => "putting off when overdue"
+    :put_off(_, _) => "putting off"
     :receive(id, day) if paper.card(id).trip is some(trip) and trip.span.last < day => "late return"
     :receive(_, _) => "return"
     :undo(id) => "undo when {paper.card(id).status().name}"
@@ -182,6 +189,8 @@ test "the drawn weeks have every kind of work and of trouble, several times each
     "withdrawal",
     "finding",
     "delivery",
+    "putting off",
+    "putting off when overdue",
     "return",
     "late return",
     "undo when out",
