@@ -18,7 +18,7 @@ pub data Loan {
   span: Span,
   progress: Progress = :booked,
   lapsed_after: Date? = none,  // its calibration date, if it came back later than that
-  misreading: Text? = none,    // the fault, if its meter wasn't measuring correctly
+  misreading: Text? = none,  // the fault, if its meter wasn't measuring correctly
   is_put_off: Bool = false,  // whether the shop has agreed to collect it on the last of those days
 }
 

@@ -12,6 +12,7 @@ import ./loan { Loan, Progress }
 import ./office
 import ./promises
 import ./records { Calibration }
+import ./roles { Role }
 import ./state { State }
 
 // A loan as the shop sees it.
@@ -125,6 +126,35 @@ export mutation put_off(
   seen: Seen<Job>,
   day: Date,
 ) {
+  spec id = seen.value.case_id
+  spec today = office.today(now, zone)
+  claim if succeeds {
+    user.role >= Role.admin.rank() or Role.shop.rank() <= user.role < Role.clerk.rank()
+  }
+
+  // Only the due day changes, from the one that was shown to the one that was chosen.
+  claim if succeeds {
+    (old db.loans).row(id) is some(was)
+      and was.progress is :out(_)
+      and was.span.last == seen.value.span.last
+      and is_a_new_day(day, was.span.last, today)
+      and db.loans.row(id) is some(next)
+      and (next.span.first, next.span.last) == (was.span.first, day)
+      and next == (Loan { ..was, span: next.span, is_put_off: true })
+  }
+
+  // The cases have the readings and the holds.
+  claim db.loans.differs_only_at(old db.loans, id) and identical(db.rounds, old db.rounds)
+  claim identical(db.cases, old db.cases) and identical(db.entries, old db.entries)
+  claim if fails { identical(db, old db) } else { db.history.size() == (old db.history).size() + 1 }
+
+  // It never leaves the loan overdue, or costs it a reading that it would have been there for.
+  claim every readings: Span {
+    if succeeds and (old db.loans).row(id) is some(was) and db.loans.row(id) is some(next) {
+      not next.is_overdue(today) and if was.is_there_for(readings) { next.is_there_for(readings) }
+    }
+  }
+
   job = unchanged(db, user, seen)
   by = office.signature(db, user, now, zone)
   loan = db.loans.get(job.case_id) else panic("a job has a loan")
@@ -145,6 +175,8 @@ export mutation put_off(
 const max_days_ahead = 30
 
 fn check_is_a_new_day(day: Date, due: Date, today: Date) {
+  claim succeeds == is_a_new_day(day, due, today)
+
   latest = days.plus(today, max_days_ahead)
   if day < today { refuse_day("That day has already passed.") }
   if day <= due {
@@ -158,8 +190,14 @@ fn check_is_a_new_day(day: Date, due: Date, today: Date) {
   if not days.is_working(day) { refuse_day("Choose a working day, from Monday to Friday.") }
 }
 
+spec fn is_a_new_day(day: Date, due: Date, today: Date) -> Bool {
+  day.weekday() <= 5 and due < day and 0 <= day.day_number() - today.day_number() <= 30
+}
+
 // A fault is no obstacle, since the meter is at the home either way.
 fn check_can_stay(db: State, id: Str, loan: Loan) {
+  claim succeeds == (promises.is_in_date(db, loan) and promises.is_clear(db, id, loan))
+
   tag = loan.instrument
   if not promises.is_in_date(db, loan) {
     refuse_day("{tag} is only calibrated until {days.short(calibration_of(db, tag).due)}.")

@@ -109,8 +109,7 @@ fn next_step(file: CaseFile) -> Text {
     :out(_) if file.today <= file.period.first =>
       "Read both meters on {opening}, and again on {closing}."
     :out(_) if file.today <= file.period.last => "Read both meters on {closing}. The check meter is due back by {days.short(booking.span.last)}."
-    :out(_) if booking.is_put_off and file.today <= booking.span.last =>
-      "Both reading days have passed, and the meter shop will collect the check meter on {days.short(booking.span.last)}."
+    :out(_) if booking.is_put_off and file.today <= booking.span.last => "Both reading days have passed, and the meter shop will collect the check meter on {days.short(booking.span.last)}."
     :out(_) => "Both reading days have passed, and the meter shop will collect the check meter."
     :back(_) => "The check meter is back, and a clerk will compare the two meters."
   }

@@ -58,7 +58,9 @@ view ShopScreen() at "/shop" in Shell {
   </div>
 }
 
-fn collect_from(job: Job) -> Date { if job.is_put_off { job.span.last } else { job.readings.last } }
+fn collect_from(job: Job) -> Date {
+  if job.is_put_off { job.span.last } else { job.readings.last }
+}
 
 view JobList(title: Str, jobs: [Job], sheet: Jobs, ...section) {
   <section ...>
@@ -101,7 +103,11 @@ view JobRow(job: Job, today: Date, undo_from: Date) {
       </button>
     }
     if job.progress is :out(_) {
-      <button class="ghost small" aria-label="Put off for {job.holder}" on.click={@is_putting_off = true}>
+      <button
+        class="ghost small"
+        aria-label="Put off for {job.holder}"
+        on.click={@is_putting_off = true}
+      >
         "Put off"
       </button>
     }
