@@ -245,6 +245,20 @@ test "a meter that's in doubt can be put off, and stays in doubt" {
   })
 }
 
+test "it's put off once, even if the server crashes or its disk fails" {
+  play(() => {
+    Office { clerk, shop } = nobody_is_home("04-13")
+    (sam, call) =
+      (shop.with_header("idempotency-key", "later"), putting_off(shop, anns_case, "04-20"))
+    line_count = history(clerk).size
+    _ = simulate(() => sam.post_call(call))
+    sam.send(call)
+    kill()
+    start([])
+    expect due_day(clerk) == "Tue 20 Apr" and history(clerk).size == line_count + 1
+  })
+}
+
 // ## The screens
 
 fn choose(tab: BrowserTab, day: Str) {
