@@ -4,7 +4,7 @@ A billing office's catalog of check meters. When a customer disputes an electric
 
 - **Customers** request a slot, follow their case and enter readings.
 - **Clerks** book by account, move reading days, lengthen or swap the loans that a move leaves short, close cases with both meters side by side, and take each hold, release and credit to the billing system in batches.
-- **The meter shop** records deliveries, returns, calibrations and faults.
+- **The meter shop** records deliveries, returns, calibrations and faults, and puts off a collection when nobody's home.
 
 [NOTES.md](NOTES.md) has the rules and the open questions. The app isn't connected to the billing system. On the **Billing** screen a clerk makes a batch, downloads its file, loads that into billing, and then confirms what billing accepted. It sends mail only for signing in.
 
@@ -16,7 +16,9 @@ Three protections are only as good as what the office enters:
 - **Keeping an earlier customer's cases from a new one relies on the clerk's answer.** When she changes the email of an account that has cases, she says "same customer" or "new customer". If she wrongly says it's the same one, the new address sees their cases. Edits from before the app asked count as the same customer.
 - **Keeping a clerk or an admin off their own account goes by email alone.** The app can't tell that an account is theirs if it has another address on file, or none.
 
-A clerk is asked before she books the days that a short loan needs on its own meter. **She isn't asked before she books a spare meter that it could have used,** even the last one.
+A clerk is asked before she books the days that a short loan needs on its own meter. **She isn't asked before she books a spare meter that it could have used,** even the last one. Nor is the shop asked before it puts off a collection into a short loan's days.
+
+**A collection can't be put off into another home's booking, or past the meter's calibration date.** A clerk can move the booking first. A meter whose calibration runs out at a home stays overdue until it's collected.
 
 ## Starting it
 
@@ -34,7 +36,7 @@ Each of these is checked before a change is saved. It's also proved that no muta
 - No instrument is promised to two homes for one day, is out at two homes, or is promised past its calibration date.
 - The disputed amount is on hold exactly while a case is open and has a loan. A hold's amount and date never change, and a waiting request can't be settled.
 - No case is closed with a finding while its meter is out of service, or on a loan whose meter the shop found wasn't measuring correctly. That word stays on the loan until a clerk books again.
-- Nobody books for, credits or edits an account that has their own email on file.
+- Nobody books for, credits or edits an account that has their own email on file, and an admin can't put off its collection.
 - A closed case, its loan and its history never change. Once it's marked as an earlier customer's, it stays so. The name that it was closed with is saved for the catalog.
 - Each hold that starts or ends, and each credit above zero, gets one entry for its amount. Nothing else makes an entry, and what one says never changes.
 - An entry is waiting or in the unconfirmed batch until it's posted. It's posted once, and never ahead of an earlier entry on its account.
@@ -42,7 +44,7 @@ Each of these is checked before a change is saved. It's also proved that no muta
 - Only a clerk or an admin makes or confirms a batch, and never one with an entry on an account that has their own email on file.
 - An account has one open case at most, and keeps its round and supply while it does.
 - A case, its loan and its history are saved under its account.
-- Only a clerk books or settles, or changes a round or an account. Only the shop records a trip or changes an instrument. An admin can do both jobs. A customer changes only their own case, and ends a booking only by withdrawing before delivery.
+- Only a clerk books or settles, or changes a round or an account. Only the shop records a trip, puts off a collection or changes an instrument. An admin can do both jobs. A customer changes only their own case, and ends a booking only by withdrawing before delivery.
 
 The checks on promises, holds and a case's changes are proved to refuse just what breaks their rules (src/promises.stet, src/holds.stet). Those on entries are proved to keep them all, numbered with no gaps and posted in order (src/postings.stet). The others are tested by breaking them. These proofs stop in three places:
 
@@ -66,6 +68,7 @@ Five more rules are proved of every mutation but loading the sample. They aren't
 | A swap that's offered frees the instrument, by giving one booking whose meter isn't due to have left a free one of the same kind. An instrument isn't called blocked if one swap would free it | Which swap is picked, if there are several |
 | A booking is refused unless it comes with the names of all the homes that were found to need its days | Finding those homes, and that the page asks the clerk first |
 | A booking is the one that was chosen, and covers two readings in a row. It changes no other hold, and no other loan but for a swapped one's instrument. A refused booking changes nothing | That other refusals, crashes and lost replies leave nothing half saved |
+| A collection is only put off while the meter is at the home, from the due day that was shown to a later working day, from today to 30 days on. That changes only the due day, and no reading, hold, entry or other loan. It leaves the loan not overdue, and still there for any reading that it covered. A refusal changes nothing | That a good day is accepted, what the history's line says, and that the screens give the new day |
 | A move puts that one reading on the new day, and changes no loan or hold. The desk lists every open case whose loan misses a reading, or whose figures are in doubt. The preview lists exactly the open cases' loans on that reading that wouldn't be there for its new day | That the desk lists nothing else without cause, the order of both lists, and which reading a preview names |
 | A loan is given a trouble exactly when it has one, and the one that's named is true. Each remedy passes the check that a booking gets | That a remedy is found if there is one, and that keeping a meter that misread isn't offered as one |
 | Putting back a meter that wasn't measuring correctly spoils exactly the open cases' loans that it's out on or back from. Putting back one that was changes no loan | That the desk shows the shop's words, and a customer's screen doesn't |
@@ -81,11 +84,11 @@ Five more rules are proved of every mutation but loading the sample. They aren't
 
 A server that refused everything would keep most of those claims, so that valid work is accepted is tested:
 
-- src/weeks.tests runs sixteen drawn spells of eight weeks, in which seven homes share four meters, with swaps, moved readings, late returns, undone trips, calibrations, faults, batches, rejections and restarts. The server has to accept and refuse just what a plain model does (src/paper.tests), and to show the same offers, loans, holds, troubles, catalog, entries and files. No booking may take away a short loan's days without naming its home. A model of billing loads each file, must never get a line twice or out of turn, and has to hold the posted total.
+- src/weeks.tests runs sixteen drawn spells of eight weeks, in which seven homes share four meters, with swaps, moved readings, late returns, collections that are put off, undone trips, calibrations, faults, batches, rejections and restarts. The server has to accept and refuse just what a plain model does (src/paper.tests), and to show the same offers, loans, holds, troubles, catalog, entries and files. No booking may take away a short loan's days without naming its home. A model of billing loads each file, must never get a line twice or out of turn, and has to hold the posted total.
 - src/case_actions.tests tries every action on a case, by every kind of person, in every status. It also tests that each change stops a decision from a stale screen, and bounds what a customer can save in a day.
 - src/new_customer.tests draws runs of cases and edits to an account, and checks who sees which.
 - src/before_entries.tests starts on data that the last release without entries saved.
-- Clerks race each other, the shop and a customer in src/bookings.tests and src/races.tests, in only 4 to 20 orders each.
+- Clerks race each other, the shop and a customer, and the shop races an admin, in src/bookings.tests and src/races.tests, in only 4 to 20 orders each.
 
 Nothing about the page is proved. Its tests read back its figures and lists, and measure the bars that it draws.
 
