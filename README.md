@@ -30,12 +30,14 @@ Open http://127.0.0.1:8081, sign in as that admin, and press **Load the sample o
 
 ## What's proved, and what's tested
 
-### Every change
-Each of these is checked before a change is saved. It's also proved that no mutation breaks one, so a change that has been accepted isn't then rejected by them (src/state.stet).
+The proofs are about what the server saves and answers. They don't show that it answers in time, and with several hundred meters the desk may not ([REVIEWS.md](REVIEWS.md)).
 
-- No instrument is promised to two homes for one day, is out at two homes, or is promised past its calibration date.
+### Every change
+Each of these rules is checked before a change is saved. It's also proved that the app never tries to save a change that would fail one of those checks (src/state.stet).
+
+- No instrument is promised to two homes for one day, is out at two homes, or is promised past its calibration date. An overdue one can still be at a home during the next booking, or past that date.
 - The disputed amount is on hold exactly while a case is open and has a loan. A hold's amount and date never change, and a waiting request can't be settled.
-- No case is closed with a finding while its meter is out of service, or on a loan whose meter the shop found wasn't measuring correctly. That word stays on the loan until a clerk books again.
+- No case is closed with a finding while its meter is out of service, or on a loan whose meter the shop found wasn't measuring correctly. The loan stays marked until a clerk books again.
 - Nobody books for, credits or edits an account that has their own email on file, and an admin can't put off its collection.
 - A closed case, its loan and its history never change. Once it's marked as an earlier customer's, it stays so. The name that it was closed with is saved for the catalog.
 - Each hold that starts or ends, and each credit above zero, gets one entry for its amount. Nothing else makes an entry, and what one says never changes.
@@ -46,41 +48,41 @@ Each of these is checked before a change is saved. It's also proved that no muta
 - A case, its loan and its history are saved under its account.
 - Only a clerk books or settles, or changes a round or an account. Only the shop records a trip, puts off a collection or changes an instrument. An admin can do both jobs. A customer changes only their own case, and ends a booking only by withdrawing before delivery.
 
-The checks on promises, holds and a case's changes are proved to refuse just what breaks their rules (src/promises.stet, src/holds.stet). Those on entries are proved to keep them all, numbered with no gaps and posted in order (src/postings.stet). The others are tested by breaking them. These proofs stop in three places:
+A check could itself be wrong. Those on promises, holds and a case's changes are proved to refuse just what breaks their rules (src/promises.stet, src/holds.stet). Those on entries are proved to keep every entry, numbered with no gaps and posted in order (src/postings.stet). The other checks are only tested, by breaking each rule. The proofs stop in three places:
 
 - **Loading the sample** skips them. Its data is fixed, and still has to pass the checks.
 - **Rows that the sample or an earlier release saved** are taken to be valid. A start tests their promises, but not their cases, holds or entries.
 - **A panic isn't ruled out.** One saves nothing, and shows "Something went wrong." That a new case's, entry's or batch's number is unused is checked that way on every call.
 
-Five more rules are proved of every mutation but loading the sample. They aren't checked as a change is saved, so an earlier release's rows may break them.
+Five more rules are proved of every change but loading the sample. They aren't checked as a change is saved, so an earlier release's rows may break them.
 
-- An open case's returned loan agrees with the certificate that its meter went out under, even if that's corrected later. That a newer certificate leaves the loan alone is only tested.
+- A returned loan notes whether its meter's calibration ran out at the home. While the case is open, that agrees with the certificate that the meter went out under, even if it's corrected later. That a newer certificate leaves the loan alone is only tested.
 - An instrument's calibration isn't dated between a loan's delivery and its return. That's only tested for a loan that has been replaced by lending again.
-- An open case that gives up an instrument keeps none of its readings.
-- An open case's loan can't give a finding if it was delivered before the day that its meter was last put back as not having measured correctly, whichever was entered first.
+- An open case keeps none of its readings if its booking is canceled or it's given a different instrument. That lending the same one again clears them is only tested.
+- An open case's loan can't give a finding if it was delivered before the day that its meter was last put back in service as not having measured correctly, whichever was entered first.
 - A case's hold and its credit move by just what its new entries say. The Billing screen works out the posted total as the amount on hold less the unposted total, so the two add up by construction. That this is also what billing was sent is only tested.
 
 ### Answers
 | Proved | Only tested |
 |-|-|
 | A loan needs two working days before its opening reading and two after its closing one. A request's slots are the first four periods with time for that, and a booking is offered its own while there's time. A meter that's at a home is given a slot for each earlier period that it could still test | Which day it is in the office's time zone |
-| An instrument is called free exactly when it suits the supply, is in service and calibrated, and is neither promised for those days nor overdue. The one exception is a delivered loan going back to an earlier period, within days that it already has | That the catalog and a customer's list of slots ask about every instrument, which later periods a loan that's under way may have, and that putting one back keeps its readings |
+| An instrument is called free exactly when it suits the supply, is in service and calibrated, and no other case has it for those days or has it overdue. A case's own loan is never in its way, even an overdue one. The one exception is a delivered loan going back to an earlier period | That going back stays within the days that the loan already has, and keeps its readings. That the catalog and a customer's list of slots ask about every instrument, and which later periods a loan that's under way may have |
 | A swap that's offered frees the instrument, by giving one booking whose meter isn't due to have left a free one of the same kind. An instrument isn't called blocked if one swap would free it | Which swap is picked, if there are several |
 | A booking is refused unless it comes with the names of all the homes that were found to need its days | Finding those homes, and that the page asks the clerk first |
-| A booking is the one that was chosen, and covers two readings in a row. It changes no other hold, and no other loan but for a swapped one's instrument. A refused booking changes nothing | That other refusals, crashes and lost replies leave nothing half saved |
+| A booking is the one that was chosen, and covers two readings in a row. It changes no other case or loan, except that a swapped one gets its new instrument and loses any readings. A refused booking changes nothing | That other refusals, crashes and lost replies leave nothing half saved |
 | A collection is only put off while the meter is at the home, from the due day that was shown to a later working day, from today to 30 days on. That changes only the due day, and no reading, hold, entry or other loan. It leaves the loan not overdue, and still there for any reading that it covered. A refusal changes nothing | That a good day is accepted, what the history's line says, and that the screens give the new day |
-| A move puts that one reading on the new day, and changes no loan or hold. The desk lists every open case whose loan misses a reading, or whose figures are in doubt. The preview lists exactly the open cases' loans on that reading that wouldn't be there for its new day | That the desk lists nothing else without cause, the order of both lists, and which reading a preview names |
-| A loan is given a trouble exactly when it has one, and the one that's named is true. Each remedy passes the check that a booking gets | That a remedy is found if there is one, and that keeping a meter that misread isn't offered as one |
-| Putting back a meter that wasn't measuring correctly spoils exactly the open cases' loans that it's out on or back from. Putting back one that was changes no loan | That the desk shows the shop's words, and a customer's screen doesn't |
-| A finding needs a meter that was in place and calibrated for both readings, by the shop's records. The credit is the clerk's, and no more than was held | When a trip or a calibration may be recorded or undone, and that an instrument's past stays don't overlap |
+| A move puts that one reading on the new day, and changes no loan or hold. The desk lists every open case whose loan misses a reading, or whose figures are in doubt. The preview lists exactly the open cases' loans on that reading that wouldn't be there for its new day | That the desk also lists late trips and bookings of faulty meters, and nothing without cause. The order of both lists, and which reading a preview names |
+| A loan is said to need attention exactly when it does, and the reason that's given is true. Each remedy is a booking that's on offer for that case | That a remedy is found if there is one, and that keeping a meter that misread isn't offered as one |
+| When the shop puts a meter back in service as not having measured correctly, that marks exactly the open cases' loans that it's out on or back from. If it was measuring correctly, no loan changes | That the desk shows the shop's words, and a customer's screen doesn't |
+| A finding needs a meter that was in place and calibrated for both readings, by the shop's records. The credit is the clerk's, and no more than was held | That the figures saved are the ones that she entered, when a trip or a calibration may be recorded or undone, and that an instrument's past stays don't overlap |
 | A billing meter is called high or low exactly when it's out by over 2% and over 1 kWh | Subtracting the readings, which ones a customer may enter, and the words that explain a finding |
 | Closing or withdrawing a case saves the reading days that it had | That it saves its name and address too, and that the case's screens go on showing them all. Cases that the first release withdrew still follow their round's days |
 | A batch takes every waiting entry that isn't on its maker's account, and no other. A clerk who has one to send is refused only while a batch is unconfirmed | What its file says, the order of its lines, an entry's day and name, and that an empty batch is refused |
 | Confirming puts the listed accounts' entries back to wait, posts the batch's others, saves the reasons and changes no other entry. A refusal changes nothing | That a good answer is accepted, that the page asks first, and what the desk and a case show of the entries |
 | A batch's file opens only for a clerk or an admin | That no other reply tells a customer or the shop of a batch or a reason |
-| A case, its history or an entry opens only for a clerk, an admin, or the person whose email is on its account, unless it's marked as an earlier customer's. The compiler checks that no query or mutation has another way in. Anyone else who names a case or an account in one of a customer's nine calls gets the same refusal, whether or not it exists (src/privacy.stet) | That a person has confirmed the address that they're known by, and that no other reply tells a neighbor of a case, or tells the shop its complaint, amount or readings |
+| A case, its history or an entry opens only for a clerk, an admin, or the person whose email is on its account. An earlier customer's opens only for a clerk or an admin. The compiler checks that no query or mutation has another way in. Anyone else who names a case or an account in one of a customer's nine calls gets the same refusal, whether or not it exists (src/privacy.stet) | That a person has confirmed the address that they're known by, and that no other reply tells a neighbor of a case, or tells the shop its complaint, amount or readings |
 | Saying "new customer" is refused while the account has an unposted entry. Once accepted, it marks all of that account's cases and no others. Editing an account opens none of its cases for another email, unless the clerk says "same customer" | That no other reply tells a new customer what an earlier case was about. Its number does show in theirs, as 100001-2 follows 100001-1 |
-| The test of whom a clerk may manage passes only customers | That disabling, enabling, withdrawing and inviting again all use it |
+| The check on whose sign-in a clerk may change allows only a customer's | That disabling, enabling, withdrawing an invitation and inviting again all make that check |
 
 A server that refused everything would keep most of those claims, so that valid work is accepted is tested:
 
