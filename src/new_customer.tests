@@ -7,8 +7,8 @@ import ./account { joined, signed_in }
 import ./batches { post_all }
 import ./entry { Rejection, close_both_cases, held_by, two_bookings }
 import ./helpers {
-  Office, ann_has_a_meter, anns_case, crediting, file, home_of, receiving, refusal, request_for,
-  small_office, staff_on, withdrawing,
+  Office, ann_has_a_meter, anns_case, book_for, crediting, file, home_of, receiving, refusal,
+  request_for, small_office, staff_on, withdrawing,
 }
 import ./households { Details, Tenancy }
 import ./main { play }
@@ -129,6 +129,89 @@ test "a new customer waits until the last one's entries are posted, and sees non
     expect joined("cy").send(Server.cases.entries(anns_case)) fails e and e.kind is :not_found
     diaries = signed_in("sam").send(Server.catalog.chart(0)).diaries
     expect diaries[0].entries.map(it => it.holder) == ["Ann Lee"]
+  })
+}
+
+// ## A change of name
+
+const say_whose = "The name has changed, so say whether this is the same customer or a new one."
+
+fn unlisted(holder: Str) -> Details { Details { ..held_by("ann", holder), email: none } }
+
+test "a new tenant who gives her email later doesn't get the last tenant's case" {
+  play(() => {
+    (clerk, dee) = (small_office().clerk, joined("dee"))
+    _ = clerk.send(Server.households.add("100009", unlisted("Old Tenant")))
+    clerk.send(withdrawing(clerk, clerk.send(Server.requests.open("100009", request_for(0)))))
+    before = clerk.send(Server.overviews.one("100009"))
+    moving_in = Edit.of(unlisted("Old Tenant"), unlisted("Dee"))
+    expect refusal(clerk, Server.households.update("100009", moving_in, none)) == say_whose
+    expect clerk.send(Server.overviews.one("100009")) == before
+
+    _ = clerk.send(Server.households.update("100009", moving_in, :new_customer))
+    expect book_for(clerk, "100009", "CM-101", 0) == "100009-2"
+    listed = Details { ..unlisted("Dee"), email: Email.read("dee@example.com") }
+    adding_email = Edit.of(unlisted("Dee"), listed)
+    _ = clerk.send(Server.households.update("100009", adding_email, :same_customer))
+    expect dee.send(Server.overviews.mine()).map(it => (it.open?.stamp.id, it.closed.size))
+      == [(some("100009-2"), 0)]
+    (hidden, missing) =
+      (dee.post_call(Server.cases.one("100009-1")), dee.post_call(Server.cases.one("100009-9")))
+    expect (hidden.status(), hidden.body) == (missing.status(), missing.body)
+  })
+}
+
+test "the last tenant's email has to go, so she sees nothing of the new one's case" with test_tabs {
+  play(() => {
+    (clerk, ann) = (small_office().clerk, joined("ann"))
+    tab = clerk.open_tab("/accounts/100001")
+    tab.click("Edit account")
+    tab.type("Holder's name", "Dee")
+    tab.click("Save")
+    expect tab.has_text(css("dialog"), say_whose)
+
+    tab.click("New customer")
+    for address in ["ann@example.com", "Ann@Example.com"] {
+      tab.type("Email on file", address)
+      tab.click("Save")
+      expect tab.has_text(css("dialog"), "That's the last customer's email.")
+      expect clerk.send(Server.overviews.one("100001")).household.details == home_of("ann")
+    }
+
+    tab.type("Email on file", "")
+    tab.click("Save")
+    expect tab.count(css("dialog")) == 0 and tab.texts(css("h1")) == ["Dee"]
+    _ = book_for(clerk, "100001", "CM-101", 0)
+    expect ann.send(Server.overviews.mine()).is_empty() and cases_shown_to(ann, 1).is_empty()
+    expect ann.post_call(withdrawing(clerk, "100001-1")).status() == 404
+  })
+}
+
+test "a customer keeps her open case when her name's spelling is corrected" {
+  play(() => {
+    change = Edit.of(home_of("ann"), held_by("ann", "Anne"))
+    _ = ann_has_a_meter().clerk.send(Server.households.update("100001", change, :same_customer))
+    expect cases_shown_to(joined("ann"), 1) == [anns_case]
+  })
+}
+
+test "a new customer can have the same name and email as the last" {
+  play(() => {
+    (clerk, ann) = (small_office().clerk, joined("ann"))
+    ann.send(withdrawing(ann, ann.send(Server.requests.open("100001", request_for(0)))))
+    _ = clerk.send(changing_email("ann", "ann", :new_customer))
+    expect cases_shown_to(ann, 1).is_empty()
+  })
+}
+
+test "an address needs no answer, and nor does a name that has no cases and no email" {
+  play(() => {
+    clerk = ann_has_a_meter().clerk
+    moved = Details { ..home_of("ann"), address: "2 High Street" }
+    _ = clerk.send(Server.households.update("100001", Edit.of(home_of("ann"), moved), none))
+    _ = clerk.send(Server.households.add("100009", unlisted("Old Tenant")))
+    renaming = Edit.of(unlisted("Old Tenant"), unlisted("Dee"))
+    expect clerk.send(Server.households.update("100009", renaming, none)).holder == "Dee"
   })
 }
 
