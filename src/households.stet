@@ -63,13 +63,21 @@ export mutation update(
     }
   }
 
-  // No case comes to open for another address unless she has said that it's the same customer's.
+  spec was = (old db.accounts).row(number)
+
+  // No case passes to another name or email unless she has said that it's the same customer's.
   claim every id: Text {
     if succeeds
         and db.cases.row(id)?.owner == number
-        and db.accounts.row(number)?.email != (old db.accounts).row(number)?.email {
+        and db.accounts.row(number) is some(next)
+        and (next.holder != was?.holder or next.email != was?.email) {
       tenancy is some(:same_customer) or db.earlier_cases.has(id)
     }
+  }
+
+  // Nor can whoever signs in for one name go on to read the cases of another.
+  claim if succeeds and was?.email is some(on_file) and db.accounts.row(number)?.email == on_file {
+    db.accounts.row(number)?.holder == was?.holder or tenancy is some(:same_customer)
   }
 
   // The last customer's hold or credit can't land on a new one's bill.

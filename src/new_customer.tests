@@ -218,21 +218,23 @@ test "an address needs no answer, and nor does a name that has no cases and no e
 // ## Any run of edits and cases
 
 type Address = ann | bo | blank
-type Step = open | withdraw | edit_account(Address, Tenancy?) | restart
+type Tenant = ann | bo
+type Step = open | withdraw | edit_account(Tenant, Address, Tenancy?) | restart
 type Steps = List<Step> where it.size <= 12
 
 // What a clerk would remember of the account. `customers` has the number of the customer who had
 // each case, and `customer` is the present one's.
 data Memory {
+  holder: Tenant = :ann,
   address: Address = :ann,
   customer: Int = 0,
   customers: List<Int> = [],
   is_open: Bool = false,
 }
 
-fn details_with(address: Address) -> Details {
+fn details_with(holder: Tenant, address: Address) -> Details {
   on_file = if address is :blank { none } else { Email.read("{address.name}@example.com") }
-  Details { ..home_of("ann"), email: on_file }
+  Details { ..home_of("ann"), holder: holder.name, email: on_file }
 }
 
 fn Memory.take_step(edit self, clerk: TestClient, step: Step) {
@@ -246,17 +248,20 @@ fn Memory.take_step(edit self, clerk: TestClient, step: Step) {
       clerk.send(withdrawing(clerk, "100001-{@customers.size}"))
       @is_open = false
     }
-    :edit_account(address, answer) => {
+    :edit_account(holder, address, answer) => {
       is_allowed = match answer {
-        none => address == @address or @customers.is_empty()
+        none if holder == @holder => address == @address or @customers.is_empty()
+        none => @address is :blank and @customers.is_empty()
         some(:same_customer) => true
-        some(:new_customer) => not @is_open
+        some(:new_customer) =>
+          not @is_open and (holder == @holder or address != @address or address is :blank)
       }
 
-      change = Edit.of(details_with(@address), details_with(address))
+      change = Edit.of(details_with(@holder, @address), details_with(holder, address))
       status = clerk.post_call(Server.households.update("100001", change, answer)).status()
       expect status == if is_allowed { 200 } else { 400 }
       if not is_allowed { return }
+      @holder = holder
       @address = address
       if answer is some(:new_customer) { @customer += 1 }
     }
@@ -311,4 +316,42 @@ test "a customer sees all their own cases and no earlier customer's, whatever is
       expect clerk.send(Server.cases.list()).size == memory.customers.size
     }
   })
+}
+
+// This knows nothing of the rules. The clerk saves an edit with no answer if she can, and otherwise
+// with the true one. She may forget to take the last tenant's email off.
+test "no tenant reads another's case, if the clerk tells the truth whenever she's asked" {
+  set_time_limit(3m)
+  (first, second) = (each(Address.ann, :blank), each(Address.ann, :bo, :blank))
+  has_anns_case = each(false, true)
+  play(() => {
+    (clerk, ann, bo) = (small_office().clerk, joined("ann"), joined("bo"))
+    edit_truthfully(clerk, :ann, first)
+    var cases = List<(Text, Text)>()
+    if has_anns_case { cases.push(open_and_withdraw(clerk)) }
+    for address in [second, Address.bo] {
+      edit_truthfully(clerk, :bo, address)
+      cases.push(open_and_withdraw(clerk))
+      for (name, reader) in [("ann", ann), ("bo", bo)] {
+        expect cases_shown_to(reader, cases.size).all(id => cases.has((id, name)))
+      }
+    }
+
+    expect cases_shown_to(bo, cases.size) == cases.filter(it => it.1 == "bo").map(it => it.0)
+  })
+}
+
+fn edit_truthfully(clerk: TestClient, holder: Tenant, address: Address) {
+  saved = clerk.send(Server.overviews.one("100001")).household.details
+  change = Edit.of(saved, details_with(holder, address))
+  if clerk.post_call(Server.households.update("100001", change, none)).status() == 200 { return }
+  truth: Tenancy = if saved.holder == holder.name { :same_customer } else { :new_customer }
+  _ = clerk.post_call(Server.households.update("100001", change, truth))
+}
+
+// Returns the case's id, and whose it is.
+fn open_and_withdraw(clerk: TestClient) -> (Text, Text) {
+  id = clerk.send(Server.requests.open("100001", request_for(0)))
+  clerk.send(withdrawing(clerk, id))
+  (copy id, file(clerk, id).household.details.holder)
 }
