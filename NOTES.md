@@ -8,6 +8,7 @@
 
 ### Who may see and do what
 - A **customer** sees only their own accounts and cases. They request a slot, correct their request, enter readings and withdraw their case. They can't make or change a booking. They can end one only by withdrawing their own case, and never while its meter is at the home.
+- An account's cases never pass to another name or email, unless a clerk says "same customer".
 - A customer never sees an earlier customer's case. Once a clerk has said that an account has a new customer, its cases so far are for clerks and admins only, for good. To a customer they look like cases that don't exist.
 - `State.invariants` doesn't look inside cases, so the privacy claim in src/main.stet has no exception for it.
 - The **meter shop** sees the instruments, and the name, address and dates of each loan. It records deliveries, returns and calibrations, puts off collections, and takes instruments in and out of service. It never sees a complaint, an amount, a reading, an entry or a batch, and can't book.
@@ -87,7 +88,8 @@
 - A case is closed with a finding only after the meter has come back, having been in place and in calibration for both readings. Otherwise the clerk lends again, which keeps the hold and clears the readings. The catalog goes on drawing each earlier stay, as a returned loan.
 - A customer or a clerk can withdraw a case whenever its meter isn't at the home. That releases the hold with no credit, frees a booked instrument and takes its delivery off the shop's list. The history says who withdrew.
 - An account's round and supply can't change while it has an open case.
-- A clerk who adds, changes or removes the email of an account that has cases has to choose "same customer" or "new customer". She can also say that it has a new customer and leave the email as it is.
+- A clerk who adds, changes or removes the email of an account that has cases has to choose "same customer" or "new customer". So does one who changes the name, in any way, on an account that has cases or an email.
+- "New customer" is refused if it changes the name and leaves the old email on file. It's accepted if the name and the email both stay as they are.
 - An account's cases go on being numbered in order, so a new customer's first may be 100001-2. An earlier customer's history doesn't count toward their 30 lines.
 - A case shows each of its entries as "not yet on the bill", or with the day that its batch was confirmed. A hold from before there were entries isn't listed.
 - The desk gives the number of unposted entries and the oldest one's date. It lists each rejected account, with the latest reason, until the rejected entries are posted.

@@ -13,7 +13,7 @@ A billing office's catalog of check meters. When a customer disputes an electric
 Three protections are only as good as what the office enters:
 
 - **"Posted" relies on the clerk's word.** The app can't tell whether she loaded a batch's file, loaded it twice, or missed a rejection. Holds and credits from before there were entries count as posted, so finish copying those by hand when you upgrade.
-- **Keeping an earlier customer's cases from a new one relies on the clerk's answer.** When she changes the email of an account that has cases, she says "same customer" or "new customer". If she wrongly says it's the same one, the new address sees their cases. Edits from before the app asked count as the same customer.
+- **Keeping an earlier customer's cases from a new one relies on the clerk's answer.** When she changes the email of an account that has cases, or the name on one that has cases or an email, she says "same customer" or "new customer". If she wrongly says it's the same one, the email on file sees both people's cases. Changes of name or email from before the app asked count as the same customer.
 - **Keeping a clerk or an admin off their own account goes by email alone.** The app can't tell that an account is theirs if it has another address on file, or none.
 
 A clerk is asked before she books the days that a short loan needs on its own meter. **She isn't asked before she books a spare meter that it could have used,** even the last one. Nor is the shop asked before it puts off a collection into a short loan's days.
@@ -81,14 +81,14 @@ Five more rules are proved of every change but loading the sample. They aren't c
 | Confirming puts the listed accounts' entries back to wait, posts the batch's others, saves the reasons and changes no other entry. A refusal changes nothing | That a good answer is accepted, that the page asks first, and what the desk and a case show of the entries |
 | A batch's file opens only for a clerk or an admin | That no other reply tells a customer or the shop of a batch or a reason |
 | A case, its history or an entry opens only for a clerk, an admin, or the person whose email is on its account. An earlier customer's opens only for a clerk or an admin. The compiler checks that no query or mutation has another way in. Anyone else who names a case or an account in one of a customer's nine calls gets the same refusal, whether or not it exists (src/privacy.stet) | That a person has confirmed the address that they're known by, and that no other reply tells a neighbor of a case, or tells the shop its complaint, amount or readings |
-| Saying "new customer" is refused while the account has an unposted entry. Once accepted, it marks all of that account's cases and no others. Editing an account opens none of its cases for another email, unless the clerk says "same customer" | That no other reply tells a new customer what an earlier case was about. Its number does show in theirs, as 100001-2 follows 100001-1 |
+| Saying "new customer" is refused while the account has an unposted entry. Once accepted, it marks all of that account's cases and no others. Unless the clerk says "same customer", an edit passes none of an account's cases to another name or email, and never changes the name and leaves the old email on file | That no other reply tells a new customer what an earlier case was about. Its number does show in theirs, as 100001-2 follows 100001-1 |
 | The check on whose sign-in a clerk may change allows only a customer's | That disabling, enabling, withdrawing an invitation and inviting again all make that check |
 
 A server that refused everything would keep most of those claims, so that valid work is accepted is tested:
 
 - src/weeks.tests runs sixteen drawn spells of eight weeks, in which seven homes share four meters, with swaps, moved readings, late returns, collections that are put off, undone trips, calibrations, faults, batches, rejections and restarts. The server has to accept and refuse just what a plain model does (src/paper.tests), and to show the same offers, loans, holds, troubles, catalog, entries and files. No booking may take away a short loan's days without naming its home. A model of billing loads each file, must never get a line twice or out of turn, and has to hold the posted total.
 - src/case_actions.tests tries every action on a case, by every kind of person, in every status. It also tests that each change stops a decision from a stale screen, and bounds what a customer can save in a day.
-- src/new_customer.tests draws runs of cases and edits to an account, and checks who sees which.
+- src/new_customer.tests draws runs of cases and edits to an account's name and email, and checks who sees which.
 - src/before_entries.tests starts on data that the last release without entries saved.
 - Clerks race each other, the shop and a customer, and the shop races an admin, in src/bookings.tests and src/races.tests, in only 4 to 20 orders each.
 

@@ -36,7 +36,7 @@ pub fn post_all(clerk: TestClient) {
 
 fn rename_ann(clerk: TestClient, name: Str) {
   change = Edit.of(held_by("ann", "Ann Lee"), held_by("ann", name))
-  _ = clerk.send(Server.households.update("100001", change, none))
+  _ = clerk.send(Server.households.update("100001", change, :same_customer))
 }
 
 test "a clerk makes one batch of the waiting entries and downloads it, even if a reply is lost"
@@ -101,7 +101,7 @@ test "a hold that's made under a name with a space in front gets an apostrophe" 
   play(() => {
     clerk = small_office().clerk
     change = Edit.of(held_by("bo", "bo"), held_by("bo", " =Bo"))
-    _ = clerk.send(Server.households.update("100002", change, none))
+    _ = clerk.send(Server.households.update("100002", change, :same_customer))
     _ = book_for(clerk, "100002", "CM-101", 0)
     expect file_text(clerk, clerk.send(Server.batches.make()))
       == "{heading}1,2027-03-01,100002,100002-1,' =Bo,hold,120.50\r\n"

@@ -266,7 +266,7 @@ fn Scene.take_step(self, client: TestClient, step: Step) {
 
 fn edit_account(clerk: TestClient, edited: fn(Details) -> Details) {
   saved = clerk.send(Server.overviews.one("100001")).household.details
-  _ = clerk.send(Server.households.update("100001", Edit.of(saved, edited(saved)), none))
+  _ = clerk.send(Server.households.update("100001", Edit.of(saved, edited(saved)), :same_customer))
 }
 
 // A closed case on its own screen, in the list of cases and on its account. Only the days that its

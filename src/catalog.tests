@@ -68,7 +68,7 @@ test "a returned loan is still drawn once its case has been lent a meter again"
 fn rename(clerk: TestClient, from: Str, to: Str) {
   (was, next) =
     (Details { ..home_of("ann"), holder: from }, Details { ..home_of("ann"), holder: to })
-  _ = clerk.send(Server.households.update("100001", Edit.of(was, next), none))
+  _ = clerk.send(Server.households.update("100001", Edit.of(was, next), :same_customer))
 }
 
 fn names_drawn(shop: TestClient) -> List<Text> {

@@ -101,18 +101,32 @@ export mutation update(
     fail calls.invalid("The round and the supply can't change while case {id} is open.")
   }
 
-  if tenancy is none
-      and details.email_text() != saved.email
-      and not db.cases_of(number).is_empty() {
-    fail calls.invalid(
-      "The email has changed, so say whether this is the same customer or a new one.",
-      field: "tenancy",
-    )
-  }
-
+  check_tenancy(saved, details, tenancy, has_cases: not db.cases_of(number).is_empty())
   if tenancy is some(:new_customer) { hide_cases(edit db, number) }
   save(edit db, number, details)
   details
+}
+
+// A name matters even before there's a case, since the email on file would read the next one.
+fn check_tenancy(saved: Account, details: Details, tenancy: Tenancy?, has_cases: Bool) {
+  (is_renamed, has_email) = (details.holder != saved.holder, saved.email is not none)
+  keeps_email = details.email_text() == saved.email
+  match tenancy {
+    none if has_cases and not keeps_email => ask_whose("email")
+    none if is_renamed and (has_cases or has_email) => ask_whose("name")
+    some(:new_customer) if is_renamed and has_email and keeps_email => fail calls.invalid(
+      "The last customer's email is still on file. Remove or replace it, or they would see the new one's cases.",
+      field: "tenancy",
+    )
+    else => {}
+  }
+}
+
+fn ask_whose(changed: Str) {
+  fail calls.invalid(
+    "The {changed} has changed, so say whether this is the same customer or a new one.",
+    field: "tenancy",
+  )
 }
 
 fn hide_cases(edit db: State, number: Str) {

@@ -19,7 +19,7 @@ test "an account is the customer's whose email is on it, for as long as it is" {
     expect ann.send(Server.overviews.mine()).size == 1
     expect bo.send(Server.overviews.mine()).is_empty()
 
-    change = Edit.of(home_of("ann"), home_of("bo"))
+    change = Edit.of(home_of("ann"), Details { ..home_of("bo"), holder: "ann" })
     expect refusal(ann, Server.households.update("100001", change, none))
       == "Only a billing clerk can do that."
     _ = clerk.send(Server.households.update("100001", change, none))

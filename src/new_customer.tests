@@ -174,7 +174,7 @@ test "the last tenant's email has to go, so she sees nothing of the new one's ca
     for address in ["ann@example.com", "Ann@Example.com"] {
       tab.type("Email on file", address)
       tab.click("Save")
-      expect tab.has_text(css("dialog"), "That's the last customer's email.")
+      expect tab.has_text(css("dialog"), "The last customer's email is still on file.")
       expect clerk.send(Server.overviews.one("100001")).household.details == home_of("ann")
     }
 
@@ -322,7 +322,8 @@ test "a customer sees all their own cases and no earlier customer's, whatever is
 // with the true one. She may forget to take the last tenant's email off.
 test "no tenant reads another's case, if the clerk tells the truth whenever she's asked" {
   set_time_limit(3m)
-  (first, second) = (each(Address.ann, :blank), each(Address.ann, :bo, :blank))
+  first = each(Address.ann, :blank)
+  second = each(first, Address.bo, :blank)
   has_anns_case = each(false, true)
   play(() => {
     (clerk, ann, bo) = (small_office().clerk, joined("ann"), joined("bo"))

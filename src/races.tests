@@ -16,7 +16,7 @@ import ./main { play }
 import ./offers { Swap }
 import ./billing { Ledger }
 import ./cases
-import ./households
+import ./households { Details }
 import ./requests
 import ./trips
 import ./workshop
@@ -135,7 +135,7 @@ test "a customer opens a case as a clerk gives the account to a new one" {
   play(() => {
     (clerk, ann, bo) = (small_office().clerk, joined("ann"), joined("bo"))
     opening = Server.requests.open("100001", request_for(0))
-    change = Edit.of(home_of("ann"), home_of("bo"))
+    change = Edit.of(home_of("ann"), Details { ..home_of("bo"), holder: "ann" })
     handing_over = Server.households.update("100001", change, each(none, some(:new_customer)))
     statuses = simulate(only: [], () => tasks.map_index(2, i => {
       if i == 0 { ann.post_call(opening).status() } else { clerk.post_call(handing_over).status() }

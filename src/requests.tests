@@ -104,7 +104,9 @@ test "a closed case keeps the name and address that it was closed under" {
     clerk = small_office().clerk
     id = clerk.send(Server.requests.open("100001", request_for(0)))
     corrected = Details { ..home_of("ann"), holder: "Anne" }
-    _ = clerk.send(Server.households.update("100001", Edit.of(home_of("ann"), corrected), none))
+    _ = clerk.send(
+      Server.households.update("100001", Edit.of(home_of("ann"), corrected), :same_customer)
+    )
     clerk.send(withdrawing(clerk, id))
     _ = clerk.send(
       Server.households.update("100001", Edit.of(corrected, home_of("di")), :new_customer)

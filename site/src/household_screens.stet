@@ -111,7 +111,7 @@ view HouseholdEditor(household: Household, has_cases: Bool, on.close) {
       }
     >
       <DetailFields details={edit @draft}/>
-      if has_cases { <TenancyFields/> }
+      if has_cases or household.details.email is not none { <TenancyFields/> }
       <Buttons label="Save" on.cancel={on.close()}/>
     </form>
   </Modal>
@@ -128,7 +128,7 @@ view TenancyFields() {
       <input type="radio" name="tenancy" value="new_customer" data-never-store=""/>"New customer"
     </label>
     <small class="muted">
-      "Choose one if you change the email. The same customer keeps their cases. With a new one, the cases so far are only for the office, and that can't be undone."
+      "Choose one if you change the name or the email. The same customer keeps their cases. With a new one, the cases so far are only for the office, and that can't be undone."
     </small>
   </fieldset>
 }
