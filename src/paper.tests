@@ -260,6 +260,23 @@ pub fn Paper.trouble(self, card: Card) -> Trouble? {
   }
 }
 
+// The first three ways to keep its readings, or else the soonest later ones. Its own meter comes
+// first, and swaps last.
+pub fn Paper.remedies(self, id: Str) -> List<Choice> {
+  card = @card(id)
+  trip = card.trip else return []
+  if @trouble(card) is none | some(:overdue) { return [] }
+  if card.status() is :out and trip.is_spoiled { return [] }
+  ahead = @offers(id).filter(it => card.period <= it.slot.period)
+  soonest = ahead.filter(it => it.slot == ahead[0].slot)
+  others = soonest.filter(it => it.instrument != trip.tag)
+  var listed = soonest.filter(it => it.instrument == trip.tag)
+    + others.filter(it => it.swap is none)
+    + others.filter(it => it.swap is not none)
+  listed.truncate(3)
+  listed
+}
+
 // ## What billing is told
 
 pub fn Paper.slip(self, number: Int) -> Slip { @slips[number - 1] }

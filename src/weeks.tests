@@ -172,9 +172,7 @@ fn Run.compare_lists(self) {
       == lent.map(it => (it.tag, it.span, it.progress, it.is_put_off))
     problem = problems.first_where(it => it.stamp.id == shown.id)
     expect problem?.trouble == @paper.trouble(card)
-    for remedy in problem?.remedies else [] {
-      expect remedy == @paper.offer(shown.id, remedy.slot.period, remedy.instrument)
-    }
+    expect (problem?.remedies else []) == @paper.remedies(shown.id)
   }
 }
 

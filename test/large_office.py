@@ -128,6 +128,36 @@ def move_each_reading(office, tags_on_first_round):
         office.move(1, index, usual)
 
 
+def check_remedies(office, loan_count, needed):
+    problems = office.timed("desk/problems")
+    assert len(problems) == loan_count
+    for problem in problems:
+        assert [remedy["slot"]["needed"] for remedy in problem["remedies"]] == [needed] * 3, problem
+
+
+def search_the_whole_stock(office):
+    """A swap is hardest to find when there's none, or when only the last meter allows it."""
+    for round in range(1, 11):
+        office.move(round, 1, "04-13")
+    check_remedies(office, 1000, span("03-05", "04-15"))
+
+    # A faulty meter can't be given to another home, so nothing is free until the readings after next.
+    listings = [diary["listing"] for diary in office.call("catalog/chart", weeks=0)["diaries"]]
+    for listing in listings[:500]:
+        office.call("workshop/withdraw", seen=listing, fault="Cracked cover")
+    problems = office.timed("desk/problems")
+    assert [problem["remedies"][0]["slot"]["period"] for problem in problems] == [2] * 500 + [0] * 500
+
+    waiting = office.open_case("200000", round=1)
+    sheet = office.timed("planner/plan", id=waiting["id"])["sheets"][0]
+    assert all("blocked" in offer["verdict"] for offer in sheet["offers"])
+
+    office.call("bookings/cancel", seen=office.call("cases/one", id="100999-1")["stamp"])
+    check_remedies(office, 999, span("03-05", "04-15"))
+    sheet = office.timed("planner/plan", id=waiting["id"])["sheets"][0]
+    assert [offer["verdict"]["swap"]["to"] for offer in sheet["offers"][500:999]] == ["CM-999"] * 499
+
+
 with server():
     office = Office(meter_count=400, round_count=1)
     move_each_reading(office, office.tags)
@@ -135,3 +165,4 @@ with server():
 with server():
     office = Office(meter_count=1000, round_count=10)
     move_each_reading(office, office.tags[::10])
+    search_the_whole_stock(office)
