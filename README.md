@@ -26,11 +26,11 @@ A clerk is asked before she books the days that a short loan needs on its own me
 
 Open http://127.0.0.1:8081, sign in as that admin, and press **Load the sample office**. Invite clerks and the shop from **People**. To be a sample customer, create an account as ruth@example.com, who has a meter on loan, or omar@example.com, who has no case yet. With no mail settings, each code and invitation is printed in the terminal. Admins can demote or disable each other.
 
-`stet test` runs the tests, which need Node 22.15 or later, and Chromium for those that measure a timeline. `stet prove` runs the proofs. After changing a saved type, run `stet accept`.
+`stet test` runs the tests, which need Node 22.15 or later, and Chromium for those that measure a timeline. With `--scripts` it also runs the built server, which needs Python 3. `stet prove` runs the proofs. After changing a saved type, run `stet accept`.
 
 ## What's proved, and what's tested
 
-The proofs are about what the server saves and answers. They don't show that it answers in time, and with several hundred meters the desk may not ([REVIEWS.md](REVIEWS.md)).
+The proofs are about what the server saves and answers. That it answers in time is only tested. test/large_office.py books 1,000 meters, and gives the preview of a move, the desk and the booking screen five seconds each.
 
 ### Every change
 Each of these rules is checked before a change is saved. It's also proved that the app never tries to save a change that would fail one of those checks (src/state.stet).
@@ -66,7 +66,7 @@ Five more rules are proved of every change but loading the sample. They aren't c
 | Proved | Only tested |
 |-|-|
 | A loan needs two working days before its opening reading and two after its closing one. A request's slots are the first four periods with time for that, and a booking is offered its own while there's time. A meter that's at a home is given a slot for each earlier period that it could still test | Which day it is in the office's time zone |
-| An instrument is called free exactly when it suits the supply, is in service and calibrated, and no other case has it for those days or has it overdue. A case's own loan is never in its way, even an overdue one. The one exception is a delivered loan going back to an earlier period | That going back stays within the days that the loan already has, and keeps its readings. That the catalog and a customer's list of slots ask about every instrument, and which later periods a loan that's under way may have |
+| An instrument is called free exactly when it suits the supply, is in service and calibrated, and no other case has it for those days or has it overdue. A case's own loan is never in its way, even an overdue one. The one exception is a delivered loan going back to an earlier period | That going back stays within the days that the loan already has, and keeps its readings. That the catalog and a customer's list of slots ask about every instrument, that the desk and the booking screen go by the stock as it is in that call, and which later periods a loan that's under way may have |
 | A swap that's offered frees the instrument, by giving one booking whose meter isn't due to have left a free one of the same kind. An instrument isn't called blocked if one swap would free it | Which swap is picked, if there are several |
 | A booking is refused unless it comes with the names of all the homes that were found to need its days | Finding those homes, and that the page asks the clerk first |
 | A booking is the one that was chosen, and covers two readings in a row. It changes no other case or loan, except that a swapped one gets its new instrument and loses any readings. A refused booking changes nothing | That other refusals, crashes and lost replies leave nothing half saved |
@@ -86,7 +86,7 @@ Five more rules are proved of every change but loading the sample. They aren't c
 
 A server that refused everything would keep most of those claims, so that valid work is accepted is tested:
 
-- src/weeks.tests runs sixteen drawn spells of eight weeks, in which seven homes share four meters, with swaps, moved readings, late returns, collections that are put off, undone trips, calibrations, faults, batches, rejections and restarts. The server has to accept and refuse just what a plain model does (src/paper.tests), and to show the same offers, loans, holds, troubles, catalog, entries and files. No booking may take away a short loan's days without naming its home. A model of billing loads each file, must never get a line twice or out of turn, and has to hold the posted total.
+- src/weeks.tests runs sixteen drawn spells of eight weeks, in which seven homes share four meters, with swaps, moved readings, late returns, collections that are put off, undone trips, calibrations, faults, batches, rejections and restarts. The server has to accept and refuse just what a plain model does (src/paper.tests), and to show the same offers, loans, holds, troubles, remedies, catalog, entries and files. No booking may take away a short loan's days without naming its home. A model of billing loads each file, must never get a line twice or out of turn, and has to hold the posted total.
 - src/case_actions.tests tries every action on a case, by every kind of person, in every status. It also tests that each change stops a decision from a stale screen, and bounds what a customer can save in a day.
 - src/new_customer.tests draws runs of cases and edits to an account's name and email, and checks who sees which.
 - src/before_entries.tests starts on data that the last release without entries saved.

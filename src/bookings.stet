@@ -10,7 +10,7 @@ import ./case { Case }
 import ./folder { Folder, Signature, Slot, Stamp, enter, record, save, slots_from }
 import ./loan { Loan, days_needed }
 import ./offers
-import ./offers { Need, Obstacle, Swap, Verdict }
+import ./offers { Need, Obstacle, Stock, Swap, Verdict }
 import ./office
 import ./promises
 import ./records { Round }
@@ -115,9 +115,16 @@ pub fn candidates(db: State, folder: Folder, slot: Slot, today: Date) -> List<Te
   db.instruments.all().keys()
 }
 
-pub fn verdict(db: State, folder: Folder, slot: Slot, tag: Str, today: Date) -> Verdict {
+pub fn verdict(
+  db: State,
+  stock: Stock,
+  folder: Folder,
+  slot: Slot,
+  tag: Str,
+  today: Date,
+) -> Verdict {
   if is_putting_back(folder, slot, tag) { return :free }
-  offers.verdict(db, tag, need_of(folder, slot), today)
+  offers.verdict(db, stock, tag, need_of(folder, slot), today)
 }
 
 // Going back to an earlier period only gives up days, so it's allowed even if the meter is out of
@@ -206,7 +213,7 @@ fn check_is_offered(db: State, folder: Folder, choice: Choice, today: Date) {
     refuse("That instrument can't be sent for these dates")
   }
 
-  match verdict(db, folder, slot, tag, today) {
+  match verdict(db, Stock(db, today), folder, slot, tag, today) {
     :blocked(obstacle) => refuse("{tag} {explain(obstacle)}")
     :swap(_) if swap is none => refuse("{tag} has just been promised to another home")
     :swap(needed) => if swap != needed { refuse("That swap is no longer possible") }
@@ -222,7 +229,7 @@ fn check_is_offered(db: State, folder: Folder, choice: Choice, today: Date) {
 pub spec fn is_offered(db: State, folder: Folder, choice: Choice, today: Date) -> Bool {
   slots_for(folder.round, folder.loan, today).has(choice.slot)
     and candidates(db, folder, choice.slot, today).has(choice.instrument)
-    and verdict(db, folder, choice.slot, choice.instrument, today)
+    and verdict(db, Stock(db, today), folder, choice.slot, choice.instrument, today)
       == if choice.swap is some(swap) { Verdict.swap(swap) } else { Verdict.free }
     and every home in needed_by(db, folder, choice, today) { choice.needed_by.has(home) }
 }

@@ -6,6 +6,7 @@ import ./access
 import ./cases { Summary }
 import ./doubts
 import ./folder { Folder }
+import ./offers { Stock }
 import ./office
 import ./rounds
 import ./rounds { ReadingDay }
@@ -42,7 +43,8 @@ export query problems(user: User, db: State, now: Now, zone: ServerZone) -> List
   }
 
   today = office.today(now, zone)
-  found = access.open_folders(db, user).filter_map(folder => troubles.problem(db, folder, today))
+  (open, stock) = (access.open_folders(db, user), Stock(db, today))
+  found = open.filter_map(folder => troubles.problem(db, stock, folder, today))
   found.sorted_by(it => if it.booking.progress is :booked {
     it.booking.span.first
   } else {
@@ -87,8 +89,9 @@ export query preview_move(
     return :refused(refusal.message)
   }
 
+  stock = Stock(db, today)
   uncovered = affected.filter_map(
-    folder => troubles.missed_reading(db, Folder { ..folder, round: copy moved }, day, today)
+    folder => troubles.missed_reading(db, stock, Folder { ..folder, round: copy moved }, day, today)
   )
 
   prove every found in uncovered { would_miss(db, found.stamp.id, reading, day) }

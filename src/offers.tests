@@ -23,6 +23,7 @@ fn stock_with(loans: [Loan]) -> State {
 fn judge(db: State, today: Str = "03-01", case_id: Str = "new") -> Verdict {
   verdict(
     db,
+    Stock(db, on(today)),
     "CM-101",
     Need { case_id, supply: :single_phase, span: span("04-06", "05-12") },
     on(today),
@@ -59,6 +60,14 @@ test "two homes can trade instruments" {
   expect judge(db, case_id: "1") == :swap(Swap { case_id: "0", holder: "Bo", to: "CM-102" })
 }
 
+test "a swapped home gets the first instrument that's spare or being given up" {
+  (own, spare) = each(("CM-102", "CM-103"), ("CM-103", "CM-102"))
+  var db = stock_with([loan_of("CM-101", "03-20", "04-20"), loan_of(own, "04-06", "05-10")])
+  db.instruments.insert("CM-103", meter())
+  expect judge(db, case_id: "1") == :swap(Swap { case_id: "0", holder: "Bo", to: "CM-102" })
+  expect judge(db) == :swap(Swap { case_id: "0", holder: "Bo", to: spare })
+}
+
 type Offset = Int where 0 <= it < 30
 
 test "taking whatever is offered never puts an instrument in two homes on one day" (
@@ -74,13 +83,13 @@ test "taking whatever is offered never puts an instrument in two homes on one da
     }
 
     tag = if wants_first { "CM-101" } else { "CM-102" }
-    match verdict(db, tag, need, on("03-01")) {
+    match verdict(db, Stock(db, on("03-01")), tag, need, on("03-01")) {
       :blocked(_) => continue
       :swap(swap) => _ = db.loans.update(swap.case_id, loan => { loan.instrument = swap.to })
       :free => {}
     }
 
-    db.loans.put(need.case_id, Loan {
+    db.loans.put("{home % 6}", Loan {
       account: "100001",
       instrument: tag,
       period: 0,

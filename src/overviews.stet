@@ -48,6 +48,6 @@ fn overview(db: State, user: User, number: Str, today: Date) -> Overview {
 }
 
 fn has_meter(db: State, account: Account, slot: Slot, today: Date) -> Bool {
-  need = Need { case_id: "", supply: account.supply, span: slot.needed }
+  need = Need { case_id: none, supply: account.supply, span: slot.needed }
   db.instruments.all().keys().any(tag => offers.obstacle(db, tag, need, today) is none)
 }

@@ -9,7 +9,7 @@ import ./bookings { Choice }
 import ./cases { CaseFile }
 import ./catalog { Diary }
 import ./folder { Folder, Slot }
-import ./offers { Verdict }
+import ./offers { Stock, Verdict }
 import ./office
 import ./shortages { Shortage }
 import ./state { State }
@@ -23,16 +23,17 @@ export query plan(user: User, db: State, now: Now, zone: ServerZone, id: Text) -
   access.permit(user, :billing)
   (folder, today) = (access.folder(db, user, id), office.today(now, zone))
   folder.check_is_open()
+  stock = Stock(db, today)
   sheets = bookings.slots_for(folder.round, folder.loan, today)
-    .map(slot => sheet_for(db, folder, slot, today))
+    .map(slot => sheet_for(db, stock, folder, slot, today))
   Plan { file: CaseFile(db, folder, today), sheets }
 }
 
-fn sheet_for(db: State, folder: Folder, slot: Slot, today: Date) -> Sheet {
+fn sheet_for(db: State, stock: Stock, folder: Folder, slot: Slot, today: Date) -> Sheet {
   frame = Frame.around(days.plus(slot.needed.first, -10), days.plus(slot.needed.last, 10), today)
   var offers = List<Offer>()
   for tag in bookings.candidates(db, folder, slot, today) {
-    verdict = bookings.verdict(db, folder, slot, tag, today)
+    verdict = bookings.verdict(db, stock, folder, slot, tag, today)
     if verdict is :blocked(:unsuited) { continue }
     is_current = folder.loan is some(loan)
       and loan.is_active()

@@ -8,6 +8,7 @@ import ./doubts
 import ./doubts { Doubt }
 import ./folder { Folder, Slot, Stamp }
 import ./loan { Loan, days_needed }
+import ./offers { Stock }
 import ./promises
 import ./state { State }
 
@@ -33,7 +34,7 @@ pub data Problem {
   remedies: List<Choice>,
 }
 
-pub fn problem(db: State, folder: Folder, today: Date) -> Problem? {
+pub fn problem(db: State, stock: Stock, folder: Folder, today: Date) -> Problem? {
   claim (result is not none)
     == (folder.case.stage is :requested | :held(_)
       and folder.loan is some(loan)
@@ -47,11 +48,11 @@ pub fn problem(db: State, folder: Folder, today: Date) -> Problem? {
 
   if not folder.case.is_open() { return none }
   loan = try folder.loan
-  Problem(db, folder, loan, try trouble_with(db, loan, folder.period(), today), today)
+  Problem(db, stock, folder, loan, try trouble_with(db, loan, folder.period(), today), today)
 }
 
 // The problem that a case's loan has if it isn't there for this one of its readings.
-pub fn missed_reading(db: State, folder: Folder, day: Date, today: Date) -> Problem? {
+pub fn missed_reading(db: State, stock: Stock, folder: Folder, day: Date, today: Date) -> Problem? {
   claim (result is not none)
     == (folder.loan is some(loan) and not (loan.arrives_for(day) and loan.stays_for(day)))
   claim if result is some(found) { found.stamp.id == folder.id }
@@ -64,10 +65,17 @@ pub fn missed_reading(db: State, folder: Folder, day: Date, today: Date) -> Prob
     :misses_opening
   }
 
-  Problem(db, folder, loan, trouble, today)
+  Problem(db, stock, folder, loan, trouble, today)
 }
 
-fn Problem.new(db: State, folder: Folder, loan: Loan, trouble: Trouble, today: Date) -> Problem {
+fn Problem.new(
+  db: State,
+  stock: Stock,
+  folder: Folder,
+  loan: Loan,
+  trouble: Trouble,
+  today: Date,
+) -> Problem {
   Problem {
     stamp: folder.stamp(),
     holder: folder.account.holder,
@@ -77,7 +85,7 @@ fn Problem.new(db: State, folder: Folder, loan: Loan, trouble: Trouble, today: D
     needed: days_needed(folder.period()),
     trouble,
     doubts: doubts.about(db, loan),
-    remedies: if trouble is :overdue { [] } else { remedies(db, folder, loan, today) },
+    remedies: if trouble is :overdue { [] } else { remedies(db, stock, folder, loan, today) },
   }
 }
 
@@ -107,13 +115,15 @@ fn trouble_with(db: State, loan: Loan, period: Span, today: Date) -> Trouble? {
 
 // The ways to keep the loan's own period, or failing that, those for the first later one that has
 // any.
-fn remedies(db: State, folder: Folder, loan: Loan, today: Date) -> List<Choice> {
-  claim every choice in result { bookings.is_offered(db, folder, choice, today) }
+fn remedies(db: State, stock: Stock, folder: Folder, loan: Loan, today: Date) -> List<Choice> {
+  claim if identical(stock, Stock(db, today)) {
+    every choice in result { bookings.is_offered(db, folder, choice, today) }
+  }
 
   if loan.progress is :out(_) and loan.misreading is not none { return [] }
   for slot in bookings.slots_for(folder.round, folder.loan, today) {
     if slot.period < loan.period { continue }
-    var found = choices(db, folder, slot, today)
+    var found = choices(db, stock, folder, slot, today)
     found.sort_by(choice => (choice.instrument != loan.instrument, choice.swap is not none))
     found.truncate(max_remedies)
     if found.is_empty() { continue }
@@ -126,9 +136,9 @@ fn remedies(db: State, folder: Folder, loan: Loan, today: Date) -> List<Choice> 
 // The booking screen has the rest.
 const max_remedies = 3
 
-fn choices(db: State, folder: Folder, slot: Slot, today: Date) -> List<Choice> {
+fn choices(db: State, stock: Stock, folder: Folder, slot: Slot, today: Date) -> List<Choice> {
   bookings.candidates(db, folder, slot, today).filter_map(instrument => {
-    match bookings.verdict(db, folder, slot, instrument, today) {
+    match bookings.verdict(db, stock, folder, slot, instrument, today) {
       :free => some(Choice { slot, instrument })
       :swap(swap) => some(Choice { slot, instrument, swap })
       :blocked(_) => none

@@ -122,7 +122,8 @@ def move_each_reading(office, tags_on_first_round):
         (0, "03-09", "03-05", span("03-03", "04-13")),
     ]:
         preview = office.timed("desk/preview_move", reading=office.reading(1, index), day=on(moved))
-        check_keep_their_meters(preview["possible"]["uncovered"], tags_on_first_round, needed)
+        _, uncovered = preview["possible"]
+        check_keep_their_meters(uncovered, tags_on_first_round, needed)
         office.move(1, index, moved)
         check_keep_their_meters(office.timed("desk/problems"), tags_on_first_round, needed)
         office.move(1, index, usual)
