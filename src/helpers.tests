@@ -142,14 +142,20 @@ pub fn staff_on(day: Str) -> Office {
 pub const anns_case = "100001-1"
 
 // Ann's round is read on 9 March, 9 April, 10 May and 9 June, and she disputes $50. CM-101 is
-// booked for 5 March to 13 April and has just been delivered, and CM-102 is on the shelf.
-pub fn ann_has_a_meter() -> Office {
+// booked for 5 March to 13 April, and CM-102 is on the shelf.
+pub fn ann_is_booked() -> Office {
   (clerk, shop) = (invited("cleo", :clerk).0, invited("sam", :shop).0)
   _ = clerk.send(Server.rounds.add("North", on("03-09")))
   _ = clerk.send(Server.households.add("100001", home_of("ann")))
   for tag in ["CM-101", "CM-102"] { shop.send(adding_meter(tag, due: "12-31")) }
   _ = clerk.send(Server.requests.open("100001", request_for(0, amount: 50)))
   clerk.send(lending(clerk, anns_case, "CM-101", span("03-05", "04-13")))
+  Office { clerk, shop }
+}
+
+// The same on 5 March, when CM-101 has just been delivered.
+pub fn ann_has_a_meter() -> Office {
+  Office { clerk, shop } = ann_is_booked()
   wait_until("03-05")
   shop.send(delivering(shop, anns_case, "03-05"))
   Office { clerk, shop }

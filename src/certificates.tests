@@ -1,0 +1,69 @@
+// A certificate that's dated on or before a delivery replaces the one that the meter went out
+// under.
+import test_tabs { BrowserTab, css }
+import server/scenarios { TestClient }
+import ./helpers {
+  Office, ann_is_booked, anns_case, calibrating, crediting, delivering, file, listing, moving,
+  receiving, refusal, staff_on, wait_until,
+}
+import ./main { play }
+
+with scenarios
+
+// CM-101 went out to Ann under a certificate from 1 February to 13 April, and her closing reading
+// has moved to the 15th. It's now the 16th.
+fn lapsed_at_anns(is_back: Bool = true) -> Office {
+  shop = ann_is_booked().shop
+  shop.send(calibrating(shop, "CM-101", "02-01", "04-13"))
+  wait_until("03-05")
+  shop.send(delivering(shop, anns_case, "03-05"))
+  staff_on("04-01").clerk.send(moving(1, "04-09", "04-15"))
+  staff = staff_on("04-16")
+  if is_back { staff.shop.send(receiving(staff.shop, anns_case, "04-16")) }
+  staff
+}
+
+fn enter(tab: BrowserTab, done: Str, due: Str) {
+  tab.type("Calibrated on", done)
+  tab.type("Good until", due)
+  tab.click("Record calibration")
+}
+
+fn settles_nothing(clerk: TestClient) -> Bool {
+  refusal(clerk, crediting(clerk, anns_case)).contains("settles nothing")
+}
+
+test "the shop is asked about a mistyped year, so a lapsed meter still settles nothing"
+    with test_tabs {
+  is_back = each(true, false)
+  play(() => {
+    Office { clerk, shop } = lapsed_at_anns(is_back)
+    before = (listing(shop, "CM-101"), file(clerk, anns_case))
+    tab = shop.open_tab("/catalog/CM-101")
+    enter(tab, "2026-04-16", "2028-04-16")
+    expect (listing(shop, "CM-101"), file(clerk, anns_case)) == before
+    expect tab.has_text(
+      css("dialog"),
+      "It went to ann on 5 Mar 2027, under a certificate from 1 Feb 2027 to 13 Apr 2027.",
+    )
+    tab.click("Cancel")
+    expect (listing(shop, "CM-101"), file(clerk, anns_case)) == before
+
+    if not is_back { shop.send(receiving(shop, anns_case, "04-16")) }
+    enter(tab, "2027-04-16", "2028-04-16")
+    expect tab.count(css("dialog")) == 0
+    expect tab.texts(css(".lane-note")) == ["Calibrated to 16 Apr 2028"] and settles_nothing(clerk)
+  })
+}
+
+test "a certificate that really was wrong is corrected with a yes, and the case can be closed"
+    with test_tabs {
+  play(() => {
+    Office { clerk, shop } = lapsed_at_anns()
+    tab = shop.open_tab("/catalog/CM-101")
+    enter(tab, "2027-02-01", "2028-02-01")
+    expect settles_nothing(clerk)
+    tab.click("Replace it")
+    clerk.send(crediting(clerk, anns_case))
+  })
+}
