@@ -25,6 +25,16 @@ export mutation add(user: User, edit db: State, now: Now, zone: ServerZone, new:
   db.instruments.insert(new.tag, Instrument { model: new.model, supply: new.supply, calibration })
 }
 
+// An open case's loan whose certificate a new one would replace. `went_out_under` is none if the
+// meter has been calibrated again since.
+pub data Replacement {
+  key case_id: Text,
+  holder: Text,
+  delivered: Date,
+  went_out_under: Calibration?,
+}
+
+// `agreed` has those that the shop was asked about, and said yes to.
 export mutation calibrate(
   user: User,
   edit db: State,
@@ -33,7 +43,27 @@ export mutation calibrate(
   seen: Seen<Listing>,
   done: Date,
   due: Date,
+  agreed: List<Replacement> = [],
 ) {
+  // Without a yes for a home, its loan is as calibrated or as lapsed as it was.
+  claim every id: Text {
+    if succeeds and not any yes in agreed { yes.case_id == id } {
+      db.loans.row(id) == (old db.loans).row(id)
+    }
+  }
+
+  // Nor does it become the certificate of an open case's loan, by which a return would be judged.
+  claim every id: Text {
+    if succeeds
+        and db.is_open(id)
+        and db.loans.row(id) is some(loan)
+        and loan.instrument == seen.value.tag
+        and loan.delivered() is some(day)
+        and done <= day {
+      any yes in agreed { yes.case_id == id }
+    }
+  }
+
   (tag, instrument) = (seen.value.tag, unchanged(db, user, seen))
   by = office.signature(db, user, now, zone)
   calibration = certificate(done, due, by.today)
