@@ -25,6 +25,7 @@
 - No instrument is at two homes. One that's late coming back can't be delivered to the next, and a delivery can't be dated before it came back. That holds even if the first home has since been lent another meter.
 - No instrument is promised for a day past its calibration date.
 - An instrument's calibration isn't dated between a delivery and its return, whichever is entered first.
+- No certificate changes whether a loan was calibrated unless someone was asked about that home.
 - A booking runs from one official reading to the next, with time for delivery and return.
 - Putting off a collection never changes which two official readings the loan tests, the readings entered or the hold, and makes no entry.
 - A refused change leaves the booking and its hold as they were. A swap moves both loans or neither.
@@ -80,6 +81,7 @@
 - A reading day can be moved until a week after it, to a day that hasn't passed and is between its neighbors.
 - A calibration can't be shortened to end before a loan does, and lasts five years at most.
 - A certificate that's dated on or before a meter's delivery corrects the one that it went out under. While the case is open, that can stop a finding or allow one, and the history says so.
+- The shop is asked before such a certificate is saved, whether the meter is back or not. One question names each open case's home, with the old certificate's dates unless the meter has been calibrated again since. It's refused without a yes for each, including a home that gets the meter while the question is open.
 - A delivery is recorded for a day from the loan's first to the opening reading. It can be undone for a week. A return can be undone until the case is closed, or the instrument is delivered, calibrated or promised for those days again.
 - A delivery that's dated before the day its meter was put back as not having measured correctly can't give a finding either, even if it's entered afterward. Undoing a trip doesn't clear the shop's word on a loan.
 - A customer enters at most one pair of readings a day, in whole kWh, and they can't go backward. A dial that has rolled over is entered with a leading 1.

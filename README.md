@@ -10,10 +10,11 @@ A billing office's catalog of check meters. When a customer disputes an electric
 
 **An entry can't be struck out.** If billing will never accept an account's lines, a clerk settles them there by hand, and then confirms them as accepted.
 
-Three protections are only as good as what the office enters:
+Four protections are only as good as what the office enters:
 
 - **"Posted" relies on the clerk's word.** The app can't tell whether she loaded a batch's file, loaded it twice, or missed a rejection. Holds and credits from before there were entries count as posted, so finish copying those by hand when you upgrade.
 - **Keeping an earlier customer's cases from a new one relies on the clerk's answer.** When she changes the email of an account that has cases, or the name on one that has cases or an email, she says "same customer" or "new customer". If she wrongly says it's the same one, the email on file sees both people's cases. Changes of name or email from before the app asked count as the same customer.
+- **A yes to replacing a certificate is believed.** The shop is asked before it saves one that's dated on or before the delivery of an open case's loan. If it says yes to wrong dates, a lapsed meter can give a finding, and entering a later certificate doesn't undo that.
 - **Keeping a clerk or an admin off their own account goes by email alone.** The app can't tell that an account is theirs if it has another address on file, or none.
 
 A clerk is asked before she books the days that a short loan needs on its own meter. **She isn't asked before she books a spare meter that it could have used,** even the last one. Nor is the shop asked before it puts off a collection into a short loan's days.
@@ -74,6 +75,7 @@ Five more rules are proved of every change but loading the sample. They aren't c
 | A move puts that one reading on the new day, and changes no loan or hold. The desk lists every open case whose loan misses a reading, or whose figures are in doubt. The preview lists exactly the open cases' loans on that reading that wouldn't be there for its new day | That the desk also lists late trips and bookings of faulty meters, and nothing without cause. The order of both lists, and which reading a preview names |
 | A loan is said to need attention exactly when it does, and the reason that's given is true. Each remedy is a booking that's on offer for that case | That a remedy is found if there is one, and that keeping a meter that misread isn't offered as one |
 | When the shop puts a meter back in service as not having measured correctly, that marks exactly the open cases' loans that it's out on or back from. If it was measuring correctly, no loan changes | That the desk shows the shop's words, and a customer's screen doesn't |
+| A certificate that's dated on or before the delivery of an open case's loan is refused without a yes for that home, and no certificate changes a loan without one | That the page asks, the names and dates that it gives, and that a certificate is accepted with every yes or when none is needed |
 | A finding needs a meter that was in place and calibrated for both readings, by the shop's records. The credit is the clerk's, and no more than was held | That the figures saved are the ones that she entered, when a trip or a calibration may be recorded or undone, and that an instrument's past stays don't overlap |
 | A billing meter is called high or low exactly when it's out by over 2% and over 1 kWh | Subtracting the readings, which ones a customer may enter, and the words that explain a finding |
 | Closing or withdrawing a case saves the reading days that it had | That it saves its name and address too, and that the case's screens go on showing them all. Cases that the first release withdrew still follow their round's days |

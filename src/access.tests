@@ -22,7 +22,7 @@ import ./rounds { ReadingDay }
 import ./readings { entering }
 import ./sample
 import ./trips
-import ./workshop
+import ./workshop { Replacement }
 import ./cases
 
 with scenarios
@@ -66,6 +66,7 @@ fn try_office_writes(outsider: TestClient) {
   _ = outsider.post_call(Server.households.add("100001", home_of("ann")))
   _ = outsider.post_call(rewiring_ann())
   _ = outsider.post_call(Server.batches.make())
+  _ = outsider.post_call(asking_about_a_certificate())
   for write in [
     Server.rounds.add_reading(1, on("03-08")),
     Server.sample.load(),
@@ -90,6 +91,7 @@ test "a neighbor can't tell that Ann has a case" {
     _ = bo.post_call(Server.requests.correct("100001-1", Edit.of(request_for(0), request_for(1))))
     _ = bo.post_call(entering("03-01", 1, 1))
     _ = bo.post_call(rewiring_ann())
+    for outsider in [bo, anonymous()] { _ = outsider.post_call(asking_about_a_certificate()) }
     for number in ["100001", "100002"] {
       _ = bo.post_call(Server.requests.open(number, request_for(0)))
     }
@@ -196,6 +198,11 @@ fn rewiring_ann() -> ExportCall<Details> {
   Server.households.update("100001", Edit.of(home_of("ann"), rewired), none)
 }
 
+// The shop would be told that CM-101 has been to Ann's.
+fn asking_about_a_certificate() -> ExportCall<List<Replacement>> {
+  Server.workshop.replacements("CM-101", on("01-04"), on("12-01"))
+}
+
 fn deliver_to_ann(clerk: TestClient, shop: TestClient) {
   clerk.send(booking(clerk, anns, "CM-101", 0))
   wait_until("03-05")
@@ -208,6 +215,7 @@ fn collect_from_ann(shop: TestClient) {
   shop.send(receiving(shop, anns, "03-04"))
   shop.send(Server.trips.undo(job(shop, anns)))
   shop.send(receiving(shop, anns, "03-05"))
+  expect shop.send(asking_about_a_certificate()).size == 1
   shop.send(Server.workshop.withdraw(Seen.of(listing(shop, "CM-101")), "Reads 20% high"))
   shop.send(Server.workshop.restore(Seen.of(listing(shop, "CM-101")), false))
 }

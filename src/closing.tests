@@ -4,8 +4,8 @@ import server/scenarios { TestClient, wait }
 import ../share/days { on, span }
 import ./account { joined, signed_in }
 import ./helpers {
-  Office, adding_meter, book_for, booking, calibrating, delivering, file, job, listing, moving,
-  receiving, refusal, small_office, stamp, wait_until,
+  Office, adding_meter, book_for, booking, calibrating, correcting, delivering, file, job, listing,
+  moving, receiving, refusal, small_office, stamp, wait_until,
 }
 import ./main { play }
 import ./readings { entering }
@@ -135,7 +135,7 @@ test "a meter settles nothing while its certificate is corrected to end before t
     (clerk, shop) = (signed_in("cleo"), signed_in("sam"))
     shop.send(delivering(shop, id, "03-05"))
     shop.send(receiving(shop, id, "04-09"))
-    shop.send(calibrating(shop, "CM-101", "01-04", "04-07"))
+    shop.send(correcting(shop, "CM-101", "01-04", "04-07"))
     expect refusal(clerk, settling(clerk, 20)).contains("settles nothing")
     expect clerk.send(Server.cases.history(id)).last()?.text
       == "Correction: CM-101 was only calibrated until Wed 7 Apr."
@@ -144,10 +144,10 @@ test "a meter settles nothing while its certificate is corrected to end before t
     shop.send(calibrating(shop, "CM-101", "04-09", "12-01"))
     expect refusal(clerk, settling(clerk, 20)).contains("settles nothing")
 
-    shop.send(calibrating(shop, "CM-101", "01-04", "04-08"))
+    shop.send(correcting(shop, "CM-101", "01-04", "04-08"))
     clerk.send(settling(clerk, 20))
     closed = file(clerk, id)
-    shop.send(calibrating(shop, "CM-101", "01-04", "04-07"))
+    shop.send(correcting(shop, "CM-101", "01-04", "04-07"))
     expect file(clerk, id) == closed
   })
 }

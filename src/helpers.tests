@@ -51,6 +51,12 @@ pub fn calibrating(shop: TestClient, tag: Str, done: Str, due: Str) -> ExportCal
   Server.workshop.calibrate(Seen.of(listing(shop, tag)), on(done), on(due))
 }
 
+// The same, with a yes for each home that the shop is asked about.
+pub fn correcting(shop: TestClient, tag: Str, done: Str, due: Str) -> ExportCall<()> {
+  homes = shop.send(Server.workshop.replacements(tag, on(done), on(due)))
+  Server.workshop.calibrate(Seen.of(listing(shop, tag)), on(done), on(due), homes)
+}
+
 // Moves one of the first round's readings.
 pub fn moving(index: Int, from: Str, to: Str) -> ExportCall<()> {
   Server.rounds.move_reading(Seen.of(ReadingDay { round: 1, index, day: on(from) }), on(to))

@@ -77,7 +77,7 @@ pub type Work =
   | receive(id: Text, day: Date)
   | undo(id: Text)
   | move(round: Int, index: Int, day: Date)
-  | calibrate(tag: Text, done: Date, due: Date)
+  | calibrate(tag: Text, done: Date, due: Date, yes_for: List<Text>)
   | take_out(tag: Text)
   | put_back(tag: Text, was_correct: Bool)
   | make_batch(own_account: Text?)  // that of the clerk who does it
@@ -325,7 +325,10 @@ pub fn Paper.allows(self, work: Work) -> Bool {
       is_between = round[..index].all(it => it < day) and round[index + 1..].all(it => day < it)
       is_between and day != round[index] and @today <= min(day, later(round[index], 7))
     }
-    :calibrate(tag, done, due) => done <= @today and done < due and @may_calibrate(tag, done, due)
+    :calibrate(tag, done, due, yes_for) => done <= @today
+      and done < due
+      and @may_calibrate(tag, done, due)
+      and @cases_to_ask_about(tag, done).all(id => yes_for.has(id))
     :put_back(tag, _) => @meter(tag).is_faulty
     :make_batch(own_account) => @at_billing.is_empty() and not @next_batch(own_account).is_empty()
     :confirm(own_account, rejected) => {
@@ -386,6 +389,18 @@ fn Paper.may_calibrate(self, tag: Str, done: Date, due: Date) -> Bool {
   })
 }
 
+// The open cases that this meter left the shop for on or after the day.
+pub fn Paper.cases_to_ask_about(self, tag: Str, day: Date) -> List<Text> {
+  @cards.keys().filter(id => {
+    card = @card(id)
+    card.closed is none and card.trip?.tag == tag and match card.trip?.progress {
+      some(:out(since)) => day <= since
+      some(:back(stay)) => day <= stay.first
+      else => false
+    }
+  })
+}
+
 pub fn Paper.write_down(edit self, work: Work) {
   @write_slips(work)
   match work {
@@ -436,7 +451,7 @@ pub fn Paper.write_down(edit self, work: Work) {
       else => @advance(id, :booked)
     }
     :move(number, index, day) => if edit @rounds.get(number) is some(round) { round[index] = day }
-    :calibrate(tag, done, due) => {
+    :calibrate(tag, done, due, _) => {
       @meters[tag] = Meter { ..@meter(tag), done, due }
       for id, card in copy @cards {
         if card.trip?.tag == tag

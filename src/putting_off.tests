@@ -7,9 +7,9 @@ import ../share/days { Span, on, span }
 import ./account { joined, signed_in }
 import ./case { Event }
 import ./helpers {
-  Office, ann_has_a_meter, anns_case, calibrating, crediting, delivering, file, home_of, job,
+  Office, ann_has_a_meter, anns_case, correcting, crediting, delivering, file, home_of, job,
   lending, listing, moving, putting_off, receiving, refusal, request_for, small_office, staff_on,
-  book_for,
+  book_for, ann_is_booked, wait_until,
 }
 import ./households { Details }
 import ./main { play }
@@ -30,8 +30,10 @@ with scenarios
 
 // Ann has entered both of her readings, and CM-101 is due back on Tuesday 13 April.
 fn nobody_is_home(today: Str) -> Office {
-  shop = ann_has_a_meter().shop
+  shop = ann_is_booked().shop
   shop.send(Server.workshop.calibrate(Seen.of(listing(shop, "CM-101")), on("01-04"), next_january))
+  wait_until("03-05")
+  shop.send(delivering(shop, anns_case, "03-05"))
   staff = staff_on(today)
   ann = joined("ann")
   ann.send(entering("03-09", 4000, 10))
@@ -224,7 +226,7 @@ test "it can't be put off into another home's days, and the first of those is na
 test "it can't be put off past the meter's calibration date" {
   play(() => {
     shop = nobody_is_home("04-13").shop
-    shop.send(calibrating(shop, "CM-101", "01-04", "04-20"))
+    shop.send(correcting(shop, "CM-101", "01-04", "04-20"))
     expect refusal(shop, putting_off(shop, anns_case, "04-21"))
       == "CM-101 is only calibrated until Tue 20 Apr."
     shop.send(putting_off(shop, anns_case, "04-20"))

@@ -3,8 +3,8 @@ import server/scenarios { TestClient }
 import ../share/days { on, span }
 import ./account { signed_in }
 import ./helpers {
-  Office, book_for, booking, calibrating, delivering, file, job, listing, receiving, refusal,
-  small_office, stamp, wait_until,
+  Office, book_for, booking, calibrating, correcting, delivering, file, job, listing, receiving,
+  refusal, small_office, stamp, wait_until,
 }
 import ./main { play }
 import ./bookings { Choice }
@@ -179,7 +179,7 @@ test "a return can't be undone if the calibration has been corrected to end befo
     wait_until("03-04")
     shop.send(delivering(shop, id, "03-04"))
     shop.send(receiving(shop, id, "03-04"))
-    shop.send(Server.workshop.calibrate(Seen.of(listing(shop, "CM-101")), on("01-04"), on("04-11")))
+    shop.send(correcting(shop, "CM-101", "01-04", "04-11"))
     expect refusal(shop, Server.trips.undo(job(shop, id))).contains("can't be undone")
   })
 }
@@ -218,6 +218,6 @@ test "a calibration can't be dated to when the meter was at a home, even once it
         == "CM-101 was at a home from Thu 4 Mar to Fri 7 May."
     }
 
-    for day in ["03-04", "05-07"] { shop.send(calibrating(shop, "CM-101", day, "12-31")) }
+    for day in ["03-04", "05-07"] { shop.send(correcting(shop, "CM-101", day, "12-31")) }
   })
 }

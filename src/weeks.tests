@@ -128,8 +128,12 @@ fn Run.send(self, work: Work) {
       seen = Seen.of(ReadingDay { round, index, day: @paper.round(round)[index] })
       clerk.send(Server.rounds.move_reading(seen, day))
     }
-    :calibrate(tag, done, due) =>
-      shop.send(Server.workshop.calibrate(Seen.of(listing(shop, tag)), done, due))
+    :calibrate(tag, done, due, yes_for) => {
+      asked = shop.send(Server.workshop.replacements(tag, done, due))
+      expect asked.map(it => it.case_id).sorted() == @paper.cases_to_ask_about(tag, done).sorted()
+      agreed = asked.filter(it => yes_for.has(it.case_id))
+      shop.send(Server.workshop.calibrate(Seen.of(listing(shop, tag)), done, due, agreed))
+    }
     :take_out(tag) => shop.send(Server.workshop.withdraw(Seen.of(listing(shop, tag)), "Cracked"))
     :put_back(tag, was_correct) =>
       shop.send(Server.workshop.restore(Seen.of(listing(shop, tag)), was_correct))

@@ -82,6 +82,7 @@ fn draw(paper: Paper, kind: Job, edit dice: random.Rng) -> Work? {
   soon = max(0, paper.round(round).count(day => day < paper.today) + dice.below(3) - 1)
   waiting = paper.cards.keys().filter(id => calls_for(paper, paper.card(id), kind))
   id = waiting.get(dice.below(max(waiting.size, 1)))
+  yes_for = waiting.filter(_ => kind is :calibration | :correction and dice.below(2) == 0)
   match kind {
     :request => :open("10000{1 + dice.below(7)}", soon, Money.units(1_000 + dice.below(50_000)))
     :first_booking | :any_booking | :remedy => :book(try id, soon, tag)
@@ -101,8 +102,9 @@ fn draw(paper: Paper, kind: Job, edit dice: random.Rng) -> Work? {
     :finding => :settle(try id)
     :ending => if dice.below(2) == 0 { :cancel(try id) } else { :withdraw(try id) }
     :move => :move(round, soon, later(paper.round(round)[soon], dice.below(11) - 4))
-    :calibration => :calibrate(tag, recently, later(paper.today, dice.below(60)))
-    :correction => :calibrate(tag, paper.meter(tag).done, later(paper.today, dice.below(30) - 8))
+    :calibration => :calibrate(tag, recently, later(paper.today, dice.below(60)), yes_for)
+    :correction =>
+      :calibrate(tag, paper.meter(tag).done, later(paper.today, dice.below(30) - 8), yes_for)
     :fault => :take_out(tag)
     :repair => :put_back(tag, dice.below(2) == 0)
     :batch => :make_batch(either_clerk(edit dice))
@@ -148,7 +150,9 @@ fn describe(paper: Paper, work: Work) -> Text {
     :receive(_, _) => "return"
     :undo(id) => "undo when {paper.card(id).status().name}"
     :move(_, _, _) => "move"
-    :calibrate(_, _, _) => "calibration"
+    :calibrate(tag, done, _, _) if not paper.cases_to_ask_about(tag, done).is_empty() =>
+      "replaced certificate"
+    :calibrate(_, _, _, _) => "calibration"
     :take_out(_) => "fault"
     :put_back(_, true) => "repair"
     :put_back(_, false) => "misreading"
@@ -197,6 +201,7 @@ test "the drawn weeks have every kind of work and of trouble, several times each
     "undo when back",
     "move",
     "calibration",
+    "replaced certificate",
     "fault",
     "repair",
     "misreading",

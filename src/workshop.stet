@@ -34,6 +34,48 @@ pub data Replacement {
   went_out_under: Calibration?,
 }
 
+// What to ask before saving a certificate. One that couldn't be saved is refused here already.
+export query replacements(
+  user: User,
+  db: State,
+  now: Now,
+  zone: ServerZone,
+  tag: Text,
+  done: Date,
+  due: Date,
+) -> List<Replacement> {
+  access.permit(user, :workshop)
+  instrument = db.instruments.get(tag) else fail calls.not_found()
+  check_fits_loans(db, tag, certificate(done, due, office.today(now, zone)))
+  replaced_from(db, tag, instrument.calibration, done)
+}
+
+fn replaced_from(db: State, tag: Str, on_record: Calibration, done: Date) -> List<Replacement> {
+  claim every id: Text {
+    if doubts.is_measured_by(db, id, tag)
+        and db.loans.row(id)?.delivered() is some(day)
+        and done <= day {
+      any home in result { home.case_id == id }
+    }
+  }
+
+  var found = List<Replacement>()
+  for case_id in doubts.cases_measured_by(db, tag) {
+    loan = db.loans.get(case_id) else panic("the case has a loan")
+    delivered = loan.delivered() else panic("its meter has been out")
+    if delivered < done { continue }
+    went_out_under = if on_record.done <= delivered { some(on_record) } else { none }
+    found.push(Replacement {
+      case_id,
+      holder: db.account_of(loan).holder,
+      delivered,
+      went_out_under,
+    })
+  }
+
+  found.sorted_by(it => it.delivered)
+}
+
 // `agreed` has those that the shop was asked about, and said yes to.
 export mutation calibrate(
   user: User,
@@ -68,6 +110,13 @@ export mutation calibrate(
   by = office.signature(db, user, now, zone)
   calibration = certificate(done, due, by.today)
   check_fits_loans(db, tag, calibration)
+  if replaced_from(db, tag, instrument.calibration, done).first_where(it => not agreed.has(it))
+      is some(home) {
+    fail calls.invalid(
+      "That would replace the certificate that {tag} went to {home.holder} under. It needs a yes for that home, so nothing was saved."
+    )
+  }
+
   db.instruments.put(tag, Instrument { ..instrument, calibration })
   correct_lapses(edit db, tag, calibration, by)
 }

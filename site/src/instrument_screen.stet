@@ -1,11 +1,12 @@
 // One instrument, and the meter shop's forms for it.
 import calls
 import time { Date }
+import widgets/dialog
 import widgets/toasts
 import ../../share/days
 import ../../src/account
 import ../../src/catalog { Listing }
-import ../../src/workshop
+import ../../src/workshop { Replacement }
 import ./catalog_screen { Condition }
 import ./forms { Buttons, Modal, SupplyOptions }
 import ./layout { Field, Shell }
@@ -47,16 +48,43 @@ view InstrumentScreen(tag: Text) at "/catalog/{tag}" in Shell {
 view CalibrationForm(listing: Listing, today: Date) {
   live decision = calls.deciding_on(listing)
 
-  // allow(unchecked-edit): it only suggests today's date.
-  <form
-    on.submit={
-      await Server.workshop.calibrate(@decision.seen, form)
-      toasts.show("The calibration has been recorded.", kind: :success)
+  fn record(done: Date, due: Date) {
+    homes = await Server.workshop.replacements(listing.tag, done, due)
+    if not homes.is_empty()
+        and not await dialog.confirm(
+          "Replace the certificate that {listing.tag} went out under?",
+          detail: describe_replacing(homes, done, due),
+          accept: "Replace it",
+          is_destructive: true,
+        ) {
+      return
     }
-  >
+
+    await Server.workshop.calibrate(@decision.seen, done, due, homes)
+    toasts.show("The calibration has been recorded.", kind: :success)
+  }
+
+  // allow(unchecked-edit): it only suggests today's date.
+  <form on.submit={await record(form)}>
     <CalibrationFields today={today}/>
     <footer><button class="primary">"Record calibration"</button></footer>
   </form>
+}
+
+// Every date has its year, since that's what gets mistyped.
+fn describe_replacing(homes: [Replacement], done: Date, due: Date) -> Text {
+  var text = ""
+  for home in homes {
+    which: Text = match home.went_out_under {
+      some(was) => "from {days.long(was.done)} to {days.long(was.due)}"
+      none => "that's no longer on record"
+    }
+
+    text += "It went to {home.holder} on {days.long(home.delivered)}, under a certificate {which}. "
+  }
+
+  loans = if homes.size == 1 { "that loan" } else { "each of those loans" }
+  "{text}This one, from {days.long(done)} to {days.long(due)}, replaces it, and decides whether {loans} can give a finding."
 }
 
 view CalibrationFields(today: Date) {
