@@ -1,10 +1,11 @@
 // The accounts that a clerk has marked as rejected, until she confirms their batch.
 import test_tabs { BrowserTab, css }
-import server/scenarios
+import server/scenarios { TestClient }
+import ./account { sign_in_by_form }
 import ./billing { unposted_rows }
-import ./entry { two_bookings }
+import ./entry { Clerks, Rejection, two_bookings }
 import ./main { play }
-import ./batches
+import ./batches { bo_is_locked }
 
 with scenarios
 
@@ -42,5 +43,91 @@ test "a rejection outlasts a reload and Back, and doesn't carry over to the next
     tab.click("Accept 100002")
     tab.reload()
     expect answers(tab) == ["Accepted"]
+  })
+}
+
+test "a mark is one clerk's, and ends with its batch even if another confirms it" with test_tabs {
+  play(() => {
+    Clerks { cleo, dee } = two_bookings()
+    tab = cleo.open_tab("/billing/{cleo.send(Server.batches.make())}")
+    reject(tab, "100002", "Account locked")
+    sign_in_again(tab, "dee")
+    expect answers(tab) == ["Accepted", "Accepted"]
+
+    dee.send(Server.batches.confirm(1, bo_is_locked))
+    sign_in_again(tab, "cleo")
+    tab.visit("/billing/{dee.send(Server.batches.make())}")
+    expect answers(tab) == ["Accepted"]
+  })
+}
+
+fn sign_in_again(tab: BrowserTab, name: Str) {
+  tab.click("Sign out")
+  sign_in_by_form(tab, name, "a-password")
+  tab.visit("/billing/1")
+}
+
+// ## Any run of marks and interruptions
+
+table Home | account: Str {
+  ann      | "100001"
+  bo       | "100002"
+}
+
+type Interruption = reload | back | link | second_tab | closed_tab | sign_out
+
+// Each step changes her mind about one account, and then she's interrupted.
+type Steps = List<(Home, Interruption)> where 1 <= it.size <= 5
+
+// Returns the tab that she goes on in.
+fn interrupt(clerk: TestClient, tab: BrowserTab, interruption: Interruption) -> BrowserTab {
+  match interruption {
+    :reload => tab.reload()
+    :back => {
+      tab.click("Accounts")
+      tab.back()
+    }
+    :link => {
+      tab.click("Billing")
+      tab.click("Confirm batch 1")
+    }
+    :second_tab => return clerk.open_tab("/billing/1")
+    :closed_tab => {
+      tab.close()
+      return clerk.open_tab("/billing/1")
+    }
+    :sign_out => sign_in_again(tab, "cleo")
+  }
+
+  tab
+}
+
+test "a batch is confirmed with just the marks that she last made, however she's interrupted" (
+  steps: Steps,
+) with test_tabs {
+  set_time_limit(3m)
+  play(() => {
+    Clerks { cleo, dee } = two_bookings()
+    var tab = cleo.open_tab("/billing/{cleo.send(Server.batches.make())}")
+    var marked = List<Rejection>()
+    for i, (home, interruption) in steps {
+      if marked.any(it => it.account == home.account) {
+        tab.click("Accept {home.account}")
+        marked.retain(it => it.account != home.account)
+      } else {
+        reject(tab, home.account, "Reason {i}")
+        marked.push(Rejection { account: home.account, reason: "Reason {i}" })
+      }
+
+      tab = interrupt(cleo, tab, interruption)
+      expect answers(tab) == Home.all.map(shown => {
+        mark = marked.first_where(it => it.account == shown.account)
+        mark.map(it => Text("Rejected: {it.reason}")) else "Accepted"
+      })
+    }
+
+    tab.click("Confirm the batch")
+    tab.click("Confirm it")
+    expect dee.send(Server.billing.ledger()).batches[0].rejections == marked
   })
 }
