@@ -95,6 +95,7 @@
 - An account's cases go on being numbered in order, so a new customer's first may be 100001-2. An earlier customer's history doesn't count toward their 30 lines.
 - A case shows each of its entries as "not yet on the bill", or with the day that its batch was confirmed. A hold from before there were entries isn't listed.
 - The desk gives the number of unposted entries and the oldest one's date. It lists each rejected account, with the latest reason, until the rejected entries are posted.
+- A clerk's rejections and their reasons are kept in her browser until she changes them or the batch is confirmed, even if she signs out. Another clerk or another browser doesn't have them.
 - A clerk is asked before she confirms a batch. A reason for a rejection has up to 1,000 characters, like the app's other remarks.
 - A batch's file is UTF-8 CSV with no byte-order mark, and its lines end in CR LF. Every amount in it is positive. A name that begins with `=`, `+`, `-`, `@`, a space, a tab or a line break (CR or LF) gets an apostrophe in front.
 - All of the sample office's entries are waiting.

@@ -6,7 +6,7 @@ A billing office's catalog of check meters. When a customer disputes an electric
 - **Clerks** book by account, move reading days, lengthen or swap the loans that a move leaves short, close cases with both meters side by side, and take each hold, release and credit to the billing system in batches.
 - **The meter shop** records deliveries, returns, calibrations and faults, and puts off a collection when nobody's home.
 
-[NOTES.md](NOTES.md) has the rules and the open questions. The app isn't connected to the billing system. On the **Billing** screen a clerk makes a batch, downloads its file, loads that into billing, and then confirms what billing accepted. It sends mail only for signing in.
+[NOTES.md](NOTES.md) has the rules and the open questions. The app isn't connected to the billing system. On the **Billing** screen a clerk makes a batch, downloads its file, loads that into billing, and then confirms what billing accepted. Until then the accounts that she marks as rejected are kept only in her browser. It sends mail only for signing in.
 
 **An entry can't be struck out.** If billing will never accept an account's lines, a clerk settles them there by hand, and then confirms them as accepted.
 

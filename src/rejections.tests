@@ -61,6 +61,19 @@ test "a mark is one clerk's, and ends with its batch even if another confirms it
   })
 }
 
+test "a clerk whose browser can't keep a mark is told, and can still confirm it" with test_tabs {
+  play(() => {
+    cleo = two_bookings().cleo
+    tab = cleo.open_tab("/billing/{cleo.send(Server.batches.make())}")
+    tab.set_storage_full(true)
+    reject(tab, "100002", "Account locked")
+    expect tab.screen().contains("couldn't be saved on this device")
+    tab.click("Confirm the batch")
+    tab.click("Confirm it")
+    expect cleo.send(Server.billing.ledger()).batches[0].rejections == bo_is_locked
+  })
+}
+
 fn sign_in_again(tab: BrowserTab, name: Str) {
   tab.click("Sign out")
   sign_in_by_form(tab, name, "a-password")
@@ -75,9 +88,6 @@ table Home | account: Str {
 }
 
 type Interruption = reload | back | link | second_tab | closed_tab | sign_out
-
-// Each step changes her mind about one account, and then she's interrupted.
-type Steps = List<(Home, Interruption)> where 1 <= it.size <= 5
 
 // Returns the tab that she goes on in.
 fn interrupt(clerk: TestClient, tab: BrowserTab, interruption: Interruption) -> BrowserTab {
@@ -102,10 +112,13 @@ fn interrupt(clerk: TestClient, tab: BrowserTab, interruption: Interruption) -> 
   tab
 }
 
-test "a batch is confirmed with just the marks that she last made, however she's interrupted" (
-  steps: Steps,
-) with test_tabs {
+test "a batch is confirmed with just the marks that she last made, however she's interrupted"
+    with test_tabs {
   set_time_limit(3m)
+  (first, second) = (Interruption.all[each(0..6)], Interruption.all[each(0..6)])
+
+  // At each step she changes her mind about one account, and then she's interrupted.
+  steps = [(Home.bo, first), (Home.ann, second), (Home.bo, second), (Home.bo, first)]
   play(() => {
     Clerks { cleo, dee } = two_bookings()
     var tab = cleo.open_tab("/billing/{cleo.send(Server.batches.make())}")

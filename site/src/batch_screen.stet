@@ -1,6 +1,8 @@
 // A clerk records billing's answer to a batch.
 import fields
+import json { Json }
 import router
+import storage
 import extra/data_table { DataTable }
 import widgets/dialog
 import ../../src/account
@@ -30,15 +32,43 @@ fn rows_of(items: [Item], batch: Int) -> List<Row> {
   rows.values()
 }
 
+// A rejection that a clerk has entered, which her browser keeps until its batch is confirmed.
+data Mark { batch: Int, account: Text, reason: Remark }
+
+Mark is Json
+
+// Any marks on an earlier batch go too, since another clerk must have confirmed that.
+fn unmark(edit marks: List<Mark>, batch: Int, account: Str) {
+  marks.retain(it => it.batch > batch or (it.batch == batch and it.account != account))
+}
+
 // The number is in the address, so an answer can't go to a batch that has been made meanwhile.
 view BatchScreen(number: Int) at "/billing/{number}" in Shell {
   live me = await Server.account.me()
   live ledger = await Server.billing.ledger()
   live rows = rows_of(@ledger.unposted, number)
-  var rejections = List<Rejection>()
+
+  // This area outlasts a sign-out and a crash, and each clerk has her own.
+  live marks = storage.slot("rejections", List<Mark>(), area: :unsent)
+  live rejections = @marks.value
+    .filter(mark => mark.batch == number and @rows.any(it => it.account == mark.account))
+    .map(it => Rejection { account: it.account, reason: it.reason })
+
+  fn accept(account: Text) {
+    batch = number
+    @marks.change(all => unmark(edit all, batch, account))
+  }
+
+  fn reject(rejection: Rejection) {
+    mark = Mark { batch: number, account: rejection.account, reason: rejection.reason }
+    @marks.change(all => {
+      unmark(edit all, mark.batch, mark.account)
+      all.push(mark)
+    })
+  }
 
   fn confirm() {
-    answer = copy @rejections
+    (batch, answer) = (number, copy @rejections)
     rejected = if answer.is_empty() { "none" } else { answer.map(it => it.account).join(", ") }
     if await dialog.confirm(
       "Confirm batch {number}?",
@@ -46,6 +76,7 @@ view BatchScreen(number: Int) at "/billing/{number}" in Shell {
       accept: "Confirm it",
     ) {
       await Server.batches.confirm(number, answer)
+      @marks.change(all => all.retain(it => it.batch > batch))
       router.push("/billing")
     }
   }
@@ -66,7 +97,7 @@ view BatchScreen(number: Int) at "/billing/{number}" in Shell {
       <p class="lead">
         "Load the file into the billing system, once. Then mark each account that it rejected, and confirm the batch."
       </p>
-      <Answers rows={@rows} rejections={edit @rejections}/>
+      <Answers rows={@rows} rejections={@rejections} on.reject={reject(value)} on.accept={accept(value)}/>
       <div class="row">
         <button class="primary" on.click={await confirm()}>"Confirm the batch"</button>
       </div>
@@ -76,7 +107,7 @@ view BatchScreen(number: Int) at "/billing/{number}" in Shell {
   }
 }
 
-view Answers(rows: List<Row>, edit rejections: List<Rejection>) {
+view Answers(rows: List<Row>, rejections: [Rejection], on.reject: Rejection, on.accept: Text) {
   live columns = [
     data_table.column("account", "Account"),
     data_table.column("holder", "Name"),
@@ -88,13 +119,13 @@ view Answers(rows: List<Row>, edit rejections: List<Rejection>) {
   var rejecting: Text? = none
 
   fn reject(account: Text, reason: Remark) {
-    @rejections.push(Rejection { account, reason })
+    on.reject(Rejection { account, reason })
     @rejecting = none
   }
 
   <DataTable table={@table} label="Accounts in the batch">
     view cell(row, field) {
-      reason = @rejections.first_where(it => it.account == row.account)?.reason
+      reason = rejections.first_where(it => it.account == row.account)?.reason
       match field {
         "account" | "holder" | "entry_count" => "{@table.cell_text(row, field)}"
         "answer" => if reason is some(why) {
@@ -114,7 +145,7 @@ view Answers(rows: List<Row>, edit rejections: List<Rejection>) {
           <button
             class="ghost small"
             aria-label="Accept {row.account}"
-            on.click={@rejections.retain(it => it.account != row.account)}
+            on.click={on.accept(row.account)}
           >
             "Accept"
           </button>
