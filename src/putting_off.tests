@@ -164,6 +164,36 @@ test "the extra days can cover a reading that's moved, and the due day stays" {
   })
 }
 
+test "a collection that's agreed for the day after the closing reading covers it" with test_tabs {
+  play(() => {
+    _ = put_off_for_a_week()
+    clerk = staff_on("04-14").clerk
+    reading = ReadingDay { round: 1, index: 1, day: on("04-09") }
+    expect clerk.send(Server.desk.preview_move(reading, on("04-19")))
+      == :possible(loan_count: 1, uncovered: [])
+    clerk.send(moving(1, "04-09", "04-19"))
+    expect on_the_desk(clerk).is_empty()
+    (case, list) = (clerk.open_tab("/cases/{anns_case}"), clerk.open_tab("/cases"))
+    expect case.texts(css(".lead"))
+      == ["Read both meters on Mon 19 Apr. The check meter is due back by Tue 20 Apr."]
+    expect not list.screen().contains("misses a reading")
+
+    clerk.send(moving(1, "04-19", "04-20"))
+    expect on_the_desk(clerk) == [:misses_closing]
+    list.reload()
+    expect list.screen().contains("misses a reading")
+  })
+}
+
+test "a loan that hasn't been put off still needs two working days for its return" {
+  play(() => {
+    _ = ann_has_a_meter()
+    clerk = staff_on("04-01").clerk
+    clerk.send(moving(1, "04-09", "04-12"))
+    expect on_the_desk(clerk) == [:misses_closing]
+  })
+}
+
 test "it can only be put off while the meter is at the home" {
   play(() => {
     id = book_for(small_office().clerk, "100001", "CM-101", 0)
