@@ -103,6 +103,7 @@ pub spec fn Loan.arrives_for(self, reading: Date) -> Bool {
 
 pub spec fn Loan.stays_for(self, reading: Date) -> Bool {
   match @progress {
+    :booked | :out(_) if @is_put_off => reading < @span.last
     :booked | :out(_) => days.working_after(reading, until: @span.last) >= 2
     :back(stay) => reading <= stay.last and not (@lapsed_after is some(due) and due < reading)
   }
@@ -110,4 +111,14 @@ pub spec fn Loan.stays_for(self, reading: Date) -> Bool {
 
 pub spec fn Loan.is_there_for(self, readings: Span) -> Bool {
   @arrives_for(readings.first) and @stays_for(readings.last)
+}
+
+// What a clerk is told before an agreed collection is what she finds after it, unless that's on the
+// day of the reading, when the shop could call first.
+pub proof fn an_agreed_day_is_no_false_alarm(loan: Loan, readings: Span) {
+  spec collected = Loan { ..loan, progress: :back(loan.span), lapsed_after: none }
+  claim if loan.is_put_off and loan.is_active() {
+    loan.covers_closing(readings)
+      == (collected.covers_closing(readings) and readings.last != loan.span.last)
+  }
 }

@@ -173,7 +173,7 @@ fn Paper.shortage(self, id: Str, booked: Str, choice: Choice) -> Shortage? {
   trip = try card.trip
   if trip.is_spoiled or card.status() is not :booked | :out { return none }
   needed = (try @slot_for(card, card.period, trip.tag)).needed
-  if trip.span.first <= needed.first and needed.last <= trip.span.last { return none }
+  if trip.span.first <= needed.first and not @leaves_too_soon(card, trip) { return none }
 
   stretched = Trip { ..trip, span: needed }
   is_named = match choice.swap {
@@ -249,7 +249,7 @@ pub fn Paper.trouble(self, card: Card) -> Trouble? {
     :booked if needed.first < trip.span.first => :misses_opening
     :out(_) if max(trip.span.last, readings.last) < @today => :overdue
     :out(since) if readings.first < since => :misses_opening
-    :booked | :out(_) if trip.span.last < needed.last => :misses_closing
+    :booked | :out(_) if @leaves_too_soon(card, trip) => :misses_closing
     :booked if trip.is_spoiled => :in_doubt
     :booked if @meter(trip.tag).is_faulty => :faulty
     :booked if @trips(trip.tag).any(other => other.is_late(@today)) => :still_elsewhere
@@ -258,6 +258,12 @@ pub fn Paper.trouble(self, card: Card) -> Trouble? {
     :out(_) | :back(_) if trip.is_spoiled or @meter(trip.tag).is_faulty => :in_doubt
     else => none
   }
+}
+
+// A collection needs two working days after the closing reading, or an agreed day that's after it.
+fn Paper.leaves_too_soon(self, card: Card, trip: Trip) -> Bool {
+  Slot { readings, needed, .. } = @slot(card.account, card.period)
+  trip.span.last < if trip.is_put_off { later(readings.last, 1) } else { needed.last }
 }
 
 // The first three ways to keep its readings, or else the soonest later ones. Its own meter comes
