@@ -1,8 +1,7 @@
 # Notes
 
 ## Open questions
-- **What should the shop do when the day that it has agreed is promised to another home, or is past the meter's calibration date?** It's refused, since neither rule may be broken. A clerk can move the other booking. But a meter can't be calibrated at a home, so one whose calibration runs out there stays overdue until it's collected.
-- **May someone put off the collection from their own home?** An admin can't, since that would change a booking on their own account. Someone in the shop can, as they can record their own trips, though it keeps their hold going and their loan off the desk.
+None.
 
 ## Rules that must always hold
 
@@ -15,7 +14,7 @@
 - A **clerk** sees every account and case. She keeps the accounts and rounds, moves reading days, books, swaps and closes, and makes, downloads and confirms batches. She can't record a return or a calibration, or put off a collection. Only the shop or an admin can.
 - An **admin** can do all that a clerk and the shop can, gives out roles, and may load the sample office into an empty one. Only an admin disables or enables anyone but a customer, or withdraws or replaces their invitation. A clerk isn't offered those actions.
 - A **visitor** who hasn't signed in sees nothing.
-- Nobody credits their own account. On an account that has their own email on file, a clerk or an admin can't book, change or cancel a booking, close with a finding or edit the account, and is told that another clerk has to. That includes a swap that would move their own booking. Nor can an admin put off its collection, which is left to the shop. They can still do all that its customer can.
+- Nobody credits their own account. On an account that has their own email on file, a clerk or an admin can't book, change or cancel a booking, close with a finding or edit the account, and is told that another clerk has to. That includes a swap that would move their own booking. Nor can an admin put off its collection, which is left to the shop. Someone in the shop may put off their own. They can still do all that its customer can.
 - Nobody puts an entry on their own account in a batch, or confirms a batch that has one.
 - A customer sees their case's entries, but never an entry's number, a batch or why billing rejected one.
 - Whatever these rules let a person do to a case works for that person. Anything else is refused with a reason, and never with "Something went wrong."
@@ -63,16 +62,17 @@
 - Nobody is mailed about a case. A customer sees a booking, a change or a closing when they sign in.
 - A customer sees "a meter is free" or "fully booked" for each of their own periods, and nothing of who has the meters.
 - An instrument suits either single-phase or three-phase homes, and is only offered to those.
-- An instrument that's out of service or overdue isn't offered for any dates, except to put its own loan back to an earlier period.
+- An instrument that's out of service isn't offered for any dates, except to put its own loan back to an earlier period. One that's overdue isn't offered to another home, but a clerk can lengthen its own loan or put that back.
 - A customer is told that their meter is in doubt, but isn't shown the shop's words, which could name another home.
 - A new booking can't start in the past.
 - Moving a reading day changes no loan by itself. The loans that no longer cover it wait on the clerk's desk, each with its remedies.
 - The days that a short loan needs are still offered to other homes. Wherever a clerk can book them or swap them away, she's told which home needs them and is asked first, and a screen that didn't know is refused. Customers see none of this.
 - Those are the days on the loan's own meter, for its own readings, while there's still time to use them. A short booking that would itself be swapped is named if its new meter doesn't have them.
 - Once a meter is at the home, its loan can be lengthened, but not given another instrument or canceled. A clerk can't lengthen a loan whose meter wasn't measuring correctly.
-- A collection can be put off while the meter is at the home, overdue or not, and more than once. The new day is a working day, later than the present due day, and from today to 30 days from today. A refusal says why, and a screen that shows an old due day is refused.
+- A collection can be put off while the meter is at the home, overdue or not, and more than once. The new day is a working day, later than the present due day, and from today to 30 days from today. A day that's promised to another home, or is past the calibration date, is refused. A refusal says why, and a screen that shows an old due day is refused.
 - The loan is then due back on the new day on every screen, and the shop's list says to collect it on that day. The history gets one line, with who put it off and both days, and no reason.
 - The shop can put off collecting a meter that's out of service or wasn't measuring correctly, and the doubt stays. It isn't asked before it takes days that a short loan needs.
+- A collection that's agreed for any day after the closing reading covers it, without the two working days. One on the same day doesn't.
 - The new day stands if a reading moves or a trip is undone. A clerk who changes the booking replaces it, and the booking screen says so first.
 - While a meter is at the home, its loan can also be put back to any earlier period that it was delivered in time for, and whose day for return hasn't passed. That keeps the hold and the readings, and frees the later days.
 - A swap moves one other booking to another instrument, for the same dates, and only if its meter isn't due to have left yet.

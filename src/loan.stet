@@ -82,6 +82,8 @@ pub fn Loan.covers_closing(self, readings: Span) -> Bool {
 
   if @progress is :back(stay) {
     readings.last <= stay.last and readings.last <= (@lapsed_after else stay.last)
+  } else if @is_put_off {
+    readings.last < @span.last  // The shop has its day, so it needs no time to find one.
   } else {
     days_needed(readings).last <= @span.last
   }

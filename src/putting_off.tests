@@ -401,3 +401,22 @@ test "the booking screen keeps the new day, and warns that other readings replac
       == ["After the reading on Mon 10 May, and by Wed 12 May."]
   })
 }
+
+test "the booking screen doesn't ask for the day after an agreed collection" with test_tabs {
+  play(() => {
+    Office { clerk, shop } = put_off_for_a_week()
+    clerk.send(moving(1, "04-09", "04-19"))
+    if each(true, false) {
+      shop.send(correcting(shop, "CM-101", "01-04", "04-20"))
+    } else {
+      next = request_from(clerk, "100002", "04-23")
+      expect clerk.send(Server.planner.plan(next)).sheets[0].offers[0].needed_by.is_empty()
+      clerk.send(lending(clerk, next, "CM-101", span("04-21", "05-26")))
+    }
+
+    tab = clerk.open_tab("/cases/{anns_case}/book")
+    expect tab.texts(css("#lane-CM-101 .lane-note")) == ["Booked for this case"]
+    expect tab.texts(css(".lead"))
+      == ["The meter is at the home, and the agreed collection covers these readings."]
+  })
+}

@@ -69,7 +69,7 @@ view BookingScreen(id: Text, edit period: Int? = none) at "/cases/{id}/book" in 
       }
     </tabs.Tabs>
     <tabs.Panel id="slots" class="stack">
-      <SheetView sheet={sheet} is_out={@file.status is :out} on.choose={await book(value)}/>
+      <SheetView sheet={sheet} is_out={@file.status is :out} is_agreed={@file.booking?.is_put_off == true} on.choose={await book(value)}/>
     </tabs.Panel>
   } else {
     <p class="empty">
@@ -78,12 +78,14 @@ view BookingScreen(id: Text, edit period: Int? = none) at "/cases/{id}/book" in 
   }
 }
 
-view SheetView(sheet: Sheet, is_out: Bool, on.choose: Choice) {
+view SheetView(sheet: Sheet, is_out: Bool, is_agreed: Bool, on.choose: Choice) {
   Sheet { slot, frame, offers } = sheet
   free = offers.count(it => it.verdict is :free)
 
   <p class="lead">
-    if is_out {
+    if is_out and is_agreed and offers.any(it => it.is_current) {
+      "The meter is at the home, and the agreed collection covers these readings."
+    } else if is_out {
       "The meter is at the home, so only its return can change. These readings need it until {days.short(slot.needed.last)}."
     } else {
       "{free} of {offers.size} free from {days.short(slot.needed.first)} to {days.short(slot.needed.last)}."
@@ -118,7 +120,9 @@ view OfferNote(sheet: Sheet, offer: Offer, on.choose: Choice) {
 
   if not offer.is_current { <ShortageWarning homes={offer.needed_by}/> }
   match offer.verdict {
-    :free if offer.is_current => <strong>"Booked for this case"</strong>
+    // An agreed collection can cover the readings without all the days that a new booking needs.
+    :free | :swap(_) | :blocked(:promised(_) | :calibration_ends(_)) if offer.is_current =>
+      <strong>"Booked for this case"</strong>
     :free => <button class="primary small" on.click={await on.choose(choice)}>"Book {tag}"</button>
     :swap(swap) => <button
       class="small"
