@@ -420,3 +420,22 @@ test "the booking screen doesn't ask for the day after an agreed collection" wit
       == ["The meter is at the home, and the agreed collection covers these readings."]
   })
 }
+
+test "the desk gives the agreed day and asks before Apply replaces it" with test_tabs {
+  play(() => {
+    clerk = put_off_for_a_week().clerk
+    clerk.send(moving(1, "04-09", "04-20"))
+    before = (file(clerk, anns_case), history(clerk))
+    tab = clerk.open_tab("/desk")
+    expect tab.texts(css(".remedies li span")) == ["Keep CM-101 there until Thu 22 Apr."]
+    tab.click("Apply CM-101 for ann")
+    expect due_day(clerk) == "Tue 20 Apr"
+    expect tab.has_text(css("dialog"), "agreed to collect the meter on Tue 20 Apr.")
+    tab.click("Cancel")
+    expect (file(clerk, anns_case), history(clerk)) == before
+
+    tab.click("Apply CM-101 for ann")
+    tab.click("Replace it")
+    expect due_day(clerk) == "Thu 22 Apr" and on_the_desk(clerk).is_empty()
+  })
+}
