@@ -439,3 +439,29 @@ test "the desk gives the agreed day and asks before Apply replaces it" with test
     expect due_day(clerk) == "Thu 22 Apr" and on_the_desk(clerk).is_empty()
   })
 }
+
+test "every way to change a booking gives its agreed day first, if it has one" with test_tabs {
+  set_time_limit(2m)
+  (is_put_off, needs_swap) = (each(true, false), each(false, true))
+  address: Text = each("/desk", "/rounds/1", "/cases/{anns_case}/book")
+  play(() => {
+    Office { clerk, shop } = nobody_is_home("04-13")
+    if is_put_off { shop.send(putting_off(shop, anns_case, "04-20")) }
+    if needs_swap {
+      next = request_from(clerk, "100002", "04-26")
+      clerk.send(lending(clerk, next, "CM-101", span("04-22", "05-28")))
+    }
+
+    clerk.send(moving(1, "04-09", "04-20"))
+    (tab, before) = (clerk.open_tab(address), due_day(clerk))
+    var was_told = false, button = css(".remedies button, .lane-note button")
+    for _ in 0..3 {
+      if due_day(clerk) != before { break }
+      was_told = was_told or tab.screen().contains("agreed to collect the meter on Tue 20 Apr")
+      tab.click(button)
+      button = css("dialog button:last-child")
+    }
+
+    expect due_day(clerk) == "Thu 22 Apr" and was_told == is_put_off
+  })
+}
