@@ -73,7 +73,7 @@ None.
 - The loan is then due back on the new day on every screen, and the shop's list says to collect it on that day. The history gets one line, with who put it off and both days, and no reason.
 - The shop can put off collecting a meter that's out of service or wasn't measuring correctly, and the doubt stays. It isn't asked before it takes days that a short loan needs.
 - A collection that's agreed for any day after the closing reading covers it, without the two working days. One on the same day doesn't.
-- The new day stands if a reading moves or a trip is undone. A clerk who changes the booking replaces it, and the booking screen says so first.
+- The new day stands if a reading moves or a trip is undone. A clerk who changes the booking replaces it. The booking screen says so first, and a remedy on the desk or a round's screen gives the day and asks.
 - While a meter is at the home, its loan can also be put back to any earlier period that it was delivered in time for, and whose day for return hasn't passed. That keeps the hold and the readings, and frees the later days.
 - A swap moves one other booking to another instrument, for the same dates, and only if its meter isn't due to have left yet.
 - A loan can be asked for in any of the round's next four periods, even one that's fully booked. A request reserves nothing. A booking can be changed within its own period too, while there's time to deliver.

@@ -71,7 +71,7 @@ Five more rules are proved of every change but loading the sample. They aren't c
 | A swap that's offered frees the instrument, by giving one booking whose meter isn't due to have left a free one of the same kind. An instrument isn't called blocked if one swap would free it | Which swap is picked, if there are several |
 | A booking is refused unless it comes with the names of all the homes that were found to need its days | Finding those homes, and that the page asks the clerk first |
 | A booking is the one that was chosen, and covers two readings in a row. It changes no other case or loan, except that a swapped one gets its new instrument and loses any readings. A refused booking changes nothing | That other refusals, crashes and lost replies leave nothing half saved |
-| A collection is only put off while the meter is at the home, from the due day that was shown to a later working day, from today to 30 days on. That changes only the due day, and no reading, hold, entry or other loan. It leaves the loan not overdue, and still there for any reading that it covered. A refusal changes nothing | That a good day is accepted, what the history's line says, and that the screens give the new day |
+| A collection is only put off while the meter is at the home, from the due day that was shown to a later working day, from today to 30 days on. That changes only the due day, and no reading, hold, entry or other loan. It leaves the loan not overdue, and still there for any reading that it covered. A refusal changes nothing | That a good day is accepted, what the history's line says, that the screens give the new day, and that a clerk is told before she replaces it |
 | A move puts that one reading on the new day, and changes no loan or hold. The desk lists every open case whose loan misses a reading, or whose figures are in doubt. The preview lists exactly the open cases' loans on that reading that wouldn't be there for its new day | That the desk also lists late trips and bookings of faulty meters, and nothing without cause. The order of both lists, and which reading a preview names |
 | A loan is said to need attention exactly when it does, and the reason that's given is true. Each remedy is a booking that's on offer for that case | That a remedy is found if there is one, and that keeping a meter that misread isn't offered as one |
 | When the shop puts a meter back in service as not having measured correctly, that marks exactly the open cases' loans that it's out on or back from. If it was measuring correctly, no loan changes | That the desk shows the shop's words, and a customer's screen doesn't |

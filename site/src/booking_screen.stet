@@ -8,6 +8,7 @@ import ../../share/figures { dollars }
 import ../../src/bookings { Choice }
 import ../../src/offers { Obstacle }
 import ../../src/planner { Offer, Sheet }
+import ./agreed_day { agreed_day_warning }
 import ./layout { Shell }
 import ./readings_section { ClearingWarning }
 import ./shortage_warning { ShortageWarning, confirm_shortages }
@@ -51,10 +52,8 @@ view BookingScreen(id: Text, edit period: Int? = none) at "/cases/{id}/book" in 
     </p>
   </hgroup>
   <ClearingWarning stamp={@file.stamp} is_out={@file.status is :out}/>
-  if @file.booking is some(booking) and booking.is_put_off and booking.progress is not :back(_) {
-    <p class="alert warning">
-      "The meter shop has agreed to collect the meter on {days.short(booking.span.last)}. Changing the booking replaces that day."
-    </p>
+  if @file.booking is some(booking) and agreed_day_warning(booking) is some(warning) {
+    <p class="alert warning">{warning}</p>
   }
   if @shown is some(sheet) {
     <tabs.Tabs

@@ -1,6 +1,7 @@
 // A loan that needs attention: what's wrong, where it falls short, and the remedies.
 import calls
 import time { Date }
+import widgets/dialog
 import widgets/toasts
 import ../../share/days
 import ../../share/days { Span }
@@ -8,6 +9,7 @@ import ../../share/frame { Frame }
 import ../../src/bookings { Choice }
 import ../../src/doubts { Doubt }
 import ../../src/troubles { Problem }
+import ./agreed_day { agreed_day_warning }
 import ./readings_section { ClearingWarning }
 import ./shortage_warning { ShortageWarning, confirm_shortages }
 import ./timeline { Bar, Lane, LoanBar, Mark, Timeline }
@@ -18,6 +20,12 @@ pub view ProblemCard(problem: Problem, today: Date, is_preview: Bool = false) {
 
   fn apply(choice: Choice) {
     done: Text = "{problem.holder} has {choice.instrument} for {choice.slot.needed.label()}."
+    if agreed_day_warning(problem.booking) is some(warning) {
+      question: Text = "Replace the collection that was agreed with {problem.holder}?"
+      detail: Text = "{warning} It would be due back by {days.short(choice.slot.needed.last)}."
+      if not await dialog.confirm(question, detail: detail, accept: "Replace it") { return }
+    }
+
     if not await confirm_shortages(choice) { return }
     await Server.bookings.book(@decision.seen, choice)
     toasts.show(done, kind: :success)
