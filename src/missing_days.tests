@@ -4,7 +4,8 @@ import test_tabs { css }
 import server/scenarios { TestClient }
 import ./account { signed_in }
 import ./helpers {
-  Office, ann_is_booked, anns_case, delivering, drawn_days, listing, moving, receiving, staff_on,
+  Office, ann_is_booked, anns_case, delivering, drawn_days, listing, moving, putting_off, receiving,
+  staff_on,
 }
 import ./main { play }
 import ./sample { sample_office }
@@ -43,5 +44,54 @@ test "Edith's loan in the sample has none once her meter is found to have misrea
     admin.send(Server.workshop.restore(Seen.of(listing(admin, "CM-103")), false))
     tab = admin.open_tab("/rounds/5")
     expect tab.texts(css(".problem h3")) == ["Edith Crane"] and tab.count(css(".lacking")) == 0
+  })
+}
+
+// ## Each kind of loan
+// CM-101 is out of service in all of these, so that Ann's loan is on the desk either way.
+
+// Whether any red shows before the loan, and whether any shows after it.
+fn red_ends(clerk: TestClient) -> (Bool, Bool) {
+  tab = clerk.open_tab("/desk")
+  loan = tab.bounding_box(css(".loan:not(.lacking)"))
+  if tab.count(css(".lacking")) == 0 { return (false, false) }
+  red = tab.bounding_box(css(".lacking"))
+  (red.x < loan.x - 1.0, red.x + red.width > loan.x + loan.width + 1.0)
+}
+
+test "a booking has red just at the ends where a reading has moved out of its reach"
+    with test_tabs {
+  (opening, closing) = (each("03-08", "03-10"), each("04-08", "04-12"))
+  play(() => {
+    Office { clerk, shop } = ann_is_booked()
+    clerk.send(moving(0, "03-09", opening))
+    clerk.send(moving(1, "04-09", closing))
+    take_out(shop, "CM-101")
+    expect red_ends(clerk) == (opening == "03-08", closing == "04-12")
+  })
+}
+
+test "a returned loan has red only if it came back before its closing reading" with test_tabs {
+  (delivered, returned) = (each("03-05", "03-09"), each("04-08", "04-09", "04-13"))
+  play(() => {
+    _ = ann_is_booked()
+    Office { clerk, shop } = staff_on("04-13")
+    shop.send(delivering(shop, anns_case, delivered))
+    shop.send(receiving(shop, anns_case, returned))
+    take_out(shop, "CM-101")
+    expect red_ends(clerk) == (false, returned == "04-08")
+  })
+}
+
+test "an agreed collection has red only if it isn't after the closing reading" with test_tabs {
+  closing = each("04-19", "04-20")
+  play(() => {
+    _ = ann_is_booked()
+    Office { clerk, shop } = staff_on("04-13")
+    shop.send(delivering(shop, anns_case, "03-08"))
+    shop.send(putting_off(shop, anns_case, "04-20"))
+    clerk.send(moving(1, "04-09", closing))
+    take_out(shop, "CM-101")
+    expect red_ends(clerk) == (false, closing == "04-20")
   })
 }
