@@ -65,7 +65,7 @@ None.
 - An instrument that's out of service isn't offered for any dates, except to put its own loan back to an earlier period. One that's overdue isn't offered to another home, but a clerk can lengthen its own loan or put that back.
 - A customer is told that their meter is in doubt, but isn't shown the shop's words, which could name another home.
 - A new booking can't start in the past.
-- Moving a reading day changes no loan by itself. The loans that no longer cover it wait on the clerk's desk, each with its remedies.
+- Moving a reading day changes no loan by itself. The loans that no longer cover it wait on the clerk's desk, each with its remedies. Missing days are drawn only at an end where a reading is missed.
 - The days that a short loan needs are still offered to other homes. Wherever a clerk can book them or swap them away, she's told which home needs them and is asked first, and a screen that didn't know is refused. Customers see none of this.
 - Those are the days on the loan's own meter, for its own readings, while there's still time to use them. A short booking that would itself be swapped is named if its new meter doesn't have them.
 - Once a meter is at the home, its loan can be lengthened, but not given another instrument or canceled. A clerk can't lengthen a loan whose meter wasn't measuring correctly.

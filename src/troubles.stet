@@ -29,6 +29,8 @@ pub data Problem {
   booking: Booking,
   period: Span,
   needed: Span,
+  covers_opening: Bool,
+  covers_closing: Bool,
   trouble: Trouble,
   doubts: List<Doubt>,
   remedies: List<Choice>,
@@ -83,6 +85,8 @@ fn Problem.new(
     booking: Booking(loan),
     period: folder.period(),
     needed: days_needed(folder.period()),
+    covers_opening: loan.covers_opening(folder.period()),
+    covers_closing: loan.covers_closing(folder.period()),
     trouble,
     doubts: doubts.about(db, loan),
     remedies: if trouble is :overdue { [] } else { remedies(db, stock, folder, loan, today) },

@@ -12,7 +12,7 @@ import ../../src/troubles { Problem }
 import ./agreed_day { agreed_day_warning }
 import ./readings_section { ClearingWarning }
 import ./shortage_warning { ShortageWarning, confirm_shortages }
-import ./timeline { Bar, Lane, LoanBar, Mark, Timeline }
+import ./timeline { Bar, Lane, LoanBar, Mark, Timeline, drawn_span }
 
 // A preview is of a move that hasn't been made, so its remedies have no buttons.
 pub view ProblemCard(problem: Problem, today: Date, is_preview: Bool = false) {
@@ -67,7 +67,18 @@ pub view ProblemCard(problem: Problem, today: Date, is_preview: Bool = false) {
   </article>
 }
 
-// The loan is drawn over the days that it needs, so whatever it lacks shows in red.
+// The loan is drawn over these days, so whatever it lacks shows in red. It lacks nothing at an end
+// where it's there for the reading, however quick that trip was.
+fn days_in_red(problem: Problem) -> Span? {
+  Problem { needed, covers_opening, covers_closing, .. } = problem
+  if covers_opening and covers_closing { return none }
+  drawn = drawn_span(problem.booking)
+  Span {
+    first: if covers_opening { max(needed.first, drawn.first) } else { needed.first },
+    last: if covers_closing { min(needed.last, drawn.last) } else { needed.last },
+  }
+}
+
 view Shortfall(problem: Problem, today: Date) {
   Problem { booking, period, needed, .. } = problem
   frame = Frame.around(
@@ -78,7 +89,7 @@ view Shortfall(problem: Problem, today: Date) {
 
   <Timeline frame={frame} class="bare" aria-hidden="true">
     <Lane frame={frame}>
-      <Bar frame={frame} span={needed} class="loan lacking"/>
+      if days_in_red(problem) is some(span) { <Bar frame={frame} span={span} class="loan lacking"/> }
       <LoanBar frame={frame} booking={booking}>{booking.instrument}</LoanBar>
       <Mark frame={frame} day={period.first}/>
       <Mark frame={frame} day={period.last}/>
