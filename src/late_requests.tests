@@ -4,10 +4,13 @@ import test_tabs { css }
 import server/scenarios { TestClient }
 import ../share/days { span }
 import ./account { joined, signed_in }
-import ./helpers { ann_is_booked, anns_case, file, lending, request_for, stamp, wait_until }
+import ./helpers {
+  ann_is_booked, anns_case, file, lending, moving, request_for, stamp, wait_until, withdrawing,
+}
 import ./main { play }
 import ./sample { sample_office }
 import ./bookings
+import ./planner
 import ./requests
 
 with scenarios
@@ -72,5 +75,22 @@ test "in the sample on 25 March, the desk says so of Victor's request and Sofia'
       "Sofia Brandt $67.40 · 24 Mar – 26 Apr Too late to book, so it needs later readings.",
       "Lena Sorensen $45.00 · 5 Apr – 3 May",
     ]
+  })
+}
+
+test "the notice shows just when the booking screen no longer has a request's readings"
+    with test_tabs {
+  set_time_limit(2m)
+  (today, opening) = (each("03-04", "03-05", "03-07"), each("03-08", "03-10", "03-11"))
+  play(() => {
+    (clerk, ann) = (ann_is_waiting(), joined("ann"))
+    wait_until(today)
+    clerk.send(moving(0, "03-09", opening))
+    plan = clerk.send(Server.planner.plan(anns_case))
+    is_too_late = not plan.sheets.any(it => it.slot.readings == plan.file.period)
+    expect notices(clerk, ann) == [is_too_late; 5]
+
+    ann.send(withdrawing(ann, anns_case))
+    expect notices(clerk, ann) == [false; 5]
   })
 }
