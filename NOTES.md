@@ -65,6 +65,7 @@ None.
 - An instrument that's out of service isn't offered for any dates, except to put its own loan back to an earlier period. One that's overdue isn't offered to another home, but a clerk can lengthen its own loan or put that back.
 - A customer is told that their meter is in doubt, but isn't shown the shop's words, which could name another home.
 - A new booking can't start in the past.
+- Once it's too late to deliver for a request's opening reading, its case, its account's page and the desk say that it needs later readings. It stays a request, with nothing on hold, until it's changed, booked or withdrawn.
 - Moving a reading day changes no loan by itself. The loans that no longer cover it wait on the clerk's desk, each with its remedies. Missing days are drawn only at an end where a reading is missed.
 - The days that a short loan needs are still offered to other homes. Wherever a clerk can book them or swap them away, she's told which home needs them and is asked first, and a screen that didn't know is refused. Customers see none of this.
 - Those are the days on the loan's own meter, for its own readings, while there's still time to use them. A short booking that would itself be swapped is named if its new meter doesn't have them.

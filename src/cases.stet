@@ -31,6 +31,7 @@ pub data CaseFile {
   status: Status,
   is_covered: Bool,
   is_in_doubt: Bool,
+  needs_later_readings: Bool,
   on_hold: Money,
   period: Span,
   booking: Booking?,
@@ -50,6 +51,7 @@ pub fn CaseFile.new(db: State, folder: Folder, today: Date) -> CaseFile {
     status: folder.status(),
     is_covered: folder.is_covered(today),
     is_in_doubt: folder.is_in_doubt(db),
+    needs_later_readings: folder.needs_later_readings(today),
     on_hold: folder.case.on_hold(),
     period: folder.period(),
     booking: folder.loan.map(it => Booking(it)),
@@ -64,6 +66,7 @@ pub data Summary {
   status: Status,
   is_covered: Bool,
   is_in_doubt: Bool,
+  needs_later_readings: Bool,
   period: Span,
   instrument: Text,
   amount: Money,
@@ -80,6 +83,7 @@ pub fn Summary.new(db: State, folder: Folder, today: Date) -> Summary {
     status: folder.status(),
     is_covered: folder.is_covered(today),
     is_in_doubt: folder.is_in_doubt(db),
+    needs_later_readings: folder.needs_later_readings(today),
     period: folder.period(),
     instrument: folder.loan?.instrument else "",
     amount: folder.case.request.amount,

@@ -61,6 +61,16 @@ pub fn Folder.is_covered(self, today: Date) -> Bool {
   not @case.is_open() or (loan.covers(@period()) and not loan.is_undelivered(@period(), today))
 }
 
+// Whether it's a request that no meter could now be delivered in time for.
+pub fn Folder.needs_later_readings(self, today: Date) -> Bool {
+  claim result == (@case.stage is :requested and days.working_before(@period().first, since: today) < 2)
+
+  if @case.stage is not :requested { return false }
+  leaves = days_needed(@period()).first
+  proof days.has_time_from(today, leaves, @period().first)
+  leaves < today
+}
+
 // What the shop says later makes no difference to a closed case.
 pub fn Folder.is_in_doubt(self, db: State) -> Bool {
   @case.is_open() and @loan is some(loan) and not doubts.about(db, loan).is_empty()

@@ -79,7 +79,9 @@ view BillSection(items: [BillItem]) {
 }
 
 pub view CaseSummary(file: CaseFile) {
-  <p class="lead" class.warning={not file.is_covered or file.is_in_doubt}>{next_step(file)}</p>
+  is_stuck = not file.is_covered or file.is_in_doubt or file.needs_later_readings
+
+  <p class="lead" class.warning={is_stuck}>{next_step(file)}</p>
   <dl class="stats">
     <div><dt>"Status"</dt><dd>{file.status.label}</dd></div>
     <div><dt>"Disputed"</dt><dd>{dollars(file.request.amount)}</dd></div>
@@ -92,6 +94,10 @@ pub view CaseSummary(file: CaseFile) {
 fn next_step(file: CaseFile) -> Text {
   if file.stage is :dropped(reason) { return "This case was withdrawn: {reason}" }
   if file.stage is :settled(settlement) { return settlement.note }
+  if file.needs_later_readings {
+    return "It's too late to deliver a meter for the reading on {days.short(file.period.first)}, so this request needs later readings. Nothing is on hold until a meter is booked."
+  }
+
   booking = file.booking
     else return "The request is with the billing office. The amount goes on hold once a meter is booked."
   if file.is_in_doubt {

@@ -94,6 +94,9 @@ view Queue(cases: [Summary], empty: Str) {
         <div>
           <a href="/cases/{case.id}">{case.holder}</a>
           <small>"{dollars(case.amount)} · {case.period.label()}"</small>
+          if case.needs_later_readings {
+            <small class="danger">"Too late to book, so it needs later readings."</small>
+          }
         </div>
         if case.status is :requested {
           <a class="button small" href="/cases/{case.id}/book" aria-label="Book for {case.holder}">
