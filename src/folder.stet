@@ -63,7 +63,8 @@ pub fn Folder.is_covered(self, today: Date) -> Bool {
 
 // Whether it's a request that no meter could now be delivered in time for.
 pub fn Folder.needs_later_readings(self, today: Date) -> Bool {
-  claim result == (@case.stage is :requested and days.working_before(@period().first, since: today) < 2)
+  claim result
+    == (@case.stage is :requested and days.working_before(@period().first, since: today) < 2)
 
   if @case.stage is not :requested { return false }
   leaves = days_needed(@period()).first

@@ -97,7 +97,12 @@ view BatchScreen(number: Int) at "/billing/{number}" in Shell {
       <p class="lead">
         "Load the file into the billing system, once. Then mark each account that it rejected, and confirm the batch."
       </p>
-      <Answers rows={@rows} rejections={@rejections} on.reject={reject(value)} on.accept={accept(value)}/>
+      <Answers
+        rows={@rows}
+        rejections={@rejections}
+        on.reject={reject(value)}
+        on.accept={accept(value)}
+      />
       <div class="row">
         <button class="primary" on.click={await confirm()}>"Confirm the batch"</button>
       </div>

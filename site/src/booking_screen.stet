@@ -68,7 +68,12 @@ view BookingScreen(id: Text, edit period: Int? = none) at "/cases/{id}/book" in 
       }
     </tabs.Tabs>
     <tabs.Panel id="slots" class="stack">
-      <SheetView sheet={sheet} is_out={@file.status is :out} is_agreed={@file.booking?.is_put_off == true} on.choose={await book(value)}/>
+      <SheetView
+        sheet={sheet}
+        is_out={@file.status is :out}
+        is_agreed={@file.booking?.is_put_off == true}
+        on.choose={await book(value)}
+      />
     </tabs.Panel>
   } else {
     <p class="empty">
@@ -120,8 +125,9 @@ view OfferNote(sheet: Sheet, offer: Offer, on.choose: Choice) {
   if not offer.is_current { <ShortageWarning homes={offer.needed_by}/> }
   match offer.verdict {
     // An agreed collection can cover the readings without all the days that a new booking needs.
-    :free | :swap(_) | :blocked(:promised(_) | :calibration_ends(_)) if offer.is_current =>
-      <strong>"Booked for this case"</strong>
+    :free | :swap(_) | :blocked(:promised(_) | :calibration_ends(_)) if offer.is_current => <strong>
+      "Booked for this case"
+    </strong>
     :free => <button class="primary small" on.click={await on.choose(choice)}>"Book {tag}"</button>
     :swap(swap) => <button
       class="small"

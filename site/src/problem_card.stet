@@ -89,7 +89,9 @@ view Shortfall(problem: Problem, today: Date) {
 
   <Timeline frame={frame} class="bare" aria-hidden="true">
     <Lane frame={frame}>
-      if days_in_red(problem) is some(span) { <Bar frame={frame} span={span} class="loan lacking"/> }
+      if days_in_red(problem) is some(span) {
+        <Bar frame={frame} span={span} class="loan lacking"/>
+      }
       <LoanBar frame={frame} booking={booking}>{booking.instrument}</LoanBar>
       <Mark frame={frame} day={period.first}/>
       <Mark frame={frame} day={period.last}/>
