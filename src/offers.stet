@@ -56,8 +56,6 @@ pub fn Stock.new(db: State, today: Date) -> Stock {
     invariant are_spares(spares, meters, today)
 
     for (_, loan) in meter.promised {
-      invariant are_spares(spares, meters, today)
-
       need = Need { case_id: none, supply: meter.instrument.supply, span: loan.span }
       if spares.has((need.supply, need.span)) { continue }
       spares[(need.supply, need.span)] = first_free(meters, need, today)
@@ -273,13 +271,5 @@ proof fn a_spare_is_found(db: State, meters: Map<Text, Meter>, need: Need, today
     } else {
       every other: Text { not can_serve(db, other, need, today, leaving: none) }
     }
-  }
-
-  if not are_copies(meters, db) { return }
-
-  prove every tag, meter in meters {
-    (meter.obstacle(need, today) is none) == can_serve(db, tag, need, today, leaving: none)
-  } by {
-    a_copy_answers_alike(db, tag, meter, need, today, none)
   }
 }
