@@ -1,7 +1,7 @@
 # Notes
 
 ## Open questions
-None.
+- **Should a case that was closed before names were saved with it keep the old name when its account gets a new customer?** It's hidden from the new customer like any other. But it has no name of its own, so the office still sees it under the account's present holder, as "Closed cases" says below.
 
 ## Rules that must always hold
 

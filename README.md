@@ -6,7 +6,7 @@ A billing office's catalog of check meters. When a customer disputes an electric
 - **Clerks** book by account, move reading days, lengthen or swap the loans that a move leaves short, close cases with both meters side by side, and take each hold, release and credit to the billing system in batches.
 - **The meter shop** records deliveries, returns, calibrations and faults, and puts off a collection when nobody's home.
 
-[NOTES.md](NOTES.md) has the rules. The app isn't connected to the billing system. On the **Billing** screen a clerk makes a batch, downloads its file, loads that into billing, and then confirms what billing accepted. Until then the accounts that she marks as rejected are kept only in her browser. It sends mail only for signing in.
+[NOTES.md](NOTES.md) has the rules and the open questions. The app isn't connected to the billing system. On the **Billing** screen a clerk makes a batch, downloads its file, loads that into billing, and then confirms what billing accepted. Until then the accounts that she marks as rejected are kept only in her browser. It sends mail only for signing in.
 
 **An entry can't be struck out.** If billing will never accept an account's lines, a clerk settles them there by hand, and then confirms them as accepted.
 
@@ -84,7 +84,7 @@ Five more rules are proved of every change but loading the sample. They aren't c
 | Confirming puts the listed accounts' entries back to wait, posts the batch's others, saves the reasons and changes no other entry. A refusal changes nothing | That a good answer is accepted, that the page asks first, and what the desk and a case show of the entries |
 | A batch's file opens only for a clerk or an admin | That no other reply tells a customer or the shop of a batch or a reason |
 | A case, its history or an entry opens only for a clerk, an admin, or the person whose email is on its account. An earlier customer's opens only for a clerk or an admin. The compiler checks that no query or mutation has another way in. Anyone else who names a case or an account in one of a customer's nine calls gets the same refusal, whether or not it exists (src/privacy.stet) | That a person has confirmed the address that they're known by, and that no other reply tells a neighbor of a case, or tells the shop its complaint, amount or readings |
-| Saying "new customer" is refused while the account has an unposted entry. Once accepted, it marks all of that account's cases and no others. Unless the clerk says "same customer", an edit passes none of an account's cases to another name or email, and never changes the name and leaves the old email on file | That no other reply tells a new customer what an earlier case was about. Its number does show in theirs, as 100001-2 follows 100001-1 |
+| Saying "new customer" is refused while the account has an unposted entry. Once accepted, it marks all of that account's cases and no others. Unless the clerk says "same customer", an edit that changes the name or the email marks them all too, and one that changes the name doesn't leave the old email on file | That no other reply tells a new customer what an earlier case was about. Its number does show in theirs, as 100001-2 follows 100001-1 |
 | The check on whose sign-in a clerk may change allows only a customer's | That disabling, enabling, withdrawing an invitation and inviting again all make that check |
 
 A server that refused everything would keep most of those claims, so that valid work is accepted is tested:
