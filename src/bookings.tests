@@ -3,10 +3,13 @@ import server/scenarios { kill, start, wait }
 import ../share/days { on, span }
 import ./account { joined }
 import ./helpers {
-  book_for, booking, file, listing, moving, refusal, request_for, small_office, stamp,
+  ann_is_booked, anns_case, home_of, book_for, booking, file, listing, moving, refusal, request_for,
+  small_office, stamp,
 }
 import ./main { play }
 import ./people { invited }
+import ./households
+import ./planner
 import ./requests
 import ./workshop
 import ./cases
@@ -76,6 +79,25 @@ test "a swap moves both loans, and keeps both holds" {
     clerk.send(booking(clerk, anns, "CM-102", 0, Swap { ..made_up, to: "CM-101" }))
     expect file(clerk, anns).booking?.instrument == "CM-102" and file(clerk, anns).on_hold == 120.5
     expect file(clerk, bos).booking?.instrument == "CM-101" and file(clerk, bos).on_hold == 120.5
+  })
+}
+
+test "a swap is refused if the booking that was in the way has been canceled meanwhile" {
+  play(() => {
+    clerk = ann_is_booked().clerk
+    _ = clerk.send(Server.households.add("100002", home_of("bo")))
+    bos = clerk.send(Server.requests.open("100002", request_for(0)))
+    sheet = copy clerk.send(Server.planner.plan(bos)).sheets[0]
+    swap = Swap { case_id: anns_case, holder: "ann", to: "CM-102" }
+    expect sheet.slot.readings == span("03-09", "04-09") and sheet.offers[0].verdict == :swap(swap)
+    choice = Choice { slot: sheet.slot, instrument: "CM-101", swap }
+    swapping = Server.bookings.book(stamp(clerk, bos), choice)
+
+    clerk.send(Server.bookings.cancel(stamp(clerk, anns_case)))
+    expect clerk.send(Server.cases.history(anns_case)).last()?.text
+      == "Canceled the booking, and released the hold on $50.00."
+    expect refusal(clerk, swapping) == "That swap is no longer needed, so nothing was changed."
+    expect file(clerk, bos).status is :requested and file(clerk, bos).on_hold == 0
   })
 }
 

@@ -4,8 +4,9 @@ import server/scenarios { TestClient, wait }
 import ../share/days { on, span }
 import ./account { joined, signed_in }
 import ./helpers {
-  Office, adding_meter, book_for, booking, calibrating, correcting, delivering, file, job, listing,
-  moving, receiving, refusal, small_office, stamp, wait_until,
+  Office, ann_has_a_meter, anns_case, staff_on, adding_meter, book_for, booking, calibrating,
+  correcting, delivering, file, job, listing, moving, receiving, refusal, small_office, stamp,
+  wait_until,
 }
 import ./main { play }
 import ./readings { entering }
@@ -201,5 +202,27 @@ test "a finding at the edge of what's allowed doesn't contradict its figures" wi
     tab.type("Check, Thu 8 Apr", "10")
     expect tab.texts(css(".finding"))
       == ["The meters agree: +1 kWh (+10.0%), where 1 kWh is allowed."]
+  })
+}
+
+test "a dial that has rolled over is entered with a leading 1, and a low meter earns no credit"
+    with test_tabs {
+  play(() => {
+    _ = ann_has_a_meter()
+    (Office { clerk, shop }, ann) = (staff_on("04-13"), joined("ann"))
+    shop.send(receiving(shop, anns_case, "04-13"))
+    ann.send(entering("03-09", 99_900, 10))
+    expect refusal(ann, entering("04-09", 280, 410)) == "That's less than the 99,900 of Tue 9 Mar."
+    ann.send(entering("04-09", 100_280, 410))
+
+    tab = clerk.open_tab("/cases/{anns_case}")
+    expect tab.texts(css(".finding"))
+      == ["The billing meter reads low: −20 kWh (−5.0%), where 2% is allowed."]
+    tab.type("Credit, $", "0")
+    tab.type("Note to the customer", "The bill stands.")
+    tab.click("Close the case")
+    expect ann.open_tab("/cases/{anns_case}").texts(css(".outcome"))
+      == ["Of the $50.00 in dispute, $0.00 is credited and $50.00 is to be paid."]
+    expect ann.send(Server.cases.entries(anns_case)).map(it => it.kind) == [:hold, :release]
   })
 }

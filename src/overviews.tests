@@ -1,7 +1,7 @@
 import test_tabs { css, open_tab }
 import server/scenarios
 import ./account { join_by_form, joined }
-import ./helpers { book_for, home_of, small_office }
+import ./helpers { ann_is_booked, anns_case, file, book_for, home_of, small_office }
 import ./households { Details }
 import ./main { play }
 
@@ -48,5 +48,28 @@ test "a three-phase home isn't told that single-phase meters are free" {
       .send(Server.households.add("100004", Details { ..home_of("di"), supply: :three_phase }))
     openings = copy joined("di").send(Server.overviews.mine())[0].openings
     expect openings.size == 4 and openings.all(it => not it.has_meter)
+  })
+}
+
+test "a customer with two accounts sees both, and a case on one leaves the other's alone"
+    with test_tabs {
+  play(() => {
+    second_home = Details { ..home_of("ann"), address: "2 High Street" }
+    _ = ann_is_booked().clerk.send(Server.households.add("100002", second_home))
+    ann = joined("ann")
+    tab = ann.open_tab("/")
+    expect tab.texts(css("h1, h2"))
+      == ["1 ann Street", "Case 100001-1", "2 High Street", "Request a check meter"]
+
+    tab.type("Amount in dispute, $", "30")
+    tab.type("What looks wrong?", "Nobody lives there.")
+    tab.click("9 Mar – 9 Apr")
+    tab.click("Request this slot")
+    expect tab.address() == "/cases/100002-1"
+    tab.click("Withdraw")
+    tab.type("Reason", "I misread the bill.")
+    tab.click("Withdraw the case")
+    expect tab.texts(css(".stats dd")) == ["Withdrawn", "$30.00", "$0.00", "9 Mar – 9 Apr"]
+    expect file(ann, anns_case).status is :booked and file(ann, anns_case).on_hold == 50
   })
 }

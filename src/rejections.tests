@@ -61,6 +61,16 @@ test "a mark is one clerk's, and ends with its batch even if another confirms it
   })
 }
 
+test "a browser keeps a rejection in the form that earlier releases did" with test_tabs {
+  play(() => {
+    cleo = two_bookings().cleo
+    tab = cleo.open_tab("/billing/{cleo.send(Server.batches.make())}")
+    reject(tab, "100002", "Account locked")
+    expect tab.stored(:unsent, "rejections")
+      == `[{"batch":1,"account":"100002","reason":"Account locked"}]`
+  })
+}
+
 test "a clerk whose browser can't keep a mark is told, and can still confirm it" with test_tabs {
   play(() => {
     cleo = two_bookings().cleo
