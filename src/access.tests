@@ -9,7 +9,7 @@ import ./bookings { Choice }
 import ./batches { post_all }
 import ./case { Request }
 import ./entry { Rejection }
-import ./folder { Slot, Stamp }
+import ./folder { Stamp }
 import ./helpers {
   Office, adding_meter, booking, delivering, home_of, job, receiving, request_for, small_office,
   crediting, listing, putting_off, stamp, wait_until, withdrawing,
@@ -21,6 +21,7 @@ import ./requests
 import ./rounds { ReadingDay }
 import ./readings { entering }
 import ./sample
+import ./slots { Slot }
 import ./trips
 import ./workshop { Replacement }
 import ./cases

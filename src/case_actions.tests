@@ -9,7 +9,7 @@ import ./bookings { Choice }
 import ./case { Event }
 import ./cases { BillItem, CaseFile, Summary }
 import ./closing { Decision }
-import ./folder { Slot, Status }
+import ./folder { Status }
 import ./helpers {
   Office, booking, file, home_of, job, lending, moving, request_for, small_office, stamp,
   wait_until, withdrawing,
@@ -18,6 +18,7 @@ import ./households { Details }
 import ./main { play }
 import ./people { invited }
 import ./rounds { ReadingDay }
+import ./slots { Slot }
 import ./trips { Job }
 import ./batches
 import ./billing

@@ -5,7 +5,8 @@ import ../share/figures { Kwh, Money, Reading, dollars }
 import ./access
 import ./case { Case, Remark, Settlement }
 import ./doubts
-import ./folder { Folder, Signature, Stamp, enter, record, save }
+import ./filing { Signature, enter, record, save }
+import ./folder { Folder, Stamp }
 import ./office
 import ./state { State }
 

@@ -1,5 +1,5 @@
 // What the meter shop has said against a loan's figures.
-import ./folder { Signature, record }
+import ./filing { Signature, record }
 import ./loan { Loan }
 import ./state { State }
 

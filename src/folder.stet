@@ -1,13 +1,11 @@
 // A case together with all that goes with it. access.stet gives these out.
 import calls { Seen }
 import time { Date }
-import server/private_rows { Private }
 import ../share/days
 import ../share/days { Span }
-import ../share/figures { Money, Reading }
-import ./case { Case, Event, Heading }
+import ../share/figures { Reading }
+import ./case { Case, Heading }
 import ./doubts
-import ./entry { Entry, Kind, Line }
 import ./loan { days_needed, Loan }
 import ./records { Account, Round }
 import ./state { State }
@@ -112,81 +110,4 @@ pub fn Folder.check_is_as(self, seen: Seen<Stamp>) {
     @stamp(),
     "This case has changed since you saw it. Look it over, and try again.",
   )
-}
-
-// One of a round's periods. `needed` adds the days for delivery and return.
-pub data Slot { key period: Int, readings: Span, needed: Span }
-
-// How many periods ahead a loan can be asked for or booked.
-const slots_ahead = 4
-
-// The periods that a meter could still be delivered in time for.
-pub fn slots_from(round: Round, today: Date) -> List<Slot> {
-  claim every slot in result {
-    round.period(slot.period) == slot.readings
-      and today <= slot.needed.first
-      and days.working_before(slot.readings.first, since: slot.needed.first) == 2
-      and days.working_after(slot.readings.last, until: slot.needed.last) == 2
-  }
-
-  claim result.size <= 4 and every i in 1..result.size { result[i - 1].period < result[i].period }
-  claim every period in 0..round.readings.size { is_not_skipped(round, period, today, result) }
-
-  var slots = List<Slot>()
-  for period in 0..round.readings.size {
-    invariant every slot in slots { slot.period < period }
-    invariant every earlier in 0..period { is_not_skipped(round, earlier, today, slots) }
-
-    readings = round.period(period) else break
-    needed = days_needed(readings)
-    proof days.has_time_from(today, needed.first, readings.first)
-    if today <= needed.first and slots.size < slots_ahead {
-      slots.push(Slot { period, readings, needed })
-    }
-  }
-
-  slots
-}
-
-// A period that there's time to deliver for is listed, unless four earlier ones are.
-spec fn is_not_skipped(round: Round, period: Int, today: Date, slots: [Slot]) -> Bool {
-  if 0 <= period
-      and period + 1 < round.readings.size
-      and days.working_before(round.readings[period], since: today) >= 2 {
-    (any slot in slots { slot.period == period })
-      or (slots.size == 4 and every slot in slots { slot.period < period })
-  }
-}
-
-// Who is making a change, and on what day.
-pub data Signature { name: Text, today: Date }
-
-pub fn save(edit db: State, id: Str, case: Case) {
-  claim db.case_at(id) == case and db.cases.row(id)?.owner == case.account
-  claim db.cases.differs_only_at(old db.cases, id)
-
-  db.cases.put(id, Private(case.account, copy case))
-  if case.kept_heading is some(heading) { db.closed_names.put(id, heading.holder) }
-}
-
-pub fn record(edit db: State, id: Str, by: Signature, text: Str) {
-  owner = db.cases.get(id)?.owner else panic("a case is never removed")
-  event = Event { day: by.today, author: by.name, text }
-  db.history.insert((id, db.history.count_under(id)), Private(owner, event))
-}
-
-// Makes the office's next entry for the billing system.
-pub fn enter(edit db: State, folder: Folder, by: Signature, kind: Kind, amount: Money) {
-  spec number = (old db.entries).size() + 1
-  claim db.entries.size() == number and db.entries.differs_only_at(old db.entries, number)
-  claim (old db.entries).row(number) is none
-  claim db.entries.row(number) is some(made)
-    and made.case_id == folder.id
-    and made.posting is :waiting
-    and made.line.owner == folder.case.account
-  claim db.line_at(number) == Line { day: by.today, holder: folder.account.holder, kind, amount }
-
-  line = Line { day: by.today, holder: folder.account.holder, kind, amount }
-  entry = Entry { case_id: folder.id, line: Private(folder.case.account, line) }
-  db.entries.insert(db.entries.size() + 1, entry)
 }

@@ -11,12 +11,13 @@ import ./case { Request }
 import ./cases { CaseFile }
 import ./catalog { Listing }
 import ./closing { Decision }
-import ./folder { Slot, Stamp }
+import ./folder { Stamp }
 import ./households { Details }
 import ./offers { Swap }
 import ./people { invited }
 import ./records { Supply }
 import ./rounds { ReadingDay }
+import ./slots { Slot }
 import ./workshop { NewInstrument }
 import ./planner
 import ./requests

@@ -2,7 +2,7 @@
 import time { Date }
 import server/backend { Now, ServerZone, User }
 import ./account
-import ./folder { Signature }
+import ./filing { Signature }
 import ./state { State }
 
 pub fn today(now: Now, zone: ServerZone) -> Date { zone.to_local(now).date }

@@ -3,12 +3,12 @@ import time { Date }
 import server/backend { Now, ServerZone, User }
 import ./access
 import ./cases { CaseFile }
-import ./folder { Slot, slots_from }
 import ./households { Household }
 import ./offers
 import ./offers { Need }
 import ./office
 import ./records { Account }
+import ./slots { Slot, slots_from }
 import ./state { State }
 
 // `has_meter` is all that a customer learns of other people's loans.

@@ -4,11 +4,12 @@ import time { Date }
 import ../share/days { Span }
 import ../share/figures { Money }
 import ./bookings { Choice }
-import ./folder { Slot, Status }
+import ./folder { Status }
 import ./loan { Progress }
 import ./offers { Swap }
 import ./records { Supply }
 import ./shortages { Shortage }
+import ./slots { Slot }
 import ./troubles { Trouble }
 
 // `mended` has each day that it was put back as not having measured correctly.

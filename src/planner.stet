@@ -8,10 +8,11 @@ import ./bookings
 import ./bookings { Choice }
 import ./cases { CaseFile }
 import ./catalog { Diary }
-import ./folder { Folder, Slot }
+import ./folder { Folder }
 import ./offers { Stock, Verdict }
 import ./office
 import ./shortages { Shortage }
+import ./slots { Slot, slots_for }
 import ./state { State }
 
 // `is_current` means that the case already has just this booking, or has it and a later collection.
@@ -24,7 +25,7 @@ export query plan(user: User, db: State, now: Now, zone: ServerZone, id: Text) -
   (folder, today) = (access.folder(db, user, id), office.today(now, zone))
   folder.check_is_open()
   stock = Stock(db, today)
-  sheets = bookings.slots_for(folder.round, folder.loan, today)
+  sheets = slots_for(folder.round, folder.loan, today)
     .map(slot => sheet_for(db, stock, folder, slot, today))
   Plan { file: CaseFile(db, folder, today), sheets }
 }

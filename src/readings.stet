@@ -6,7 +6,7 @@ import ../share/days
 import ../share/figures { Reading }
 import ./access
 import ./case { Case }
-import ./folder { save }
+import ./filing { save }
 import ./loan { Progress }
 import ./office
 import ./state { State }

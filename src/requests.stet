@@ -5,9 +5,11 @@ import server/backend { Now, ServerZone, User }
 import ../share/figures { dollars }
 import ./access
 import ./case { Case, Remark, Request }
-import ./folder { Signature, Stamp, enter, record, save, slots_from }
+import ./filing { Signature, enter, record, save }
+import ./folder { Stamp }
 import ./office
 import ./records { Round }
+import ./slots { slots_from }
 import ./state { State }
 
 export mutation open(

@@ -5,7 +5,7 @@ import unicode
 import server/backend { Now, ServerZone, User }
 import ../share/days
 import ./access
-import ./folder { Signature, record }
+import ./filing { Signature, record }
 import ./loan { Loan }
 import ./office
 import ./records { Name, Round }

@@ -11,7 +11,7 @@ import ./bookings { Choice }
 import ./case { Case, Request }
 import ./closing
 import ./closing { Decision }
-import ./folder { Signature, Slot, save }
+import ./filing { Signature, save }
 import ./loan { days_needed }
 import ./office
 import ./records { Account, Calibration, Instrument, Round }
@@ -20,6 +20,7 @@ import ./rounds
 import ./rounds { ReadingDay }
 import ./sample_data
 import ./sample_data { Story }
+import ./slots { Slot }
 import ./state { State }
 import ./trips
 

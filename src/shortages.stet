@@ -2,11 +2,11 @@
 // to other homes, so this finds whom a booking would take them from.
 import time { Date }
 import ../share/days { Span }
-import ./bookings
 import ./loan { Loan }
 import ./offers
 import ./offers { Need, Swap }
 import ./promises
+import ./slots { slots_for }
 import ./state { State }
 
 // A home whose loan of `instrument` has to be stretched to `needed`.
@@ -44,6 +44,6 @@ fn shortage_of(db: State, id: Str, loan: Loan, today: Date) -> Shortage? {
   readings = round.period(loan.period) else panic("a reading day is never removed")
   if loan.covers(readings) or loan.misreading is not none { return none }
 
-  slot = try bookings.slots_for(round, loan, today).first_where(it => it.period == loan.period)
+  slot = try slots_for(round, loan, today).first_where(it => it.period == loan.period)
   Shortage { case_id: id, holder: account.holder, instrument: loan.instrument, needed: slot.needed }
 }

@@ -7,7 +7,7 @@ import ../share/days
 import ../share/days { Span }
 import ./access
 import ./doubts
-import ./folder { Signature, record }
+import ./filing { Signature, record }
 import ./loan { Loan, Progress }
 import ./office
 import ./promises

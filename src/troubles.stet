@@ -6,10 +6,11 @@ import ./bookings { Choice }
 import ./cases { Booking }
 import ./doubts
 import ./doubts { Doubt }
-import ./folder { Folder, Slot, Stamp }
+import ./folder { Folder, Stamp }
 import ./loan { Loan, days_needed }
 import ./offers { Stock }
 import ./promises
+import ./slots { Slot, slots_for }
 import ./state { State }
 
 pub type Trouble =
@@ -125,7 +126,7 @@ fn remedies(db: State, stock: Stock, folder: Folder, loan: Loan, today: Date) ->
   }
 
   if loan.progress is :out(_) and loan.misreading is not none { return [] }
-  for slot in bookings.slots_for(folder.round, folder.loan, today) {
+  for slot in slots_for(folder.round, folder.loan, today) {
     if slot.period < loan.period { continue }
     var found = choices(db, stock, folder, slot, today)
     found.sort_by(choice => (choice.instrument != loan.instrument, choice.swap is not none))

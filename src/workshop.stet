@@ -6,7 +6,7 @@ import ../share/days
 import ./access
 import ./catalog { Listing }
 import ./doubts
-import ./folder { Signature, record }
+import ./filing { Signature, record }
 import ./loan { Loan }
 import ./office
 import ./promises
