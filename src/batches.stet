@@ -5,7 +5,7 @@ import server/backend { Now, ServerZone, User }
 import server/private_rows { Private }
 import ./access
 import ./case { Remark }
-import ./entry { Batch, Entry, Rejection, Signed }
+import ./entry { Batch, Entry, Rejection }
 import ./office
 import ./postings
 import ./roles { Role }
@@ -50,7 +50,11 @@ export mutation make(user: User, edit db: State, now: Now, zone: ServerZone) -> 
 
   number = db.batches.size() + 1
   db.batch_files.insert(number, Private(access.file_owner, file_of(db, user, taken)))
-  db.batches.insert(number, Batch { entry_count: taken.size, made: signed(db, user, now, zone) })
+  db.batches.insert(number, Batch {
+    entry_count: taken.size,
+    made: office.sign(db, user, now, zone),
+  })
+
   mark_sent(edit db.entries, taken.map(it => it.0), number)
   number
 }
@@ -114,7 +118,7 @@ export mutation confirm(
   sent = db.entries_in(number)
   reasons = reasons_by_account(rejections, accounts_of(db, user, sent))
   mark_answered(edit db.entries, sent, number, reasons)
-  db.batches.put(number, Batch { ..batch, confirmed: signed(db, user, now, zone), rejections })
+  db.batches.put(number, Batch { ..batch, confirmed: office.sign(db, user, now, zone), rejections })
 }
 
 // This refuses a clerk if one of them is her own.
@@ -183,11 +187,6 @@ spec fn answered_if(
   reasons: Map<Text, Remark>,
 ) -> Entry? {
   if is_sent { answered(try found, batch, reasons) } else { found }
-}
-
-fn signed(db: State, user: User, now: Now, zone: ServerZone) -> Signed {
-  by = office.signature(db, user, now, zone)
-  Signed { by: by.name, day: by.today }
 }
 
 export query file(user: User, db: State, number: Int) -> Text {

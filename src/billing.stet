@@ -4,7 +4,8 @@ import time { Date }
 import server/backend { User }
 import ../share/figures { Money }
 import ./access
-import ./entry { Batch, Line, Rejection, Signed }
+import ./entry { Batch, Line, Rejection }
+import ./records { Signed }
 import ./state { State }
 
 // An unposted entry. `batch` is none while it's waiting.

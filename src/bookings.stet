@@ -6,13 +6,14 @@ import ../share/days
 import ../share/figures { dollars }
 import ./access
 import ./case { Case }
-import ./filing { Signature, enter, record, save }
+import ./filing { enter, record, save }
 import ./folder { Folder, Stamp }
 import ./loan { Loan }
 import ./offers
 import ./offers { Need, Obstacle, Stock, Swap, Verdict }
 import ./office
 import ./promises
+import ./records { Signed }
 import ./shortages
 import ./shortages { Shortage }
 import ./slots { Slot, slots_for }
@@ -102,15 +103,15 @@ export mutation book(
   claim if fails { identical(db, old db) }
 
   folder = access.folder_to_decide(db, user, seen.value.id)
-  by = office.signature(db, user, now, zone)
+  signed = office.sign(db, user, now, zone)
   folder.check_is_as(seen)
-  check_is_offered(db, folder, choice, by.today)
+  check_is_offered(db, folder, choice, signed.day)
   if choice.swap is some(swap) {
     theirs = access.folder_to_decide(db, user, swap.case_id)
-    make_swap(edit db, theirs, swap.to, by)
+    make_swap(edit db, theirs, swap.to, signed)
   }
 
-  make_booking(edit db, folder, choice, by)
+  make_booking(edit db, folder, choice, signed)
 }
 
 fn check_is_offered(db: State, folder: Folder, choice: Choice, today: Date) {
@@ -173,7 +174,7 @@ fn explain(obstacle: Obstacle) -> Text {
   }
 }
 
-fn make_swap(edit db: State, folder: Folder, to: Str, by: Signature) {
+fn make_swap(edit db: State, folder: Folder, to: Str, signed: Signed) {
   Folder { id, case, .. } = folder
   loan = folder.loan else panic("the swap has just been checked")
 
@@ -184,12 +185,12 @@ fn make_swap(edit db: State, folder: Folder, to: Str, by: Signature) {
   record(
     edit db,
     id,
-    by,
+    signed,
     "Changed the check meter from {loan.instrument} to {to}, for the same dates.",
   )
 }
 
-pub fn make_booking(edit db: State, folder: Folder, choice: Choice, by: Signature) {
+pub fn make_booking(edit db: State, folder: Folder, choice: Choice, signed: Signed) {
   Folder { id, case, .. } = folder
   var loan = Loan {
     account: case.account,
@@ -202,15 +203,20 @@ pub fn make_booking(edit db: State, folder: Folder, choice: Choice, by: Signatur
   if folder.loan?.progress is some(:out(since)) {
     loan.progress = :out(since)
     loan.misreading = folder.loan?.misreading
-    record(edit db, id, by, "{loan.instrument} is now due back on {days.short(loan.span.last)}.")
+    record(
+      edit db,
+      id,
+      signed,
+      "{loan.instrument} is now due back on {days.short(loan.span.last)}.",
+    )
   } else if case.stage is :held(_) {
     // Any readings were of a meter that has gone back, and can't be compared with the next one's.
     save(edit db, id, Case { ..case, readings: [] })
-    record(edit db, id, by, "Changed the booking to {terms}.")
+    record(edit db, id, signed, "Changed the booking to {terms}.")
   } else {
-    save(edit db, id, Case { ..case, stage: :held(by.today) })
-    enter(edit db, folder, by, :hold, case.request.amount)
-    record(edit db, id, by, "Booked {terms}, and put {dollars(case.request.amount)} on hold.")
+    save(edit db, id, Case { ..case, stage: :held(signed.day) })
+    enter(edit db, folder, signed, :hold, case.request.amount)
+    record(edit db, id, signed, "Booked {terms}, and put {dollars(case.request.amount)} on hold.")
   }
 
   if folder.loan is some(returned) and returned.progress is :back(stay) {
@@ -228,9 +234,14 @@ export mutation cancel(user: User, edit db: State, now: Now, zone: ServerZone, s
     refuse("Only a booking that hasn't been delivered can be canceled")
   }
 
-  (by, held) = (office.signature(db, user, now, zone), folder.case.on_hold())
+  (signed, held) = (office.sign(db, user, now, zone), folder.case.on_hold())
   db.loans.remove(folder.id)
   save(edit db, folder.id, Case { ..folder.case, stage: :requested, readings: [] })
-  enter(edit db, folder, by, :release, held)
-  record(edit db, folder.id, by, "Canceled the booking, and released the hold on {dollars(held)}.")
+  enter(edit db, folder, signed, :release, held)
+  record(
+    edit db,
+    folder.id,
+    signed,
+    "Canceled the booking, and released the hold on {dollars(held)}.",
+  )
 }

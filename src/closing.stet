@@ -5,9 +5,10 @@ import ../share/figures { Kwh, Money, Reading, dollars }
 import ./access
 import ./case { Case, Remark, Settlement }
 import ./doubts
-import ./filing { Signature, enter, record, save }
+import ./filing { enter, record, save }
 import ./folder { Folder, Stamp }
 import ./office
+import ./records { Signed }
 import ./state { State }
 
 // What each meter showed on the two official days, and what the clerk has decided.
@@ -50,10 +51,10 @@ export mutation settle(
 
   folder = access.folder_to_decide(db, user, seen.value.id)
   folder.check_is_as(seen)
-  close(edit db, folder, decision, office.signature(db, user, now, zone))
+  close(edit db, folder, decision, office.sign(db, user, now, zone))
 }
 
-pub fn close(edit db: State, folder: Folder, decision: Decision, by: Signature) {
+pub fn close(edit db: State, folder: Folder, decision: Decision, signed: Signed) {
   check_can_settle(folder)
   check_is_not_in_doubt(db, folder)
   settlement = settlement_for(folder, decision)
@@ -63,13 +64,13 @@ pub fn close(edit db: State, folder: Folder, decision: Decision, by: Signature) 
     kept_heading: folder.heading(),
   })
 
-  enter(edit db, folder, by, :release, folder.case.on_hold())
-  if settlement.credit > 0 { enter(edit db, folder, by, :credit, settlement.credit) }
+  enter(edit db, folder, signed, :release, folder.case.on_hold())
+  if settlement.credit > 0 { enter(edit db, folder, signed, :credit, settlement.credit) }
   payable = folder.case.on_hold() - settlement.credit
   record(
     edit db,
     folder.id,
-    by,
+    signed,
     "Closed the case, with {dollars(settlement.credit)} credited and {dollars(payable)} to pay.",
   )
 }

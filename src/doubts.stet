@@ -1,6 +1,7 @@
 // What the meter shop has said against a loan's figures.
-import ./filing { Signature, record }
+import ./filing { record }
 import ./loan { Loan }
+import ./records { Signed }
 import ./state { State }
 
 // This has the shop's own words, which are for the office, since they could name another home.
@@ -27,12 +28,12 @@ pub fn cases_measured_by(db: State, tag: Str) -> List<Text> {
   )
 }
 
-pub fn spoil(edit db: State, id: Str, loan: Loan, fault: Str, by: Signature) {
+pub fn spoil(edit db: State, id: Str, loan: Loan, fault: Str, signed: Signed) {
   db.loans.put(id, Loan { ..loan, misreading: fault })
   record(
     edit db,
     id,
-    by,
+    signed,
     "{loan.instrument} wasn't measuring correctly, so this loan can't give a finding.",
   )
 }

@@ -3,6 +3,7 @@ import time { Date }
 import server/private_rows { Private }
 import ../share/figures { Money }
 import ./case { Remark }
+import ./records { Signed }
 
 pub table Kind | label: Str {
   hold         | "Hold"
@@ -33,8 +34,6 @@ pub data Entry {
 }
 
 pub fn Entry.account(self) -> Text { @line.owner }
-
-pub data Signed { by: Text, day: Date }
 
 pub data Rejection { key account: Text, reason: Remark }
 

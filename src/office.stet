@@ -2,11 +2,11 @@
 import time { Date }
 import server/backend { Now, ServerZone, User }
 import ./account
-import ./filing { Signature }
+import ./records { Signed }
 import ./state { State }
 
 pub fn today(now: Now, zone: ServerZone) -> Date { zone.to_local(now).date }
 
-pub fn signature(db: State, user: User, now: Now, zone: ServerZone) -> Signature {
-  Signature { name: account.name_of(db, user.id), today: today(now, zone) }
+pub fn sign(db: State, user: User, now: Now, zone: ServerZone) -> Signed {
+  Signed { by: account.name_of(db, user.id), day: today(now, zone) }
 }

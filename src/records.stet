@@ -5,6 +5,9 @@ import ../share/days { Span }
 pub type Name = Text
   where not it.is_blank() and it.char_count() <= 100, "Enter up to 100 characters."
 
+// Who makes a change, and on what day.
+pub data Signed { by: Text, day: Date }
+
 // What's stamped on an instrument. There's one spelling of each, so that no meter is listed twice.
 pub type Tag = Text
   where it.size == 6 and it.starts_with("CM-") and it.bytes[3..].all(c => c.is_digit()),

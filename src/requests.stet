@@ -5,10 +5,10 @@ import server/backend { Now, ServerZone, User }
 import ../share/figures { dollars }
 import ./access
 import ./case { Case, Remark, Request }
-import ./filing { Signature, enter, record, save }
+import ./filing { enter, record, save }
 import ./folder { Stamp }
 import ./office
-import ./records { Round }
+import ./records { Round, Signed }
 import ./slots { slots_from }
 import ./state { State }
 
@@ -21,26 +21,26 @@ export mutation open(
   request: Request,
 ) -> Text {
   account = access.account(db, user, number)
-  by = office.signature(db, user, now, zone)
+  signed = office.sign(db, user, now, zone)
   if db.open_case(number) is some(id) {
     fail calls.invalid("Case {id} is already open on this account.")
   }
 
-  check_slot(db.round_of(account), request.period, by.today)
-  check_allowance(db, user, number, by.today)
-  add_case(edit db, number, request, by)
+  check_slot(db.round_of(account), request.period, signed.day)
+  check_allowance(db, user, number, signed.day)
+  add_case(edit db, number, request, signed)
 }
 
 // Cases are numbered within their account, so an id says nothing about anyone else's.
-pub fn add_case(edit db: State, number: Str, request: Request, by: Signature) -> Text {
+pub fn add_case(edit db: State, number: Str, request: Request, signed: Signed) -> Text {
   id: Text = "{number}-{db.cases.count_by(it => it.account, number) + 1}"
   if db.cases.has(id) {
     panic("a case is never removed, so its number isn't used again")
   }
 
   round = db.accounts.get(number)?.round else panic("the account exists")
-  save(edit db, id, Case { account: number, round, opened: by.today, request })
-  record(edit db, id, by, "Asked for a check meter, disputing {dollars(request.amount)}.")
+  save(edit db, id, Case { account: number, round, opened: signed.day, request })
+  record(edit db, id, signed, "Asked for a check meter, disputing {dollars(request.amount)}.")
   id
 }
 
@@ -53,7 +53,7 @@ export mutation correct(
   change: Edit<Request>,
 ) -> Request {
   folder = access.folder(db, user, id)
-  by = office.signature(db, user, now, zone)
+  signed = office.sign(db, user, now, zone)
   folder.check_is_open()
   if folder.case.stage is :held(_) {
     fail calls.invalid(
@@ -63,10 +63,10 @@ export mutation correct(
 
   request = change.over(folder.case.request)
   if request == folder.case.request { return request }
-  check_slot(folder.round, request.period, by.today)
-  check_allowance(db, user, folder.case.account, by.today)
+  check_slot(folder.round, request.period, signed.day)
+  check_allowance(db, user, folder.case.account, signed.day)
   save(edit db, id, Case { ..folder.case, request })
-  record(edit db, id, by, "Changed the request, disputing {dollars(request.amount)}.")
+  record(edit db, id, signed, "Changed the request, disputing {dollars(request.amount)}.")
   request
 }
 
@@ -96,7 +96,7 @@ export mutation drop(
     some(:back(_)) | none => {}
   }
 
-  (by, held) = (office.signature(db, user, now, zone), folder.case.on_hold())
+  (signed, held) = (office.sign(db, user, now, zone), folder.case.on_hold())
   release = if held > 0 { " Released the hold on {dollars(held)}." } else { "" }
   save(edit db, folder.id, Case {
     ..folder.case,
@@ -105,8 +105,8 @@ export mutation drop(
     kept_heading: folder.heading(),
   })
 
-  if held > 0 { enter(edit db, folder, by, :release, held) }
-  record(edit db, folder.id, by, "Withdrew the case.{release}")
+  if held > 0 { enter(edit db, folder, signed, :release, held) }
+  record(edit db, folder.id, signed, "Withdrew the case.{release}")
 }
 
 fn check_slot(round: Round, period: Int, today: Date) {

@@ -5,10 +5,10 @@ import unicode
 import server/backend { Now, ServerZone, User }
 import ../share/days
 import ./access
-import ./filing { Signature, record }
+import ./filing { record }
 import ./loan { Loan }
 import ./office
-import ./records { Name, Round }
+import ./records { Name, Round, Signed }
 import ./state { State }
 
 pub data Schedule { key number: Int, name: Text, readings: List<Date> }
@@ -119,18 +119,18 @@ export mutation move_reading(
   round = db.rounds.get(reading.round) else fail calls.not_found()
   current = round.readings.get(reading.index) else fail calls.not_found()
   seen.check_unchanged(ReadingDay { ..reading, day: current })
-  make_move(edit db, round, reading, day, office.signature(db, user, now, zone))
+  make_move(edit db, round, reading, day, office.sign(db, user, now, zone))
 }
 
 // The loans stay as they were booked. Those that no longer cover the reading show up on the desk.
-pub fn make_move(edit db: State, round: Round, reading: ReadingDay, day: Date, by: Signature) {
-  db.rounds.put(reading.round, moved(round, reading.index, day, by.today))
+pub fn make_move(edit db: State, round: Round, reading: ReadingDay, day: Date, signed: Signed) {
+  db.rounds.put(reading.round, moved(round, reading.index, day, signed.day))
   for id in db.open_cases() {
     if db.loans.get(id) is some(loan) and reading.bounds(db, loan) {
       record(
         edit db,
         id,
-        by,
+        signed,
         "The reading of {days.short(reading.day)} has moved to {days.short(day)}.",
       )
     }

@@ -11,10 +11,10 @@ import ./bookings { Choice }
 import ./case { Case, Request }
 import ./closing
 import ./closing { Decision }
-import ./filing { Signature, save }
+import ./filing { save }
 import ./loan { days_needed }
 import ./office
-import ./records { Account, Calibration, Instrument, Round }
+import ./records { Account, Calibration, Instrument, Round, Signed }
 import ./requests
 import ./rounds
 import ./rounds { ReadingDay }
@@ -49,8 +49,8 @@ export mutation load(user: User, edit db: State, edit tx: Tx, now: Now, zone: Se
 
 fn is_empty(db: State) -> Bool { db.instruments.size() == 0 and db.rounds.size() == 0 }
 
-fn clerk_on(today: Date) -> Signature { Signature { name: "Billing office", today } }
-fn shop_on(today: Date) -> Signature { Signature { name: "Meter shop", today } }
+fn clerk_on(day: Date) -> Signed { Signed { by: "Billing office", day } }
+fn shop_on(day: Date) -> Signed { Signed { by: "Meter shop", day } }
 
 fn add_records(edit db: State, today: Date) {
   for i, (name, wait) in sample_data.rounds {
@@ -90,10 +90,7 @@ fn act_out(edit db: State, user: User, story: Story, today: Date) {
   slot = Slot { period: story.period, readings, needed: days_needed(readings) }
   opened = days.plus_working(min(today, slot.needed.first), -3)
   request = Request { amount: story.amount, complaint: story.complaint, period: story.period }
-  id = requests.add_case(edit db, story.number, request, Signature {
-    name: account.holder,
-    today: opened,
-  })
+  id = requests.add_case(edit db, story.number, request, Signed { by: account.holder, day: opened })
 
   if story.reached is :requested { return }
 

@@ -3,10 +3,10 @@
 import ../share/days { Span, on, span }
 import ../share/figures { Money, Reading }
 import ./case { Heading, Settlement, Stage }
-import ./entry { Kind, Line, Posting, Signed }
+import ./entry { Kind, Line, Posting }
 import ./helpers { request_for }
 import ./loan { loan_of }
-import ./records { Calibration }
+import ./records { Calibration, Signed }
 
 pub fn meter(due: Str = "09-01") -> Instrument {
   calibration = Calibration { done: on("01-01"), due: on(due) }

@@ -7,11 +7,11 @@ import ../share/days
 import ../share/days { Span }
 import ./access
 import ./doubts
-import ./filing { Signature, record }
+import ./filing { record }
 import ./loan { Loan, Progress }
 import ./office
 import ./promises
-import ./records { Calibration }
+import ./records { Calibration, Signed }
 import ./roles { Role }
 import ./state { State }
 
@@ -63,9 +63,9 @@ export mutation deliver(
   day: Date,
 ) {
   job = unchanged(db, user, seen)
-  by = office.signature(db, user, now, zone)
+  signed = office.sign(db, user, now, zone)
   if job.progress is not :booked { fail calls.invalid("That has been delivered already.") }
-  check_has_come(day, by.today)
+  check_has_come(day, signed.day)
   if day < job.span.first {
     fail calls.invalid(
       "It isn't promised to this home until {days.short(job.span.first)}.",
@@ -73,20 +73,20 @@ export mutation deliver(
     )
   }
 
-  if job.readings.first < day or job.span.last < by.today {
+  if job.readings.first < day or job.span.last < signed.day {
     fail calls.invalid(
       "It has missed the reading on {days.short(job.readings.first)}, so a clerk has to book it again."
     )
   }
 
   check_was_on_the_shelf(db, job.instrument, day)
-  advance(edit db, job.case_id, :out(day), by)
+  advance(edit db, job.case_id, :out(day), signed)
 
   // A delivery may be entered after the shop has found that the meter was misreading at the time.
   loan = db.loans.get(job.case_id) else panic("a job has a loan")
   if loan.misreading is none
       and db.instruments.get(job.instrument)?.misreading_from(day) is some(fault) {
-    doubts.spoil(edit db, job.case_id, loan, fault, by)
+    doubts.spoil(edit db, job.case_id, loan, fault, signed)
   }
 }
 
@@ -156,18 +156,18 @@ export mutation put_off(
   }
 
   job = unchanged(db, user, seen)
-  by = office.signature(db, user, now, zone)
+  signed = office.sign(db, user, now, zone)
   loan = db.loans.get(job.case_id) else panic("a job has a loan")
   access.check_is_not_admins_own(db, user, loan.account)
   if loan.progress is not :out(_) { fail calls.invalid("{job.instrument} isn't at that home.") }
-  check_is_a_new_day(day, loan.span.last, by.today)
+  check_is_a_new_day(day, loan.span.last, signed.day)
   longer = loan.put_off_to(day)
   check_can_stay(db, job.case_id, longer)
   db.loans.put(job.case_id, longer)
   record(
     edit db,
     job.case_id,
-    by,
+    signed,
     "Put off collecting {job.instrument} from {days.short(loan.span.last)} to {days.short(day)}.",
   )
 }
@@ -232,22 +232,22 @@ export mutation receive(
   }
 
   job = unchanged(db, user, seen)
-  by = office.signature(db, user, now, zone)
+  signed = office.sign(db, user, now, zone)
   :out(since) = job.progress else fail calls.invalid("{job.instrument} isn't at that home.")
-  check_has_come(day, by.today)
+  check_has_come(day, signed.day)
   if day < since {
     fail calls.invalid("It was only delivered on {days.short(since)}.", field: "day")
   }
 
-  advance(edit db, job.case_id, :back(Span { first: since, last: day }), by)
+  advance(edit db, job.case_id, :back(Span { first: since, last: day }), signed)
 }
 
-pub fn advance(edit db: State, id: Str, progress: Progress, by: Signature) {
+pub fn advance(edit db: State, id: Str, progress: Progress, signed: Signed) {
   loan = db.loans.get(id) else panic("the case has a loan")
   calibration = calibration_of(db, loan.instrument)
   lapsed_after = if progress is :back(stay) { calibration.lapse_in(stay) } else { none }
   db.loans.put(id, Loan { ..loan, progress, lapsed_after })
-  record(edit db, id, by, match (loan.progress, progress) {
+  record(edit db, id, signed, match (loan.progress, progress) {
     (_, :back(stay)) => "{loan.instrument} came back on {days.short(stay.last)}."
     (:booked, :out(since)) => "Delivered {loan.instrument} on {days.short(since)}."
     (_, :out(_)) => "Correction: {loan.instrument} hasn't come back yet."
@@ -258,10 +258,10 @@ pub fn advance(edit db: State, id: Str, progress: Progress, by: Signature) {
 // Takes back a delivery or a return that was recorded by mistake.
 export mutation undo(user: User, edit db: State, now: Now, zone: ServerZone, seen: Seen<Job>) {
   job = unchanged(db, user, seen)
-  by = office.signature(db, user, now, zone)
+  signed = office.sign(db, user, now, zone)
   earlier: Progress = match job.progress {
     :booked => fail calls.invalid("There's nothing to undo.")
-    :out(since) if since < undo_from(by.today) =>
+    :out(since) if since < undo_from(signed.day) =>
       fail calls.invalid("That was delivered over a week ago. Record its return instead.")
     :out(_) => :booked
     :back(stay) => {
@@ -270,7 +270,7 @@ export mutation undo(user: User, edit db: State, now: Now, zone: ServerZone, see
     }
   }
 
-  advance(edit db, job.case_id, earlier, by)
+  advance(edit db, job.case_id, earlier, signed)
 }
 
 // A return frees the instrument, so it may have been put to other use since.

@@ -6,11 +6,11 @@ import ../share/days
 import ./access
 import ./catalog { Listing }
 import ./doubts
-import ./filing { Signature, record }
+import ./filing { record }
 import ./loan { Loan }
 import ./office
 import ./promises
-import ./records { Calibration, Instrument, Misreading, Name, Supply, Tag }
+import ./records { Calibration, Instrument, Misreading, Name, Signed, Supply, Tag }
 import ./state { State }
 
 pub data NewInstrument { tag: Tag, model: Name, supply: Supply, done: Date, due: Date }
@@ -107,8 +107,8 @@ export mutation calibrate(
   }
 
   (tag, instrument) = (seen.value.tag, unchanged(db, user, seen))
-  by = office.signature(db, user, now, zone)
-  calibration = certificate(done, due, by.today)
+  signed = office.sign(db, user, now, zone)
+  calibration = certificate(done, due, signed.day)
   check_fits_loans(db, tag, calibration)
   if replaced_from(db, tag, instrument.calibration, done).first_where(it => not agreed.has(it))
       is some(home) {
@@ -118,7 +118,7 @@ export mutation calibrate(
   }
 
   db.instruments.put(tag, Instrument { ..instrument, calibration })
-  correct_lapses(edit db, tag, calibration, by)
+  correct_lapses(edit db, tag, calibration, signed)
 }
 
 fn check_fits_loans(db: State, tag: Str, calibration: Calibration) {
@@ -166,7 +166,7 @@ fn check_fits_loans(db: State, tag: Str, calibration: Calibration) {
 }
 
 // A certificate that's dated from before a loan corrects the one that its meter went out under.
-fn correct_lapses(edit db: State, tag: Str, calibration: Calibration, by: Signature) {
+fn correct_lapses(edit db: State, tag: Str, calibration: Calibration, signed: Signed) {
   open = db.open_cases()
   for at, id in open {
     invariant every other: Text {
@@ -189,7 +189,7 @@ fn correct_lapses(edit db: State, tag: Str, calibration: Calibration, by: Signat
     lapsed_after = calibration.lapse_in(stay)
     if lapsed_after == loan.lapsed_after { continue }
     db.loans.put(id, Loan { ..loan, lapsed_after })
-    record(edit db, id, by, match lapsed_after {
+    record(edit db, id, signed, match lapsed_after {
       some(due) => "Correction: {tag} was only calibrated until {days.short(due)}."
       none => "Correction: {tag} was calibrated for the whole loan."
     })
@@ -206,10 +206,10 @@ export mutation withdraw(
   fault: Name,
 ) {
   (tag, instrument) = (seen.value.tag, unchanged(db, user, seen))
-  by = office.signature(db, user, now, zone)
+  signed = office.sign(db, user, now, zone)
   db.instruments.put(tag, Instrument { ..instrument, fault })
   for id in doubts.cases_measured_by(db, tag) {
-    record(edit db, id, by, "Took {tag} out of service.")
+    record(edit db, id, signed, "Took {tag} out of service.")
   }
 }
 
@@ -234,10 +234,10 @@ export mutation restore(
 
   (tag, instrument) = (seen.value.tag, unchanged(db, user, seen))
   fault = instrument.fault else fail calls.invalid("{tag} is in service already.")
-  by = office.signature(db, user, now, zone)
+  signed = office.sign(db, user, now, zone)
   var mended = Instrument { ..instrument, fault: none }
   if not was_measuring_correctly {
-    mended.last_misreading = Misreading { fault, until: by.today }
+    mended.last_misreading = Misreading { fault, until: signed.day }
   }
 
   db.instruments.put(tag, mended)
@@ -256,9 +256,9 @@ export mutation restore(
 
     loan = db.loans.get(id) else panic("the case has a loan")
     if was_measuring_correctly or loan.misreading is not none {
-      record(edit db, id, by, "Put {tag} back in service.")
+      record(edit db, id, signed, "Put {tag} back in service.")
     } else {
-      doubts.spoil(edit db, id, loan, fault, by)
+      doubts.spoil(edit db, id, loan, fault, signed)
     }
   }
 }

@@ -6,7 +6,7 @@ import ../../share/days
 import ../../share/figures { dollars }
 import ../../src/batches
 import ../../src/billing { BatchRow, Item }
-import ../../src/entry { Signed }
+import ../../src/records { Signed }
 import ./layout { Shell }
 
 view BillingScreen() at "/billing" in Shell {
