@@ -23,32 +23,34 @@ pub fn Listing.new(tag: Str, instrument: Instrument) -> Listing {
   Listing { tag, model, supply, calibration, fault }
 }
 
-// A case that was lent the same instrument again has an entry for each loan.
-pub data Entry { case_id: Text, holder: Text, booking: Booking }
+// One bar on an instrument's timeline. A case that was lent the same instrument again has several.
+pub data DiaryLoan { case_id: Text, holder: Text, booking: Booking }
 
-fn Entry.new(db: State, case_id: Str, booking: Booking) -> Entry {
+fn DiaryLoan.new(db: State, case_id: Str, booking: Booking) -> DiaryLoan {
   number = db.cases.get(case_id)?.owner else panic("a case is never removed")
   account = db.accounts.get(number) else panic("an account is never removed")
-  Entry { case_id, holder: db.closed_names.get(case_id) else account.holder, booking }
+  DiaryLoan { case_id, holder: db.closed_names.get(case_id) else account.holder, booking }
 }
 
-// An instrument, with those of its loans that touch a timeline's days.
-pub data Diary { listing: Listing, entries: List<Entry> }
+// An instrument, with those of its loans that touch a timeline's days. The replies call those
+// `entries`, but they have nothing to do with billing's.
+pub data Diary { listing: Listing, entries: List<DiaryLoan> }
 
 pub fn Diary.new(db: State, tag: Str, frame: Frame) -> Diary {
   instrument = db.instruments.get(tag) else fail calls.not_found()
-  var entries = List<Entry>()
+  var loans = List<DiaryLoan>()
   for (case_id, stay) in db.stays_of(tag) {
     if not stay.overlaps(frame.span) { continue }
-    entries.push(Entry(db, case_id, Booking { instrument: tag, span: stay, progress: :back(stay) }))
+    loans.push(DiaryLoan(db, case_id, Booking {
+      instrument: tag,
+      span: stay,
+      progress: :back(stay),
+    }))
   }
 
-  for (case_id, loan) in promises.of(db, tag) { entries.push(Entry(db, case_id, Booking(loan))) }
+  for (case_id, loan) in promises.of(db, tag) { loans.push(DiaryLoan(db, case_id, Booking(loan))) }
 
-  Diary {
-    listing: Listing(tag, instrument),
-    entries: entries.sorted_by(it => it.booking.span.first),
-  }
+  Diary { listing: Listing(tag, instrument), entries: loans.sorted_by(it => it.booking.span.first) }
 }
 
 pub data Chart { frame: Frame, diaries: List<Diary> }

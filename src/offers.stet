@@ -22,12 +22,13 @@ pub fn obstacle(db: State, tag: Str, need: Need, today: Date, leaving: Str? = no
   claim (result is none) == can_serve(db, tag, need, today, leaving)
 
   instrument = db.instruments.get(tag) else return :unsuited
-  Meter { instrument, promised: promises.of(db, tag) }.obstacle(need, today, leaving)
+  StockItem { instrument, promised: promises.of(db, tag) }.obstacle(need, today, leaving)
 }
 
-data Meter { instrument: Instrument, promised: List<(Text, Loan)> }
+// An instrument, with the loans that it's still promised to and their cases' ids.
+data StockItem { instrument: Instrument, promised: List<(Text, Loan)> }
 
-fn Meter.obstacle(self, need: Need, today: Date, leaving: Str? = none) -> Obstacle? {
+fn StockItem.obstacle(self, need: Need, today: Date, leaving: Str? = none) -> Obstacle? {
   if @instrument.supply != need.supply { return :unsuited }
   if @instrument.fault is not none { return :out_of_service }
   if @instrument.calibration.due < need.span.last {
@@ -45,7 +46,7 @@ fn Meter.obstacle(self, need: Need, today: Date, leaving: Str? = none) -> Obstac
 
 // The desk asks about every instrument for each short loan, and any of them may need a swap. So a
 // call reads the instruments once, and finds the first spare one for each booking's days once.
-pub type Stock { meters: Map<Text, Meter>, spares: Map<(Supply, Span), Text?> }
+pub type Stock { meters: Map<Text, StockItem>, spares: Map<(Supply, Span), Text?> }
 
 pub fn Stock.new(db: State, today: Date) -> Stock {
   claim result.is_of(db, today)
@@ -65,18 +66,18 @@ pub fn Stock.new(db: State, today: Date) -> Stock {
   Stock { meters, spares }
 }
 
-fn meters_of(db: State) -> Map<Text, Meter> {
+fn meters_of(db: State) -> Map<Text, StockItem> {
   claim are_copies(result, db)
 
-  var meters = Map<Text, Meter>()
+  var meters = Map<Text, StockItem>()
   for (tag, instrument) in db.instruments.all().to_list() {
-    meters[tag] = Meter { instrument, promised: promises.of(db, tag) }
+    meters[tag] = StockItem { instrument, promised: promises.of(db, tag) }
   }
 
   meters
 }
 
-fn first_free(meters: Map<Text, Meter>, need: Need, today: Date) -> Text? {
+fn first_free(meters: Map<Text, StockItem>, need: Need, today: Date) -> Text? {
   claim if result is some(tag) {
     meters.get(tag) is some(meter) and meter.obstacle(need, today) is none
   } else {
@@ -219,7 +220,7 @@ spec fn Stock.is_of(self, db: State, today: Date) -> Bool {
   are_copies(@meters, db) and are_spares(@spares, @meters, today)
 }
 
-spec fn are_copies(meters: Map<Text, Meter>, db: State) -> Bool {
+spec fn are_copies(meters: Map<Text, StockItem>, db: State) -> Bool {
   every tag: Text {
     if meters.get(tag) is some(meter) {
       meter.is_copy(db, tag)
@@ -229,7 +230,7 @@ spec fn are_copies(meters: Map<Text, Meter>, db: State) -> Bool {
   }
 }
 
-spec fn Meter.is_copy(self, db: State, tag: Str) -> Bool {
+spec fn StockItem.is_copy(self, db: State, tag: Str) -> Bool {
   db.instruments.row(tag) == @instrument
     and (every found in @promised {
       db.loans.row(found.0) == found.1 and found.1.is_active() and found.1.instrument == tag
@@ -243,7 +244,7 @@ spec fn Meter.is_copy(self, db: State, tag: Str) -> Bool {
 
 spec fn are_spares(
   spares: Map<(Supply, Span), Text?>,
-  meters: Map<Text, Meter>,
+  meters: Map<Text, StockItem>,
   today: Date,
 ) -> Bool {
   every wanted, spare in spares {
@@ -254,7 +255,7 @@ spec fn are_spares(
 proof fn a_copy_answers_alike(
   db: State,
   tag: Str,
-  meter: Meter,
+  meter: StockItem,
   need: Need,
   today: Date,
   leaving: Str?,
@@ -264,7 +265,7 @@ proof fn a_copy_answers_alike(
   }
 }
 
-proof fn a_spare_is_found(db: State, meters: Map<Text, Meter>, need: Need, today: Date) {
+proof fn a_spare_is_found(db: State, meters: Map<Text, StockItem>, need: Need, today: Date) {
   claim if are_copies(meters, db) {
     if first_free(meters, need, today) is some(tag) {
       can_serve(db, tag, need, today, leaving: none)

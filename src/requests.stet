@@ -1,4 +1,4 @@
-// Opening a case, correcting it and dropping it. A customer and a clerk can each do these.
+// Opening a case, correcting it and withdrawing it. A customer and a clerk can each do these.
 import calls { Edit, Seen }
 import time { Date }
 import server/backend { Now, ServerZone, User }
@@ -70,7 +70,8 @@ export mutation correct(
   request
 }
 
-// Closes a case with no finding, which frees its instrument and releases its hold.
+// Withdraws a case, which closes it with no finding, frees its instrument and releases its hold.
+// What the screens call "withdrawn" is `drop` in this route, and `dropped` in rows and replies.
 export mutation drop(
   user: User,
   edit db: State,

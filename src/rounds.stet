@@ -82,6 +82,7 @@ pub fn months_on(reading: Date, months: Int) -> Date {
   if days.is_working(day) { day } else { days.plus_working(day, 1) }
 }
 
+// Adds a reading day to a round. A customer's reading of the meters goes to `readings.add`.
 export mutation add_reading(
   user: User,
   edit db: State,

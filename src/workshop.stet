@@ -196,7 +196,8 @@ fn correct_lapses(edit db: State, tag: Str, calibration: Calibration, signed: Si
   }
 }
 
-// Its loans stay, and go to the clerk's desk.
+// Despite the route's name, this takes an instrument out of service, and withdraws no case. Its
+// loans stay, and go to the clerk's desk.
 export mutation withdraw(
   user: User,
   edit db: State,
@@ -213,6 +214,7 @@ export mutation withdraw(
   }
 }
 
+// Puts an instrument back in service.
 export mutation restore(
   user: User,
   edit db: State,

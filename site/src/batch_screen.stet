@@ -33,12 +33,12 @@ fn rows_of(items: [Item], batch: Int) -> List<Row> {
 }
 
 // A rejection that a clerk has entered, which her browser keeps until its batch is confirmed.
-data Mark { batch: Int, account: Text, reason: Remark }
+data MarkedRejection { batch: Int, account: Text, reason: Remark }
 
-Mark is Json
+MarkedRejection is Json
 
 // Any marks on an earlier batch go too, since another clerk must have confirmed that.
-fn unmark(edit marks: List<Mark>, batch: Int, account: Str) {
+fn unmark(edit marks: List<MarkedRejection>, batch: Int, account: Str) {
   marks.retain(it => it.batch > batch or (it.batch == batch and it.account != account))
 }
 
@@ -49,7 +49,7 @@ view BatchScreen(number: Int) at "/billing/{number}" in Shell {
   live rows = rows_of(@ledger.unposted, number)
 
   // This area outlasts a sign-out and a crash, and each clerk has her own.
-  live marks = storage.slot("rejections", List<Mark>(), area: :unsent)
+  live marks = storage.slot("rejections", List<MarkedRejection>(), area: :unsent)
   live rejections = @marks.value
     .filter(mark => mark.batch == number and @rows.any(it => it.account == mark.account))
     .map(it => Rejection { account: it.account, reason: it.reason })
@@ -60,7 +60,7 @@ view BatchScreen(number: Int) at "/billing/{number}" in Shell {
   }
 
   fn reject(rejection: Rejection) {
-    mark = Mark { batch: number, account: rejection.account, reason: rejection.reason }
+    mark = MarkedRejection { batch: number, account: rejection.account, reason: rejection.reason }
     @marks.change(all => {
       unmark(edit all, mark.batch, mark.account)
       all.push(mark)

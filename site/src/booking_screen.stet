@@ -13,7 +13,7 @@ import ./layout { Shell }
 import ./readings_section { ClearingWarning }
 import ./shortage_warning { ShortageWarning, confirm_shortages }
 import ./stock_lane { Legend, StockLane }
-import ./timeline { Bar, Lane, Mark, Timeline }
+import ./timeline { Bar, Lane, ReadingMark, Timeline }
 
 view BookingScreen(id: Text, edit period: Int? = none) at "/cases/{id}/book" in Shell {
   live plan = await Server.planner.plan(id)
@@ -103,8 +103,8 @@ view SheetView(sheet: Sheet, is_out: Bool, is_agreed: Bool, on.choose: Choice) {
       <Bar frame={frame} span={slot.needed} class="loan wanted">
         "Both readings, with delivery and return"
       </Bar>
-      <Mark frame={frame} day={slot.readings.first}/>
-      <Mark frame={frame} day={slot.readings.last}/>
+      <ReadingMark frame={frame} day={slot.readings.first}/>
+      <ReadingMark frame={frame} day={slot.readings.last}/>
     </Lane>
     for offer in offers key offer.diary.listing.tag {
       <StockLane frame={frame} diary={offer.diary} has_links={true}>

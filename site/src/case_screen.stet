@@ -9,7 +9,7 @@ import ./comparison { ClosingSection, SettlementSection }
 import ./layout { OwnAccountNote, Shell, is_clerk_of }
 import ./readings_section { ReadingsSection }
 import ./request_forms { RequestEditor }
-import ./timeline { Bar, Lane, LoanBar, Mark, Timeline, drawn_span }
+import ./timeline { Bar, Lane, LoanBar, ReadingMark, Timeline, drawn_span }
 
 view CaseScreen(id: Text) at "/cases/{id}" in Shell {
   live me = await Server.account.me()
@@ -140,8 +140,8 @@ view CaseTimeline(file: CaseFile) {
       } else {
         <Bar frame={frame} span={file.period} class="loan wanted">"Requested"</Bar>
       }
-      <Mark frame={frame} day={file.period.first}/>
-      <Mark frame={frame} day={file.period.last}/>
+      <ReadingMark frame={frame} day={file.period.first}/>
+      <ReadingMark frame={frame} day={file.period.last}/>
     </Lane>
   </Timeline>
 }

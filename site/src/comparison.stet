@@ -16,12 +16,12 @@ pub view SettlementSection(settlement: Settlement, disputed: Money) {
     <h2>"Side by side"</h2>
     <Comparison usage={Usage.between(opening, last)}>
       view billing() {
-        <Entry label="On {days.short(opening.day)}" value={opening.billing.with_commas()}/>
-        <Entry label="On {days.short(last.day)}" value={last.billing.with_commas()}/>
+        <Figure label="On {days.short(opening.day)}" value={opening.billing.with_commas()}/>
+        <Figure label="On {days.short(last.day)}" value={last.billing.with_commas()}/>
       }
       view check() {
-        <Entry label="On {days.short(opening.day)}" value={opening.check.with_commas()}/>
-        <Entry label="On {days.short(last.day)}" value={last.check.with_commas()}/>
+        <Figure label="On {days.short(opening.day)}" value={opening.check.with_commas()}/>
+        <Figure label="On {days.short(last.day)}" value={last.check.with_commas()}/>
       }
     </Comparison>
     <p class="lead outcome">{outcome(disputed, credit)}</p>
@@ -150,8 +150,8 @@ view Comparison(usage: Usage?, billing: view(), check: view()) {
   most = max(usage?.billing else 0, usage?.check else 0)
 
   <div class="comparison">
-    <Ledger title="Billing meter" used={usage?.billing} most={most}>billing()</Ledger>
-    <Ledger title="Check meter" used={usage?.check} most={most}>check()</Ledger>
+    <MeterColumn title="Billing meter" used={usage?.billing} most={most}>billing()</MeterColumn>
+    <MeterColumn title="Check meter" used={usage?.check} most={most}>check()</MeterColumn>
   </div>
   if usage is some(both) {
     <p class="lead finding">
@@ -162,17 +162,17 @@ view Comparison(usage: Usage?, billing: view(), check: view()) {
 }
 
 // The two meters' gauges share a scale, on which `most` is the full width.
-view Ledger(title: Str, used: Int?, most: Int, children: view()) {
+view MeterColumn(title: Str, used: Int?, most: Int, children: view()) {
   <div class="ledger">
     <h3>{title}</h3>
     children()
     if used is some(count) {
-      <Entry label="Used" value="{count.with_commas()} kWh" class="total"/>
+      <Figure label="Used" value="{count.with_commas()} kWh" class="total"/>
       <div class="gauge" style.width="{F64(count) * 100.0 / F64(max(most, 1))}%"></div>
     }
   </div>
 }
 
-view Entry(label: Str, value: Str, ...p) {
+view Figure(label: Str, value: Str, ...p) {
   <p class="entry" ...><span>{label}</span>" "<span>{value}</span></p>
 }

@@ -12,7 +12,7 @@ import ../../src/troubles { Problem }
 import ./agreed_day { agreed_day_warning }
 import ./readings_section { ClearingWarning }
 import ./shortage_warning { ShortageWarning, confirm_shortages }
-import ./timeline { Bar, Lane, LoanBar, Mark, Timeline, drawn_span }
+import ./timeline { Bar, Lane, LoanBar, ReadingMark, Timeline, drawn_span }
 
 // A preview is of a move that hasn't been made, so its remedies have no buttons.
 pub view ProblemCard(problem: Problem, today: Date, is_preview: Bool = false) {
@@ -93,8 +93,8 @@ view Shortfall(problem: Problem, today: Date) {
         <Bar frame={frame} span={span} class="loan lacking"/>
       }
       <LoanBar frame={frame} booking={booking}>{booking.instrument}</LoanBar>
-      <Mark frame={frame} day={period.first}/>
-      <Mark frame={frame} day={period.last}/>
+      <ReadingMark frame={frame} day={period.first}/>
+      <ReadingMark frame={frame} day={period.last}/>
     </Lane>
   </Timeline>
 }

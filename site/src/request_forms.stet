@@ -7,7 +7,7 @@ import ../../src/cases { CaseFile }
 import ../../src/overviews { Opening, Overview }
 import ../../src/requests
 import ./layout { Field }
-import ./timeline { Bar, Lane, Mark, Timeline }
+import ./timeline { Bar, Lane, ReadingMark, Timeline }
 
 // `on.open` is given the new case's id.
 pub view NewRequestForm(overview: Overview, label: Str, on.open: Text) {
@@ -99,8 +99,8 @@ view RequestFields(edit request: Draft<Request>, openings: [Opening], today: Dat
             role="presentation"
             on.click={@request.period.set(slot.period)}
           />
-          <Mark frame={frame} day={slot.readings.first} has_label={false}/>
-          <Mark frame={frame} day={slot.readings.last} has_label={false}/>
+          <ReadingMark frame={frame} day={slot.readings.first} has_label={false}/>
+          <ReadingMark frame={frame} day={slot.readings.last} has_label={false}/>
         </Lane>
       }
     </Timeline>

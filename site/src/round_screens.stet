@@ -10,7 +10,7 @@ import ../../src/rounds { ReadingDay }
 import ./forms { Buttons, Modal }
 import ./layout { Field, Shell }
 import ./problem_card { ProblemCard }
-import ./timeline { Lane, Mark, Timeline }
+import ./timeline { Lane, ReadingMark, Timeline }
 
 view RoundsScreen() at "/rounds" in Shell {
   live me = await Server.account.me()
@@ -33,7 +33,7 @@ view RoundsScreen() at "/rounds" in Shell {
           view heading() {
             <a class="name" href="/rounds/{round.number}">{round.name}</a>
           }
-          for day in round.readings key day { <Mark frame={@frame} day={day}/> }
+          for day in round.readings key day { <ReadingMark frame={@frame} day={day}/> }
         </Lane>
       }
     </Timeline>

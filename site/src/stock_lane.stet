@@ -24,9 +24,9 @@ pub view StockLane(frame: Frame, diary: Diary, has_links: Bool, children: view()
       class="lapsed"
     />
     children()
-    for i, entry in diary.entries key i {
-      <LoanBar frame={frame} booking={entry.booking}>
-        if has_links { <a href="/cases/{entry.case_id}">{entry.holder}</a> } else { {entry.holder} }
+    for i, loan in diary.entries key i {
+      <LoanBar frame={frame} booking={loan.booking}>
+        if has_links { <a href="/cases/{loan.case_id}">{loan.holder}</a> } else { {loan.holder} }
       </LoanBar>
     }
   </Lane>

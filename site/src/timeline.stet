@@ -1,4 +1,4 @@
-// Ruled timelines. A Timeline has a ruler and some Lanes, and a Lane has Bars and Marks.
+// Ruled timelines. A Timeline has a ruler and some Lanes, and a Lane has Bars and ReadingMarks.
 import time { Date }
 import zone
 import ../../share/days
@@ -50,7 +50,7 @@ pub view Bar(frame: Frame, span: Span, children: view(), ...div) {
 }
 
 // An official reading day.
-pub view Mark(frame: Frame, day: Date, has_label: Bool = true) {
+pub view ReadingMark(frame: Frame, day: Date, has_label: Bool = true) {
   <Bar frame={frame} span={Span.of(day)} class="mark">
     if has_label { <span>{days.brief(day)}</span> }
   </Bar>
