@@ -68,7 +68,7 @@ Five more rules are proved of every change but loading the sample. They aren't c
 |-|-|
 | A loan needs two working days before its opening reading and two after its closing one, or a collection that's agreed for any day after that. A request's slots are the first four periods with time for that, and a booking is offered its own while there's time. A meter that's at a home is given a slot for each earlier period that it could still test | Which day it is in the office's time zone |
 | A case is marked as needing later readings exactly when it's a request with under two working days left before its opening reading | That its screens and the desk say so |
-| An instrument is called free exactly when it suits the supply, is in service and calibrated, and no other case has it for those days or has it overdue. A case's own loan is never in its way, even an overdue one. The one exception is a delivered loan going back to an earlier period | That going back stays within the days that the loan already has, and keeps its readings. That the catalog and a customer's list of slots ask about every instrument, that the desk and the booking screen go by the stock as it is in that call, and which later periods a loan that's under way may have |
+| An instrument is called free exactly when it suits the supply, is in service and calibrated, and no other case has it for those days or has it overdue. A case's own loan is never in its way, even an overdue one. The one exception is a delivered loan going back to an earlier period | That going back stays within the days that the loan already has, and keeps its readings. That the catalog and a customer's list of slots ask about every instrument, and which later periods a loan that's under way may have |
 | A swap that's offered frees the instrument, by giving one booking whose meter isn't due to have left a free one of the same kind. An instrument isn't called blocked if one swap would free it | Which swap is picked, if there are several |
 | A booking is refused unless it comes with the names of all the homes that were found to need its days | Finding those homes, and that the page asks the clerk first |
 | A booking is the one that was chosen, and covers two readings in a row. It changes no other case or loan, except that a swapped one gets its new instrument and loses any readings. A refused booking changes nothing | That other refusals, crashes and lost replies leave nothing half saved |

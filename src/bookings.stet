@@ -32,16 +32,11 @@ pub fn candidates(db: State, folder: Folder, slot: Slot, today: Date) -> List<Te
   db.instruments.all().keys()
 }
 
-pub fn verdict(
-  db: State,
-  stock: Stock,
-  folder: Folder,
-  slot: Slot,
-  tag: Str,
-  today: Date,
-) -> Verdict {
+pub fn verdict(stock: Stock, folder: Folder, slot: Slot, tag: Str) -> Verdict {
+  claim is_true_verdict(stock.db, folder, slot, tag, stock.today, result)
+
   if is_putting_back(folder, slot, tag) { return :free }
-  offers.verdict(db, stock, tag, need_of(folder, slot), today)
+  stock.verdict(tag, need_of(folder, slot))
 }
 
 // Going back to an earlier period only gives up days, so it's allowed even if the meter is out of
@@ -105,7 +100,8 @@ export mutation book(
   folder = access.folder_to_decide(db, user, seen.value.id)
   signed = office.sign(db, user, now, zone)
   folder.check_is_as(seen)
-  check_is_offered(db, folder, choice, signed.day)
+  check_is_listed(db, folder, choice, signed.day)
+  check_is_available(Stock(db, signed.day), folder, choice)
   if choice.swap is some(swap) {
     theirs = access.folder_to_decide(db, user, swap.case_id)
     make_swap(edit db, theirs, swap.to, signed)
@@ -114,51 +110,36 @@ export mutation book(
   make_booking(edit db, folder, choice, signed)
 }
 
-fn check_is_offered(db: State, folder: Folder, choice: Choice, today: Date) {
-  claim succeeds == is_offered(db, folder, choice, today)
-  claim if succeeds { has_room(db, folder, choice, today) }
+fn check_is_listed(db: State, folder: Folder, choice: Choice, today: Date) {
+  claim succeeds == is_listed(db, folder, choice, today)
   claim if succeeds and folder.loan is some(loan) and loan.progress is :out(_) {
     choice.instrument == loan.instrument
   }
 
-  Choice { slot, instrument: tag, swap, .. } = choice
-  if not slots_for(folder.round, folder.loan, today).has(slot) {
+  if not slots_for(folder.round, folder.loan, today).has(choice.slot) {
     refuse("Those dates have moved or passed")
   }
 
-  if not candidates(db, folder, slot, today).has(tag) {
+  if not candidates(db, folder, choice.slot, today).has(choice.instrument) {
     refuse("That instrument can't be sent for these dates")
   }
+}
 
-  match verdict(db, Stock(db, today), folder, slot, tag, today) {
+fn check_is_available(stock: Stock, folder: Folder, choice: Choice) {
+  claim succeeds == is_available(stock, folder, choice)
+  claim if succeeds { has_room(stock.db, folder, choice, stock.today) }
+
+  Choice { slot, instrument: tag, swap, .. } = choice
+  match verdict(stock, folder, slot, tag) {
     :blocked(obstacle) => refuse("{tag} {explain(obstacle)}")
     :swap(_) if swap is none => refuse("{tag} has just been promised to another home")
     :swap(needed) => if swap != needed { refuse("That swap is no longer possible") }
     :free => if swap is not none { refuse("That swap is no longer needed") }
   }
 
-  if needed_by(db, folder, choice, today).first_where(it => not choice.needed_by.has(it))
-      is some(home) {
+  homes = needed_by(stock.db, folder, choice, stock.today)
+  if homes.first_where(it => not choice.needed_by.has(it)) is some(home) {
     refuse("{home.holder} now needs {home.instrument} for {home.needed.label()}")
-  }
-}
-
-pub spec fn is_offered(db: State, folder: Folder, choice: Choice, today: Date) -> Bool {
-  slots_for(folder.round, folder.loan, today).has(choice.slot)
-    and candidates(db, folder, choice.slot, today).has(choice.instrument)
-    and verdict(db, Stock(db, today), folder, choice.slot, choice.instrument, today)
-      == if choice.swap is some(swap) { Verdict.swap(swap) } else { Verdict.free }
-    and every home in needed_by(db, folder, choice, today) { choice.needed_by.has(home) }
-}
-
-spec fn has_room(db: State, folder: Folder, choice: Choice, today: Date) -> Bool {
-  need = Need { case_id: folder.id, supply: folder.account.supply, span: choice.slot.needed }
-  if choice.swap is some(swap) {
-    swap.case_id != folder.id
-      and offers.can_swap(db, choice.instrument, need, today, swap.case_id, swap.to)
-  } else {
-    offers.can_serve(db, choice.instrument, need, today, leaving: none)
-      or is_putting_back(folder, choice.slot, choice.instrument)
   }
 }
 
@@ -244,4 +225,54 @@ export mutation cancel(user: User, edit db: State, now: Now, zone: ServerZone, s
     signed,
     "Canceled the booking, and released the hold on {dollars(held)}.",
   )
+}
+
+// ## What an offer is proved to mean
+
+// These are the choices that pass both of `book`'s checks.
+pub spec fn is_offered(stock: Stock, folder: Folder, choice: Choice) -> Bool {
+  is_listed(stock.db, folder, choice, stock.today) and is_available(stock, folder, choice)
+}
+
+spec fn is_listed(db: State, folder: Folder, choice: Choice, today: Date) -> Bool {
+  slots_for(folder.round, folder.loan, today).has(choice.slot)
+    and candidates(db, folder, choice.slot, today).has(choice.instrument)
+}
+
+spec fn is_available(stock: Stock, folder: Folder, choice: Choice) -> Bool {
+  verdict(stock, folder, choice.slot, choice.instrument)
+      == if choice.swap is some(swap) { Verdict.swap(swap) } else { Verdict.free }
+    and every home in needed_by(stock.db, folder, choice, stock.today) {
+      choice.needed_by.has(home)
+    }
+}
+
+// This goes by the saved rows, and knows nothing of a Stock.
+pub spec fn is_true_verdict(
+  db: State,
+  folder: Folder,
+  slot: Slot,
+  tag: Str,
+  today: Date,
+  found: Verdict,
+) -> Bool {
+  need = Need { case_id: folder.id, supply: folder.account.supply, span: slot.needed }
+  is_free =
+    offers.can_serve(db, tag, need, today, leaving: none) or is_putting_back(folder, slot, tag)
+  match found {
+    :free => is_free
+    :swap(swap) => not is_free and offers.can_swap(db, tag, need, today, swap.case_id, swap.to)
+    :blocked(_) => not is_free and offers.has_no_swap(db, tag, need, today)
+  }
+}
+
+spec fn has_room(db: State, folder: Folder, choice: Choice, today: Date) -> Bool {
+  need = Need { case_id: folder.id, supply: folder.account.supply, span: choice.slot.needed }
+  if choice.swap is some(swap) {
+    swap.case_id != folder.id
+      and offers.can_swap(db, choice.instrument, need, today, swap.case_id, swap.to)
+  } else {
+    offers.can_serve(db, choice.instrument, need, today, leaving: none)
+      or is_putting_back(folder, choice.slot, choice.instrument)
+  }
 }

@@ -8,6 +8,7 @@ import ./doubts
 import ./folder { Folder }
 import ./offers { Stock }
 import ./office
+import ./records { Round }
 import ./rounds
 import ./rounds { ReadingDay }
 import ./state { State }
@@ -42,9 +43,20 @@ export query problems(user: User, db: State, now: Now, zone: ServerZone) -> List
     }
   }
 
+  // Each remedy is on offer to its case, from the instruments as they are today.
+  claim if succeeds {
+    every found in result {
+      any folder: Folder {
+        folder.id == found.stamp.id
+          and folder.is_from(db)
+          and troubles.offers_its_remedies(Stock(db, office.today(now, zone)), folder, found)
+      }
+    }
+  }
+
   today = office.today(now, zone)
   (open, stock) = (access.open_folders(db, user), Stock(db, today))
-  found = open.filter_map(folder => troubles.problem(db, stock, folder, today))
+  found = open.filter_map(folder => troubles.problem(stock, folder))
   found.sorted_by(it => if it.booking.progress is :booked {
     it.booking.span.first
   } else {
@@ -80,6 +92,17 @@ export query preview_move(
     }
   }
 
+  // Each remedy would be on offer to its case once the reading had moved.
+  claim if succeeds and result is :possible(_, uncovered) {
+    db.rounds.row(reading.round) is some(round) and every found in uncovered {
+      offers_remedies_on(
+        Stock(db, office.today(now, zone)),
+        rounds.moved(round, reading.index, day, office.today(now, zone)),
+        found,
+      )
+    }
+  }
+
   today = office.today(now, zone)
   affected = access.open_folders(db, user)
     .filter(folder => { folder.loan is some(loan) and reading.bounds(db, loan) })
@@ -91,10 +114,11 @@ export query preview_move(
 
   stock = Stock(db, today)
   uncovered = affected.filter_map(
-    folder => troubles.missed_reading(db, stock, Folder { ..folder, round: copy moved }, day, today)
+    folder => troubles.missed_reading(stock, Folder { ..folder, round: copy moved }, day)
   )
 
   prove every found in uncovered { would_miss(db, found.stamp.id, reading, day) }
+  prove every found in uncovered { offers_remedies_on(stock, moved, found) }
   :possible(loan_count: affected.size, uncovered: uncovered)
 }
 
@@ -104,4 +128,12 @@ spec fn would_miss(db: State, id: Str, reading: ReadingDay, day: Date) -> Bool {
     and db.accounts.row(loan.account)?.round == reading.round
     and loan.period <= reading.index <= loan.period + 1
     and not (loan.arrives_for(day) and loan.stays_for(day))
+}
+
+spec fn offers_remedies_on(stock: Stock, round: Round, found: Problem) -> Bool {
+  any folder: Folder {
+    folder.id == found.stamp.id
+      and folder.is_from(stock.db)
+      and troubles.offers_its_remedies(stock, Folder { ..folder, round }, found)
+  }
 }

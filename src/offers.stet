@@ -44,125 +44,135 @@ fn StockItem.obstacle(self, need: Need, today: Date, leaving: Str? = none) -> Ob
   none
 }
 
-// The desk asks about every instrument for each short loan, and any of them may need a swap. So a
-// call reads the instruments once, and finds the first spare one for each booking's days once.
-pub type Stock { meters: Map<Text, StockItem>, spares: Map<(Supply, Span), Text?> }
+// The instruments in `db` as they stand on `today`. The desk asks about every one for each short
+// loan, and any of them may need a swap. So this reads them once, and finds the first spare one for
+// each booking's days once. It borrows `db`, so it can't be kept past a change.
+pub type Stock {
+  pub readonly db: read State,
+  pub readonly today: Date,
+  items: Map<Text, StockItem>,
+  spares: Map<(Supply, Span), Text?>,
+}
+  claim are_copies(@items, @db)
+  claim are_spares(@spares, @items, @today)
 
 pub fn Stock.new(db: State, today: Date) -> Stock {
-  claim result.is_of(db, today)
+  claim identical(result.db, db) and result.today == today
 
-  meters = meters_of(db)
+  items = items_of(db)
   var spares = Map<(Supply, Span), Text?>()
-  for _, meter in meters {
-    invariant are_spares(spares, meters, today)
+  for _, item in items {
+    invariant are_spares(spares, items, today)
 
-    for (_, loan) in meter.promised {
-      need = Need { case_id: none, supply: meter.instrument.supply, span: loan.span }
+    for (_, loan) in item.promised {
+      need = Need { case_id: none, supply: item.instrument.supply, span: loan.span }
       if spares.has((need.supply, need.span)) { continue }
-      spares[(need.supply, need.span)] = first_free(meters, need, today)
+      spares[(need.supply, need.span)] = first_free(items, need, today)
     }
   }
 
-  Stock { meters, spares }
+  Stock { db, today, items, spares }
 }
 
-fn meters_of(db: State) -> Map<Text, StockItem> {
+fn items_of(db: State) -> Map<Text, StockItem> {
   claim are_copies(result, db)
 
-  var meters = Map<Text, StockItem>()
+  var items = Map<Text, StockItem>()
   for (tag, instrument) in db.instruments.all().to_list() {
-    meters[tag] = StockItem { instrument, promised: promises.of(db, tag) }
+    items[tag] = StockItem { instrument, promised: promises.of(db, tag) }
   }
 
-  meters
+  items
 }
 
-fn first_free(meters: Map<Text, StockItem>, need: Need, today: Date) -> Text? {
+fn first_free(items: Map<Text, StockItem>, need: Need, today: Date) -> Text? {
   claim if result is some(tag) {
-    meters.get(tag) is some(meter) and meter.obstacle(need, today) is none
+    items.get(tag) is some(item) and item.obstacle(need, today) is none
   } else {
-    every _, meter in meters { meter.obstacle(need, today) is not none }
+    every _, item in items { item.obstacle(need, today) is not none }
   }
 
-  for tag, meter in meters {
-    if meter.obstacle(need, today) is none { return tag }
+  for tag, item in items {
+    if item.obstacle(need, today) is none { return tag }
   }
 
   none
 }
 
-pub fn verdict(db: State, stock: Stock, tag: Str, need: Need, today: Date) -> Verdict {
-  claim if stock.is_of(db, today) {
-    (result is :free) == can_serve(db, tag, need, today, leaving: none)
-      and (if result is :swap(swap) { can_swap(db, tag, need, today, swap.case_id, swap.to) })
-      and (if result is :blocked(_) { has_no_swap(db, tag, need, today) })
-  }
+pub fn Stock.verdict(self, tag: Str, need: Need) -> Verdict {
+  claim (result is :free) == can_serve(@db, tag, need, @today, leaving: none)
+  claim if result is :swap(swap) { can_swap(@db, tag, need, @today, swap.case_id, swap.to) }
+  claim if result is :blocked(_) { has_no_swap(@db, tag, need, @today) }
 
-  meter = stock.meters.get(tag) else return :blocked(:unsuited)
-  proof a_copy_answers_alike(db, tag, meter, need, today, none)
-  found = meter.obstacle(need, today) else return :free
-  if swap_to_free(db, stock, tag, need, today) is some(swap) {
-    :swap(swap)
-  } else {
-    :blocked(found)
-  }
+  item = @items.get(tag) else return :blocked(:unsuited)
+  proof a_copy_answers_alike(@db, tag, item, need, @today, none)
+  found = item.obstacle(need, @today) else return :free
+  if @swap_to_free(tag, need) is some(swap) { :swap(swap) } else { :blocked(found) }
 }
 
 // Looks for one booking that's all that stands in the way, and that another instrument could take.
-fn swap_to_free(db: State, stock: Stock, tag: Str, need: Need, today: Date) -> Swap? {
-  claim if stock.is_of(db, today) and not can_serve(db, tag, need, today, leaving: none) {
-    if result is some(swap) {
-      can_swap(db, tag, need, today, swap.case_id, swap.to)
-    } else {
-      has_no_swap(db, tag, need, today)
-    }
-  }
+fn Stock.swap_to_free(self, tag: Str, need: Need) -> Swap? {
+  proved require not can_serve(@db, tag, need, @today, leaving: none)
+  claim if result is some(swap) { can_swap(@db, tag, need, @today, swap.case_id, swap.to) }
+  claim if result is none { has_no_swap(@db, tag, need, @today) }
 
-  meter = try stock.meters.get(tag)
-  for at, (id, loan) in meter.promised {
-    invariant if stock.is_of(db, today) {
-      every passed in meter.promised[..at] {
-        every to: Text { not can_swap(db, tag, need, today, passed.0, to) }
-      }
+  item = try @items.get(tag)
+  for at, (id, loan) in item.promised {
+    invariant every passed in item.promised[..at] {
+      every to: Text { not can_swap(@db, tag, need, @today, passed.0, to) }
     }
 
-    proof a_copy_answers_alike(db, tag, meter, need, today, id)
-    has_time = loan.progress is :booked and today <= loan.span.first
-    if not has_time or meter.obstacle(need, today, leaving: id) is not none { continue }
+    proof a_copy_answers_alike(@db, tag, item, need, @today, id)
+    has_time = loan.progress is :booked and @today <= loan.span.first
+    if not has_time or item.obstacle(need, @today, leaving: id) is not none { continue }
 
     theirs = Need { case_id: id, supply: need.supply, span: loan.span }
-    to = try stand_in(db, stock, tag, theirs, need.case_id, today)
-    return Swap { case_id: id, holder: db.account_of(loan).holder, to }
+    to = try @stand_in(tag, theirs, leaving: need.case_id)
+    return Swap { case_id: id, holder: @db.account_of(loan).holder, to }
   }
 
   none
 }
 
-// The first instrument that could take a booking from `tag`. That's a spare one, or the one which
-// the case `leaving` gives up.
-fn stand_in(db: State, stock: Stock, tag: Str, theirs: Need, leaving: Str?, today: Date) -> Text? {
-  claim if stock.is_of(db, today)
-      and theirs.case_id is some(id)
-      and db.loans.row(id) is some(loan)
-      and loan.progress is :booked
-      and loan.instrument == tag
-      and loan.span == theirs.span {
-    if result is some(to) {
-      to != tag and can_serve(db, to, theirs, today, leaving)
-    } else {
-      every other: Text {
-        other == tag or not can_serve(db, other, theirs, today, leaving)
-      }
-    }
+// The instrument that a booking of `tag` could have instead. That's a spare one, or the one that
+// the case `leaving` gives up, whichever comes first in the catalog.
+fn Stock.stand_in(self, tag: Str, theirs: Need, leaving: Str?) -> Text? {
+  proved require is_booked_for(@db, tag, theirs)
+  claim if result is some(to) { to != tag and can_serve(@db, to, theirs, @today, leaving) }
+  claim every other: Text {
+    if result is none and other != tag { not can_serve(@db, other, theirs, @today, leaving) }
   }
 
-  proof a_spare_is_found(db, stock.meters, Need { ..theirs, case_id: none }, today)
-  spare = stock.spares.get((theirs.supply, theirs.span)) else panic("it has every booking's days")
-  own = db.loans.get(leaving else return spare)?.instrument else return spare
-  meter = stock.meters.get(own) else return spare
-  proof a_copy_answers_alike(db, own, meter, theirs, today, leaving)
-  is_usable = own != tag and meter.obstacle(theirs, today, leaving) is none
-  if is_usable { min(own, spare else own) } else { spare }
+  spare = @spare_for(theirs)
+  given_up = @given_up_for(theirs, leaving) else return spare
+  if given_up == tag { spare } else { min(given_up, spare else given_up) }
+}
+
+// The first instrument that no case has on a booking's days.
+fn Stock.spare_for(self, theirs: Need) -> Text? {
+  spec anyones = Need { ..theirs, case_id: none }
+  claim if result is some(tag) { can_serve(@db, tag, anyones, @today, leaving: none) }
+  claim every tag: Text {
+    if result is none { not can_serve(@db, tag, anyones, @today, leaving: none) }
+  }
+
+  proof a_spare_is_found(@db, @items, anyones, @today)
+  @spares.get((theirs.supply, theirs.span)) else panic("it has every booking's days")
+}
+
+// The instrument that the case `leaving` has, if it could meet the need once that case gives it up.
+fn Stock.given_up_for(self, need: Need, leaving: Str?) -> Text? {
+  claim every tag: Text {
+    (result == tag)
+      == (leaving is some(id)
+        and @db.loans.row(id)?.instrument == tag
+        and can_serve(@db, tag, need, @today, leaving))
+  }
+
+  tag = try @db.loans.get(try leaving)?.instrument
+  item = try @items.get(tag)
+  proof a_copy_answers_alike(@db, tag, item, need, @today, leaving)
+  if item.obstacle(need, @today, leaving) is none { tag } else { none }
 }
 
 // ## What those answers are proved to mean
@@ -208,6 +218,15 @@ pub spec fn can_swap(db: State, tag: Str, need: Need, today: Date, id: Str, to: 
     )
 }
 
+// Whether `need` is that of a booking which has this instrument.
+spec fn is_booked_for(db: State, tag: Str, need: Need) -> Bool {
+  need.case_id is some(id)
+    and db.loans.row(id) is some(loan)
+    and loan.progress is :booked
+    and loan.instrument == tag
+    and loan.span == need.span
+}
+
 pub spec fn has_no_swap(db: State, tag: Str, need: Need, today: Date) -> Bool {
   every id: Text {
     every to: Text { not can_swap(db, tag, need, today, id, to) }
@@ -216,14 +235,10 @@ pub spec fn has_no_swap(db: State, tag: Str, need: Need, today: Date) -> Bool {
 
 // ## What a Stock is proved to hold
 
-spec fn Stock.is_of(self, db: State, today: Date) -> Bool {
-  are_copies(@meters, db) and are_spares(@spares, @meters, today)
-}
-
-spec fn are_copies(meters: Map<Text, StockItem>, db: State) -> Bool {
+spec fn are_copies(items: Map<Text, StockItem>, db: State) -> Bool {
   every tag: Text {
-    if meters.get(tag) is some(meter) {
-      meter.is_copy(db, tag)
+    if items.get(tag) is some(item) {
+      item.is_copy(db, tag)
     } else {
       db.instruments.row(tag) is none
     }
@@ -244,30 +259,30 @@ spec fn StockItem.is_copy(self, db: State, tag: Str) -> Bool {
 
 spec fn are_spares(
   spares: Map<(Supply, Span), Text?>,
-  meters: Map<Text, StockItem>,
+  items: Map<Text, StockItem>,
   today: Date,
 ) -> Bool {
   every wanted, spare in spares {
-    spare == first_free(meters, Need { case_id: none, supply: wanted.0, span: wanted.1 }, today)
+    spare == first_free(items, Need { case_id: none, supply: wanted.0, span: wanted.1 }, today)
   }
 }
 
 proof fn a_copy_answers_alike(
   db: State,
   tag: Str,
-  meter: StockItem,
+  item: StockItem,
   need: Need,
   today: Date,
   leaving: Str?,
 ) {
-  claim if meter.is_copy(db, tag) {
-    (meter.obstacle(need, today, leaving) is none) == can_serve(db, tag, need, today, leaving)
+  claim if item.is_copy(db, tag) {
+    (item.obstacle(need, today, leaving) is none) == can_serve(db, tag, need, today, leaving)
   }
 }
 
-proof fn a_spare_is_found(db: State, meters: Map<Text, StockItem>, need: Need, today: Date) {
-  claim if are_copies(meters, db) {
-    if first_free(meters, need, today) is some(tag) {
+proof fn a_spare_is_found(db: State, items: Map<Text, StockItem>, need: Need, today: Date) {
+  claim if are_copies(items, db) {
+    if first_free(items, need, today) is some(tag) {
       can_serve(db, tag, need, today, leaving: none)
     } else {
       every other: Text { not can_serve(db, other, need, today, leaving: none) }

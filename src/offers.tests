@@ -21,13 +21,8 @@ fn stock_with(loans: [Loan]) -> State {
 }
 
 fn judge(db: State, today: Str = "03-01", case_id: Str = "new") -> Verdict {
-  verdict(
-    db,
-    Stock(db, on(today)),
-    "CM-101",
-    Need { case_id, supply: :single_phase, span: span("04-06", "05-12") },
-    on(today),
-  )
+  need = Need { case_id, supply: :single_phase, span: span("04-06", "05-12") }
+  Stock(db, on(today)).verdict("CM-101", need)
 }
 
 test "an instrument has to suit the home, work, and be calibrated to the day it's due back" {
@@ -83,7 +78,7 @@ test "taking whatever is offered never puts an instrument in two homes on one da
     }
 
     tag = if wants_first { "CM-101" } else { "CM-102" }
-    match verdict(db, Stock(db, on("03-01")), tag, need, on("03-01")) {
+    match Stock(db, on("03-01")).verdict(tag, need) {
       :blocked(_) => continue
       :swap(swap) => _ = db.loans.update(swap.case_id, loan => { loan.instrument = swap.to })
       :free => {}

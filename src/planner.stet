@@ -21,20 +21,30 @@ pub data Sheet { slot: Slot, frame: Frame, offers: List<Offer> }
 pub data Plan { file: CaseFile, sheets: List<Sheet> }
 
 export query plan(user: User, db: State, now: Now, zone: ServerZone, id: Text) -> Plan {
+  // What's said of each instrument is true of the saved rows, as they are today.
+  claim if succeeds {
+    every sheet in result.sheets {
+      has_true_verdicts(db, access.folder(db, user, id), office.today(now, zone), sheet)
+    }
+  }
+
   access.permit(user, :billing)
   (folder, today) = (access.folder(db, user, id), office.today(now, zone))
   folder.check_is_open()
   stock = Stock(db, today)
-  sheets = slots_for(folder.round, folder.loan, today)
-    .map(slot => sheet_for(db, stock, folder, slot, today))
+  sheets = slots_for(folder.round, folder.loan, today).map(slot => sheet_for(stock, folder, slot))
   Plan { file: CaseFile(db, folder, today), sheets }
 }
 
-fn sheet_for(db: State, stock: Stock, folder: Folder, slot: Slot, today: Date) -> Sheet {
+fn sheet_for(stock: Stock, folder: Folder, slot: Slot) -> Sheet {
+  claim if succeeds { has_true_verdicts(stock.db, folder, stock.today, result) }
+
+  db = stock.db
+  today = stock.today
   frame = Frame.around(days.plus(slot.needed.first, -10), days.plus(slot.needed.last, 10), today)
   var offers = List<Offer>()
   for tag in bookings.candidates(db, folder, slot, today) {
-    verdict = bookings.verdict(db, stock, folder, slot, tag, today)
+    verdict = bookings.verdict(stock, folder, slot, tag)
     if verdict is :blocked(:unsuited) { continue }
     is_current = folder.loan is some(loan)
       and loan.is_active()
@@ -52,4 +62,10 @@ fn sheet_for(db: State, stock: Stock, folder: Folder, slot: Slot, today: Date) -
   }
 
   Sheet { slot, frame, offers }
+}
+
+spec fn has_true_verdicts(db: State, folder: Folder, today: Date, sheet: Sheet) -> Bool {
+  every offer in sheet.offers {
+    bookings.is_true_verdict(db, folder, sheet.slot, offer.diary.listing.tag, today, offer.verdict)
+  }
 }

@@ -37,28 +37,32 @@ pub data Problem {
   remedies: List<Choice>,
 }
 
-pub fn problem(db: State, stock: Stock, folder: Folder, today: Date) -> Problem? {
+pub fn problem(stock: Stock, folder: Folder) -> Problem? {
   claim (result is not none)
     == (folder.case.stage is :requested | :held(_)
       and folder.loan is some(loan)
-      and needs_attention(db, loan, folder.period(), today))
+      and needs_attention(stock.db, loan, folder.period(), stock.today))
 
   claim if result is some(found) and folder.loan is some(loan) {
     found.stamp.id == folder.id
-      and found.trouble == trouble_with(db, loan, folder.period(), today)
-      and found.doubts.is_empty() != doubts.is_in_doubt(db, loan)
+      and found.trouble == trouble_with(stock.db, loan, folder.period(), stock.today)
+      and found.doubts.is_empty() != doubts.is_in_doubt(stock.db, loan)
   }
+
+  claim if result is some(found) { offers_its_remedies(stock, folder, found) }
 
   if not folder.case.is_open() { return none }
   loan = try folder.loan
-  Problem(db, stock, folder, loan, try trouble_with(db, loan, folder.period(), today), today)
+  trouble = try trouble_with(stock.db, loan, folder.period(), stock.today)
+  Problem(stock, folder, loan, trouble)
 }
 
 // The problem that a case's loan has if it isn't there for this one of its readings.
-pub fn missed_reading(db: State, stock: Stock, folder: Folder, day: Date, today: Date) -> Problem? {
+pub fn missed_reading(stock: Stock, folder: Folder, day: Date) -> Problem? {
   claim (result is not none)
     == (folder.loan is some(loan) and not (loan.arrives_for(day) and loan.stays_for(day)))
   claim if result is some(found) { found.stamp.id == folder.id }
+  claim if result is some(found) { offers_its_remedies(stock, folder, found) }
 
   loan = try folder.loan
   if loan.covers(Span.of(day)) { return none }
@@ -68,17 +72,10 @@ pub fn missed_reading(db: State, stock: Stock, folder: Folder, day: Date, today:
     :misses_opening
   }
 
-  Problem(db, stock, folder, loan, trouble, today)
+  Problem(stock, folder, loan, trouble)
 }
 
-fn Problem.new(
-  db: State,
-  stock: Stock,
-  folder: Folder,
-  loan: Loan,
-  trouble: Trouble,
-  today: Date,
-) -> Problem {
+fn Problem.new(stock: Stock, folder: Folder, loan: Loan, trouble: Trouble) -> Problem {
   Problem {
     stamp: folder.stamp(),
     holder: folder.account.holder,
@@ -89,8 +86,8 @@ fn Problem.new(
     covers_opening: loan.covers_opening(folder.period()),
     covers_closing: loan.covers_closing(folder.period()),
     trouble,
-    doubts: doubts.about(db, loan),
-    remedies: if trouble is :overdue { [] } else { remedies(db, stock, folder, loan, today) },
+    doubts: doubts.about(stock.db, loan),
+    remedies: if trouble is :overdue { [] } else { remedies(stock, folder, loan) },
   }
 }
 
@@ -120,19 +117,20 @@ fn trouble_with(db: State, loan: Loan, period: Span, today: Date) -> Trouble? {
 
 // The ways to keep the loan's own period, or failing that, those for the first later one that has
 // any.
-fn remedies(db: State, stock: Stock, folder: Folder, loan: Loan, today: Date) -> List<Choice> {
-  claim if identical(stock, Stock(db, today)) {
-    every choice in result { bookings.is_offered(db, folder, choice, today) }
-  }
+fn remedies(stock: Stock, folder: Folder, loan: Loan) -> List<Choice> {
+  claim every choice in result { bookings.is_offered(stock, folder, choice) }
 
   if loan.progress is :out(_) and loan.misreading is not none { return [] }
-  for slot in slots_for(folder.round, folder.loan, today) {
+  for slot in slots_for(folder.round, folder.loan, stock.today) {
     if slot.period < loan.period { continue }
-    var found = choices(db, stock, folder, slot, today)
+    var found = choices(stock, folder, slot)
     found.sort_by(choice => (choice.instrument != loan.instrument, choice.swap is not none))
     found.truncate(max_remedies)
     if found.is_empty() { continue }
-    return found.map(it => Choice { ..it, needed_by: bookings.needed_by(db, folder, it, today) })
+    return found.map(it => Choice {
+      ..it,
+      needed_by: bookings.needed_by(stock.db, folder, it, stock.today),
+    })
   }
 
   []
@@ -141,9 +139,9 @@ fn remedies(db: State, stock: Stock, folder: Folder, loan: Loan, today: Date) ->
 // The booking screen has the rest.
 const max_remedies = 3
 
-fn choices(db: State, stock: Stock, folder: Folder, slot: Slot, today: Date) -> List<Choice> {
-  bookings.candidates(db, folder, slot, today).filter_map(instrument => {
-    match bookings.verdict(db, stock, folder, slot, instrument, today) {
+fn choices(stock: Stock, folder: Folder, slot: Slot) -> List<Choice> {
+  bookings.candidates(stock.db, folder, slot, stock.today).filter_map(instrument => {
+    match bookings.verdict(stock, folder, slot, instrument) {
       :free => some(Choice { slot, instrument })
       :swap(swap) => some(Choice { slot, instrument, swap })
       :blocked(_) => none
@@ -179,4 +177,8 @@ pub spec fn has_trouble(
 
 pub spec fn needs_attention(db: State, loan: Loan, period: Span, today: Date) -> Bool {
   any trouble: Trouble { has_trouble(db, loan, period, today, trouble) }
+}
+
+pub spec fn offers_its_remedies(stock: Stock, folder: Folder, found: Problem) -> Bool {
+  every choice in found.remedies { bookings.is_offered(stock, folder, choice) }
 }
