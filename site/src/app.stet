@@ -1,7 +1,9 @@
 // The page. Each screen is a view with an address, in one of the files that's imported here.
 import calls { CallError }
 import site
+import ../../src/bookings
 import ./batch_screen
+import ./before_booking { confirm_booking }
 import ./billing_screen
 import ./booking_screen
 import ./case_screen
@@ -18,6 +20,9 @@ import ./reset_screens
 import ./round_screens
 import ./shop_screen
 import ./sign_in { SignInForm }
+
+// No screen books until the clerk has said yes to each question about that choice.
+claim before Server.bookings.book(_, choice) { confirm_booking(_, choice) returned true }
 
 // The page's settings, which an ordinary app leaves as they are.
 const config = site.Config {}

@@ -1,17 +1,14 @@
 // Where a clerk picks the dates and the instrument for a case.
 import calls
 import router
-import widgets/dialog
 import widgets/tabs
 import ../../share/days
 import ../../share/figures { dollars }
 import ../../src/bookings { Choice }
 import ../../src/offers { Obstacle }
 import ../../src/planner { Offer, Sheet }
-import ./agreed_day { agreed_day_warning }
+import ./before_booking { BookingWarnings, Occasion, ShortageWarning, confirm_booking }
 import ./layout { Shell }
-import ./readings_section { ClearingWarning }
-import ./shortage_warning { ShortageWarning, confirm_shortages }
 import ./stock_lane { Legend, StockLane }
 import ./timeline { Bar, Lane, ReadingMark, Timeline }
 
@@ -19,23 +16,13 @@ view BookingScreen(id: Text, edit period: Int? = none) at "/cases/{id}/book" in 
   live plan = await Server.planner.plan(id)
   live file = @plan.file
   live decision = calls.deciding_on(@file.stamp)
+  live occasion = Occasion.of_case(@file)
   live shown = @plan.sheets.first_where(it => it.slot.period == @period)
     else @plan.sheets.first_where(it => it.slot.readings == @file.period)
     else @plan.sheets.first()
 
   fn book(choice: Choice) {
-    if choice.swap is some(swap) {
-      detail: Text = "{swap.holder} gets {swap.to} instead, for the same dates."
-      if not await dialog.confirm(
-        "Swap to free {choice.instrument}?",
-        detail: detail,
-        accept: "Swap and book",
-      ) {
-        return
-      }
-    }
-
-    if not await confirm_shortages(choice) { return }
+    if not await confirm_booking(@occasion, choice) { return }
     await Server.bookings.book(@decision.seen, choice)
     router.push("/cases/{id}")
   }
@@ -51,10 +38,7 @@ view BookingScreen(id: Text, edit period: Int? = none) at "/cases/{id}/book" in 
       if @file.on_hold > 0 { "stays on hold" } else { "goes on hold when you book" }
     </p>
   </hgroup>
-  <ClearingWarning stamp={@file.stamp} is_out={@file.status is :out}/>
-  if @file.booking is some(booking) and agreed_day_warning(booking) is some(warning) {
-    <p class="alert warning">{warning}</p>
-  }
+  <BookingWarnings occasion={@occasion}/>
   if @shown is some(sheet) {
     <tabs.Tabs
       id="slots"

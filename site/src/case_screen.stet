@@ -8,6 +8,7 @@ import ./case_actions { CaseActions }
 import ./comparison { ClosingSection, SettlementSection }
 import ./layout { OwnAccountNote, Shell, is_clerk_of }
 import ./readings_section { ReadingsSection }
+import ./ready_to_close
 import ./request_forms { RequestEditor }
 import ./timeline { Bar, Lane, LoanBar, ReadingMark, Timeline, drawn_span }
 
@@ -40,7 +41,7 @@ view CaseScreen(id: Text) at "/cases/{id}" in Shell {
   }
   if @file.stage is :settled(settlement) {
     <SettlementSection settlement={settlement} disputed={@file.request.amount}/>
-  } else if @is_clerk and @file.status is :back and @file.is_covered and not @file.is_in_doubt {
+  } else if @is_clerk and ready_to_close.by_file(@file) {
     <ClosingSection file={@file}/>
   }
   if not @entries.is_empty() { <BillSection items={@entries}/> }

@@ -11,6 +11,7 @@ import ../../src/households { Household }
 import ../../src/sample
 import ./layout { Shell }
 import ./problem_card { ProblemCard }
+import ./ready_to_close
 
 view DeskScreen() at "/desk" in Shell {
   live tray = await Server.desk.tray()
@@ -18,8 +19,7 @@ view DeskScreen() at "/desk" in Shell {
   live backlog = await Server.billing.backlog()
   live can_load_sample = await Server.sample.can_load()
   live requests = @tray.open.filter(it => it.status is :requested)
-  live returned =
-    @tray.open.filter(it => it.status is :back and it.is_covered and not it.is_in_doubt)
+  live returned = @tray.open.filter(it => ready_to_close.by_summary(it))
 
   <title>"Desk"</title>
   <header>

@@ -1,7 +1,6 @@
 // A loan that needs attention: what's wrong, where it falls short, and the remedies.
 import calls
 import time { Date }
-import widgets/dialog
 import widgets/toasts
 import ../../share/days
 import ../../share/days { Span }
@@ -9,24 +8,17 @@ import ../../share/frame { Frame }
 import ../../src/bookings { Choice }
 import ../../src/doubts { Doubt }
 import ../../src/troubles { Problem }
-import ./agreed_day { agreed_day_warning }
-import ./readings_section { ClearingWarning }
-import ./shortage_warning { ShortageWarning, confirm_shortages }
+import ./before_booking { BookingWarnings, Occasion, ShortageWarning, confirm_booking }
 import ./timeline { Bar, Lane, LoanBar, ReadingMark, Timeline, drawn_span }
 
 // A preview is of a move that hasn't been made, so its remedies have no buttons.
 pub view ProblemCard(problem: Problem, today: Date, is_preview: Bool = false) {
   live decision = calls.deciding_on(problem.stamp)
+  live occasion = Occasion.of_remedy(problem)
 
   fn apply(choice: Choice) {
     done: Text = "{problem.holder} has {choice.instrument} for {choice.slot.needed.label()}."
-    if agreed_day_warning(problem.booking) is some(warning) {
-      question: Text = "Replace the collection that was agreed with {problem.holder}?"
-      detail: Text = "{warning} It would be due back by {days.short(choice.slot.needed.last)}."
-      if not await dialog.confirm(question, detail: detail, accept: "Replace it") { return }
-    }
-
-    if not await confirm_shortages(choice) { return }
+    if not await confirm_booking(@occasion, choice) { return }
     await Server.bookings.book(@decision.seen, choice)
     toasts.show(done, kind: :success)
   }
@@ -37,7 +29,7 @@ pub view ProblemCard(problem: Problem, today: Date, is_preview: Bool = false) {
       <p class="trouble">{describe_trouble(problem)}</p>
       for i, doubt in problem.doubts key i { <p class="doubt">{describe_doubt(doubt)}</p> }
       if not is_preview and not problem.remedies.is_empty() {
-        <ClearingWarning stamp={problem.stamp} is_out={problem.booking.progress is :out(_)}/>
+        <BookingWarnings occasion={@occasion}/>
       }
       <ul class="remedies">
         for choice in problem.remedies key choice.instrument {

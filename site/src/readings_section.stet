@@ -7,7 +7,6 @@ import ../../share/days
 import ../../share/figures { Reading }
 import ../../share/usage { Usage }
 import ../../src/cases { CaseFile }
-import ../../src/folder { Stamp }
 import ../../src/readings
 import ./layout { Field }
 
@@ -90,13 +89,4 @@ view ReadingForm(id: Str, day: Date) {
     </div>
     <footer><button>"Add reading"</button></footer>
   </form>
-}
-
-// This goes beside any button that books. Only a meter that stays at the home keeps its readings.
-pub view ClearingWarning(stamp: Stamp, is_out: Bool) {
-  if not is_out and not stamp.readings.is_empty() {
-    <p class="alert warning">
-      "A new loan starts the comparison afresh, so the readings from the last one will be cleared."
-    </p>
-  }
 }
