@@ -5,26 +5,27 @@ import server/two_worlds
 import ../share/days { on, span }
 import ../share/figures { Reading }
 import ./account { joined, signed_in }
+import ./batches
 import ./bookings { Choice }
-import ./batches { post_all }
 import ./case { Request }
+import ./cases
 import ./entry { Rejection }
+import ./fixtures { Office, anns_case, booking, small_office }
 import ./folder { Stamp }
 import ./helpers {
-  Office, adding_meter, booking, delivering, home_of, job, receiving, request_for, small_office,
-  crediting, listing, putting_off, stamp, wait_until, withdrawing,
+  adding_meter, crediting, delivering, entering, home_of, job, listing, post_all, putting_off,
+  receiving, request_for, stamp, wait_until, withdrawing,
 }
 import ./households { Details }
 import ./main { play }
 import ./people { invited }
+import ./readings
 import ./requests
 import ./rounds { ReadingDay }
-import ./readings { entering }
 import ./sample
 import ./slots { Slot }
 import ./trips
 import ./workshop { Replacement }
-import ./cases
 
 with scenarios
 
@@ -90,7 +91,7 @@ test "a neighbor can't tell that Ann has a case" {
     })
 
     _ = bo.post_call(Server.requests.correct("100001-1", Edit.of(request_for(0), request_for(1))))
-    _ = bo.post_call(entering("03-01", 1, 1))
+    _ = bo.post_call(entering(anns_case, "03-01", 1, 1))
     _ = bo.post_call(rewiring_ann())
     for outsider in [bo, anonymous()] { _ = outsider.post_call(asking_about_a_certificate()) }
     for number in ["100001", "100002"] {
@@ -115,7 +116,7 @@ test "a new customer can't tell what the last one's case was about, or for how m
     moving_in = Edit.of(home_of("ann"), home_of("di"))
     _ = clerk.send(Server.households.update("100001", moving_in, :new_customer))
     _ = di.post_call(Server.requests.correct(anns, Edit.of(request_for(0), request_for(1))))
-    _ = di.post_call(entering("03-01", 1, 1))
+    _ = di.post_call(entering(anns_case, "03-01", 1, 1))
     try_office_writes(di)
     seen = Seen.of(Stamp { id: anns, revision: 2, readings: [] })
     slot = Slot { period: 0, readings: span("03-08", "04-08"), needed: span("03-04", "04-12") }
@@ -155,11 +156,11 @@ test "the meter shop can't tell what the meters read" {
     _ = worlds.secretly_either(
       owner: ann,
       outsiders: [shop],
-      () => ann.post_call(entering("03-04", 4000, 10)),
-      () => ann.post_call(entering("03-05", 7000, 30)),
+      () => ann.post_call(entering(anns_case, "03-04", 4000, 10)),
+      () => ann.post_call(entering(anns_case, "03-05", 7000, 30)),
     )
 
-    _ = shop.post_call(entering("03-05", 5000, 20))
+    _ = shop.post_call(entering(anns_case, "03-05", 5000, 20))
     _ = shop.post_call(Server.requests.correct(anns, Edit.of(request_for(0), request_for(1))))
     _ = shop.post_call(rewiring_ann())
     collect_from_ann(shop)
@@ -181,7 +182,7 @@ test "neither a customer nor the shop can tell that billing has rejected an entr
     for outsider in [ann, shop] {
       _ = outsider.post_call(Server.cases.entries(anns))
       _ = outsider.post_call(Server.requests.correct(anns, Edit.of(request_for(0), request_for(1))))
-      _ = outsider.post_call(entering("03-05", 4000, 10))
+      _ = outsider.post_call(entering(anns_case, "03-05", 4000, 10))
       _ = outsider.post_call(crediting(clerk, anns))
       _ = outsider.post_call(Server.bookings.cancel(stamp(clerk, anns)))
       try_office_writes(outsider)

@@ -1,21 +1,22 @@
-import calls { Edit, ExportCall }
+import calls { Edit }
 import test_tabs { css }
 import server/scenarios { TestClient, anonymous, kill, start, wait }
 import ./account { joined, signed_in }
-import ./billing { shown, totals, unposted_rows }
-import ./entry {
-  Clerks, Rejection, close_both_cases, bill_of, bos_case, first_slot, held_by, two_bookings,
-}
-import ./helpers {
-  anns_case, book_for, refusal, small_office, stamp, request_for, wait_until, withdrawing,
-}
-import ./main { play }
-import ./people { invited }
-import ./roles { Role }
+import ./billing
 import ./bookings
 import ./cases
+import ./entry { Rejection }
+import ./fixtures {
+  Clerks, anns_case, bo_is_locked, book_for, bos_case, close_both_cases, first_slot, small_office,
+  two_bookings,
+}
+import ./helpers { held_by, post_all, refusal, request_for, stamp, wait_until, withdrawing }
 import ./households
+import ./main { play }
+import ./people { invited }
 import ./requests
+import ./roles { Role }
+import ./screens { bill_of, totals, unposted_rows }
 
 with scenarios
 
@@ -24,15 +25,6 @@ const anns_hold = "1,2027-03-01,100001,100001-1,Ann Lee,hold,50.00\r\n"
 const bos_hold = "2,2027-03-01,100002,100002-1,\"Park, Bo\",hold,1234.50\r\n"
 
 fn file_text(clerk: TestClient, batch: Int) -> Text { clerk.send(Server.batches.file(batch)) }
-
-pub const bo_is_locked: List<Rejection> = [
-  Rejection { account: "100002", reason: "Account locked" },
-]
-
-// Makes a batch, and confirms it with nothing rejected.
-pub fn post_all(clerk: TestClient) {
-  clerk.send(Server.batches.confirm(clerk.send(Server.batches.make()), []))
-}
 
 fn rename_ann(clerk: TestClient, name: Str) {
   change = Edit.of(held_by("ann", "Ann Lee"), held_by("ann", name))

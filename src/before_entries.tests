@@ -1,15 +1,16 @@
 // The folder before_entries has the data that the last release without entries saved in a scene.
-// Dee had made the two bookings of entry.tests, and closed case 100003-1 with a credit on 4 March.
+// Dee had made the two bookings of fixtures.tests, and closed case 100003-1 with a credit on 4
+// March.
 import test_tabs
 import server/scenarios
 import ../share/days { on }
 import ./account { joined, signed_in }
-import ./billing { on_the_desk, totals, unposted_rows }
-import ./entry { bill_of }
-import ./helpers { anns_case, delivering, job, putting_off, refusal, wait_until, withdrawing }
-import ./main { play_from }
 import ./batches
 import ./catalog
+import ./fixtures { anns_case }
+import ./helpers { delivering, job, putting_off, refusal, wait_until, withdrawing }
+import ./main { play_from }
+import ./screens { backlog_on_desk, bill_of, totals, unposted_rows }
 
 with scenarios
 
@@ -29,7 +30,7 @@ test "earlier holds and credits count as posted, and releasing one makes an entr
     wait_until("03-05")
     (dee, ann) = (signed_in("dee"), joined("ann"))
     expect totals(dee) == ["$1,284.50", "$0.00"]
-    expect on_the_desk(dee) == ["There are no unposted entries."]
+    expect backlog_on_desk(dee) == ["There are no unposted entries."]
     expect refusal(dee, Server.batches.make()) == "No entries are waiting."
     expect bill_of(ann, anns_case).is_empty() and bill_of(dee, "100003-1").is_empty()
     expect dee.send(Server.catalog.chart(0)).diaries[2].entries.map(it => it.holder) == ["Cy"]

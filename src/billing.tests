@@ -1,40 +1,22 @@
 import test_tabs { css }
-import server/scenarios { TestClient, wait }
+import server/scenarios { wait }
 import ./account { joined, signed_in }
-import ./batches { bo_is_locked, post_all }
-import ./entry { Clerks, Rejection, bos_case, close_both_cases, two_bookings }
-import ./helpers { wait_until, withdrawing }
+import ./batches
+import ./entry { Rejection }
+import ./fixtures { Clerks, bo_is_locked, bos_case, close_both_cases, sample_office, two_bookings }
+import ./helpers { post_all, wait_until, withdrawing }
 import ./main { play }
 import ./people { invited }
-import ./sample { sample_office }
+import ./screens { backlog_on_desk, shown, totals, unposted_rows }
 
 with scenarios
-
-// The texts that a selector finds on a screen.
-pub fn shown(reader: TestClient, address: Str, selector: Str) -> List<Text> {
-  tab = reader.open_tab(address)
-  found = tab.texts(css(selector))
-  tab.close()
-  found
-}
-
-// What's posted, and then what isn't.
-pub fn totals(clerk: TestClient) -> List<Text> { shown(clerk, "/billing", ".stats dd") }
-
-pub fn unposted_rows(clerk: TestClient) -> List<Text> {
-  shown(clerk, "/billing", "#unposted tbody tr")
-}
-
-pub fn on_the_desk(clerk: TestClient) -> List<Text> {
-  shown(clerk, "/desk", "#backlog p, #backlog li")
-}
 
 test "an empty office has nothing to post" with test_tabs {
   play(() => {
     admin = signed_in("admin")
     expect totals(admin) == ["$0.00", "$0.00"]
     expect admin.open_tab("/billing").is_visible("Every entry has been posted.")
-    expect on_the_desk(admin) == ["There are no unposted entries."]
+    expect backlog_on_desk(admin) == ["There are no unposted entries."]
   })
 }
 
@@ -43,11 +25,11 @@ test "the Billing screen lists the unposted entries, and its totals leave out cr
   play(() => {
     cleo = two_bookings().cleo
     expect totals(cleo) == ["$0.00", "$1,284.50"]
-    expect on_the_desk(cleo) == ["2 unposted entries, the oldest from 1 Mar 2027."]
+    expect backlog_on_desk(cleo) == ["2 unposted entries, the oldest from 1 Mar 2027."]
 
     dee = close_both_cases().dee
     expect totals(dee) == ["$0.00", "$0.00"]
-    expect on_the_desk(dee) == ["5 unposted entries, the oldest from 1 Mar 2027."]
+    expect backlog_on_desk(dee) == ["5 unposted entries, the oldest from 1 Mar 2027."]
     expect unposted_rows(dee) == [
       "1 1 Mar 2027 100001-1 Ann Lee Hold $50.00 Waiting",
       "2 1 Mar 2027 100002-1 Park, Bo Hold $1,234.50 Waiting",
@@ -62,7 +44,7 @@ test "the sample office has entries waiting" with test_tabs {
   play(() => {
     admin = sample_office()
     expect totals(admin) == ["$0.00", "$1,450.04"]
-    expect on_the_desk(admin) == ["15 unposted entries, the oldest from 5 Jan 2027."]
+    expect backlog_on_desk(admin) == ["15 unposted entries, the oldest from 5 Jan 2027."]
   })
 }
 
@@ -143,20 +125,20 @@ test "a rejected account is on the desk, with its latest reason, until those ent
     cleo = two_bookings().cleo
     cleo.send(Server.batches.confirm(cleo.send(Server.batches.make()), bo_is_locked))
     locked = "100002 · Park, Bo Rejected by billing: Account locked"
-    expect on_the_desk(cleo) == ["1 unposted entry, the oldest from 1 Mar 2027.", locked]
+    expect backlog_on_desk(cleo) == ["1 unposted entry, the oldest from 1 Mar 2027.", locked]
 
     // Bo is a clerk too, so his batch leaves his entry out.
     cleo.send(withdrawing(cleo, "100001-1"))
     post_all(invited("bo", :clerk).0)
     _ = cleo.send(Server.batches.make())
-    expect on_the_desk(cleo) == ["1 unposted entry, the oldest from 1 Mar 2027.", locked]
+    expect backlog_on_desk(cleo) == ["1 unposted entry, the oldest from 1 Mar 2027.", locked]
 
     cleo.send(Server.batches.confirm(3, [Rejection { account: "100002", reason: "Still locked" }]))
-    expect on_the_desk(cleo)[1..] == ["100002 · Park, Bo Rejected by billing: Still locked"]
+    expect backlog_on_desk(cleo)[1..] == ["100002 · Park, Bo Rejected by billing: Still locked"]
     _ = cleo.send(Server.batches.make())
     wait_until("03-03")
     cleo.send(withdrawing(cleo, bos_case))
     cleo.send(Server.batches.confirm(4, []))
-    expect on_the_desk(cleo) == ["1 unposted entry, the oldest from 3 Mar 2027."]
+    expect backlog_on_desk(cleo) == ["1 unposted entry, the oldest from 3 Mar 2027."]
   })
 }

@@ -2,17 +2,15 @@ import tasks
 import server/scenarios { kill, start, wait }
 import ../share/days { on, span }
 import ./account { joined }
-import ./helpers {
-  ann_is_booked, anns_case, home_of, book_for, booking, file, listing, moving, refusal, request_for,
-  small_office, stamp,
-}
+import ./cases
+import ./fixtures { ann_is_booked, anns_case, book_for, booking, small_office }
+import ./helpers { file, home_of, listing, moving, refusal, request_for, stamp }
+import ./households
 import ./main { play }
 import ./people { invited }
-import ./households
 import ./planner
 import ./requests
 import ./workshop
-import ./cases
 
 with scenarios
 

@@ -5,26 +5,24 @@ import ../share/days
 import ../share/days { on, span }
 import ../share/figures { Reading }
 import ./account { joined, signed_in }
+import ./batches
+import ./billing
 import ./bookings { Choice }
 import ./case { Event }
 import ./cases { BillItem, CaseFile, Summary }
 import ./closing { Decision }
+import ./fixtures { Office, booking, small_office }
 import ./folder { Status }
-import ./helpers {
-  Office, booking, file, home_of, job, lending, moving, request_for, small_office, stamp,
-  wait_until, withdrawing,
-}
+import ./helpers { file, job, lending, moving, request_for, wait_until, withdrawing }
 import ./households { Details }
 import ./main { play }
+import ./overviews
 import ./people { invited }
+import ./readings
+import ./requests
 import ./rounds { ReadingDay }
 import ./slots { Slot }
 import ./trips { Job }
-import ./batches
-import ./billing
-import ./overviews
-import ./readings
-import ./requests
 
 with scenarios
 

@@ -1,10 +1,10 @@
 import test_tabs { css }
 import server/scenarios { becomes_true, wait }
 import ./account { joined }
-import ./helpers { Office, book_for, delivering, drawn_days, moving, small_office, wait_until }
+import ./fixtures { Office, book_for, sample_office, small_office }
+import ./helpers { delivering, entering, moving, wait_until }
 import ./main { play }
-import ./readings { entering }
-import ./sample { sample_office }
+import ./screens { drawn_days }
 
 with scenarios
 
@@ -35,7 +35,7 @@ test "a reading is listed once, with what was used since the last, even if its r
     id = book_for(clerk, "100001", "CM-101", 0)
     wait_until("03-10")
     shop.send(delivering(shop, id, "03-05"))
-    clerk.send(entering("03-08", 4000, 10))
+    clerk.send(entering(id, "03-08", 4000, 10))
     tab = joined("ann").open_tab("/cases/{id}")
     expect tab.is_visible(
       "Read both meters on Thu 8 Apr. The check meter is due back by Mon 12 Apr."

@@ -3,13 +3,14 @@ import test_tabs { css }
 import server/scenarios { TestClient }
 import ../share/days { span }
 import ./account { joined, signed_in }
+import ./fixtures { Office, ann_has_a_meter, anns_case, book_for, small_office, staff_on }
 import ./helpers {
-  Office, adding_meter, ann_has_a_meter, anns_case, lending, receiving, staff_on, book_for,
-  delivering, drawn_days, small_office, wait_until, crediting, home_of, withdrawing,
+  adding_meter, crediting, delivering, home_of, lending, receiving, wait_until, withdrawing,
 }
 import ./households { Details }
 import ./main { play }
 import ./people { invited }
+import ./screens { drawn_days }
 
 test "the catalog starts empty, and is only for the office" with scenarios {
   play(() => {

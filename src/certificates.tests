@@ -4,12 +4,13 @@ import calls { Seen }
 import test_tabs { BrowserTab, css }
 import server/scenarios { TestClient }
 import ../share/days { on, span }
+import ./fixtures { Office, ann_is_booked, anns_case, staff_on }
 import ./helpers {
-  Office, ann_is_booked, anns_case, calibrating, crediting, delivering, file, listing, moving,
-  receiving, refusal, staff_on, wait_until, home_of, lending, request_for, withdrawing,
+  calibrating, crediting, delivering, file, home_of, lending, listing, moving, receiving, refusal,
+  request_for, wait_until, withdrawing,
 }
-import ./main { play }
 import ./households
+import ./main { play }
 import ./requests
 import ./workshop
 

@@ -3,14 +3,14 @@ import test_tabs { css }
 import server/scenarios { TestClient, wait }
 import ../share/days { on, span }
 import ./account { joined, signed_in }
+import ./cases
+import ./fixtures { Office, ann_has_a_meter, anns_case, book_for, booking, small_office, staff_on }
 import ./helpers {
-  Office, ann_has_a_meter, anns_case, staff_on, adding_meter, book_for, booking, calibrating,
-  correcting, delivering, file, job, listing, moving, receiving, refusal, small_office, stamp,
-  wait_until,
+  adding_meter, calibrating, correcting, delivering, entering, file, job, listing, moving,
+  receiving, refusal, stamp, wait_until,
 }
 import ./main { play }
-import ./readings { entering }
-import ./cases
+import ./readings
 import ./trips
 import ./workshop
 
@@ -49,7 +49,7 @@ test "a case is settled once, by a clerk, for no more than was held" {
     expect ann.send(Server.cases.history(id)).last()?.text
       == "Closed the case, with $20.00 credited and $100.50 to pay."
     expect refusal(clerk, settling(clerk, 20)) == "This case has been closed."
-    expect refusal(ann, entering("04-08", 1, 1)) == "This case has been closed."
+    expect refusal(ann, entering(id, "04-08", 1, 1)) == "This case has been closed."
     expect refusal(shop, Server.trips.undo(returned)) == "That case has been closed."
     clerk.send(moving(1, "04-08", "04-14"))
     expect file(ann, id).period == span("03-08", "04-08")
@@ -62,7 +62,7 @@ test "a meter that came back early settles nothing, and the hold waits for anoth
     id = book_for(clerk, "100001", "CM-101", 0)
     wait_until("03-09")
     shop.send(delivering(shop, id, "03-05"))
-    clerk.send(entering("03-08", 4000, 10))
+    clerk.send(entering(id, "03-08", 4000, 10))
     shop.send(receiving(shop, id, "03-09"))
     expect refusal(clerk, settling(clerk, 20))
       .contains("wasn't in place and calibrated for both readings")
@@ -79,7 +79,9 @@ test "a clerk closes with both meters side by side, and the customer sees the sa
     shop.send(delivering(shop, id, "03-05"))
     shop.send(receiving(shop, id, "04-09"))
     for reading in [
-      entering("03-05", 3950, 0), entering("03-08", 4000, 40), entering("04-08", 4408, 440),
+      entering(id, "03-05", 3950, 0),
+      entering(id, "03-08", 4000, 40),
+      entering(id, "04-08", 4408, 440),
     ] {
       ann.send(reading)
     }
@@ -160,14 +162,14 @@ test "a clerk is stopped if the customer corrects a reading as she closes the ca
     (shop, ann) = (signed_in("sam"), joined("ann"))
     shop.send(delivering(shop, id, "03-05"))
     shop.send(receiving(shop, id, "04-09"))
-    ann.send(entering("03-08", 4000, 40))
-    ann.send(entering("04-08", 4500, 540))
+    ann.send(entering(id, "03-08", 4000, 40))
+    ann.send(entering(id, "04-08", 4500, 540))
 
     tab = signed_in("cleo").open_tab("/cases/{id}")
     tab.type("Credit, $", "0")
     tab.type("Note to the customer", "The meters agree.")
     ann.send(Server.readings.remove(id, Seen.of(file(ann, id).readings[1])))
-    ann.send(entering("04-08", 4500, 440))
+    ann.send(entering(id, "04-08", 4500, 440))
     wait(15s)
     tab.click("Close the case")
     expect file(ann, id).status is :back
@@ -211,9 +213,10 @@ test "a dial that has rolled over is entered with a leading 1, and a low meter e
     _ = ann_has_a_meter()
     (Office { clerk, shop }, ann) = (staff_on("04-13"), joined("ann"))
     shop.send(receiving(shop, anns_case, "04-13"))
-    ann.send(entering("03-09", 99_900, 10))
-    expect refusal(ann, entering("04-09", 280, 410)) == "That's less than the 99,900 of Tue 9 Mar."
-    ann.send(entering("04-09", 100_280, 410))
+    ann.send(entering(anns_case, "03-09", 99_900, 10))
+    expect refusal(ann, entering(anns_case, "04-09", 280, 410))
+      == "That's less than the 99,900 of Tue 9 Mar."
+    ann.send(entering(anns_case, "04-09", 100_280, 410))
 
     tab = clerk.open_tab("/cases/{anns_case}")
     expect tab.texts(css(".finding"))

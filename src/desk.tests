@@ -3,15 +3,15 @@ import test_tabs { css }
 import server/scenarios { TestClient }
 import ../share/days { on, span }
 import ./account { signed_in }
-import ./helpers {
-  Office, adding_meter, book_for, delivering, file, job, listing, moving, receiving, request_for,
-  small_office, stamp, wait_until,
-}
-import ./main { play }
 import ./bookings { Choice }
 import ./cases
+import ./fixtures { Office, book_for, small_office }
 import ./folder { Status }
-import ./readings { entering }
+import ./helpers {
+  adding_meter, delivering, entering, file, job, listing, moving, receiving, request_for, stamp,
+  wait_until,
+}
+import ./main { play }
 import ./planner
 import ./requests
 import ./trips
@@ -162,7 +162,7 @@ test "a meter that came back early needs attention, and isn't ready to close" wi
     tab = clerk.open_tab("/desk")
     expect tab.texts(css(".trouble")) == ["CM-101 came back before the reading on Thu 8 Apr."]
     expect tab.count(css("#returned li")) == 0
-    clerk.send(entering("03-08", 4000, 10))
+    clerk.send(entering(id, "03-08", 4000, 10))
     tab.reload()
     expect tab.screen().contains("will be cleared")
     tab.visit("/cases/{id}/book")
@@ -178,7 +178,7 @@ test "each screen that books warns just when that will clear the readings" with 
     id = book_for(clerk, "100001", "CM-101", 0)
     wait_until("03-05")
     shop.send(delivering(shop, id, "03-05"))
-    clerk.send(entering("03-05", 4000, 10))
+    clerk.send(entering(id, "03-05", 4000, 10))
     if status is :booked { shop.send(Server.trips.undo(job(shop, id))) }
     if status is :back { shop.send(receiving(shop, id, "03-05")) }
     clerk.send(moving(1, "04-08", "04-13"))

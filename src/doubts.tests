@@ -4,13 +4,14 @@ import test_tabs { css }
 import server/scenarios { TestClient, kill, start }
 import ../share/days { span }
 import ./account { joined }
-import ./helpers {
-  wait_until, calibrating, delivering, job, lending, moving, withdrawing, refusal, Office,
-  ann_has_a_meter, anns_case, crediting, file, listing, receiving, staff_on,
-}
-import ./main { play }
 import ./cases
 import ./desk
+import ./fixtures { Office, ann_has_a_meter, anns_case, staff_on }
+import ./helpers {
+  calibrating, crediting, delivering, file, job, lending, listing, moving, receiving, refusal,
+  wait_until, withdrawing,
+}
+import ./main { play }
 import ./planner
 import ./trips
 import ./workshop

@@ -2,11 +2,12 @@ import test_tabs { css }
 import server/scenarios
 import ../share/days { on }
 import ./account { joined, signed_in }
-import ./helpers { home_of, refusal, small_office }
+import ./fixtures { small_office }
+import ./helpers { home_of, refusal }
 import ./main { play }
+import ./overviews
 import ./people { invited }
 import ./rounds
-import ./overviews
 
 with scenarios
 

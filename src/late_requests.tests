@@ -4,12 +4,10 @@ import test_tabs { css }
 import server/scenarios { TestClient }
 import ../share/days { span }
 import ./account { joined, signed_in }
-import ./helpers {
-  ann_is_booked, anns_case, file, lending, moving, request_for, stamp, wait_until, withdrawing,
-}
-import ./main { play }
-import ./sample { sample_office }
 import ./bookings
+import ./fixtures { ann_is_booked, anns_case, sample_office }
+import ./helpers { file, lending, moving, request_for, stamp, wait_until, withdrawing }
+import ./main { play }
 import ./planner
 import ./requests
 

@@ -1,8 +1,5 @@
 import ../share/days { on, span }
-
-pub fn loan_of(instrument: Str, first: Str, last: Str, progress: Progress = :booked) -> Loan {
-  Loan { account: "100001", instrument, period: 0, span: span(first, last), progress }
-}
+import ./helpers { loan_of }
 
 // From a Monday's reading to a Thursday's, so both trips cross a weekend.
 expect days_needed(span("03-08", "04-08")) == span("03-04", "04-12")

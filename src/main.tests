@@ -1,7 +1,7 @@
 // Scenes run the real main on a simulated network, disk and clock.
 import server/scenarios
-import ./account { joined }        // so that stet eval has it
-import ./sample { sample_office }  // so that stet eval has it
+import ./account { joined }          // so that stet eval has it
+import ./fixtures { sample_office }  // so that stet eval has it
 
 // Starts the server and runs a scene.
 pub fn play(scene: fn()) { play_from([], scene) }

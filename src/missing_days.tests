@@ -3,12 +3,10 @@ import calls { Seen }
 import test_tabs { css }
 import server/scenarios { TestClient }
 import ./account { signed_in }
-import ./helpers {
-  Office, ann_is_booked, anns_case, delivering, drawn_days, listing, moving, putting_off, receiving,
-  staff_on,
-}
+import ./fixtures { Office, ann_is_booked, anns_case, sample_office, staff_on }
+import ./helpers { delivering, listing, moving, putting_off, receiving }
 import ./main { play }
-import ./sample { sample_office }
+import ./screens { drawn_days }
 import ./workshop
 
 with scenarios

@@ -4,16 +4,19 @@ import email { Email }
 import test_tabs { css }
 import server/scenarios { TestClient, kill, start }
 import ./account { joined, signed_in }
-import ./batches { post_all }
-import ./entry { Rejection, close_both_cases, held_by, two_bookings }
+import ./batches
+import ./cases
+import ./catalog
+import ./entry { Rejection }
+import ./fixtures {
+  Office, ann_has_a_meter, anns_case, book_for, close_both_cases, small_office, staff_on,
+  two_bookings,
+}
 import ./helpers {
-  Office, ann_has_a_meter, anns_case, book_for, crediting, file, home_of, receiving, refusal,
-  request_for, small_office, staff_on, withdrawing,
+  crediting, file, held_by, home_of, post_all, receiving, refusal, request_for, withdrawing,
 }
 import ./households { Details, Tenancy }
 import ./main { play }
-import ./cases
-import ./catalog
 import ./overviews
 import ./requests
 

@@ -1,8 +1,7 @@
 import ../share/days
 import ../share/days { on, span }
-import ./loan { loan_of }
+import ./helpers { loan_of, meter }
 import ./records { Account, Instrument }
-import ./state { meter }
 
 // Two meters, and these loans of them, which are cases "0", "1" and so on.
 fn stock_with(loans: [Loan]) -> State {

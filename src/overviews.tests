@@ -1,7 +1,8 @@
 import test_tabs { css, open_tab }
 import server/scenarios
 import ./account { join_by_form, joined }
-import ./helpers { ann_is_booked, anns_case, file, book_for, home_of, small_office }
+import ./fixtures { ann_is_booked, anns_case, book_for, small_office }
+import ./helpers { file, home_of }
 import ./households { Details }
 import ./main { play }
 

@@ -4,18 +4,15 @@ import test_tabs { css }
 import server/scenarios
 import ../share/days { span }
 import ./account { joined, signed_in }
-import ./helpers {
-  book_for, booking, home_of, lending, request_for, small_office, Office, ann_has_a_meter,
-  anns_case, crediting, file, receiving, refusal, staff_on,
-}
+import ./fixtures { Office, ann_has_a_meter, anns_case, book_for, booking, small_office, staff_on }
+import ./helpers { crediting, entering, file, home_of, lending, receiving, refusal, request_for }
 import ./households { Details }
 import ./main { play }
 import ./offers { Swap }
 import ./people { id_of, invited }
-import ./readings { entering }
 import ./requests
-import ./sample
 import ./roles { Role }
+import ./sample
 
 with scenarios
 
@@ -36,7 +33,7 @@ test "a clerk or an admin can't credit their own bill, and another clerk can" {
 test "she can enter a reading, but not run her loan on or take her email off the account" {
   play(() => {
     (clerk, ann) = (ann_has_a_meter().clerk, invited("ann", each(Role.clerk, :admin)).0)
-    ann.send(entering("03-05", 4000, 10))
+    ann.send(entering(anns_case, "03-05", 4000, 10))
     running_on = lending(ann, anns_case, "CM-101", span("03-05", "05-12"))
     expect refusal(ann, running_on) == not_hers
     clerk.send(running_on)

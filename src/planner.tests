@@ -1,9 +1,11 @@
 import test_tabs { css }
 import server/scenarios { becomes_true }
-import ./helpers { Office, adding_meter, book_for, drawn_days, file, request_for, small_office }
+import ./fixtures { Office, book_for, small_office }
+import ./helpers { adding_meter, file, request_for }
 import ./main { play }
 import ./people { invited }
 import ./requests
+import ./screens { drawn_days }
 
 with scenarios
 

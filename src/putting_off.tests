@@ -3,27 +3,28 @@ import calls { Seen }
 import test_tabs { BrowserTab, css }
 import time { Date }
 import server/scenarios { TestClient, anonymous, kill, start, wait }
-import ../share/days { Span, on, span }
+import ../share/days { on, span }
 import ./account { joined, signed_in }
+import ./billing
 import ./case { Event }
+import ./cases
+import ./desk
+import ./fixtures {
+  Office, ann_has_a_meter, ann_is_booked, anns_case, book_for, sample_office, small_office,
+  staff_on,
+}
 import ./helpers {
-  Office, ann_has_a_meter, anns_case, correcting, crediting, delivering, file, home_of, job,
-  lending, listing, moving, putting_off, receiving, refusal, request_for, small_office, staff_on,
-  book_for, ann_is_booked, wait_until,
+  correcting, crediting, delivering, entering, file, home_of, job, lending, listing, moving,
+  putting_off, receiving, refusal, request_for, wait_until,
 }
 import ./households { Details }
 import ./main { play }
 import ./people { invited }
-import ./readings { entering }
-import ./rounds { ReadingDay }
-import ./sample { sample_office }
-import ./troubles { Trouble }
-import ./billing
-import ./cases
-import ./desk
 import ./planner
 import ./requests
+import ./rounds { ReadingDay }
 import ./trips
+import ./troubles { Trouble }
 import ./workshop
 
 with scenarios
@@ -36,8 +37,8 @@ fn nobody_is_home(today: Str) -> Office {
   shop.send(delivering(shop, anns_case, "03-05"))
   staff = staff_on(today)
   ann = joined("ann")
-  ann.send(entering("03-09", 4000, 10))
-  ann.send(entering("04-09", 4500, 410))
+  ann.send(entering(anns_case, "03-09", 4000, 10))
+  ann.send(entering(anns_case, "04-09", 4500, 410))
   staff
 }
 
@@ -56,7 +57,7 @@ fn due_day(clerk: TestClient) -> Text {
   days.short(file(clerk, anns_case).booking?.span.last else panic("she has a loan"))
 }
 
-fn on_the_desk(clerk: TestClient) -> List<Trouble> {
+fn troubles_on_desk(clerk: TestClient) -> List<Trouble> {
   clerk.send(Server.desk.problems()).map(it => it.trouble)
 }
 
@@ -83,7 +84,7 @@ test "putting off a collection changes the due day and adds a line, and nothing 
     expect clerk.send(Server.billing.ledger()) == ledger
     text: Text = "Put off collecting CM-101 from Tue 13 Apr to Tue 20 Apr."
     expect history(clerk) == lines + [Event { day: on("04-13"), author: "sam", text }]
-    expect on_the_desk(staff_on("04-20").clerk).is_empty()
+    expect troubles_on_desk(staff_on("04-20").clerk).is_empty()
   })
 }
 
@@ -95,16 +96,16 @@ test "an overdue loan leaves the desk and frees its meter's later days, until it
     sheet = copy clerk.send(Server.planner.plan(bos)).sheets[0]
     expect sheet.slot.needed == span("05-06", "06-11")
       and sheet.offers[0].verdict is :blocked(:overdue)
-    expect on_the_desk(clerk) == [:overdue]
+    expect troubles_on_desk(clerk) == [:overdue]
 
     shop.send(putting_off(shop, anns_case, "04-20"))
-    expect on_the_desk(clerk).is_empty()
+    expect troubles_on_desk(clerk).is_empty()
     expect clerk.send(Server.planner.plan(bos)).sheets[0].offers[0].verdict is :free
 
     later = staff_on("04-21")
-    expect on_the_desk(later.clerk) == [:overdue]
+    expect troubles_on_desk(later.clerk) == [:overdue]
     later.shop.send(putting_off(later.shop, anns_case, "04-23"))
-    expect on_the_desk(later.clerk).is_empty() and due_day(later.clerk) == "Fri 23 Apr"
+    expect troubles_on_desk(later.clerk).is_empty() and due_day(later.clerk) == "Fri 23 Apr"
   })
 }
 
@@ -160,7 +161,7 @@ test "the extra days can cover a reading that's moved, and the due day stays" {
     expect clerk.send(Server.desk.preview_move(reading, on("04-15")))
       == :possible(loan_count: 1, uncovered: [])
     clerk.send(moving(1, "04-09", "04-15"))
-    expect on_the_desk(clerk).is_empty() and due_day(clerk) == "Tue 20 Apr"
+    expect troubles_on_desk(clerk).is_empty() and due_day(clerk) == "Tue 20 Apr"
   })
 }
 
@@ -172,14 +173,14 @@ test "a collection that's agreed for the day after the closing reading covers it
     expect clerk.send(Server.desk.preview_move(reading, on("04-19")))
       == :possible(loan_count: 1, uncovered: [])
     clerk.send(moving(1, "04-09", "04-19"))
-    expect on_the_desk(clerk).is_empty()
+    expect troubles_on_desk(clerk).is_empty()
     (case, list) = (clerk.open_tab("/cases/{anns_case}"), clerk.open_tab("/cases"))
     expect case.texts(css(".lead"))
       == ["Read both meters on Mon 19 Apr. The check meter is due back by Tue 20 Apr."]
     expect not list.screen().contains("misses a reading")
 
     clerk.send(moving(1, "04-19", "04-20"))
-    expect on_the_desk(clerk) == [:misses_closing]
+    expect troubles_on_desk(clerk) == [:misses_closing]
     list.reload()
     expect list.screen().contains("misses a reading")
   })
@@ -190,7 +191,7 @@ test "a loan that hasn't been put off still needs two working days for its retur
     _ = ann_has_a_meter()
     clerk = staff_on("04-01").clerk
     clerk.send(moving(1, "04-09", "04-12"))
-    expect on_the_desk(clerk) == [:misses_closing]
+    expect troubles_on_desk(clerk) == [:misses_closing]
   })
 }
 
@@ -273,7 +274,7 @@ test "a meter that's in doubt can be put off, and stays in doubt" {
     }
 
     shop.send(putting_off(shop, anns_case, "04-20"))
-    expect on_the_desk(clerk) == [:in_doubt]
+    expect troubles_on_desk(clerk) == [:in_doubt]
   })
 }
 
@@ -436,7 +437,7 @@ test "the desk gives the agreed day and asks before Apply replaces it" with test
 
     tab.click("Apply CM-101 for ann")
     tab.click("Replace it")
-    expect due_day(clerk) == "Thu 22 Apr" and on_the_desk(clerk).is_empty()
+    expect due_day(clerk) == "Thu 22 Apr" and troubles_on_desk(clerk).is_empty()
   })
 }
 

@@ -5,18 +5,20 @@ import tasks
 import server/scenarios
 import ../share/days { on, span }
 import ./account { joined, signed_in }
-import ./batches { bo_is_locked }
-import ./entry { Clerks, two_bookings }
-import ./helpers {
-  ann_has_a_meter, anns_case, crediting, home_of, staff_on, Office, book_for, booking, delivering,
-  file, job, lending, listing, putting_off, receiving, request_for, small_office, wait_until,
-  withdrawing,
-}
-import ./main { play }
-import ./offers { Swap }
+import ./batches
 import ./billing { Ledger }
 import ./cases
+import ./fixtures {
+  Clerks, Office, ann_has_a_meter, anns_case, bo_is_locked, book_for, booking, small_office,
+  staff_on, two_bookings,
+}
+import ./helpers {
+  crediting, delivering, file, home_of, job, lending, listing, putting_off, receiving, request_for,
+  wait_until, withdrawing,
+}
 import ./households { Details }
+import ./main { play }
+import ./offers { Swap }
 import ./requests
 import ./trips
 import ./workshop

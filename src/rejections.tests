@@ -2,10 +2,12 @@
 import test_tabs { BrowserTab, css }
 import server/scenarios { TestClient }
 import ./account { sign_in_by_form }
-import ./billing { unposted_rows }
-import ./entry { Clerks, Rejection, two_bookings }
+import ./batches
+import ./billing
+import ./entry { Rejection }
+import ./fixtures { Clerks, bo_is_locked, two_bookings }
 import ./main { play }
-import ./batches { bo_is_locked }
+import ./screens { unposted_rows }
 
 with scenarios
 

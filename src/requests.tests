@@ -1,12 +1,13 @@
 import server/scenarios { wait }
 import ../share/days { on, span }
 import ./account { joined }
-import ./helpers { file, home_of, refusal, request_for, small_office, stamp, withdrawing }
+import ./cases
+import ./fixtures { small_office }
+import ./helpers { file, home_of, refusal, request_for, stamp, withdrawing }
 import ./households { Details }
 import ./main { play }
 import ./overviews
 import ./rounds
-import ./cases
 
 with scenarios
 

@@ -1,9 +1,11 @@
 import test_tabs { css }
 import server/scenarios
 import ../share/days { on }
-import ./helpers { book_for, drawn_days, moving, refusal, small_office }
+import ./fixtures { book_for, small_office }
+import ./helpers { moving, refusal }
 import ./main { play }
 import ./people { invited }
+import ./screens { drawn_days }
 
 test "a new round has a year of monthly readings, none of them on a weekend" with scenarios {
   play(() => {

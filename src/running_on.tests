@@ -3,13 +3,11 @@ import calls { Seen }
 import test_tabs { css }
 import server/scenarios { TestClient }
 import ../share/days { Span, on, span }
-import ./helpers {
-  Office, ann_has_a_meter, anns_case, file, home_of, lending, listing, request_for, staff_on,
-}
+import ./fixtures { Office, ann_has_a_meter, anns_case, staff_on }
+import ./helpers { entering, file, home_of, lending, listing, request_for }
 import ./households { Details }
 import ./main { play }
 import ./planner
-import ./readings { entering }
 import ./requests
 import ./rounds
 import ./workshop
@@ -18,7 +16,7 @@ with scenarios
 
 // Ann has entered a reading, and on 1 April her loan is run on to 12 May.
 fn anns_loan_is_run_on() -> Office {
-  ann_has_a_meter().clerk.send(entering("03-05", 4000, 10))
+  ann_has_a_meter().clerk.send(entering(anns_case, "03-05", 4000, 10))
   staff = staff_on("04-01")
   staff.clerk.send(lending(staff.clerk, anns_case, "CM-101", span("03-05", "05-12")))
   staff

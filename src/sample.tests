@@ -1,18 +1,11 @@
-import server/scenarios { TestClient }
-import ./account { signed_in }
+import server/scenarios
+import ./desk
+import ./fixtures { sample_office }
 import ./helpers { refusal, wait_until }
 import ./main { play }
 import ./people { invited }
-import ./desk
 
 with scenarios
-
-// Loads the sample, and returns the admin.
-pub fn sample_office() -> TestClient {
-  admin = signed_in("admin")
-  admin.send(Server.sample.load())
-  admin
-}
 
 test "only an admin loads the sample, and only once" {
   play(() => {

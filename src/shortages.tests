@@ -5,20 +5,16 @@ import test_tabs { css }
 import server/scenarios { TestClient }
 import ../share/days { on, span }
 import ./account { joined, signed_in }
-import ./helpers {
-  Office, adding_meter, anns_case, book_for, lending, listing, refusal, small_office,
-  ann_has_a_meter, file, home_of, moving, request_for, staff_on,
-}
+import ./fixtures { Office, ann_has_a_meter, anns_case, book_for, bos_case, small_office, staff_on }
+import ./helpers { adding_meter, file, home_of, lending, listing, moving, refusal, request_for }
 import ./households { Details }
 import ./main { play }
-import ./requests
 import ./planner
+import ./requests
 import ./rounds
 import ./workshop
 
 with scenarios
-
-const bos_case = "100002-1"
 
 // It's 1 April. Bo's round is read on 16 April and 17 May, so he needs 14 April to 19 May.
 fn bo_is_waiting() -> TestClient {

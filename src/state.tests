@@ -4,14 +4,8 @@ import ../share/days { Span, on, span }
 import ../share/figures { Money, Reading }
 import ./case { Heading, Settlement, Stage }
 import ./entry { Kind, Line, Posting }
-import ./helpers { request_for }
-import ./loan { loan_of }
-import ./records { Calibration, Signed }
-
-pub fn meter(due: Str = "09-01") -> Instrument {
-  calibration = Calibration { done: on("01-01"), due: on(due) }
-  Instrument { model: "Test meter", supply: :single_phase, calibration }
-}
+import ./helpers { loan_of, meter, request_for }
+import ./records { Signed }
 
 // CM-101 is out and CM-102 is booked, both from 4 March to 12 April.
 fn sample_state() -> State {

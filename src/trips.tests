@@ -2,16 +2,15 @@ import test_tabs { css }
 import server/scenarios { TestClient }
 import ../share/days { on, span }
 import ./account { signed_in }
+import ./bookings { Choice }
+import ./fixtures { Office, book_for, booking, sample_office, small_office }
 import ./helpers {
-  Office, book_for, booking, calibrating, correcting, delivering, file, job, listing, receiving,
-  refusal, small_office, stamp, wait_until,
+  calibrating, correcting, delivering, file, job, listing, receiving, refusal, stamp, wait_until,
 }
 import ./main { play }
-import ./bookings { Choice }
-import ./planner
 import ./people { invited }
+import ./planner
 import ./requests
-import ./sample { sample_office }
 import ./workshop
 
 with scenarios

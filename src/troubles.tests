@@ -1,14 +1,12 @@
 // What the desk and the shop's list say of each way that Ann's loan can go wrong.
 import calls { Seen }
-import test_tabs { css }
+import test_tabs
 import server/scenarios { TestClient }
-import ./billing { shown }
-import ./helpers {
-  Office, ann_is_booked, anns_case, calibrating, delivering, file, listing, moving, receiving,
-  staff_on, wait_until,
-}
-import ./main { play }
 import ./cases
+import ./fixtures { Office, ann_is_booked, anns_case, staff_on }
+import ./helpers { calibrating, delivering, file, listing, moving, receiving, wait_until }
+import ./main { play }
+import ./screens { shown }
 import ./workshop
 
 with scenarios

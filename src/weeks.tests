@@ -6,26 +6,27 @@ import server/scenarios { TestClient, kill, start, wait }
 import ../share/days { Span }
 import ../share/figures { Money }
 import ./account { signed_in }
+import ./batches
+import ./billing
 import ./bookings { Choice }
+import ./cases
+import ./catalog
 import ./closing { Decision }
+import ./desk
 import ./entry { Rejection }
-import ./helpers { Office, home_of, job, listing, request_for, stamp, withdrawing }
+import ./fixtures { Office, empty_office }
+import ./helpers { home_of, job, listing, request_for, stamp, withdrawing }
 import ./households { Details }
 import ./loan { Progress }
 import ./main { play }
 import ./paper { Meter, Paper, Work, usual_credit }
 import ./people { invited }
-import ./rounds { ReadingDay }
-import ./workload { busy_office, clerks_account, eight_weeks, seed_count }
-import ./workshop { NewInstrument }
-import ./batches
-import ./billing
-import ./cases
-import ./catalog
-import ./desk
 import ./planner
 import ./requests
+import ./rounds { ReadingDay }
 import ./trips
+import ./workload { busy_office, clerks_account, eight_weeks, seed_count }
+import ./workshop { NewInstrument }
 
 with scenarios
 
@@ -42,7 +43,7 @@ data Run {
 }
 
 fn Run.new(paper: Paper) -> Run {
-  (clerk, shop) = (invited("cleo", :clerk).0, invited("sam", :shop).0)
+  Office { clerk, shop } = empty_office()
   for round, readings in paper.rounds {
     expect clerk.send(Server.rounds.add("Round {round}", readings[0])) == round
     for reading in clerk.send(Server.rounds.upcoming(round)).readings[1..] {

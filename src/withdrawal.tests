@@ -4,15 +4,14 @@ import test_tabs { css }
 import server/scenarios { TestClient }
 import ../share/days { on, span }
 import ./account { joined }
-import ./helpers {
-  Office, booking, delivering, file, job, moving, receiving, refusal, request_for, small_office,
-  stamp, wait_until, withdrawing,
-}
-import ./main { play }
-import ./sample { sample_office }
 import ./bookings
 import ./cases
 import ./catalog
+import ./fixtures { Office, booking, sample_office, small_office }
+import ./helpers {
+  delivering, file, job, moving, receiving, refusal, request_for, stamp, wait_until, withdrawing,
+}
+import ./main { play }
 import ./overviews
 import ./requests
 import ./trips
@@ -28,7 +27,7 @@ fn ann_has_asked() -> (Office, TestClient) {
   (staff, ann)
 }
 
-fn ann_is_booked() -> (Office, TestClient) {
+fn only_meter_is_booked() -> (Office, TestClient) {
   (staff, ann) = ann_has_asked()
   staff.clerk.send(booking(staff.clerk, id, "CM-101", 0))
   (staff, ann)
@@ -45,7 +44,7 @@ fn expect_withdrawn_by_ann(staff: Office, ann: TestClient) {
 
 test "a customer withdraws a booked case from their own screen" with test_tabs {
   play(() => {
-    (staff, ann) = ann_is_booked()
+    (staff, ann) = only_meter_is_booked()
     tab = ann.open_tab("/cases/{id}")
     tab.click("Withdraw")
     tab.type("Reason", "I misread the bill.")
@@ -67,7 +66,7 @@ test "a customer of the sample office withdraws a booked case" {
 
 test "a customer's withdrawal frees the meter for a neighbor" {
   play(() => {
-    ((Office { clerk, .. }, ann), bo) = (ann_is_booked(), joined("bo"))
+    ((Office { clerk, .. }, ann), bo) = (only_meter_is_booked(), joined("bo"))
     expect not bo.send(Server.overviews.mine())[0].openings[0].has_meter
     ann.send(withdrawing(ann, id))
     expect bo.send(Server.overviews.mine())[0].openings[0].has_meter
@@ -79,7 +78,7 @@ test "a customer's withdrawal frees the meter for a neighbor" {
 
 test "a customer can't withdraw while the meter is at the home, but can once that's undone" {
   play(() => {
-    (staff, ann) = ann_is_booked()
+    (staff, ann) = only_meter_is_booked()
     wait_until("03-05")
     staff.shop.send(delivering(staff.shop, id, "03-05"))
     expect refusal(ann, withdrawing(ann, id))
@@ -94,7 +93,7 @@ test "a customer can't withdraw while the meter is at the home, but can once tha
 
 test "a neighbor and the shop can't withdraw a case, and its customer can't just cancel" {
   play(() => {
-    (staff, ann) = ann_is_booked()
+    (staff, ann) = only_meter_is_booked()
     for outsider in [joined("bo"), staff.shop] {
       expect outsider.send(withdrawing(ann, id)) fails e and e.kind is :not_found
     }
@@ -109,7 +108,7 @@ test "a neighbor and the shop can't withdraw a case, and its customer can't just
 
 test "a customer withdraws as the shop records the delivery, and just one of them succeeds" {
   play(() => {
-    (Office { shop, .. }, ann) = ann_is_booked()
+    (Office { shop, .. }, ann) = only_meter_is_booked()
     wait_until("03-05")
     (clients, attempts) = ([ann, shop], [withdrawing(ann, id), delivering(shop, id, "03-05")])
     simulate(only: [], () => {
@@ -128,7 +127,7 @@ test "a customer withdraws as the shop records the delivery, and just one of the
 
 test "a withdrawn case shows the same days on every screen after a reading moves" with test_tabs {
   play(() => {
-    (Office { clerk, .. }, ann) = ann_is_booked()
+    (Office { clerk, .. }, ann) = only_meter_is_booked()
     clerk.send(withdrawing(clerk, id))
     clerk.send(moving(1, "04-08", "04-15"))
 
@@ -167,7 +166,7 @@ test "a request follows a reading that moves, until it's withdrawn" {
 
 test "a case that's withdrawn after its meter came back keeps its days, and the meter's stay" {
   play(() => {
-    (Office { clerk, shop }, ann) = ann_is_booked()
+    (Office { clerk, shop }, ann) = only_meter_is_booked()
     wait_until("03-09")
     shop.send(delivering(shop, id, "03-05"))
     shop.send(receiving(shop, id, "03-09"))

@@ -1,6 +1,7 @@
 import test_tabs { css }
 import server/scenarios
 import ../share/days { on }
+import ./fixtures { Office, empty_office }
 import ./helpers { adding_meter, listing, refusal }
 import ./main { play }
 import ./people { invited }
@@ -9,7 +10,7 @@ with scenarios
 
 test "the shop adds an instrument once, and a clerk can't" {
   play(() => {
-    (shop, clerk) = (invited("sam", :shop).0, invited("cleo", :clerk).0)
+    Office { clerk, shop } = empty_office()
     expect refusal(clerk, adding_meter("CM-101")) == "Only the meter shop can do that."
     shop.send(adding_meter("CM-101"))
     expect refusal(shop, adding_meter("CM-101")) == "CM-101 is already in the catalog."
