@@ -144,15 +144,6 @@ pub State is saved_state.Stored {
     only_clerks_change_rounds_and_accounts(before, after, role, edit tx)
     open_cases_keep_their_round_and_supply(before, after, edit tx)
 
-    // Loans, in rules/loans.stet
-    clerks_book_and_the_shop_records_trips(before, after, role, edit tx)
-    only_the_shop_puts_off_collections(before, after, role, edit tx)
-    earlier_stays_are_remembered(before, after, edit tx)
-    misreadings_stand(before, after, role, edit tx)
-    promises_can_be_kept(before, after, tx)
-    readings_go_with_their_meter(before, after, tx)
-    the_shops_records_agree(before, after, tx)
-
     // Cases and holds, in rules/cases.stet
     strangers_leave_cases_alone(before, after, role, edit tx)
     only_clerks_hold_or_settle(before, after, role, edit tx)
@@ -165,6 +156,15 @@ pub State is saved_state.Stored {
     closed_cases_never_change(before, after, edit tx)
     closed_cases_keep_their_name(before, after, edit tx)
     earlier_customers_cases_stay_hidden(before, after, role, edit tx)
+
+    // Loans, in rules/loans.stet
+    clerks_book_and_the_shop_records_trips(before, after, role, edit tx)
+    only_the_shop_puts_off_collections(before, after, role, edit tx)
+    earlier_stays_are_remembered(before, after, edit tx)
+    misreadings_stand(before, after, role, edit tx)
+    promises_can_be_kept(before, after, tx)
+    readings_go_with_their_meter(before, after, tx)
+    the_shops_records_agree(before, after, tx)
 
     // Entries and batches, in rules/billing.stet
     holds_and_credits_are_entered(before, after, edit tx)
