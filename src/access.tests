@@ -13,8 +13,8 @@ import ./entry { Rejection }
 import ./fixtures { Office, anns_case, booking, small_office }
 import ./folder { Stamp }
 import ./helpers {
-  adding_meter, crediting, delivering, entering, home_of, job, listing, post_all, putting_off,
-  receiving, request_for, stamp, wait_until, withdrawing,
+  adding_meter, crediting, delivering, entering, home_of, job, post_all, putting_off, receiving,
+  request_for, returning_to_service, stamp, taking_out_of_service, wait_until, withdrawing,
 }
 import ./households { Details }
 import ./main { play }
@@ -56,7 +56,7 @@ test "only staff can tell what a member's email address is" {
 // two_worlds can't make up arguments for these.
 fn try_office_writes(outsider: TestClient) {
   seen = Seen.of(trips.Job {
-    case_id: anns,
+    case_id: anns_case,
     instrument: "CM-101",
     holder: "Ann",
     address: "ann@example.com",
@@ -90,7 +90,7 @@ test "a neighbor can't tell that Ann has a case" {
       clerk.post_call(booking(clerk, id, "CM-101", 0))
     })
 
-    _ = bo.post_call(Server.requests.correct("100001-1", Edit.of(request_for(0), request_for(1))))
+    _ = bo.post_call(Server.requests.correct(anns_case, Edit.of(request_for(0), request_for(1))))
     _ = bo.post_call(entering(anns_case, "03-01", 1, 1))
     _ = bo.post_call(rewiring_ann())
     for outsider in [bo, anonymous()] { _ = outsider.post_call(asking_about_a_certificate()) }
@@ -112,17 +112,17 @@ test "a new customer can't tell what the last one's case was about, or for how m
       () => ann.post_call(Server.requests.open("100001", other)),
     )
 
-    ann.send(withdrawing(ann, anns))
+    ann.send(withdrawing(ann, anns_case))
     moving_in = Edit.of(home_of("ann"), home_of("di"))
     _ = clerk.send(Server.households.update("100001", moving_in, :new_customer))
-    _ = di.post_call(Server.requests.correct(anns, Edit.of(request_for(0), request_for(1))))
+    _ = di.post_call(Server.requests.correct(anns_case, Edit.of(request_for(0), request_for(1))))
     _ = di.post_call(entering(anns_case, "03-01", 1, 1))
     try_office_writes(di)
-    seen = Seen.of(Stamp { id: anns, revision: 2, readings: [] })
+    seen = Seen.of(Stamp { id: anns_case, revision: 2, readings: [] })
     slot = Slot { period: 0, readings: span("03-08", "04-08"), needed: span("03-04", "04-12") }
     _ = di.post_call(Server.bookings.book(seen, Choice { slot, instrument: "CM-101" }))
     _ = di.post_call(Server.bookings.cancel(seen))
-    _ = di.post_call(crediting(clerk, anns))
+    _ = di.post_call(crediting(clerk, anns_case))
     _ = di.post_call(Server.requests.open("100001", request_for(0)))
   })
 }
@@ -139,7 +139,7 @@ test "the meter shop can't tell what a case is about, or for how much" {
       () => ann.post_call(Server.requests.open("100001", other)),
     )
 
-    _ = shop.post_call(Server.requests.correct(anns, Edit.of(request_for(0), request_for(1))))
+    _ = shop.post_call(Server.requests.correct(anns_case, Edit.of(request_for(0), request_for(1))))
     _ = shop.post_call(rewiring_ann())
     deliver_to_ann(clerk, shop)
     post_all(clerk)
@@ -161,7 +161,7 @@ test "the meter shop can't tell what the meters read" {
     )
 
     _ = shop.post_call(entering(anns_case, "03-05", 5000, 20))
-    _ = shop.post_call(Server.requests.correct(anns, Edit.of(request_for(0), request_for(1))))
+    _ = shop.post_call(Server.requests.correct(anns_case, Edit.of(request_for(0), request_for(1))))
     _ = shop.post_call(rewiring_ann())
     collect_from_ann(shop)
   })
@@ -172,7 +172,9 @@ test "neither a customer nor the shop can tell that billing has rejected an entr
   two_worlds.run(play, worlds => {
     (Office { clerk, shop }, ann) = (small_office(), joined("ann"))
     _ = ann.send(Server.requests.open("100001", request_for(0)))
-    _ = ann.send(Server.requests.correct(anns, Edit.of(request_for(0), request_for(0, amount: 60))))
+    _ = ann.send(
+      Server.requests.correct(anns_case, Edit.of(request_for(0), request_for(0, amount: 60)))
+    )
     deliver_to_ann(clerk, shop)
     _ = worlds.secretly(owner: clerk, outsiders: [ann, shop], () => {
       rejections: List<Rejection> = [Rejection { account: "100001", reason: "Under investigation" }]
@@ -180,19 +182,19 @@ test "neither a customer nor the shop can tell that billing has rejected an entr
     })
 
     for outsider in [ann, shop] {
-      _ = outsider.post_call(Server.cases.entries(anns))
-      _ = outsider.post_call(Server.requests.correct(anns, Edit.of(request_for(0), request_for(1))))
+      _ = outsider.post_call(Server.cases.entries(anns_case))
+      _ = outsider.post_call(
+        Server.requests.correct(anns_case, Edit.of(request_for(0), request_for(1)))
+      )
       _ = outsider.post_call(entering(anns_case, "03-05", 4000, 10))
-      _ = outsider.post_call(crediting(clerk, anns))
-      _ = outsider.post_call(Server.bookings.cancel(stamp(clerk, anns)))
+      _ = outsider.post_call(crediting(clerk, anns_case))
+      _ = outsider.post_call(Server.bookings.cancel(stamp(clerk, anns_case)))
       try_office_writes(outsider)
     }
 
     collect_from_ann(shop)
   })
 }
-
-const anns = "100001-1"
 
 // A clerk who tried this would be told of Ann's open case.
 fn rewiring_ann() -> ExportCall<Details> {
@@ -206,20 +208,20 @@ fn asking_about_a_certificate() -> ExportCall<List<Replacement>> {
 }
 
 fn deliver_to_ann(clerk: TestClient, shop: TestClient) {
-  clerk.send(booking(clerk, anns, "CM-101", 0))
+  clerk.send(booking(clerk, anns_case, "CM-101", 0))
   wait_until("03-05")
-  shop.send(delivering(shop, anns, "03-04"))
+  shop.send(delivering(shop, anns_case, "03-04"))
 }
 
 fn collect_from_ann(shop: TestClient) {
   wait_until("03-15")
-  shop.send(putting_off(shop, anns, "04-13"))
-  shop.send(receiving(shop, anns, "03-04"))
-  shop.send(Server.trips.undo(job(shop, anns)))
-  shop.send(receiving(shop, anns, "03-05"))
+  shop.send(putting_off(shop, anns_case, "04-13"))
+  shop.send(receiving(shop, anns_case, "03-04"))
+  shop.send(Server.trips.undo(job(shop, anns_case)))
+  shop.send(receiving(shop, anns_case, "03-05"))
   expect shop.send(asking_about_a_certificate()).size == 1
-  shop.send(Server.workshop.withdraw(Seen.of(listing(shop, "CM-101")), "Reads 20% high"))
-  shop.send(Server.workshop.restore(Seen.of(listing(shop, "CM-101")), false))
+  shop.send(taking_out_of_service(shop, "CM-101", "Reads 20% high"))
+  shop.send(returning_to_service(shop, "CM-101", false))
 }
 
 const office_only: [Str] = [

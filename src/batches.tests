@@ -7,8 +7,8 @@ import ./bookings
 import ./cases
 import ./entry { Rejection }
 import ./fixtures {
-  Clerks, anns_case, bo_is_locked, book_for, bos_case, close_both_cases, first_slot, small_office,
-  two_bookings,
+  Clerks, anns_case, bo_is_locked, book_for, bos_case, close_both_cases, lending_first_slot,
+  rename_ann, small_office, two_bookings,
 }
 import ./helpers { held_by, post_all, refusal, request_for, stamp, wait_until, withdrawing }
 import ./households
@@ -25,11 +25,6 @@ const anns_hold = "1,2027-03-01,100001,100001-1,Ann Lee,hold,50.00\r\n"
 const bos_hold = "2,2027-03-01,100002,100002-1,\"Park, Bo\",hold,1234.50\r\n"
 
 fn file_text(clerk: TestClient, batch: Int) -> Text { clerk.send(Server.batches.file(batch)) }
-
-fn rename_ann(clerk: TestClient, name: Str) {
-  change = Edit.of(held_by("ann", "Ann Lee"), held_by("ann", name))
-  _ = clerk.send(Server.households.update("100001", change, :same_customer))
-}
 
 test "a clerk makes one batch of the waiting entries and downloads it, even if a reply is lost"
     with test_tabs {
@@ -81,7 +76,7 @@ test "an entry keeps the name that it was made with, and a spreadsheet can't run
 
   play(() => {
     cleo = two_bookings().cleo
-    rename_ann(cleo, name)
+    rename_ann(cleo, "Ann Lee", name)
     cleo.send(Server.bookings.cancel(stamp(cleo, anns_case)))
     release = "3,2027-03-01,100001,100001-1,{cell},release,50.00\r\n"
     expect file_text(cleo, cleo.send(Server.batches.make()))
@@ -169,7 +164,7 @@ test "closings reach the bill with no history lines, and no file changes" with t
     expect totals(cleo) == ["$0.00", "$0.00"]
     expect (cleo.send(Server.cases.one(anns_case)), cleo.send(Server.cases.history(anns_case)))
       == before
-    rename_ann(cleo, "Cy")
+    rename_ann(cleo, "Ann Lee", "Cy")
     kill()
     start([])
     expect file_text(cleo, 1) == "{heading}{anns_hold}{bos_hold}" and file_text(cleo, 2) == second
@@ -221,7 +216,7 @@ test "a batch has each hold that a case had, and doesn't stop a screen that's op
     dee.send(Server.bookings.cancel(stamp(dee, anns_case)))
     larger = Edit.of(request_for(0, amount: 50), request_for(0, amount: 60))
     _ = ann.send(Server.requests.correct(anns_case, larger))
-    dee.send(first_slot(dee, anns_case, "CM-101"))
+    dee.send(lending_first_slot(dee, anns_case, "CM-101"))
     expect file_text(cleo, cleo.send(Server.batches.make()))
       == "{heading}{anns_hold}{bos_hold}"
         + "3,2027-03-01,100001,100001-1,Ann Lee,release,50.00\r\n"

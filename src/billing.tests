@@ -3,7 +3,9 @@ import server/scenarios { wait }
 import ./account { joined, signed_in }
 import ./batches
 import ./entry { Rejection }
-import ./fixtures { Clerks, bo_is_locked, bos_case, close_both_cases, sample_office, two_bookings }
+import ./fixtures {
+  Clerks, anns_case, bo_is_locked, bos_case, close_both_cases, sample_office, two_bookings,
+}
 import ./helpers { post_all, wait_until, withdrawing }
 import ./main { play }
 import ./people { invited }
@@ -128,7 +130,7 @@ test "a rejected account is on the desk, with its latest reason, until those ent
     expect backlog_on_desk(cleo) == ["1 unposted entry, the oldest from 1 Mar 2027.", locked]
 
     // Bo is a clerk too, so his batch leaves his entry out.
-    cleo.send(withdrawing(cleo, "100001-1"))
+    cleo.send(withdrawing(cleo, anns_case))
     post_all(invited("bo", :clerk).0)
     _ = cleo.send(Server.batches.make())
     expect backlog_on_desk(cleo) == ["1 unposted entry, the oldest from 1 Mar 2027.", locked]

@@ -10,10 +10,12 @@ import ./billing
 import ./bookings { Choice }
 import ./case { Event }
 import ./cases { BillItem, CaseFile, Summary }
-import ./closing { Decision }
-import ./fixtures { Office, booking, small_office }
+import ./closing
+import ./fixtures { Office, anns_case, booking, small_office }
 import ./folder { Status }
-import ./helpers { file, job, lending, moving, request_for, wait_until, withdrawing }
+import ./helpers {
+  decision_to_credit, file, job, lending, moving, request_for, wait_until, withdrawing,
+}
 import ./households { Details }
 import ./main { play }
 import ./overviews
@@ -88,8 +90,6 @@ table status_after(action: Action, status: Status) -> Status? {
 
 // ## Trying them
 
-const id = "100001-1"
-
 // `old_job` is what a stale screen would send once the case is off the shop's list.
 data Scene { staff: Office, old_job: Seen<Job> }
 
@@ -99,10 +99,10 @@ fn Scene.new(status: Status) -> Scene {
   staff = small_office()
   staff.clerk.send(moving(1, "04-08", "03-31"))
   _ = staff.clerk.send(Server.requests.open("100001", request_for(0)))
-  staff.clerk.send(lending(staff.clerk, id, "CM-101", span("03-04", "04-02")))
+  staff.clerk.send(lending(staff.clerk, anns_case, "CM-101", span("03-04", "04-02")))
   staff.clerk.send(moving(1, "03-31", "03-09"))
   wait_until("03-09")
-  scene = Scene { old_job: job(staff.shop, id), staff }
+  scene = Scene { old_job: job(staff.shop, anns_case), staff }
   steps: List<Action> = match status {
     :requested => [:cancel]
     :booked => []
@@ -118,7 +118,7 @@ fn Scene.new(status: Status) -> Scene {
 }
 
 fn Scene.perform(self, client: TestClient, action: Action) {
-  shown = file(@staff.clerk, id)
+  shown = file(@staff.clerk, anns_case)
   seen = Seen.of(shown.stamp)
   listed = @staff.shop.send(Server.trips.list())
   trip = listed.all.first().map(it => Seen.of(it)) else @old_job
@@ -126,9 +126,9 @@ fn Scene.perform(self, client: TestClient, action: Action) {
     :open_another => _ = client.send(Server.requests.open("100001", request_for(2)))
     :correct => {
       larger = request_for(2, amount: shown.request.amount + 1)
-      _ = client.send(Server.requests.correct(id, Edit.of(shown.request, larger)))
+      _ = client.send(Server.requests.correct(anns_case, Edit.of(shown.request, larger)))
     }
-    :book => client.send(booking(@staff.clerk, id, "CM-102", 2))
+    :book => client.send(booking(@staff.clerk, anns_case, "CM-102", 2))
     :lengthen => {
       slot = Slot { period: 1, readings: span("03-09", "05-10"), needed: span("03-04", "05-12") }
       client.send(Server.bookings.book(seen, Choice { slot, instrument: "CM-101" }))
@@ -140,24 +140,17 @@ fn Scene.perform(self, client: TestClient, action: Action) {
     :undo_trip => client.send(Server.trips.undo(trip))
     :add_reading => {
       day = if shown.readings.is_empty() { "03-08" } else { "03-09" }
-      client.send(Server.readings.add(id, reading_on(day)))
+      client.send(Server.readings.add(anns_case, reading_on(day)))
     }
-    :remove_reading => client.send(Server.readings.remove(id, Seen.of(reading_on("03-08"))))
+    :remove_reading => client.send(Server.readings.remove(anns_case, Seen.of(reading_on("03-08"))))
     :settle => client.send(Server.closing.settle(seen, decision))
-    :withdraw => client.send(withdrawing(@staff.clerk, id))
+    :withdraw => client.send(withdrawing(@staff.clerk, anns_case))
   }
 }
 
 fn reading_on(day: Str) -> Reading { Reading { day: on(day), billing: 4000, check: 10 } }
 
-const decision = Decision {
-  billing_opening: 4000,
-  billing_closing: 4020,
-  check_opening: 10,
-  check_closing: 20,
-  credit: 60,
-  note: "It runs fast.",
-}
+const decision = decision_to_credit(60, billing: (4000, 4020), check: (10, 20))
 
 // A mutation and State.rules each have to allow a change, and this fails wherever they disagree.
 test "what the rules let someone do to a case works, and the rest is refused with a reason" {
@@ -177,16 +170,16 @@ test "what the rules let someone do to a case works, and the rest is refused wit
       :admin => signed_in("admin")
     }
 
-    before = file(clerk, id)
+    before = file(clerk, anns_case)
     expect before.status == status
     if is_for(person, action) and status_after(action, status) is some(next) {
       scene.perform(client, action)
-      after = file(clerk, id)
+      after = file(clerk, anns_case)
       expect after.status == next
       expect after.on_hold == if next is :booked | :out | :back { 120.5 } else { 0 }
     } else {
       expect scene.perform(client, action) fails e and e.kind is :invalid | :forbidden | :not_found
-      expect file(clerk, id) == before
+      expect file(clerk, anns_case) == before
     }
   })
 }
@@ -196,9 +189,9 @@ test "whatever changes a case stops a decision that was made before it" {
   (action, status) = (each(Action.all), each(Status.all))
   play(() => {
     (scene, admin) = (Scene(status), signed_in("admin"))
-    before = file(admin, id)
+    before = file(admin, anns_case)
     scene.try_step(admin, :act(action))
-    after = file(admin, id)
+    after = file(admin, anns_case)
     expect (after.stamp == before.stamp) == (after == before)
   })
 }
@@ -209,12 +202,12 @@ test "nothing that a customer repeats adds over 30 lines to a history in a day" 
   repeatable = Action.all.filter(it => is_for(:customer, it) and it is not :withdraw)
   play(() => {
     (scene, ann) = (Scene(status), joined("ann"))
-    before = ann.send(Server.cases.history(id)).size
+    before = ann.send(Server.cases.history(anns_case)).size
     for _ in 0..35 {
       for action in repeatable { scene.try_step(ann, :act(action)) }
     }
 
-    expect ann.send(Server.cases.history(id)).size <= before + 30
+    expect ann.send(Server.cases.history(anns_case)).size <= before + 30
   })
 }
 
@@ -280,9 +273,9 @@ data Record {
 
 fn Record.new(clerk: TestClient) -> Record {
   Record {
-    file: file(clerk, id),
-    history: clerk.send(Server.cases.history(id)),
-    entries: clerk.send(Server.cases.entries(id)).map(it => BillItem { ..it, posted: none }),
+    file: file(clerk, anns_case),
+    history: clerk.send(Server.cases.history(anns_case)),
+    entries: clerk.send(Server.cases.entries(anns_case)).map(it => BillItem { ..it, posted: none }),
     listed: clerk.send(Server.cases.list()).first(),
     on_account: clerk.send(Server.overviews.one("100001")).closed.last(),
   }
@@ -299,7 +292,7 @@ test "a case closes with the days that it showed, and nothing that's done later 
     (scene, admin) = (Scene(status), signed_in("admin"))
     for step in earlier + [:act(:receive)] { scene.try_step(admin, step) }
 
-    period = file(admin, id).period
+    period = file(admin, anns_case).period
     if prefers_settling { scene.try_step(admin, :act(:settle)) }
     scene.try_step(admin, :act(:withdraw))
     closed = Record(admin)

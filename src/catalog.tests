@@ -1,13 +1,14 @@
-import calls { Edit }
 import test_tabs { css }
 import server/scenarios { TestClient }
 import ../share/days { span }
 import ./account { joined, signed_in }
-import ./fixtures { Office, ann_has_a_meter, anns_case, book_for, small_office, staff_on }
-import ./helpers {
-  adding_meter, crediting, delivering, home_of, lending, receiving, wait_until, withdrawing,
+import ./fixtures {
+  Office, ann_has_a_meter, anns_case, anns_meter_is_back, book_for, rename_ann, small_office,
+  staff_on,
 }
-import ./households { Details }
+import ./helpers {
+  adding_meter, crediting, delivering, lending, receiving, wait_until, withdrawing,
+}
 import ./main { play }
 import ./people { invited }
 import ./screens { drawn_days }
@@ -66,22 +67,14 @@ test "a returned loan is still drawn once its case has been lent a meter again"
   })
 }
 
-fn rename(clerk: TestClient, from: Str, to: Str) {
-  (was, next) =
-    (Details { ..home_of("ann"), holder: from }, Details { ..home_of("ann"), holder: to })
-  _ = clerk.send(Server.households.update("100001", Edit.of(was, next), :same_customer))
-}
-
 fn names_drawn(shop: TestClient) -> List<Text> {
   shop.send(Server.catalog.chart(0)).diaries.flat_map(diary => diary.entries.map(it => it.holder))
 }
 
 test "a case's loans follow its account's name until it's closed, and then keep it" with scenarios {
   play(() => {
-    _ = ann_has_a_meter()
-    Office { clerk, shop } = staff_on("04-13")
-    shop.send(receiving(shop, anns_case, "04-13"))
-    rename(clerk, "ann", "Ann Lee")
+    Office { clerk, shop } = anns_meter_is_back()
+    rename_ann(clerk, "ann", "Ann Lee")
     expect names_drawn(shop) == ["Ann Lee"]
     match each("settle", "withdraw", "lend again and withdraw") {
       "settle" => clerk.send(crediting(clerk, anns_case))
@@ -92,7 +85,7 @@ test "a case's loans follow its account's name until it's closed, and then keep 
       }
     }
 
-    rename(clerk, "Ann Lee", "Cy")
+    rename_ann(clerk, "Ann Lee", "Cy")
     expect names_drawn(shop) == ["Ann Lee"]
   })
 }

@@ -4,7 +4,7 @@ import calls { Seen }
 import test_tabs { BrowserTab, css }
 import server/scenarios { TestClient }
 import ../share/days { on, span }
-import ./fixtures { Office, ann_is_booked, anns_case, staff_on }
+import ./fixtures { Office, ann_is_booked, anns_case, bos_case, staff_on }
 import ./helpers {
   calibrating, crediting, delivering, file, home_of, lending, listing, moving, receiving, refusal,
   request_for, wait_until, withdrawing,
@@ -98,7 +98,7 @@ fn bo_is_next() -> Office {
 test "each home is named, with the dates of its certificate if they're on record" with test_tabs {
   play(() => {
     Office { clerk, shop } = bo_is_next()
-    shop.send(delivering(shop, "100002-1", "05-06"))
+    shop.send(delivering(shop, bos_case, "05-06"))
     tab = shop.open_tab("/catalog/CM-101")
     enter(tab, "2027-04-20", "2027-05-20")
     expect tab.count(css("dialog")) == 0 and tab.screen().contains("promised until Fri 11 Jun")
@@ -120,7 +120,7 @@ test "a yes doesn't cover a home that got the meter while the shop was being ask
     Office { clerk, shop } = bo_is_next()
     tab = shop.open_tab("/catalog/CM-101")
     enter(tab, "2027-02-01", "2028-02-01")
-    shop.send(delivering(shop, "100002-1", "05-06"))
+    shop.send(delivering(shop, bos_case, "05-06"))
     tab.click("Replace it")
     expect tab.screen().contains("went to bo under. It needs a yes") and settles_nothing(clerk)
   })

@@ -4,10 +4,10 @@ import server/scenarios { TestClient, wait }
 import ../share/days { on, span }
 import ./account { joined, signed_in }
 import ./cases
-import ./fixtures { Office, ann_has_a_meter, anns_case, book_for, booking, small_office, staff_on }
+import ./fixtures { Office, anns_case, anns_meter_is_back, book_for, booking, small_office }
 import ./helpers {
-  adding_meter, calibrating, correcting, delivering, entering, file, job, listing, moving,
-  receiving, refusal, stamp, wait_until,
+  adding_meter, calibrating, decision_to_credit, delivering, entering, file, job, listing, moving,
+  receiving, refusal, replacing_certificate, settling, wait_until,
 }
 import ./main { play }
 import ./readings
@@ -16,17 +16,8 @@ import ./workshop
 
 with scenarios
 
-fn settling(clerk: TestClient, credit: Money, billing_closing: Kwh = 4448) -> ExportCall<()> {
-  decision = Decision {
-    billing_opening: 4000,
-    billing_closing,
-    check_opening: 10,
-    check_closing: 410,
-    credit,
-    note: "It runs fast.",
-  }
-
-  Server.closing.settle(stamp(clerk, "100001-1"), decision)
+fn crediting_ann(clerk: TestClient, credit: Money, billing_closing: Kwh = 4448) -> ExportCall<()> {
+  settling(clerk, anns_case, decision_to_credit(credit, billing: (4000, billing_closing)))
 }
 
 test "a case is settled once, by a clerk, for no more than was held" {
@@ -35,20 +26,20 @@ test "a case is settled once, by a clerk, for no more than was held" {
     wait_until("04-09")
     (clerk, shop, ann) = (signed_in("cleo"), signed_in("sam"), joined("ann"))
     shop.send(delivering(shop, id, "03-05"))
-    expect refusal(clerk, settling(clerk, 20)) == "The check meter has to be back first."
+    expect refusal(clerk, crediting_ann(clerk, 20)) == "The check meter has to be back first."
     shop.send(receiving(shop, id, "04-09"))
     returned = job(shop, id)
-    expect refusal(ann, settling(clerk, 20)) == "Only a billing clerk can do that."
-    expect refusal(clerk, settling(clerk, 120.51)).contains("the $120.50 that's on hold")
-    expect refusal(clerk, settling(clerk, -1)).contains("from $0.00")
-    expect refusal(clerk, settling(clerk, 20, billing_closing: 3999))
+    expect refusal(ann, crediting_ann(clerk, 20)) == "Only a billing clerk can do that."
+    expect refusal(clerk, crediting_ann(clerk, 120.51)).contains("the $120.50 that's on hold")
+    expect refusal(clerk, crediting_ann(clerk, -1)).contains("from $0.00")
+    expect refusal(clerk, crediting_ann(clerk, 20, billing_closing: 3999))
       .contains("less than the opening")
 
-    clerk.send(settling(clerk, 20))
+    clerk.send(crediting_ann(clerk, 20))
     expect file(ann, id).on_hold == 0
     expect ann.send(Server.cases.history(id)).last()?.text
       == "Closed the case, with $20.00 credited and $100.50 to pay."
-    expect refusal(clerk, settling(clerk, 20)) == "This case has been closed."
+    expect refusal(clerk, crediting_ann(clerk, 20)) == "This case has been closed."
     expect refusal(ann, entering(id, "04-08", 1, 1)) == "This case has been closed."
     expect refusal(shop, Server.trips.undo(returned)) == "That case has been closed."
     clerk.send(moving(1, "04-08", "04-14"))
@@ -64,7 +55,7 @@ test "a meter that came back early settles nothing, and the hold waits for anoth
     shop.send(delivering(shop, id, "03-05"))
     clerk.send(entering(id, "03-08", 4000, 10))
     shop.send(receiving(shop, id, "03-09"))
-    expect refusal(clerk, settling(clerk, 20))
+    expect refusal(clerk, crediting_ann(clerk, 20))
       .contains("wasn't in place and calibrated for both readings")
     clerk.send(booking(clerk, id, "CM-102", 1))
     expect file(clerk, id).on_hold == 120.5 and file(clerk, id).readings.is_empty()
@@ -127,7 +118,7 @@ test "a meter that stayed on past its calibration settles nothing, even once it'
     shop.send(receiving(shop, id, "04-14"))
     shop.send(Server.workshop.calibrate(Seen.of(listing(shop, "CM-103")), on("04-14"), on("12-01")))
     expect refusal(shop, Server.trips.undo(job(shop, id))).contains("can't be undone")
-    expect refusal(clerk, settling(clerk, 20)).contains("settles nothing")
+    expect refusal(clerk, crediting_ann(clerk, 20)).contains("settles nothing")
   })
 }
 
@@ -138,19 +129,19 @@ test "a meter settles nothing while its certificate is corrected to end before t
     (clerk, shop) = (signed_in("cleo"), signed_in("sam"))
     shop.send(delivering(shop, id, "03-05"))
     shop.send(receiving(shop, id, "04-09"))
-    shop.send(correcting(shop, "CM-101", "01-04", "04-07"))
-    expect refusal(clerk, settling(clerk, 20)).contains("settles nothing")
+    shop.send(replacing_certificate(shop, "CM-101", "01-04", "04-07"))
+    expect refusal(clerk, crediting_ann(clerk, 20)).contains("settles nothing")
     expect clerk.send(Server.cases.history(id)).last()?.text
       == "Correction: CM-101 was only calibrated until Wed 7 Apr."
 
     // A new certificate says nothing about the days before it.
     shop.send(calibrating(shop, "CM-101", "04-09", "12-01"))
-    expect refusal(clerk, settling(clerk, 20)).contains("settles nothing")
+    expect refusal(clerk, crediting_ann(clerk, 20)).contains("settles nothing")
 
-    shop.send(correcting(shop, "CM-101", "01-04", "04-08"))
-    clerk.send(settling(clerk, 20))
+    shop.send(replacing_certificate(shop, "CM-101", "01-04", "04-08"))
+    clerk.send(crediting_ann(clerk, 20))
     closed = file(clerk, id)
-    shop.send(correcting(shop, "CM-101", "01-04", "04-07"))
+    shop.send(replacing_certificate(shop, "CM-101", "01-04", "04-07"))
     expect file(clerk, id) == closed
   })
 }
@@ -210,9 +201,7 @@ test "a finding at the edge of what's allowed doesn't contradict its figures" wi
 test "a dial that has rolled over is entered with a leading 1, and a low meter earns no credit"
     with test_tabs {
   play(() => {
-    _ = ann_has_a_meter()
-    (Office { clerk, shop }, ann) = (staff_on("04-13"), joined("ann"))
-    shop.send(receiving(shop, anns_case, "04-13"))
+    (clerk, ann) = (anns_meter_is_back().clerk, joined("ann"))
     ann.send(entering(anns_case, "03-09", 99_900, 10))
     expect refusal(ann, entering(anns_case, "04-09", 280, 410))
       == "That's less than the 99,900 of Tue 9 Mar."

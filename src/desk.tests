@@ -8,15 +8,14 @@ import ./cases
 import ./fixtures { Office, book_for, small_office }
 import ./folder { Status }
 import ./helpers {
-  adding_meter, delivering, entering, file, job, listing, moving, receiving, request_for, stamp,
-  wait_until,
+  adding_meter, delivering, entering, file, job, moving, receiving, request_for, stamp,
+  taking_out_of_service, wait_until,
 }
 import ./main { play }
 import ./planner
 import ./requests
 import ./trips
 import ./troubles { Trouble }
-import ./workshop
 
 with scenarios
 
@@ -100,7 +99,7 @@ test "a faulty meter's booking comes to the desk" {
   play(() => {
     Office { clerk, shop } = small_office()
     _ = book_for(clerk, "100001", "CM-101", 0)
-    shop.send(Server.workshop.withdraw(Seen.of(listing(shop, "CM-101")), "Cracked cover"))
+    shop.send(taking_out_of_service(shop, "CM-101", "Cracked cover"))
     expect only_problem(clerk).trouble is :faulty
     expect remedies_of(only_problem(clerk)) == ["CM-102 4 Mar – 12 Apr free"]
   })

@@ -1,32 +1,26 @@
 // The shop finds a fault in a meter that's at a home, or back from one.
-import calls { ExportCall, Seen }
 import test_tabs { css }
 import server/scenarios { TestClient, kill, start }
 import ../share/days { span }
 import ./account { joined }
 import ./cases
 import ./desk
-import ./fixtures { Office, ann_has_a_meter, anns_case, staff_on }
+import ./fixtures { Office, ann_has_a_meter, anns_case, anns_meter_is_back, staff_on }
 import ./helpers {
   calibrating, crediting, delivering, file, job, lending, listing, moving, receiving, refusal,
-  wait_until, withdrawing,
+  returning_to_service, taking_out_of_service, wait_until, withdrawing,
 }
 import ./main { play }
 import ./planner
 import ./trips
-import ./workshop
 
 with scenarios
-
-fn taking_out(shop: TestClient, fault: Str) -> ExportCall<()> {
-  Server.workshop.withdraw(Seen.of(listing(shop, "CM-101")), fault)
-}
 
 test "a meter that's taken out of service at the home is on the desk, and settles nothing" {
   play(() => {
     _ = ann_has_a_meter()
     march = staff_on("03-22")
-    march.shop.send(taking_out(march.shop, "Reads 20% high"))
+    march.shop.send(taking_out_of_service(march.shop, "CM-101", "Reads 20% high"))
     listed = march.clerk.send(Server.desk.problems())
 
     Office { clerk, shop } = staff_on("04-13")
@@ -37,21 +31,10 @@ test "a meter that's taken out of service at the home is on the desk, and settle
   })
 }
 
-fn putting_back(shop: TestClient, was_measuring_correctly: Bool) -> ExportCall<()> {
-  Server.workshop.restore(Seen.of(listing(shop, "CM-101")), was_measuring_correctly)
-}
-
-fn meter_is_back() -> Office {
-  _ = ann_has_a_meter()
-  staff = staff_on("04-13")
-  staff.shop.send(receiving(staff.shop, anns_case, "04-13"))
-  staff
-}
-
 test "a cracked cover holds up a case only until the meter is back in service" with test_tabs {
   play(() => {
-    Office { clerk, shop } = meter_is_back()
-    shop.send(taking_out(shop, "Cracked cover"))
+    Office { clerk, shop } = anns_meter_is_back()
+    shop.send(taking_out_of_service(shop, "CM-101", "Cracked cover"))
     tab = clerk.open_tab("/desk")
     expect tab.texts(css(".problem p"))
       == ["The case can't be closed on CM-101's figures.", "It's out of service: Cracked cover"]
@@ -66,7 +49,7 @@ test "a cracked cover holds up a case only until the meter is back in service" w
     anns = joined("ann").open_tab("/cases/{anns_case}")
     expect anns.has_text(css(".lead"), "in doubt") and not anns.screen().contains("Cracked")
 
-    shop.send(putting_back(shop, true))
+    shop.send(returning_to_service(shop, "CM-101", true))
     tab.visit("/desk")
     expect tab.count(css(".problem")) == 0 and tab.count(css("#returned li")) == 1
     clerk.send(crediting(clerk, anns_case))
@@ -77,7 +60,7 @@ test "while the meter is at the home, the desk has the shop's words and waits fo
     with test_tabs {
   play(() => {
     Office { clerk, shop } = ann_has_a_meter()
-    shop.send(taking_out(shop, "Reads 20% high"))
+    shop.send(taking_out_of_service(shop, "CM-101", "Reads 20% high"))
     expect clerk.open_tab("/desk").texts(css(".problem h3, .problem p, .remedies li")) == [
       "ann",
       "The case can't be closed on CM-101's figures.",
@@ -89,12 +72,12 @@ test "while the meter is at the home, the desk has the shop's words and waits fo
 
 test "a fault that's found later changes no closed case" {
   play(() => {
-    Office { clerk, shop } = meter_is_back()
+    Office { clerk, shop } = anns_meter_is_back()
     clerk.send(crediting(clerk, anns_case))
     closed = (file(clerk, anns_case), clerk.send(Server.cases.history(anns_case)))
-    shop.send(taking_out(shop, "Reads 20% high"))
+    shop.send(taking_out_of_service(shop, "CM-101", "Reads 20% high"))
     expect clerk.send(Server.desk.problems()).is_empty() and file(clerk, anns_case) == closed.0
-    shop.send(putting_back(shop, each(true, false)))
+    shop.send(returning_to_service(shop, "CM-101", each(true, false)))
     expect (file(clerk, anns_case), clerk.send(Server.cases.history(anns_case))) == closed
   })
 }
@@ -108,25 +91,25 @@ fn doubts_on_desk(clerk: TestClient) -> List<Doubt> {
 }
 
 fn find_misreading(shop: TestClient) {
-  shop.send(taking_out(shop, "Reads 20% high"))
-  shop.send(putting_back(shop, false))
+  shop.send(taking_out_of_service(shop, "CM-101", "Reads 20% high"))
+  shop.send(returning_to_service(shop, "CM-101", false))
 }
 
 test "its loan never gives a finding, and is on the desk until the case is lent another" {
   play(() => {
     _ = ann_has_a_meter()
     march = staff_on("03-22")
-    march.shop.send(taking_out(march.shop, "Reads 20% high"))
+    march.shop.send(taking_out_of_service(march.shop, "CM-101", "Reads 20% high"))
     expect doubts_on_desk(march.clerk) == [:out_of_service("Reads 20% high")]
 
     Office { clerk, shop } = staff_on("04-13")
     shop.send(receiving(shop, anns_case, "04-13"))
-    shop.send(putting_back(shop, false))
+    shop.send(returning_to_service(shop, "CM-101", false))
     expect refusal(clerk, crediting(clerk, anns_case)) == spoiled
 
     shop.send(calibrating(shop, "CM-101", "04-13", "12-31"))
-    shop.send(taking_out(shop, "Cracked cover"))
-    shop.send(putting_back(shop, true))
+    shop.send(taking_out_of_service(shop, "CM-101", "Cracked cover"))
+    shop.send(returning_to_service(shop, "CM-101", true))
     kill()
     start([])
     expect refusal(clerk, crediting(clerk, anns_case)) == spoiled
@@ -142,7 +125,7 @@ test "its loan never gives a finding, and is on the desk until the case is lent 
 
 test "withdrawing the case takes it off the desk too" {
   play(() => {
-    Office { clerk, shop } = meter_is_back()
+    Office { clerk, shop } = anns_meter_is_back()
     find_misreading(shop)
     clerk.send(withdrawing(clerk, anns_case))
     expect clerk.send(Server.desk.problems()).is_empty() and file(clerk, anns_case).on_hold == 0
@@ -201,8 +184,9 @@ test "the shop has to say whether it was measuring correctly" with test_tabs {
   answer: Str = each("Yes, it was", "No, it wasn't")
   play(() => {
     Office { clerk, shop } = ann_has_a_meter()
-    expect refusal(shop, putting_back(shop, false)) == "CM-101 is in service already."
-    shop.send(taking_out(shop, "Reads 20% high"))
+    expect refusal(shop, returning_to_service(shop, "CM-101", false))
+      == "CM-101 is in service already."
+    shop.send(taking_out_of_service(shop, "CM-101", "Reads 20% high"))
     tab = shop.open_tab("/catalog/CM-101")
     tab.click("Put back in service")
     expect listing(shop, "CM-101").fault is not none

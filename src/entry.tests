@@ -4,7 +4,7 @@ import server/scenarios
 import ./account { joined, signed_in }
 import ./bookings
 import ./cases
-import ./fixtures { anns_case, bos_case, close_both_cases, first_slot, two_bookings }
+import ./fixtures { anns_case, bos_case, close_both_cases, lending_first_slot, two_bookings }
 import ./helpers { refusal, stamp, withdrawing }
 import ./main { play }
 import ./screens { bill_of }
@@ -14,8 +14,8 @@ with scenarios
 test "a booking makes a hold, and a changed or refused one makes no entry" with test_tabs {
   play(() => {
     dee = two_bookings().dee
-    dee.send(first_slot(dee, anns_case, "CM-103"))
-    expect refusal(dee, first_slot(dee, bos_case, "CM-103")).contains("nothing was changed")
+    dee.send(lending_first_slot(dee, anns_case, "CM-103"))
+    expect refusal(dee, lending_first_slot(dee, bos_case, "CM-103")).contains("nothing was changed")
     expect bill_of(joined("ann"), anns_case) == ["Hold of $50.00 1 Mar 2027 not yet on the bill"]
     expect bill_of(dee, bos_case) == ["Hold of $1,234.50 1 Mar 2027 not yet on the bill"]
   })

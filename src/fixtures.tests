@@ -1,15 +1,15 @@
 // The offices that the scenes share. Each starts on Monday 1 March 2027, with Cleo as its clerk and
 // Sam in the shop.
-import calls { ExportCall }
+import calls { Edit, ExportCall }
 import server/scenarios { TestClient }
 import ../share/days { on, span }
 import ../share/figures { Money }
 import ./account { signed_in }
 import ./bookings { Choice }
-import ./closing { Decision }
 import ./entry { Rejection }
 import ./helpers {
-  adding_meter, delivering, held_by, home_of, lending, receiving, request_for, stamp, wait_until,
+  adding_meter, decision_to_credit, delivering, held_by, home_of, lending, receiving, request_for,
+  settling, stamp, wait_until,
 }
 import ./households { Details }
 import ./offers { Swap }
@@ -46,6 +46,12 @@ fn office_with(
 pub fn staff_on(day: Str) -> Office {
   wait_until(day)
   Office { clerk: signed_in("cleo"), shop: signed_in("sam") }
+}
+
+// Corrects her name, as the same customer's.
+pub fn rename_ann(clerk: TestClient, from: Str, to: Str) {
+  change = Edit.of(held_by("ann", from), held_by("ann", to))
+  _ = clerk.send(Server.households.update("100001", change, :same_customer))
 }
 
 // Loads the sample, and returns the admin.
@@ -92,7 +98,7 @@ pub fn book_for(clerk: TestClient, number: Str, instrument: Str, period: Int) ->
 // ## Ann's loan
 // From here on, the round is read on 9 March, 9 April, 10 May and 9 June.
 
-pub fn first_slot(clerk: TestClient, id: Str, instrument: Str) -> ExportCall<()> {
+pub fn lending_first_slot(clerk: TestClient, id: Str, instrument: Str) -> ExportCall<()> {
   lending(clerk, id, instrument, span("03-05", "04-13"))
 }
 
@@ -101,7 +107,7 @@ pub fn ann_is_booked() -> Office {
   Office { clerk, shop } =
     office_with("03-09", [home_of("ann")], ["CM-101", "CM-102"], calibrated_until: "12-31")
   _ = clerk.send(Server.requests.open("100001", request_for(0, amount: 50)))
-  clerk.send(first_slot(clerk, anns_case, "CM-101"))
+  clerk.send(lending_first_slot(clerk, anns_case, "CM-101"))
   Office { clerk, shop }
 }
 
@@ -111,6 +117,14 @@ pub fn ann_has_a_meter() -> Office {
   wait_until("03-05")
   shop.send(delivering(shop, anns_case, "03-05"))
   Office { clerk, shop }
+}
+
+// The same on 13 April, when it has just come back.
+pub fn anns_meter_is_back() -> Office {
+  _ = ann_has_a_meter()
+  staff = staff_on("04-13")
+  staff.shop.send(receiving(staff.shop, anns_case, "04-13"))
+  staff
 }
 
 // ## Two loans and two clerks, for billing
@@ -125,8 +139,8 @@ pub fn two_bookings() -> Clerks {
   dee = invited("dee", :clerk).0
   _ = dee.send(Server.requests.open("100001", request_for(0, amount: 50)))
   _ = dee.send(Server.requests.open("100002", request_for(0, amount: 1234.5)))
-  dee.send(first_slot(dee, anns_case, "CM-101"))
-  dee.send(first_slot(dee, bos_case, "CM-102"))
+  dee.send(lending_first_slot(dee, anns_case, "CM-101"))
+  dee.send(lending_first_slot(dee, bos_case, "CM-102"))
   Clerks { cleo, dee }
 }
 
@@ -142,14 +156,8 @@ pub fn close_both_cases() -> Clerks {
   (cleo, dee, shop) = (signed_in("cleo"), signed_in("dee"), signed_in("sam"))
   for (id, credit) in [(anns_case, Money(20)), (bos_case, Money(0))] {
     shop.send(receiving(shop, id, "04-13"))
-    dee.send(Server.closing.settle(stamp(dee, id), Decision {
-      billing_opening: 0,
-      billing_closing: 20,
-      check_opening: 0,
-      check_closing: 10,
-      credit,
-      note: "Compared.",
-    }))
+    decision = decision_to_credit(credit, billing: (0, 20), check: (0, 10), note: "Compared.")
+    dee.send(settling(dee, id, decision))
   }
 
   Clerks { cleo, dee }

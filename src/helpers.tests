@@ -4,7 +4,7 @@ import calls { ExportCall, Seen }
 import email { Email }
 import server/scenarios { TestClient, wait }
 import ../share/days { Span, on, span }
-import ../share/figures { Money, Reading }
+import ../share/figures { Kwh, Money, Reading }
 import ./batches
 import ./bookings { Choice }
 import ./case { Request }
@@ -65,15 +65,30 @@ pub fn entering(id: Str, day: Str, billing: Int, check: Int) -> ExportCall<()> {
   Server.readings.add(id, Reading { day: on(day), billing, check })
 }
 
+// Each pair is a meter's opening and closing readings.
+pub fn decision_to_credit(
+  credit: Money,
+  billing: (Kwh, Kwh) = (4000, 4500),
+  check: (Kwh, Kwh) = (10, 410),
+  note: Str = "It runs fast.",
+) -> Decision {
+  Decision {
+    billing_opening: billing.0,
+    billing_closing: billing.1,
+    check_opening: check.0,
+    check_closing: check.1,
+    credit,
+    note,
+  }
+}
+
+pub fn settling(clerk: TestClient, id: Str, decision: Decision) -> ExportCall<()> {
+  Server.closing.settle(stamp(clerk, id), decision)
+}
+
+// Closes a case with a credit of $50.
 pub fn crediting(clerk: TestClient, id: Str) -> ExportCall<()> {
-  Server.closing.settle(stamp(clerk, id), Decision {
-    billing_opening: 4000,
-    billing_closing: 4500,
-    check_opening: 10,
-    check_closing: 410,
-    credit: 50,
-    note: "It runs fast.",
-  })
+  settling(clerk, id, decision_to_credit(50))
 }
 
 pub fn withdrawing(reader: TestClient, id: Str) -> ExportCall<()> {
@@ -111,9 +126,17 @@ pub fn calibrating(shop: TestClient, tag: Str, done: Str, due: Str) -> ExportCal
 }
 
 // The same, with a yes for each home that the shop is asked about.
-pub fn correcting(shop: TestClient, tag: Str, done: Str, due: Str) -> ExportCall<()> {
+pub fn replacing_certificate(shop: TestClient, tag: Str, done: Str, due: Str) -> ExportCall<()> {
   homes = shop.send(Server.workshop.replacements(tag, on(done), on(due)))
   Server.workshop.calibrate(Seen.of(listing(shop, tag)), on(done), on(due), homes)
+}
+
+pub fn taking_out_of_service(shop: TestClient, tag: Str, fault: Str) -> ExportCall<()> {
+  Server.workshop.withdraw(Seen.of(listing(shop, tag)), fault)
+}
+
+pub fn returning_to_service(shop: TestClient, tag: Str, was_correct: Bool) -> ExportCall<()> {
+  Server.workshop.restore(Seen.of(listing(shop, tag)), was_correct)
 }
 
 pub fn job(shop: TestClient, id: Str) -> Seen<trips.Job> {

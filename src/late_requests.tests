@@ -24,10 +24,10 @@ fn ann_is_waiting() -> TestClient {
 
 // Which of the screens that show her request have the notice.
 fn notices(clerk: TestClient, ann: TestClient) -> List<Bool> {
-  screens = [
+  screens: List<(TestClient, Text)> = [
     (ann, "/"),
-    (ann, "/cases/100001-1"),
-    (clerk, "/cases/100001-1"),
+    (ann, "/cases/{anns_case}"),
+    (clerk, "/cases/{anns_case}"),
     (clerk, "/accounts/100001"),
     (clerk, "/desk"),
   ]

@@ -1,19 +1,15 @@
 // The days that the desk draws in red, beside a loan that needs attention.
-import calls { Seen }
 import test_tabs { css }
 import server/scenarios { TestClient }
 import ./account { signed_in }
 import ./fixtures { Office, ann_is_booked, anns_case, sample_office, staff_on }
-import ./helpers { delivering, listing, moving, putting_off, receiving }
+import ./helpers {
+  delivering, moving, putting_off, receiving, returning_to_service, taking_out_of_service,
+}
 import ./main { play }
 import ./screens { drawn_days }
-import ./workshop
 
 with scenarios
-
-fn take_out(shop: TestClient, tag: Str) {
-  shop.send(Server.workshop.withdraw(Seen.of(listing(shop, tag)), "Reads 20% high"))
-}
 
 test "a loan that's only in doubt has no missing days, until its closing reading moves"
     with test_tabs {
@@ -22,7 +18,7 @@ test "a loan that's only in doubt has no missing days, until its closing reading
     Office { clerk, shop } = staff_on("04-12")
     shop.send(delivering(shop, anns_case, "03-08"))
     shop.send(receiving(shop, anns_case, "04-12"))
-    take_out(shop, "CM-101")
+    shop.send(taking_out_of_service(shop, "CM-101", "Reads 20% high"))
     tab = clerk.open_tab("/desk")
     expect tab.texts(css(".trouble")) == ["The case can't be closed on CM-101's figures."]
     expect tab.count(css(".lacking")) == 0
@@ -38,8 +34,8 @@ test "Edith's loan in the sample has none once her meter is found to have misrea
   play(() => {
     _ = sample_office()
     admin = signed_in("admin")
-    take_out(admin, "CM-103")
-    admin.send(Server.workshop.restore(Seen.of(listing(admin, "CM-103")), false))
+    admin.send(taking_out_of_service(admin, "CM-103", "Reads 20% high"))
+    admin.send(returning_to_service(admin, "CM-103", false))
     tab = admin.open_tab("/rounds/5")
     expect tab.texts(css(".problem h3")) == ["Edith Crane"] and tab.count(css(".lacking")) == 0
   })
@@ -64,7 +60,7 @@ test "a booking has red just at the ends where a reading has moved out of its re
     Office { clerk, shop } = ann_is_booked()
     clerk.send(moving(0, "03-09", opening))
     clerk.send(moving(1, "04-09", closing))
-    take_out(shop, "CM-101")
+    shop.send(taking_out_of_service(shop, "CM-101", "Reads 20% high"))
     expect red_ends(clerk) == (opening == "03-08", closing == "04-12")
   })
 }
@@ -76,7 +72,7 @@ test "a returned loan has red only if it came back before its closing reading" w
     Office { clerk, shop } = staff_on("04-13")
     shop.send(delivering(shop, anns_case, delivered))
     shop.send(receiving(shop, anns_case, returned))
-    take_out(shop, "CM-101")
+    shop.send(taking_out_of_service(shop, "CM-101", "Reads 20% high"))
     expect red_ends(clerk) == (false, returned == "04-08")
   })
 }
@@ -89,7 +85,7 @@ test "an agreed collection has red only if it isn't after the closing reading" w
     shop.send(delivering(shop, anns_case, "03-08"))
     shop.send(putting_off(shop, anns_case, "04-20"))
     clerk.send(moving(1, "04-09", closing))
-    take_out(shop, "CM-101")
+    shop.send(taking_out_of_service(shop, "CM-101", "Reads 20% high"))
     expect red_ends(clerk) == (false, closing == "04-20")
   })
 }

@@ -9,12 +9,10 @@ import ./cases
 import ./catalog
 import ./entry { Rejection }
 import ./fixtures {
-  Office, ann_has_a_meter, anns_case, book_for, close_both_cases, small_office, staff_on,
+  Office, ann_has_a_meter, anns_case, anns_meter_is_back, book_for, close_both_cases, small_office,
   two_bookings,
 }
-import ./helpers {
-  crediting, file, held_by, home_of, post_all, receiving, refusal, request_for, withdrawing,
-}
+import ./helpers { crediting, file, held_by, home_of, post_all, refusal, request_for, withdrawing }
 import ./households { Details, Tenancy }
 import ./main { play }
 import ./overviews
@@ -24,9 +22,7 @@ with scenarios
 
 // Ann's meter has come back, and her case has been closed and its entries posted.
 fn anns_case_is_closed() -> Office {
-  _ = ann_has_a_meter()
-  Office { clerk, shop } = staff_on("04-13")
-  shop.send(receiving(shop, anns_case, "04-13"))
+  Office { clerk, shop } = anns_meter_is_back()
   clerk.send(crediting(clerk, anns_case))
   post_all(clerk)
   Office { clerk, shop }
@@ -186,7 +182,7 @@ test "the last tenant's email has to go, so she sees nothing of the new one's ca
     expect tab.count(css("dialog")) == 0 and tab.texts(css("h1")) == ["Dee"]
     _ = book_for(clerk, "100001", "CM-101", 0)
     expect ann.send(Server.overviews.mine()).is_empty() and cases_shown_to(ann, 1).is_empty()
-    expect ann.post_call(withdrawing(clerk, "100001-1")).status() == 404
+    expect ann.post_call(withdrawing(clerk, anns_case)).status() == 404
   })
 }
 

@@ -4,8 +4,10 @@ import test_tabs { css }
 import server/scenarios
 import ../share/days { span }
 import ./account { joined, signed_in }
-import ./fixtures { Office, ann_has_a_meter, anns_case, book_for, booking, small_office, staff_on }
-import ./helpers { crediting, entering, file, home_of, lending, receiving, refusal, request_for }
+import ./fixtures {
+  ann_has_a_meter, anns_case, anns_meter_is_back, book_for, booking, small_office,
+}
+import ./helpers { crediting, entering, file, home_of, lending, refusal, request_for }
 import ./households { Details }
 import ./main { play }
 import ./offers { Swap }
@@ -20,9 +22,7 @@ const not_hers = "Account 100001 has your email on file, so another clerk has to
 
 test "a clerk or an admin can't credit their own bill, and another clerk can" {
   play(() => {
-    _ = ann_has_a_meter()
-    Office { clerk, shop } = staff_on("04-13")
-    shop.send(receiving(shop, anns_case, "04-13"))
+    clerk = anns_meter_is_back().clerk
     ann = invited("ann", each(Role.clerk, :admin)).0
     expect refusal(ann, crediting(ann, anns_case)) == not_hers
     expect file(ann, anns_case).on_hold == 50
@@ -61,9 +61,7 @@ test "she can't swap her own meter by booking another home, even if she signs in
 
 test "her own screens have a customer's buttons, and say why" with test_tabs {
   play(() => {
-    _ = ann_has_a_meter()
-    shop = staff_on("04-13").shop
-    shop.send(receiving(shop, anns_case, "04-13"))
+    _ = anns_meter_is_back()
     tab = invited("ann", :clerk).0.open_tab("/cases/{anns_case}")
     expect tab.has_text(css(".alert"), "another clerk has to")
     expect tab.texts(css("main button, main .button")) == ["Withdraw", "Add reading"]

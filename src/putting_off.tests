@@ -14,8 +14,9 @@ import ./fixtures {
   staff_on,
 }
 import ./helpers {
-  correcting, crediting, delivering, entering, file, home_of, job, lending, listing, moving,
-  putting_off, receiving, refusal, request_for, wait_until,
+  crediting, delivering, entering, file, home_of, job, lending, listing, moving, putting_off,
+  receiving, refusal, replacing_certificate, request_for, returning_to_service,
+  taking_out_of_service, wait_until,
 }
 import ./households { Details }
 import ./main { play }
@@ -257,7 +258,7 @@ test "it can't be put off into another home's days, and the first of those is na
 test "it can't be put off past the meter's calibration date" {
   play(() => {
     shop = nobody_is_home("04-13").shop
-    shop.send(correcting(shop, "CM-101", "01-04", "04-20"))
+    shop.send(replacing_certificate(shop, "CM-101", "01-04", "04-20"))
     expect refusal(shop, putting_off(shop, anns_case, "04-21"))
       == "CM-101 is only calibrated until Tue 20 Apr."
     shop.send(putting_off(shop, anns_case, "04-20"))
@@ -268,10 +269,8 @@ test "a meter that's in doubt can be put off, and stays in doubt" {
   has_misread = each(false, true)
   play(() => {
     Office { clerk, shop } = nobody_is_home("04-15")
-    shop.send(Server.workshop.withdraw(Seen.of(listing(shop, "CM-101")), "Reads 20% high"))
-    if has_misread {
-      shop.send(Server.workshop.restore(Seen.of(listing(shop, "CM-101")), false))
-    }
+    shop.send(taking_out_of_service(shop, "CM-101", "Reads 20% high"))
+    if has_misread { shop.send(returning_to_service(shop, "CM-101", false)) }
 
     shop.send(putting_off(shop, anns_case, "04-20"))
     expect troubles_on_desk(clerk) == [:in_doubt]
@@ -408,7 +407,7 @@ test "the booking screen doesn't ask for the day after an agreed collection" wit
     Office { clerk, shop } = put_off_for_a_week()
     clerk.send(moving(1, "04-09", "04-19"))
     if each(true, false) {
-      shop.send(correcting(shop, "CM-101", "01-04", "04-20"))
+      shop.send(replacing_certificate(shop, "CM-101", "01-04", "04-20"))
     } else {
       next = request_from(clerk, "100002", "04-23")
       expect clerk.send(Server.planner.plan(next)).sheets[0].offers[0].needed_by.is_empty()

@@ -9,12 +9,12 @@ import ./batches
 import ./billing { Ledger }
 import ./cases
 import ./fixtures {
-  Clerks, Office, ann_has_a_meter, anns_case, bo_is_locked, book_for, booking, small_office,
-  staff_on, two_bookings,
+  Clerks, Office, ann_has_a_meter, anns_case, anns_meter_is_back, bo_is_locked, book_for, booking,
+  small_office, staff_on, two_bookings,
 }
 import ./helpers {
   crediting, delivering, file, home_of, job, lending, listing, putting_off, receiving, request_for,
-  wait_until, withdrawing,
+  taking_out_of_service, wait_until, withdrawing,
 }
 import ./households { Details }
 import ./main { play }
@@ -116,11 +116,9 @@ test "an admin and the shop put off one collection to different days" {
 
 test "a clerk closes a case as the shop takes its meter out of service" {
   play(() => {
-    _ = ann_has_a_meter()
-    Office { clerk, shop } = staff_on("04-13")
-    shop.send(receiving(shop, anns_case, "04-13"))
+    Office { clerk, shop } = anns_meter_is_back()
     closing = crediting(clerk, anns_case)
-    doubting = Server.workshop.withdraw(Seen.of(listing(shop, "CM-101")), "Reads 20% high")
+    doubting = taking_out_of_service(shop, "CM-101", "Reads 20% high")
     statuses = simulate(only: [], () => tasks.map_index(2, i => {
       if i == 0 { clerk.post_call(closing).status() } else { shop.post_call(doubting).status() }
     }))

@@ -1,16 +1,14 @@
 // A clerk runs a delivered loan on into a later period, and puts it back.
-import calls { Seen }
 import test_tabs { css }
 import server/scenarios { TestClient }
 import ../share/days { Span, on, span }
 import ./fixtures { Office, ann_has_a_meter, anns_case, staff_on }
-import ./helpers { entering, file, home_of, lending, listing, request_for }
+import ./helpers { entering, file, home_of, lending, request_for, taking_out_of_service }
 import ./households { Details }
 import ./main { play }
 import ./planner
 import ./requests
 import ./rounds
-import ./workshop
 
 with scenarios
 
@@ -64,7 +62,7 @@ test "it can go back two periods at once, even while its meter is out of service
   play(() => {
     Office { clerk, shop } = anns_loan_is_run_on()
     clerk.send(lending(clerk, anns_case, "CM-101", span("03-05", "06-11")))
-    shop.send(Server.workshop.withdraw(Seen.of(listing(shop, "CM-101")), "Cracked cover"))
+    shop.send(taking_out_of_service(shop, "CM-101", "Cracked cover"))
     expect periods_offered(clerk) == [span("03-09", "04-09"), span("04-09", "05-10")]
     clerk.send(lending(clerk, anns_case, "CM-101", span("03-05", "04-13")))
     expect file(clerk, anns_case).period == span("03-09", "04-09")

@@ -1,18 +1,18 @@
 // A moved reading leaves Ann's loan short, and a clerk is about to give away the days that it
 // needs.
-import calls { Seen }
 import test_tabs { css }
 import server/scenarios { TestClient }
 import ../share/days { on, span }
 import ./account { joined, signed_in }
 import ./fixtures { Office, ann_has_a_meter, anns_case, book_for, bos_case, small_office, staff_on }
-import ./helpers { adding_meter, file, home_of, lending, listing, moving, refusal, request_for }
+import ./helpers {
+  adding_meter, file, home_of, lending, moving, refusal, request_for, taking_out_of_service,
+}
 import ./households { Details }
 import ./main { play }
 import ./planner
 import ./requests
 import ./rounds
-import ./workshop
 
 with scenarios
 
@@ -68,7 +68,7 @@ test "a remedy that takes those days asks first too, on the desk and on a round'
     clerk.send(lending(clerk, bos_case, "CM-102", span("04-14", "05-19")))
     clerk.send(moving(1, "04-09", "04-13"))
     shop = signed_in("sam")
-    shop.send(Server.workshop.withdraw(Seen.of(listing(shop, "CM-102")), "Cracked cover"))
+    shop.send(taking_out_of_service(shop, "CM-102", "Cracked cover"))
 
     tab = if is_from_desk { clerk.open_tab("/desk") } else { clerk.open_tab("/rounds/2") }
     expect tab.texts(css(".shortage")) == ["ann needs CM-101 for 5 Mar – 15 Apr."]

@@ -5,13 +5,13 @@ import ./account { signed_in }
 import ./bookings { Choice }
 import ./fixtures { Office, book_for, booking, sample_office, small_office }
 import ./helpers {
-  calibrating, correcting, delivering, file, job, listing, receiving, refusal, stamp, wait_until,
+  calibrating, delivering, file, job, receiving, refusal, replacing_certificate, stamp,
+  taking_out_of_service, wait_until,
 }
 import ./main { play }
 import ./people { invited }
 import ./planner
 import ./requests
-import ./workshop
 
 with scenarios
 
@@ -52,7 +52,7 @@ test "a meter that's late coming back, or faulty, can't go to the next home" {
     shop.send(receiving(shop, first, "05-07"))
     expect refusal(shop, delivering(shop, next, "05-06"))
       .contains("at another home until Fri 7 May")
-    shop.send(Server.workshop.withdraw(Seen.of(listing(shop, "CM-101")), "Cracked cover"))
+    shop.send(taking_out_of_service(shop, "CM-101", "Cracked cover"))
     expect refusal(shop, delivering(shop, next, "05-07")) == "CM-101 is out of service."
   })
 }
@@ -178,7 +178,7 @@ test "a return can't be undone if the calibration has been corrected to end befo
     wait_until("03-04")
     shop.send(delivering(shop, id, "03-04"))
     shop.send(receiving(shop, id, "03-04"))
-    shop.send(correcting(shop, "CM-101", "01-04", "04-11"))
+    shop.send(replacing_certificate(shop, "CM-101", "01-04", "04-11"))
     expect refusal(shop, Server.trips.undo(job(shop, id))).contains("can't be undone")
   })
 }
@@ -217,6 +217,8 @@ test "a calibration can't be dated to when the meter was at a home, even once it
         == "CM-101 was at a home from Thu 4 Mar to Fri 7 May."
     }
 
-    for day in ["03-04", "05-07"] { shop.send(correcting(shop, "CM-101", day, "12-31")) }
+    for day in ["03-04", "05-07"] {
+      shop.send(replacing_certificate(shop, "CM-101", day, "12-31"))
+    }
   })
 }

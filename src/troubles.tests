@@ -1,13 +1,13 @@
 // What the desk and the shop's list say of each way that Ann's loan can go wrong.
-import calls { Seen }
 import test_tabs
 import server/scenarios { TestClient }
 import ./cases
 import ./fixtures { Office, ann_is_booked, anns_case, staff_on }
-import ./helpers { calibrating, delivering, file, listing, moving, receiving, wait_until }
+import ./helpers {
+  calibrating, delivering, file, moving, receiving, taking_out_of_service, wait_until,
+}
 import ./main { play }
 import ./screens { shown }
-import ./workshop
 
 with scenarios
 
@@ -44,9 +44,7 @@ test "a missed delivery leaves a later period, and the hold stays even if nothin
     ]
     expect shown(shop, "/shop", "#deliveries small") == ["It was needed by Tue 9 Mar."]
 
-    for tag in ["CM-101", "CM-102"] {
-      shop.send(Server.workshop.withdraw(Seen.of(listing(shop, tag)), "Cracked cover"))
-    }
+    for tag in ["CM-101", "CM-102"] { shop.send(taking_out_of_service(shop, tag, "Cracked cover")) }
 
     expect advice(clerk)
       == [missed, "Nothing is free for these readings or later ones, even with a swap."]

@@ -11,11 +11,13 @@ import ./billing
 import ./bookings { Choice }
 import ./cases
 import ./catalog
-import ./closing { Decision }
 import ./desk
 import ./entry { Rejection }
 import ./fixtures { Office, empty_office }
-import ./helpers { home_of, job, listing, request_for, stamp, withdrawing }
+import ./helpers {
+  decision_to_credit, home_of, job, listing, request_for, returning_to_service, settling, stamp,
+  taking_out_of_service, withdrawing,
+}
 import ./households { Details }
 import ./loan { Progress }
 import ./main { play }
@@ -120,7 +122,7 @@ fn Run.send(self, work: Work) {
     }
     :cancel(id) => clerk.send(Server.bookings.cancel(stamp(clerk, id)))
     :withdraw(id) => clerk.send(withdrawing(clerk, id))
-    :settle(id) => clerk.send(Server.closing.settle(stamp(clerk, id), decision))
+    :settle(id) => clerk.send(settling(clerk, id, decision))
     :deliver(id, day) => shop.send(Server.trips.deliver(job(shop, id), day))
     :put_off(id, day) => shop.send(Server.trips.put_off(job(shop, id), day))
     :receive(id, day) => shop.send(Server.trips.receive(job(shop, id), day))
@@ -135,9 +137,8 @@ fn Run.send(self, work: Work) {
       agreed = asked.filter(it => yes_for.has(it.case_id))
       shop.send(Server.workshop.calibrate(Seen.of(listing(shop, tag)), done, due, agreed))
     }
-    :take_out(tag) => shop.send(Server.workshop.withdraw(Seen.of(listing(shop, tag)), "Cracked"))
-    :put_back(tag, was_correct) =>
-      shop.send(Server.workshop.restore(Seen.of(listing(shop, tag)), was_correct))
+    :take_out(tag) => shop.send(taking_out_of_service(shop, tag, "Cracked"))
+    :put_back(tag, was_correct) => shop.send(returning_to_service(shop, tag, was_correct))
     :make_batch(own_account) => _ = @clerk_with(own_account).send(Server.batches.make())
     :confirm(own_account, rejected) => {
       rejections = rejected.map(account => Rejection { account, reason: "Account locked" })
@@ -151,14 +152,7 @@ fn Run.clerk_with(self, own_account: Text?) -> TestClient {
   if own_account is none { @staff.clerk } else { @resident }
 }
 
-const decision = Decision {
-  billing_opening: 0,
-  billing_closing: 20,
-  check_opening: 0,
-  check_closing: 10,
-  credit: usual_credit,
-  note: "It runs fast.",
-}
+const decision = decision_to_credit(usual_credit, billing: (0, 20), check: (0, 10))
 
 fn Run.compare_lists(self) {
   listed = @staff.clerk.send(Server.cases.list())

@@ -2,7 +2,7 @@ import test_tabs { css }
 import server/scenarios
 import ../share/days { on }
 import ./fixtures { Office, empty_office }
-import ./helpers { adding_meter, listing, refusal }
+import ./helpers { adding_meter, listing, refusal, returning_to_service, taking_out_of_service }
 import ./main { play }
 import ./people { invited }
 
@@ -46,9 +46,9 @@ test "an instrument goes out of service, and comes back" {
   play(() => {
     shop = invited("sam", :shop).0
     shop.send(adding_meter("CM-101"))
-    shop.send(Server.workshop.withdraw(Seen.of(listing(shop, "CM-101")), "Cracked cover"))
+    shop.send(taking_out_of_service(shop, "CM-101", "Cracked cover"))
     expect listing(shop, "CM-101").fault == "Cracked cover"
-    shop.send(Server.workshop.restore(Seen.of(listing(shop, "CM-101")), true))
+    shop.send(returning_to_service(shop, "CM-101", true))
     expect listing(shop, "CM-101").fault is none
   })
 }
