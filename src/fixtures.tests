@@ -1,5 +1,5 @@
-// The offices that the scenes share. Each starts on Monday 1 March 2027, with Cleo as its clerk and
-// Sam in the shop.
+// The offices that the scenes share. Each starts on Monday 1 March 2027. The sample's has only its
+// admin, and the others have Cleo as their clerk and Sam in the shop.
 import calls { Edit, ExportCall }
 import server/scenarios { TestClient }
 import ../share/days { on, span }
